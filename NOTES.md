@@ -1,0 +1,15 @@
+# Notes
+
+## Open questions about the spec
+- **Is a mesh closed if it touches itself?** The layout needs one opposite for each corner and one ring for each vertex. So an edge with more than two triangles is refused, and so is a vertex where separate fans of triangles meet. Bodies that touch are accepted if each has vertex numbers of its own.
+- **What if a sharp edge fades out inside a smooth face?** The selection never steps across it, but may go around its end, and then holds the triangles on both sides.
+- **Half of what space?** We take "the usual space" to be a corner table, which has three vertex numbers and three links for each triangle, 24 bytes in all. Positions cost the same in both.
+
+## Rules that must always hold
+1. Every triangle comes back once, with the same vertices in the same winding direction.
+2. A selected face never spreads across an edge sharper than the chosen angle.
+3. A click selects the whole smooth face, whichever of its triangles was clicked.
+4. A mesh with an open edge is refused with that edge named, and a sound mesh is never refused.
+5. A triangle's neighbors really share its edges, and a ring goes once around its vertex, in order.
+6. The mesh takes roughly half the usual space.
+7. Finding a vertex number takes a short walk, even where thousands of triangles meet.
