@@ -1,0 +1,106 @@
+// The first stage of a build, which checks the triangles and finds each corner's opposite.
+
+import ./corners { Vertex, edge_facing, max_triangles }
+import ./problem { Problem }
+
+// Checks that each triangle has three different vertices, and that they exist.
+pub fn check_triangles(triangles: [[Vertex; 3]], vertex_count: Size) fails Problem {
+  claim succeeds
+    == (triangles.size <= 1 << 30
+      and every triangle in triangles { is_well_formed(triangle, vertex_count) })
+
+  if triangles.size > max_triangles { fail :too_many_triangles }
+  for index, triangle in triangles {
+    [a, b, c] = triangle
+    highest = max(a, max(b, c))
+    if highest >= vertex_count { fail :missing_vertex(index, highest) }
+    if a == b or a == c { fail :repeated_vertex(index, a) }
+    if b == c { fail :repeated_vertex(index, b) }
+  }
+}
+
+pub spec fn is_well_formed(triangle: [Vertex; 3], vertex_count: Int) -> Bool {
+  every i in 0..3 {
+    triangle[i] < vertex_count and triangle[i] != triangle[(i + 1) % 3]
+  }
+}
+
+// Returns each corner's opposite, for triangles that have passed `check_triangles`. An open edge is
+// reported ahead of any other bad edge.
+pub fn find_opposites(triangles: [[Vertex; 3]], vertex_count: Size) -> List<u32> fails Problem {
+  var buckets = bucket_sides(triangles, vertex_count)
+  var opposites = List.filled(3 * triangles.size, u32(0))
+  var other_problem: Problem? = none
+  var start = 0
+  for end in buckets.ends {
+    edit sides = buckets.sides[start..end]
+    start = end
+    sides.sort()
+
+    var at = 0
+    while at < sides.size {
+      var count = 1
+      while at + count < sides.size and high_end(sides[at + count]) == high_end(sides[at]) {
+        count += 1
+      }
+
+      corner = facing_corner(sides[at])
+      edge = edge_facing(triangles, corner)
+      if count == 1 { fail :open_edge(edge) }
+
+      opposite = facing_corner(sides[at + 1])
+      if count > 2 {
+        other_problem = :branching_edge(edge)
+      } else if edge_facing(triangles, opposite).from == edge.from {
+        other_problem = :mixed_winding(edge)
+      }
+
+      opposites[corner] = opposite
+      opposites[opposite] = corner
+      at += count
+    }
+  }
+
+  if other_problem is some(found) { fail found }
+  opposites
+}
+
+// One triangle's side of an edge. The edge's higher vertex is packed above the corner that faces
+// it, so that sorting a bucket brings the sides of each edge together.
+type Side = u64
+
+fn pack_side(high: Vertex, corner: u32) -> Side {
+  claim high_end(result) == high and facing_corner(result) == corner
+
+  (u64(high) << 32) + u64(corner)
+}
+
+fn high_end(side: Side) -> Vertex { u32(side >> 32) }
+fn facing_corner(side: Side) -> u32 { u32.wrap(side) }
+
+// Vertex v's bucket stops at `ends[v]`, and has the sides of the edges whose lower vertex is v.
+type Buckets { sides: List<Side>, ends: List<u32> }
+
+// This is a counting sort. Unlike a hash table, it keeps edges near in memory if their vertices
+// are.
+fn bucket_sides(triangles: [[Vertex; 3]], vertex_count: Size) -> Buckets {
+  var cursors = List.filled(vertex_count, u32(0))
+  for triangle in triangles {
+    for i in 0..3 { cursors[min(triangle[i], triangle[(i + 1) % 3])] += 1 }
+  }
+
+  var total: u32 = 0
+  for edit cursor in cursors { total += replace(edit cursor, total) }
+
+  var sides = List.filled(3 * triangles.size, u64(0))
+  for index, triangle in triangles {
+    for i in 0..3 {
+      (from, to) = (triangle[(i + 1) % 3], triangle[(i + 2) % 3])
+      edit cursor = cursors[min(from, to)]
+      sides[cursor] = pack_side(max(from, to), u32(3 * index + i))
+      cursor += 1
+    }
+  }
+
+  Buckets { sides, ends: cursors }
+}

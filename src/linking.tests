@@ -1,0 +1,40 @@
+import ./corners { Edge }
+
+const tetrahedron: List<[Vertex; 3]> = [[0, 2, 1], [0, 1, 3], [1, 2, 3], [2, 0, 3]]
+
+test "opposite corners face the same edge from either side" {
+  opposites = find_opposites(tetrahedron, 4)
+  expect opposites.size == 12
+  for corner, opposite in opposites {
+    edge = edge_facing(tetrahedron, corner)
+    expect edge_facing(tetrahedron, opposite) == Edge { from: edge.to, to: edge.from }
+  }
+}
+
+test "an open edge is named" {
+  expect find_opposites(tetrahedron[1..], 4) fails :open_edge(Edge { from: 0, to: 1 })
+  expect "{Problem.open_edge(Edge { from: 0, to: 1 })}"
+    == "the edge from vertex 0 to vertex 1 is open: it has a triangle on only one side"
+}
+
+test "an open edge is named even if an earlier edge is bad in another way" {
+  with_fin = tetrahedron + [[1, 0, 4]]
+  expect find_opposites(with_fin, 5) fails :open_edge(Edge { from: 0, to: 4 })
+}
+
+test "a flipped triangle is refused" {
+  var triangles = copy tetrahedron
+  triangles[0] = [0, 1, 2]
+  expect find_opposites(triangles, 4) fails :mixed_winding(Edge { from: 1, to: 2 })
+}
+
+test "two bodies that share an edge are refused" {
+  both = tetrahedron + [[0, 4, 1], [0, 1, 5], [1, 4, 5], [4, 0, 5]]
+  expect find_opposites(both, 6) fails :branching_edge(Edge { from: 1, to: 0 })
+}
+
+test "a triangle needs three different vertices that exist" {
+  check_triangles(tetrahedron, 4)
+  expect check_triangles(tetrahedron, 3) fails :missing_vertex(1, 3)
+  expect check_triangles([each([2, 2, 0], [2, 0, 2], [0, 2, 2])], 3) fails :repeated_vertex(0, 2)
+}

@@ -1,0 +1,27 @@
+import ./corners { Edge, Vertex, max_triangles }
+
+// Why a mesh was refused. A triangle is named by its place in the caller's list.
+pub type Problem =
+  | too_many_triangles
+  | missing_vertex(triangle: Int, vertex: Vertex)
+  | repeated_vertex(triangle: Int, vertex: Vertex)
+  | open_edge(Edge)
+  | branching_edge(Edge)
+  | mixed_winding(Edge)
+
+pub Problem is Shown {
+  fn text(self) -> Text {
+    match self {
+      :too_many_triangles => "a mesh can have at most {max_triangles.with_commas()} triangles"
+      :missing_vertex(triangle, vertex) =>
+        "triangle {triangle} uses vertex {vertex}, which has no position"
+      :repeated_vertex(triangle, vertex) =>
+        "triangle {triangle} uses vertex {vertex} more than once"
+      :open_edge(edge) => "{describe(edge)} is open: it has a triangle on only one side"
+      :branching_edge(edge) => "{describe(edge)} has more than two triangles"
+      :mixed_winding(edge) => "{describe(edge)} joins triangles that wind in opposite directions"
+    }
+  }
+}
+
+fn describe(edge: Edge) -> Text { "the edge from vertex {edge.from} to vertex {edge.to}" }
