@@ -8,6 +8,7 @@ pub type Problem =
   | open_edge(Edge)
   | branching_edge(Edge)
   | mixed_winding(Edge)
+  | flat_shell(first: Int, second: Int)
 
 pub Problem is Shown {
   fn text(self) -> Text {
@@ -20,6 +21,8 @@ pub Problem is Shown {
       :open_edge(edge) => "{describe(edge)} is open: it has a triangle on only one side"
       :branching_edge(edge) => "{describe(edge)} has more than two triangles"
       :mixed_winding(edge) => "{describe(edge)} joins triangles that wind in opposite directions"
+      :flat_shell(first, second) =>
+        "triangles {first} and {second} lie back to back, and enclose nothing"
     }
   }
 }

@@ -1,0 +1,80 @@
+// Generates closed surfaces for the other tests.
+
+import random { Rng }
+import vectors { Vec3, vec3 }
+
+pub data Surface { positions: List<Vec3<F32>> = [], triangles: List<[u32; 3]> = [] }
+
+// Has up to three shells, which are spheres or tori, with their vertices and triangles in no order.
+pub fn random_surface(seed: u32) -> Surface {
+  var rng = random.new(seed), surface = Surface {}
+  for _ in 0..=rng.below(3) { surface.add_shell(edit rng) }
+  for _ in 0..rng.below(40) {
+    index = rng.below(surface.triangles.size)
+    if rng.below(2) == 0 { surface.split(index, edit rng) } else { surface.flip(index) }
+  }
+
+  surface.shuffled(edit rng)
+}
+
+pub fn Surface.shuffled(self, edit rng: Rng) -> Surface {
+  var numbers = List.filled_by(@positions.size, i => u32(i))
+  rng.shuffle(edit numbers)
+
+  var positions = copy @positions, triangles = List<[u32; 3]>()
+  for i, position in @positions { positions[numbers[i]] = position }
+  for triangle in @triangles {
+    [a, b, c] = rotated(triangle, rng.below(3))
+    triangles.push([numbers[a], numbers[b], numbers[c]])
+  }
+
+  rng.shuffle(edit triangles)
+  Surface { positions, triangles }
+}
+
+pub fn rotated(triangle: [u32; 3], start: Int) -> [u32; 3] {
+  [triangle[start % 3], triangle[(start + 1) % 3], triangle[(start + 2) % 3]]
+}
+
+pub fn Surface.add_vertex(edit self, edit rng: Rng) -> u32 {
+  @positions.push(vec3(rng.float(), rng.float(), rng.float()).to_f32())
+  u32(@positions.size - 1)
+}
+
+// Adds a tetrahedron, or the smallest torus, which has seven vertices.
+fn Surface.add_shell(edit self, edit rng: Rng) {
+  var v = List<u32>()
+  for _ in 0..(if rng.below(2) == 0 { 4 } else { 7 }) { v.push(@add_vertex(edit rng)) }
+  if v is [a, b, c, d] {
+    @triangles.extend([[a, c, b], [a, b, d], [b, c, d], [c, a, d]])
+    return
+  }
+
+  for i in 0..7 {
+    @triangles.push([v[i], v[(i + 1) % 7], v[(i + 3) % 7]])
+    @triangles.push([v[i], v[(i + 3) % 7], v[(i + 2) % 7]])
+  }
+}
+
+// Replaces a triangle with three, around a new vertex.
+fn Surface.split(edit self, index: Int, edit rng: Rng) {
+  [a, b, c] = @triangles[index]
+  middle = @add_vertex(edit rng)
+  @triangles[index] = [a, b, middle]
+  @triangles.extend([[b, c, middle], [c, a, middle]])
+}
+
+// Replaces a triangle's first edge with the other diagonal, unless that's an edge already.
+fn Surface.flip(edit self, index: Int) {
+  [a, b, c] = @triangles[index]
+  for other in 0..@triangles.size {
+    for start in 0..3 {
+      [from, to, d] = rotated(@triangles[other], start)
+      if from == b and to == a and not @triangles.any(t => t.has(c) and t.has(d)) {
+        @triangles[index] = [a, d, c]
+        @triangles[other] = [b, c, d]
+        return
+      }
+    }
+  }
+}
