@@ -9,6 +9,7 @@ pub type Problem =
   | branching_edge(Edge)
   | mixed_winding(Edge)
   | flat_shell(first: Int, second: Int)
+  | pinched_vertex(Vertex)
 
 pub Problem is Shown {
   fn text(self) -> Text {
@@ -23,6 +24,7 @@ pub Problem is Shown {
       :mixed_winding(edge) => "{describe(edge)} joins triangles that wind in opposite directions"
       :flat_shell(first, second) =>
         "triangles {first} and {second} lie back to back, and enclose nothing"
+      :pinched_vertex(vertex) => "separate fans of triangles meet at vertex {vertex}"
     }
   }
 }

@@ -1,0 +1,103 @@
+// The sorted opposite table, after Gurung and Rossignac's "SOT".
+//
+// The paired triangles come first, in the order of their vertices, and each is rotated so that its
+// first corner is its vertex's anchor. So a corner's vertex needn't be stored: swinging around it
+// leads to the anchor, whose place in the table gives the vertex's number.
+
+import ./corners { Vertex, next }
+import ./linking { check_triangles, find_opposites }
+import ./numbering { Numbering }
+import ./pairing { find_anchors, no_anchor }
+import ./problem { Problem }
+
+// Each corner has a link, which is the number of its opposite.
+pub type OppositeTable { links: List<u32>, numbering: Numbering }
+
+pub fn OppositeTable.new(triangles: [[Vertex; 3]], vertex_count: Size) -> OppositeTable
+    fails Problem {
+  check_triangles(triangles, vertex_count)
+  opposites = find_opposites(triangles, vertex_count)
+  sorted = sort_by_anchor(opposites, find_anchors(triangles, opposites, vertex_count))
+
+  // A corner outside its anchor's ring could never find its vertex.
+  for vertex, degree in count_degrees(triangles, vertex_count) {
+    if degree == 0 { continue }
+    if sorted.corners_around(u32(vertex)).count() != degree { fail :pinched_vertex(u32(vertex)) }
+  }
+
+  sorted
+}
+
+fn sort_by_anchor(opposites: [u32], anchors: [u32]) -> OppositeTable {
+  // Where each triangle's first corner goes, which gives both its new place and its rotation.
+  var destinations = List.filled(opposites.size / 3, no_anchor), numbering = Numbering.new()
+  for vertex, anchor in anchors {
+    if anchor == no_anchor { continue }
+    destinations[anchor / 3] = 3 * numbering.add(u32(vertex)) + (3 - anchor % 3) % 3
+  }
+
+  var free = 3 * numbering.count
+  for edit destination in destinations {
+    if destination != no_anchor { continue }
+    destination = free
+    free += 3
+  }
+
+  var links = List.filled(opposites.size, u32(0))
+  for corner, opposite in opposites {
+    links[moved(destinations, u32(corner))] = moved(destinations, opposite)
+  }
+
+  OppositeTable { links, numbering }
+}
+
+// Returns a corner's number after the sort.
+fn moved(destinations: [u32], corner: u32) -> u32 {
+  // A triangle's corners stay together, and are rotated but never mirrored.
+  claim result / 3 == destinations[corner / 3] / 3
+  claim result % 3 == (destinations[corner / 3] + corner) % 3
+
+  first = destinations[corner / 3]
+  if first % 3 + corner % 3 < 3 { first + corner % 3 } else { first + corner % 3 - 3 }
+}
+
+fn count_degrees(triangles: [[Vertex; 3]], vertex_count: Size) -> List<u32> {
+  var degrees = List.filled(vertex_count, u32(0))
+  for triangle in triangles {
+    for vertex in triangle { degrees[vertex] += 1 }
+  }
+
+  degrees
+}
+
+pub fn OppositeTable.triangle_count(self) -> Size { @links.size / 3 }
+
+pub fn OppositeTable.bytes(self) -> Int { 4 * @links.size + @numbering.bytes() }
+
+pub fn OppositeTable.opposite(self, corner: Size) -> u32 { @links[corner] }
+
+// Returns the next corner around the same vertex, in winding order.
+fn OppositeTable.swing(self, corner: Size) -> Size { next(@opposite(next(corner))) }
+
+pub fn OppositeTable.vertex(self, corner: Size) -> Vertex {
+  var at = corner
+  while at % 3 != 0 or at / 3 >= @numbering.count { at = @swing(at) }
+  @numbering.vertex(at / 3)
+}
+
+// The corners at one vertex, starting from its anchor.
+pub type CornerRing { owner: read OppositeTable, anchor: Size?, upcoming: Size? }
+
+pub fn OppositeTable.corners_around(self, vertex: Vertex) -> CornerRing {
+  anchor = @numbering.triangle(vertex).map(triangle => 3 * Int(triangle))
+  CornerRing { owner: self, anchor, upcoming: anchor }
+}
+
+pub CornerRing is Iterator {
+  fn next(edit self) -> Size? {
+    corner = try @upcoming
+    following = @owner.swing(corner)
+    @upcoming = if following == @anchor { none } else { following }
+    corner
+  }
+}

@@ -1,0 +1,52 @@
+import random
+import vectors { Vec3 }
+import walkmesh { Mesh, Triangle }
+import ./plain { in_order }
+import ./surfaces { Surface, random_surface }
+
+fn walk_all(mesh: Mesh) -> List<[u32; 3]> {
+  List.filled_by(mesh.triangle_count(), i => mesh.vertices(Triangle(u32(i))))
+}
+
+test "every triangle comes back with the same vertices and winding" (seed: u32) {
+  surface = random_surface(seed)
+  mesh = Mesh.new(surface.positions, surface.triangles)
+  expect in_order(walk_all(mesh)) == in_order(surface.triangles)
+  expect mesh.positions == surface.positions
+}
+
+test "vertices keep their numbers when some aren't used" (seed: u32, unused: u8) {
+  var rng = random.new(seed), surface = random_surface(seed)
+  for _ in 0..unused { _ = surface.add_vertex(edit rng) }
+  surface = surface.shuffled(edit rng)
+  mesh = Mesh.new(surface.positions, surface.triangles)
+  expect in_order(walk_all(mesh)) == in_order(surface.triangles)
+}
+
+test "a hole is refused with one of its edges named" (seed: u32) {
+  var surface = random_surface(seed)
+  [a, b, c] = surface.triangles.remove(0)
+  _ = Mesh.new(surface.positions, surface.triangles) catch :open_edge(edge) {
+    expect [(b, a), (c, b), (a, c)].has((edge.from, edge.to))
+    return
+  }
+
+  panic("the mesh was accepted")
+}
+
+test "two bodies that share a vertex are refused" {
+  triangles: List<[u32; 3]> = [
+    [0, 2, 1],
+    [0, 1, 3],
+    [1, 2, 3],
+    [2, 0, 3],
+    [4, 6, 5],
+    [4, 5, 3],
+    [5, 6, 3],
+    [6, 4, 3],
+  ]
+
+  expect Mesh.new(List.filled(7, Vec3<F32>.zero()), triangles) fails :pinched_vertex(3)
+}
+
+test "a mesh may be empty" { expect Mesh.new([], []).triangle_count() == 0 }
