@@ -3,9 +3,10 @@
 
 pub module
 
+import arrays
 import vectors { Vec3 }
-import ./src/corners
-import ./src/opposite_table { OppositeTable }
+import ./src/corners { triangle_of }
+import ./src/opposite_table { CornerRing, OppositeTable }
 import ./src/problem
 
 pub type Vertex = corners.Vertex
@@ -14,7 +15,7 @@ pub type Problem = problem.Problem
 
 // A triangle's place in the mesh, from 0 up to `triangle_count()`. The mesh reorders its triangles,
 // so this isn't its place in the list that the mesh was built from.
-pub type Triangle = distinct u32
+pub type Triangle = corners.Triangle
 
 pub type Mesh { pub readonly positions: List<Vec3<F32>>, links: OppositeTable }
 
@@ -36,4 +37,60 @@ pub fn Mesh.vertices(self, triangle: Triangle) -> [Vertex; 3] {
 
   first = 3 * Int(triangle)
   [@links.vertex(first), @links.vertex(first + 1), @links.vertex(first + 2)]
+}
+
+// Returns `vertices` for each triangle in turn, as for an index buffer. It's faster than asking for
+// each one, since it circles each vertex only once.
+pub fn Mesh.triangles(self) -> List<[Vertex; 3]> {
+  var all = List.filled(@triangle_count(), [u32(0); 3])
+  for vertex in 0..@positions.size {
+    for corner in @links.corners_around(u32(vertex)) { all[corner / 3][corner % 3] = u32(vertex) }
+  }
+
+  all
+}
+
+// Finds the triangle that has these vertices in this winding, whichever of them is first.
+pub fn Mesh.find_triangle(self, vertices: [Vertex; 3]) -> Triangle? {
+  // The three rings take turns, so that the smallest of them sets the cost.
+  [a, b, c] = vertices
+  var rings = [@links.corners_around(a), @links.corners_around(b), @links.corners_around(c)]
+  loop {
+    for i in 0..3 {
+      corner = try rings[i].next()
+      if @links.vertex(corners.next(corner)) == vertices[(i + 1) % 3]
+          and @links.vertex(corners.previous(corner)) == vertices[(i + 2) % 3] {
+        return triangle_of(corner)
+      }
+    }
+  }
+}
+
+// Returns the three triangles that share an edge with this one. Neighbor i lies across the edge
+// that's opposite `vertices(triangle)[i]`.
+pub fn Mesh.neighbors(self, triangle: Triangle) -> [Triangle; 3] {
+  require Int(triangle) < @triangle_count()
+
+  arrays.map([0, 1, 2], i => triangle_of(@links.opposite(3 * Int(triangle) + i)))
+}
+
+// An edge that leaves a ring's center. The triangle winds from the center to `vertex`, and on to
+// the next spoke's vertex.
+pub data Spoke { vertex: Vertex, triangle: Triangle }
+
+pub type Ring { links: read OppositeTable, centers: CornerRing }
+
+// Goes once around a vertex in winding order, without allocating. The ring is empty if no triangle
+// uses the vertex.
+pub fn Mesh.ring(self, center: Vertex) -> Ring {
+  require center < @positions.size
+
+  Ring { links: @links, centers: @links.corners_around(center) }
+}
+
+pub Ring is Iterator {
+  fn next(edit self) -> Spoke? {
+    corner = try @centers.next()
+    Spoke { vertex: @links.vertex(corners.next(corner)), triangle: triangle_of(corner) }
+  }
 }

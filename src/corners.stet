@@ -4,11 +4,16 @@
 // A vertex is its position's place in the caller's list.
 pub type Vertex = u32
 
+// A triangle's place in the sorted table.
+pub type Triangle = distinct u32
+
 // An edge in the direction that its triangle winds.
 pub data Edge { from: Vertex, to: Vertex }
 
 // Corner numbers are stored in 32 bits.
 pub const max_triangles = 1 << 30
+
+pub fn triangle_of(corner: Size) -> Triangle { Triangle(u32(corner / 3)) }
 
 pub fn next(corner: Size) -> Int {
   claim result / 3 == corner / 3 and result % 3 == (corner + 1) % 3

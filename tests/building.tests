@@ -12,6 +12,7 @@ test "every triangle comes back with the same vertices and winding" (seed: u32) 
   surface = random_surface(seed)
   mesh = Mesh.new(surface.positions, surface.triangles)
   expect in_order(walk_all(mesh)) == in_order(surface.triangles)
+  expect mesh.triangles() == walk_all(mesh)
   expect mesh.positions == surface.positions
 }
 
@@ -21,6 +22,7 @@ test "vertices keep their numbers when some aren't used" (seed: u32, unused: u8)
   surface = surface.shuffled(edit rng)
   mesh = Mesh.new(surface.positions, surface.triangles)
   expect in_order(walk_all(mesh)) == in_order(surface.triangles)
+  expect mesh.triangles() == walk_all(mesh)
 }
 
 test "a hole is refused with one of its edges named" (seed: u32) {
