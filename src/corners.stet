@@ -10,7 +10,7 @@ pub type Triangle = distinct u32
 // An edge in the direction that its triangle winds.
 pub data Edge { from: Vertex, to: Vertex }
 
-// Corner numbers are stored in 32 bits.
+// A link has 32 bits, in which it has to number the corners and the signposts.
 pub const max_triangles = 1 << 30
 
 pub fn triangle_of(corner: Size) -> Triangle { Triangle(u32(corner / 3)) }

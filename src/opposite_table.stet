@@ -10,19 +10,28 @@ import ./numbering { Numbering }
 import ./pairing { find_anchors, no_anchor }
 import ./problem { Problem }
 
-// Each corner has a link, which is the number of its opposite.
-pub type OppositeTable { links: List<u32>, numbering: Numbering }
+// A part model often has thousands of triangles around one vertex, as at the center of a disk. To
+// keep every walk short, such a ring has a signpost each time that it has gone this many corners
+// from its anchor. Ordinary rings have none.
+const signpost_spacing = 32
+
+type Signpost { vertex: Vertex, opposite: u32 }
+
+// Each corner has a link, which is the number of its opposite. A corner with a signpost has
+// `links.size` plus the signpost's index instead.
+pub type OppositeTable { links: List<u32>, signposts: List<Signpost>, numbering: Numbering }
 
 pub fn OppositeTable.new(triangles: [[Vertex; 3]], vertex_count: Size) -> OppositeTable
     fails Problem {
   check_triangles(triangles, vertex_count)
   opposites = find_opposites(triangles, vertex_count)
-  sorted = sort_by_anchor(opposites, find_anchors(triangles, opposites, vertex_count))
+  var sorted = sort_by_anchor(opposites, find_anchors(triangles, opposites, vertex_count))
 
   // A corner outside its anchor's ring could never find its vertex.
   for vertex, degree in count_degrees(triangles, vertex_count) {
     if degree == 0 { continue }
     if sorted.corners_around(u32(vertex)).count() != degree { fail :pinched_vertex(u32(vertex)) }
+    if degree > signpost_spacing { sorted.add_signposts(u32(vertex)) }
   }
 
   sorted
@@ -48,7 +57,7 @@ fn sort_by_anchor(opposites: [u32], anchors: [u32]) -> OppositeTable {
     links[moved(destinations, u32(corner))] = moved(destinations, opposite)
   }
 
-  OppositeTable { links, numbering }
+  OppositeTable { links, signposts: [], numbering }
 }
 
 // Returns a corner's number after the sort.
@@ -70,19 +79,41 @@ fn count_degrees(triangles: [[Vertex; 3]], vertex_count: Size) -> List<u32> {
   degrees
 }
 
+fn OppositeTable.add_signposts(edit self, vertex: Vertex) {
+  ring = @corners_around(vertex).list()
+  for i in signpost_spacing..ring.size by signpost_spacing {
+    link = u32(@links.size + @signposts.size)
+    @signposts.push(Signpost { vertex, opposite: replace(edit @links[ring[i]], link) })
+  }
+}
+
 pub fn OppositeTable.triangle_count(self) -> Size { @links.size / 3 }
 
-pub fn OppositeTable.bytes(self) -> Int { 4 * @links.size + @numbering.bytes() }
+pub fn OppositeTable.bytes(self) -> Int {
+  4 * @links.size + 8 * @signposts.size + @numbering.bytes()
+}
 
-pub fn OppositeTable.opposite(self, corner: Size) -> u32 { @links[corner] }
+pub fn OppositeTable.opposite(self, corner: Size) -> u32 {
+  link = @links[corner]
+  if link < @links.size { link } else { @signposts[link - @links.size].opposite }
+}
 
 // Returns the next corner around the same vertex, in winding order.
 fn OppositeTable.swing(self, corner: Size) -> Size { next(@opposite(next(corner))) }
 
 pub fn OppositeTable.vertex(self, corner: Size) -> Vertex {
   var at = corner
-  while at % 3 != 0 or at / 3 >= @numbering.count { at = @swing(at) }
-  @numbering.vertex(at / 3)
+  loop {
+    if @label(at) is some(vertex) { return vertex }
+    at = @swing(at)
+  }
+}
+
+// Returns a corner's vertex if the corner is an anchor or has a signpost.
+fn OppositeTable.label(self, corner: Size) -> Vertex? {
+  if corner % 3 == 0 and corner / 3 < @numbering.count { return @numbering.vertex(corner / 3) }
+  link = @links[corner]
+  if link < @links.size { none } else { @signposts[link - @links.size].vertex }
 }
 
 // The corners at one vertex, starting from its anchor.

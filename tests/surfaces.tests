@@ -14,6 +14,11 @@ pub fn random_surface(seed: u32) -> Surface {
     if rng.below(2) == 0 { surface.split(index, edit rng) } else { surface.flip(index) }
   }
 
+  // Each of these adds a triangle around the same two vertices, which then need signposts.
+  if rng.below(4) == 0 {
+    for _ in 0..rng.below(80) { surface.split(0, edit rng) }
+  }
+
   surface.shuffled(edit rng)
 }
 

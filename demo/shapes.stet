@@ -1,0 +1,45 @@
+// Turned parts for the demo, the benchmark and the tests.
+
+import math { tau }
+import vectors { Vec3, vec3 }
+
+pub data Shape { positions: List<Vec3<F32>>, triangles: List<[u32; 3]> }
+
+// Spins a closed outline of (radius, height) points around the z axis. A point on the axis becomes
+// one vertex, with a fan of triangles around it. The triangles follow the outline's order.
+pub fn revolve(outline: [(F64, F64)], segments: Size) -> Shape {
+  var positions = List<Vec3<F32>>(), circles = List<Circle>()
+  for (radius, height) in outline {
+    circle = Circle { first: positions.size, size: if radius == 0.0 { 1 } else { segments } }
+    circles.push(circle)
+    for step in 0..circle.size {
+      angle = tau * F64(step) / F64(segments)
+      positions.push(vec3(radius * angle.cos(), radius * angle.sin(), height).to_f32())
+    }
+  }
+
+  var triangles = List<[u32; 3]>()
+  for i, near in circles {
+    far = circles[(i + 1) % circles.size]
+    for step in 0..segments {
+      if near.size > 1 {
+        triangles.push([near.at(step), near.at(step + 1), far.at(step + 1)])
+      }
+
+      if far.size > 1 {
+        triangles.push([near.at(step), far.at(step + 1), far.at(step)])
+      }
+    }
+  }
+
+  Shape { positions, triangles }
+}
+
+type Circle { first: Size, size: Size }
+
+fn Circle.at(self, step: Size) -> u32 { u32(@first + step % @size) }
+
+// Its triangles are `segments` for the bottom, twice that for the side, and `segments` for the top.
+pub fn cylinder(segments: Size) -> Shape {
+  revolve([(0.0, 0.0), (1.0, 0.0), (1.0, 1.0), (0.0, 1.0)], segments)
+}

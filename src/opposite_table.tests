@@ -1,0 +1,25 @@
+import ../demo/shapes { cylinder, revolve }
+
+test "no walk passes more than 32 corners, however large the ring" {
+  shape = cylinder(each(3, 31, 32, 33, 64, 65, 1000))
+  sorted = OppositeTable.new(shape.triangles, shape.positions.size)
+  for corner in 0..sorted.links.size {
+    var at = corner, passed = 1
+    while sorted.label(at) is none {
+      at = sorted.swing(at)
+      passed += 1
+    }
+
+    expect passed <= 32
+  }
+}
+
+test "an ordinary mesh takes half of a corner table's 24 bytes a triangle, and 12 bytes more" {
+  tube = revolve([(1.0, 0.0), (2.0, 0.0), (2.0, 1.0), (1.0, 1.0)], 125)
+  expect OppositeTable.new(tube.triangles, tube.positions.size).bytes() == 12 * 1000 + 12
+}
+
+test "a mesh that's nothing but large fans takes only a little more" {
+  spindle = revolve([(0.0, -1.0), (1.0, 0.0), (0.0, 1.0)], 500)
+  expect OppositeTable.new(spindle.triangles, spindle.positions.size).bytes() <= 12_300
+}
