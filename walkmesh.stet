@@ -6,8 +6,10 @@ pub module
 import arrays
 import vectors { Vec3 }
 import ./src/corners { triangle_of }
+import ./src/geometry { AngleLimit }
 import ./src/opposite_table { CornerRing, OppositeTable }
 import ./src/problem
+import ./src/selection { grow_face }
 
 pub type Vertex = corners.Vertex
 pub type Edge = corners.Edge
@@ -17,12 +19,21 @@ pub type Problem = problem.Problem
 // so this isn't its place in the list that the mesh was built from.
 pub type Triangle = corners.Triangle
 
+// An angle from 0 to 180. `Degrees.of(x)` checks one that a user typed.
+pub type Degrees = geometry.Degrees
+
 pub type Mesh { pub readonly positions: List<Vec3<F32>>, links: OppositeTable }
 
 // Builds a mesh in which each triangle is three places in `positions`. It may have any number of
 // shells and handles, but each edge needs exactly two triangles, which wind the same way.
 pub fn Mesh.new(take positions: List<Vec3<F32>>, triangles: [[Vertex; 3]]) -> Mesh fails Problem {
   links = OppositeTable.new(triangles, positions.size)
+  for vertex, position in positions {
+    if not position.is_finite() and links.corners_around(u32(vertex)).first() is not none {
+      fail :not_finite(u32(vertex))
+    }
+  }
+
   Mesh { positions, links }
 }
 
@@ -35,8 +46,7 @@ pub fn Mesh.link_bytes(self) -> Int { @links.bytes() }
 pub fn Mesh.vertices(self, triangle: Triangle) -> [Vertex; 3] {
   require Int(triangle) < @triangle_count()
 
-  first = 3 * Int(triangle)
-  [@links.vertex(first), @links.vertex(first + 1), @links.vertex(first + 2)]
+  @links.vertices(triangle)
 }
 
 // Returns `vertices` for each triangle in turn, as for an index buffer. It's faster than asking for
@@ -93,4 +103,14 @@ pub Ring is Iterator {
     corner = try @centers.next()
     Spoke { vertex: @links.vertex(corners.next(corner)), triangle: triangle_of(corner) }
   }
+}
+
+// Returns every triangle that can be reached from the clicked one without crossing an edge sharper
+// than `max_angle`, starting with the clicked one. An edge's angle is the one between its two
+// triangles' normals, so it's 0 where the surface is flat, and the same for a ridge as for a
+// valley.
+pub fn Mesh.select_face(self, clicked: Triangle, max_angle: Degrees) -> List<Triangle> {
+  require Int(clicked) < @triangle_count()
+
+  grow_face(@links, @positions, clicked, AngleLimit.new(max_angle))
 }

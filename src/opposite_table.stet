@@ -4,7 +4,7 @@
 // first corner is its vertex's anchor. So a corner's vertex needn't be stored: swinging around it
 // leads to the anchor, whose place in the table gives the vertex's number.
 
-import ./corners { Vertex, next }
+import ./corners { Triangle, Vertex, next }
 import ./linking { check_triangles, find_opposites }
 import ./numbering { Numbering }
 import ./pairing { find_anchors, no_anchor }
@@ -107,6 +107,11 @@ pub fn OppositeTable.vertex(self, corner: Size) -> Vertex {
     if @label(at) is some(vertex) { return vertex }
     at = @swing(at)
   }
+}
+
+pub fn OppositeTable.vertices(self, triangle: Triangle) -> [Vertex; 3] {
+  first = 3 * Int(triangle)
+  [@vertex(first), @vertex(first + 1), @vertex(first + 2)]
 }
 
 // Returns a corner's vertex if the corner is an anchor or has a signpost.

@@ -3,6 +3,7 @@ import ./corners { Edge, Vertex, max_triangles }
 // Why a mesh was refused. A triangle is named by its place in the caller's list.
 pub type Problem =
   | too_many_triangles
+  | not_finite(Vertex)
   | missing_vertex(triangle: Int, vertex: Vertex)
   | repeated_vertex(triangle: Int, vertex: Vertex)
   | open_edge(Edge)
@@ -15,6 +16,7 @@ pub Problem is Shown {
   fn text(self) -> Text {
     match self {
       :too_many_triangles => "a mesh can have at most {max_triangles.with_commas()} triangles"
+      :not_finite(vertex) => "vertex {vertex} has a coordinate that isn't finite"
       :missing_vertex(triangle, vertex) =>
         "triangle {triangle} uses vertex {vertex}, which has no position"
       :repeated_vertex(triangle, vertex) =>

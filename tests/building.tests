@@ -52,3 +52,13 @@ test "two bodies that share a vertex are refused" {
 }
 
 test "a mesh may be empty" { expect Mesh.new([], []).triangle_count() == 0 }
+
+test "a position has to be finite, unless it isn't used" {
+  var surface = random_surface(1), bad = Vec3<F32>.zero()
+  bad.y = each(F32.infinity(), F32(0.0 / 0.0))
+  surface.positions.push(bad)
+  expect Mesh.new(surface.positions, surface.triangles).triangle_count() == surface.triangles.size
+
+  surface.positions[2] = bad
+  expect Mesh.new(surface.positions, surface.triangles) fails :not_finite(2)
+}

@@ -1,6 +1,7 @@
 // Slow and obvious answers, from a plain list of triangles. Nothing here calls the package.
 
-import ./surfaces { rotated }
+import vectors { Vec3 }
+import ./surfaces { Surface, rotated }
 
 // Starts a triangle at its lowest vertex, which keeps its winding.
 pub fn canonical(triangle: [u32; 3]) -> [u32; 3] {
@@ -10,4 +11,24 @@ pub fn canonical(triangle: [u32; 3]) -> [u32; 3] {
 // Two lists give the same result if they differ only in their order and their rotations.
 pub fn in_order(triangles: [[u32; 3]]) -> List<[u32; 3]> {
   triangles.map(canonical).sorted_by(t => (t[0], t[1], t[2]))
+}
+
+pub fn plain_face(surface: Surface, clicked: [u32; 3], max_degrees: F64) -> List<[u32; 3]> {
+  var face: List<[u32; 3]> = [clicked], done = 0
+  while done < face.size {
+    inside = face[done]
+    done += 1
+    for other in surface.triangles {
+      if other.count(vertex => inside.has(vertex)) != 2 or face.has(other) { continue }
+      (a, b) = (normal(surface, inside), normal(surface, other))
+      if a.cross(b).length().atan2(a.dot(b)).to_degrees() <= max_degrees { face.push(other) }
+    }
+  }
+
+  face
+}
+
+fn normal(surface: Surface, triangle: [u32; 3]) -> Vec3<F64> {
+  p = triangle.map(vertex => surface.positions[vertex].to_f64())
+  p[0].cross(p[1]) + p[1].cross(p[2]) + p[2].cross(p[0])
 }

@@ -1,0 +1,26 @@
+import vectors { vec3 }
+
+fn direction(degrees: F64) -> Vec3<F64> {
+  vec3(degrees.to_radians().cos(), degrees.to_radians().sin(), 0.0)
+}
+
+test "a limit allows its own angle, and not one that's a hair sharper" {
+  degrees = each(0.0, 1e-7, 1.0, 30.0, 45.0, 90.0, 135.0, 179.999999)
+  expect AngleLimit.new(degrees).allows(direction(0.0), direction(degrees))
+  expect not AngleLimit.new(degrees).allows(direction(0.0), direction(degrees + 1e-11))
+}
+
+test "only 180 degrees allows a complete fold" {
+  up = vec3(0.0, 0.0, 1.0)
+  expect AngleLimit.new(180.0).allows(up, -up)
+  expect not AngleLimit.new(each(0.0, 90.0, 179.999999)).allows(up, -up)
+}
+
+test "the largest and smallest triangles have a normal" {
+  size = each(F32.max_value(), F32.from_bits(1))
+  expect unit_normal(vec3(-size, -size, size), vec3(size, -size, size), vec3(size, size, size))
+      is some(normal)
+    and (normal - vec3(0.0, 0.0, 1.0)).length() < 1e-15
+}
+
+expect Degrees.of(each(-1.0, 180.5, 0.0 / 0.0)) is none

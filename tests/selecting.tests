@@ -1,0 +1,41 @@
+import sim
+import walkmesh { Degrees, Mesh }
+import ../demo/shapes { Shape, cylinder, revolve }
+import ./plain { in_order, plain_face }
+import ./surfaces { random_surface }
+
+// Clicks one of the triangles that a mesh was built from.
+fn face_of(shape: Shape, clicked: Int, max_angle: Degrees) -> List<[u32; 3]> {
+  mesh = Mesh.new(shape.positions, shape.triangles)
+  start = mesh.find_triangle(shape.triangles[clicked]) else panic("a triangle was lost")
+  face = mesh.select_face(start, max_angle)
+  expect face[0] == start
+  in_order(face.map(triangle => mesh.vertices(triangle)))
+}
+
+test "a face is exactly what a plain search finds" (seed: u32) {
+  surface = random_surface(seed)
+  max_angle = F64(Sim.below(181))
+  shape = Shape { positions: surface.positions, triangles: surface.triangles }
+  expect face_of(shape, 0, max_angle)
+    == in_order(plain_face(surface, surface.triangles[0], max_angle))
+}
+
+test "a cylinder has a bottom, a side and a top, wherever they're clicked" {
+  can = cylinder(40)
+  (from, to) = each((0, 40), (40, 120), (120, 160))
+  for clicked in from..to {
+    expect face_of(can, clicked, 30.0) == in_order(can.triangles[from..to])
+  }
+}
+
+test "an edge of exactly the chosen angle is crossed" {
+  box = cylinder(4)
+  expect face_of(box, 0, each(0.0, 89.999999)) == in_order(box.triangles[..4])
+  expect face_of(box, 0, 90.0) == in_order(box.triangles)
+}
+
+test "a valley stops a face as a ridge does" {
+  stepped = revolve([(0.0, 0.0), (2.0, 0.0), (2.0, 1.0), (1.0, 1.0), (1.0, 2.0), (0.0, 2.0)], 20)
+  expect face_of(stepped, 60, 80.0) == in_order(stepped.triangles[60..100])
+}
