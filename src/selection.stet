@@ -1,6 +1,8 @@
 // Grows a smooth face outward from one triangle, breadth first.
 
+import arrays
 import bitset { BitSet }
+import hint
 import vectors { Vec3 }
 import ./corners { Triangle, Vertex }
 import ./geometry { AngleLimit, unit_normal }
@@ -59,6 +61,43 @@ fn Search.reach(edit self, facet: Facet, normal: Vec3<F64>) {
 fn Search.cross(edit self, facet: Facet, normal: Vec3<F64>, i: Size) {
   if @reached.has(@links.opposite(3 * Int(facet.triangle) + i) / 3) { return }
   neighbor = facet.across(i, @links)
-  beyond = neighbor.normal(@positions) else return
+  beyond = neighbor.normal(@positions) else return @cross_slivers(facet, normal, i)
   if @limit.allows(normal, beyond) { @reach(neighbor, beyond) }
+}
+
+// The part from `low` to `high` of the edge that's opposite one of a facet's corners.
+type Stretch { facet: Facet, corner: Size, low: F64, high: F64 }
+
+// Exporters close cracks with slivers, which are triangles with no area. Stopping at one could cut
+// a face in two, and spreading freely through them could leak along a sharp edge. So this follows
+// the edge through the slivers, to the real triangles that touch some length of it.
+fn Search.cross_slivers(edit self, facet: Facet, normal: Vec3<F64>, i: Size) {
+  hint.no_inline()
+
+  // The slivers all lie on the edge's line, so one coordinate orders their vertices exactly.
+  from = @positions[facet.vertices[(i + 1) % 3]].to_f64()
+  to = @positions[facet.vertices[(i + 2) % 3]].to_f64()
+  axis = (to - from).dominant_axis()
+  sign = if from.component(axis) < to.component(axis) { 1.0 } else { -1.0 }
+
+  // At any point of the line, a sliver has one edge that leads in and one that leads out. So no
+  // stretch can come back to a sliver that it has passed.
+  var pending: List<Stretch> = [
+    Stretch { facet, corner: i, low: sign * from.component(axis), high: sign * to.component(axis) },
+  ]
+
+  while pending.pop() is some(stretch) {
+    neighbor = stretch.facet.across(stretch.corner, @links)
+    if neighbor.normal(@positions) is some(beyond) {
+      if @limit.allows(normal, beyond) { @reach(neighbor, beyond) }
+      continue
+    }
+
+    places = arrays.map(neighbor.vertices, vertex => sign * F64(@positions[vertex].component(axis)))
+    for corner in 0..3 {
+      low = max(stretch.low, places[(corner + 1) % 3])
+      high = min(stretch.high, places[(corner + 2) % 3])
+      if low < high { pending.push(Stretch { facet: neighbor, corner, low, high }) }
+    }
+  }
 }

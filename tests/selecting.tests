@@ -5,7 +5,7 @@ import ./plain { in_order, plain_face }
 import ./surfaces { random_surface }
 
 // Clicks one of the triangles that a mesh was built from.
-fn face_of(shape: Shape, clicked: Int, max_angle: Degrees) -> List<[u32; 3]> {
+pub fn face_of(shape: Shape, clicked: Int, max_angle: Degrees) -> List<[u32; 3]> {
   mesh = Mesh.new(shape.positions, shape.triangles)
   start = mesh.find_triangle(shape.triangles[clicked]) else panic("a triangle was lost")
   face = mesh.select_face(start, max_angle)
