@@ -43,3 +43,25 @@ fn Circle.at(self, step: Size) -> u32 { u32(@first + step % @size) }
 pub fn cylinder(segments: Size) -> Shape {
   revolve([(0.0, 0.0), (1.0, 0.0), (1.0, 1.0), (0.0, 1.0)], segments)
 }
+
+// A pipe flange with five smooth faces: the bottom, the rim, the top of the plate with its fillet
+// and the hub, the end of the hub, and the bore. It has 14 * steps * segments triangles.
+pub fn flange(steps: Size, segments: Size) -> Shape {
+  fillet = List.filled_by(steps, step => {
+    angle = tau / 4.0 * F64(step) / F64(steps)
+    (30.0 - 6.0 * angle.sin(), 16.0 - 6.0 * angle.cos())
+  })
+
+  plate = polyline([(15.0, 0.0), (50.0, 0.0), (50.0, 10.0), (30.0, 10.0)], steps)
+  hub = polyline([(24.0, 16.0), (24.0, 40.0), (15.0, 40.0), (15.0, 0.0)], steps)
+  revolve(plate + fillet + hub, segments)
+}
+
+// Divides each line into steps, and leaves out the last point.
+fn polyline(points: [(F64, F64)], steps: Size) -> List<(F64, F64)> {
+  List.filled_by((points.size - 1) * steps, i => {
+    (from, to) = (points[i / steps], points[i / steps + 1])
+    share = F64(i % steps) / F64(steps)
+    (from.0 + (to.0 - from.0) * share, from.1 + (to.1 - from.1) * share)
+  })
+}
