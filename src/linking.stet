@@ -1,5 +1,6 @@
 // The first stage of a build, which checks the triangles and finds each corner's opposite.
 
+import parallel
 import ./corners { Vertex, edge_facing, max_triangles }
 import ./problem { Problem }
 
@@ -29,13 +30,14 @@ pub spec fn is_well_formed(triangle: [Vertex; 3], vertex_count: Int) -> Bool {
 // reported ahead of any other bad edge.
 pub fn find_opposites(triangles: [[Vertex; 3]], vertex_count: Size) -> List<u32> fails Problem {
   var buckets = bucket_sides(triangles, vertex_count)
+  buckets.sort_each()
+
   var opposites = List.filled(3 * triangles.size, u32(0))
   var other_problem: Problem? = none
   var start = 0
   for end in buckets.ends {
-    edit sides = buckets.sides[start..end]
+    sides = buckets.sides[start..end]
     start = end
-    sides.sort()
 
     var at = 0
     while at < sides.size {
@@ -103,4 +105,20 @@ fn bucket_sides(triangles: [[Vertex; 3]], vertex_count: Size) -> Buckets {
   }
 
   Buckets { sides, ends: cursors }
+}
+
+const buckets_per_job = 4096
+
+fn Buckets.sort_each(edit self) {
+  jobs = @ends.chunks(buckets_per_job).list()
+  var bounds: List<Int> = [0]
+  for ends in jobs { bounds.push(ends[ends.size - 1]) }
+
+  parallel.parts(edit @sides, bounds, (job, edit sides) => {
+    var start = 0
+    for end in jobs[job] {
+      sides[start..end - bounds[job]].sort()
+      start = end - bounds[job]
+    }
+  })
 }

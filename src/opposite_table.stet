@@ -4,6 +4,7 @@
 // first corner is its vertex's anchor. So a corner's vertex needn't be stored: swinging around it
 // leads to the anchor, whose place in the table gives the vertex's number.
 
+import parallel
 import ./corners { Triangle, Vertex, next }
 import ./linking { check_triangles, find_opposites }
 import ./numbering { Numbering }
@@ -28,9 +29,11 @@ pub fn OppositeTable.new(triangles: [[Vertex; 3]], vertex_count: Size) -> Opposi
   var sorted = sort_by_anchor(opposites, find_anchors(triangles, opposites, vertex_count))
 
   // A corner outside its anchor's ring could never find its vertex.
-  for vertex, degree in count_degrees(triangles, vertex_count) {
-    if degree == 0 { continue }
-    if sorted.corners_around(u32(vertex)).count() != degree { fail :pinched_vertex(u32(vertex)) }
+  degrees = count_degrees(triangles, vertex_count)
+  ring_sizes =
+    parallel.filled_by(vertex_count, vertex => u32(sorted.corners_around(u32(vertex)).count()))
+  for vertex, degree in degrees {
+    if ring_sizes[vertex] != degree { fail :pinched_vertex(u32(vertex)) }
     if degree > signpost_spacing { sorted.add_signposts(u32(vertex)) }
   }
 

@@ -36,7 +36,11 @@ pub fn find_anchors(triangles: [[Vertex; 3]], opposites: [u32], vertex_count: Si
       edit anchor = anchors[vertex_at(triangles, tip)]
       if anchor == no_anchor { anchor = tip }
       for corner in [next(tip), previous(tip)] {
-        if visited.add(opposites[corner] / 3) { entrances.push_back(opposites[corner]) }
+        entrance = opposites[corner]
+        if not visited.add(entrance / 3) { continue }
+        triangles.prefetch(entrance / 3)
+        opposites.prefetch(entrance)
+        entrances.push_back(entrance)
       }
     }
   }
