@@ -117,6 +117,31 @@ pub fn OppositeTable.vertices(self, triangle: Triangle) -> [Vertex; 3] {
   [@vertex(first), @vertex(first + 1), @vertex(first + 2)]
 }
 
+// A walk that has got as far as `corner`. Its `id` is for the caller to recognize it by.
+pub data Walk { id: u32, corner: u32 }
+
+// Finds the vertex of each walk's corner, and leaves `walks` empty. The walks take turns at a step
+// each, so that they wait for memory together and not one after another.
+pub fn OppositeTable.finish_walks(self, edit walks: List<Walk>, found: fn(u32, Vertex)) {
+  while not walks.is_empty() {
+    var unfinished = 0
+    for i in 0..walks.size {
+      Walk { id, corner } = walks[i]
+      if @label(corner) is some(vertex) {
+        found(id, vertex)
+        continue
+      }
+
+      following = @swing(corner)
+      @links.prefetch(following)
+      walks[unfinished] = Walk { id, corner: u32(following) }
+      unfinished += 1
+    }
+
+    walks.truncate(unfinished)
+  }
+}
+
 // Returns a corner's vertex if the corner is an anchor or has a signpost.
 fn OppositeTable.label(self, corner: Size) -> Vertex? {
   if corner % 3 == 0 and corner / 3 < @numbering.count { return @numbering.vertex(corner / 3) }

@@ -6,16 +6,17 @@ import hint
 import vectors { Vec3 }
 import ./corners { Triangle, Vertex }
 import ./geometry { AngleLimit, unit_normal }
-import ./opposite_table { OppositeTable }
+import ./opposite_table { OppositeTable, Walk }
 
 // A triangle whose vertices have been recovered. They're kept in the table's order, so that its
 // normal is rounded the same way from whichever side it's reached.
 type Facet { triangle: u32, vertices: [Vertex; 3] }
 
-// Returns the neighbor across from corner i. It shares two vertices, so only one takes a walk.
-fn Facet.across(self, i: Size, links: OppositeTable) -> Facet {
-  tip = links.opposite(3 * Int(@triangle) + i)
-  var vertices = [links.vertex(tip); 3]
+fn Facet.corner(self, i: Size) -> Size { 3 * Int(@triangle) + i }
+
+// Returns the neighbor across from corner i, given the one corner whose vertex isn't shared.
+fn Facet.across(self, i: Size, tip: u32, tip_vertex: Vertex) -> Facet {
+  var vertices = [tip_vertex; 3]
   vertices[(tip + 1) % 3] = @vertices[(i + 2) % 3]
   vertices[(tip + 2) % 3] = @vertices[(i + 1) % 3]
   Facet { triangle: tip / 3, vertices }
@@ -25,6 +26,12 @@ fn Facet.normal(self, positions: [Vec3<F32>]) -> Vec3<F64>? {
   [a, b, c] = @vertices
   unit_normal(positions[a], positions[b], positions[c])
 }
+
+// A step out of the face, over the edge between a facet's corner and its opposite, `tip`.
+type Crossing { facet: Facet, normal: Vec3<F64>, corner: Size, tip: u32 }
+
+// Triangles are handled in batches, since a large mesh spends most of its time waiting for memory.
+const batch_size = 64
 
 type Search {
   links: read OppositeTable,
@@ -44,10 +51,27 @@ pub fn grow_face(
   start_normal = start.normal(positions) else return [clicked]
 
   var search = Search { links, positions, limit }, face = List<Triangle>()
+  var crossings = List<Crossing>(), walks = List<Walk>(), tip_vertices = [u32(0); 3 * batch_size]
   search.reach(start, start_normal)
-  while search.frontier.pop_front() is some((facet, normal)) {
-    face.push(Triangle(facet.triangle))
-    for i in 0..3 { search.cross(facet, normal, i) }
+  while not search.frontier.is_empty() {
+    crossings.clear()
+    for _ in 0..batch_size {
+      (facet, normal) = search.frontier.pop_front() else break
+      face.push(Triangle(facet.triangle))
+      for corner in 0..3 {
+        tip = links.opposite(facet.corner(corner))
+        if search.reached.has(tip / 3) { continue }
+        walks.push(Walk { id: u32(crossings.size), corner: tip })
+        crossings.push(Crossing { facet, normal, corner, tip })
+      }
+    }
+
+    links.finish_walks(edit walks, (id, vertex) => {
+      tip_vertices[id] = vertex
+      positions.prefetch(vertex)
+    })
+
+    for id, crossing in crossings { search.cross(crossing, tip_vertices[id]) }
   }
 
   face
@@ -57,11 +81,12 @@ fn Search.reach(edit self, facet: Facet, normal: Vec3<F64>) {
   if @reached.add(facet.triangle) { @frontier.push_back((facet, normal)) }
 }
 
-// Spreads over the edge opposite corner i, unless it's too sharp.
-fn Search.cross(edit self, facet: Facet, normal: Vec3<F64>, i: Size) {
-  if @reached.has(@links.opposite(3 * Int(facet.triangle) + i) / 3) { return }
-  neighbor = facet.across(i, @links)
-  beyond = neighbor.normal(@positions) else return @cross_slivers(facet, normal, i)
+// Spreads over an edge, unless it's too sharp.
+fn Search.cross(edit self, crossing: Crossing, tip_vertex: Vertex) {
+  Crossing { facet, normal, corner, tip } = crossing
+  if @reached.has(tip / 3) { return }
+  neighbor = facet.across(corner, tip, tip_vertex)
+  beyond = neighbor.normal(@positions) else return @cross_slivers(facet, normal, corner)
   if @limit.allows(normal, beyond) { @reach(neighbor, beyond) }
 }
 
@@ -87,7 +112,8 @@ fn Search.cross_slivers(edit self, facet: Facet, normal: Vec3<F64>, i: Size) {
   ]
 
   while pending.pop() is some(stretch) {
-    neighbor = stretch.facet.across(stretch.corner, @links)
+    tip = @links.opposite(stretch.facet.corner(stretch.corner))
+    neighbor = stretch.facet.across(stretch.corner, tip, @links.vertex(tip))
     if neighbor.normal(@positions) is some(beyond) {
       if @limit.allows(normal, beyond) { @reach(neighbor, beyond) }
       continue
