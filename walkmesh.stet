@@ -27,6 +27,11 @@ pub type Mesh { pub readonly positions: List<Vec3<F32>>, links: OppositeTable }
 // Builds a mesh in which each triangle is three places in `positions`. It may have any number of
 // shells and handles, but each edge needs exactly two triangles, which wind the same way.
 pub fn Mesh.new(take positions: List<Vec3<F32>>, triangles: [[Vertex; 3]]) -> Mesh fails Problem {
+  tested claim if succeeds {
+    result.triangle_count() == triangles.size
+      and every given in triangles { result.find_triangle(given) is not none }
+  }
+
   links = OppositeTable.new(triangles, positions.size)
   for vertex, position in positions {
     if not position.is_finite() and links.corners_around(u32(vertex)).first() is not none {

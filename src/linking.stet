@@ -29,6 +29,13 @@ pub spec fn is_well_formed(triangle: [Vertex; 3], vertex_count: Int) -> Bool {
 // Returns each corner's opposite, for triangles that have passed `check_triangles`. An open edge is
 // reported ahead of any other bad edge.
 pub fn find_opposites(triangles: [[Vertex; 3]], vertex_count: Size) -> List<u32> fails Problem {
+  tested claim if succeeds {
+    every corner in 0..3 * triangles.size {
+      edge_facing(triangles, corner).from == edge_facing(triangles, result[corner]).to
+        and result[result[corner]] == corner
+    }
+  }
+
   var buckets = bucket_sides(triangles, vertex_count)
   buckets.sort_each()
 

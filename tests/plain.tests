@@ -32,3 +32,24 @@ fn normal(surface: Surface, triangle: [u32; 3]) -> Vec3<F64> {
   p = triangle.map(vertex => surface.positions[vertex].to_f64())
   p[0].cross(p[1]) + p[1].cross(p[2]) + p[2].cross(p[0])
 }
+
+// Counts the triangles that wind from one vertex straight to another.
+pub fn count_sides(surface: Surface, from: u32, to: u32) -> Int {
+  surface.triangles.count(t => [0, 1, 2].any(i => t[i] == from and t[(i + 1) % 3] == to))
+}
+
+pub fn is_open(surface: Surface, from: u32, to: u32) -> Bool {
+  count_sides(surface, to, from) == 0 and count_sides(surface, from, to) == 1
+}
+
+// Says whether some of a vertex's triangles can't be reached from the others by its edges.
+pub fn is_pinched(surface: Surface, center: u32) -> Bool {
+  var unreached = surface.triangles.filter(triangle => triangle.has(center))
+  var fan = copy unreached[0][..]
+  while unreached.find_where(t => t.any(vertex => vertex != center and fan.has(vertex)))
+      is some(i) {
+    fan.extend(unreached.remove(i))
+  }
+
+  not unreached.is_empty()
+}

@@ -1,0 +1,58 @@
+import random { Rng }
+import walkmesh { Mesh, Problem }
+import ./plain { count_sides, in_order, is_open, is_pinched }
+import ./surfaces { Surface, random_surface }
+
+fn damage(edit surface: Surface, edit rng: Rng) {
+  index = rng.below(surface.triangles.size)
+  [a, b, c] = surface.triangles[index]
+  other = u32(rng.below(surface.positions.size + 1))
+  match rng.below(6) {
+    0 => _ = surface.triangles.remove(index)
+    1 => surface.triangles.push([a, b, c])
+    2 => surface.triangles[index] = [a, c, b]
+    3 => surface.triangles[index] = [a, b, other]
+    4 => {
+      (d, e) = (surface.add_vertex(edit rng), surface.add_vertex(edit rng))
+      surface.triangles.extend([[a, d, e], [e, d, a]])
+    }
+    else => for edit triangle in surface.triangles {
+      if triangle.find(a) is some(i) { triangle[i] = other }
+    }
+  }
+}
+
+fn is_true_of(problem: Problem, surface: Surface) -> Bool {
+  match problem {
+    :missing_vertex(index, vertex) =>
+      surface.triangles[index].has(vertex) and vertex >= surface.positions.size
+    :repeated_vertex(index, vertex) => surface.triangles[index].count(each => each == vertex) > 1
+    :open_edge(edge) => is_open(surface, edge.from, edge.to)
+    :branching_edge(edge) =>
+      count_sides(surface, edge.from, edge.to) + count_sides(surface, edge.to, edge.from) > 2
+    :mixed_winding(edge) => count_sides(surface, edge.from, edge.to) == 2
+    :flat_shell(first, second) =>
+      first != second and surface.triangles[first].sorted() == surface.triangles[second].sorted()
+    :pinched_vertex(vertex) => is_pinched(surface, vertex)
+    :too_many_triangles | :not_finite(_) => false
+  }
+}
+
+test "a damaged mesh is refused for a true reason, or comes back whole" (seed: u32) {
+  var rng = random.new(seed), surface = random_surface(seed)
+  for _ in 0..=rng.below(3) { damage(edit surface, edit rng) }
+  has_open_edge =
+    surface.triangles.any(t => [0, 1, 2].any(i => is_open(surface, t[i], t[(i + 1) % 3])))
+
+  mesh = Mesh.new(surface.positions, surface.triangles) catch problem {
+    expect is_true_of(problem, surface)
+    if has_open_edge {
+      expect problem is :open_edge(_) | :missing_vertex(_, _) | :repeated_vertex(_, _)
+    }
+
+    return
+  }
+
+  expect not has_open_edge
+  expect in_order(mesh.triangles()) == in_order(surface.triangles)
+}
