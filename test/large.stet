@@ -1,0 +1,52 @@
+// Checks the rules on parts of about a million triangles, which also puts the build on several
+// cores.
+
+import walkmesh { Mesh }
+import ../demo/shapes { Shape, cylinder, flange }
+
+fn main() {
+  band = 2 * 50 * 1500
+  check_part(flange(50, 1500), [band, band, 3 * band, band, band])
+
+  // If walks around its two fans weren't short, this would take many minutes.
+  check_part(cylinder(250_000), [250_000, 500_000, 250_000])
+}
+
+// Each face's triangles are consecutive in the shape's list.
+fn check_part(shape: Shape, face_sizes: [Int]) {
+  mesh = Mesh.new(shape.positions, shape.triangles)
+  ensure(mesh.triangle_count() == shape.triangles.size, "the number of triangles changed")
+  ensure(
+    100 * mesh.link_bytes() <= 51 * 24 * shape.triangles.size,
+    "it takes over 51% of the usual space",
+  )
+
+  listed = mesh.triangles()
+  found = shape.triangles.map(given => {
+    triangle = mesh.find_triangle(given) else panic("a triangle was lost")
+    [a, b, c] = given
+    ensure([[a, b, c], [b, c, a], [c, a, b]].has(listed[Int(triangle)]), "a triangle changed")
+    triangle
+  })
+
+  var start = 0
+  for size in face_sizes {
+    face = mesh.select_face(found[start + size / 2], 30.0)
+    ensure(face.sorted() == found[start..start + size].sorted(), "the wrong face was selected")
+    start += size
+  }
+
+  last = shape.triangles.size - 1
+  _ = Mesh.new(shape.positions, shape.triangles[..last]) catch :open_edge(edge) {
+    return ensure(
+      shape.triangles[last].has(edge.from) and shape.triangles[last].has(edge.to),
+      "the wrong edge was named",
+    )
+  }
+
+  panic("a mesh with a hole was accepted")
+}
+
+fn ensure(holds: Bool, otherwise: Str) {
+  if not holds { panic("{otherwise}") }
+}
