@@ -26,9 +26,9 @@ pub spec fn is_well_formed(triangle: [Vertex; 3], vertex_count: Int) -> Bool {
   }
 }
 
-// Returns each corner's opposite, for triangles that have passed `check_triangles`. An open edge is
-// reported ahead of any other bad edge.
+// Returns each corner's opposite. An open edge is reported ahead of any other bad edge.
 pub fn find_opposites(triangles: [[Vertex; 3]], vertex_count: Size) -> List<u32> fails Problem {
+  proved require every triangle in triangles { is_well_formed(triangle, vertex_count) }
   tested claim if succeeds {
     every corner in 0..3 * triangles.size {
       edge_facing(triangles, corner).from == edge_facing(triangles, result[corner]).to
