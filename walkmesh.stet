@@ -3,7 +3,6 @@
 
 pub module
 
-import arrays
 import vectors { Vec3 }
 import ./src/corners { triangle_of }
 import ./src/geometry { AngleLimit }
@@ -86,7 +85,12 @@ pub fn Mesh.find_triangle(self, vertices: [Vertex; 3]) -> Triangle? {
 pub fn Mesh.neighbors(self, triangle: Triangle) -> [Triangle; 3] {
   require Int(triangle) < @triangle_count()
 
-  arrays.map([0, 1, 2], i => triangle_of(@links.opposite(3 * Int(triangle) + i)))
+  var across = [triangle; 3]
+  for i in 0..3 {
+    across[i] = triangle_of(@links.opposite(3 * Int(triangle) + i))
+  }
+
+  across
 }
 
 // An edge that leaves a ring's center. The triangle winds from the center to `vertex`, and on to

@@ -1,8 +1,6 @@
 // Grows a smooth face outward from one triangle, breadth first.
 
-import arrays
 import bitset { BitSet }
-import hint
 import vectors { Vec3 }
 import ./corners { Triangle, Vertex }
 import ./geometry { AngleLimit, unit_normal }
@@ -97,8 +95,6 @@ type Stretch { facet: Facet, corner: Size, low: F64, high: F64 }
 // a face in two, and spreading freely through them could leak along a sharp edge. So this follows
 // the edge through the slivers, to the real triangles that touch some length of it.
 fn Search.cross_slivers(edit self, facet: Facet, normal: Vec3<F64>, i: Size) {
-  hint.no_inline()
-
   // The slivers all lie on the edge's line, so one coordinate orders their vertices exactly.
   from = @positions[facet.vertices[(i + 1) % 3]].to_f64()
   to = @positions[facet.vertices[(i + 2) % 3]].to_f64()
@@ -119,7 +115,7 @@ fn Search.cross_slivers(edit self, facet: Facet, normal: Vec3<F64>, i: Size) {
       continue
     }
 
-    places = arrays.map(neighbor.vertices, vertex => sign * F64(@positions[vertex].component(axis)))
+    places = neighbor.vertices.map(vertex => sign * F64(@positions[vertex].component(axis)))
     for corner in 0..3 {
       low = max(stretch.low, places[(corner + 1) % 3])
       high = min(stretch.high, places[(corner + 2) % 3])
