@@ -13,3 +13,10 @@
 5. A triangle's neighbors really share its edges, and a ring goes once around its vertex, in order.
 6. The mesh takes roughly half the usual space.
 7. Finding a vertex number takes a short walk, even where thousands of triangles meet.
+
+## Other rules
+- An edge is open if exactly one triangle has it, going by vertex numbers and not by positions. It's named in the direction that its triangle winds.
+- A refusal names one problem. Bad vertex numbers come first, then open edges, and then the rest.
+- A vertex that no triangle uses may have any position, even one that isn't finite.
+- A mesh with no triangles is accepted. So are shells that face inward or pass through each other.
+- The same input always gives the same triangle numbers, on any number of cores.
