@@ -1,7 +1,8 @@
 // Checks the rules on parts of about a million triangles, which also puts the build on several
 // cores.
 
-import walkmesh { Mesh }
+import walkmesh { Mesh, Triangle }
+import ../bench/parts { plate }
 import ../demo/shapes { Shape, cylinder, flange }
 
 fn main() {
@@ -10,7 +11,35 @@ fn main() {
 
   // If walks around its two fans weren't short, this would take many minutes.
   check_part(cylinder(250_000), [250_000, 500_000, 250_000])
+
+  // These digests are from before any tuning, when a build and a click took one step at a time.
+  ensure(digest(plate(500).shape) == 0xd20715eb17d0682d, "the plate's answers changed")
+  ensure(
+    digest(plate(500).scrambled().shape) == 0xef368f5723c72941,
+    "the shuffled plate's answers changed",
+  )
 }
+
+// Mixes a mesh's triangles, rings and some of its faces, in the order that they come in.
+fn digest(shape: Shape) -> u64 {
+  mesh = Mesh.new(shape.positions, shape.triangles)
+  var sum = u64(mesh.link_bytes())
+  for [a, b, c] in mesh.triangles() { sum = mix(mix(mix(sum, a), b), c) }
+  for center in 0..shape.positions.size {
+    for spoke in mesh.ring(u32(center)) { sum = mix(mix(sum, spoke.vertex), u32(spoke.triangle)) }
+  }
+
+  for click, angle in [0.0, 0.1, 0.5, 1.0, 3.75, 15.0, 45.0, 89.0, 90.0, 180.0] {
+    for triangle in mesh.select_face(Triangle(u32(click * shape.triangles.size / 10)), angle) {
+      [a, b, c] = mesh.vertices(triangle)
+      sum = mix(mix(mix(sum, a), b), c)
+    }
+  }
+
+  sum
+}
+
+fn mix(sum: u64, value: u32) -> u64 { sum *% 1_000_003 +% u64(value) }
 
 // Each face's triangles are consecutive in the shape's list.
 fn check_part(shape: Shape, face_sizes: [Int]) {

@@ -3,7 +3,7 @@ import walkmesh { Mesh, Problem }
 import ./plain { count_sides, in_order, is_open, is_pinched }
 import ./surfaces { Surface, random_surface }
 
-fn damage(edit surface: Surface, edit rng: Rng) {
+pub fn damage(edit surface: Surface, edit rng: Rng) {
   index = rng.below(surface.triangles.size)
   [a, b, c] = surface.triangles[index]
   other = u32(rng.below(surface.positions.size + 1))

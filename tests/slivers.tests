@@ -1,6 +1,6 @@
 // Triangles with no area mustn't change which of the real ones are selected.
 
-import random
+import random { Rng }
 import vectors { vec3 }
 import ../demo/shapes { Shape, revolve }
 import ./plain { in_order }
@@ -8,7 +8,7 @@ import ./selecting { face_of }
 import ./surfaces { rotated }
 
 // A cube that records which of its six sides each triangle is on. A sliver is on none.
-type Cube { shape: Shape, sides: List<Int?> }
+pub data Cube { shape: Shape, sides: List<Int?> }
 
 fn Cube.new() -> Cube {
   positions = List.filled_by(8, i => vec3(F32(i % 2), F32(i / 2 % 2), F32(i / 4)))
@@ -44,12 +44,18 @@ fn Cube.crack(edit self, index: Int, start: Int, at_end: Bool) {
   @sides.push(none)
 }
 
-test "slivers neither split a cube's side nor join it to another" (seed: u32) {
-  var rng = random.new(seed), cube = Cube.new()
+pub fn cracked_cube(edit rng: Rng) -> Cube {
+  var cube = Cube.new()
   for _ in 0..rng.below(24) {
     cube.crack(rng.below(cube.sides.size), rng.below(3), rng.below(2) == 0)
   }
 
+  cube
+}
+
+test "slivers neither split a cube's side nor join it to another" (seed: u32) {
+  var rng = random.new(seed)
+  cube = cracked_cube(edit rng)
   for clicked, side in cube.sides {
     var expected = List<[u32; 3]>()
     for other, triangle in cube.shape.triangles {

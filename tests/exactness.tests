@@ -1,0 +1,72 @@
+// However the package is tuned, its answers stay those of the plain table, in the same order.
+
+import random { Rng }
+import walkmesh { Degrees, Mesh, Triangle }
+import ../demo/shapes { Shape, cylinder, flange }
+import ./damage { damage }
+import ./plain_table { PlainTable }
+import ./slivers { cracked_cube }
+import ./surfaces { Surface, random_surface }
+
+fn expect_plain_answers(surface: Surface, edit rng: Rng) {
+  plain = PlainTable.new(surface)
+  mesh = Mesh.new(surface.positions, surface.triangles)
+  expect mesh.triangles() == plain.triangles
+  for index, vertices in plain.triangles {
+    triangle = Triangle(u32(index))
+    expect mesh.vertices(triangle) == vertices
+    expect mesh.find_triangle(vertices) == triangle
+    expect mesh.neighbors(triangle).map(neighbor => Int(neighbor)) == plain.neighbors(index)
+  }
+
+  for center in 0..surface.positions.size {
+    spokes = mesh.ring(u32(center)).map(spoke => (spoke.vertex, Int(spoke.triangle)))
+    expect spokes == plain.ring(center)
+  }
+
+  for angle in [0.0, rng.float(), 45.0 * rng.float(), F64(rng.below(181))] {
+    clicked = rng.below(plain.triangles.size)
+    face = mesh.select_face(Triangle(u32(clicked)), Degrees(angle))
+    expect face.map(triangle => Int(triangle)) == plain.select_face(clicked, Degrees(angle))
+  }
+}
+
+fn surface_of(shape: Shape) -> Surface {
+  Surface { positions: shape.positions, triangles: shape.triangles }
+}
+
+test "generated surfaces, some with vertices that aren't used" (seed: u32) {
+  var rng = random.new(seed), surface = random_surface(seed)
+  for _ in 0..rng.below(2) * rng.below(100) { _ = surface.add_vertex(edit rng) }
+  expect_plain_answers(surface.shuffled(edit rng), edit rng)
+}
+
+test "cubes full of slivers" (seed: u32) {
+  var rng = random.new(seed)
+  expect_plain_answers(surface_of(cracked_cube(edit rng).shape), edit rng)
+}
+
+test "turned parts, in order and not" {
+  var rng = random.new(1)
+  surface = surface_of(each(cylinder(3), cylinder(33), cylinder(400), flange(4, 30)))
+  expect_plain_answers(
+    if each(true, false) { surface } else { surface.shuffled(edit rng) },
+    edit rng,
+  )
+}
+
+test "a damaged mesh is refused for the same reason" (seed: u32) {
+  var rng = random.new(seed), surface = random_surface(seed)
+  for _ in 0..=rng.below(3) { damage(edit surface, edit rng) }
+  _ = Mesh.new(surface.positions, surface.triangles) catch problem {
+    if problem is :missing_vertex(_, _) | :repeated_vertex(_, _) { return }
+    _ = PlainTable.new(surface) catch plain_problem {
+      expect problem == plain_problem
+      return
+    }
+
+    panic("a sound mesh was refused")
+  }
+
+  expect_plain_answers(surface, edit rng)
+}
