@@ -4,7 +4,7 @@
 pub module
 
 import vectors { Vec3 }
-import ./src/corners { triangle_of }
+import ./src/corners { next_slot, previous_slot, slot_of, triangle_of }
 import ./src/geometry { AngleLimit }
 import ./src/opposite_table { CornerRing, OppositeTable }
 import ./src/problem
@@ -50,19 +50,12 @@ pub fn Mesh.link_bytes(self) -> Int { @links.bytes() }
 pub fn Mesh.vertices(self, triangle: Triangle) -> [Vertex; 3] {
   require Int(triangle) < @triangle_count()
 
-  @links.vertices(triangle)
+  @links.vertices(u32(triangle))
 }
 
 // Returns `vertices` for each triangle in turn, as for an index buffer. It's faster than asking for
-// each one, since it circles each vertex only once.
-pub fn Mesh.triangles(self) -> List<[Vertex; 3]> {
-  var all = List.filled(@triangle_count(), [u32(0); 3])
-  for vertex in 0..@positions.size {
-    for corner in @links.corners_around(u32(vertex)) { all[corner / 3][corner % 3] = u32(vertex) }
-  }
-
-  all
-}
+// each one, since it takes many walks at once, on all cores.
+pub fn Mesh.triangles(self) -> List<[Vertex; 3]> { @links.all_vertices() }
 
 // Finds the triangle that has these vertices in this winding, whichever of them is first.
 pub fn Mesh.find_triangle(self, vertices: [Vertex; 3]) -> Triangle? {
@@ -72,9 +65,10 @@ pub fn Mesh.find_triangle(self, vertices: [Vertex; 3]) -> Triangle? {
   loop {
     for i in 0..3 {
       corner = try rings[i].next()
-      if @links.vertex(corners.next(corner)) == vertices[(i + 1) % 3]
-          and @links.vertex(corners.previous(corner)) == vertices[(i + 2) % 3] {
-        return triangle_of(corner)
+      (triangle, slot) = (triangle_of(corner), slot_of(corner))
+      if @links.vertex(triangle, next_slot(slot)) == vertices[(i + 1) % 3]
+          and @links.vertex(triangle, previous_slot(slot)) == vertices[(i + 2) % 3] {
+        return Triangle(triangle)
       }
     }
   }
@@ -87,7 +81,7 @@ pub fn Mesh.neighbors(self, triangle: Triangle) -> [Triangle; 3] {
 
   var across = [triangle; 3]
   for i in 0..3 {
-    across[i] = triangle_of(@links.opposite(3 * Int(triangle) + i))
+    across[i] = Triangle(triangle_of(@links.opposite(u32(triangle), i)))
   }
 
   across
@@ -104,13 +98,18 @@ pub type Ring { links: read OppositeTable, centers: CornerRing }
 pub fn Mesh.ring(self, center: Vertex) -> Ring {
   require center < @positions.size
 
+  @links.prefetch_ring(center)
   Ring { links: @links, centers: @links.corners_around(center) }
 }
 
 pub Ring is Iterator {
   fn next(edit self) -> Spoke? {
     corner = try @centers.next()
-    Spoke { vertex: @links.vertex(corners.next(corner)), triangle: triangle_of(corner) }
+    triangle = triangle_of(corner)
+    Spoke {
+      vertex: @links.vertex(triangle, next_slot(slot_of(corner))),
+      triangle: Triangle(triangle),
+    }
   }
 }
 

@@ -1,5 +1,5 @@
-// Triangle t has the corners 3t, 3t + 1 and 3t + 2, in winding order. Each corner faces the edge
-// between the other two, and its opposite is the corner that faces that edge from the other side.
+// A triangle has three corners, in winding order. Each corner faces the edge between the other two,
+// and its opposite is the corner that faces that edge from the other side.
 
 // A vertex is its position's place in the caller's list.
 pub type Vertex = u32
@@ -10,27 +10,54 @@ pub type Triangle = distinct u32
 // An edge in the direction that its triangle winds.
 pub data Edge { from: Vertex, to: Vertex }
 
-// A link has 32 bits, in which it has to number the corners and the signposts.
+// A corner's place in its triangle.
+pub type Slot = Int where 0 <= it < 3
+
+// A corner has its slot in the top two bits and its triangle in the rest, so that a walk never has
+// to divide.
+pub type Corner = u32
+
 pub const max_triangles = 1 << 30
 
-pub fn triangle_of(corner: Size) -> Triangle { Triangle(u32(corner / 3)) }
+pub inline fn corner_at(triangle: u32, slot: Slot) -> Corner {
+  require triangle < max_triangles
 
-pub fn next(corner: Size) -> Int {
-  claim result / 3 == corner / 3 and result % 3 == (corner + 1) % 3
-
-  if corner % 3 == 2 { corner - 2 } else { corner + 1 }
+  (u32(slot) << 30) | triangle
 }
 
-pub fn previous(corner: Size) -> Int {
-  claim result / 3 == corner / 3 and result % 3 == (corner + 2) % 3
+pub inline fn triangle_of(corner: Corner) -> u32 { corner & (max_triangles - 1) }
 
-  if corner % 3 == 0 { corner + 2 } else { corner - 1 }
+pub inline fn slot_of(corner: Corner) -> Slot { corner >> 30 }
+
+// These are tables, since a branch on a slot can't be predicted.
+const next_slots: [Slot; 3] = [1, 2, 0]
+const previous_slots: [Slot; 3] = [2, 0, 1]
+
+pub inline fn next_slot(slot: Slot) -> Slot { next_slots[slot] }
+
+pub inline fn previous_slot(slot: Slot) -> Slot { previous_slots[slot] }
+
+pub inline fn next(corner: Corner) -> Corner {
+  require corner >> 30 < 3
+  tested claim triangle_of(result) == triangle_of(corner)
+  tested claim slot_of(result) == (slot_of(corner) + 1) % 3
+
+  corner_at(triangle_of(corner), next_slot(slot_of(corner)))
 }
 
-pub fn vertex_at(triangles: [[Vertex; 3]], corner: Size) -> Vertex {
-  triangles[corner / 3][corner % 3]
+pub inline fn previous(corner: Corner) -> Corner {
+  require corner >> 30 < 3
+  tested claim triangle_of(result) == triangle_of(corner)
+  tested claim slot_of(result) == (slot_of(corner) + 2) % 3
+
+  corner_at(triangle_of(corner), previous_slot(slot_of(corner)))
 }
 
-pub fn edge_facing(triangles: [[Vertex; 3]], corner: Size) -> Edge {
-  Edge { from: vertex_at(triangles, next(corner)), to: vertex_at(triangles, previous(corner)) }
+// Looks a corner up in a list that has an item for each, such as its vertex or its opposite.
+pub inline fn at_corner(items: [[u32; 3]], corner: Corner) -> u32 {
+  items[triangle_of(corner)][slot_of(corner)]
+}
+
+pub fn edge_facing(triangles: [[Vertex; 3]], corner: Corner) -> Edge {
+  Edge { from: at_corner(triangles, next(corner)), to: at_corner(triangles, previous(corner)) }
 }

@@ -1,7 +1,7 @@
 // The first stage of a build, which checks the triangles and finds each corner's opposite.
 
 import parallel
-import ./corners { Vertex, edge_facing, max_triangles }
+import ./corners { Corner, Vertex, at_corner, corner_at, edge_facing, max_triangles }
 import ./problem { Problem }
 
 // Checks that each triangle has three different vertices, and that they exist.
@@ -27,19 +27,22 @@ pub spec fn is_well_formed(triangle: [Vertex; 3], vertex_count: Int) -> Bool {
 }
 
 // Returns each corner's opposite. An open edge is reported ahead of any other bad edge.
-pub fn find_opposites(triangles: [[Vertex; 3]], vertex_count: Size) -> List<u32> fails Problem {
+pub fn find_opposites(triangles: [[Vertex; 3]], vertex_count: Size) -> List<[Corner; 3]>
+    fails Problem {
   proved require every triangle in triangles { is_well_formed(triangle, vertex_count) }
   tested claim if succeeds {
-    every corner in 0..3 * triangles.size {
-      edge_facing(triangles, corner).from == edge_facing(triangles, result[corner]).to
-        and result[result[corner]] == corner
+    every index in 0..triangles.size {
+      every slot in 0..3 {
+        triangles[index][(slot + 1) % 3] == edge_facing(triangles, result[index][slot]).to
+          and at_corner(result, result[index][slot]) == corner_at(u32(index), slot)
+      }
     }
   }
 
   var buckets = bucket_sides(triangles, vertex_count)
   buckets.sort_each()
 
-  var opposites = List.filled(3 * triangles.size, u32(0))
+  var opposites = List.filled(triangles.size, [u32(0); 3])
   var other_problem: Problem? = none
   var start = 0
   for end in buckets.ends {
@@ -64,8 +67,8 @@ pub fn find_opposites(triangles: [[Vertex; 3]], vertex_count: Size) -> List<u32>
         other_problem = :mixed_winding(edge)
       }
 
-      opposites[corner] = opposite
-      opposites[opposite] = corner
+      opposites[corners.triangle_of(corner)][corners.slot_of(corner)] = opposite
+      opposites[corners.triangle_of(opposite)][corners.slot_of(opposite)] = corner
       at += count
     }
   }
@@ -79,13 +82,13 @@ pub fn find_opposites(triangles: [[Vertex; 3]], vertex_count: Size) -> List<u32>
 type Side = u64
 
 fn pack_side(high: Vertex, corner: u32) -> Side {
-  claim high_end(result) == high and facing_corner(result) == corner
+  tested claim high_end(result) == high and facing_corner(result) == corner
 
-  (u64(high) << 32) + u64(corner)
+  (u64(high) << 32) + u64(corner.rotate_left(2))
 }
 
 fn high_end(side: Side) -> Vertex { u32(side >> 32) }
-fn facing_corner(side: Side) -> u32 { u32.wrap(side) }
+fn facing_corner(side: Side) -> Corner { u32.wrap(side).rotate_right(2) }
 
 // Vertex v's bucket stops at `ends[v]`, and has the sides of the edges whose lower vertex is v.
 type Buckets { sides: List<Side>, ends: List<u32> }
@@ -106,7 +109,7 @@ fn bucket_sides(triangles: [[Vertex; 3]], vertex_count: Size) -> Buckets {
     for i in 0..3 {
       (from, to) = (triangle[(i + 1) % 3], triangle[(i + 2) % 3])
       edit cursor = cursors[min(from, to)]
-      sides[cursor] = pack_side(max(from, to), u32(3 * index + i))
+      sides[cursor] = pack_side(max(from, to), corner_at(u32(index), i))
       cursor += 1
     }
   }

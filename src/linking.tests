@@ -4,11 +4,10 @@ const tetrahedron: List<[Vertex; 3]> = [[0, 2, 1], [0, 1, 3], [1, 2, 3], [2, 0, 
 
 test "opposite corners face the same edge from either side" {
   opposites = find_opposites(tetrahedron, 4)
-  expect opposites.size == 12
-  for corner, opposite in opposites {
-    edge = edge_facing(tetrahedron, corner)
-    expect edge_facing(tetrahedron, opposite) == Edge { from: edge.to, to: edge.from }
-  }
+  expect opposites.size == 4
+  (index, slot) = (each(0..4), each(0..3))
+  edge = edge_facing(tetrahedron, corner_at(u32(index), slot))
+  expect edge_facing(tetrahedron, opposites[index][slot]) == Edge { from: edge.to, to: edge.from }
 }
 
 test "an open edge is named" {

@@ -5,7 +5,10 @@
 // leads to the anchor, whose place in the table gives the vertex's number.
 
 import parallel
-import ./corners { Triangle, Vertex, next }
+import ./corners {
+  Corner, Slot, Vertex, at_corner, corner_at, next, next_slot, previous, previous_slot, slot_of,
+  triangle_of,
+}
 import ./linking { check_triangles, find_opposites }
 import ./numbering { Numbering }
 import ./pairing { find_anchors, no_anchor }
@@ -16,11 +19,13 @@ import ./problem { Problem }
 // from its anchor. Ordinary rings have none.
 const signpost_spacing = 32
 
-type Signpost { vertex: Vertex, opposite: u32 }
+type Signpost { vertex: Vertex, opposite: Corner }
 
-// Each corner has a link, which is the number of its opposite. A corner with a signpost has
-// `links.size` plus the signpost's index instead.
-pub type OppositeTable { links: List<u32>, signposts: List<Signpost>, numbering: Numbering }
+// A corner's link is its opposite. If it has a signpost, it's this plus the signpost's index, which
+// no corner can be.
+const first_signpost: u32 = 3 << 30
+
+pub type OppositeTable { links: List<[u32; 3]>, signposts: List<Signpost>, numbering: Numbering }
 
 pub fn OppositeTable.new(triangles: [[Vertex; 3]], vertex_count: Size) -> OppositeTable
     fails Problem {
@@ -40,37 +45,41 @@ pub fn OppositeTable.new(triangles: [[Vertex; 3]], vertex_count: Size) -> Opposi
   sorted
 }
 
-fn sort_by_anchor(opposites: [u32], anchors: [u32]) -> OppositeTable {
+fn sort_by_anchor(opposites: [[Corner; 3]], anchors: [Corner]) -> OppositeTable {
   // Where each triangle's first corner goes, which gives both its new place and its rotation.
-  var destinations = List.filled(opposites.size / 3, no_anchor), numbering = Numbering.new()
+  var destinations = List.filled(opposites.size, no_anchor), numbering = Numbering.new()
   for vertex, anchor in anchors {
     if anchor == no_anchor { continue }
-    destinations[anchor / 3] = 3 * numbering.add(u32(vertex)) + (3 - anchor % 3) % 3
+    destinations[triangle_of(anchor)] =
+      corner_at(numbering.add(u32(vertex)), (3 - slot_of(anchor)) % 3)
   }
 
-  var free = 3 * numbering.count
+  var free = numbering.count
   for edit destination in destinations {
     if destination != no_anchor { continue }
-    destination = free
-    free += 3
+    destination = corner_at(free, 0)
+    free += 1
   }
 
-  var links = List.filled(opposites.size, u32(0))
-  for corner, opposite in opposites {
-    links[moved(destinations, u32(corner))] = moved(destinations, opposite)
+  var links = List.filled(opposites.size, [u32(0); 3])
+  for index, across in opposites {
+    for slot, opposite in across {
+      corner = moved(destinations, corner_at(u32(index), slot))
+      links[triangle_of(corner)][slot_of(corner)] = moved(destinations, opposite)
+    }
   }
 
   OppositeTable { links, signposts: [], numbering }
 }
 
-// Returns a corner's number after the sort.
-fn moved(destinations: [u32], corner: u32) -> u32 {
+// Returns what a corner becomes in the sort.
+fn moved(destinations: [Corner], corner: Corner) -> Corner {
   // A triangle's corners stay together, and are rotated but never mirrored.
-  claim result / 3 == destinations[corner / 3] / 3
-  claim result % 3 == (destinations[corner / 3] + corner) % 3
+  tested claim triangle_of(result) == triangle_of(destinations[triangle_of(corner)])
+  tested claim slot_of(result) == (slot_of(destinations[triangle_of(corner)]) + slot_of(corner)) % 3
 
-  first = destinations[corner / 3]
-  if first % 3 + corner % 3 < 3 { first + corner % 3 } else { first + corner % 3 - 3 }
+  first = destinations[triangle_of(corner)]
+  corner_at(triangle_of(first), (slot_of(first) + slot_of(corner)) % 3)
 }
 
 fn count_degrees(triangles: [[Vertex; 3]], vertex_count: Size) -> List<u32> {
@@ -85,36 +94,154 @@ fn count_degrees(triangles: [[Vertex; 3]], vertex_count: Size) -> List<u32> {
 fn OppositeTable.add_signposts(edit self, vertex: Vertex) {
   ring = @corners_around(vertex).list()
   for i in signpost_spacing..ring.size by signpost_spacing {
-    link = u32(@links.size + @signposts.size)
-    @signposts.push(Signpost { vertex, opposite: replace(edit @links[ring[i]], link) })
+    link = first_signpost + u32(@signposts.size)
+    opposite = replace(edit @links[triangle_of(ring[i])][slot_of(ring[i])], link)
+    @signposts.push(Signpost { vertex, opposite })
   }
 }
 
-pub fn OppositeTable.triangle_count(self) -> Size { @links.size / 3 }
+pub fn OppositeTable.triangle_count(self) -> Size { @links.size }
 
 pub fn OppositeTable.bytes(self) -> Int {
-  4 * @links.size + 8 * @signposts.size + @numbering.bytes()
+  12 * @links.size + 8 * @signposts.size + @numbering.bytes()
 }
 
-pub fn OppositeTable.opposite(self, corner: Size) -> u32 {
-  link = @links[corner]
-  if link < @links.size { link } else { @signposts[link - @links.size].opposite }
+pub inline fn OppositeTable.opposite(self, triangle: u32, slot: Slot) -> Corner {
+  link = @links[triangle][slot]
+  if link < first_signpost { link } else { @signposts[link - first_signpost].opposite }
+}
+
+// A walk around a vertex enters each triangle at a tip, which is the corner that faces the edge it
+// crossed. In winding order, the vertex is at the tip's next corner. This returns the following
+// tip.
+inline fn OppositeTable.step_ahead(self, tip: Corner) -> Corner {
+  @opposite(triangle_of(tip), previous_slot(slot_of(tip)))
+}
+
+// Against the winding order, the vertex is at the tip's previous corner.
+inline fn OppositeTable.step_back(self, tip: Corner) -> Corner {
+  @opposite(triangle_of(tip), next_slot(slot_of(tip)))
 }
 
 // Returns the next corner around the same vertex, in winding order.
-fn OppositeTable.swing(self, corner: Size) -> Size { next(@opposite(next(corner))) }
+inline fn OppositeTable.swing(self, corner: Corner) -> Corner {
+  next(@opposite(triangle_of(corner), next_slot(slot_of(corner))))
+}
 
-pub fn OppositeTable.vertex(self, corner: Size) -> Vertex {
-  var at = corner
+// Looks at six corners of the ring at once, which is usually all of it. That's quicker than to stop
+// at the anchor, which takes a branch that can't be predicted.
+pub inline fn OppositeTable.vertex(self, triangle: u32, slot: Slot) -> Vertex {
+  ahead = @opposite(triangle, next_slot(slot))
+  behind = @opposite(triangle, previous_slot(slot))
+  second_ahead = @step_ahead(ahead)
+  second_behind = @step_back(behind)
+  third_ahead = @step_ahead(second_ahead)
+  @links.prefetch(triangle_of(third_ahead))
+
+  // Each of these is its triangle's number if the vertex is that triangle's first corner, and is
+  // too large for a triangle otherwise. Paired triangles come first, so the anchor's is the least.
+  least_ahead = min(min(ahead ^ (2 << 30), second_ahead ^ (2 << 30)), third_ahead ^ (2 << 30))
+  least_behind = min(behind ^ (1 << 30), second_behind ^ (1 << 30))
+  least = min(min(least_ahead, least_behind), (u32(slot) << 30) | triangle)
+  if least < @numbering.unskipped { least } else { @far_vertex(corner_at(triangle, slot), least) }
+}
+
+fn OppositeTable.far_vertex(self, corner: Corner, least: u32) -> Vertex {
+  if least < @numbering.count { return @numbering.vertex(least) }
+  var ahead = corner, behind = corner
   loop {
-    if @label(at) is some(vertex) { return vertex }
-    at = @swing(at)
+    if @label(ahead) is some(vertex) { return vertex }
+    behind = previous(@opposite(triangle_of(behind), previous_slot(slot_of(behind))))
+    if @label(behind) is some(vertex) { return vertex }
+    ahead = @swing(ahead)
   }
 }
 
-pub fn OppositeTable.vertices(self, triangle: Triangle) -> [Vertex; 3] {
-  first = 3 * Int(triangle)
-  [@vertex(first), @vertex(first + 1), @vertex(first + 2)]
+pub inline fn OppositeTable.vertices(self, triangle: u32) -> [Vertex; 3] {
+  [@vertex(triangle, 0), @vertex(triangle, 1), @vertex(triangle, 2)]
+}
+
+// A search for a corner's vertex. It goes both ways round in turn, and `near` is the tip that it
+// goes on from next. `place` is the corner's place in its batch.
+type Search { place: u32, near: Corner, far: Corner }
+
+const triangles_per_job = 1 << 14
+const triangles_per_batch = 128
+
+pub fn OppositeTable.all_vertices(self) -> List<[Vertex; 3]> {
+  var all = List.filled(@links.size, [u32(0); 3])
+  all.parallel_chunks(triangles_per_job, (start, edit job) => {
+    var searches =
+      List.filled(3 * min(job.size, triangles_per_batch), Search { place: 0, near: 0, far: 0 })
+    for at in 0..job.size by triangles_per_batch {
+      @fill_vertices(
+        u32(start + at),
+        edit job[at..min(at + triangles_per_batch, job.size)],
+        edit searches,
+      )
+    }
+  })
+
+  all
+}
+
+// Finds the vertices of consecutive triangles. The searches take turns at a step each, so that they
+// wait for memory together and not one after another.
+fn OppositeTable.fill_vertices(
+  self,
+  first: u32,
+  edit batch: [[Vertex; 3]],
+  edit searches: [Search],
+) {
+  count = @numbering.count
+  var unfinished = 0
+  for i, edit vertices in batch {
+    triangle = first + u32(i)
+    for slot in 0..3 {
+      ahead = @opposite(triangle, next_slot(slot))
+      behind = @opposite(triangle, previous_slot(slot))
+      least = min(min(ahead ^ (2 << 30), behind ^ (1 << 30)), (u32(slot) << 30) | triangle)
+      vertices[slot] = least
+      searches[unfinished] = Search { place: u32(4 * i + slot), near: ahead, far: behind }
+      unfinished += Int(least >= count)
+    }
+  }
+
+  for _ in 0..3 {
+    unfinished = @advance(edit batch, edit searches[..unfinished], 2, tip => @step_ahead(tip))
+    unfinished = @advance(edit batch, edit searches[..unfinished], 1, tip => @step_back(tip))
+  }
+
+  if unfinished == 0 and @numbering.unskipped == count { return }
+  for i, edit vertices in batch {
+    for slot, edit vertex in vertices {
+      if vertex >= @numbering.unskipped {
+        vertex = @far_vertex(corner_at(first + u32(i), slot), vertex)
+      }
+    }
+  }
+}
+
+// Takes a step of each search, moves the unfinished ones to the front, and counts them.
+inline fn OppositeTable.advance(
+  self,
+  edit batch: [[Vertex; 3]],
+  edit searches: [Search],
+  slot: u32,
+  step: fn(Corner) -> Corner,
+) -> Int {
+  for search in searches { @links.prefetch(triangle_of(search.near)) }
+
+  var unfinished = 0
+  for i in 0..searches.size {
+    Search { place, near, far } = searches[i]
+    tip = step(near)
+    batch[place / 4][place % 4] = tip ^ (slot << 30)
+    searches[unfinished] = Search { place, near: far, far: tip }
+    unfinished += Int((tip ^ (slot << 30)) >= @numbering.count)
+  }
+
+  unfinished
 }
 
 // A walk that has got as far as `corner`. Its `id` is for the caller to recognize it by.
@@ -133,8 +260,8 @@ pub fn OppositeTable.finish_walks(self, edit walks: List<Walk>, found: fn(u32, V
       }
 
       following = @swing(corner)
-      @links.prefetch(following)
-      walks[unfinished] = Walk { id, corner: u32(following) }
+      @links.prefetch(triangle_of(following))
+      walks[unfinished] = Walk { id, corner: following }
       unfinished += 1
     }
 
@@ -143,22 +270,35 @@ pub fn OppositeTable.finish_walks(self, edit walks: List<Walk>, found: fn(u32, V
 }
 
 // Returns a corner's vertex if the corner is an anchor or has a signpost.
-fn OppositeTable.label(self, corner: Size) -> Vertex? {
-  if corner % 3 == 0 and corner / 3 < @numbering.count { return @numbering.vertex(corner / 3) }
-  link = @links[corner]
-  if link < @links.size { none } else { @signposts[link - @links.size].vertex }
+inline fn OppositeTable.label(self, corner: Corner) -> Vertex? {
+  if corner < @numbering.count { return @numbering.vertex(corner) }
+  link = at_corner(@links, corner)
+  if link < first_signpost { none } else { @signposts[link - first_signpost].vertex }
 }
 
 // The corners at one vertex, starting from its anchor.
-pub type CornerRing { owner: read OppositeTable, anchor: Size?, upcoming: Size? }
+pub type CornerRing { owner: read OppositeTable, anchor: Corner?, upcoming: Corner? }
 
 pub fn OppositeTable.corners_around(self, vertex: Vertex) -> CornerRing {
-  anchor = @numbering.triangle(vertex).map(triangle => 3 * Int(triangle))
+  anchor = @numbering.triangle(vertex)
   CornerRing { owner: self, anchor, upcoming: anchor }
 }
 
+// Starts to load a ring's triangles and their neighbors. It goes both ways round, so it waits for
+// memory half as many times as the ring's own walk would.
+pub fn OppositeTable.prefetch_ring(self, vertex: Vertex) {
+  anchor = @numbering.triangle(vertex) else return
+  @links.prefetch(triangle_of(@links[anchor][0]))
+  var ahead = @opposite(anchor, 1), behind = @opposite(anchor, 2)
+  for _ in 0..3 {
+    @links.prefetch(triangle_of(@step_back(ahead)))
+    @links.prefetch(triangle_of(@step_ahead(behind)))
+    (ahead, behind) = (@step_ahead(ahead), @step_back(behind))
+  }
+}
+
 pub CornerRing is Iterator {
-  fn next(edit self) -> Size? {
+  fn next(edit self) -> Corner? {
     corner = try @upcoming
     following = @owner.swing(corner)
     @upcoming = if following == @anchor { none } else { following }

@@ -4,15 +4,18 @@
 // paired already, so the triangle beyond it has at most one new vertex, and is paired with that.
 
 import bitset { BitSet }
-import ./corners { Vertex, next, previous, vertex_at }
+import ./corners { Corner, Vertex, at_corner, corner_at, next, previous, triangle_of }
 import ./problem { Problem }
 
 // Stands for the anchor of a vertex that no triangle uses. It's above every corner's number.
 pub const no_anchor: u32 = 0xffff_ffff
 
 // Returns each vertex's anchor, which is its corner in the triangle that it's paired with.
-pub fn find_anchors(triangles: [[Vertex; 3]], opposites: [u32], vertex_count: Size) -> List<u32>
-    fails Problem {
+pub fn find_anchors(
+  triangles: [[Vertex; 3]],
+  opposites: [[Corner; 3]],
+  vertex_count: Size,
+) -> List<Corner> fails Problem {
   var anchors = List.filled(vertex_count, no_anchor)
   var visited = BitSet.new(), entrances = Deque<u32>()
   for seed in 0..triangles.size {
@@ -21,25 +24,25 @@ pub fn find_anchors(triangles: [[Vertex; 3]], opposites: [u32], vertex_count: Si
     // A shell's first triangle has three new vertices, so two of them take its neighbors. Those
     // three triangles form a disk, which can't cut the rest of the shell in two. Only a shell of
     // two triangles lacks them, and it has too few for any pairing.
-    first = 3 * seed
-    second = next(opposites[first + 2])
-    third = previous(opposites[first + 1])
-    if second / 3 == third / 3 { fail :flat_shell(seed, second / 3) }
+    first = corner_at(u32(seed), 0)
+    second = next(opposites[seed][2])
+    third = previous(opposites[seed][1])
+    if triangle_of(second) == triangle_of(third) { fail :flat_shell(seed, triangle_of(second)) }
     for corner in [first, second, third] {
-      anchors[vertex_at(triangles, corner)] = u32(corner)
-      visited.add(corner / 3)
+      anchors[at_corner(triangles, corner)] = corner
+      visited.add(triangle_of(corner))
     }
 
-    visited.add(opposites[first] / 3)
-    entrances.push_back(opposites[first])
+    visited.add(triangle_of(opposites[seed][0]))
+    entrances.push_back(opposites[seed][0])
     while entrances.pop_front() is some(tip) {
-      edit anchor = anchors[vertex_at(triangles, tip)]
+      edit anchor = anchors[at_corner(triangles, tip)]
       if anchor == no_anchor { anchor = tip }
       for corner in [next(tip), previous(tip)] {
-        entrance = opposites[corner]
-        if not visited.add(entrance / 3) { continue }
-        triangles.prefetch(entrance / 3)
-        opposites.prefetch(entrance)
+        entrance = at_corner(opposites, corner)
+        if not visited.add(triangle_of(entrance)) { continue }
+        triangles.prefetch(triangle_of(entrance))
+        opposites.prefetch(triangle_of(entrance))
         entrances.push_back(entrance)
       }
     }

@@ -5,8 +5,8 @@ test "each vertex is paired with one of its triangles, and no two with the same"
   surface = random_surface(seed)
   count = surface.positions.size
   anchors = find_anchors(surface.triangles, find_opposites(surface.triangles, count), count)
-  for vertex, anchor in anchors { expect vertex_at(surface.triangles, anchor) == vertex }
-  expect Set.of(anchors.map(anchor => anchor / 3)).size == count
+  for vertex, anchor in anchors { expect at_corner(surface.triangles, anchor) == vertex }
+  expect Set.of(anchors.map(triangle_of)).size == count
 }
 
 test "two triangles back to back can't be paired with their three vertices" {

@@ -2,7 +2,7 @@
 
 import bitset { BitSet }
 import vectors { Vec3 }
-import ./corners { Triangle, Vertex }
+import ./corners { Corner, Triangle, Vertex, slot_of, triangle_of }
 import ./geometry { AngleLimit, unit_normal }
 import ./opposite_table { OppositeTable, Walk }
 
@@ -10,14 +10,12 @@ import ./opposite_table { OppositeTable, Walk }
 // normal is rounded the same way from whichever side it's reached.
 type Facet { triangle: u32, vertices: [Vertex; 3] }
 
-fn Facet.corner(self, i: Size) -> Size { 3 * Int(@triangle) + i }
-
 // Returns the neighbor across from corner i, given the one corner whose vertex isn't shared.
-fn Facet.across(self, i: Size, tip: u32, tip_vertex: Vertex) -> Facet {
+fn Facet.across(self, i: Size, tip: Corner, tip_vertex: Vertex) -> Facet {
   var vertices = [tip_vertex; 3]
-  vertices[(tip + 1) % 3] = @vertices[(i + 2) % 3]
-  vertices[(tip + 2) % 3] = @vertices[(i + 1) % 3]
-  Facet { triangle: tip / 3, vertices }
+  vertices[(slot_of(tip) + 1) % 3] = @vertices[(i + 2) % 3]
+  vertices[(slot_of(tip) + 2) % 3] = @vertices[(i + 1) % 3]
+  Facet { triangle: triangle_of(tip), vertices }
 }
 
 fn Facet.normal(self, positions: [Vec3<F32>]) -> Vec3<F64>? {
@@ -26,7 +24,7 @@ fn Facet.normal(self, positions: [Vec3<F32>]) -> Vec3<F64>? {
 }
 
 // A step out of the face, over the edge between a facet's corner and its opposite, `tip`.
-type Crossing { facet: Facet, normal: Vec3<F64>, corner: Size, tip: u32 }
+type Crossing { facet: Facet, normal: Vec3<F64>, corner: Size, tip: Corner }
 
 // Triangles are handled in batches, since a large mesh spends most of its time waiting for memory.
 const batch_size = 64
@@ -45,7 +43,7 @@ pub fn grow_face(
   clicked: Triangle,
   limit: AngleLimit,
 ) -> List<Triangle> {
-  start = Facet { triangle: u32(clicked), vertices: links.vertices(clicked) }
+  start = Facet { triangle: u32(clicked), vertices: links.vertices(u32(clicked)) }
   start_normal = start.normal(positions) else return [clicked]
 
   var search = Search { links, positions, limit }, face = List<Triangle>()
@@ -57,8 +55,8 @@ pub fn grow_face(
       (facet, normal) = search.frontier.pop_front() else break
       face.push(Triangle(facet.triangle))
       for corner in 0..3 {
-        tip = links.opposite(facet.corner(corner))
-        if search.reached.has(tip / 3) { continue }
+        tip = links.opposite(facet.triangle, corner)
+        if search.reached.has(triangle_of(tip)) { continue }
         walks.push(Walk { id: u32(crossings.size), corner: tip })
         crossings.push(Crossing { facet, normal, corner, tip })
       }
@@ -82,7 +80,7 @@ fn Search.reach(edit self, facet: Facet, normal: Vec3<F64>) {
 // Spreads over an edge, unless it's too sharp.
 fn Search.cross(edit self, crossing: Crossing, tip_vertex: Vertex) {
   Crossing { facet, normal, corner, tip } = crossing
-  if @reached.has(tip / 3) { return }
+  if @reached.has(triangle_of(tip)) { return }
   neighbor = facet.across(corner, tip, tip_vertex)
   beyond = neighbor.normal(@positions) else return @cross_slivers(facet, normal, corner)
   if @limit.allows(normal, beyond) { @reach(neighbor, beyond) }
@@ -108,8 +106,9 @@ fn Search.cross_slivers(edit self, facet: Facet, normal: Vec3<F64>, i: Size) {
   ]
 
   while pending.pop() is some(stretch) {
-    tip = @links.opposite(stretch.facet.corner(stretch.corner))
-    neighbor = stretch.facet.across(stretch.corner, tip, @links.vertex(tip))
+    tip = @links.opposite(stretch.facet.triangle, stretch.corner)
+    neighbor =
+      stretch.facet.across(stretch.corner, tip, @links.vertex(triangle_of(tip), slot_of(tip)))
     if neighbor.normal(@positions) is some(beyond) {
       if @limit.allows(normal, beyond) { @reach(neighbor, beyond) }
       continue
