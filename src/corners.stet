@@ -53,7 +53,9 @@ pub inline fn previous(corner: Corner) -> Corner {
   corner_at(triangle_of(corner), previous_slot(slot_of(corner)))
 }
 
-// Looks a corner up in a list that has an item for each, such as its vertex or its opposite.
+// A corner's place in a list that has three items for each triangle.
+pub inline fn index_of(corner: Corner) -> Size { 3 * Int(triangle_of(corner)) + Int(corner >> 30) }
+
 pub inline fn at_corner(items: [[u32; 3]], corner: Corner) -> u32 {
   items[triangle_of(corner)][slot_of(corner)]
 }

@@ -1,13 +1,18 @@
-import ./corners { Edge }
+import random
+import ../tests/damage { damage }
+import ../tests/plain_table { plain_opposites }
+import ../tests/surfaces { random_surface }
+import ./corners { corner_at }
 
 const tetrahedron: List<[Vertex; 3]> = [[0, 2, 1], [0, 1, 3], [1, 2, 3], [2, 0, 3]]
 
 test "opposite corners face the same edge from either side" {
   opposites = find_opposites(tetrahedron, 4)
-  expect opposites.size == 4
+  expect opposites.size == 12
   (index, slot) = (each(0..4), each(0..3))
   edge = edge_facing(tetrahedron, corner_at(u32(index), slot))
-  expect edge_facing(tetrahedron, opposites[index][slot]) == Edge { from: edge.to, to: edge.from }
+  expect edge_facing(tetrahedron, opposites[3 * index + slot])
+    == Edge { from: edge.to, to: edge.from }
 }
 
 test "an open edge is named" {
@@ -36,4 +41,27 @@ test "a triangle needs three different vertices that exist" {
   check_triangles(tetrahedron, 4)
   expect check_triangles(tetrahedron, 3) fails :missing_vertex(1, 3)
   expect check_triangles([each([2, 2, 0], [2, 0, 2], [0, 2, 2])], 3) fails :repeated_vertex(0, 2)
+}
+
+test "however the work is cut up, it gives the plain opposites or the plain refusal" (seed: u32) {
+  var rng = random.new(seed), surface = random_surface(seed)
+  for _ in 0..rng.below(3) { damage(edit surface, edit rng) }
+  check_triangles(surface.triangles, surface.positions.size) catch _ { return }
+  grain = Grain {
+    triangles_per_chunk: 1 + rng.below(40),
+    range_bits: rng.below(6),
+    ranges_per_wave: 1 + rng.below(5),
+    probes_per_side: rng.below(3),
+  }
+
+  opposites = find_opposites(surface.triangles, surface.positions.size, grain) catch problem {
+    _ = plain_opposites(surface.triangles) catch plain_problem {
+      expect problem == plain_problem
+      return
+    }
+
+    panic("a sound mesh was refused")
+  }
+
+  expect opposites.map(corner => Int(index_of(corner))) == plain_opposites(surface.triangles)
 }

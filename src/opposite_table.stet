@@ -45,9 +45,9 @@ pub fn OppositeTable.new(triangles: [[Vertex; 3]], vertex_count: Size) -> Opposi
   sorted
 }
 
-fn sort_by_anchor(opposites: [[Corner; 3]], anchors: [Corner]) -> OppositeTable {
+fn sort_by_anchor(opposites: [Corner], anchors: [Corner]) -> OppositeTable {
   // Where each triangle's first corner goes, which gives both its new place and its rotation.
-  var destinations = List.filled(opposites.size, no_anchor), numbering = Numbering.new()
+  var destinations = List.filled(opposites.size / 3, no_anchor), numbering = Numbering.new()
   for vertex, anchor in anchors {
     if anchor == no_anchor { continue }
     destinations[triangle_of(anchor)] =
@@ -61,9 +61,9 @@ fn sort_by_anchor(opposites: [[Corner; 3]], anchors: [Corner]) -> OppositeTable 
     free += 1
   }
 
-  var links = List.filled(opposites.size, [u32(0); 3])
-  for index, across in opposites {
-    for slot, opposite in across {
+  var links = List.filled(opposites.size / 3, [u32(0); 3])
+  for index in 0..links.size {
+    for slot, opposite in opposites.chunk(index, 3) {
       corner = moved(destinations, corner_at(u32(index), slot))
       links[triangle_of(corner)][slot_of(corner)] = moved(destinations, opposite)
     }
