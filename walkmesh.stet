@@ -3,6 +3,7 @@
 
 pub module
 
+import parallel
 import vectors { Vec3 }
 import ./src/corners { next_slot, previous_slot, slot_of, triangle_of }
 import ./src/geometry { AngleLimit }
@@ -32,9 +33,11 @@ pub fn Mesh.new(take positions: List<Vec3<F32>>, triangles: [[Vertex; 3]]) -> Me
   }
 
   links = OppositeTable.new(triangles, positions.size)
-  for vertex, position in positions {
-    if not position.is_finite() and links.corners_around(u32(vertex)).first() is not none {
-      fail :not_finite(u32(vertex))
+  if parallel.find_where(positions, position => not position.is_finite()) is some(first) {
+    for vertex in u32(first)..u32(positions.size) {
+      if not positions[vertex].is_finite() and links.corners_around(vertex).first() is not none {
+        fail :not_finite(vertex)
+      }
     }
   }
 

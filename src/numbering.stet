@@ -9,21 +9,22 @@ type Run { first: Vertex, last: Vertex, first_triangle: u32 }
 // The vertices below `unskipped` are all in use, so each has its triangle's number.
 pub type Numbering { runs: List<Run>, pub readonly count: u32, pub readonly unskipped: u32 }
 
-pub fn Numbering.new() -> Numbering { Numbering { runs: [], count: 0, unskipped: 0 } }
+// Pairs the vertices that are in use with the triangles from 0 up, in order.
+pub inline fn Numbering.new(vertex_count: Size, is_used: fn(Size) -> Bool) -> Numbering {
+  var runs = List<Run>(), count: u32 = 0, vertex: Size = 0
+  while vertex < vertex_count {
+    first = vertex
+    while vertex < vertex_count and is_used(vertex) { vertex += 1 }
+    if vertex > first {
+      runs.push(Run { first: u32(first), last: u32(vertex - 1), first_triangle: count })
+      count += u32(vertex - first)
+    }
 
-// Pairs a vertex with the next triangle, and returns that. Vertices are added in rising order.
-pub fn Numbering.add(edit self, vertex: Vertex) -> u32 {
-  require if @runs.last() is some(run) { run.last < vertex }
-
-  if edit @runs.last() is some(run) and run.last + 1 == vertex {
-    run.last = vertex
-  } else {
-    @runs.push(Run { first: vertex, last: vertex, first_triangle: @count })
+    vertex += 1
   }
 
-  if vertex == @count { @unskipped += 1 }
-  @count += 1
-  @count - 1
+  unskipped = if runs.first() is some(run) and run.first == 0 { run.last + 1 } else { 0 }
+  Numbering { runs, count, unskipped }
 }
 
 pub fn Numbering.vertex(self, triangle: Size) -> Vertex {

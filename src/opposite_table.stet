@@ -13,6 +13,7 @@ import ./linking { check_triangles, find_opposites }
 import ./numbering { Numbering }
 import ./pairing { find_anchors, no_anchor }
 import ./problem { Problem }
+import ./sorting { sort_by_anchor }
 
 // A part model often has thousands of triangles around one vertex, as at the center of a disk. To
 // keep every walk short, such a ring has a signpost each time that it has gone this many corners
@@ -31,55 +32,86 @@ pub fn OppositeTable.new(triangles: [[Vertex; 3]], vertex_count: Size) -> Opposi
     fails Problem {
   check_triangles(triangles, vertex_count)
   opposites = find_opposites(triangles, vertex_count)
-  var sorted = sort_by_anchor(opposites, find_anchors(triangles, opposites, vertex_count))
+  var anchors = find_anchors(triangles, opposites, vertex_count)
+  numbering = Numbering.new(vertex_count, vertex => anchors[vertex] != no_anchor)
+  if numbering.count < vertex_count { anchors.retain(anchor => anchor != no_anchor) }
+  var sorted = OppositeTable {
+    links: sort_by_anchor(take opposites, anchors),
+    signposts: [],
+    numbering,
+  }
 
   // A corner outside its anchor's ring could never find its vertex.
-  degrees = count_degrees(triangles, vertex_count)
-  ring_sizes =
-    parallel.filled_by(vertex_count, vertex => u32(sorted.corners_around(u32(vertex)).count()))
-  for vertex, degree in degrees {
-    if ring_sizes[vertex] != degree { fail :pinched_vertex(u32(vertex)) }
-    if degree > signpost_spacing { sorted.add_signposts(u32(vertex)) }
+  surveys = parallel.filled_by(Int(numbering.count).ceil_div(rings_per_job), job => {
+    sorted.survey_rings(
+      u32(job * rings_per_job),
+      u32(min((job + 1) * rings_per_job, numbering.count)),
+    )
+  })
+
+  if surveys.sum(survey => survey.corner_count) != 3 * triangles.size {
+    for vertex, degree in count_degrees(triangles, vertex_count) {
+      if sorted.corners_around(u32(vertex)).count() != degree { fail :pinched_vertex(u32(vertex)) }
+    }
+  }
+
+  for survey in surveys {
+    for (vertex, corner) in survey.signposts { sorted.add_signpost(vertex, corner) }
   }
 
   sorted
 }
 
-fn sort_by_anchor(opposites: [Corner], anchors: [Corner]) -> OppositeTable {
-  // Where each triangle's first corner goes, which gives both its new place and its rotation.
-  var destinations = List.filled(opposites.size / 3, no_anchor), numbering = Numbering.new()
-  for vertex, anchor in anchors {
-    if anchor == no_anchor { continue }
-    destinations[triangle_of(anchor)] =
-      corner_at(numbering.add(u32(vertex)), (3 - slot_of(anchor)) % 3)
-  }
+const rings_per_job = 1 << 14
+const rings_per_batch = 128
 
-  var free = numbering.count
-  for edit destination in destinations {
-    if destination != no_anchor { continue }
-    destination = corner_at(free, 0)
-    free += 1
-  }
+// The number of corners in some rings, and those of them that need a signpost.
+type Survey { corner_count: Size = 0, signposts: List<(Vertex, Corner)> = [] }
 
-  var links = List.filled(opposites.size / 3, [u32(0); 3])
-  for index in 0..links.size {
-    for slot, opposite in opposites.chunk(index, 3) {
-      corner = moved(destinations, corner_at(u32(index), slot))
-      links[triangle_of(corner)][slot_of(corner)] = moved(destinations, opposite)
+// Goes round the rings of the paired triangles in `start..end`. The walks take turns at a step
+// each, so that they wait for memory together and not one after another.
+simd fn OppositeTable.survey_rings(self, start: u32, end: u32) -> Survey {
+  var survey = Survey {}, walks = [(u32(0), u32(0)); rings_per_batch]
+  for first in start..end by rings_per_batch {
+    // A walk is its tip so far, and the tip by which it will come back to its anchor.
+    var unfinished = Int(min(end - first, rings_per_batch))
+    for i, edit walk in walks[..unfinished] {
+      anchor = first + u32(i)
+      walk = (@links[anchor][1], anchor | (2 << 30))
+      @links.prefetch(triangle_of(walk.0))
+    }
+
+    survey.corner_count += unfinished
+    for _ in 1..signpost_spacing {
+      count = replace(edit unfinished, 0)
+      if count == 0 { break }
+      survey.corner_count += count
+      for i in 0..count {
+        (tip, home) = walks[i]
+        following = @links[triangle_of(tip)][previous_slot(slot_of(tip))]
+        @links.prefetch(triangle_of(following))
+        walks[unfinished] = (following, home)
+        unfinished += Int(following != home)
+      }
+    }
+
+    for (tip, home) in walks[..unfinished] {
+      anchor = triangle_of(home)
+      var corner = next(tip), passed = 0
+      while corner != anchor {
+        if passed % signpost_spacing == 0 {
+          survey.signposts.push((@numbering.vertex(anchor), corner))
+        }
+
+        corner = @swing(corner)
+        passed += 1
+      }
+
+      survey.corner_count += passed
     }
   }
 
-  OppositeTable { links, signposts: [], numbering }
-}
-
-// Returns what a corner becomes in the sort.
-fn moved(destinations: [Corner], corner: Corner) -> Corner {
-  // A triangle's corners stay together, and are rotated but never mirrored.
-  tested claim triangle_of(result) == triangle_of(destinations[triangle_of(corner)])
-  tested claim slot_of(result) == (slot_of(destinations[triangle_of(corner)]) + slot_of(corner)) % 3
-
-  first = destinations[triangle_of(corner)]
-  corner_at(triangle_of(first), (slot_of(first) + slot_of(corner)) % 3)
+  survey
 }
 
 fn count_degrees(triangles: [[Vertex; 3]], vertex_count: Size) -> List<u32> {
@@ -91,13 +123,10 @@ fn count_degrees(triangles: [[Vertex; 3]], vertex_count: Size) -> List<u32> {
   degrees
 }
 
-fn OppositeTable.add_signposts(edit self, vertex: Vertex) {
-  ring = @corners_around(vertex).list()
-  for i in signpost_spacing..ring.size by signpost_spacing {
-    link = first_signpost + u32(@signposts.size)
-    opposite = replace(edit @links[triangle_of(ring[i])][slot_of(ring[i])], link)
-    @signposts.push(Signpost { vertex, opposite })
-  }
+fn OppositeTable.add_signpost(edit self, vertex: Vertex, corner: Corner) {
+  link = first_signpost + u32(@signposts.size)
+  opposite = replace(edit @links[triangle_of(corner)][slot_of(corner)], link)
+  @signposts.push(Signpost { vertex, opposite })
 }
 
 pub fn OppositeTable.triangle_count(self) -> Size { @links.size }

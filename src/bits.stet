@@ -1,0 +1,20 @@
+// A set of numbers below a fixed limit. Unlike a BitSet it never grows, and adding to it takes no
+// branch, which matters in a search that can't predict whether a triangle is new.
+
+pub type Bits { words: List<u64> }
+
+pub fn Bits.new(limit: Size) -> Bits { Bits { words: List.filled(limit.ceil_div(64), u64(0)) } }
+
+pub inline fn Bits.has(self, number: u32) -> Bool {
+  (@words[number >> 6] >> (number & 63)) & 1 == 1
+}
+
+// Returns 1 if the number is new, and otherwise 0.
+pub inline fn Bits.add(edit self, number: u32) -> ignorable Int {
+  edit word = @words[number >> 6]
+  before = word
+  word = before | (u64(1) << (number & 63))
+  Int((~before >> (number & 63)) & 1)
+}
+
+pub inline fn Bits.prefetch(self, number: u32) { @words.prefetch(number >> 6) }
