@@ -32,7 +32,7 @@ pub fn Mesh.new(take positions: List<Vec3<F32>>, triangles: [[Vertex; 3]]) -> Me
       and every given in triangles { result.find_triangle(given) is not none }
   }
 
-  links = OppositeTable.new(triangles, positions.size)
+  links = OppositeTable.new(positions, triangles)
   if parallel.find_where(positions, position => not position.is_finite()) is some(first) {
     for vertex in u32(first)..u32(positions.size) {
       if not positions[vertex].is_finite() and links.corners_around(vertex).first() is not none {

@@ -30,3 +30,6 @@ pub fn AngleLimit.new(degrees: Degrees) -> AngleLimit {
 pub fn AngleLimit.allows(self, a: Vec3<F64>, b: Vec3<F64>) -> Bool {
   (a - b).length_squared() * @cos_squared <= (a + b).length_squared() * @sin_squared
 }
+
+// The distance between two unit normals that are just at the limit.
+pub fn AngleLimit.chord(self) -> F64 { 2.0 * @sin_squared.sqrt() }

@@ -5,6 +5,7 @@
 // leads to the anchor, whose place in the table gives the vertex's number.
 
 import parallel
+import vectors { Vec3 }
 import ./corners {
   Corner, Slot, Vertex, at_corner, corner_at, next, next_slot, previous, previous_slot, slot_of,
   triangle_of,
@@ -13,6 +14,7 @@ import ./linking { check_triangles, find_opposites }
 import ./numbering { Numbering }
 import ./pairing { find_anchors, no_anchor }
 import ./problem { Problem }
+import ./sharpness { grade_bits, grade_edges }
 import ./sorting { sort_by_anchor }
 
 // A part model often has thousands of triangles around one vertex, as at the center of a disk. To
@@ -20,23 +22,45 @@ import ./sorting { sort_by_anchor }
 // from its anchor. Ordinary rings have none.
 const signpost_spacing = 32
 
-type Signpost { vertex: Vertex, opposite: Corner }
+// It has the link that it displaced.
+type Signpost { vertex: Vertex, link: u32 }
 
-// A corner's link is its opposite. If it has a signpost, it's this plus the signpost's index, which
-// no corner can be.
+// A corner's link is its opposite, with its edge's grade in the bits outside `corner_mask`. If it
+// has a signpost, it's this plus the signpost's index, which no corner can be.
 const first_signpost: u32 = 3 << 30
 
-pub type OppositeTable { links: List<[u32; 3]>, signposts: List<Signpost>, numbering: Numbering }
+pub type OppositeTable {
+  links: List<[u32; 3]>,
+  corner_mask: u32,
+  signposts: List<Signpost>,
+  numbering: Numbering,
+}
 
-pub fn OppositeTable.new(triangles: [[Vertex; 3]], vertex_count: Size) -> OppositeTable
-    fails Problem {
+// Tests lower `max_grade_bits`, to get the links that a much larger mesh would have.
+pub fn OppositeTable.new(
+  positions: [Vec3<F32>],
+  triangles: [[Vertex; 3]],
+  max_grade_bits: Int = grade_bits,
+) -> OppositeTable fails Problem {
+  require 0 <= max_grade_bits <= grade_bits
+
+  vertex_count = positions.size
   check_triangles(triangles, vertex_count)
   opposites = find_opposites(triangles, vertex_count)
-  var anchors = find_anchors(triangles, opposites, vertex_count)
+
+  // Pairing takes one core, which leaves the others free for the grades.
+  var (anchors, grades) = parallel.both_complete(
+    () => find_anchors(triangles, opposites, vertex_count),
+    () => grade_edges(positions, triangles, opposites),
+  )
+
+  triangle_bits = max(30 - max_grade_bits, max(triangles.size - 1, 0).bit_width())
+  corner_mask = u32((3 << 30) | ((1 << triangle_bits) - 1))
   numbering = Numbering.new(vertex_count, vertex => anchors[vertex] != no_anchor)
   if numbering.count < vertex_count { anchors.retain(anchor => anchor != no_anchor) }
   var sorted = OppositeTable {
-    links: sort_by_anchor(take opposites, anchors),
+    links: sort_by_anchor(take opposites, anchors, take grades, corner_mask),
+    corner_mask,
     signposts: [],
     numbering,
   }
@@ -77,7 +101,7 @@ simd fn OppositeTable.survey_rings(self, start: u32, end: u32) -> Survey {
     var unfinished = Int(min(end - first, rings_per_batch))
     for i, edit walk in walks[..unfinished] {
       anchor = first + u32(i)
-      walk = (@links[anchor][1], anchor | (2 << 30))
+      walk = (@links[anchor][1] & @corner_mask, anchor | (2 << 30))
       @links.prefetch(triangle_of(walk.0))
     }
 
@@ -88,7 +112,7 @@ simd fn OppositeTable.survey_rings(self, start: u32, end: u32) -> Survey {
       survey.corner_count += count
       for i in 0..count {
         (tip, home) = walks[i]
-        following = @links[triangle_of(tip)][previous_slot(slot_of(tip))]
+        following = @links[triangle_of(tip)][previous_slot(slot_of(tip))] & @corner_mask
         @links.prefetch(triangle_of(following))
         walks[unfinished] = (following, home)
         unfinished += Int(following != home)
@@ -124,9 +148,11 @@ fn count_degrees(triangles: [[Vertex; 3]], vertex_count: Size) -> List<u32> {
 }
 
 fn OppositeTable.add_signpost(edit self, vertex: Vertex, corner: Corner) {
-  link = first_signpost + u32(@signposts.size)
-  opposite = replace(edit @links[triangle_of(corner)][slot_of(corner)], link)
-  @signposts.push(Signpost { vertex, opposite })
+  link = replace(
+    edit @links[triangle_of(corner)][slot_of(corner)],
+    first_signpost + u32(@signposts.size),
+  )
+  @signposts.push(Signpost { vertex, link })
 }
 
 pub fn OppositeTable.triangle_count(self) -> Size { @links.size }
@@ -135,10 +161,21 @@ pub fn OppositeTable.bytes(self) -> Int {
   12 * @links.size + 8 * @signposts.size + @numbering.bytes()
 }
 
-pub inline fn OppositeTable.opposite(self, triangle: u32, slot: Slot) -> Corner {
+// How many bits of each grade the links have room for.
+pub fn OppositeTable.kept_grade_bits(self) -> Int { (~@corner_mask).count_ones() }
+
+pub inline fn OppositeTable.link(self, triangle: u32, slot: Slot) -> u32 {
   link = @links[triangle][slot]
-  if link < first_signpost { link } else { @signposts[link - first_signpost].opposite }
+  if link < first_signpost { link } else { @signposts[link - first_signpost].link }
 }
+
+pub inline fn OppositeTable.corner_in(self, link: u32) -> Corner { link & @corner_mask }
+
+pub inline fn OppositeTable.opposite(self, triangle: u32, slot: Slot) -> Corner {
+  @corner_in(@link(triangle, slot))
+}
+
+pub inline fn OppositeTable.prefetch(self, triangle: u32) { @links.prefetch(triangle) }
 
 // A walk around a vertex enters each triangle at a tip, which is the corner that faces the edge it
 // crossed. In winding order, the vertex is at the tip's next corner. This returns the following
@@ -273,31 +310,6 @@ inline fn OppositeTable.advance(
   unfinished
 }
 
-// A walk that has got as far as `corner`. Its `id` is for the caller to recognize it by.
-pub data Walk { id: u32, corner: u32 }
-
-// Finds the vertex of each walk's corner, and leaves `walks` empty. The walks take turns at a step
-// each, so that they wait for memory together and not one after another.
-pub fn OppositeTable.finish_walks(self, edit walks: List<Walk>, found: fn(u32, Vertex)) {
-  while not walks.is_empty() {
-    var unfinished = 0
-    for i in 0..walks.size {
-      Walk { id, corner } = walks[i]
-      if @label(corner) is some(vertex) {
-        found(id, vertex)
-        continue
-      }
-
-      following = @swing(corner)
-      @links.prefetch(triangle_of(following))
-      walks[unfinished] = Walk { id, corner: following }
-      unfinished += 1
-    }
-
-    walks.truncate(unfinished)
-  }
-}
-
 // Returns a corner's vertex if the corner is an anchor or has a signpost.
 inline fn OppositeTable.label(self, corner: Corner) -> Vertex? {
   if corner < @numbering.count { return @numbering.vertex(corner) }
@@ -317,7 +329,7 @@ pub fn OppositeTable.corners_around(self, vertex: Vertex) -> CornerRing {
 // memory half as many times as the ring's own walk would.
 pub fn OppositeTable.prefetch_ring(self, vertex: Vertex) {
   anchor = @numbering.triangle(vertex) else return
-  @links.prefetch(triangle_of(@links[anchor][0]))
+  @links.prefetch(triangle_of(@opposite(anchor, 0)))
   var ahead = @opposite(anchor, 1), behind = @opposite(anchor, 2)
   for _ in 0..3 {
     @links.prefetch(triangle_of(@step_back(ahead)))

@@ -2,7 +2,7 @@ import ../demo/shapes { cylinder, revolve }
 
 test "no walk passes more than 32 corners, however large the ring" {
   shape = cylinder(each(3, 31, 32, 33, 64, 65, 1000))
-  sorted = OppositeTable.new(shape.triangles, shape.positions.size)
+  sorted = OppositeTable.new(shape.positions, shape.triangles)
   for i in 0..3 * sorted.links.size {
     var at = corner_at(u32(i / 3), i % 3), passed = 1
     while sorted.label(at) is none {
@@ -16,10 +16,10 @@ test "no walk passes more than 32 corners, however large the ring" {
 
 test "an ordinary mesh takes half of a corner table's 24 bytes a triangle, and 12 bytes more" {
   tube = revolve([(1.0, 0.0), (2.0, 0.0), (2.0, 1.0), (1.0, 1.0)], 125)
-  expect OppositeTable.new(tube.triangles, tube.positions.size).bytes() == 12 * 1000 + 12
+  expect OppositeTable.new(tube.positions, tube.triangles).bytes() == 12 * 1000 + 12
 }
 
 test "a mesh that's nothing but large fans takes only a little more" {
   spindle = revolve([(0.0, -1.0), (1.0, 0.0), (0.0, 1.0)], 500)
-  expect OppositeTable.new(spindle.triangles, spindle.positions.size).bytes() <= 12_300
+  expect OppositeTable.new(spindle.positions, spindle.triangles).bytes() <= 12_300
 }

@@ -3,15 +3,22 @@
 
 import parallel
 import ./corners { Corner, next_slot, previous_slot, slot_of, triangle_of }
+import ./sharpness { Grade, grade_shift }
 
 const triangles_per_job = 1 << 14
 
 // How many items ahead of its turn each one is prefetched.
 const lookahead = 32
 
-// Returns the opposites of the sorted triangles, given the anchors of the vertices that are in use.
-pub fn sort_by_anchor(take opposites: List<Corner>, anchors: [Corner]) -> List<[Corner; 3]> {
-  unpaired = rename_corners(edit opposites, anchors)
+// Returns the links of the sorted triangles, given the anchors of the vertices that are in use. A
+// link is an opposite, with as much of its edge's grade as fits outside the mask.
+pub fn sort_by_anchor(
+  take opposites: List<Corner>,
+  anchors: [Corner],
+  take grades: List<Grade>,
+  corner_mask: u32,
+) -> List<[Corner; 3]> {
+  unpaired = rename_corners(edit opposites, anchors, take grades, corner_mask)
 
   var bounds =
     List.filled_by(anchors.size.ceil_div(triangles_per_job), job => job * triangles_per_job)
@@ -36,18 +43,37 @@ pub fn sort_by_anchor(take opposites: List<Corner>, anchors: [Corner]) -> List<[
 type Unpaired { masks: List<u64>, count: Size }
 
 // Gives each opposite the number that it will have after the sort.
-fn rename_corners(edit opposites: [Corner], anchors: [Corner]) -> List<Unpaired> {
+fn rename_corners(
+  edit opposites: [Corner],
+  anchors: [Corner],
+  take grades: List<Grade>,
+  corner_mask: u32,
+) -> List<Unpaired> {
   destinations = find_destinations(opposites.size / 3, anchors)
-  opposites.parallel_chunks(3 * triangles_per_job, (_, edit job) => rename(edit job, destinations))
+  opposites.parallel_chunks(
+    3 * triangles_per_job,
+    (start, edit job) => rename(
+      edit job,
+      destinations,
+      grades[start..start + job.size],
+      corner_mask,
+    ),
+  )
   parallel.filled_by(destinations.size.ceil_div(triangles_per_job), job => {
     find_unpaired(destinations.chunk_up_to(job, triangles_per_job), u32(anchors.size))
   })
 }
 
-simd fn rename(edit corners: [Corner], destinations: [Corner]) {
+simd fn rename(edit corners: [Corner], destinations: [Corner], grades: [Grade], corner_mask: u32) {
+  require grades.size == corners.size
+
   for i in 0..corners.size {
     if i + lookahead < corners.size { destinations.prefetch(triangle_of(corners[i + lookahead])) }
     corners[i] = moved(destinations, corners[i])
+  }
+
+  for i, edit corner in corners {
+    corner |= (u32(grades[i] & 31) << grade_shift) & ~corner_mask
   }
 }
 
