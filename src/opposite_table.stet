@@ -4,6 +4,8 @@
 // first corner is its vertex's anchor. So a corner's vertex needn't be stored: swinging around it
 // leads to the anchor, whose place in the table gives the vertex's number.
 
+part building, listing
+
 import parallel
 import vectors { Vec3 }
 import ./corners {
@@ -34,125 +36,6 @@ pub type OppositeTable {
   corner_mask: u32,
   signposts: List<Signpost>,
   numbering: Numbering,
-}
-
-// Tests lower `max_grade_bits`, to get the links that a much larger mesh would have.
-pub fn OppositeTable.new(
-  positions: [Vec3<F32>],
-  triangles: [[Vertex; 3]],
-  max_grade_bits: Int = grade_bits,
-) -> OppositeTable fails Problem {
-  require 0 <= max_grade_bits <= grade_bits
-
-  vertex_count = positions.size
-  check_triangles(triangles, vertex_count)
-  opposites = find_opposites(triangles, vertex_count)
-
-  // Pairing takes one core, which leaves the others free for the grades.
-  var (anchors, grades) = parallel.both_complete(
-    () => find_anchors(triangles, opposites, vertex_count),
-    () => grade_edges(positions, triangles, opposites),
-  )
-
-  triangle_bits = max(30 - max_grade_bits, max(triangles.size - 1, 0).bit_width())
-  corner_mask = u32((3 << 30) | ((1 << triangle_bits) - 1))
-  numbering = Numbering.new(vertex_count, vertex => anchors[vertex] != no_anchor)
-  if numbering.count < vertex_count { anchors.retain(anchor => anchor != no_anchor) }
-  var sorted = OppositeTable {
-    links: sort_by_anchor(take opposites, anchors, take grades, corner_mask),
-    corner_mask,
-    signposts: [],
-    numbering,
-  }
-
-  // A corner outside its anchor's ring could never find its vertex.
-  surveys = parallel.filled_by(Int(numbering.count).ceil_div(rings_per_job), job => {
-    sorted.survey_rings(
-      u32(job * rings_per_job),
-      u32(min((job + 1) * rings_per_job, numbering.count)),
-    )
-  })
-
-  if surveys.sum(survey => survey.corner_count) != 3 * triangles.size {
-    for vertex, degree in count_degrees(triangles, vertex_count) {
-      if sorted.corners_around(u32(vertex)).count() != degree { fail :pinched_vertex(u32(vertex)) }
-    }
-  }
-
-  for survey in surveys {
-    for (vertex, corner) in survey.signposts { sorted.add_signpost(vertex, corner) }
-  }
-
-  sorted
-}
-
-const rings_per_job = 1 << 14
-const rings_per_batch = 128
-
-// The number of corners in some rings, and those of them that need a signpost.
-type Survey { corner_count: Size = 0, signposts: List<(Vertex, Corner)> = [] }
-
-// Goes round the rings of the paired triangles in `start..end`. The walks take turns at a step
-// each, so that they wait for memory together and not one after another.
-simd fn OppositeTable.survey_rings(self, start: u32, end: u32) -> Survey {
-  var survey = Survey {}, walks = [(u32(0), u32(0)); rings_per_batch]
-  for first in start..end by rings_per_batch {
-    // A walk is its tip so far, and the tip by which it will come back to its anchor.
-    var unfinished = Int(min(end - first, rings_per_batch))
-    for i, edit walk in walks[..unfinished] {
-      anchor = first + u32(i)
-      walk = (@links[anchor][1] & @corner_mask, anchor | (2 << 30))
-      @links.prefetch(triangle_of(walk.0))
-    }
-
-    survey.corner_count += unfinished
-    for _ in 1..signpost_spacing {
-      count = replace(edit unfinished, 0)
-      if count == 0 { break }
-      survey.corner_count += count
-      for i in 0..count {
-        (tip, home) = walks[i]
-        following = @links[triangle_of(tip)][previous_slot(slot_of(tip))] & @corner_mask
-        @links.prefetch(triangle_of(following))
-        walks[unfinished] = (following, home)
-        unfinished += Int(following != home)
-      }
-    }
-
-    for (tip, home) in walks[..unfinished] {
-      anchor = triangle_of(home)
-      var corner = next(tip), passed = 0
-      while corner != anchor {
-        if passed % signpost_spacing == 0 {
-          survey.signposts.push((@numbering.vertex(anchor), corner))
-        }
-
-        corner = @swing(corner)
-        passed += 1
-      }
-
-      survey.corner_count += passed
-    }
-  }
-
-  survey
-}
-
-fn count_degrees(triangles: [[Vertex; 3]], vertex_count: Size) -> List<u32> {
-  var degrees = List.filled(vertex_count, u32(0))
-  for triangle in triangles {
-    for vertex in triangle { degrees[vertex] += 1 }
-  }
-
-  degrees
-}
-
-fn OppositeTable.add_signpost(edit self, vertex: Vertex, corner: Corner) {
-  link = replace(
-    edit @links[triangle_of(corner)][slot_of(corner)],
-    first_signpost + u32(@signposts.size),
-  )
-  @signposts.push(Signpost { vertex, link })
 }
 
 pub fn OppositeTable.triangle_count(self) -> Size { @links.size }
@@ -225,89 +108,6 @@ fn OppositeTable.far_vertex(self, corner: Corner, least: u32) -> Vertex {
 
 pub inline fn OppositeTable.vertices(self, triangle: u32) -> [Vertex; 3] {
   [@vertex(triangle, 0), @vertex(triangle, 1), @vertex(triangle, 2)]
-}
-
-// A search for a corner's vertex. It goes both ways round in turn, and `near` is the tip that it
-// goes on from next. `place` is the corner's place in its batch.
-type Search { place: u32, near: Corner, far: Corner }
-
-const triangles_per_job = 1 << 14
-const triangles_per_batch = 128
-
-pub fn OppositeTable.all_vertices(self) -> List<[Vertex; 3]> {
-  var all = List.filled(@links.size, [u32(0); 3])
-  all.parallel_chunks(triangles_per_job, (start, edit job) => {
-    var searches =
-      List.filled(3 * min(job.size, triangles_per_batch), Search { place: 0, near: 0, far: 0 })
-    for at in 0..job.size by triangles_per_batch {
-      @fill_vertices(
-        u32(start + at),
-        edit job[at..min(at + triangles_per_batch, job.size)],
-        edit searches,
-      )
-    }
-  })
-
-  all
-}
-
-// Finds the vertices of consecutive triangles. The searches take turns at a step each, so that they
-// wait for memory together and not one after another.
-fn OppositeTable.fill_vertices(
-  self,
-  first: u32,
-  edit batch: [[Vertex; 3]],
-  edit searches: [Search],
-) {
-  count = @numbering.count
-  var unfinished = 0
-  for i, edit vertices in batch {
-    triangle = first + u32(i)
-    for slot in 0..3 {
-      ahead = @opposite(triangle, next_slot(slot))
-      behind = @opposite(triangle, previous_slot(slot))
-      least = min(min(ahead ^ (2 << 30), behind ^ (1 << 30)), (u32(slot) << 30) | triangle)
-      vertices[slot] = least
-      searches[unfinished] = Search { place: u32(4 * i + slot), near: ahead, far: behind }
-      unfinished += Int(least >= count)
-    }
-  }
-
-  for _ in 0..3 {
-    unfinished = @advance(edit batch, edit searches[..unfinished], 2, tip => @step_ahead(tip))
-    unfinished = @advance(edit batch, edit searches[..unfinished], 1, tip => @step_back(tip))
-  }
-
-  if unfinished == 0 and @numbering.unskipped == count { return }
-  for i, edit vertices in batch {
-    for slot, edit vertex in vertices {
-      if vertex >= @numbering.unskipped {
-        vertex = @far_vertex(corner_at(first + u32(i), slot), vertex)
-      }
-    }
-  }
-}
-
-// Takes a step of each search, moves the unfinished ones to the front, and counts them.
-inline fn OppositeTable.advance(
-  self,
-  edit batch: [[Vertex; 3]],
-  edit searches: [Search],
-  slot: u32,
-  step: fn(Corner) -> Corner,
-) -> Int {
-  for search in searches { @links.prefetch(triangle_of(search.near)) }
-
-  var unfinished = 0
-  for i in 0..searches.size {
-    Search { place, near, far } = searches[i]
-    tip = step(near)
-    batch[place / 4][place % 4] = tip ^ (slot << 30)
-    searches[unfinished] = Search { place, near: far, far: tip }
-    unfinished += Int((tip ^ (slot << 30)) >= @numbering.count)
-  }
-
-  unfinished
 }
 
 // Returns a corner's vertex if the corner is an anchor or has a signpost.
