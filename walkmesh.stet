@@ -50,7 +50,7 @@ pub fn Mesh.triangle_count(self) -> Size { @links.triangle_count() }
 pub fn Mesh.link_bytes(self) -> Int { @links.bytes() }
 
 // Returns a triangle's vertices in the winding that they were given in. Any of them may be first.
-pub fn Mesh.vertices(self, triangle: Triangle) -> [Vertex; 3] {
+pub inline fn Mesh.vertices(self, triangle: Triangle) -> [Vertex; 3] {
   require Int(triangle) < @triangle_count()
 
   @links.vertices(u32(triangle))
@@ -79,7 +79,7 @@ pub fn Mesh.find_triangle(self, vertices: [Vertex; 3]) -> Triangle? {
 
 // Returns the three triangles that share an edge with this one. Neighbor i lies across the edge
 // that's opposite `vertices(triangle)[i]`.
-pub fn Mesh.neighbors(self, triangle: Triangle) -> [Triangle; 3] {
+pub inline fn Mesh.neighbors(self, triangle: Triangle) -> [Triangle; 3] {
   require Int(triangle) < @triangle_count()
 
   var across = [triangle; 3]
@@ -98,15 +98,16 @@ pub type Ring { links: read OppositeTable, centers: CornerRing }
 
 // Goes once around a vertex in winding order, without allocating. The ring is empty if no triangle
 // uses the vertex.
-pub fn Mesh.ring(self, center: Vertex) -> Ring {
+pub inline fn Mesh.ring(self, center: Vertex) -> Ring {
   require center < @positions.size
 
-  @links.prefetch_ring(center)
-  Ring { links: @links, centers: @links.corners_around(center) }
+  centers = @links.corners_around(center)
+  centers.prefetch()
+  Ring { links: @links, centers }
 }
 
 pub Ring is Iterator {
-  fn next(edit self) -> Spoke? {
+  inline fn next(edit self) -> Spoke? {
     corner = try @centers.next()
     triangle = triangle_of(corner)
     Spoke {

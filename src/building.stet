@@ -67,8 +67,8 @@ simd fn OppositeTable.survey_rings(self, start: u32, end: u32) -> Survey {
     var unfinished = Int(min(end - first, rings_per_batch))
     for i, edit walk in walks[..unfinished] {
       anchor = first + u32(i)
-      walk = (@links[anchor][1] & @corner_mask, anchor | (2 << 30))
-      @links.prefetch(triangle_of(walk.0))
+      walk = (@corner_in(@links[3 * Int(anchor) + 1]), anchor | (2 << 30))
+      @prefetch(walk.0)
     }
 
     survey.corner_count += unfinished
@@ -78,8 +78,8 @@ simd fn OppositeTable.survey_rings(self, start: u32, end: u32) -> Survey {
       survey.corner_count += count
       for i in 0..count {
         (tip, home) = walks[i]
-        following = @links[triangle_of(tip)][previous_slot(slot_of(tip))] & @corner_mask
-        @links.prefetch(triangle_of(following))
+        following = @corner_in(@links[3 * Int(triangle_of(tip)) + exits_ahead[tip >> 30]])
+        @prefetch(following)
         walks[unfinished] = (following, home)
         unfinished += Int(following != home)
       }
@@ -114,9 +114,6 @@ fn count_degrees(triangles: [[Vertex; 3]], vertex_count: Size) -> List<u32> {
 }
 
 fn OppositeTable.add_signpost(edit self, vertex: Vertex, corner: Corner) {
-  link = replace(
-    edit @links[triangle_of(corner)][slot_of(corner)],
-    first_signpost + u32(@signposts.size),
-  )
+  link = replace(edit @links[index_of(corner)], first_signpost + u32(@signposts.size))
   @signposts.push(Signpost { vertex, link })
 }

@@ -36,8 +36,11 @@ pub fn Numbering.vertex(self, triangle: Size) -> Vertex {
 }
 
 // Returns none for a vertex that was skipped.
-pub fn Numbering.triangle(self, vertex: Vertex) -> u32? {
-  if vertex < @unskipped { return vertex }
+pub inline fn Numbering.triangle(self, vertex: Vertex) -> u32? {
+  if vertex < @unskipped { vertex } else { @search_runs(vertex) }
+}
+
+fn Numbering.search_runs(self, vertex: Vertex) -> u32? {
   run = try @runs.get(@runs.partition_point(each => each.last < vertex))
   if vertex < run.first { none } else { run.first_triangle + (vertex - run.first) }
 }

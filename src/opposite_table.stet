@@ -9,7 +9,7 @@ part building, listing
 import parallel
 import vectors { Vec3 }
 import ./corners {
-  Corner, Slot, Vertex, at_corner, corner_at, next, next_slot, previous, previous_slot, slot_of,
+  Corner, Slot, Vertex, corner_at, index_of, next, next_slot, previous, previous_slot, slot_of,
   triangle_of,
 }
 import ./linking { check_triangles, find_opposites }
@@ -32,23 +32,23 @@ type Signpost { vertex: Vertex, link: u32 }
 const first_signpost: u32 = 3 << 30
 
 pub type OppositeTable {
-  links: List<[u32; 3]>,
+  links: List<u32>,  // Three for each triangle.
   corner_mask: u32,
   signposts: List<Signpost>,
   numbering: Numbering,
 }
 
-pub fn OppositeTable.triangle_count(self) -> Size { @links.size }
+pub fn OppositeTable.triangle_count(self) -> Size { @links.size / 3 }
 
 pub fn OppositeTable.bytes(self) -> Int {
-  12 * @links.size + 8 * @signposts.size + @numbering.bytes()
+  4 * @links.size + 8 * @signposts.size + @numbering.bytes()
 }
 
 // How many bits of each grade the links have room for.
 pub fn OppositeTable.kept_grade_bits(self) -> Int { (~@corner_mask).count_ones() }
 
 pub inline fn OppositeTable.link(self, triangle: u32, slot: Slot) -> u32 {
-  link = @links[triangle][slot]
+  link = @links[3 * Int(triangle) + slot]
   if link < first_signpost { link } else { @signposts[link - first_signpost].link }
 }
 
@@ -58,45 +58,108 @@ pub inline fn OppositeTable.opposite(self, triangle: u32, slot: Slot) -> Corner 
   @corner_in(@link(triangle, slot))
 }
 
-pub inline fn OppositeTable.prefetch(self, triangle: u32) { @links.prefetch(triangle) }
+// Starts to load a link's triangle, which may lie across two cache lines.
+pub inline fn OppositeTable.prefetch(self, link: u32) {
+  @links.prefetch(@row_of(link))
+  @links.prefetch(@row_of(link) + 2)
+}
+
+inline fn OppositeTable.row_of(self, link: u32) -> Size {
+  3 * Int(link & triangle_of(@corner_mask))
+}
 
 // A walk around a vertex enters each triangle at a tip, which is the corner that faces the edge it
-// crossed. In winding order, the vertex is at the tip's next corner. This returns the following
-// tip.
-inline fn OppositeTable.step_ahead(self, tip: Corner) -> Corner {
-  @opposite(triangle_of(tip), previous_slot(slot_of(tip)))
+// crossed. The vertex is at the tip's next corner if the walk goes ahead, in winding order, and at
+// the previous one if it goes back. These give the link to leave by, from the tip's slot. A
+// signpost leads past the end of any table, so one test rules out both.
+const exits_ahead: [Size; 4] = [2, 0, 1, 1 << 32]
+const exits_back: [Size; 4] = [1, 2, 0, 1 << 32]
+
+inline fn OppositeTable.step_ahead(self, link: u32) -> u32? {
+  @links.get(@row_of(link) + exits_ahead[link >> 30])
 }
 
-// Against the winding order, the vertex is at the tip's previous corner.
-inline fn OppositeTable.step_back(self, tip: Corner) -> Corner {
-  @opposite(triangle_of(tip), next_slot(slot_of(tip)))
+inline fn OppositeTable.step_back(self, link: u32) -> u32? {
+  @links.get(@row_of(link) + exits_back[link >> 30])
 }
+
+// A rank is the number of a link's triangle if the walk's vertex is that triangle's first corner,
+// and otherwise too large for a triangle. Paired triangles come first, so the anchor has the least
+// rank.
+inline fn OppositeTable.rank_ahead(self, link: u32) -> u32 { @corner_in(link) ^ (2 << 30) }
+
+inline fn OppositeTable.rank_back(self, link: u32) -> u32 { @corner_in(link) ^ (1 << 30) }
+
+const no_rank = u32.max_value()
 
 // Returns the next corner around the same vertex, in winding order.
 inline fn OppositeTable.swing(self, corner: Corner) -> Corner {
   next(@opposite(triangle_of(corner), next_slot(slot_of(corner))))
 }
 
-// Looks at six corners of the ring at once, which is usually all of it. That's quicker than to stop
-// at the anchor, which takes a branch that can't be predicted.
-pub inline fn OppositeTable.vertex(self, triangle: u32, slot: Slot) -> Vertex {
-  ahead = @opposite(triangle, next_slot(slot))
-  behind = @opposite(triangle, previous_slot(slot))
-  second_ahead = @step_ahead(ahead)
-  second_behind = @step_back(behind)
-  third_ahead = @step_ahead(second_ahead)
-  @links.prefetch(triangle_of(third_ahead))
+pub inline fn OppositeTable.vertices(self, triangle: u32) -> [Vertex; 3] {
+  (a, b, c) = @least_ranks(triangle) else (no_rank, no_rank, no_rank)
+  if a < @numbering.unskipped and b < @numbering.unskipped and c < @numbering.unskipped {
+    return [a, b, c]
+  }
 
-  // Each of these is its triangle's number if the vertex is that triangle's first corner, and is
-  // too large for a triangle otherwise. Paired triangles come first, so the anchor's is the least.
-  least_ahead = min(min(ahead ^ (2 << 30), second_ahead ^ (2 << 30)), third_ahead ^ (2 << 30))
-  least_behind = min(behind ^ (1 << 30), second_behind ^ (1 << 30))
-  least = min(min(least_ahead, least_behind), (u32(slot) << 30) | triangle)
-  if least < @numbering.unskipped { least } else { @far_vertex(corner_at(triangle, slot), least) }
+  [
+    @far_vertex(corner_at(triangle, 0), a),
+    @far_vertex(corner_at(triangle, 1), b),
+    @far_vertex(corner_at(triangle, 2), c),
+  ]
 }
 
-fn OppositeTable.far_vertex(self, corner: Corner, least: u32) -> Vertex {
-  if least < @numbering.count { return @numbering.vertex(least) }
+inline fn OppositeTable.least_ranks(self, triangle: u32) -> (u32, u32, u32)? {
+  own = @links[3 * Int(triangle)..][..3]
+  (
+    min(triangle, try @least_rank_of_five(own[1], own[2])),
+    try @least_rank_of_five(own[2], own[0]),
+    try @least_rank_of_five(own[0], own[1]),
+  )
+}
+
+// Looks at five more corners of a ring, which is usually all of it, unless a signpost is in the
+// way. That's quicker than to stop at the anchor, which takes a branch that can't be predicted.
+inline fn OppositeTable.least_rank_of_five(self, ahead: u32, back: u32) -> u32? {
+  least_back = min(@rank_back(back), @rank_back(try @step_back(back)))
+  second = try @step_ahead(ahead)
+  third = try @step_ahead(second)
+
+  // Callers mostly go on to triangles nearby, as when they read a face. Whichever way they spread,
+  // a triangle is one of these two shortly before it's first read.
+  @prefetch(third)
+  @prefetch(try @step_back(second))
+
+  min(min(least_back, @rank_ahead(ahead)), min(@rank_ahead(second), @rank_ahead(third)))
+}
+
+inline fn OppositeTable.vertex_from_rank(self, triangle: u32, slot: Slot, rank: u32) -> Vertex {
+  if rank < @numbering.unskipped { rank } else { @far_vertex(corner_at(triangle, slot), rank) }
+}
+
+// Finds one corner's vertex. Unlike `vertices`, it reads no triangle that it doesn't need.
+pub inline fn OppositeTable.vertex(self, triangle: u32, slot: Slot) -> Vertex {
+  @vertex_from_rank(triangle, slot, @least_rank(triangle, slot) else no_rank)
+}
+
+inline fn OppositeTable.least_rank(self, triangle: u32, slot: Slot) -> u32? {
+  ahead = @links[3 * Int(triangle) + next_slot(slot)]
+  back = @links[3 * Int(triangle) + previous_slot(slot)]
+  second_ahead = try @step_ahead(ahead)
+  least = min(
+    min((u32(slot) << 30) | triangle, @rank_back(back)),
+    min(@rank_ahead(ahead), @rank_ahead(second_ahead)),
+  )
+  if least < @numbering.count { return least }
+  third = @rank_ahead(try @step_ahead(second_ahead))
+  if third < @numbering.count { return third }
+  @rank_back(try @step_back(back))
+}
+
+// Finishes a search that has met this rank, but not a vertex with its triangle's number.
+fn OppositeTable.far_vertex(self, corner: Corner, rank: u32) -> Vertex {
+  if rank < @numbering.count { return @numbering.vertex(rank) }
   var ahead = corner, behind = corner
   loop {
     if @label(ahead) is some(vertex) { return vertex }
@@ -106,43 +169,51 @@ fn OppositeTable.far_vertex(self, corner: Corner, least: u32) -> Vertex {
   }
 }
 
-pub inline fn OppositeTable.vertices(self, triangle: u32) -> [Vertex; 3] {
-  [@vertex(triangle, 0), @vertex(triangle, 1), @vertex(triangle, 2)]
-}
-
 // Returns a corner's vertex if the corner is an anchor or has a signpost.
 inline fn OppositeTable.label(self, corner: Corner) -> Vertex? {
   if corner < @numbering.count { return @numbering.vertex(corner) }
-  link = at_corner(@links, corner)
+  link = @links[index_of(corner)]
   if link < first_signpost { none } else { @signposts[link - first_signpost].vertex }
 }
 
 // The corners at one vertex, starting from its anchor.
-pub type CornerRing { owner: read OppositeTable, anchor: Corner?, upcoming: Corner? }
+pub type CornerRing { owner: read OppositeTable, anchor: Corner, upcoming: Corner }
 
-pub fn OppositeTable.corners_around(self, vertex: Vertex) -> CornerRing {
-  anchor = @numbering.triangle(vertex)
+pub inline fn OppositeTable.corners_around(self, vertex: Vertex) -> CornerRing {
+  anchor = @numbering.triangle(vertex) else no_anchor
   CornerRing { owner: self, anchor, upcoming: anchor }
 }
 
-// Starts to load a ring's triangles and their neighbors. It goes both ways round, so it waits for
-// memory half as many times as the ring's own walk would.
-pub fn OppositeTable.prefetch_ring(self, vertex: Vertex) {
-  anchor = @numbering.triangle(vertex) else return
-  @links.prefetch(triangle_of(@opposite(anchor, 0)))
-  var ahead = @opposite(anchor, 1), behind = @opposite(anchor, 2)
-  for _ in 0..3 {
-    @links.prefetch(triangle_of(@step_back(ahead)))
-    @links.prefetch(triangle_of(@step_ahead(behind)))
-    (ahead, behind) = (@step_ahead(ahead), @step_back(behind))
+// Starts to load the ring's triangles and their neighbors. Callers often take the vertices in
+// order, so it makes a start on the next two rings as well.
+pub inline fn CornerRing.prefetch(self) {
+  if @anchor >= @owner.numbering.count { return }
+  @owner.prefetch_ring(@anchor, 2)
+  if @anchor + 2 >= @owner.numbering.count { return }
+  @owner.prefetch_ring(@anchor + 1, 1)
+  @owner.prefetch_ring(@anchor + 2, 0)
+}
+
+// It goes both ways round, so it waits for memory half as many times as a ring's own walk would.
+inline fn OppositeTable.prefetch_ring(self, anchor: u32, steps: Int) {
+  own = @links[3 * Int(anchor)..][..3]
+  for slot in 0..3 { @prefetch(own[slot]) }
+  var ahead = own[1], back = own[2]
+  for _ in 0..steps {
+    @prefetch(@step_back(ahead) else return)
+    @prefetch(@step_ahead(back) else return)
+    (ahead, back) = (@step_ahead(ahead) else return, @step_back(back) else return)
+    @prefetch(ahead)
+    @prefetch(back)
   }
 }
 
 pub CornerRing is Iterator {
-  fn next(edit self) -> Corner? {
-    corner = try @upcoming
+  inline fn next(edit self) -> Corner? {
+    corner = @upcoming
+    if corner == no_anchor { return none }
     following = @owner.swing(corner)
-    @upcoming = if following == @anchor { none } else { following }
+    @upcoming = if following == @anchor { no_anchor } else { following }
     corner
   }
 }

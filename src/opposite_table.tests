@@ -3,7 +3,7 @@ import ../demo/shapes { cylinder, revolve }
 test "no walk passes more than 32 corners, however large the ring" {
   shape = cylinder(each(3, 31, 32, 33, 64, 65, 1000))
   sorted = OppositeTable.new(shape.positions, shape.triangles)
-  for i in 0..3 * sorted.links.size {
+  for i in 0..sorted.links.size {
     var at = corner_at(u32(i / 3), i % 3), passed = 1
     while sorted.label(at) is none {
       at = sorted.swing(at)

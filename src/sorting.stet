@@ -17,7 +17,7 @@ pub fn sort_by_anchor(
   anchors: [Corner],
   take grades: List<Grade>,
   corner_mask: u32,
-) -> List<[Corner; 3]> {
+) -> List<u32> {
   unpaired = rename_corners(edit opposites, anchors, take grades, corner_mask)
 
   var bounds =
@@ -26,8 +26,8 @@ pub fn sort_by_anchor(
   bounds.push(anchors.size)
   for job in unpaired { bounds.push(bounds[bounds.size - 1] + job.count) }
 
-  var sorted = List.filled(opposites.size / 3, [u32(0); 3])
-  parallel.parts(edit sorted, bounds, (job, edit part) => {
+  var sorted = List.filled(opposites.size, u32(0))
+  parallel.parts(edit sorted, bounds.map(bound => 3 * bound), (job, edit part) => {
     if job < paired_jobs {
       copy_paired(opposites, anchors[bounds[job]..bounds[job + 1]], edit part)
     } else {
@@ -150,8 +150,8 @@ simd fn decide_part(start: u32, edit part: [Corner], anchors: [Corner]) {
   }
 }
 
-simd fn copy_paired(opposites: [Corner], anchors: [Corner], edit sorted: [[Corner; 3]]) {
-  require sorted.size == anchors.size
+simd fn copy_paired(opposites: [Corner], anchors: [Corner], edit sorted: [u32]) {
+  require sorted.size == 3 * anchors.size
 
   for i, anchor in anchors {
     if anchors.get(i + lookahead) is some(upcoming) {
@@ -159,21 +159,19 @@ simd fn copy_paired(opposites: [Corner], anchors: [Corner], edit sorted: [[Corne
     }
 
     (first, slot) = (3 * Int(triangle_of(anchor)), slot_of(anchor))
-    sorted[i] = [
-      opposites[first + slot],
-      opposites[first + next_slot(slot)],
-      opposites[first + previous_slot(slot)],
-    ]
+    sorted[3 * i] = opposites[first + slot]
+    sorted[3 * i + 1] = opposites[first + next_slot(slot)]
+    sorted[3 * i + 2] = opposites[first + previous_slot(slot)]
   }
 }
 
-simd fn copy_unpaired(opposites: [Corner], masks: [u64], edit sorted: [[Corner; 3]]) {
+simd fn copy_unpaired(opposites: [Corner], masks: [u64], edit sorted: [u32]) {
   var count = 0
   for i, mask in masks {
     var left = mask
     while left != 0 {
       first = 3 * (64 * i + left.trailing_zeros())
-      sorted[count] = [opposites[first], opposites[first + 1], opposites[first + 2]]
+      sorted.chunk(count, 3).copy_from(opposites[first..first + 3])
       count += 1
       left &= left - 1
     }
