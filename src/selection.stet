@@ -3,7 +3,7 @@
 
 import vectors { Vec3 }
 import ./bits { Bits }
-import ./corners { Corner, Triangle, Vertex, slot_of, triangle_of }
+import ./corners { Corner, Slot, Triangle, Vertex, slot_of, triangle_of }
 import ./geometry { AngleLimit, unit_normal }
 import ./opposite_table { OppositeTable }
 import ./sharpness { Verdicts }
@@ -29,8 +29,10 @@ fn Facet.normal(self, positions: [Vec3<F32>]) -> Vec3<F64>? {
 const batch_size = 4096
 const measurements_per_job = 128
 
-// How many triangles ahead of its turn each one is prefetched.
-const lookahead = 24
+// How many items ahead of its turn each one is prefetched.
+const lookahead = 48
+
+const no_way_back: u32 = 3 << 30
 
 type Search {
   links: read OppositeTable,
@@ -38,7 +40,9 @@ type Search {
   limit: AngleLimit,
   verdicts: Verdicts,
   reached: Bits,
-  face: List<Triangle> = [],  // Those that haven't been spread from yet are the queue.
+  // Those that haven't been spread from yet are the queue. Until then, each has the slot of the
+  // corner that faces the way back, or `no_way_back`.
+  face: List<Triangle> = [],
 }
 
 pub fn grow_face(
@@ -68,96 +72,111 @@ inline fn facet_at(links: OppositeTable, triangle: u32) -> Facet {
 }
 
 fn Search.reach(edit self, triangle: u32) {
-  if @reached.add(triangle) == 1 { @face.push(Triangle(triangle)) }
+  if @reached.add(triangle) == 1 { @face.push(Triangle(triangle | no_way_back)) }
 }
 
 simd fn Search.spread(edit self) {
-  var done = 0, exits = List<u32>()
+  var done = 0, buffer = List<u32>()
   while done < @face.size {
-    end = min(done + batch_size, @face.size)
-    exits.grow_to(3 * (end - done), 0)
-    count = @find_exits(done, end, edit exits)
-    done = end
-    if exits[..count].count(link => @verdicts.needs_measuring(link)) > 0 {
-      @cross_measured(exits[..count])
-    } else {
-      @cross_all(edit exits[..count])
+    count = min(@face.size - done, batch_size)
+    buffer.grow_to(3 * count, 0)
+    exit_count = find_exits(@links, edit @face[done..done + count], edit buffer)
+    edit exits = buffer[..exit_count]
+    done += count
+
+    var crossed = 0
+    if exits.count(link => @verdicts.needs_measuring(link)) > 0 {
+      for (i, crossing) in @measure_doubtful(exits) {
+        match crossing {
+          :smooth => {}
+          :sharp => exits[i] = u32(@face[0])
+          :into_sliver => {
+            @cross(edit exits[crossed..i])
+            @cross_slivers(@links.corner_in(exits[i]))
+            crossed = i + 1
+          }
+        }
+      }
     }
+
+    @cross(edit exits[crossed..])
   }
 }
 
-// Lists the links that may lead from these triangles to new ones, and returns how many there are.
-inline fn Search.find_exits(self, start: Size, end: Size, edit exits: [u32]) -> Int {
+// For each way back, the slots of the two other corners.
+const first_exits: [Slot; 4] = [1, 0, 0, 0]
+const second_exits: [Slot; 4] = [2, 2, 1, 1]
+
+// Lists the links that lead on from a batch of the queue, and counts them.
+simd fn find_exits(links: OppositeTable, edit batch: [Triangle], edit exits: [u32]) -> Size {
+  for entry in batch.first_items(lookahead) { links.prefetch(u32(entry)) }
+
   var count = 0
-  for i in start..end {
-    if @face.get(i + lookahead) is some(upcoming) { @links.prefetch(u32(upcoming)) }
-    for slot in 0..3 {
-      link = @links.link(u32(@face[i]), slot)
-      exits[count] = link
-      count += Int(
-        @verdicts.may_pass(link) & (not @reached.has(triangle_of(@links.corner_in(link))))
-      )
+  for i in 0..batch.size {
+    if i + lookahead < batch.size { links.prefetch(u32(batch[i + lookahead])) }
+    entry = u32(batch[i])
+    triangle = triangle_of(entry)
+    batch[i] = Triangle(triangle)
+    exits[count] = links.link(triangle, first_exits[entry >> 30])
+    exits[count + 1] = links.link(triangle, second_exits[entry >> 30])
+    count += 2
+    if entry >= no_way_back {
+      exits[count] = links.link(triangle, 2)
+      count += 1
     }
   }
 
   count
 }
 
-inline fn Search.cross_all(edit self, edit exits: [u32]) {
-  var count = 0
-  for i in 0..exits.size {
-    triangle = triangle_of(@links.corner_in(exits[i]))
-    exits[count] = triangle
-    count += @reached.add(triangle)
+// Reaches the triangles beyond these links. A sharp edge is made to lead to the clicked triangle
+// instead, which has been reached already, so that nothing here takes a branch.
+inline fn Search.cross(edit self, edit exits: [u32]) {
+  clicked = u32(@face[0])
+  for edit exit in exits {
+    exit = if @verdicts.may_pass(exit) { @links.corner_in(exit) } else { clicked }
   }
 
-  for triangle in exits[..count] { @face.push(Triangle(triangle)) }
+  start = @face.size
+  count = @reached.add_triangles(edit exits)
+  @face.grow_by(count, Triangle(0))
+  for i, edit entry in @face[start..start + count] { entry = Triangle(exits[i]) }
 }
 
 type Crossing = smooth | sharp | into_sliver
 
-fn Search.cross_measured(edit self, exits: [u32]) {
-  var crossings = List.filled(exits.size, Crossing.smooth)
-  crossings.parallel_chunks(measurements_per_job, (start, edit job) => {
-    @measure(exits[start..start + job.size], edit job)
-  })
-
+// Measures the exits that their grades don't decide, and returns each with its index.
+fn Search.measure_doubtful(self, exits: [u32]) -> List<(Size, Crossing)> {
+  var doubts = List<(Size, Crossing)>()
   for i, link in exits {
-    tip = @links.corner_in(link)
-    match crossings[i] {
-      :smooth => @reach(triangle_of(tip))
-      :sharp => {}
-      :into_sliver => {
-        inside = @links.opposite(triangle_of(tip), slot_of(tip))
-        facet = facet_at(@links, triangle_of(inside))
-        @cross_slivers(facet, @normal_inside(facet), slot_of(inside))
-      }
+    if @verdicts.needs_measuring(link) and not @reached.has(triangle_of(@links.corner_in(link))) {
+      doubts.push((i, :smooth))
     }
   }
+
+  doubts.parallel_chunks(measurements_per_job, (_, edit job) => @measure(exits, edit job))
+  doubts
 }
 
 fn Search.normal_inside(self, facet: Facet) -> Vec3<F64> {
   facet.normal(@positions) else panic("a face has no slivers")
 }
 
-// Decides the exits that their grades don't. It finds all their vertices before it reads any
-// position, to give those time to arrive.
-simd fn Search.measure(self, exits: [u32], edit crossings: [Crossing]) {
-  var pairs = List<(Size, Facet, Facet)>()
-  for i, link in exits {
-    if not @verdicts.needs_measuring(link) { continue }
-    tip = @links.corner_in(link)
+// Finds all the vertices before it reads any position, to give those time to arrive.
+simd fn Search.measure(self, exits: [u32], edit doubts: [(Size, Crossing)]) {
+  for (i, _) in doubts { @links.prefetch(exits[i]) }
+  pairs = doubts.map(((i, _)) => {
+    tip = @links.corner_in(exits[i])
     beyond = facet_at(@links, triangle_of(tip))
     corner = @links.opposite(triangle_of(tip), slot_of(tip))
-    inside =
-      beyond.across(slot_of(tip), corner, @links.vertex(triangle_of(corner), slot_of(corner)))
-    for vertex in beyond.vertices { @positions.prefetch(vertex) }
-    @positions.prefetch(inside.vertices[slot_of(corner)])
-    pairs.push((i, inside, beyond))
-  }
+    vertex = @links.vertex(triangle_of(corner), slot_of(corner))
+    for each_vertex in beyond.vertices { @positions.prefetch(each_vertex) }
+    @positions.prefetch(vertex)
+    (beyond.across(slot_of(tip), corner, vertex), beyond)
+  })
 
-  for (i, inside, beyond) in pairs {
-    crossings[i] = match beyond.normal(@positions) {
+  for i, (inside, beyond) in pairs {
+    doubts[i].1 = match beyond.normal(@positions) {
       some(normal) => if @limit.allows(@normal_inside(inside), normal) { :smooth } else { :sharp }
       none => :into_sliver
     }
@@ -170,7 +189,11 @@ type Stretch { facet: Facet, corner: Size, low: F64, high: F64 }
 // Exporters close cracks with slivers, which are triangles with no area. Stopping at one could cut
 // a face in two, and spreading freely through them could leak along a sharp edge. So this follows
 // the edge through the slivers, to the real triangles that touch some length of it.
-fn Search.cross_slivers(edit self, facet: Facet, normal: Vec3<F64>, i: Size) {
+fn Search.cross_slivers(edit self, entrance: Corner) {
+  inside = @links.opposite(triangle_of(entrance), slot_of(entrance))
+  (facet, i) = (facet_at(@links, triangle_of(inside)), slot_of(inside))
+  normal = @normal_inside(facet)
+
   // The slivers all lie on the edge's line, so one coordinate orders their vertices exactly.
   from = @positions[facet.vertices[(i + 1) % 3]].to_f64()
   to = @positions[facet.vertices[(i + 2) % 3]].to_f64()
