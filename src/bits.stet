@@ -19,6 +19,8 @@ pub inline fn Bits.add(edit self, number: u32) -> ignorable Int {
   Int(word != before)
 }
 
+pub inline fn Bits.prefetch(self, number: u32) { @words.prefetch(number >> 6) }
+
 // How many corners ahead of its turn each one's word is prefetched.
 const lookahead = 64
 
@@ -27,7 +29,7 @@ const lookahead = 64
 pub simd fn Bits.add_triangles(edit self, edit corners: [Corner]) -> Size {
   var count = 0
   for i in 0..corners.size {
-    if i + lookahead < corners.size { @words.prefetch(triangle_of(corners[i + lookahead]) >> 6) }
+    if i + lookahead < corners.size { @prefetch(triangle_of(corners[i + lookahead])) }
     corner = corners[i]
     corners[count] = corner
     count += @add(triangle_of(corner))

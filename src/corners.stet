@@ -56,6 +56,12 @@ pub inline fn previous(corner: Corner) -> Corner {
 // A corner's place in a list that has three items for each triangle.
 pub inline fn index_of(corner: Corner) -> Size { 3 * Int(triangle_of(corner)) + Int(corner >> 30) }
 
+// Starts to load a triangle's items in such a list. They may lie across two cache lines.
+pub inline fn prefetch_row(items: [u32], triangle: u32) {
+  items.prefetch(3 * Int(triangle))
+  items.prefetch(3 * Int(triangle) + 2)
+}
+
 pub inline fn at_corner(items: [[u32; 3]], corner: Corner) -> u32 {
   items[triangle_of(corner)][slot_of(corner)]
 }

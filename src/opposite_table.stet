@@ -9,8 +9,8 @@ part building, listing
 import parallel
 import vectors { Vec3 }
 import ./corners {
-  Corner, Slot, Vertex, corner_at, index_of, next, next_slot, previous, previous_slot, slot_of,
-  triangle_of,
+  Corner, Slot, Vertex, corner_at, index_of, next, next_slot, previous, previous_slot, prefetch_row,
+  slot_of, triangle_of,
 }
 import ./linking { check_triangles, find_opposites }
 import ./numbering { Numbering }
@@ -58,10 +58,8 @@ pub inline fn OppositeTable.opposite(self, triangle: u32, slot: Slot) -> Corner 
   @corner_in(@link(triangle, slot))
 }
 
-// Starts to load a link's triangle, which may lie across two cache lines.
 pub inline fn OppositeTable.prefetch(self, link: u32) {
-  @links.prefetch(@row_of(link))
-  @links.prefetch(@row_of(link) + 2)
+  prefetch_row(@links, link & triangle_of(@corner_mask))
 }
 
 inline fn OppositeTable.row_of(self, link: u32) -> Size {

@@ -2,17 +2,22 @@
 //
 // Each shell is searched across its edges. The two vertices of an edge that's crossed are always
 // paired already, so the triangle beyond it has at most one new vertex, and is paired with that.
-// The search's order decides the triangles' numbers, so it stays on one core.
+// The search's order decides the triangles' numbers, so it stays on one core. Another follows it,
+// and does the pairing.
 
+import parallel
 import ./bits { Bits }
 import ./corners {
-  Corner, Vertex, at_corner, corner_at, index_of, next, next_slot, previous, previous_slot, slot_of,
-  triangle_of,
+  Corner, Vertex, at_corner, corner_at, next, next_slot, previous, previous_slot, prefetch_row,
+  slot_of, triangle_of,
 }
 import ./problem { Problem }
 
 // Stands for the anchor of a vertex that no triangle uses. It isn't any corner.
 pub const no_anchor: Corner = 0xffff_ffff
+
+// The search hands over the tips of about this many triangles at a time.
+const stride = 1 << 16
 
 // Returns each vertex's anchor, which is its corner in the triangle that it's paired with.
 pub fn find_anchors(
@@ -21,91 +26,117 @@ pub fn find_anchors(
   vertex_count: Size,
 ) -> List<Corner> fails Problem {
   var anchors = List.filled(vertex_count, no_anchor), paired = Bits.new(vertex_count)
-  var visited = Bits.new(triangles.size), unvisited = triangles.size
-  var queue = List<Corner>()
-  for seed in 0..triangles.size {
-    if unvisited == 0 { break }
-    if visited.has(u32(seed)) { continue }
+  var search = Search { opposites, visited: Bits.new(triangles.size), unvisited: triangles.size }
+  var tips = List<Corner>(), later_tips = List<Corner>()
+  search.go_on(edit tips)
+  while search.unvisited > 0 {
+    _ = parallel.both_complete(
+      () => search.go_on(edit later_tips),
+      () => pair_tips(triangles, tips, edit paired, edit anchors),
+    )
 
-    // A shell's first triangle has three new vertices, so two of them take its neighbors. Those
-    // three triangles form a disk, which can't cut the rest of the shell in two. Only a shell of
-    // two triangles lacks them, and it has too few for any pairing.
-    [entrance, left, right] = opposites.chunk(seed, 3) else panic("a triangle has three corners")
-    (second, third) = (next(right), previous(left))
-    if triangle_of(second) == triangle_of(third) { fail :flat_shell(seed, triangle_of(second)) }
-    for corner in [corner_at(u32(seed), 0), second, third] {
-      anchors[at_corner(triangles, corner)] = corner
-      paired.add(at_corner(triangles, corner))
-      unvisited -= visited.add(triangle_of(corner))
-    }
-
-    visited.add(triangle_of(entrance))
-    queue.grow_to(1, 0)
-    queue[0] = entrance
-    var head = 0, tail = 1
-    while head < tail {
-      if head > tail - head {
-        queue.copy_items(head, 0, tail - head)
-        (head, tail) = (0, tail - head)
-      }
-
-      count = min(tail - head, batch_size)
-      queue.grow_to(tail + 2 * count + lookahead, 0)
-      pair_tips(triangles, queue[head..head + count + lookahead], edit paired, edit anchors)
-      tail = enter_neighbors(opposites, edit queue, head, head + count, tail, edit visited)
-      head += count
-      unvisited -= count
-    }
+    swap(edit tips, edit later_tips)
   }
 
+  pair_tips(triangles, tips, edit paired, edit anchors)
   anchors
 }
 
-const batch_size = 256
+// A triangle's tip is the corner that faces the edge it was entered by. Those of the triangles that
+// wait their turn are at `head..tail` in the queue, and still count as unvisited.
+type Search {
+  opposites: [Corner],
+  visited: Bits,
+  unvisited: Size,
+  seed: u32 = 0,
+  queue: List<Corner> = [],
+  head: Size = 0,
+  tail: Size = 0,
+}
+
+const batch_size = 4096
 
 // How many triangles ahead of its turn each one is prefetched.
-const lookahead = 16
+const lookahead = 48
 
-// Pairs each tip's vertex with its triangle, if it's new. The last few tips are only prefetched.
+// Replaces `tips` with those of the next stride of triangles.
+fn Search.go_on(edit self, edit tips: List<Corner>) fails Problem {
+  tips.clear()
+  while tips.size < min(stride, @unvisited) {
+    if @head == @tail { tips.extend(@start_shell()) }
+    if @head > @tail - @head {
+      @queue.copy_items(@head, 0, @tail - @head)
+      (@head, @tail) = (0, @tail - @head)
+    }
+
+    count = min(@tail - @head, batch_size)
+    tips.extend(@queue[@head..@head + count])
+    @queue.grow_to(@tail + 2 * count, 0)
+    edit entrances = @queue[@tail..@tail + 2 * count]
+    find_entrances(@opposites, tips.last_items(count), edit entrances)
+    @tail += @visited.add_triangles(edit entrances)
+    @head += count
+  }
+
+  @unvisited -= tips.size
+}
+
+// A shell's first triangle has three new vertices, so two of them take its neighbors. Those three
+// triangles form a disk, which can't cut the rest of the shell in two. Only a shell of two
+// triangles lacks them, and it has too few for any pairing. This queues the third neighbor, and
+// returns the three anchors.
+fn Search.start_shell(edit self) -> [Corner; 3] fails Problem {
+  while @visited.has(@seed) { @seed += 1 }
+  across = @opposites.chunk(@seed, 3)
+  (second, third) = (next(across[2]), previous(across[1]))
+  if triangle_of(second) == triangle_of(third) { fail :flat_shell(@seed, triangle_of(second)) }
+
+  @visited.add(@seed)
+  for corner in across { @visited.add(triangle_of(corner)) }
+  @queue.grow_to(1, 0)
+  (@queue[0], @head, @tail) = (across[0], 0, 1)
+  [corner_at(@seed, 0), second, third]
+}
+
+// Lists the opposites of the two corners that follow each tip.
+simd fn find_entrances(opposites: [Corner], tips: [Corner], edit entrances: [Corner]) {
+  require entrances.size == 2 * tips.size
+
+  for tip in tips.first_items(lookahead) { prefetch_row(opposites, triangle_of(tip)) }
+  for i, tip in tips {
+    if i + lookahead < tips.size { prefetch_row(opposites, triangle_of(tips[i + lookahead])) }
+    first = 3 * Int(triangle_of(tip))
+    entrances[2 * i] = opposites[first + next_slot(slot_of(tip))]
+    entrances[2 * i + 1] = opposites[first + previous_slot(slot_of(tip))]
+  }
+}
+
+// Pairs each tip's vertex with its triangle, if it's new. Each step has a loop of its own, so that
+// it can prefetch for the next.
 simd fn pair_tips(
   triangles: [[Vertex; 3]],
   tips: [Corner],
   edit paired: Bits,
   edit anchors: [Corner],
 ) {
-  var found = [(u32(0), u32(0)); batch_size], count = 0
-  for i in 0..tips.size - lookahead {
-    triangles.prefetch(triangle_of(tips[i + lookahead]))
-    vertex = at_corner(triangles, tips[i])
-    found[count] = (vertex, tips[i])
-    count += paired.add(vertex)
-  }
+  var vertices = [u32(0); 64], new = [u8(0); 64]
+  for start in 0..tips.size by 64 {
+    batch = tips[start..min(start + 64, tips.size)]
+    for i, tip in batch {
+      if tips.get(start + i + lookahead) is some(upcoming) {
+        triangles.prefetch(triangle_of(upcoming))
+      }
 
-  for (vertex, tip) in found[..count] { anchors[vertex] = tip }
-}
-
-// Queues the new neighbors of the triangles at `head..end`, and returns the queue's new tail.
-simd fn enter_neighbors(
-  opposites: [Corner],
-  edit queue: [Corner],
-  head: Size,
-  end: Size,
-  old_tail: Size,
-  edit visited: Bits,
-) -> Int {
-  var tail = old_tail
-  for i in head..end {
-    opposites.prefetch(3 * Int(triangle_of(queue[i + lookahead])) + 1)
-    tip = queue[i]
-    first = 3 * Int(triangle_of(tip))
-    for entrance in [
-      opposites[first + next_slot(slot_of(tip))],
-      opposites[first + previous_slot(slot_of(tip))],
-    ] {
-      queue[tail] = entrance
-      tail += visited.add(triangle_of(entrance))
+      vertices[i] = at_corner(triangles, tip)
+      paired.prefetch(vertices[i])
     }
-  }
 
-  tail
+    var count = 0
+    for i in 0..batch.size {
+      new[count] = u8(i)
+      count += paired.add(vertices[i])
+    }
+
+    for i in new[..count] { anchors[vertices[i]] = batch[i] }
+  }
 }

@@ -2,13 +2,13 @@
 // vertices. Each is rotated so that its anchor comes first. The rest keep their order.
 
 import parallel
-import ./corners { Corner, next_slot, previous_slot, slot_of, triangle_of }
+import ./corners { Corner, next_slot, previous_slot, prefetch_row, slot_of, triangle_of }
 import ./sharpness { Grade, grade_shift }
 
 const triangles_per_job = 1 << 14
 
 // How many items ahead of its turn each one is prefetched.
-const lookahead = 32
+const lookahead = 48
 
 // Returns the links of the sorted triangles, given the anchors of the vertices that are in use. A
 // link is an opposite, with as much of its edge's grade as fits outside the mask.
@@ -155,7 +155,7 @@ simd fn copy_paired(opposites: [Corner], anchors: [Corner], edit sorted: [u32]) 
 
   for i, anchor in anchors {
     if anchors.get(i + lookahead) is some(upcoming) {
-      opposites.prefetch(3 * Int(triangle_of(upcoming)) + 1)
+      prefetch_row(opposites, triangle_of(upcoming))
     }
 
     (first, slot) = (3 * Int(triangle_of(anchor)), slot_of(anchor))
