@@ -3,10 +3,10 @@
 
 pub module
 
-import parallel
 import vectors { Vec3 }
 import ./src/corners { next_slot, previous_slot, slot_of, triangle_of }
 import ./src/geometry { AngleLimit }
+import ./src/jobs
 import ./src/opposite_table { CornerRing, OppositeTable }
 import ./src/problem
 import ./src/selection { grow_face }
@@ -33,7 +33,7 @@ pub fn Mesh.new(take positions: List<Vec3<F32>>, triangles: [[Vertex; 3]]) -> Me
   }
 
   links = OppositeTable.new(positions, triangles)
-  if parallel.find_where(positions, position => not position.is_finite()) is some(first) {
+  if jobs.find_where(positions, position => not position.is_finite()) is some(first) {
     for vertex in u32(first)..u32(positions.size) {
       if not positions[vertex].is_finite() and links.corners_around(vertex).first() is not none {
         fail :not_finite(vertex)

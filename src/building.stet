@@ -14,11 +14,15 @@ pub fn OppositeTable.new(
   check_triangles(triangles, vertex_count)
   opposites = find_opposites(triangles, vertex_count)
 
-  // Pairing takes one core, which leaves the others free for the grades.
-  var (anchors, grades) = parallel.both_complete(
-    () => find_anchors(triangles, opposites, vertex_count),
-    () => grade_edges(positions, triangles, opposites),
-  )
+  // Pairing takes two cores, which leaves others free for the grades.
+  var (anchors, grades) = if triangles.size < min_items_for_threads {
+    (find_anchors(triangles, opposites, vertex_count), grade_edges(positions, triangles, opposites))
+  } else {
+    parallel.both_complete(
+      () => find_anchors(triangles, opposites, vertex_count),
+      () => grade_edges(positions, triangles, opposites),
+    )
+  }
 
   triangle_bits = max(30 - max_grade_bits, max(triangles.size - 1, 0).bit_width())
   corner_mask = u32((3 << 30) | ((1 << triangle_bits) - 1))

@@ -6,6 +6,7 @@
 
 import parallel
 import ./corners { Corner, Edge, Vertex, edge_facing, index_of, max_triangles }
+import ./jobs
 import ./problem { Problem }
 
 // Checks that each triangle has three different vertices, and that they exist.
@@ -15,7 +16,7 @@ pub fn check_triangles(triangles: [[Vertex; 3]], vertex_count: Size) fails Probl
       and every triangle in triangles { is_well_formed(triangle, vertex_count) })
 
   if triangles.size > max_triangles { fail :too_many_triangles }
-  index = parallel.find_where(
+  index = jobs.find_where(
     triangles,
     ([a, b, c]) => max(a, max(b, c)) >= vertex_count or a == b or a == c or b == c,
   ) else return

@@ -12,6 +12,7 @@ import ./corners {
   Corner, Slot, Vertex, corner_at, index_of, next, next_slot, previous, previous_slot, prefetch_row,
   slot_of, triangle_of,
 }
+import ./jobs { min_items_for_threads }
 import ./linking { check_triangles, find_opposites }
 import ./numbering { Numbering }
 import ./pairing { find_anchors, no_anchor }

@@ -5,7 +5,6 @@
 // The search's order decides the triangles' numbers, so it stays on one core. Another follows it,
 // and does the pairing.
 
-import parallel
 import ./bits { Bits }
 import ./corners {
   Corner, Vertex, at_corner, corner_at, next, next_slot, previous, previous_slot, prefetch_row,
@@ -17,7 +16,7 @@ import ./problem { Problem }
 pub const no_anchor: Corner = 0xffff_ffff
 
 // The search hands over the tips of about this many triangles at a time.
-const stride = 1 << 16
+const stride = 1 << 14
 
 // Returns each vertex's anchor, which is its corner in the triangle that it's paired with.
 pub fn find_anchors(
@@ -27,18 +26,16 @@ pub fn find_anchors(
 ) -> List<Corner> fails Problem {
   var anchors = List.filled(vertex_count, no_anchor), paired = Bits.new(vertex_count)
   var search = Search { opposites, visited: Bits.new(triangles.size), unvisited: triangles.size }
-  var tips = List<Corner>(), later_tips = List<Corner>()
-  search.go_on(edit tips)
-  while search.unvisited > 0 {
-    _ = parallel.both_complete(
-      () => search.go_on(edit later_tips),
-      () => pair_tips(triangles, tips, edit paired, edit anchors),
-    )
+  var buffers = List.filled(8, List<Corner>())
+  _ = buffers.pipeline(
+    triangles.size.ceil_div(stride),
+    (_, edit tips) => {
+      search.go_on(edit tips)
+      not tips.is_empty()
+    },
+    (_, edit tips) => pair_tips(triangles, tips, edit paired, edit anchors),
+  )
 
-    swap(edit tips, edit later_tips)
-  }
-
-  pair_tips(triangles, tips, edit paired, edit anchors)
   anchors
 }
 
@@ -112,31 +109,34 @@ simd fn find_entrances(opposites: [Corner], tips: [Corner], edit entrances: [Cor
 }
 
 // Pairs each tip's vertex with its triangle, if it's new. Each step has a loop of its own, so that
-// it can prefetch for the next.
+// it can prefetch far ahead.
 simd fn pair_tips(
   triangles: [[Vertex; 3]],
   tips: [Corner],
   edit paired: Bits,
   edit anchors: [Corner],
 ) {
-  var vertices = [u32(0); 64], new = [u8(0); 64]
-  for start in 0..tips.size by 64 {
-    batch = tips[start..min(start + 64, tips.size)]
-    for i, tip in batch {
-      if tips.get(start + i + lookahead) is some(upcoming) {
-        triangles.prefetch(triangle_of(upcoming))
-      }
-
-      vertices[i] = at_corner(triangles, tip)
-      paired.prefetch(vertices[i])
+  var found = List.filled(tips.size, (Vertex(0), Corner(0)))
+  for i, tip in tips {
+    if i + lookahead < tips.size {
+      upcoming = tips[i + lookahead]
+      triangles[triangle_of(upcoming)].prefetch(upcoming >> 30)
     }
 
-    var count = 0
-    for i in 0..batch.size {
-      new[count] = u8(i)
-      count += paired.add(vertices[i])
-    }
+    found[i] = (at_corner(triangles, tip), tip)
+  }
 
-    for i in new[..count] { anchors[vertices[i]] = batch[i] }
+  var count = 0
+  for i in 0..found.size {
+    if i + lookahead < found.size { paired.prefetch(found[i + lookahead].0) }
+    (vertex, tip) = found[i]
+    found[count] = (vertex, tip)
+    count += paired.add(vertex)
+  }
+
+  new = found[..count]
+  for i, (vertex, tip) in new {
+    if i + lookahead < new.size { anchors.prefetch(new[i + lookahead].0) }
+    anchors[vertex] = tip
   }
 }

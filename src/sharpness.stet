@@ -25,7 +25,6 @@ const untrusted_normal: u32 = 1 << 31
 // root of 3. What's over covers the error in computing the normals, here and in geometry.stet.
 const distance_error = 1.75
 
-const triangles_per_job = 1 << 14
 const batch_size = 32
 
 // Returns the grade of the edge that each corner faces.
@@ -34,6 +33,8 @@ pub fn grade_edges(
   triangles: [[Vertex; 3]],
   opposites: [Corner],
 ) -> List<Grade> {
+  // Two jobs keep up with the pairing, which runs meanwhile. More would take its cores.
+  triangles_per_job = max(triangles.size.ceil_div(2), 1 << 14)
   var normals = List.filled(triangles.size, u32(0))
   normals.parallel_chunks(triangles_per_job, (start, edit job) => {
     round_normals(positions, triangles[start..start + job.size], edit job)
@@ -55,8 +56,12 @@ simd fn round_normals(positions: [Vec3<F32>], triangles: [[Vertex; 3]], edit nor
   for start in 0..triangles.size by batch_size {
     count = min(triangles.size - start, batch_size)
     for k in 0..count {
-      if triangles.get(start + k + 12) is some(upcoming) {
-        for vertex in upcoming { positions.prefetch(vertex) }
+      if triangles.get(start + k + 24) is some(upcoming) {
+        // A position may end in the cache line where the next one starts.
+        for slot in 0..3 {
+          positions.prefetch(upcoming[slot])
+          positions.prefetch(Int(upcoming[slot]) + 1)
+        }
       }
 
       for slot in 0..3 {
@@ -108,7 +113,7 @@ simd fn compare_normals(
     }
 
     for k in 0..count {
-      if opposites.get(start + k + 32) is some(upcoming) { normals.prefetch(triangle_of(upcoming)) }
+      if opposites.get(start + k + 96) is some(upcoming) { normals.prefetch(triangle_of(upcoming)) }
       far[k] = normals[triangle_of(opposites[start + k])]
     }
 

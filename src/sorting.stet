@@ -3,6 +3,7 @@
 
 import parallel
 import ./corners { Corner, next_slot, previous_slot, prefetch_row, slot_of, triangle_of }
+import ./jobs
 import ./sharpness { Grade, grade_shift }
 
 const triangles_per_job = 1 << 14
@@ -27,7 +28,7 @@ pub fn sort_by_anchor(
   for job in unpaired { bounds.push(bounds[bounds.size - 1] + job.count) }
 
   var sorted = List.filled(opposites.size, u32(0))
-  parallel.parts(edit sorted, bounds.map(bound => 3 * bound), (job, edit part) => {
+  jobs.each_part(edit sorted, bounds.map(bound => 3 * bound), (job, edit part) => {
     if job < paired_jobs {
       copy_paired(opposites, anchors[bounds[job]..bounds[job + 1]], edit part)
     } else {
