@@ -159,19 +159,21 @@ inline fn OppositeTable.least_rank(self, triangle: u32, slot: Slot) -> u32? {
 // Finishes a search that has met this rank, but not a vertex with its triangle's number.
 fn OppositeTable.far_vertex(self, corner: Corner, rank: u32) -> Vertex {
   if rank < @numbering.count { return @numbering.vertex(rank) }
-  var ahead = corner, behind = corner
+  (triangle, slot) = (triangle_of(corner), slot_of(corner))
+  if @label(triangle, slot) is some(vertex) { return vertex }
+  var ahead = @opposite(triangle, next_slot(slot)), back = @opposite(triangle, previous_slot(slot))
   loop {
-    if @label(ahead) is some(vertex) { return vertex }
-    behind = previous(@opposite(triangle_of(behind), previous_slot(slot_of(behind))))
-    if @label(behind) is some(vertex) { return vertex }
-    ahead = @swing(ahead)
+    if @label(triangle_of(ahead), next_slot(slot_of(ahead))) is some(vertex) { return vertex }
+    if @label(triangle_of(back), previous_slot(slot_of(back))) is some(vertex) { return vertex }
+    ahead = @opposite(triangle_of(ahead), previous_slot(slot_of(ahead)))
+    back = @opposite(triangle_of(back), next_slot(slot_of(back)))
   }
 }
 
 // Returns a corner's vertex if the corner is an anchor or has a signpost.
-inline fn OppositeTable.label(self, corner: Corner) -> Vertex? {
-  if corner < @numbering.count { return @numbering.vertex(corner) }
-  link = @links[index_of(corner)]
+inline fn OppositeTable.label(self, triangle: u32, slot: Slot) -> Vertex? {
+  if corner_at(triangle, slot) < @numbering.count { return @numbering.vertex(triangle) }
+  link = @links[3 * Int(triangle) + slot]
   if link < first_signpost { none } else { @signposts[link - first_signpost].vertex }
 }
 

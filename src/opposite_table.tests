@@ -5,7 +5,7 @@ test "no walk passes more than 32 corners, however large the ring" {
   sorted = OppositeTable.new(shape.positions, shape.triangles)
   for i in 0..sorted.links.size {
     var at = corner_at(u32(i / 3), i % 3), passed = 1
-    while sorted.label(at) is none {
+    while sorted.label(triangle_of(at), slot_of(at)) is none {
       at = sorted.swing(at)
       passed += 1
     }
