@@ -39,16 +39,16 @@ pub inline fn previous_slot(slot: Slot) -> Slot { previous_slots[slot] }
 
 pub inline fn next(corner: Corner) -> Corner {
   require corner >> 30 < 3
-  tested claim triangle_of(result) == triangle_of(corner)
-  tested claim slot_of(result) == (slot_of(corner) + 1) % 3
+  claim triangle_of(result) == triangle_of(corner)
+  claim slot_of(result) == (slot_of(corner) + 1) % 3
 
   corner_at(triangle_of(corner), next_slot(slot_of(corner)))
 }
 
 pub inline fn previous(corner: Corner) -> Corner {
   require corner >> 30 < 3
-  tested claim triangle_of(result) == triangle_of(corner)
-  tested claim slot_of(result) == (slot_of(corner) + 2) % 3
+  claim triangle_of(result) == triangle_of(corner)
+  claim slot_of(result) == (slot_of(corner) + 2) % 3
 
   corner_at(triangle_of(corner), previous_slot(slot_of(corner)))
 }

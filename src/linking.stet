@@ -11,7 +11,7 @@ import ./problem { Problem }
 
 // Checks that each triangle has three different vertices, and that they exist.
 pub fn check_triangles(triangles: [[Vertex; 3]], vertex_count: Size) fails Problem {
-  tested claim succeeds
+  claim succeeds
     == (triangles.size <= 1 << 30
       and every triangle in triangles { is_well_formed(triangle, vertex_count) })
 
@@ -91,13 +91,16 @@ pub fn find_opposites(
 type Tag = u32
 
 inline fn pack_tag(low: u32, triangle: u32, slot: u32) -> Tag {
-  (low <<% 18) | (triangle <<% 2) | slot
+  require low < 1 << 14, triangle < 1 << 16, slot < 3
+  claim low_of(result) == low and facing_corner(result, 0) == (slot << 30) + triangle
+
+  (low << 18) | (triangle << 2) | slot
 }
 
 inline fn low_of(tag: Tag) -> u32 { tag >> 18 }
 
 inline fn facing_corner(tag: Tag, first_triangle: u32) -> Corner {
-  (tag & 0x3_ffff).rotate_right(2) + first_triangle
+  ((tag & 3) << 30) + ((tag >> 2) & 0xffff) + first_triangle
 }
 
 // A chunk's sides of one lane are at `start..end`, and their answers go at `place` in the lane's.
@@ -215,7 +218,7 @@ simd fn Sides.match_by_hashing(self, range: Size, edit answers: [Corner]) -> Boo
   @each_run(2 * range, (tags, highs, first_triangle, place) => {
     for i, edit side in rising[place..place + tags.size] {
       (low, high) = (low_of(tags[i]), highs[i])
-      earlier = replace(edit buckets[bucket_of(low, high, bits)], u32.wrap(place + i + 1))
+      earlier = replace(edit buckets[bucket_of(low, high, bits)], u32(place + i + 1))
       side = Rising { low, high, corner: facing_corner(tags[i], first_triangle), earlier }
     }
   })

@@ -11,11 +11,15 @@ pub fn OppositeTable.all_vertices(self) -> List<[Vertex; 3]> {
   all
 }
 
-// The searches take turns at a step each, so that they wait for memory together and not one after
-// another.
+// A search for a corner's vertex goes both ways round in turn. It has the corner's place in its
+// batch, and the link that it will go on from in each direction.
+type Search { place: u32, next_link: u32, other_link: u32 }
+
+// The searches of a batch take turns at a step each, so that they wait for memory together and not
+// one after another.
 simd fn OppositeTable.fill_vertices(self, first: Size, edit job: [[Vertex; 3]]) {
-  var ranks = [u32(0); 512], places = [u32(0); 512], aheads = [u32(0); 512], backs = [u32(0); 512]
-  (paired, unskipped) = (@numbering.count, @numbering.unskipped)
+  var ranks = [no_rank; 3 * triangles_per_batch]
+  var searches = [Search { place: 0, next_link: 0, other_link: 0 }; 3 * triangles_per_batch]
   for start in 0..job.size by triangles_per_batch {
     edit batch = job[start..min(start + triangles_per_batch, job.size)]
     links = @links[3 * (first + start)..][..3 * batch.size]
@@ -25,43 +29,50 @@ simd fn OppositeTable.fill_vertices(self, first: Size, edit job: [[Vertex; 3]]) 
       for slot in 0..3 {
         (ahead, back) = (own[(slot + 1) % 3], own[(slot + 2) % 3])
         var least = min(@rank_ahead(ahead), @rank_back(back))
-        if slot == 0 { least = min(least, u32.wrap(first + start + i)) }
-        ranks[(3 * i + slot) & 511] = least
-        places[count & 511] = u32.wrap(3 * i + slot)
-        aheads[count & 511] = ahead
-        backs[count & 511] = back
-        count += Int(least >= paired)
+        if slot == 0 { least = min(least, u32(first + start + i)) }
+        ranks[3 * i + slot] = least
+        searches[count] = Search { place: u32(3 * i + slot), next_link: ahead, other_link: back }
+        count += Int(least >= @numbering.count)
       }
     }
 
     for _ in 0..3 {
-      for link in aheads[..count] { @prefetch(link) }
-      for i in 0..replace(edit count, 0) {
-        link = @step_ahead(aheads[i & 511]) else first_signpost
-        (place, back) = (places[i & 511], backs[i & 511])
-        ranks[place & 511] = @rank_ahead(link)
-        (places[count & 511], aheads[count & 511], backs[count & 511]) = (place, link, back)
-        count += Int(@rank_ahead(link) >= paired)
-      }
-
-      for link in backs[..count] { @prefetch(link) }
-      for i in 0..replace(edit count, 0) {
-        link = @step_back(backs[i & 511]) else first_signpost
-        (place, ahead) = (places[i & 511], aheads[i & 511])
-        ranks[place & 511] = @rank_back(link)
-        (places[count & 511], aheads[count & 511], backs[count & 511]) = (place, ahead, link)
-        count += Int(@rank_back(link) >= paired)
-      }
+      count = @advance(edit searches[..count], edit ranks, true)
+      count = @advance(edit searches[..count], edit ranks, false)
     }
 
-    if count > 0 or unskipped < paired {
+    if count > 0 or @numbering.unskipped < @numbering.count {
       for place, edit rank in ranks[..3 * batch.size] {
         rank = @vertex_from_rank(u32(first + start + place / 3), place % 3, rank)
       }
     }
 
     for i, edit vertices in batch {
-      vertices = [ranks[(3 * i) & 511], ranks[(3 * i + 1) & 511], ranks[(3 * i + 2) & 511]]
+      vertices = [ranks[3 * i], ranks[3 * i + 1], ranks[3 * i + 2]]
     }
   }
+}
+
+// Takes a step of each search, moves the unfinished ones to the front, and counts them. One that
+// meets a signpost gets no further that way.
+inline fn OppositeTable.advance(
+  self,
+  edit searches: [Search],
+  edit ranks: [u32],
+  is_ahead: Bool,
+) -> Int {
+  for search in searches { @prefetch(search.next_link) }
+
+  var unfinished = 0
+  for i in 0..searches.size {
+    Search { place, next_link, other_link } = searches[i]
+    step = if is_ahead { @step_ahead(next_link) } else { @step_back(next_link) }
+    link = step else first_signpost
+    rank = if is_ahead { @rank_ahead(link) } else { @rank_back(link) }
+    ranks[place] = rank
+    searches[unfinished] = Search { place, next_link: other_link, other_link: link }
+    unfinished += Int(rank >= @numbering.count)
+  }
+
+  unfinished
 }

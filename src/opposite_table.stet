@@ -25,7 +25,7 @@ import ./sorting { sort_by_anchor }
 // from its anchor. Ordinary rings have none.
 const signpost_spacing = 32
 
-// It has the link that it displaced.
+// A signpost takes the place of a corner's link, and so has to keep that.
 type Signpost { vertex: Vertex, link: u32 }
 
 // A corner's link is its opposite, with its edge's grade in the bits outside `corner_mask`. If it
@@ -73,6 +73,10 @@ inline fn OppositeTable.row_of(self, link: u32) -> Size {
 // signpost leads past the end of any table, so one test rules out both.
 const exits_ahead: [Size; 4] = [2, 0, 1, 1 << 32]
 const exits_back: [Size; 4] = [1, 2, 0, 1 << 32]
+
+claim every slot: Slot {
+  exits_ahead[slot] == (slot + 2) % 3 and exits_back[slot] == (slot + 1) % 3
+}
 
 inline fn OppositeTable.step_ahead(self, link: u32) -> u32? {
   @links.get(@row_of(link) + exits_ahead[link >> 30])

@@ -2,7 +2,9 @@
 // vertices. Each is rotated so that its anchor comes first. The rest keep their order.
 
 import parallel
-import ./corners { Corner, next_slot, previous_slot, prefetch_row, slot_of, triangle_of }
+import ./corners {
+  Corner, Slot, corner_at, next_slot, previous_slot, prefetch_row, slot_of, triangle_of,
+}
 import ./jobs
 import ./sharpness { Grade, grade_shift }
 
@@ -51,15 +53,10 @@ fn rename_corners(
   corner_mask: u32,
 ) -> List<Unpaired> {
   destinations = find_destinations(opposites.size / 3, anchors)
-  opposites.parallel_chunks(
-    3 * triangles_per_job,
-    (start, edit job) => rename(
-      edit job,
-      destinations,
-      grades[start..start + job.size],
-      corner_mask,
-    ),
-  )
+  opposites.parallel_chunks(3 * triangles_per_job, (start, edit job) => {
+    rename(edit job, destinations, grades[start..start + job.size], corner_mask)
+  })
+
   parallel.filled_by(destinations.size.ceil_div(triangles_per_job), job => {
     find_unpaired(destinations.chunk_up_to(job, triangles_per_job), u32(anchors.size))
   })
@@ -74,17 +71,18 @@ simd fn rename(edit corners: [Corner], destinations: [Corner], grades: [Grade], 
   }
 
   for i, edit corner in corners {
-    corner |= (u32(grades[i] & 31) << grade_shift) & ~corner_mask
+    corner |= u32((u64(grades[i]) << grade_shift) & u64(~corner_mask))
   }
 }
 
 // Returns what a corner becomes in the sort.
 inline fn moved(destinations: [Corner], corner: Corner) -> Corner {
   // A triangle's corners stay together, and are rotated but never mirrored.
-  tested claim triangle_of(result) == triangle_of(destinations[triangle_of(corner)])
-  tested claim result >> 30 == ((destinations[triangle_of(corner)] >> 30) + (corner >> 30)) % 3
+  claim triangle_of(result) == triangle_of(destinations[triangle_of(corner)])
+  claim result >> 30 == ((destinations[triangle_of(corner)] >> 30) + (corner >> 30)) % 3
   require corner >> 30 < 3
 
+  // The slots add up in the top bits. Taking 3 from them wraps round unless they've reached it.
   sum = u64(destinations[triangle_of(corner)]) + u64(corner & (3 << 30))
   u32.wrap(min(sum, sum -% (3 << 30)))
 }
@@ -94,7 +92,7 @@ simd fn find_unpaired(destinations: [Corner], paired_count: u32) -> Unpaired {
   for i, edit mask in masks {
     var found: u64 = 0
     for k, destination in destinations.chunk_up_to(i, 64) {
-      found |= u64(triangle_of(destination) >= paired_count) << (k & 63)
+      found |= u64(triangle_of(destination) >= paired_count) << k
     }
 
     mask = found
@@ -119,31 +117,32 @@ fn find_destinations(triangle_count: Size, anchors: [Corner]) -> List<Corner> {
   destinations
 }
 
+// Where a triangle's first corner ends up, given the slot of the anchor that takes its place.
+const first_slots: [Slot; 3] = [0, 2, 1]
+
 simd fn decide_part(start: u32, edit part: [Corner], anchors: [Corner]) {
   part.fill(undecided)
   size = u32(part.size)
-  var paired_earlier: u32 = 0, own = [u32(0); 256]
+  var paired_earlier = 0, own = [u32(0); 256]
   for first in 0..anchors.size by 256 {
     batch = anchors[first..min(first + 256, anchors.size)]
     var count = 0
-    for anchor in batch {
-      paired_earlier = paired_earlier +% u32(triangle_of(anchor) < start)
-    }
-
+    paired_earlier += batch.count(anchor => triangle_of(anchor) < start)
     for i, anchor in batch {
-      own[count & 255] = u32.wrap(i)
+      own[count] = u32(i)
       count += Int(triangle_of(anchor) -% start < size)
     }
 
     for i in own[..count] { part.prefetch(triangle_of(batch[i]) - start) }
     for i in own[..count] {
       anchor = batch[i]
-      part[triangle_of(anchor) - start] =
-        corners.corner_at(u32(first + i), [0, 2, 1][slot_of(anchor)])
+      part[triangle_of(anchor) - start] = corner_at(u32(first + i), first_slots[slot_of(anchor)])
     }
   }
 
-  var free = u32(anchors.size) + (start - paired_earlier)
+  // The other triangles follow all the paired ones. `undecided` has every bit set, so flipping the
+  // right ones gives it its number without a branch.
+  var free = u32(anchors.size + start - paired_earlier)
   for edit destination in part {
     is_free = destination == undecided
     destination = destination ^ ((u32(0) -% u32(is_free)) & ~free)

@@ -1,7 +1,7 @@
 // Checks the rules on parts of about a million triangles, which also puts the build on several
 // cores.
 
-import walkmesh { Mesh, Triangle }
+import walkmesh { Mesh, Problem, Triangle }
 import ../bench/parts { plate }
 import ../demo/shapes { Shape, cylinder, flange }
 
@@ -18,6 +18,32 @@ fn main() {
     digest(plate(500).scrambled().shape) == 0xef368f5723c72941,
     "the shuffled plate's answers changed",
   )
+
+  check_refusals(plate(200).scrambled().shape)
+}
+
+// Adds something bad at the end of a part that's large enough to be built on several cores.
+fn check_refusals(shape: Shape) {
+  (new, last) = (u32(shape.positions.size), shape.triangles.size)
+  (a, b, c) = (new, new + 1, new + 2)
+  ensure(refusal(shape, [[a, b, c + 1]]) == :missing_vertex(last, c + 1), "a vertex is missing")
+  ensure(refusal(shape, [[a, b, b]]) == :repeated_vertex(last, b), "a vertex is repeated")
+  ensure(refusal(shape, [[a, b, c], [c, b, a]]) == :flat_shell(last, last + 1), "a shell is flat")
+  pinched = refusal(shape, [[a, c, b], [a, b, 7], [b, c, 7], [c, a, 7]])
+  ensure(pinched == :pinched_vertex(7), "a vertex is pinched")
+
+  var broken = copy shape
+  broken.positions[new - 1].x = F32.infinity()
+  ensure(refusal(broken, []) == :not_finite(new - 1), "a position isn't finite")
+}
+
+// Builds the shape with three more vertices, and these triangles.
+fn refusal(shape: Shape, more: [[u32; 3]]) -> Problem {
+  _ = Mesh.new(shape.positions + shape.positions[..3], shape.triangles + more) catch problem {
+    return problem
+  }
+
+  panic("a bad mesh was accepted")
 }
 
 // Mixes a mesh's triangles, rings and some of its faces, in the order that they come in.

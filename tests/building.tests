@@ -51,7 +51,10 @@ test "two bodies that share a vertex are refused" {
   expect Mesh.new(List.filled(7, Vec3<F32>.zero()), triangles) fails :pinched_vertex(3)
 }
 
-test "a mesh may be empty" { expect Mesh.new([], []).triangle_count() == 0 }
+test "a mesh may be empty" {
+  mesh = Mesh.new(List.filled(each(0, 3), Vec3<F32>.zero()), [])
+  expect mesh.triangle_count() == 0 and mesh.triangles().is_empty()
+}
 
 test "a position has to be finite, unless it isn't used" {
   var surface = random_surface(1), bad = Vec3<F32>.zero()
