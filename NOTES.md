@@ -19,4 +19,4 @@
 - A refusal names one problem. Bad vertex numbers come first, then open edges, and then the rest.
 - A vertex that no triangle uses may have any position, even one that isn't finite.
 - A mesh with no triangles is accepted. So are shells that face inward or pass through each other.
-- The same input always gives the same triangle numbers, on any number of cores.
+- The same input always gives the same triangle numbers, and a click the same order of triangles, on any number of cores.

@@ -3,6 +3,8 @@ A Stet package that keeps a closed triangle mesh in 12 bytes a triangle, where t
 
 It pairs each vertex with one triangle, and sorts the triangles by their vertices. Only the links between opposite corners are stored, and a vertex's number is recovered by walking around it to its own triangle. The layout is Gurung and Rossignac's sorted opposite table. To keep walks short in the huge fans of a part model, a ring of more than 32 triangles also has its vertex noted at every 32nd corner. That adds 1% to a cylinder with fans for ends, and never more than a sixteenth.
 
+A link's spare bits say roughly how sharp its edge is, so a click only measures the edges that are near its angle. That takes no space and changes no answer. There are fewer such bits above 33 million triangles, and none above 536 million, so clicks on those meshes measure more.
+
 ## Using it
 Add it to your project with `stet add PATH/TO/THIS/FOLDER cad/walkmesh`.
 
@@ -55,20 +57,27 @@ fn main() {
 | `:not_finite(vertex)`, `:too_many_triangles` | A coordinate is infinite or NaN, or the mesh is over the limit. |
 
 ## Speed
-`stet build bench/main.stet -o tmp/bench && tmp/bench 10` times parts of 10 million triangles, whose links take 120 MB. These times are from a four-core Xeon. Building is the only call that uses several cores, and needs about 40 bytes a triangle while it runs.
+`stet build bench/main.stet -o tmp/bench && tmp/bench parts` times a designer's work on three parts of 10 million triangles, whose links take 120 MB each. These times are from a four-core Xeon, and vary by a tenth or more.
 
-| Part | Build | Select all 10 million triangles |
-|-|-:|-:|
-| Flange | 0.9 s | 1.2 s |
-| Flange, in random order | 4.6 s | 1.3 s |
-| Cylinder with two fans of 2.5 million | 0.9 s | 0.6 s |
+| | Plate | Shaft | Plate, in random order |
+|-|-:|-:|-:|
+| Build | 0.42 s | 0.40 s | 0.74 s |
+| List the triangles | 0.08 s | 0.08 s | 0.13 s |
+| 50 clicks, which select 9 to 15 million triangles | 0.21 s | 0.14 s | 0.39 s |
+| Read the vertices of those | 0.42 s | 0.25 s | 0.73 s |
+| Neighbors of a million triangles, picked at random | 0.07 s | 0.06 s | 0.04 s |
+| Rings of a million vertices, picked at random | 0.66 s | 0.72 s | 0.78 s |
+
+A ring mostly waits for memory, so take vertices in order if you can. A million rings then take 0.1 s, or 0.3 s on the shuffled plate. A click at under 0.2 degrees measures every edge, and takes about five times as long. `tmp/bench unusual` times those, along with huge fans, a refusal and tiny meshes.
+
+Building, `triangles()` and a click's measuring use several cores. A build needs about 26 bytes a triangle while it runs, including the links. That rises slowly with the mesh's size, by one byte for every 45 million triangles.
 
 ## What's proved, and what's tested
 These are proved, for calls that return:
 - The first check of a build passes exactly when there are at most 2^30 triangles, each with three different vertices that exist. No other triangle gets as far as being linked.
-- Stepping to the next or previous corner stays in the triangle, and goes the right way round.
+- Stepping to the next or previous corner stays in the triangle, and goes the right way round. The tables that a walk turns by do too.
 - The formula that moves a corner in the sort keeps a triangle's corners together, and never mirrors them. That each triangle gets a place of its own is only tested.
 
-The main rules, which NOTES.md lists, are only tested. Triangles, neighbors, rings and faces are compared with a plain list of triangles, on generated spheres and tori. Damaged meshes have to be refused for a true reason, and cubes full of zero-area triangles have to keep their six sides. Space and the length of walks are tested on turned parts, and test/large.stet builds and clicks parts of a million triangles.
+The main rules, which NOTES.md lists, are only tested. Triangles, neighbors, rings and faces are compared with a plain list of triangles, on generated spheres and tori. They're also compared with tests/plain_table.tests, which builds and clicks one step at a time, down to the triangles' numbers, the order of a face and the problem that a refusal names. That a link's spare bits never decide an edge differently from measuring it is tested too, and not proved. Damaged meshes have to be refused for a true reason, and cubes full of zero-area triangles have to keep their six sides. Space and the length of walks are tested on turned parts, and test/large.stet builds and clicks parts of a million triangles, on several cores.
 
 Indexes and arithmetic that the compiler doesn't prove safe are checked at run time.
