@@ -24,8 +24,7 @@ pub fn OppositeTable.new(
     )
   }
 
-  triangle_bits = max(30 - max_grade_bits, max(triangles.size - 1, 0).bit_width())
-  corner_mask = u32((3 << 30) | ((1 << triangle_bits) - 1))
+  corner_mask = corner_mask_for(triangles.size, max_grade_bits)
   numbering = Numbering.new(vertex_count, vertex => anchors[vertex] != no_anchor)
   if numbering.count < vertex_count { anchors.retain(anchor => anchor != no_anchor) }
   var sorted = OppositeTable {
@@ -54,6 +53,17 @@ pub fn OppositeTable.new(
   }
 
   sorted
+}
+
+// Returns the bits of a link that its corner takes. The rest are left for its grade.
+fn corner_mask_for(triangle_count: Size, max_grade_bits: Int) -> u32 {
+  require triangle_count <= max_triangles, 0 <= max_grade_bits <= grade_bits
+  claim every corner: Corner {
+    if triangle_of(corner) < triangle_count { corner & result == corner }
+  }
+
+  triangle_bits = max(30 - max_grade_bits, max(triangle_count - 1, 0).bit_width())
+  u32((3 << 30) | ((1 << triangle_bits) - 1))
 }
 
 const rings_per_job = 1 << 14

@@ -9,8 +9,8 @@ part building, listing
 import parallel
 import vectors { Vec3 }
 import ./corners {
-  Corner, Slot, Vertex, corner_at, index_of, next, next_slot, previous, previous_slot, prefetch_row,
-  slot_of, triangle_of,
+  Corner, Slot, Vertex, corner_at, index_of, max_triangles, next, next_slot, previous,
+  previous_slot, prefetch_row, slot_of, triangle_of,
 }
 import ./jobs { min_items_for_threads }
 import ./linking { check_triangles, find_opposites }
