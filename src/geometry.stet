@@ -1,15 +1,43 @@
 // Measures how sharp an edge is. It works in F64, where no product of F32 coordinates can overflow
 // or vanish.
 
-import vectors { Vec3 }
+import math { exact_sum }
+import vectors { Vec3, vec3 }
 
 pub type Degrees = F64 where 0.0 <= it <= 180.0
 
 // Returns none for a triangle with no area.
 pub fn unit_normal(a: Vec3<F32>, b: Vec3<F32>, c: Vec3<F32>) -> Vec3<F64>? {
-  normal = (b.to_f64() - a.to_f64()).cross(c.to_f64() - a.to_f64())
+  (u, v) = (b.to_f64() - a.to_f64(), c.to_f64() - a.to_f64())
+  (plus, minus) = (turned(u).times(turned(turned(v))), turned(turned(u)).times(turned(v)))
+  var normal = plus - minus
+
+  // In a thin triangle the products can cancel, and leave little but their rounding. That can't
+  // happen if its edges fit in F32s, since then nothing has been rounded yet.
+  if plus.length_squared() > 4.0 * normal.length_squared()
+      and not (is_exact_edge(a, b) and is_exact_edge(a, c)) {
+    normal = exact_cross(a.to_f64(), b.to_f64(), c.to_f64())
+  }
+
   length = normal.length_squared().sqrt()
   if length == 0.0 { none } else { normal.scale(1.0 / length) }
+}
+
+inline fn turned(v: Vec3<F64>) -> Vec3<F64> { vec3(v.y, v.z, v.x) }
+
+// If a subtraction was rounded, one of the two ways to undo it goes wrong.
+inline fn is_exact_edge(from: Vec3<F32>, to: Vec3<F32>) -> Bool {
+  edge = to - from
+  to - edge == from and from + edge == to
+}
+
+// The product of two F32s is exact in an F64, so each component is only rounded once.
+fn exact_cross(a: Vec3<F64>, b: Vec3<F64>, c: Vec3<F64>) -> Vec3<F64> {
+  vec3(
+    exact_sum([a.y * b.z, -a.z * b.y, b.y * c.z, -b.z * c.y, c.y * a.z, -c.z * a.y]),
+    exact_sum([a.z * b.x, -a.x * b.z, b.z * c.x, -b.x * c.z, c.z * a.x, -c.x * a.z]),
+    exact_sum([a.x * b.y, -a.y * b.x, b.x * c.y, -b.y * c.x, c.x * a.y, -c.y * a.x]),
+  )
 }
 
 // Without this, rounding would decide whether a cube's edges are sharper than 90 degrees.

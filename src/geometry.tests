@@ -1,4 +1,6 @@
+import random
 import vectors { vec3 }
+import ../tests/exact { awkward_triangle, degrees_between, exact_normal }
 
 fn direction(degrees: F64) -> Vec3<F64> {
   vec3(degrees.to_radians().cos(), degrees.to_radians().sin(), 0.0)
@@ -21,6 +23,16 @@ test "the largest and smallest triangles have a normal" {
   expect unit_normal(vec3(-size, -size, size), vec3(size, -size, size), vec3(size, size, size))
       is some(normal)
     and (normal - vec3(0.0, 0.0, 1.0)).length() < 1e-15
+}
+
+test "a normal is right to a tenth of the allowance, however thin its triangle" (seed: u32) {
+  var rng = random.new(seed)
+  for _ in 0..20 {
+    [a, b, c] = awkward_triangle(edit rng)
+    (measured, exact) = (unit_normal(a, b, c), exact_normal(a, b, c))
+    expect (measured is none) == (exact is none)
+    expect degrees_between(measured else continue, exact else continue) < 1e-13
+  }
 }
 
 expect Degrees.of(each(-1.0, 180.5, 0.0 / 0.0)) is none

@@ -1,6 +1,7 @@
 // Slow and obvious answers, from a plain list of triangles. Nothing here calls the package.
 
 import vectors { Vec3 }
+import ./exact { degrees_between, exact_normal }
 import ./surfaces { Surface, rotated }
 
 // Starts a triangle at its lowest vertex, which keeps its winding.
@@ -20,8 +21,9 @@ pub fn plain_face(surface: Surface, clicked: [u32; 3], max_degrees: F64) -> List
     done += 1
     for other in surface.triangles {
       if other.count(vertex => inside.has(vertex)) != 2 or face.has(other) { continue }
-      (a, b) = (normal(surface, inside), normal(surface, other))
-      if a.cross(b).length().atan2(a.dot(b)).to_degrees() <= max_degrees { face.push(other) }
+      if degrees_between(normal(surface, inside), normal(surface, other)) <= max_degrees {
+        face.push(other)
+      }
     }
   }
 
@@ -29,8 +31,8 @@ pub fn plain_face(surface: Surface, clicked: [u32; 3], max_degrees: F64) -> List
 }
 
 fn normal(surface: Surface, triangle: [u32; 3]) -> Vec3<F64> {
-  p = triangle.map(vertex => surface.positions[vertex].to_f64())
-  p[0].cross(p[1]) + p[1].cross(p[2]) + p[2].cross(p[0])
+  p = triangle.map(vertex => surface.positions[vertex])
+  exact_normal(p[0], p[1], p[2]) else panic("the surface has no slivers")
 }
 
 // Counts the triangles that wind from one vertex straight to another.

@@ -1,8 +1,10 @@
+import random
 import sim
+import vectors { vec3 }
 import walkmesh { Degrees, Mesh }
 import ../demo/shapes { Shape, cylinder, revolve }
 import ./plain { in_order, plain_face }
-import ./surfaces { random_surface }
+import ./surfaces { Surface, random_surface }
 
 // Clicks one of the triangles that a mesh was built from.
 pub fn face_of(shape: Shape, clicked: Int, max_angle: Degrees) -> List<[u32; 3]> {
@@ -38,4 +40,29 @@ test "an edge of exactly the chosen angle is crossed" {
 test "a valley stops a face as a ridge does" {
   stepped = revolve([(0.0, 0.0), (2.0, 0.0), (2.0, 1.0), (1.0, 1.0), (1.0, 2.0), (0.0, 2.0)], 20)
   expect face_of(stepped, 60, 80.0) == in_order(stepped.triangles[60..100])
+}
+
+test "a needle that's too thin for plain arithmetic still has its own direction" {
+  // A tetrahedron with one tiny edge, which makes needles of the last two triangles.
+  tiny = each(1e-10, 1e-16, 3e-16, 1e-30)
+  positions = [
+    vec3(0.0, 0.0, 0.0),
+    vec3(tiny, 2.0 * tiny, -tiny),
+    vec3(1.0, 1.0, 1.0),
+    vec3(-1.0, 2.0, 3.0),
+  ]
+  surface = Surface {
+    positions: positions.map(position => position.to_f32()),
+    triangles: [[1, 2, 3], [2, 0, 3], [0, 2, 1], [0, 1, 3]],
+  }
+
+  var rng = random.new(each(0..6))
+  shuffled = surface.shuffled(edit rng)
+  shape = Shape { positions: shuffled.positions, triangles: shuffled.triangles }
+  for degrees in 0..180 by 7 {
+    for clicked, triangle in shape.triangles {
+      expect face_of(shape, clicked, Degrees(F64(degrees)))
+        == in_order(plain_face(shuffled, triangle, F64(degrees)))
+    }
+  }
 }
