@@ -1,13 +1,41 @@
-import random { Rng }
+import math { pi }
+import random
 import vectors { vec3 }
+import ../tests/exact { any_direction, any_scale, awkward_triangle, exact_normal }
 import ./geometry { Degrees, unit_normal }
 
-fn any_direction(edit rng: Rng) -> Vec3<F64> {
-  vec3(rng.float() - 0.5, rng.float() - 0.5, rng.float() - 0.5)
+// Each normal may use up half of the error that a distance is allowed.
+fn expect_near_or_untrusted(a: Vec3<F32>, b: Vec3<F32>, c: Vec3<F32>) {
+  packed = rounded_normal(a, b, c)
+  if packed == untrusted_normal { return }
+  exact = exact_normal(a, b, c) else panic("a triangle with no area was trusted")
+  unpacked = vec3(F64(packed & 1023), F64((packed >> 10) & 1023), F64(packed >> 20))
+  error = unpacked - vec3(512.0, 512.0, 512.0) - exact.scale(normal_length)
+  expect error.max_abs_component() <= 0.501
+  expect error.length() <= distance_error / 2.0
 }
 
-// From 1 down to 10 to the minus `digits`, with each size as likely as any other.
-fn any_scale(edit rng: Rng, digits: F64) -> F64 { (0.1).pow(digits * rng.float()) }
+test "a rounded normal is near the exact one, or else it isn't trusted" (seed: u32) {
+  var rng = random.new(seed)
+  for _ in 0..20 {
+    [a, b, c] = awkward_triangle(edit rng)
+    expect_near_or_untrusted(a, b, c)
+  }
+}
+
+test "so is that of a needle of each width, from its far end" {
+  var rng = random.new(1)
+  for halvings in 0..100 {
+    for _ in 0..20 {
+      width = (0.5).powi(halvings)
+      expect_near_or_untrusted(
+        any_direction(edit rng).to_f32(),
+        any_direction(edit rng).scale(width).to_f32(),
+        any_direction(edit rng).scale(width).to_f32(),
+      )
+    }
+  }
+}
 
 test "a grade never decides an edge differently from measuring it" (seed: u32) {
   var rng = random.new(seed)
@@ -41,10 +69,42 @@ test "a grade never decides an edge differently from measuring it" (seed: u32) {
   }
 }
 
+test "what a grade decides is right for all of its distances, under the worst rounding" {
+  kept_bits = each(0..=grade_bits)
+  band = 1 << (grade_bits - kept_bits)
+  for step in 0..=3000 {
+    // The angles are close together near both 0 and 180 degrees.
+    degrees = 180.0 * (F64(step) / 3000.0 * pi / 2.0).sin().powi(4)
+    verdicts = Verdicts.new(AngleLimit.new(Degrees(degrees)), kept_bits)
+    allowed = 2.0 * normal_length * (degrees.to_radians() / 2.0).sin()
+    for bits in 0..32 {
+      link = u32(bits) << grade_shift
+      if verdicts.needs_measuring(link) { continue }
+      (lowest, highest) = (bits.round_down(band), bits.round_down(band) + band - 1)
+      expect highest < ungraded
+      if verdicts.may_pass(link) {
+        expect F64((1 << highest) - 1).sqrt() + 1.74 <= allowed
+      } else {
+        expect F64((1 << lowest) / 2).sqrt() - 1.74 > allowed
+      }
+    }
+  }
+}
+
 test "flat edges and square ones needn't be measured at ordinary angles" {
   verdicts = Verdicts.new(AngleLimit.new(each(0.25, 1.0, 45.0)), grade_bits)
   (origin, x, y, z) = (Vec3<F32>.zero(), vec3(F32(1), 0, 0), vec3(F32(0), 1, 0), vec3(F32(0), 0, 1))
   other = each(-y, z)
   grade = grade_between(rounded_normal(origin, x, y), rounded_normal(x, origin, other))
   expect not verdicts.needs_measuring(u32(grade) << grade_shift)
+}
+
+test "a grade is the bit width of the squared distance between rounded normals" {
+  for x in 0..1024 {
+    for y in 0..=min(x, 46) {
+      far = u32(x | (y << 10) | ((x * y % 3) << 20))
+      expect grade_between(0, far) == (x * x + y * y + (x * y % 3).pow(2)).bit_width()
+      expect grade_between(far, 0) == grade_between(0, far)
+    }
+  }
 }
