@@ -14,6 +14,7 @@ pub fn in_order(triangles: [[u32; 3]]) -> List<[u32; 3]> {
   triangles.map(canonical).sorted_by(t => (t[0], t[1], t[2]))
 }
 
+// The surface can have no triangles without an area.
 pub fn plain_face(surface: Surface, clicked: [u32; 3], max_degrees: F64) -> List<[u32; 3]> {
   var face: List<[u32; 3]> = [clicked], done = 0
   while done < face.size {
@@ -30,9 +31,53 @@ pub fn plain_face(surface: Surface, clicked: [u32; 3], max_degrees: F64) -> List
   face
 }
 
+// Finds a face by position alone. It throws away the triangles with no area, and joins the others
+// wherever their edges run against each other. So the coordinates have to be whole numbers below
+// 2^24, and edges mustn't overlap by chance.
+pub fn face_by_touch(surface: Surface, clicked: [u32; 3], max_degrees: F64) -> List<[u32; 3]> {
+  if not has_area(surface, clicked) { return [clicked] }
+  var unreached = surface.triangles.filter(other => other != clicked and has_area(surface, other))
+  var face: List<[u32; 3]> = [clicked], done = 0
+  while done < face.size {
+    inside = face[done]
+    done += 1
+    unreached.retain(other => {
+      joins = touch(surface, inside, other)
+        and degrees_between(normal(surface, inside), normal(surface, other)) <= max_degrees
+      if joins { face.push(other) }
+      not joins
+    })
+  }
+
+  face
+}
+
+pub fn has_area(surface: Surface, triangle: [u32; 3]) -> Bool {
+  p = triangle.map(vertex => surface.positions[vertex])
+  exact_normal(p[0], p[1], p[2]) is not none
+}
+
+fn touch(surface: Surface, first: [u32; 3], second: [u32; 3]) -> Bool {
+  for i in 0..3 {
+    for j in 0..3 {
+      start = surface.positions[first[i]].to_f64()
+      along = surface.positions[first[(i + 1) % 3]].to_f64() - start
+      from = surface.positions[second[j]].to_f64() - start
+      to = surface.positions[second[(j + 1) % 3]].to_f64() - start
+      if along.cross(from) == Vec3.zero()
+          and along.cross(to) == Vec3.zero()
+          and max(along.dot(to), 0.0) < min(along.dot(from), along.dot(along)) {
+        return true
+      }
+    }
+  }
+
+  false
+}
+
 fn normal(surface: Surface, triangle: [u32; 3]) -> Vec3<F64> {
   p = triangle.map(vertex => surface.positions[vertex])
-  exact_normal(p[0], p[1], p[2]) else panic("the surface has no slivers")
+  exact_normal(p[0], p[1], p[2]) else panic("the triangle has an area")
 }
 
 // Counts the triangles that wind from one vertex straight to another.

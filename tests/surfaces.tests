@@ -62,7 +62,7 @@ fn Surface.add_shell(edit self, edit rng: Rng) {
 }
 
 // Replaces a triangle with three, around a new vertex.
-fn Surface.split(edit self, index: Int, edit rng: Rng) {
+pub fn Surface.split(edit self, index: Int, edit rng: Rng) {
   [a, b, c] = @triangles[index]
   middle = @add_vertex(edit rng)
   @triangles[index] = [a, b, middle]
@@ -70,7 +70,7 @@ fn Surface.split(edit self, index: Int, edit rng: Rng) {
 }
 
 // Replaces a triangle's first edge with the other diagonal, unless that's an edge already.
-fn Surface.flip(edit self, index: Int) {
+pub fn Surface.flip(edit self, index: Int) {
   [a, b, c] = @triangles[index]
   for other in 0..@triangles.size {
     for start in 0..3 {

@@ -1,0 +1,68 @@
+// Faces on surfaces of any shape that are full of slivers, against a search that ignores those.
+
+import random { Rng }
+import vectors { Vec3 }
+import walkmesh { Degrees, Mesh }
+import ./plain { face_by_touch, has_area, in_order }
+import ./surfaces { Surface, random_surface, rotated }
+
+// Puts a point of the unit cube on a grid that leaves room to divide its edges exactly.
+fn on_grid(position: Vec3<F32>) -> Vec3<F32> { position.map(x => (x * 16_384.0).floor() * 256.0) }
+
+// Cuts a triangle in two at a point on its first edge's line, and closes the crack with a sliver.
+// Only a sliver may be cut beyond the edge's ends.
+fn Surface.crack(edit self, index: Int, edit rng: Rng) {
+  [a, b, c] = @triangles[index]
+  quarters = if has_area(self, [a, b, c]) { rng.below(5) } else { rng.below(7) - 1 }
+  (from, to) = (@positions[a].to_f64(), @positions[b].to_f64())
+  point = from + (to - from).scale(F64(quarters) / 4.0)
+  if point != point.map(x => x.floor()) or point.max_abs_component() > 8e6 { return }
+
+  cut = u32(@positions.size)
+  @positions.push(point.to_f32())
+  @triangles[index] = [a, cut, c]
+  @triangles.extend([[cut, b, c], [a, b, cut]])
+}
+
+// Says whether a triangle's first edge has some length, and slivers on both sides.
+fn Surface.is_among_slivers(self, index: Int) -> Bool {
+  [a, b, _] = @triangles[index]
+  @positions[a] != @positions[b]
+    and not @triangles.any(other => other.has(a) and other.has(b) and has_area(self, other))
+}
+
+fn cracked_surface(edit rng: Rng) -> Surface {
+  // It needs a seed of its own, or a new vertex could repeat an old one's position.
+  var surface = random_surface(u32(rng.below(1 << 32)))
+  for edit position in surface.positions { position = on_grid(position) }
+  for _ in 0..rng.below(60) {
+    // The newest triangles are often picked again, so that slivers pile up.
+    count = surface.triangles.size
+    index = count - 1 - rng.below(if rng.below(4) == 0 { count } else { 4 })
+    surface.triangles[index] = rotated(surface.triangles[index], rng.below(3))
+    if surface.is_among_slivers(index) and rng.below(2) == 0 {
+      surface.flip(index)
+    } else if has_area(surface, surface.triangles[index]) and rng.below(3) == 0 {
+      // This raises a tent, so that the triangles along one crack face different ways.
+      surface.split(index, edit rng)
+      edit peak = surface.positions[surface.positions.size - 1]
+      peak = on_grid(peak)
+    } else {
+      surface.crack(index, edit rng)
+    }
+  }
+
+  surface.shuffled(edit rng)
+}
+
+test "a face is what a search by position finds, whatever slivers lie between" (seed: u32) {
+  var rng = random.new(seed)
+  surface = cracked_surface(edit rng)
+  mesh = Mesh.new(surface.positions, surface.triangles)
+  for degrees in [0.0, 90.0 * rng.float(), 180.0 * rng.float()] {
+    clicked = surface.triangles[rng.below(surface.triangles.size)]
+    start = mesh.find_triangle(clicked) else panic("a triangle was lost")
+    face = mesh.select_face(start, Degrees(degrees)).map(triangle => mesh.vertices(triangle))
+    expect in_order(face) == in_order(face_by_touch(surface, clicked, degrees))
+  }
+}
