@@ -4,10 +4,13 @@
 // ranges of their lower vertex, each range matches its sides from all the chunks, and each chunk
 // then collects its answers. Every job fits in a core's cache, whatever order the mesh is in.
 
+part proofs/linking
+
 import parallel
 import ./corners { Corner, Edge, Vertex, edge_facing, index_of, max_triangles }
 import ./jobs
 import ./problem { Problem }
+import ./sides { sides_of }
 
 // Checks that each triangle has three different vertices, and that they exist.
 pub fn check_triangles(triangles: [[Vertex; 3]], vertex_count: Size) fails Problem {
@@ -48,6 +51,7 @@ pub fn find_opposites(
   vertex_count: Size,
   grain: Grain = Grain {},
 ) -> List<Corner> fails Problem {
+  proved require triangles.size <= max_triangles
   proved require every triangle in triangles { is_well_formed(triangle, vertex_count) }
   tested claim if succeeds {
     every i in 0..3 * triangles.size {
@@ -93,6 +97,7 @@ type Tag = u32
 inline fn pack_tag(low: u32, triangle: u32, slot: u32) -> Tag {
   require low < 1 << 14, triangle < 1 << 16, slot < 3
   claim low_of(result) == low and facing_corner(result, 0) == (slot << 30) + triangle
+  claim result & 3 == slot and index_in_chunk(result) == 3 * triangle + slot
 
   (low << 18) | (triangle << 2) | slot
 }
@@ -103,7 +108,8 @@ inline fn facing_corner(tag: Tag, first_triangle: u32) -> Corner {
   ((tag & 3) << 30) + ((tag >> 2) & 0xffff) + first_triangle
 }
 
-// A chunk's sides of one lane are at `start..end`, and their answers go at `place` in the lane's.
+// A chunk's sides of one lane are at `start..end` in it, and their answers go at `place` in the
+// lane's.
 type Run { start: u32, end: u32, place: u32 }
 
 // Each range has two lanes, for the sides that rise to their higher vertex and for those that fall.
@@ -112,8 +118,10 @@ type Sides {
   range_count: Size,
   tags: List<Tag>,
   highs: List<u32>,  // Each side's higher vertex, and then its opposite once it has been matched.
-  runs: List<Run>,   // For each chunk, those of all its lanes.
+  runs: List<List<Run>>,  // For each chunk, those of all its lanes.
   lane_sizes: List<Int>,
+  plan: ProofOnly<Plan>,
+  held: ProofOnly<List<u32>>,  // What `highs` has for each side, in the sides' own order.
 }
 
 inline fn lane_of(from: Vertex, to: Vertex, range_bits: Int) -> Int {
@@ -121,83 +129,194 @@ inline fn lane_of(from: Vertex, to: Vertex, range_bits: Int) -> Int {
 }
 
 fn Sides.new(triangles: [[Vertex; 3]], vertex_count: Size, grain: Grain) -> Sides {
+  proved require triangles.size <= 1 << 30
+  claim result.is_laid_out() and result.plan.sides == sides_of(triangles)
+  claim result.held == result.plan.highs and result.grain == grain
+
   range_count = vertex_count.ceil_div(1 << grain.range_bits)
   (size, lanes) = (grain.triangles_per_chunk, 2 * range_count)
-  chunk_count = triangles.size.ceil_div(size)
+  plan = make_plan(triangles, grain)
   var tags = List.filled(3 * triangles.size, u32(0))
   var highs = List.filled(3 * triangles.size, u32(0))
-  var runs = List.filled(chunk_count * lanes, Run { start: 0, end: 0, place: 0 })
-  parallel.each_index(chunk_count, k => {
-    sort_sides(
+  var runs = List.filled(triangles.size.ceil_div(size), List<Run>())
+  parallel.each_index(runs.size, k => {
+    invariant every done in 0..k {
+      runs[done].size == lanes and plan.is_chunk_sorted(done, runs[done], tags, highs, plan.highs)
+    }
+
+    spec (old_tags, old_highs) = (tags, highs)
+    proof chunk_has_its_sides(triangles, grain, k)
+    runs[k] = sort_sides(
       triangles.chunk_up_to(k, size),
       grain.range_bits,
+      lanes,
       edit tags.chunk_up_to(k, 3 * size),
       edit highs.chunk_up_to(k, 3 * size),
-      edit runs.chunk(k, lanes),
+      plan,
+      first_side(plan, k),
     )
+    prove plan.is_chunk_sorted(k, runs[k], tags, highs, plan.highs)
+    prove every done in 0..k {
+      plan.is_chunk_sorted(done, runs[done], tags, highs, plan.highs)
+    } by {
+      chunk_stays_sorted(plan, done, runs[done], runs[done], old_tags, tags, old_highs, highs)
+    }
   })
 
+  spec unplaced = runs
+  lane_sizes = place_runs(edit runs, lanes, plan)
+  prove every k in 0..runs.size { plan.is_chunk_sorted(k, runs[k], tags, highs, plan.highs) } by {
+    chunk_stays_sorted(plan, k, unplaced[k], runs[k], tags, tags, highs, highs)
+  }
+
+  Sides { grain, range_count, tags, highs, runs, lane_sizes, plan, held: highs_in(plan) }
+}
+
+// Gives each run its place in its lane, and returns the lanes' sizes.
+fn place_runs(edit runs: [List<Run>], lanes: Size, plan: ProofOnly<Plan>) -> List<Int> {
+  proved require plan.is_valid() and plan.starts.size == runs.size + 1
+  proved require every k in 0..runs.size {
+    runs[k].size == lanes and plan.has_runs(plan.starts[k], plan.starts[k + 1], runs[k])
+  }
+
+  claim result.size == lanes
+  claim every lane in 0..lanes { result[lane] == rank(plan.lanes, lane, plan.sides.size) }
+  claim every k in 0..runs.size {
+    have_same_bounds(runs[k], (old runs)[k]) and plan.has_places(k, runs[k])
+  }
+
   var lane_sizes = List.filled(lanes, 0)
-  for chunk in 0..chunk_count {
-    for lane, edit run in runs.chunk(chunk, lanes) {
-      offset = u32(3 * size * chunk)
-      run = Run { start: run.start + offset, end: run.end + offset, place: u32(lane_sizes[lane]) }
+  for k, edit chunk in runs {
+    invariant every lane in 0..lanes { lane_sizes[lane] == rank(plan.lanes, lane, plan.starts[k]) }
+    invariant every done in 0..k {
+      have_same_bounds(runs[done], (old runs)[done]) and plan.has_places(done, runs[done])
+    }
+
+    invariant every later in k..runs.size { runs[later] == (old runs)[later] }
+
+    spec before = chunk
+    prove plan.has_runs(plan.starts[k], plan.starts[k + 1], before)
+    for lane, edit run in chunk {
+      invariant have_same_bounds(chunk, before)
+      invariant every done in 0..lane {
+        chunk[done].place == rank(plan.lanes, done, plan.starts[k])
+      }
+
+      invariant every each in 0..lanes {
+        lane_sizes[each] == rank(plan.lanes, each, plan.starts[if each < lane { k + 1 } else { k }])
+      }
+
+      run.place = u32(lane_sizes[lane])
       lane_sizes[lane] += run.end - run.start
     }
   }
 
-  Sides { grain, range_count, tags, highs, runs, lane_sizes }
+  lane_sizes
 }
 
-// A counting sort of one chunk's sides, by their lanes.
+// A counting sort of one chunk's sides, by their lanes. The chunk starts at side `first`.
 simd fn sort_sides(
   triangles: [[Vertex; 3]],
   range_bits: Int,
+  lanes: Size,
   edit tags: [Tag],
   edit highs: [u32],
-  edit runs: [Run],
-) {
+  plan: ProofOnly<Plan>,
+  first: ProofOnly<Int>,
+) -> List<Run> {
   require 0 <= range_bits <= 14, tags.size == highs.size, triangles.size <= 1 << 16
+  spec end = first + 3 * triangles.size
+  proved require plan.is_valid(), plan.range_bits == range_bits, tags.size == 3 * triangles.size
+  proved require plan.has_chunk(first, triangles)
+  claim result.size == lanes and plan.has_runs(first, end, result)
+  claim plan.is_filled(first, end, result, tags, highs)
 
-  var cursors = List.filled(runs.size, 0)
-  for [a, b, c] in triangles {
+  var runs = List.filled(lanes, Run { start: 0, end: 0, place: 0 })
+  var cursors = List.filled(lanes, 0)
+  for index, [a, b, c] in triangles {
+    invariant cursors.sum() == 3 * index
+    invariant every lane in 0..cursors.size {
+      cursors[lane] == rank(plan.lanes, lane, first + 3 * index) - rank(plan.lanes, lane, first)
+    }
+
+    proof {
+      rank_steps(plan.lanes, first + 3 * index)
+      rank_steps(plan.lanes, first + 3 * index + 1)
+      rank_steps(plan.lanes, first + 3 * index + 2)
+    }
+
     cursors[lane_of(b, c, range_bits)] += 1
     cursors[lane_of(c, a, range_bits)] += 1
     cursors[lane_of(a, b, range_bits)] += 1
   }
 
+  spec counts = cursors
+  prove every count in counts { count >= 0 }
   var total = 0
   for lane, edit cursor in cursors {
+    invariant total == counts[..lane].sum() and total >= 0
+    invariant every later in lane..counts.size { cursors[later] == counts[later] }
+    invariant every done in 0..lane {
+      cursors[done] == runs[done].start
+        and runs[done].start + counts[done] == runs[done].end
+        and runs[done].end <= total
+    }
+
+    invariant every later in 0..lane {
+      every done in 0..later { runs[done].end <= runs[later].start }
+    }
+
     runs[lane] = Run { start: u32(total), end: u32(total + cursor), place: 0 }
     total += replace(edit cursor, total)
   }
 
+  prove plan.has_runs(first, end, runs)
   low_mask = (u32(1) << range_bits) - 1
   for index, triangle in triangles {
+    invariant plan.is_filled(first, first + 3 * index, runs, tags, highs)
+    invariant plan.has_cursors(first, first + 3 * index, runs, cursors)
+
     for slot in 0..3 {
+      spec s = first + 3 * index + slot
+
+      invariant plan.is_filled(first, s, runs, tags, highs)
+      invariant plan.has_cursors(first, s, runs, cursors)
+
       (from, to) = (triangle[(slot + 1) % 3], triangle[(slot + 2) % 3])
+      prove plan.sides[s] == Edge { from, to }
+      proof rank_steps(plan.lanes, s)
       edit cursor = cursors[lane_of(from, to, range_bits)]
       at = cursor
       cursor = at + 1
+      prove at == plan.spot(first, runs, s)
+      prove every earlier in first..s { plan.spot(first, runs, earlier) != at } by {
+        spots_differ(plan, first, end, runs, earlier, s)
+      }
+
       tags[at] = pack_tag(min(from, to) & low_mask, u32(index), u32(slot))
       highs[at] = max(from, to)
+      prove plan.has_tag(first, s, tags[at])
     }
   }
+
+  runs
 }
 
 // Visits a lane's runs, with the first triangle of each one's chunk.
 inline fn Sides.each_run(self, lane: Size, visit: fn([Tag], [u32], u32, Int)) {
-  lanes = @lane_sizes.size
-  for chunk in 0..@runs.size / lanes {
-    if @runs.get((chunk + 1) * lanes + lane) is some(upcoming) {
+  size = @grain.triangles_per_chunk
+  for chunk, runs in @runs {
+    if chunk + 1 < @runs.size {
+      upcoming = @runs[chunk + 1][lane]
       for at in upcoming.start..min(upcoming.end, upcoming.start + 256) by 16 {
-        @tags.prefetch(at)
-        @highs.prefetch(at)
+        @tags.prefetch(3 * size * (chunk + 1) + at)
+        @highs.prefetch(3 * size * (chunk + 1) + at)
       }
     }
 
-    Run { start, end, place } = @runs[chunk * lanes + lane]
-    visit(@tags[start..end], @highs[start..end], u32(chunk * @grain.triangles_per_chunk), place)
+    Run { start, end, place } = runs[lane]
+    (tags, highs) = (@tags[3 * size * chunk..], @highs[3 * size * chunk..])
+    visit(tags[start..end], highs[start..end], u32(chunk * size), place)
   }
 }
 
@@ -289,13 +408,13 @@ fn Sides.match_by_sorting(self, range: Size, edit answers: [Corner]) -> Problem?
 fn ends_of(edge: Edge) -> (Vertex, Vertex) { (min(edge.from, edge.to), max(edge.from, edge.to)) }
 
 fn Sides.store_answers(edit self, first_lane: Size, end_lane: Size, answers: [Corner]) {
-  (size, lanes) = (3 * @grain.triangles_per_chunk, @lane_sizes.size)
+  size = 3 * @grain.triangles_per_chunk
   (runs, lane_sizes) = (@runs[..], @lane_sizes[..])
   @highs.parallel_chunks(size, (offset, edit highs) => {
     var lane_start = 0
     for lane in first_lane..end_lane {
-      Run { start, end, place } = runs[offset / size * lanes + lane]
-      highs[start - offset..end - offset].copy_from(answers[lane_start + place..][..end - start])
+      Run { start, end, place } = runs[offset / size][lane]
+      highs[start..end].copy_from(answers[lane_start + place..][..end - start])
       lane_start += lane_sizes[lane]
     }
   })
