@@ -4,13 +4,13 @@
 // ranges of their lower vertex, each range matches its sides from all the chunks, and each chunk
 // then collects its answers. Every job fits in a core's cache, whatever order the mesh is in.
 
-part proofs/linking
+part proofs/linking, proofs/matching
 
 import parallel
 import ./corners { Corner, Edge, Vertex, edge_facing, index_of, max_triangles }
 import ./jobs
 import ./problem { Problem }
-import ./sides { sides_of }
+import ./sides { faces, is_opposite, is_unique, side_of, sides_of }
 
 // Checks that each triangle has three different vertices, and that they exist.
 pub fn check_triangles(triangles: [[Vertex; 3]], vertex_count: Size) fails Problem {
@@ -302,67 +302,159 @@ simd fn sort_sides(
   runs
 }
 
-// Visits a lane's runs, with the first triangle of each one's chunk.
-inline fn Sides.each_run(self, lane: Size, visit: fn([Tag], [u32], u32, Int)) {
-  size = @grain.triangles_per_chunk
-  for chunk, runs in @runs {
-    if chunk + 1 < @runs.size {
-      upcoming = @runs[chunk + 1][lane]
-      for at in upcoming.start..min(upcoming.end, upcoming.start + 256) by 16 {
-        @tags.prefetch(3 * size * (chunk + 1) + at)
-        @highs.prefetch(3 * size * (chunk + 1) + at)
-      }
-    }
+// A run's sides, with the first triangle of their chunk and their place in their lane.
+type Batch { tags: [Tag], highs: [u32], first_triangle: u32, place: Int }
 
-    Run { start, end, place } = runs[lane]
-    (tags, highs) = (@tags[3 * size * chunk..], @highs[3 * size * chunk..])
-    visit(tags[start..end], highs[start..end], u32(chunk * size), place)
+// Returns a chunk's sides of one lane, and starts to load the next chunk's.
+inline fn Sides.batch(self, chunk: Size, lane: Size) -> Batch {
+  proved require @is_laid_out(), chunk < @runs.size, lane < @lane_sizes.size
+  proved require @plan.awaits(lane / 2, @held)
+  claim result.place == rank(@plan.lanes, lane, @plan.starts[chunk])
+  claim result.place + result.tags.size == rank(@plan.lanes, lane, @plan.starts[chunk + 1])
+  claim result.place + result.tags.size <= @plan.count(lane)
+    and result.highs.size == result.tags.size
+  claim every i in 0..result.tags.size {
+    @plan.describes(
+      @plan.member(lane, result.place + i),
+      result.tags[i],
+      result.highs[i],
+      result.first_triangle,
+    )
+  }
+
+  size = @grain.triangles_per_chunk
+  if chunk + 1 < @runs.size {
+    upcoming = @runs[chunk + 1][lane]
+    for at in upcoming.start..min(upcoming.end, upcoming.start + 256) by 16 {
+      @tags.prefetch(3 * size * (chunk + 1) + at)
+      @highs.prefetch(3 * size * (chunk + 1) + at)
+    }
+  }
+
+  (Run { start, end, place }, first) = (@runs[chunk][lane], 3 * size * chunk)
+  proof chunk_starts(@plan, chunk)
+  prove every i in 0..end - start {
+    @plan.describes(
+      @plan.member(lane, place + i),
+      @tags[first + start + i],
+      @highs[first + start + i],
+      u32(chunk * size),
+    )
+  } by {
+    run_has_its_members(self, chunk, lane, i)
+  }
+
+  Batch {
+    tags: @tags[first + start..first + end],
+    highs: @highs[first + start..first + end],
+    first_triangle: u32(chunk * size),
+    place,
   }
 }
 
 // A rising side in a hash table. `earlier` is the one before it in its bucket, counting from 1.
 type Rising { low: u32, high: u32, corner: Corner, earlier: u32 }
 
+// Each bucket has its latest side, counting from 1.
+type HashTable { bits: Int where 1 <= it <= 31, buckets: List<u32>, rising: List<Rising> }
+
 const matched: Corner = 0xffff_ffff
 
-// Matches each of a range's falling sides with a rising one. It gives up if an edge is bad, or if
-// the buckets are so crowded that it could take quadratic time.
-simd fn Sides.match_by_hashing(self, range: Size, edit answers: [Corner]) -> Bool {
-  count = @lane_sizes[2 * range]
-  if answers.size != 2 * count { return false }
+simd fn Sides.hash_rising(self, range: Size) -> HashTable {
+  proved require @is_laid_out(), range < @range_count, @plan.awaits(range, @held)
+  claim result.rising.size == @plan.count(2 * range)
+  claim @plan.has_rising(range, result.rising, result.rising.size)
+  claim is_chained(result.bits, result.buckets, result.rising, result.rising.size)
 
+  count = @lane_sizes[2 * range]
   bits = min(count.bit_width() + 1, 31)
   var buckets = List.filled(1 << bits, u32(0))
   var rising = List.filled(count, Rising { low: 0, high: 0, corner: 0, earlier: 0 })
-  @each_run(2 * range, (tags, highs, first_triangle, place) => {
+  for chunk in 0..@runs.size {
+    spec done = rank(@plan.lanes, 2 * range, @plan.starts[chunk])
+
+    invariant @plan.has_rising(range, rising, done) and is_chained(bits, buckets, rising, done)
+
+    Batch { tags, highs, first_triangle, place } = @batch(chunk, 2 * range)
     for i, edit side in rising[place..place + tags.size] {
+      invariant @plan.has_rising(range, rising, place + i)
+        and is_chained(bits, buckets, rising, place + i)
+
       (low, high) = (low_of(tags[i]), highs[i])
       earlier = replace(edit buckets[bucket_of(low, high, bits)], u32(place + i + 1))
       side = Rising { low, high, corner: facing_corner(tags[i], first_triangle), earlier }
     }
-  })
+  }
 
-  var probes_left = @grain.probes_per_side * count, is_whole = true
-  @each_run(2 * range + 1, (tags, highs, first_triangle, place) => {
+  HashTable { bits, buckets, rising }
+}
+
+// Returns the place of the latest side with these ends, or -1 if it runs out of sides or probes.
+inline fn HashTable.find(
+  self,
+  low: u32,
+  high: u32,
+  edit probes_left: Int,
+  built: ProofOnly<List<Rising>>,
+) -> Int {
+  proved require is_chained(@bits, @buckets, built, built.size), have_same_keys(@rising, built)
+  claim result < 0
+    or is_latest(built, result) and built[result].low == low and built[result].high == high
+
+  bucket = bucket_of(low, high, @bits)
+  prove bucket == bucket_for(low, high, @bits)
+  var at = Int(@buckets[bucket]) - 1
+  prove at < built.size and (at < 0 or built[at].bucket(@bits) == bucket)
+  while at >= 0 and (@rising[at].high != high or @rising[at].low != low) {
+    invariant at < 0
+      or at < built.size
+        and built[at].bucket(@bits) == bucket_for(low, high, @bits)
+        and every later in at + 1..built.size {
+          built[later].low != low or built[later].high != high
+        }
+
+    probes_left -= 1
+    at = if probes_left < 0 { -1 } else { Int(@rising[at].earlier) - 1 }
+  }
+
+  at
+}
+
+// Matches each of a range's falling sides with a rising one. It gives up if an edge is bad, or if
+// the buckets are so crowded that it could take quadratic time.
+simd fn Sides.match_by_hashing(self, range: Size, edit answers: [Corner]) -> Bool {
+  proved require @is_laid_out(), range < @range_count, @plan.awaits(range, @held)
+  proved require answers.size == @plan.count(2 * range) + @plan.count(2 * range + 1)
+  claim if result { @plan.is_answered(range, answers) }
+
+  count = @lane_sizes[2 * range]
+  if answers.size != 2 * count { return false }
+
+  var table = @hash_rising(range), probes_left = @grain.probes_per_side * count
+  built: ProofOnly<List<Rising>> = proof_only(table.rising)
+  spec var partners: [Int] = []
+  for chunk in 0..@runs.size {
+    invariant partners.size == rank(@plan.lanes, 2 * range + 1, @plan.starts[chunk])
+    invariant is_crossed_off(table.rising, built, partners)
+      and @plan.has_pairs(range, built, partners, answers)
+
+    Batch { tags, highs, first_triangle, place } = @batch(chunk, 2 * range + 1)
     for i, tag in tags {
-      (low, high) = (low_of(tag), highs[i])
-      var at = Int(buckets[bucket_of(low, high, bits)]) - 1
-      while at >= 0 and (rising[at].high != high or rising[at].low != low) {
-        probes_left -= 1
-        at = if probes_left < 0 { -1 } else { Int(rising[at].earlier) - 1 }
-      }
+      invariant partners.size == place + i
+      invariant is_crossed_off(table.rising, built, partners)
+        and @plan.has_pairs(range, built, partners, answers)
 
-      if at < 0 or rising[at].corner == matched {
-        is_whole = false
-        return
-      }
-
-      answers[count + place + i] = replace(edit rising[at].corner, matched)
+      at = table.find(low_of(tag), highs[i], edit probes_left, built)
+      if at < 0 or table.rising[at].corner == matched { return false }
+      prove every partner in partners { partner != at }
+      answers[count + place + i] = replace(edit table.rising[at].corner, matched)
       answers[at] = facing_corner(tag, first_triangle)
+      spec partners = partners + [at]
     }
-  })
+  }
 
-  is_whole
+  proof pairs_answer_range(@plan, range, built, partners, answers)
+  true
 }
 
 // In a mesh that's in order, edges often span the same numbers as their neighbors. This keeps those
@@ -377,7 +469,8 @@ type Side { edge: Edge, corner: Corner, place: Size }
 fn Sides.match_by_sorting(self, range: Size, edit answers: [Corner]) -> Problem? fails Problem {
   var sides = List<Side>()
   for lane in 2 * range..2 * range + 2 {
-    @each_run(lane, (tags, highs, first_triangle, _) => {
+    for chunk in 0..@runs.size {
+      Batch { tags, highs, first_triangle, .. } = @batch(chunk, lane)
       for i, tag in tags {
         (low, high) = (u32(range << @grain.range_bits) + low_of(tag), highs[i])
         edge = if lane % 2 == 0 {
@@ -388,7 +481,7 @@ fn Sides.match_by_sorting(self, range: Size, edit answers: [Corner]) -> Problem?
 
         sides.push(Side { edge, corner: facing_corner(tag, first_triangle), place: sides.size })
       }
-    })
+    }
   }
 
   sides.sort_by(side => (ends_of(side.edge), side.corner.rotate_left(2)))

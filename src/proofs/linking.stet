@@ -24,13 +24,19 @@ spec fn plan_for(triangles: [[Vertex; 3]], grain: Grain) -> Plan {
   (sides, size) = (sides_of(triangles), grain.triangles_per_chunk)
   Plan {
     sides,
-    lanes: sides.map(side => lane_of(side.from, side.to, grain.range_bits)),
+    lanes: sides.map(side => lane_for(side, grain.range_bits)),
     highs: sides.map(side => max(side.from, side.to)),
     starts: range_list(0, triangles.size.ceil_div(size) + 1)
       .map(k => min(3 * size * k, sides.size)),
     range_bits: grain.range_bits,
     chunk_size: size,
   }
+}
+
+spec fn lane_for(side: Edge, range_bits: Int) -> Int {
+  require 0 <= range_bits <= 14
+
+  2 * Int(min(side.from, side.to) >> range_bits) + Int(side.from > side.to)
 }
 
 spec fn Plan.is_valid(self) -> Bool {
@@ -59,7 +65,7 @@ spec fn Plan.has_lanes(self) -> Bool {
   0 <= @range_bits <= 14
     and @lanes.size == @highs.size == @sides.size
     and every s in 0..@sides.size {
-      @lanes[s] == lane_of(@sides[s].from, @sides[s].to, @range_bits)
+      @lanes[s] == lane_for(@sides[s], @range_bits)
         and @highs[s] == max(@sides[s].from, @sides[s].to)
     }
 }

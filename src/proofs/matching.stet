@@ -1,0 +1,263 @@
+// Why a range's answers are right.
+
+part of linking
+
+spec fn Plan.count(self, lane: Int) -> Int { rank(@lanes, lane, @sides.size) }
+
+// The side that has this place in its lane, among those before `end`.
+spec fn nth(lanes: [Int], lane: Int, place: Int, end: Int) -> Int {
+  opaque
+
+  decreases end
+  claim if 0 <= place < rank(lanes, lane, end) {
+    0 <= result < min(end, lanes.size)
+      and lanes[result] == lane
+      and rank(lanes, lane, result) == place
+  }
+
+  if end <= 0 { return 0 }
+  if place < rank(lanes, lane, end - 1) { nth(lanes, lane, place, end - 1) } else { end - 1 }
+}
+
+spec fn Plan.member(self, lane: Int, place: Int) -> Int { nth(@lanes, lane, place, @sides.size) }
+
+proof fn side_is_member(plan: Plan, s: Int) {
+  require plan.is_valid(), 0 <= s < plan.sides.size
+
+  spec lane = plan.lanes[s]
+  claim rank(plan.lanes, lane, s) < plan.count(lane)
+  claim plan.member(lane, rank(plan.lanes, lane, s)) == s
+}
+
+// The range's sides still hold their higher vertices.
+spec fn Plan.awaits(self, range: Int, held: [u32]) -> Bool {
+  held.size == @lanes.size == @highs.size and every s in 0..held.size {
+    if @lanes[s] / 2 == range { held[s] == @highs[s] }
+  }
+}
+
+// Within a range, these two numbers say which edge a side is on.
+spec fn Plan.has_key(self, s: Int, low: u32, high: u32) -> Bool {
+  0 <= s < @sides.size
+    and 0 <= @range_bits <= 14
+    and low == min(@sides[s].from, @sides[s].to) & ((u32(1) << @range_bits) - 1)
+    and high == max(@sides[s].from, @sides[s].to)
+}
+
+spec fn Plan.describes(self, s: Int, tag: Tag, high: u32, first_triangle: u32) -> Bool {
+  @has_key(s, tag >> 18, high)
+    and s < 3 << 30
+    and tag & 3 < 3
+    and 3 * first_triangle + index_in_chunk(tag) == s
+}
+
+proof fn run_has_its_members(all: Sides, chunk: Int, lane: Int, i: Int) {
+  require all.is_laid_out(), 0 <= chunk < all.runs.size, 0 <= lane < all.lane_sizes.size
+  require all.plan.awaits(lane / 2, all.held)
+
+  spec run = all.runs[chunk][lane]
+
+  require 0 <= i < run.end - run.start
+
+  spec at = all.plan.starts[chunk] + run.start + i
+  claim at < all.tags.size and 0 <= chunk * all.plan.chunk_size < 1 << 30
+  claim all.plan.describes(
+    all.plan.member(lane, run.place + i),
+    all.tags[at],
+    all.highs[at],
+    u32(chunk * all.plan.chunk_size),
+  )
+
+  s = all.plan.member(lane, run.place + i)
+  chunk_starts(all.plan, chunk)
+  prove all.plan.is_chunk_sorted(chunk, all.runs[chunk], all.tags, all.highs, all.held)
+  prove run.place + i
+    < rank(all.plan.lanes, lane, all.plan.starts[chunk + 1])
+    <= all.plan.count(lane)
+  prove all.plan.starts[chunk] <= s < all.plan.starts[chunk + 1]
+  prove all.plan.spot(all.plan.starts[chunk], all.runs[chunk], s) == run.start + i
+}
+
+// Where a side's answer goes among its range's.
+spec fn Plan.place(self, s: Int) -> Int {
+  lane = @lanes.get(s) else return -1
+  rank(@lanes, lane, s) + if lane % 2 == 1 { @count(lane - 1) } else { 0 }
+}
+
+spec fn Plan.is_answered(self, range: Int, answers: [Corner]) -> Bool {
+  every s in 0..@lanes.size {
+    if @lanes[s] / 2 == range {
+      0 <= @place(s) < answers.size and is_opposite(@sides, s, answers[@place(s)])
+    }
+  }
+}
+
+spec fn Plan.has_rising(self, range: Int, rising: [Rising], end: Int) -> Bool {
+  end <= rising.size and every j in 0..end {
+    @has_key(@member(2 * range, j), rising[j].low, rising[j].high)
+      and faces(rising[j].corner, @member(2 * range, j))
+  }
+}
+
+// Each bucket leads to all of its sides before `end`, the latest first.
+spec fn is_chained(bits: Int, buckets: [u32], rising: [Rising], end: Int) -> Bool {
+  1 <= bits <= 31
+    and 0 <= end <= rising.size
+    and (every b in 0..buckets.size {
+      buckets[b] <= end and (buckets[b] == 0 or rising[buckets[b] - 1].bucket(bits) == b)
+    })
+    and every j in 0..end {
+      0 <= rising[j].bucket(bits) < buckets.size
+        and j < buckets[rising[j].bucket(bits)]
+        and rising[j].earlier <= j
+        and (rising[j].earlier == 0
+          or rising[rising[j].earlier - 1].bucket(bits) == rising[j].bucket(bits))
+        and every i in Int(rising[j].earlier)..j {
+          rising[i].bucket(bits) != rising[j].bucket(bits)
+        }
+    }
+}
+
+spec fn Rising.bucket(self, bits: Int) -> Int { bucket_for(@low, @high, bits) }
+
+// No proof depends on how a bucket is chosen.
+spec fn bucket_for(low: u32, high: u32, bits: Int) -> Int {
+  opaque
+  if 1 <= bits <= 31 { bucket_of(low, high, bits) } else { 0 }
+}
+
+spec fn have_same_keys(a: [Rising], b: [Rising]) -> Bool {
+  a.size == b.size and every j in 0..a.size {
+    a[j].low == b[j].low and a[j].high == b[j].high and a[j].earlier == b[j].earlier
+  }
+}
+
+spec fn is_latest(rising: [Rising], at: Int) -> Bool {
+  0 <= at < rising.size and every later in at + 1..rising.size {
+    rising[later].low != rising[at].low or rising[later].high != rising[at].high
+  }
+}
+
+// `partners` has the rising side that each falling one has taken so far.
+spec fn is_crossed_off(rising: [Rising], built: [Rising], partners: [Int]) -> Bool {
+  have_same_keys(rising, built)
+    and (every j in 0..rising.size {
+      rising[j].corner == matched or rising[j].corner == built[j].corner
+    })
+    and (every at in partners { 0 <= at < rising.size and rising[at].corner == matched })
+}
+
+spec fn Plan.has_pairs(
+  self,
+  range: Int,
+  built: [Rising],
+  partners: [Int],
+  answers: [Corner],
+) -> Bool {
+  answers.size == 2 * built.size
+    and partners.size <= built.size
+    and partners.all_distinct(at => at)
+    and every j, at in partners {
+      is_latest(built, at)
+        and @has_key(@member(2 * range + 1, j), built[at].low, built[at].high)
+        and answers[built.size + j] == built[at].corner
+        and faces(answers[at], @member(2 * range + 1, j))
+    }
+}
+
+// A side's lane and key say what it is.
+proof fn key_names_side(plan: Plan, s: Int, low: u32, high: u32) {
+  require plan.is_valid(), plan.has_key(s, low, high)
+
+  spec lowest = ((plan.lanes[s] / 2) << plan.range_bits) + low
+  claim if plan.lanes[s] % 2 == 0 {
+    plan.sides[s].from == lowest and plan.sides[s].to == high
+  } else {
+    plan.sides[s].from == high and plan.sides[s].to == lowest
+  }
+
+  cases plan.range_bits
+}
+
+// There are as many rising sides as falling ones, so each has been taken, and is the only one with
+// its key.
+proof fn pairs_answer_range(
+  plan: Plan,
+  range: Int,
+  built: [Rising],
+  partners: [Int],
+  answers: [Corner],
+) {
+  require plan.is_valid(), range >= 0, plan.has_rising(range, built, built.size)
+  require plan.has_pairs(range, built, partners, answers)
+  require built.size == partners.size == plan.count(2 * range) == plan.count(2 * range + 1)
+  claim plan.is_answered(range, answers)
+
+  pigeonhole_in_range(partners, at => at, 0, built.size)
+  prove every at in 0..built.size { is_latest(built, at) }
+  prove every j in 0..built.size { plan.is_pair_answered(range, j, partners[j], answers) } by {
+    pair_is_answered(plan, range, built, partners, answers, j)
+  }
+
+  prove every s in 0..plan.sides.size {
+    if plan.lanes[s] / 2 == range {
+      0 <= plan.place(s) < answers.size and is_opposite(plan.sides, s, answers[plan.place(s)])
+    }
+  } by {
+    side_is_member(plan, s)
+    j = rank(plan.lanes, plan.lanes[s], s)
+    if plan.lanes[s] == 2 * range {
+      prove any at in partners { at == j }
+    } else {
+      prove plan.is_pair_answered(range, j, partners[j], answers)
+    }
+  }
+}
+
+spec fn Plan.is_pair_answered(self, range: Int, j: Int, at: Int, answers: [Corner]) -> Bool {
+  0 <= at < answers.size
+    and 0 <= @count(2 * range) + j < answers.size
+    and is_opposite(@sides, @member(2 * range, at), answers[at])
+    and is_opposite(@sides, @member(2 * range + 1, j), answers[@count(2 * range) + j])
+}
+
+proof fn pair_is_answered(
+  plan: Plan,
+  range: Int,
+  built: [Rising],
+  partners: [Int],
+  answers: [Corner],
+  j: Int,
+) {
+  require plan.is_valid(), range >= 0, plan.has_rising(range, built, built.size)
+  require plan.has_pairs(range, built, partners, answers), 0 <= j < partners.size
+  require built.size == partners.size == plan.count(2 * range) == plan.count(2 * range + 1)
+  require every at in 0..built.size { is_latest(built, at) }
+  claim plan.is_pair_answered(range, j, partners[j], answers)
+
+  at = partners[j]
+  (up, down) = (plan.member(2 * range, at), plan.member(2 * range + 1, j))
+  key_names_side(plan, up, built[at].low, built[at].high)
+  key_names_side(plan, down, built[at].low, built[at].high)
+  prove every other in 0..plan.sides.size {
+    if plan.sides[other] == plan.sides[up] { other == up }
+  } by {
+    side_is_member(plan, other)
+    prove plan.lanes[other] == 2 * range
+    prove plan.has_key(
+      other,
+      built[rank(plan.lanes, 2 * range, other)].low,
+      built[rank(plan.lanes, 2 * range, other)].high,
+    )
+  }
+
+  prove every other in 0..plan.sides.size {
+    if plan.sides[other] == plan.sides[down] { other == down }
+  } by {
+    side_is_member(plan, other)
+    prove plan.lanes[other] == 2 * range + 1
+    prove partners[rank(plan.lanes, 2 * range + 1, other)] == at
+  }
+
+  prove is_unique(plan.sides, up) and is_unique(plan.sides, down)
+}
