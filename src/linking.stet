@@ -4,13 +4,16 @@
 // ranges of their lower vertex, each range matches its sides from all the chunks, and each chunk
 // then collects its answers. Every job fits in a core's cache, whatever order the mesh is in.
 
-part proofs/linking, proofs/matching
+part proofs/linking, proofs/matching, proofs/grouping
 
 import parallel
 import ./corners { Corner, Edge, Vertex, edge_facing, index_of, max_triangles }
 import ./jobs
 import ./problem { Problem }
-import ./sides { faces, is_opposite, is_unique, side_of, sides_of }
+import ./sides {
+  faces, have_same_ends, is_bad_edge, is_branching, is_doubled, is_lone, is_open, is_opposite,
+  is_unique, side_of, sides_of,
+}
 
 // Checks that each triangle has three different vertices, and that they exist.
 pub fn check_triangles(triangles: [[Vertex; 3]], vertex_count: Size) fails Problem {
@@ -82,7 +85,11 @@ pub fn find_opposites(
       }
     })
 
-    for problem in problems { other_problem = problem else other_problem }
+    for problem in problems {
+      if problem is some(:open_edge(edge)) { fail :open_edge(edge) }
+      other_problem = problem else other_problem
+    }
+
     sides.store_answers(2 * first, 2 * (first + count), answers)
   }
 
@@ -465,37 +472,90 @@ inline fn bucket_of(low: u32, high: u32, bits: Int) -> Int {
 
 type Side { edge: Edge, corner: Corner, place: Size }
 
-// Fails with the range's lowest open edge, or else returns the problem with its highest bad edge.
-fn Sides.match_by_sorting(self, range: Size, edit answers: [Corner]) -> Problem? fails Problem {
-  var sides = List<Side>()
+// Returns the range's lowest open edge, or else the problem with its highest bad edge.
+fn Sides.match_by_sorting(self, range: Size, edit answers: [Corner]) -> Problem? {
+  proved require @is_laid_out(), range < @range_count, @plan.awaits(range, @held)
+  proved require answers.size == @plan.count(2 * range) + @plan.count(2 * range + 1)
+  claim @plan.is_settled(range, result, answers)
+
+  var listed = @list_range(range)
+  spec unsorted = listed
+  listed.sort_by(side => (ends_of(side.edge), side.corner.rotate_left(2)))
+  proof sorting_keeps_list(@plan, range, unsorted, listed)
+  prove is_grouped(listed)
+
+  var problem: Problem? = none, start: Size = 0
+  while start < listed.size {
+    invariant start <= listed.size and is_group_start(listed, start)
+    invariant @plan.is_matched_up_to(listed, start, problem, answers)
+
+    var end = start + 1
+    while end < listed.size and ends_of(listed[end].edge) == ends_of(listed[start].edge) {
+      invariant start < end <= listed.size
+      invariant every i in start..end { ends_of(listed[i].edge) == ends_of(listed[start].edge) }
+
+      end += 1
+    }
+
+    proof judge_group(@plan, range, listed, start, end)
+    first = listed[start]
+    if end == start + 1 { return Problem.open_edge(first.edge) }
+    second = listed[start + 1]
+    if first.edge == second.edge { problem = :mixed_winding(first.edge) }
+    if end > start + 2 { problem = :branching_edge(first.edge) }
+    answers[first.place] = second.corner
+    answers[second.place] = first.corner
+    start = end
+  }
+
+  proof list_settles_range(@plan, range, listed, problem, answers)
+  problem
+}
+
+// Lists a range's sides, in the order of their answers.
+fn Sides.list_range(self, range: Size) -> List<Side> {
+  proved require @is_laid_out(), range < @range_count, @plan.awaits(range, @held)
+  claim result.size == @plan.count(2 * range) + @plan.count(2 * range + 1)
+  claim every j, side in result { side.place == j and @plan.lists(range, side) }
+
+  var listed = List<Side>()
   for lane in 2 * range..2 * range + 2 {
+    spec earlier = if lane > 2 * range { @plan.count(2 * range) } else { 0 }
+
+    invariant listed.size
+      == earlier + if lane > 2 * range + 1 { @plan.count(2 * range + 1) } else { 0 }
+    invariant every j, side in listed { side.place == j and @plan.lists(range, side) }
+
     for chunk in 0..@runs.size {
-      Batch { tags, highs, first_triangle, .. } = @batch(chunk, lane)
-      for i, tag in tags {
-        (low, high) = (u32(range << @grain.range_bits) + low_of(tag), highs[i])
+      invariant listed.size == earlier + rank(@plan.lanes, lane, @plan.starts[chunk])
+      invariant every j, side in listed { side.place == j and @plan.lists(range, side) }
+
+      batch = @batch(chunk, lane)
+      for i, tag in batch.tags {
+        invariant listed.size == earlier + batch.place + i
+        invariant every j, side in listed { side.place == j and @plan.lists(range, side) }
+
+        proof key_names_side(
+          @plan,
+          @plan.member(lane, batch.place + i),
+          low_of(tag),
+          batch.highs[i],
+        )
+        (low, high) = (u32(range << @grain.range_bits) + low_of(tag), batch.highs[i])
         edge = if lane % 2 == 0 {
           Edge { from: low, to: high }
         } else {
           Edge { from: high, to: low }
         }
 
-        sides.push(Side { edge, corner: facing_corner(tag, first_triangle), place: sides.size })
+        corner = facing_corner(tag, batch.first_triangle)
+        prove faces(corner, @plan.member(lane, batch.place + i))
+        listed.push(Side { edge, corner, place: listed.size })
       }
     }
   }
 
-  sides.sort_by(side => (ends_of(side.edge), side.corner.rotate_left(2)))
-
-  var problem: Problem? = none
-  for group in sides.chunks_by(side => ends_of(side.edge)) {
-    [first, second, ..] = group else fail :open_edge(group[0].edge)
-    if first.edge == second.edge { problem = :mixed_winding(first.edge) }
-    if group.size > 2 { problem = :branching_edge(first.edge) }
-    answers[first.place] = second.corner
-    answers[second.place] = first.corner
-  }
-
-  problem
+  listed
 }
 
 fn ends_of(edge: Edge) -> (Vertex, Vertex) { (min(edge.from, edge.to), max(edge.from, edge.to)) }

@@ -1,6 +1,7 @@
 // The words that claims use for the edges of a plain list of triangles. None of this is compiled.
 
 import ./corners { Corner, Edge, Vertex }
+import ./problem { Problem }
 
 // Each triangle has three sides, which are its edges in the direction that it winds. Side 3t + i
 // is the one that corner i of triangle t faces.
@@ -21,6 +22,53 @@ pub spec fn sides_of(triangles: [[Vertex; 3]]) -> [Edge] {
 pub spec fn faces(corner: Corner, s: Int) -> Bool { corner >> 30 < 3 and side_of(corner) == s }
 
 pub spec fn side_of(corner: Corner) -> Int { 3 * Int(corner & 0x3fff_ffff) + Int(corner >> 30) }
+
+pub spec fn have_same_ends(a: Edge, b: Edge) -> Bool { a == b or a.from == b.to and a.to == b.from }
+
+// No other side runs along the same edge, in either direction.
+pub spec fn is_lone(sides: [Edge], s: Int) -> Bool {
+  0 <= s < sides.size
+    and every other in 0..sides.size { other == s or not have_same_ends(sides[other], sides[s]) }
+}
+
+// Exactly one triangle has this edge, and it winds this way.
+pub spec fn is_open(sides: [Edge], edge: Edge) -> Bool {
+  opaque
+  any s in 0..sides.size { sides[s] == edge and is_lone(sides, s) }
+}
+
+// Two triangles wind the same way along this edge.
+pub spec fn is_doubled(sides: [Edge], edge: Edge) -> Bool {
+  opaque
+  any s in 0..sides.size { sides[s] == edge and not is_unique(sides, s) }
+}
+
+// At least three triangles have this edge.
+pub spec fn is_branching(sides: [Edge], edge: Edge) -> Bool {
+  opaque
+  any a in 0..sides.size {
+    any b in 0..sides.size {
+      any c in 0..sides.size {
+        a != b
+          and b != c
+          and c != a
+          and have_same_ends(sides[a], edge)
+          and have_same_ends(sides[b], edge)
+          and have_same_ends(sides[c], edge)
+      }
+    }
+  }
+}
+
+// The problem names an edge, and what it says of that is true.
+pub spec fn is_bad_edge(sides: [Edge], problem: Problem) -> Bool {
+  match problem {
+    :open_edge(edge) => is_open(sides, edge)
+    :mixed_winding(edge) => is_doubled(sides, edge)
+    :branching_edge(edge) => is_branching(sides, edge)
+    else => false
+  }
+}
 
 // No other side runs along the same edge in the same direction.
 pub spec fn is_unique(sides: [Edge], s: Int) -> Bool {
