@@ -4,15 +4,15 @@
 // ranges of their lower vertex, each range matches its sides from all the chunks, and each chunk
 // then collects its answers. Every job fits in a core's cache, whatever order the mesh is in.
 
-part proofs/linking, proofs/matching, proofs/grouping
+part proofs/linking, proofs/matching, proofs/grouping, proofs/collecting
 
 import parallel
 import ./corners { Corner, Edge, Vertex, edge_facing, index_of, max_triangles }
 import ./jobs
 import ./problem { Problem }
 import ./sides {
-  faces, have_same_ends, is_bad_edge, is_branching, is_doubled, is_lone, is_open, is_opposite,
-  is_unique, side_of, sides_of,
+  faces, has_open_edge, is_linked, have_same_ends, is_bad_edge, is_branching, is_doubled, is_lone,
+  is_open, is_opposite, is_unique, side_of, sides_of,
 }
 
 // Checks that each triangle has three different vertices, and that they exist.
@@ -56,45 +56,94 @@ pub fn find_opposites(
 ) -> List<Corner> fails Problem {
   proved require triangles.size <= max_triangles
   proved require every triangle in triangles { is_well_formed(triangle, vertex_count) }
-  tested claim if succeeds {
-    every i in 0..3 * triangles.size {
-      triangles[i / 3][(i + 1) % 3] == edge_facing(triangles, result[i]).to
-        and index_of(result[index_of(result[i])]) == i
-    }
-  }
+  spec given = sides_of(triangles)
+  claim if succeeds { is_linked(given, result) }
+  claim if fails Problem(problem) { is_bad_edge(given, problem) }
+  claim has_open_edge(given) == fails :open_edge(_)
 
   var sides = Sides.new(triangles, vertex_count, grain)
   var answers = List<Corner>(), other_problem: Problem? = none
+  spec plan = sides.plan
+  prove every s in 0..given.size { 0 <= plan.lanes[s] / 2 < sides.range_count }
 
   // A range can't write to the chunks, so its answers wait in a list. Waves keep that list short.
-  for first in 0..sides.range_count by grain.ranges_per_wave {
+  var first: Size = 0
+  while first < sides.range_count {
+    invariant sides.is_laid_out() and sides.plan == plan
+    invariant plan.is_matched_below(first, other_problem, sides.held)
+
     count = min(grain.ranges_per_wave, sides.range_count - first)
-    var bounds: List<Int> = [0]
-    for i in 0..count {
-      bounds.push(
-        bounds[i] + sides.lane_sizes[2 * (first + i)] + sides.lane_sizes[2 * (first + i) + 1]
-      )
-    }
-
-    answers.grow_to(bounds[count], 0)
-    problems = parallel.map_parts(edit answers, bounds, (i, edit part) => {
-      if sides.match_by_hashing(first + i, edit part) {
-        none
-      } else {
-        sides.match_by_sorting(first + i, edit part)
+    spec (earlier_problem, earlier_held) = (other_problem, sides.held)
+    problems = sides.match_wave(first, count, edit answers)
+    for i, problem in problems {
+      invariant every done in 0..i { problems[done] is not some(:open_edge(_)) }
+      invariant other_problem is none
+        or other_problem == earlier_problem
+        or problems[..i].has(other_problem)
+      invariant if other_problem is none {
+        earlier_problem is none and every done in 0..i { problems[done] is none }
       }
-    })
 
-    for problem in problems {
       if problem is some(:open_edge(edge)) { fail :open_edge(edge) }
       other_problem = problem else other_problem
     }
 
     sides.store_answers(2 * first, 2 * (first + count), answers)
+    proof wave_is_matched(
+      plan, first, problems, answers, earlier_problem, other_problem, earlier_held, sides.held,
+    )
+    first += count
   }
 
   if other_problem is some(found) { fail found }
   sides.into_opposites()
+}
+
+// Matches `count` ranges at once, and returns each one's problem.
+fn Sides.match_wave(self, first: Size, count: Size, edit answers: List<Corner>) -> List<Problem?> {
+  proved require @is_laid_out(), first + count <= @range_count
+  proved require every range in first..first + count { @plan.awaits(range, @held) }
+  claim result.size == count
+  claim every i in 0..count { @plan.is_settled_in_wave(first, i, result[i], answers) }
+
+  var bounds: List<Int> = [0]
+  for i in 0..count {
+    invariant bounds.size == i + 1
+    invariant every j in 0..=i { bounds[j] == @plan.total(2 * first, 2 * (first + j)) }
+
+    proof total_steps(@plan, 2 * first, 2 * (first + i))
+    proof total_steps(@plan, 2 * first, 2 * (first + i) + 1)
+    bounds.push(bounds[i] + @lane_sizes[2 * (first + i)] + @lane_sizes[2 * (first + i) + 1])
+  }
+
+  prove every i in 0..count {
+    bounds[i + 1] == bounds[i] + @plan.count(2 * (first + i)) + @plan.count(2 * (first + i) + 1)
+  } by {
+    total_steps(@plan, 2 * first, 2 * (first + i))
+    total_steps(@plan, 2 * first, 2 * (first + i) + 1)
+  }
+
+  answers.grow_to(bounds[count], 0)
+  spec var found: [Problem?] = []
+  problems = parallel.map_parts(edit answers, bounds, (i, edit part) => {
+    invariant found.size == i
+    invariant every done in 0..i { @plan.is_settled_in_wave(first, done, found[done], answers) }
+
+    problem = @match_range(first + i, edit part)
+    spec found = found + [problem]
+    problem
+  })
+
+  prove problems == found
+  problems
+}
+
+fn Sides.match_range(self, range: Size, edit answers: [Corner]) -> Problem? {
+  proved require @is_laid_out(), range < @range_count, @plan.awaits(range, @held)
+  proved require answers.size == @plan.count(2 * range) + @plan.count(2 * range + 1)
+  claim @plan.is_settled(range, result, answers)
+
+  if @match_by_hashing(range, edit answers) { none } else { @match_by_sorting(range, edit answers) }
 }
 
 // A side's tag has its lower vertex's place in its range, its triangle's place in its chunk, and
@@ -139,6 +188,7 @@ fn Sides.new(triangles: [[Vertex; 3]], vertex_count: Size, grain: Grain) -> Side
   proved require triangles.size <= 1 << 30
   claim result.is_laid_out() and result.plan.sides == sides_of(triangles)
   claim result.held == result.plan.highs and result.grain == grain
+  claim result.range_count == vertex_count.ceil_div(1 << grain.range_bits)
 
   range_count = vertex_count.ceil_div(1 << grain.range_bits)
   (size, lanes) = (grain.triangles_per_chunk, 2 * range_count)
@@ -166,14 +216,24 @@ fn Sides.new(triangles: [[Vertex; 3]], vertex_count: Size, grain: Grain) -> Side
     prove every done in 0..k {
       plan.is_chunk_sorted(done, runs[done], tags, highs, plan.highs)
     } by {
-      chunk_stays_sorted(plan, done, runs[done], runs[done], old_tags, tags, old_highs, highs)
+      chunk_stays_sorted(
+        plan,
+        done,
+        runs[done],
+        runs[done],
+        old_tags,
+        tags,
+        old_highs,
+        highs,
+        plan.highs,
+      )
     }
   })
 
   spec unplaced = runs
   lane_sizes = place_runs(edit runs, lanes, plan)
   prove every k in 0..runs.size { plan.is_chunk_sorted(k, runs[k], tags, highs, plan.highs) } by {
-    chunk_stays_sorted(plan, k, unplaced[k], runs[k], tags, tags, highs, highs)
+    chunk_stays_sorted(plan, k, unplaced[k], runs[k], tags, tags, highs, highs, plan.highs)
   }
 
   Sides { grain, range_count, tags, highs, runs, lane_sizes, plan, held: highs_in(plan) }
@@ -560,30 +620,141 @@ fn Sides.list_range(self, range: Size) -> List<Side> {
 
 fn ends_of(edge: Edge) -> (Vertex, Vertex) { (min(edge.from, edge.to), max(edge.from, edge.to)) }
 
+// Replaces the higher vertices of some lanes' sides with their answers.
 fn Sides.store_answers(edit self, first_lane: Size, end_lane: Size, answers: [Corner]) {
+  proved require @is_laid_out(), first_lane <= end_lane <= @lane_sizes.size
+  claim @is_laid_out() and @plan == old @plan and @range_count == old @range_count
+  claim @held == @plan.stored(old @held, first_lane, end_lane, answers)
+
   size = 3 * @grain.triangles_per_chunk
-  (runs, lane_sizes) = (@runs[..], @lane_sizes[..])
+  (runs, lane_sizes, plan, held) = (@runs[..], @lane_sizes[..], @plan, @held)
+  @held = after_storing(plan, held, first_lane, end_lane, answers)
+  spec (tags, stored, start_highs) = (@tags, @held, @highs)
   @highs.parallel_chunks(size, (offset, edit highs) => {
-    var lane_start = 0
-    for lane in first_lane..end_lane {
-      Run { start, end, place } = runs[offset / size][lane]
-      highs[start..end].copy_from(answers[lane_start + place..][..end - start])
-      lane_start += lane_sizes[lane]
+    invariant every k in 0..runs.size {
+      plan.is_chunk_sorted(
+        k,
+        runs[k],
+        tags,
+        @highs,
+        if plan.starts[k] < offset { stored } else { held },
+      )
+    }
+
+    spec before = @highs
+    chunk = offset / size
+    proof chunk_starts(plan, chunk)
+    prove plan.starts[chunk] == offset and plan.starts[chunk + 1] == offset + highs.size
+    prove plan.is_chunk_sorted(chunk, runs[chunk], tags, before, held)
+    store_chunk(
+      edit highs,
+      runs[chunk],
+      lane_sizes,
+      first_lane,
+      end_lane,
+      answers,
+      plan,
+      chunk,
+      held,
+    )
+    prove plan.is_chunk_sorted(chunk, runs[chunk], tags, @highs, stored)
+    prove every k in 0..runs.size {
+      if k != chunk {
+        plan.is_chunk_sorted(k, runs[k], tags, @highs, if k < chunk { stored } else { held })
+      }
+    } by {
+      chunk_starts(plan, k)
+      chunk_stays_sorted(
+        plan,
+        k,
+        runs[k],
+        runs[k],
+        tags,
+        tags,
+        before,
+        @highs,
+        if k < chunk { stored } else { held },
+      )
     }
   })
 }
 
+inline fn store_chunk(
+  edit highs: [u32],
+  runs: [Run],
+  lane_sizes: [Int],
+  first_lane: Size,
+  end_lane: Size,
+  answers: [Corner],
+  plan: ProofOnly<Plan>,
+  _chunk: Int,
+  held: ProofOnly<List<u32>>,
+) {
+  proved require plan.is_valid(), 0 <= _chunk < plan.starts.size - 1, held.size == plan.sides.size
+  spec first = plan.starts[_chunk]
+  spec last = plan.starts[_chunk + 1]
+  proved require plan.has_runs(first, last, runs), plan.has_places(_chunk, runs)
+  proved require first_lane <= end_lane <= runs.size, lane_sizes.size == runs.size
+  proved require every lane in 0..runs.size { lane_sizes[lane] == plan.count(lane) }
+  claim if plan.holds(first, last, runs, old highs, held) {
+    plan.holds(first, last, runs, highs, plan.stored(held, first_lane, end_lane, answers))
+  }
+
+  var lane_start = 0
+  for lane in first_lane..end_lane {
+    invariant lane_start == plan.total(first_lane, lane)
+    invariant if plan.holds(first, last, runs, old highs, held) {
+      plan.holds(first, last, runs, highs, plan.stored(held, first_lane, lane, answers))
+    }
+
+    proof total_steps(plan, first_lane, lane)
+    Run { start, end, place } = runs[lane]
+    prove every s in first..last {
+      (start <= plan.spot(first, runs, s) < end) == (plan.lanes[s] == lane)
+    } by {
+      rank_grows(plan.lanes, plan.lanes[s], s, last)
+    }
+
+    highs[start..end].copy_from(answers[lane_start + place..][..end - start])
+    lane_start += lane_sizes[lane]
+  }
+}
+
 // Puts each chunk's answers back in the order of its corners, over its tags.
 fn Sides.into_opposites(take self) -> List<Corner> {
-  Sides { grain, tags, highs, .. } = take self
+  proved require @is_laid_out()
+  claim result == old @held
+
+  spec all = self
+  Sides { grain, tags, highs, held, .. } = take self
   var opposites = tags
   opposites.parallel_chunks(3 * grain.triangles_per_chunk, (start, edit chunk) => {
-    answers = highs[start..start + chunk.size]
-    for i, tag in copy chunk {
-      place = Int(tag & 0x3_ffff)
-      chunk[place - (place >> 2)] = answers[i]
+    invariant every s in 0..opposites.size {
+      opposites[s] == if s < start { all.held[s] } else { all.tags[s] }
     }
+
+    spec k = start / (3 * grain.triangles_per_chunk)
+    proof chunk_starts(all.plan, k)
+    prove all.plan.starts[k] == start and all.plan.starts[k + 1] == start + chunk.size
+    answers = highs[start..start + chunk.size]
+    proof tags_are_a_shuffle(all.plan, k, all.runs[k], all.tags, all.highs, all.held)
+    prove chunk == all.tags[start..start + chunk.size]
+    unshuffle(edit chunk, answers, held_by(held, start, chunk.size))
   })
 
   opposites
+}
+
+inline fn unshuffle(edit chunk: [Tag], answers: [Corner], wanted: ProofOnly<List<Corner>>) {
+  claim if is_shuffle(old chunk, answers, wanted) { chunk == wanted }
+
+  for i, tag in copy chunk {
+    invariant if is_shuffle(old chunk, answers, wanted) {
+      every done in 0..i { chunk[index_in_chunk((old chunk)[done])] == answers[done] }
+    }
+
+    place = Int(tag & 0x3_ffff)
+    prove place - (place >> 2) == index_in_chunk(tag)
+    chunk[place - (place >> 2)] = answers[i]
+  }
 }

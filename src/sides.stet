@@ -87,3 +87,12 @@ pub spec fn is_opposite(sides: [Edge], s: Int, corner: Corner) -> Bool {
     and sides[other].to == sides[s].from
     and is_unique(sides, s)
 }
+
+// The list has each side's opposite.
+pub spec fn is_linked(sides: [Edge], opposites: [Corner]) -> Bool {
+  opposites.size == sides.size and every s in 0..sides.size { is_opposite(sides, s, opposites[s]) }
+}
+
+pub spec fn has_open_edge(sides: [Edge]) -> Bool {
+  any s in 0..sides.size { is_lone(sides, s) }
+}

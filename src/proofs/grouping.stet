@@ -4,6 +4,7 @@ part of linking
 
 // With no problem, the range has its answers. A problem is true, and hides no open edge.
 spec fn Plan.is_settled(self, range: Int, problem: Problem?, answers: [Corner]) -> Bool {
+  opaque
   found = problem else return @is_answered(range, answers)
   is_bad_edge(@sides, found)
     and (found is :open_edge(_) or every s in 0..@lanes.size {

@@ -247,15 +247,16 @@ proof fn chunk_stays_sorted(
   tags: [Tag],
   old_highs: [u32],
   highs: [u32],
+  held: [u32],
 ) {
-  require plan.is_chunk_sorted(k, old_runs, old_tags, old_highs, plan.highs),
+  require plan.is_chunk_sorted(k, old_runs, old_tags, old_highs, held),
     have_same_bounds(runs, old_runs)
   require tags.size == highs.size == old_tags.size
   require every at in plan.starts[k]..plan.starts[k + 1] {
     tags[at] == old_tags[at] and highs[at] == old_highs[at]
   }
 
-  claim plan.is_chunk_sorted(k, runs, tags, highs, plan.highs)
+  claim plan.is_chunk_sorted(k, runs, tags, highs, held)
 
   prove every s in plan.starts[k]..plan.starts[k + 1] {
     plan.spot(plan.starts[k], runs, s) == plan.spot(plan.starts[k], old_runs, s)
