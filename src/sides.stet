@@ -1,7 +1,14 @@
 // The words that claims use for the edges of a plain list of triangles. None of this is compiled.
 
-import ./corners { Corner, Edge, Vertex }
+import ./corners { Corner, Edge, Vertex, triangle_of }
 import ./problem { Problem }
+
+// Says that this is one of the triangles' corners, and that it's at this vertex.
+pub spec fn is_at(triangles: [[Vertex; 3]], corner: Corner, vertex: Int) -> Bool {
+  corner >> 30 < 3
+    and triangle_of(corner) < triangles.size
+    and triangles[triangle_of(corner)][corner >> 30] == vertex
+}
 
 // Each triangle has three sides, which are its edges in the direction that it winds. Side 3t + i
 // is the one that corner i of triangle t faces.
