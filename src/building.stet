@@ -27,12 +27,8 @@ pub fn OppositeTable.new(
   corner_mask = corner_mask_for(triangles.size, max_grade_bits)
   numbering = Numbering.new(vertex_count, vertex => anchors[vertex] != no_anchor)
   if numbering.count < vertex_count { anchors.retain(anchor => anchor != no_anchor) }
-  var sorted = OppositeTable {
-    links: sort_by_anchor(take opposites, anchors, take grades, corner_mask),
-    corner_mask,
-    signposts: [],
-    numbering,
-  }
+  (links, _) = sort_by_anchor(take opposites, anchors, take grades, corner_mask)
+  var sorted = OppositeTable { links, corner_mask, signposts: [], numbering }
 
   // A corner outside its anchor's ring could never find its vertex.
   surveys = parallel.filled_by(Int(numbering.count).ceil_div(rings_per_job), job => {

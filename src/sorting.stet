@@ -1,6 +1,8 @@
 // The third stage of a build, which moves the paired triangles to the front, in the order of their
 // vertices. Each is rotated so that its anchor comes first. The rest keep their order.
 
+part proofs/sorting
+
 import parallel
 import ./corners {
   Corner, Slot, corner_at, next_slot, previous_slot, prefetch_row, slot_of, triangle_of,
@@ -13,29 +15,136 @@ const triangles_per_job = 1 << 14
 // How many items ahead of its turn each one is prefetched.
 const lookahead = 48
 
-// Returns the links of the sorted triangles, given the anchors of the vertices that are in use. A
-// link is an opposite, with as much of its edge's grade as fits outside the mask.
+// Says where a triangle's first corner goes. A paired triangle takes its anchor's place in the
+// list.
+pub spec fn is_destination(anchors: [Corner], triangle: Int, destination: Corner) -> Bool {
+  place = triangle_of(destination)
+  if is_paired(anchors, triangle) {
+    place < anchors.size
+      and triangle_of(anchors[place]) == triangle
+      and destination >> 30 == (3 - Int(anchors[place] >> 30)) % 3
+  } else {
+    destination == anchors.size + unpaired_before(anchors, triangle) and destination < 1 << 30
+  }
+}
+
+// The corner that this one becomes in the sort.
+pub spec fn renamed(destinations: [Corner], corner: Corner) -> Corner {
+  opaque
+
+  claim result >> 30 < 3
+  claim if destinations.get(triangle_of(corner)) is some(destination) {
+    triangle_of(result) == triangle_of(destination)
+      and result >> 30 == ((destination >> 30) + (corner >> 30)) % 3
+  }
+
+  destination = destinations.get(triangle_of(corner)) else return 0
+  u32(((Int(destination >> 30) + Int(corner >> 30)) % 3) * (1 << 30) + triangle_of(destination))
+}
+
+// A link is an opposite, with as much of its edge's grade as fits outside the mask.
+pub spec fn link_of(opposite: Corner, grade: Grade, corner_mask: u32) -> u32 {
+  opaque
+  opposite | u32((u64(grade) << grade_shift) & u64(~corner_mask))
+}
+
+// Each triangle has a place of its own, and its links have gone there with it.
+pub spec fn is_sorted(
+  opposites: [Corner],
+  anchors: [Corner],
+  grades: [Grade],
+  corner_mask: u32,
+  destinations: [Corner],
+  links: [u32],
+) -> Bool {
+  are_destinations(anchors, destinations)
+    and opposites.size == grades.size == links.size == 3 * destinations.size
+    and every s in 0..opposites.size {
+      moved_side(destinations, s) < links.size
+        and links[moved_side(destinations, s)]
+          == link_of(renamed(destinations, opposites[s]), grades[s], corner_mask)
+    }
+}
+
+// Returns the links of the sorted triangles, given the anchors of the vertices that are in use.
 pub fn sort_by_anchor(
   take opposites: List<Corner>,
   anchors: [Corner],
   take grades: List<Grade>,
   corner_mask: u32,
+) -> (List<u32>, ProofOnly<List<Corner>>) {
+  proved require opposites.size % 3 == 0, grades.size == opposites.size
+  proved require are_anchors(anchors, opposites.size / 3)
+  claim is_sorted(old opposites, anchors, old grades, corner_mask, result.1, result.0)
+
+  (unpaired, destinations) = rename_corners(edit opposites, anchors, take grades, corner_mask)
+  sorted = copy_rows(opposites, anchors, unpaired, destinations)
+  (sorted, destinations)
+}
+
+// Copies each triangle's links to its new place.
+fn copy_rows(
+  opposites: [Corner],
+  anchors: [Corner],
+  unpaired: [Unpaired],
+  destinations: ProofOnly<List<Corner>>,
 ) -> List<u32> {
-  unpaired = rename_corners(edit opposites, anchors, take grades, corner_mask)
+  proved require opposites.size == 3 * destinations.size, are_destinations(anchors, destinations)
+  proved require are_unpaired(anchors, destinations.size, unpaired)
+  claim result.size == opposites.size
+  claim every s in 0..opposites.size {
+    moved_side(destinations, s) < result.size
+      and result[moved_side(destinations, s)] == opposites[s]
+  }
 
   var bounds =
     List.filled_by(anchors.size.ceil_div(triangles_per_job), job => job * triangles_per_job)
   paired_jobs = bounds.size
   bounds.push(anchors.size)
-  for job in unpaired { bounds.push(bounds[bounds.size - 1] + job.count) }
+  for k, job in unpaired {
+    invariant bounds.size == paired_jobs + k + 1
+    invariant every j in 0..bounds.size { bounds[j] == job_start(anchors, destinations.size, j) }
 
+    bounds.push(bounds[bounds.size - 1] + job.count)
+  }
+
+  proof destinations_are_a_shuffle(anchors, destinations)
   var sorted = List.filled(opposites.size, u32(0))
   jobs.each_part(edit sorted, bounds.map(bound => 3 * bound), (job, edit part) => {
+    invariant sorted.size == opposites.size
+    invariant is_copied(opposites, destinations, sorted, job_start(anchors, destinations.size, job))
+
+    spec before = sorted
     if job < paired_jobs {
       copy_paired(opposites, anchors[bounds[job]..bounds[job + 1]], edit part)
+      proof paired_job_copies(
+        opposites,
+        anchors,
+        destinations,
+        before,
+        sorted,
+        bounds[job],
+        bounds[job + 1],
+      )
     } else {
       k = job - paired_jobs
-      copy_unpaired(opposites.chunk_up_to(k, 3 * triangles_per_job), unpaired[k].masks, edit part)
+      prove is_job(anchors, destinations.size, k, unpaired[k])
+      copy_unpaired(
+        opposites.chunk_up_to(k, 3 * triangles_per_job),
+        unpaired[k].masks,
+        edit part,
+        anchors,
+        k * triangles_per_job,
+      )
+      proof unpaired_job_copies(
+        opposites,
+        anchors,
+        destinations,
+        before,
+        sorted,
+        k * triangles_per_job,
+        min((k + 1) * triangles_per_job, destinations.size),
+      )
     }
   })
 
@@ -51,27 +160,61 @@ fn rename_corners(
   anchors: [Corner],
   take grades: List<Grade>,
   corner_mask: u32,
-) -> List<Unpaired> {
+) -> (List<Unpaired>, ProofOnly<List<Corner>>) {
+  proved require opposites.size % 3 == 0,
+    are_anchors(anchors, opposites.size / 3),
+    grades.size == opposites.size
+  claim 3 * result.1.size == opposites.size and are_destinations(anchors, result.1)
+  claim are_unpaired(anchors, result.1.size, result.0)
+  claim every s in 0..opposites.size {
+    opposites[s] == link_of(renamed(result.1, (old opposites)[s]), (old grades)[s], corner_mask)
+  }
+
   destinations = find_destinations(opposites.size / 3, anchors)
   opposites.parallel_chunks(3 * triangles_per_job, (start, edit job) => {
+    invariant every s in 0..opposites.size {
+      opposites[s]
+        == if s < start {
+          link_of(renamed(destinations, (old opposites)[s]), grades[s], corner_mask)
+        } else {
+          (old opposites)[s]
+        }
+    }
+
     rename(edit job, destinations, grades[start..start + job.size], corner_mask)
   })
 
-  parallel.filled_by(destinations.size.ceil_div(triangles_per_job), job => {
-    find_unpaired(destinations.chunk_up_to(job, triangles_per_job), u32(anchors.size))
+  unpaired = parallel.filled_by(destinations.size.ceil_div(triangles_per_job), job => {
+    find_unpaired(destinations, anchors, job)
   })
+
+  (unpaired, proof_only(destinations))
 }
 
 simd fn rename(edit corners: [Corner], destinations: [Corner], grades: [Grade], corner_mask: u32) {
   require grades.size == corners.size
+  claim every i, link in corners {
+    link == link_of(renamed(destinations, (old corners)[i]), grades[i], corner_mask)
+  }
 
   for i in 0..corners.size {
+    invariant every j, corner in corners {
+      corner == if j < i { renamed(destinations, (old corners)[j]) } else { (old corners)[j] }
+    }
+
     if i + lookahead < corners.size { destinations.prefetch(triangle_of(corners[i + lookahead])) }
     corners[i] = moved(destinations, corners[i])
   }
 
+  spec moved_corners = corners
   for i, edit corner in corners {
+    invariant every j in 0..corners.size {
+      corners[j]
+        == if j < i { link_of(moved_corners[j], grades[j], corner_mask) } else { moved_corners[j] }
+    }
+
     corner |= u32((u64(grades[i]) << grade_shift) & u64(~corner_mask))
+    prove corner == link_of(moved_corners[i], grades[i], corner_mask)
   }
 }
 
@@ -80,6 +223,7 @@ inline fn moved(destinations: [Corner], corner: Corner) -> Corner {
   // A triangle's corners stay together, and are rotated but never mirrored.
   claim triangle_of(result) == triangle_of(destinations[triangle_of(corner)])
   claim result >> 30 == ((destinations[triangle_of(corner)] >> 30) + (corner >> 30)) % 3
+  claim result == renamed(destinations, corner)
   require corner >> 30 < 3
 
   // The slots add up in the top bits. Taking 3 from them wraps round unless they've reached it.
@@ -87,18 +231,43 @@ inline fn moved(destinations: [Corner], corner: Corner) -> Corner {
   u32.wrap(min(sum, sum -% (3 << 30)))
 }
 
-simd fn find_unpaired(destinations: [Corner], paired_count: u32) -> Unpaired {
-  var masks = List.filled(destinations.size.ceil_div(64), u64(0))
+simd fn find_unpaired(all_destinations: [Corner], anchors: [Corner], job: Size) -> Unpaired {
+  proved require are_destinations(anchors, all_destinations)
+  claim is_job(anchors, all_destinations.size, job, result)
+
+  (destinations, paired_count) =
+    (all_destinations.chunk_up_to(job, triangles_per_job), u32(anchors.size))
+  spec first = job * triangles_per_job
+  prove every t, destination in destinations {
+    (triangle_of(destination) >= paired_count) == not is_paired(anchors, first + t)
+  } by {
+    prove is_destination(anchors, first + t, all_destinations[first + t])
+  }
+
+  var masks = List.filled(destinations.size.ceil_div(64), u64(0)), count = 0
   for i, edit mask in masks {
+    invariant count
+      == unpaired_before(anchors, first + min(64 * i, destinations.size))
+        - unpaired_before(anchors, first)
+    invariant every done in 0..i {
+      is_mask(anchors, first + 64 * done, first + destinations.size, masks[done])
+    }
+
     var found: u64 = 0
     for k, destination in destinations.chunk_up_to(i, 64) {
+      invariant is_mask(anchors, first + 64 * i, first + 64 * i + k, found)
+      invariant found.count_ones()
+        == unpaired_before(anchors, first + 64 * i + k) - unpaired_before(anchors, first + 64 * i)
+
+      proof mask_steps(anchors, first + 64 * i, k, found)
       found |= u64(triangle_of(destination) >= paired_count) << k
     }
 
     mask = found
+    count += found.count_ones()
   }
 
-  Unpaired { count: masks.sum(mask => mask.count_ones()), masks }
+  Unpaired { masks, count }
 }
 
 // No corner has a fourth slot.
@@ -106,12 +275,21 @@ const undecided: Corner = 0xffff_ffff
 
 // Returns where each triangle's first corner goes, which gives both its new place and its rotation.
 fn find_destinations(triangle_count: Size, anchors: [Corner]) -> List<Corner> {
+  proved require are_anchors(anchors, triangle_count)
+  claim result.size == triangle_count and are_destinations(anchors, result)
+
   // A job can only write to its own triangles, and reads all the anchors to find theirs. So there
   // are only a few jobs.
   var destinations = List.filled(triangle_count, u32(0))
   destinations.parallel_chunks(
     max(triangle_count.ceil_div(4), triangles_per_job),
-    (start, edit part) => { decide_part(u32(start), edit part, anchors) },
+    (start, edit part) => {
+      invariant every t in 0..min(start, destinations.size) {
+        is_destination(anchors, t, destinations[t])
+      }
+
+      decide_part(u32(start), edit part, anchors, triangle_count)
+    },
   )
 
   destinations
@@ -120,40 +298,74 @@ fn find_destinations(triangle_count: Size, anchors: [Corner]) -> List<Corner> {
 // Where a triangle's first corner ends up, given the slot of the anchor that takes its place.
 const first_slots: [Slot; 3] = [0, 2, 1]
 
-simd fn decide_part(start: u32, edit part: [Corner], anchors: [Corner]) {
+simd fn decide_part(start: u32, edit part: [Corner], anchors: [Corner], _triangle_count: Size) {
+  proved require are_anchors(anchors, _triangle_count), start + part.size <= _triangle_count
+  claim every i, destination in part { is_destination(anchors, start + i, destination) }
+
   part.fill(undecided)
   size = u32(part.size)
   var paired_earlier = 0, own = [u32(0); 256]
   for first in 0..anchors.size by 256 {
+    invariant paired_earlier == paired_before(anchors[..min(first, anchors.size)], start)
+    invariant is_decided(anchors, start, part, min(first, anchors.size))
+
     batch = anchors[first..min(first + 256, anchors.size)]
     var count = 0
+    prove anchors[..first + batch.size] == anchors[..first] + batch
     paired_earlier += batch.count(anchor => triangle_of(anchor) < start)
     for i, anchor in batch {
+      invariant 0 <= count <= i and is_selection(batch, start, size, own[..count], i)
+
       own[count] = u32(i)
       count += Int(triangle_of(anchor) -% start < size)
     }
 
     for i in own[..count] { part.prefetch(triangle_of(batch[i]) - start) }
-    for i in own[..count] {
+    for k, i in own[..count] {
+      invariant is_decided(anchors, start, part, first)
+      invariant every done in own[..k] { part[triangle_of(batch[done]) - start] != undecided }
+
       anchor = batch[i]
+      prove is_paired(anchors, triangle_of(anchor))
       part[triangle_of(anchor) - start] = corner_at(u32(first + i), first_slots[slot_of(anchor)])
+      prove is_destination(anchors, triangle_of(anchor), part[triangle_of(anchor) - start])
     }
+
+    prove is_decided(anchors, start, part, first + batch.size)
   }
+
+  spec decided = part
+  prove is_decided(anchors, start, decided, anchors.size)
+  prove every i, destination in decided {
+    (destination == undecided) == not is_paired(anchors, start + i)
+  }
+
+  proof triangles_add_up(anchors, _triangle_count, start)
 
   // The other triangles follow all the paired ones. `undecided` has every bit set, so flipping the
   // right ones gives it its number without a branch.
   var free = u32(anchors.size + start - paired_earlier)
-  for edit destination in part {
+  for i, edit destination in part {
+    invariant free == anchors.size + unpaired_before(anchors, start + i)
+    invariant every done in 0..i { is_destination(anchors, start + done, part[done]) }
+    invariant every later in i..part.size { part[later] == decided[later] }
+
+    proof unpaired_steps(anchors, start + i)
+    proof triangles_add_up(anchors, _triangle_count, start + i + 1)
     is_free = destination == undecided
     destination = destination ^ ((u32(0) -% u32(is_free)) & ~free)
+    prove destination == if is_free { free } else { decided[i] }
     free += u32(is_free)
   }
 }
 
 simd fn copy_paired(opposites: [Corner], anchors: [Corner], edit sorted: [u32]) {
   require sorted.size == 3 * anchors.size
+  claim every i, anchor in anchors { is_row(opposites, anchor, sorted, i) }
 
   for i, anchor in anchors {
+    invariant every done in 0..i { is_row(opposites, anchors[done], sorted, done) }
+
     if anchors.get(i + lookahead) is some(upcoming) {
       prefetch_row(opposites, triangle_of(upcoming))
     }
@@ -165,15 +377,57 @@ simd fn copy_paired(opposites: [Corner], anchors: [Corner], edit sorted: [u32]) 
   }
 }
 
-simd fn copy_unpaired(opposites: [Corner], masks: [u64], edit sorted: [u32]) {
+// The job's triangles are numbered from `_first`.
+simd fn copy_unpaired(
+  opposites: [Corner],
+  masks: [u64],
+  edit sorted: [u32],
+  _anchors: [Corner],
+  _first: Size,
+) {
+  spec end = _first + opposites.size / 3
+  proved require are_masks(_anchors, _first, end, masks)
+  claim has_unpaired_rows(opposites, _anchors, _first, end, sorted)
+
   var count = 0
   for i, mask in masks {
+    spec base = _first + 64 * i
+
+    invariant count == unpaired_before(_anchors, min(base, end)) - unpaired_before(_anchors, _first)
+    invariant has_unpaired_rows(opposites, _anchors, _first, min(base, end), sorted)
+
     var left = mask
+    spec var passed = 0
     while left != 0 {
+      invariant 0 <= passed <= 64
+        and base + passed <= end
+        and is_left(_anchors, base, passed, end, left)
+      invariant count
+        == unpaired_before(_anchors, base + passed) - unpaired_before(_anchors, _first)
+      invariant has_unpaired_rows(opposites, _anchors, _first, base + passed, sorted)
+
+      proof lowest_is_next(_anchors, base, passed, end, left)
       first = 3 * (64 * i + left.trailing_zeros())
+      spec before = sorted
       sorted.chunk(count, 3).copy_from(opposites[first..first + 3])
+      proof row_is_added(
+        opposites,
+        _anchors,
+        _first,
+        base + passed,
+        base + left.trailing_zeros(),
+        before,
+        sorted,
+      )
       count += 1
+      spec passed = left.trailing_zeros() + 1
       left &= left - 1
     }
+
+    prove every t in base + passed..min(base + 64, end) { is_paired(_anchors, t) } by {
+      prove not has_bit(left, t - base)
+    }
+
+    proof all_paired(_anchors, base + passed, min(base + 64, end))
   }
 }
