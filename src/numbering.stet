@@ -7,41 +7,128 @@ import ./corners { Vertex }
 type Run { first: Vertex, last: Vertex, first_triangle: u32 }
 
 // The vertices below `unskipped` are all in use, so each has its triangle's number.
-pub type Numbering { runs: List<Run>, pub readonly count: u32, pub readonly unskipped: u32 }
+pub type Numbering {
+  runs: List<Run>,
+  pub readonly count: u32,
+  pub readonly unskipped: u32,
+  pub readonly vertices: ProofOnly<List<Vertex>>,  // Each paired triangle's.
+}
+  claim @count == @vertices.size and is_ascending(@vertices) and are_runs_of(@runs, @vertices)
+  claim @unskipped <= @count
+    and every triangle in 0..Int(@unskipped) { @vertices[triangle] == triangle }
+
+pub spec fn is_ascending(vertices: [Vertex]) -> Bool {
+  every j in 0..vertices.size {
+    every i in 0..j { vertices[i] < vertices[j] }
+  }
+}
+
+spec fn are_runs_of(runs: [Run], vertices: [Vertex]) -> Bool {
+  opaque
+  start_of(runs, vertices, 0) == 0 and every k, run in runs {
+    end = start_of(runs, vertices, k + 1)
+    run.first_triangle < end <= vertices.size
+      and run.last - run.first + 1 == end - run.first_triangle
+      and every triangle in Int(run.first_triangle)..end {
+        vertices[triangle] == run.first + triangle - run.first_triangle
+      }
+  }
+}
+
+spec fn start_of(runs: [Run], vertices: [Vertex], k: Int) -> Int {
+  if 0 <= k < runs.size { runs[k].first_triangle } else { vertices.size }
+}
 
 // Pairs the vertices that are in use with the triangles from 0 up, in order.
 pub inline fn Numbering.new(vertex_count: Size, is_used: fn(Size) -> Bool) -> Numbering {
+  claim every vertex in result.vertices { vertex < vertex_count and is_used(vertex) }
+  claim every vertex in 0..vertex_count {
+    if is_used(vertex) {
+      any each in result.vertices { each == vertex }
+    }
+  }
+
   var runs = List<Run>(), count: u32 = 0, vertex: Size = 0
+  var vertices: ProofOnly<List<Vertex>> = proof_only([])
   while vertex < vertex_count {
+    invariant count == vertices.size and is_ascending(vertices) and are_runs_of(runs, vertices)
+    invariant every each in vertices { each < min(vertex, vertex_count) and is_used(each) }
+    invariant every done in 0..min(vertex, vertex_count) {
+      if is_used(done) {
+        any each in vertices { each == done }
+      }
+    }
+
     first = vertex
-    while vertex < vertex_count and is_used(vertex) { vertex += 1 }
+    while vertex < vertex_count and is_used(vertex) {
+      invariant first <= vertex <= vertex_count and every each in first..vertex { is_used(each) }
+
+      vertex += 1
+    }
+
     if vertex > first {
-      runs.push(Run { first: u32(first), last: u32(vertex - 1), first_triangle: count })
+      run = Run { first: u32(first), last: u32(vertex - 1), first_triangle: count }
+      proof run_is_added(runs, vertices, run)
+      runs.push(run)
+      vertices = proof_only(vertices + vertices_in(run))
       count += u32(vertex - first)
+      prove every done in first..vertex { vertices[run.first_triangle + done - first] == done }
     }
 
     vertex += 1
   }
 
+  proof unfold are_runs_of(runs, vertices)
   unskipped = if runs.first() is some(run) and run.first == 0 { run.last + 1 } else { 0 }
-  Numbering { runs, count, unskipped }
+  Numbering { runs, count, unskipped, vertices }
+}
+
+spec fn vertices_in(run: Run) -> [Vertex] {
+  claim result.size == max(run.last - run.first + 1, 0)
+  claim every i, vertex in result { vertex == run.first + i }
+
+  range_list(run.first, run.last + 1).map(vertex => u32(vertex.clamp(0, 0xffff_ffff)))
+}
+
+proof fn run_is_added(runs: [Run], vertices: [Vertex], run: Run) {
+  require are_runs_of(runs, vertices), run.first <= run.last, run.first_triangle == vertices.size
+  claim are_runs_of(runs + [run], vertices + vertices_in(run))
+
+  unfold are_runs_of(runs, vertices)
+  unfold are_runs_of(runs + [run], vertices + vertices_in(run))
 }
 
 pub fn Numbering.vertex(self, triangle: Size) -> Vertex {
   require triangle < @count
+  claim result == @vertices[triangle]
 
   if triangle < @unskipped { return u32(triangle) }
+  proof unfold are_runs_of(@runs, @vertices)
   run = @runs[@runs.partition_point(each => each.first_triangle <= triangle) - 1]
   run.first + u32(triangle - run.first_triangle)
 }
 
 // Returns none for a vertex that was skipped.
 pub inline fn Numbering.triangle(self, vertex: Vertex) -> u32? {
+  claim @is_triangle_of(vertex, result)
+
   if vertex < @unskipped { vertex } else { @search_runs(vertex) }
 }
 
+pub spec fn Numbering.is_triangle_of(self, vertex: Vertex, found: u32?) -> Bool {
+  triangle = found else return not @vertices.has(vertex)
+  triangle < @vertices.size and @vertices[triangle] == vertex
+}
+
 fn Numbering.search_runs(self, vertex: Vertex) -> u32? {
-  run = try @runs.get(@runs.partition_point(each => each.last < vertex))
+  claim @is_triangle_of(vertex, result)
+
+  k = @runs.partition_point(each => each.last < vertex)
+  proof unfold are_runs_of(@runs, @vertices)
+  spec start = start_of(@runs, @vertices, k)
+  prove start == 0 or @vertices[start - 1] < vertex
+  prove k == @runs.size or @vertices[start] == @runs[k].first
+  run = try @runs.get(k)
   if vertex < run.first { none } else { run.first_triangle + (vertex - run.first) }
 }
 
