@@ -24,17 +24,19 @@ pub fn OppositeTable.new(
     )
   }
 
-  corner_mask = corner_mask_for(triangles.size, max_grade_bits)
-  numbering = Numbering.new(vertex_count, vertex => anchors[vertex] != no_anchor)
-  if numbering.count < vertex_count { anchors.retain(anchor => anchor != no_anchor) }
-  (links, _) = sort_by_anchor(take opposites, anchors, take grades, corner_mask)
-  var sorted = OppositeTable { links, corner_mask, signposts: [], numbering }
+  var sorted = OppositeTable.sorted(
+    triangles,
+    take opposites,
+    take anchors,
+    take grades,
+    corner_mask_for(triangles.size, max_grade_bits),
+  )
 
   // A corner outside its anchor's ring could never find its vertex.
-  surveys = parallel.filled_by(Int(numbering.count).ceil_div(rings_per_job), job => {
+  surveys = parallel.filled_by(Int(sorted.numbering.count).ceil_div(rings_per_job), job => {
     sorted.survey_rings(
       u32(job * rings_per_job),
-      u32(min((job + 1) * rings_per_job, numbering.count)),
+      u32(min((job + 1) * rings_per_job, sorted.numbering.count)),
     )
   })
 
@@ -51,12 +53,47 @@ pub fn OppositeTable.new(
   sorted
 }
 
+// Returns the table without its signposts.
+fn OppositeTable.sorted(
+  triangles: [[Vertex; 3]],
+  take opposites: List<Corner>,
+  take anchors: List<Corner>,
+  take grades: List<Grade>,
+  corner_mask: u32,
+) -> OppositeTable {
+  proved require is_linked(sides_of(triangles), opposites), grades.size == opposites.size
+  proved require is_pairing(triangles, anchors), has_room(corner_mask, triangles.size)
+  claim are_same_triangles(result.triangles, triangles)
+
+  spec all_anchors = anchors
+  numbering = Numbering.new(anchors.size, vertex => anchors[vertex] != no_anchor)
+  var kept = anchors
+  if numbering.count < kept.size { kept.retain(anchor => anchor != no_anchor) }
+  proof kept_anchors_are_in_order(all_anchors, numbering.vertices, kept)
+  prove are_anchors(kept, triangles.size)
+
+  unsorted: ProofOnly<Unsorted> = proof_only(Unsorted { triangles, opposites, grades })
+  (links, destinations) = sort_by_anchor(take opposites, kept, take grades, corner_mask)
+  proof sorting_keeps_mesh(unsorted, kept, numbering.vertices, corner_mask, destinations, links)
+  OppositeTable {
+    links,
+    corner_mask,
+    signposts: [],
+    numbering,
+    triangles: proof_only(unsorted.sorted_triangles(destinations)),
+    opposites: proof_only(unsorted.sorted_opposites(destinations)),
+    grades: proof_only(unsorted.sorted_grades(destinations)),
+  }
+}
+
 // Returns the bits of a link that its corner takes. The rest are left for its grade.
 fn corner_mask_for(triangle_count: Size, max_grade_bits: Int) -> u32 {
   require triangle_count <= max_triangles, 0 <= max_grade_bits <= grade_bits
   claim every corner: Corner {
     if triangle_of(corner) < triangle_count { corner & result == corner }
   }
+
+  claim has_room(result, triangle_count)
 
   triangle_bits = max(30 - max_grade_bits, max(triangle_count - 1, 0).bit_width())
   u32((3 << 30) | ((1 << triangle_bits) - 1))

@@ -4,7 +4,7 @@
 // first corner is its vertex's anchor. So a corner's vertex needn't be stored: swinging around it
 // leads to the anchor, whose place in the table gives the vertex's number.
 
-part building, listing
+part building, listing, proofs/table
 
 import parallel
 import vectors { Vec3 }
@@ -13,12 +13,23 @@ import ./corners {
   previous_slot, prefetch_row, slot_of, triangle_of,
 }
 import ./jobs { min_items_for_threads }
-import ./linking { check_triangles, find_opposites }
-import ./numbering { Numbering }
-import ./pairing { find_anchors, no_anchor }
+import ./linking { check_triangles, find_opposites, is_well_formed }
+import ./numbering { Numbering, is_ascending }
+import ./pairing { find_anchors, is_pairing, no_anchor }
 import ./problem { Problem }
-import ./sharpness { grade_bits, grade_edges }
-import ./sorting { sort_by_anchor }
+import ./rings {
+  after, are_anchored, are_whole_rings, ring_closes, ring_of, ring_size, ring_total, rings_cover,
+  totals_join, turn, turn_keeps_vertex, turns, turns_step, vertex_at,
+}
+import ./sharpness { Grade, grade_bits, grade_edges }
+import ./sides {
+  are_same_triangles, faces, has_open_edge, is_at, is_bad_edge, is_linked, is_opposite, is_rotation,
+  is_unique, side_of, sides_of,
+}
+import ./sorting {
+  are_anchors, are_destinations, destinations_are_a_shuffle, is_destination, is_sorted, link_of,
+  moved_side, renamed, sort_by_anchor,
+}
 
 // A part model often has thousands of triangles around one vertex, as at the center of a disk. To
 // keep every walk short, such a ring has a signpost each time that it has gone this many corners
@@ -37,6 +48,47 @@ pub type OppositeTable {
   corner_mask: u32,
   signposts: List<Signpost>,
   numbering: Numbering,
+
+  // What the links stand for, which is only kept for proofs. The last two go by side.
+  pub readonly triangles: ProofOnly<List<[Vertex; 3]>>,
+  pub readonly opposites: ProofOnly<List<Corner>>,
+  pub readonly grades: ProofOnly<List<Grade>>,
+}
+  claim is_linked(sides_of(@triangles), @opposites)
+  claim has_room(@corner_mask, @triangles.size)
+  claim @links.size == @grades.size == 3 * @triangles.size
+  claim are_paired(@triangles, @numbering.vertices)
+  claim are_links(@links, @signposts, @corner_mask, @triangles, @opposites, @grades)
+
+// The mask is one of those that leave up to five bits for a grade, and covers every triangle.
+spec fn has_room(corner_mask: u32, triangle_count: Int) -> Bool {
+  corner_mask is 0xc1ff_ffff | 0xc3ff_ffff | 0xc7ff_ffff | 0xcfff_ffff | 0xdfff_ffff | 0xffff_ffff
+    and triangle_count <= triangle_of(corner_mask) + 1
+}
+
+spec fn are_paired(triangles: [[Vertex; 3]], vertices: [Vertex]) -> Bool {
+  vertices.size <= triangles.size and every t, vertex in vertices { triangles[t][0] == vertex }
+}
+
+// Each side has its opposite and its grade, in its own link or in a signpost with the right vertex.
+spec fn are_links(
+  links: [u32],
+  signposts: [Signpost],
+  corner_mask: u32,
+  triangles: [[Vertex; 3]],
+  opposites: [Corner],
+  grades: [Grade],
+) -> Bool {
+  opaque
+  links.size == opposites.size == grades.size and every s, link in links {
+    if link < first_signpost {
+      link == link_of(opposites[s], grades[s], corner_mask)
+    } else {
+      signposts.get(link - first_signpost) is some(signpost)
+        and signpost.link == link_of(opposites[s], grades[s], corner_mask)
+        and signpost.vertex == vertex_at(triangles, s)
+    }
+  }
 }
 
 pub fn OppositeTable.triangle_count(self) -> Size { @links.size / 3 }

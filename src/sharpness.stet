@@ -33,6 +33,8 @@ pub fn grade_edges(
   triangles: [[Vertex; 3]],
   opposites: [Corner],
 ) -> List<Grade> {
+  claim result.size == opposites.size
+
   // Two jobs keep up with the pairing, which runs meanwhile. More would take its cores.
   triangles_per_job = max(triangles.size.ceil_div(2), 1 << 14)
   var normals = List.filled(triangles.size, u32(0))

@@ -3,6 +3,25 @@
 import ./corners { Corner, Edge, Vertex, triangle_of }
 import ./problem { Problem }
 
+// They have the same vertices in the same winding.
+pub spec fn is_rotation(a: [Vertex; 3], b: [Vertex; 3]) -> Bool {
+  a[0] == b[0] and a[1] == b[1] and a[2] == b[2]
+    or a[0] == b[1] and a[1] == b[2] and a[2] == b[0]
+    or a[0] == b[2] and a[1] == b[0] and a[2] == b[1]
+}
+
+// The lists are as long as each other, and each has all of the other's triangles.
+pub spec fn are_same_triangles(a: [[Vertex; 3]], b: [[Vertex; 3]]) -> Bool {
+  opaque
+  a.size == b.size
+    and (every one in a {
+      any other in b { is_rotation(one, other) }
+    })
+    and (every other in b {
+      any one in a { is_rotation(one, other) }
+    })
+}
+
 // Says that this is one of the triangles' corners, and that it's at this vertex.
 pub spec fn is_at(triangles: [[Vertex; 3]], corner: Corner, vertex: Int) -> Bool {
   corner >> 30 < 3

@@ -1,0 +1,275 @@
+// Why the sorted table is the same mesh.
+
+part of opposite_table
+
+proof fn kept_anchors_are_in_order(anchors: [Corner], vertices: [Vertex], kept: [Corner]) {
+  require is_ascending(vertices),
+    every vertex in vertices { vertex < anchors.size and anchors[vertex] != no_anchor }
+  require every vertex in 0..anchors.size {
+    if anchors[vertex] != no_anchor {
+      any each in vertices { each == vertex }
+    }
+  }
+
+  require kept == anchors.filter(anchor => anchor != no_anchor)
+    or kept == anchors and vertices.size >= anchors.size
+  claim kept.size == vertices.size and every t, vertex in vertices { kept[t] == anchors[vertex] }
+
+  filter_follows_vertices(anchors, vertices)
+  if kept == anchors and vertices.size >= anchors.size {
+    pigeonhole_in_range(vertices, vertex => vertex, 0, anchors.size)
+    prove every anchor in anchors { anchor != no_anchor }
+  }
+}
+
+proof fn filter_follows_vertices(anchors: [Corner], vertices: [Vertex]) {
+  require is_ascending(vertices),
+    every vertex in vertices { vertex < anchors.size and anchors[vertex] != no_anchor }
+  require every vertex in 0..anchors.size {
+    if anchors[vertex] != no_anchor {
+      any each in vertices { each == vertex }
+    }
+  }
+
+  decreases anchors.size
+
+  spec kept = anchors.filter(anchor => anchor != no_anchor)
+  claim kept.size == vertices.size and every t, vertex in vertices { kept[t] == anchors[vertex] }
+
+  if anchors.size > 0 {
+    last = anchors.size - 1
+    prove anchors == anchors[..last] + [anchors[last]]
+    if anchors[last] == no_anchor {
+      filter_follows_vertices(anchors[..last], vertices)
+    } else {
+      prove vertices.size > 0 and vertices[vertices.size - 1] == last
+      filter_follows_vertices(anchors[..last], vertices[..vertices.size - 1])
+    }
+  }
+}
+
+// The mesh as it was given, with what the first stages found out about its sides.
+spec data Unsorted { triangles: List<[Vertex; 3]>, opposites: List<Corner>, grades: List<Grade> }
+
+// The triangle that ends up at this place.
+spec fn source_of(destinations: [Corner], place: Int) -> Int {
+  opaque
+
+  claim result >= 0
+  claim if any destination in destinations { triangle_of(destination) == place } {
+    result < destinations.size and triangle_of(destinations[result]) == place
+  }
+
+  destinations.find_where(destination => destination & 0x3fff_ffff == place) else 0
+}
+
+// The side that becomes this one.
+spec fn source_side(destinations: [Corner], s: Int) -> Int {
+  opaque
+  source = source_of(destinations, s / 3)
+  3 * source + (s.abs() + 3 - Int((destinations.get(source) else 0) >> 30)) % 3
+}
+
+spec fn Unsorted.vertex(self, destinations: [Corner], s: Int) -> Vertex {
+  source = source_side(destinations, s)
+  if 0 <= source < 3 * @triangles.size { @triangles[source / 3][source % 3] } else { 0 }
+}
+
+spec fn Unsorted.sorted_triangles(self, destinations: [Corner]) -> [[Vertex; 3]] {
+  opaque
+
+  claim result.size == destinations.size
+  claim every t, triangle in result {
+    triangle[0] == @vertex(destinations, 3 * t)
+      and triangle[1] == @vertex(destinations, 3 * t + 1)
+      and triangle[2] == @vertex(destinations, 3 * t + 2)
+  }
+
+  range_list(0, destinations.size).map(t => @row(destinations, t))
+}
+
+spec fn Unsorted.row(self, destinations: [Corner], t: Int) -> [Vertex; 3] {
+  [@vertex(destinations, 3 * t), @vertex(destinations, 3 * t + 1), @vertex(destinations, 3 * t + 2)]
+}
+
+spec fn Unsorted.sorted_opposites(self, destinations: [Corner]) -> [Corner] {
+  opaque
+
+  claim result.size == 3 * destinations.size
+  claim every s, opposite in result {
+    opposite == renamed(destinations, @opposites.get(source_side(destinations, s)) else 0)
+  }
+
+  range_list(0, 3 * destinations.size)
+    .map(s => renamed(destinations, @opposites.get(source_side(destinations, s)) else 0))
+}
+
+spec fn Unsorted.sorted_grades(self, destinations: [Corner]) -> [Grade] {
+  opaque
+
+  claim result.size == 3 * destinations.size
+  claim every s, grade in result { grade == (@grades.get(source_side(destinations, s)) else 0) }
+
+  range_list(0, 3 * destinations.size).map(s => @grades.get(source_side(destinations, s)) else 0)
+}
+
+spec fn is_shuffle(destinations: [Corner]) -> Bool {
+  opaque
+  destinations.all_distinct(destination => triangle_of(destination))
+    and (every destination in destinations {
+      destination >> 30 < 3 and triangle_of(destination) < destinations.size
+    })
+    and every place in 0..destinations.size {
+      any destination in destinations { triangle_of(destination) == place }
+    }
+}
+
+proof fn side_has_source(destinations: [Corner], s: Int) {
+  require is_shuffle(destinations), 0 <= s < 3 * destinations.size
+
+  spec source = source_side(destinations, s)
+  claim 0 <= source < 3 * destinations.size and moved_side(destinations, source) == s
+  claim source / 3 == source_of(destinations, s / 3)
+  claim source_side(destinations, after(s)) == after(source)
+  claim source_side(destinations, after(after(s))) == after(after(source))
+
+  unfold is_shuffle(destinations)
+  unfold source_side(destinations, s)
+  unfold source_side(destinations, after(s))
+  unfold source_side(destinations, after(after(s)))
+  prove after(s) / 3 == s / 3 and after(after(s)) / 3 == s / 3
+}
+
+proof fn side_has_destination(destinations: [Corner], s: Int) {
+  require is_shuffle(destinations), 0 <= s < 3 * destinations.size
+
+  spec moved = moved_side(destinations, s)
+  claim moved < 3 * destinations.size and source_side(destinations, moved) == s
+
+  unfold is_shuffle(destinations)
+  unfold source_side(destinations, moved)
+  prove source_of(destinations, moved / 3) == s / 3
+}
+
+proof fn side_keeps_edge(given: Unsorted, destinations: [Corner], s: Int) {
+  require is_shuffle(destinations),
+    given.triangles.size == destinations.size,
+    0 <= s < 3 * destinations.size
+
+  spec source = source_side(destinations, s)
+  claim 0 <= source < 3 * destinations.size and moved_side(destinations, source) == s
+  claim sides_of(given.sorted_triangles(destinations))[s] == sides_of(given.triangles)[source]
+
+  side_has_source(destinations, s)
+  cases s % 3
+}
+
+proof fn side_keeps_opposite(given: Unsorted, destinations: [Corner], s: Int) {
+  require is_shuffle(destinations),
+    given.triangles.size == destinations.size,
+    0 <= s < 3 * destinations.size
+  require is_linked(sides_of(given.triangles), given.opposites)
+
+  spec sides = sides_of(given.sorted_triangles(destinations))
+  claim is_opposite(sides, s, given.sorted_opposites(destinations)[s])
+
+  source = source_side(destinations, s)
+  side_keeps_edge(given, destinations, s)
+  across = side_of(given.opposites[source])
+  side_has_destination(destinations, across)
+  prove side_of(given.sorted_opposites(destinations)[s]) == moved_side(destinations, across)
+  side_keeps_edge(given, destinations, moved_side(destinations, across))
+  unfold is_unique(sides_of(given.triangles), source)
+  prove every other in 0..sides.size { other == s or sides[other] != sides[s] } by {
+    side_keeps_edge(given, destinations, other)
+  }
+
+  prove is_unique(sides, s)
+}
+
+proof fn triangle_keeps_winding(given: Unsorted, destinations: [Corner], t: Int) {
+  require is_shuffle(destinations),
+    given.triangles.size == destinations.size,
+    0 <= t < destinations.size
+  claim source_of(destinations, t) < destinations.size
+  claim is_rotation(
+    given.sorted_triangles(destinations)[t],
+    given.triangles[source_of(destinations, t)],
+  )
+
+  side_has_source(destinations, 3 * t)
+}
+
+// A link's corner and grade don't overlap, and it can't be taken for a signpost.
+proof fn link_has_corner(corner: Corner, grade: Grade, corner_mask: u32) {
+  require has_room(corner_mask, triangle_of(corner) + 1), corner >> 30 < 3
+
+  spec link = link_of(corner, grade, corner_mask)
+  claim link < first_signpost and link & corner_mask == corner and link >> 30 == corner >> 30
+  claim link & triangle_of(corner_mask) == triangle_of(corner)
+
+  unfold link_of(corner, grade, corner_mask)
+}
+
+proof fn sorting_keeps_mesh(
+  given: Unsorted,
+  anchors: [Corner],
+  vertices: [Vertex],
+  corner_mask: u32,
+  destinations: [Corner],
+  links: [u32],
+) {
+  require is_linked(sides_of(given.triangles), given.opposites),
+    has_room(corner_mask, given.triangles.size)
+  require is_sorted(given.opposites, anchors, given.grades, corner_mask, destinations, links)
+  require anchors.size == vertices.size,
+    every t, anchor in anchors { is_at(given.triangles, anchor, vertices[t]) }
+
+  spec triangles = given.sorted_triangles(destinations)
+  spec opposites = given.sorted_opposites(destinations)
+  spec grades = given.sorted_grades(destinations)
+  claim is_shuffle(destinations)
+  claim are_same_triangles(triangles, given.triangles) and is_linked(sides_of(triangles), opposites)
+  claim are_paired(triangles, vertices)
+    and are_links(links, [], corner_mask, triangles, opposites, grades)
+
+  destinations_are_a_shuffle(anchors, destinations)
+  pigeonhole_in_range(destinations, destination => destination & 0x3fff_ffff, 0, destinations.size)
+  prove is_shuffle(destinations) by { unfold is_shuffle(destinations) }
+  prove every s in 0..opposites.size { is_opposite(sides_of(triangles), s, opposites[s]) } by {
+    side_keeps_opposite(given, destinations, s)
+  }
+
+  prove every t, one in triangles {
+    any other in given.triangles { is_rotation(one, other) }
+  } by {
+    triangle_keeps_winding(given, destinations, t)
+  }
+
+  prove every t, other in given.triangles {
+    any one in triangles { is_rotation(one, other) }
+  } by {
+    side_has_destination(destinations, 3 * t)
+    side_has_source(destinations, moved_side(destinations, 3 * t))
+    triangle_keeps_winding(given, destinations, moved_side(destinations, 3 * t) / 3)
+  }
+
+  prove are_same_triangles(triangles, given.triangles) by {
+    unfold are_same_triangles(triangles, given.triangles)
+  }
+
+  prove every t, vertex in vertices { triangles[t][0] == vertex } by {
+    prove is_destination(anchors, triangle_of(anchors[t]), destinations[triangle_of(anchors[t])])
+    prove moved_side(destinations, side_of(anchors[t])) == 3 * t
+    side_has_destination(destinations, side_of(anchors[t]))
+  }
+
+  prove every s, link in links {
+    link < first_signpost and link == link_of(opposites[s], grades[s], corner_mask)
+  } by {
+    side_has_source(destinations, s)
+    link_has_corner(opposites[s], grades[s], corner_mask)
+  }
+
+  unfold are_links(links, [], corner_mask, triangles, opposites, grades)
+}
