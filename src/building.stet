@@ -9,6 +9,17 @@ pub fn OppositeTable.new(
   max_grade_bits: Int = grade_bits,
 ) -> OppositeTable fails Problem {
   require 0 <= max_grade_bits <= grade_bits
+  spec is_usable = triangles.size <= max_triangles
+    and every triangle in triangles { is_well_formed(triangle, positions.size) }
+  claim if succeeds {
+    is_usable and are_same_triangles(result.triangles, triangles) and result.has_whole_rings()
+  }
+
+  claim if is_usable { has_open_edge(sides_of(triangles)) == fails :open_edge(_) }
+  claim if fails Problem(problem)
+      and problem is :open_edge(_) | :mixed_winding(_) | :branching_edge(_) {
+    is_bad_edge(sides_of(triangles), problem)
+  }
 
   vertex_count = positions.size
   check_triangles(triangles, vertex_count)
@@ -33,21 +44,21 @@ pub fn OppositeTable.new(
   )
 
   // A corner outside its anchor's ring could never find its vertex.
-  surveys = parallel.filled_by(Int(sorted.numbering.count).ceil_div(rings_per_job), job => {
-    sorted.survey_rings(
-      u32(job * rings_per_job),
-      u32(min((job + 1) * rings_per_job, sorted.numbering.count)),
-    )
-  })
-
-  if surveys.sum(survey => survey.corner_count) != 3 * triangles.size {
+  survey = sorted.survey()
+  if survey.corner_count != 3 * triangles.size {
     for vertex, degree in count_degrees(triangles, vertex_count) {
       if sorted.corners_around(u32(vertex)).count() != degree { fail :pinched_vertex(u32(vertex)) }
     }
+
+    panic("some vertex has the missing corners")
   }
 
-  for survey in surveys {
-    for (vertex, corner) in survey.signposts { sorted.add_signpost(vertex, corner) }
+  proof rings_cover(sorted.triangles, sorted.opposites, sorted.numbering.count)
+  spec plain = sorted
+  for (vertex, corner) in survey.signposts {
+    invariant sorted.is_same_mesh(plain)
+
+    sorted.add_signpost(vertex, corner)
   }
 
   sorted
@@ -105,50 +116,145 @@ const rings_per_batch = 128
 // The number of corners in some rings, and those of them that need a signpost.
 type Survey { corner_count: Size = 0, signposts: List<(Vertex, Corner)> = [] }
 
+fn OppositeTable.survey(self) -> Survey {
+  proved require @signposts.is_empty()
+  claim @is_survey(result, 0, @numbering.count)
+
+  count = Int(@numbering.count)
+  parts = parallel.filled_by(count.ceil_div(rings_per_job), job => {
+    @survey_rings(u32(job * rings_per_job), u32(min((job + 1) * rings_per_job, count)))
+  })
+
+  var whole = Survey {}
+  for job, part in parts {
+    spec start = min(job * rings_per_job, count)
+
+    invariant @is_survey(whole, 0, start)
+
+    proof totals_join(@opposites, 0, start, min(start + rings_per_job, count))
+    prove @is_survey(part, start, min(start + rings_per_job, count))
+    whole.corner_count += part.corner_count
+    whole.signposts.extend(part.signposts)
+  }
+
+  whole
+}
+
+// A walk is its tip so far, and the tip by which it will come back to its anchor.
+type Walk = (Corner, Corner)
+
 // Goes round the rings of the paired triangles in `start..end`. The walks take turns at a step
 // each, so that they wait for memory together and not one after another.
 simd fn OppositeTable.survey_rings(self, start: u32, end: u32) -> Survey {
+  proved require @signposts.is_empty(), start <= end <= @numbering.count
+  claim @is_survey(result, start, end)
+
   var survey = Survey {}, walks = [(u32(0), u32(0)); rings_per_batch]
   for first in start..end by rings_per_batch {
-    // A walk is its tip so far, and the tip by which it will come back to its anchor.
+    invariant @is_survey(survey, start, min(first, end))
+
     var unfinished = Int(min(end - first, rings_per_batch))
-    for i, edit walk in walks[..unfinished] {
-      anchor = first + u32(i)
-      walk = (@corner_in(@links[3 * Int(anchor) + 1]), anchor | (2 << 30))
-      @prefetch(walk.0)
-    }
-
+    spec total = ring_total(@opposites, start, first + unfinished)
+    proof totals_join(@opposites, start, first, first + unfinished)
+    @start_walks(first, edit walks[..unfinished])
     survey.corner_count += unfinished
+    spec var passed = 1
     for _ in 1..signpost_spacing {
-      count = replace(edit unfinished, 0)
-      if count == 0 { break }
-      survey.corner_count += count
-      for i in 0..count {
-        (tip, home) = walks[i]
-        following = @corner_in(@links[3 * Int(triangle_of(tip)) + exits_ahead[tip >> 30]])
-        @prefetch(following)
-        walks[unfinished] = (following, home)
-        unfinished += Int(following != home)
-      }
+      invariant 0 <= unfinished <= rings_per_batch and @are_walks(walks[..unfinished], passed)
+      invariant survey.corner_count + @corners_left(walks[..unfinished], passed) == total
+      invariant @are_signposts(survey.signposts)
+
+      if unfinished == 0 { break }
+      survey.corner_count += unfinished
+      unfinished = @step_walks(edit walks[..unfinished], proof_only(passed))
+      spec passed += 1
     }
 
-    for (tip, home) in walks[..unfinished] {
-      anchor = triangle_of(home)
-      var corner = next(tip), passed = 0
-      while corner != anchor {
-        if passed % signpost_spacing == 0 {
-          survey.signposts.push((@numbering.vertex(anchor), corner))
-        }
+    for i, walk in walks[..unfinished] {
+      invariant survey.corner_count + @corners_left(walks[i..unfinished], passed) == total
+      invariant @are_signposts(survey.signposts)
 
-        corner = @swing(corner)
-        passed += 1
-      }
-
-      survey.corner_count += passed
+      prove walks[i..unfinished] == [walk] + walks[i + 1..unfinished]
+      survey.corner_count += @finish_walk(walk, edit survey.signposts, proof_only(passed))
     }
   }
 
   survey
+}
+
+inline fn OppositeTable.start_walks(self, first: u32, edit walks: [Walk]) {
+  proved require @signposts.is_empty(), first + walks.size <= @numbering.count
+  claim @are_walks(walks, 1)
+  claim walks.size + @corners_left(walks, 1) == ring_total(@opposites, first, first + walks.size)
+
+  for i in 0..walks.size {
+    invariant @are_walks(walks[..i], 1)
+    invariant i + @corners_left(walks[..i], 1) == ring_total(@opposites, first, first + i)
+
+    anchor = first + u32(i)
+    proof walk_starts(self, anchor)
+    proof unfold ring_total(@opposites, first, first + i + 1)
+    spec done = walks[..i]
+    walks[i] = (@corner_in(@links[3 * Int(anchor) + 1]), anchor | (2 << 30))
+    prove walks[..i + 1] == done + [walks[i]]
+    @prefetch(walks[i].0)
+  }
+}
+
+// Takes a step of each walk, moves the unfinished ones to the front, and counts them.
+inline fn OppositeTable.step_walks(self, edit walks: [Walk], passed: ProofOnly<Int>) -> Size {
+  proved require @signposts.is_empty(), @are_walks(walks, passed)
+  claim result <= walks.size and @are_walks(walks[..result], passed + 1)
+  claim walks.size + @corners_left(walks[..result], passed + 1) == @corners_left(old walks, passed)
+
+  var unfinished = 0
+  for i in 0..walks.size {
+    invariant 0 <= unfinished <= i and @are_walks(walks[..unfinished], passed + 1)
+    invariant every later in i..walks.size { walks[later] == (old walks)[later] }
+    invariant i + @corners_left(walks[..unfinished], passed + 1)
+      == @corners_left((old walks)[..i], passed)
+
+    (tip, home) = walks[i]
+    proof walk_steps(self, tip, home, passed)
+    following = @corner_in(@links[3 * Int(triangle_of(tip)) + exits_ahead[tip >> 30]])
+    @prefetch(following)
+    spec kept = walks[..unfinished]
+    walks[unfinished] = (following, home)
+    prove walks[..unfinished] == kept and walks[..unfinished + 1] == kept + [(following, home)]
+    prove (old walks)[..i + 1] == (old walks)[..i] + [(tip, home)]
+    unfinished += Int(following != home)
+  }
+
+  unfinished
+}
+
+// Goes round the rest of a large ring, picks the corners for its signposts, and counts them all.
+inline fn OppositeTable.finish_walk(
+  self,
+  walk: Walk,
+  edit signposts: List<(Vertex, Corner)>,
+  earlier: ProofOnly<Int>,
+) -> Size {
+  proved require @is_walk(walk.0, walk.1, earlier), @are_signposts(signposts)
+  claim earlier + result == ring_size(@opposites, 3 * triangle_of(walk.1))
+    and @are_signposts(signposts)
+
+  anchor = triangle_of(walk.1)
+  spec size = ring_size(@opposites, 3 * anchor)
+  proof unfold @is_walk(walk.0, walk.1, earlier)
+  proof ring_closes(@triangles, @opposites, 3 * anchor)
+  var corner = next(walk.0), passed = 0
+  while corner != anchor {
+    invariant passed >= 0 and earlier + passed <= size and @are_signposts(signposts)
+    invariant faces(corner, turns(@opposites, 3 * anchor, earlier + passed))
+
+    proof turns_step(@triangles, @opposites, 3 * anchor, earlier + passed)
+    if passed % signpost_spacing == 0 { signposts.push((@numbering.vertex(anchor), corner)) }
+    corner = @swing(corner)
+    passed += 1
+  }
+
+  passed
 }
 
 fn count_degrees(triangles: [[Vertex; 3]], vertex_count: Size) -> List<u32> {
@@ -161,6 +267,12 @@ fn count_degrees(triangles: [[Vertex; 3]], vertex_count: Size) -> List<u32> {
 }
 
 fn OppositeTable.add_signpost(edit self, vertex: Vertex, corner: Corner) {
-  link = replace(edit @links[index_of(corner)], first_signpost + u32(@signposts.size))
+  proved require is_at(@triangles, corner, vertex)
+  claim @is_same_mesh(old self)
+
+  proof unfold are_links(@links, @signposts, @corner_mask, @triangles, @opposites, @grades)
+  link = @link(triangle_of(corner), slot_of(corner))
+  @links[index_of(corner)] = first_signpost + u32(@signposts.size)
   @signposts.push(Signpost { vertex, link })
+  proof unfold are_links(@links, @signposts, @corner_mask, @triangles, @opposites, @grades)
 }

@@ -4,7 +4,7 @@
 // first corner is its vertex's anchor. So a corner's vertex needn't be stored: swinging around it
 // leads to the anchor, whose place in the table gives the vertex's number.
 
-part building, listing, proofs/table
+part building, listing, proofs/table, proofs/walks
 
 import parallel
 import vectors { Vec3 }
@@ -18,8 +18,8 @@ import ./numbering { Numbering, is_ascending }
 import ./pairing { find_anchors, is_pairing, no_anchor }
 import ./problem { Problem }
 import ./rings {
-  after, are_anchored, are_whole_rings, ring_closes, ring_of, ring_size, ring_total, rings_cover,
-  totals_join, turn, turn_keeps_vertex, turns, turns_step, vertex_at,
+  after, are_anchored, are_whole_rings, ring_closes, ring_is_long, ring_of, ring_size, ring_total,
+  rings_cover, totals_join, turn, turn_keeps_vertex, turns, turns_step, vertex_at,
 }
 import ./sharpness { Grade, grade_bits, grade_edges }
 import ./sides {
@@ -91,6 +91,11 @@ spec fn are_links(
   }
 }
 
+// The triangles at each vertex form a single ring, which starts at a paired triangle.
+pub spec fn OppositeTable.has_whole_rings(self) -> Bool {
+  are_whole_rings(@opposites, @numbering.count)
+}
+
 pub fn OppositeTable.triangle_count(self) -> Size { @links.size / 3 }
 
 pub fn OppositeTable.bytes(self) -> Int {
@@ -101,6 +106,11 @@ pub fn OppositeTable.bytes(self) -> Int {
 pub fn OppositeTable.kept_grade_bits(self) -> Int { (~@corner_mask).count_ones() }
 
 pub inline fn OppositeTable.link(self, triangle: u32, slot: Slot) -> u32 {
+  spec s = 3 * triangle + slot
+  claim triangle < @triangles.size and result == link_of(@opposites[s], @grades[s], @corner_mask)
+  claim result < first_signpost and result & @corner_mask == @opposites[s]
+
+  proof read_link(self, s)
   link = @links[3 * Int(triangle) + slot]
   if link < first_signpost { link } else { @signposts[link - first_signpost].link }
 }
@@ -108,6 +118,8 @@ pub inline fn OppositeTable.link(self, triangle: u32, slot: Slot) -> u32 {
 pub inline fn OppositeTable.corner_in(self, link: u32) -> Corner { link & @corner_mask }
 
 pub inline fn OppositeTable.opposite(self, triangle: u32, slot: Slot) -> Corner {
+  claim triangle < @triangles.size and result == @opposites[3 * triangle + slot]
+
   @corner_in(@link(triangle, slot))
 }
 
@@ -149,6 +161,9 @@ const no_rank = u32.max_value()
 
 // Returns the next corner around the same vertex, in winding order.
 inline fn OppositeTable.swing(self, corner: Corner) -> Corner {
+  claim corner >> 30 < 3 and faces(result, turn(@opposites, side_of(corner)))
+
+  proof unfold turn(@opposites, side_of(corner))
   next(@opposite(triangle_of(corner), next_slot(slot_of(corner))))
 }
 

@@ -176,6 +176,17 @@ pub proof fn ring_closes(triangles: [[Vertex; 3]], opposites: [Corner], corner: 
   pigeonhole_in_range(ring, each => each, 0, opposites.size)
 }
 
+// No side is its own reverse, so a turn always leaves its triangle's corner.
+pub proof fn ring_is_long(triangles: [[Vertex; 3]], opposites: [Corner], corner: Int) {
+  require is_linked(sides_of(triangles), opposites), 0 <= corner < opposites.size
+  claim ring_size(opposites, corner) > 1
+
+  unfold is_unique(sides_of(triangles), corner)
+  prove sides_of(triangles)[corner].from != sides_of(triangles)[corner].to
+  turn_keeps_vertex(triangles, opposites, corner)
+  turns_step(triangles, opposites, corner, 0)
+}
+
 pub proof fn totals_join(opposites: [Corner], start: Int, middle: Int, end: Int) {
   require start <= middle <= end
   decreases end - middle

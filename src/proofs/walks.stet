@@ -1,0 +1,93 @@
+// Where a walk around a vertex gets to.
+
+part of opposite_table
+
+spec fn OppositeTable.is_same_mesh(self, other: OppositeTable) -> Bool {
+  @triangles == other.triangles
+    and @opposites == other.opposites
+    and @grades == other.grades
+    and @numbering == other.numbering
+}
+
+proof fn read_link(links: OppositeTable, s: Int) {
+  spec is_side = 0 <= s < links.links.size
+  claim if is_side {
+    whole = link_of(links.opposites[s], links.grades[s], links.corner_mask)
+    whole < first_signpost and whole & links.corner_mask == links.opposites[s]
+  }
+
+  claim if is_side {
+    whole = link_of(links.opposites[s], links.grades[s], links.corner_mask)
+    if links.links[s] < first_signpost {
+      links.links[s] == whole
+    } else {
+      links.signposts.get(links.links[s] - first_signpost) is some(signpost)
+        and signpost.link == whole
+        and signpost.vertex == vertex_at(links.triangles, s)
+    }
+  }
+
+  unfold are_links(
+    links.links, links.signposts, links.corner_mask, links.triangles, links.opposites, links.grades,
+  )
+  if is_side {
+    link_has_corner(links.opposites[s], links.grades[s], links.corner_mask)
+  }
+}
+
+spec fn OppositeTable.are_signposts(self, signposts: [(Vertex, Corner)]) -> Bool {
+  every (vertex, corner) in signposts { is_at(@triangles, corner, vertex) }
+}
+
+spec fn OppositeTable.is_survey(self, survey: Survey, start: Int, end: Int) -> Bool {
+  survey.corner_count == ring_total(@opposites, start, end) and @are_signposts(survey.signposts)
+}
+
+// The walk has passed this many of its ring's corners, and has more to go.
+spec fn OppositeTable.is_walk(self, tip: Corner, home: Corner, passed: Int) -> Bool {
+  opaque
+  home >> 30 == 2
+    and triangle_of(home) < @numbering.count
+    and 1 <= passed < ring_size(@opposites, 3 * triangle_of(home))
+    and tip >> 30 < 3
+    and after(side_of(tip)) == turns(@opposites, 3 * triangle_of(home), passed)
+}
+
+spec fn OppositeTable.are_walks(self, walks: [Walk], passed: Int) -> Bool {
+  every (tip, home) in walks { @is_walk(tip, home, passed) }
+}
+
+spec fn OppositeTable.corners_left(self, walks: [Walk], passed: Int) -> Int {
+  walks.sum(walk => ring_size(@opposites, 3 * Int(walk.1 & 0x3fff_ffff)) - passed)
+}
+
+proof fn walk_starts(links: OppositeTable, anchor: u32) {
+  require links.signposts.is_empty(), anchor < links.numbering.count
+  claim links.is_walk(links.links[3 * anchor + 1] & links.corner_mask, anchor | (2 << 30), 1)
+
+  read_link(links, 3 * anchor + 1)
+  ring_is_long(links.triangles, links.opposites, 3 * anchor)
+  turns_step(links.triangles, links.opposites, 3 * anchor, 0)
+  unfold turn(links.opposites, 3 * anchor)
+  unfold links.is_walk(links.opposites[3 * anchor + 1], anchor | (2 << 30), 1)
+}
+
+proof fn walk_steps(links: OppositeTable, tip: Corner, home: Corner, passed: Int) {
+  require links.signposts.is_empty(), links.is_walk(tip, home, passed)
+
+  spec exit = 3 * triangle_of(tip) + (Int(tip >> 30) + 2) % 3
+  claim tip >> 30 < 3 and exit < links.links.size
+  claim if links.links[exit] & links.corner_mask == home {
+    passed + 1 == ring_size(links.opposites, 3 * triangle_of(home))
+  } else {
+    links.is_walk(links.links[exit] & links.corner_mask, home, passed + 1)
+  }
+
+  unfold links.is_walk(tip, home, passed)
+  turns_step(links.triangles, links.opposites, 3 * triangle_of(home), passed)
+  ring_closes(links.triangles, links.opposites, 3 * triangle_of(home))
+  prove exit == after(after(side_of(tip)))
+  read_link(links, exit)
+  unfold turn(links.opposites, after(side_of(tip)))
+  unfold links.is_walk(links.opposites[exit], home, passed + 1)
+}
