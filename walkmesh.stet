@@ -7,9 +7,11 @@ import vectors { Vec3 }
 import ./src/corners { next_slot, previous_slot, slot_of, triangle_of }
 import ./src/geometry { AngleLimit }
 import ./src/jobs
+import ./src/linking { is_well_formed }
 import ./src/opposite_table { CornerRing, OppositeTable }
 import ./src/problem
 import ./src/selection { grow_face }
+import ./src/sides { are_same_triangles, has_open_edge, has_side, is_bad_edge, sides_of }
 
 pub type Vertex = corners.Vertex
 pub type Edge = corners.Edge
@@ -24,9 +26,32 @@ pub type Degrees = geometry.Degrees
 
 pub type Mesh { pub readonly positions: List<Vec3<F32>>, links: OppositeTable }
 
+// What claims say that the mesh holds. `triangles()` and `vertices` are proved to return just this.
+pub spec fn Mesh.listed(self) -> [[Vertex; 3]] { @links.triangles }
+
 // Builds a mesh in which each triangle is three places in `positions`. It may have any number of
 // shells and handles, but each edge needs exactly two triangles, which wind the same way.
 pub fn Mesh.new(take positions: List<Vec3<F32>>, triangles: [[Vertex; 3]]) -> Mesh fails Problem {
+  // Every triangle comes back, with the same vertices in the same winding.
+  claim if succeeds {
+    are_same_triangles(result.listed(), triangles) and identical(result.positions, old positions)
+  }
+
+  // Unless its vertex numbers are bad, a mesh is refused for an open edge just when it has one.
+  spec sides = sides_of(triangles)
+  claim if triangles.size <= 1 << 30
+      and every given in triangles { is_well_formed(given, (old positions).size) } {
+    has_open_edge(sides) == fails :open_edge(_)
+  }
+
+  claim if has_open_edge(sides) { fails }
+
+  // An edge that's named is really bad in that way.
+  claim if fails Problem(problem)
+      and problem is :open_edge(_) | :mixed_winding(_) | :branching_edge(_) {
+    is_bad_edge(sides, problem)
+  }
+
   tested claim if succeeds {
     result.triangle_count() == triangles.size
       and every given in triangles { result.find_triangle(given) is not none }
@@ -44,7 +69,11 @@ pub fn Mesh.new(take positions: List<Vec3<F32>>, triangles: [[Vertex; 3]]) -> Me
   Mesh { positions, links }
 }
 
-pub fn Mesh.triangle_count(self) -> Size { @links.triangle_count() }
+pub fn Mesh.triangle_count(self) -> Size {
+  claim result == @listed().size
+
+  @links.triangle_count()
+}
 
 // The size of all that the mesh stores, apart from its positions.
 pub fn Mesh.link_bytes(self) -> Int { @links.bytes() }
@@ -52,6 +81,7 @@ pub fn Mesh.link_bytes(self) -> Int { @links.bytes() }
 // Returns a triangle's vertices in the winding that they were given in. Any of them may be first.
 pub inline fn Mesh.vertices(self, triangle: Triangle) -> [Vertex; 3] {
   require Int(triangle) < @triangle_count()
+  claim result == @listed()[Int(triangle)]
 
   @links.vertices(u32(triangle))
 }
@@ -81,6 +111,11 @@ pub fn Mesh.find_triangle(self, vertices: [Vertex; 3]) -> Triangle? {
 // that's opposite `vertices(triangle)[i]`.
 pub inline fn Mesh.neighbors(self, triangle: Triangle) -> [Triangle; 3] {
   require Int(triangle) < @triangle_count()
+  claim every i, neighbor in result {
+    own = @listed()[Int(triangle)]
+    Int(neighbor) < @listed().size
+      and has_side(@listed()[Int(neighbor)], own[(i + 2) % 3], own[(i + 1) % 3])
+  }
 
   var across = [triangle; 3]
   for i in 0..3 {

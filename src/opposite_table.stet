@@ -96,7 +96,11 @@ pub spec fn OppositeTable.has_whole_rings(self) -> Bool {
   are_whole_rings(@opposites, @numbering.count)
 }
 
-pub fn OppositeTable.triangle_count(self) -> Size { @links.size / 3 }
+pub fn OppositeTable.triangle_count(self) -> Size {
+  claim result == @triangles.size
+
+  @links.size / 3
+}
 
 pub fn OppositeTable.bytes(self) -> Int {
   4 * @links.size + 8 * @signposts.size + @numbering.bytes()
@@ -143,19 +147,39 @@ claim every slot: Slot {
 }
 
 inline fn OppositeTable.step_ahead(self, link: u32) -> u32? {
+  claim if result is some(following) {
+    @ahead_of(link) >= 0 and @leads_ahead(following, @ahead_of(link))
+  }
+
+  proof link_steps(self, link)
   @links.get(@row_of(link) + exits_ahead[link >> 30])
 }
 
 inline fn OppositeTable.step_back(self, link: u32) -> u32? {
+  claim if result is some(following) {
+    @back_of(link) >= 0 and @leads_back(following, @back_of(link))
+  }
+
+  proof link_steps(self, link)
   @links.get(@row_of(link) + exits_back[link >> 30])
 }
 
 // A rank is the number of a link's triangle if the walk's vertex is that triangle's first corner,
 // and otherwise too large for a triangle. Paired triangles come first, so the anchor has the least
 // rank.
-inline fn OppositeTable.rank_ahead(self, link: u32) -> u32 { @corner_in(link) ^ (2 << 30) }
+inline fn OppositeTable.rank_ahead(self, link: u32) -> u32 {
+  claim @is_rank(result, @ahead_of(link))
 
-inline fn OppositeTable.rank_back(self, link: u32) -> u32 { @corner_in(link) ^ (1 << 30) }
+  proof unfold @ahead_of(link)
+  @corner_in(link) ^ (2 << 30)
+}
+
+inline fn OppositeTable.rank_back(self, link: u32) -> u32 {
+  claim @is_rank(result, @back_of(link))
+
+  proof unfold @back_of(link)
+  @corner_in(link) ^ (1 << 30)
+}
 
 const no_rank = u32.max_value()
 
@@ -168,6 +192,8 @@ inline fn OppositeTable.swing(self, corner: Corner) -> Corner {
 }
 
 pub inline fn OppositeTable.vertices(self, triangle: u32) -> [Vertex; 3] {
+  claim triangle < @triangles.size and result == @triangles[triangle]
+
   (a, b, c) = @least_ranks(triangle) else (no_rank, no_rank, no_rank)
   if a < @numbering.unskipped and b < @numbering.unskipped and c < @numbering.unskipped {
     return [a, b, c]
@@ -181,6 +207,19 @@ pub inline fn OppositeTable.vertices(self, triangle: u32) -> [Vertex; 3] {
 }
 
 inline fn OppositeTable.least_ranks(self, triangle: u32) -> (u32, u32, u32)? {
+  claim triangle < @triangles.size
+  claim if result is some((a, b, c)) {
+    @is_rank(a, @triangles[triangle][0])
+      and @is_rank(b, @triangles[triangle][1])
+      and @is_rank(c, @triangles[triangle][2])
+  }
+
+  proof {
+    corner_has_links(self, 3 * triangle)
+    corner_has_links(self, 3 * triangle + 1)
+    corner_has_links(self, 3 * triangle + 2)
+  }
+
   own = @links[3 * Int(triangle)..][..3]
   (
     min(triangle, try @least_rank_of_five(own[1], own[2])),
@@ -192,6 +231,12 @@ inline fn OppositeTable.least_ranks(self, triangle: u32) -> (u32, u32, u32)? {
 // Looks at five more corners of a ring, which is usually all of it, unless a signpost is in the
 // way. That's quicker than to stop at the anchor, which takes a branch that can't be predicted.
 inline fn OppositeTable.least_rank_of_five(self, ahead: u32, back: u32) -> u32? {
+  claim if result is some(least) and @ahead_of(ahead) == @back_of(back) {
+    @is_rank(least, @ahead_of(ahead))
+  }
+
+  claim if result is not none { @ahead_of(ahead) >= 0 and @back_of(back) >= 0 }
+
   least_back = min(@rank_back(back), @rank_back(try @step_back(back)))
   second = try @step_ahead(ahead)
   third = try @step_ahead(second)
@@ -205,15 +250,24 @@ inline fn OppositeTable.least_rank_of_five(self, ahead: u32, back: u32) -> u32? 
 }
 
 inline fn OppositeTable.vertex_from_rank(self, triangle: u32, slot: Slot, rank: u32) -> Vertex {
+  spec vertex = vertex_at(@triangles, 3 * triangle + slot)
+  claim if @is_rank(rank, vertex) { result == vertex }
+
   if rank < @numbering.unskipped { rank } else { @far_vertex(corner_at(triangle, slot), rank) }
 }
 
 // Finds one corner's vertex. Unlike `vertices`, it reads no triangle that it doesn't need.
 pub inline fn OppositeTable.vertex(self, triangle: u32, slot: Slot) -> Vertex {
+  claim triangle < @triangles.size and result == @triangles[triangle][slot]
+
   @vertex_from_rank(triangle, slot, @least_rank(triangle, slot) else no_rank)
 }
 
 inline fn OppositeTable.least_rank(self, triangle: u32, slot: Slot) -> u32? {
+  claim triangle < @triangles.size
+  claim if result is some(least) { @is_rank(least, @triangles[triangle][slot]) }
+
+  proof corner_has_links(self, 3 * triangle + slot)
   ahead = @links[3 * Int(triangle) + next_slot(slot)]
   back = @links[3 * Int(triangle) + previous_slot(slot)]
   second_ahead = try @step_ahead(ahead)
@@ -229,11 +283,20 @@ inline fn OppositeTable.least_rank(self, triangle: u32, slot: Slot) -> u32? {
 
 // Finishes a search that has met this rank, but not a vertex with its triangle's number.
 fn OppositeTable.far_vertex(self, corner: Corner, rank: u32) -> Vertex {
+  spec wanted = vertex_at(@triangles, side_of(corner))
+  claim if @is_rank(rank, wanted) { result == wanted }
+
   if rank < @numbering.count { return @numbering.vertex(rank) }
   (triangle, slot) = (triangle_of(corner), slot_of(corner))
   if @label(triangle, slot) is some(vertex) { return vertex }
   var ahead = @opposite(triangle, next_slot(slot)), back = @opposite(triangle, previous_slot(slot))
+  proof edges_meet(self, side_of(corner))
   loop {
+    invariant @is_tip(ahead) and vertex_at(@triangles, after(side_of(ahead))) == wanted
+    invariant @is_tip(back) and vertex_at(@triangles, after(after(side_of(back)))) == wanted
+
+    proof edges_meet(self, after(side_of(ahead)))
+    proof edges_meet(self, after(after(side_of(back))))
     if @label(triangle_of(ahead), next_slot(slot_of(ahead))) is some(vertex) { return vertex }
     if @label(triangle_of(back), previous_slot(slot_of(back))) is some(vertex) { return vertex }
     ahead = @opposite(triangle_of(ahead), previous_slot(slot_of(ahead)))
@@ -243,6 +306,9 @@ fn OppositeTable.far_vertex(self, corner: Corner, rank: u32) -> Vertex {
 
 // Returns a corner's vertex if the corner is an anchor or has a signpost.
 inline fn OppositeTable.label(self, triangle: u32, slot: Slot) -> Vertex? {
+  claim if result is some(vertex) { vertex == vertex_at(@triangles, 3 * triangle + slot) }
+
+  proof read_link(self, 3 * triangle + slot)
   if corner_at(triangle, slot) < @numbering.count { return @numbering.vertex(triangle) }
   link = @links[3 * Int(triangle) + slot]
   if link < first_signpost { none } else { @signposts[link - first_signpost].vertex }

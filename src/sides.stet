@@ -10,6 +10,13 @@ pub spec fn is_rotation(a: [Vertex; 3], b: [Vertex; 3]) -> Bool {
     or a[0] == b[2] and a[1] == b[0] and a[2] == b[1]
 }
 
+// The triangle winds straight from one vertex to the other.
+pub spec fn has_side(triangle: [Vertex; 3], from: Vertex, to: Vertex) -> Bool {
+  triangle[0] == from and triangle[1] == to
+    or triangle[1] == from and triangle[2] == to
+    or triangle[2] == from and triangle[0] == to
+}
+
 // The lists are as long as each other, and each has all of the other's triangles.
 pub spec fn are_same_triangles(a: [[Vertex; 3]], b: [[Vertex; 3]]) -> Bool {
   opaque

@@ -91,3 +91,87 @@ proof fn walk_steps(links: OppositeTable, tip: Corner, home: Corner, passed: Int
   unfold turn(links.opposites, after(side_of(tip)))
   unfold links.is_walk(links.opposites[exit], home, passed + 1)
 }
+
+// The vertex that a walk is going round, if it has come ahead to this link's corner. It's -1 for a
+// signpost.
+spec fn OppositeTable.ahead_of(self, link: u32) -> Int {
+  opaque
+  if link >= first_signpost {
+    -1
+  } else {
+    vertex_at(@triangles, after(side_of(link & @corner_mask)))
+  }
+}
+
+spec fn OppositeTable.back_of(self, link: u32) -> Int {
+  opaque
+  if link >= first_signpost {
+    -1
+  } else {
+    vertex_at(@triangles, after(after(side_of(link & @corner_mask))))
+  }
+}
+
+spec fn OppositeTable.leads_ahead(self, link: u32, vertex: Int) -> Bool {
+  @ahead_of(link) == -1 or @ahead_of(link) == vertex
+}
+
+spec fn OppositeTable.leads_back(self, link: u32, vertex: Int) -> Bool {
+  @back_of(link) == -1 or @back_of(link) == vertex
+}
+
+// If the rank is a paired triangle, it's this vertex's.
+spec fn OppositeTable.is_rank(self, rank: u32, vertex: Int) -> Bool {
+  rank >= @numbering.count or @numbering.vertices[rank] == vertex
+}
+
+spec fn OppositeTable.is_tip(self, corner: Corner) -> Bool {
+  corner >> 30 < 3 and triangle_of(corner) < @triangles.size
+}
+
+// The two edges at a corner lead to other corners at its vertex.
+proof fn edges_meet(links: OppositeTable, s: Int) {
+  spec vertex = vertex_at(links.triangles, s)
+  claim if 0 <= s < links.opposites.size {
+    (ahead, back) = (links.opposites[after(s)], links.opposites[after(after(s))])
+    links.is_tip(ahead)
+      and links.is_tip(back)
+      and vertex_at(links.triangles, after(side_of(ahead))) == vertex
+      and vertex_at(links.triangles, after(after(side_of(back)))) == vertex
+  }
+}
+
+proof fn corner_has_links(links: OppositeTable, s: Int) {
+  spec vertex = vertex_at(links.triangles, s)
+  claim if 0 <= s < links.links.size {
+    links.leads_ahead(links.links[after(s)], vertex)
+      and links.leads_back(links.links[after(after(s))], vertex)
+  }
+
+  if 0 <= s < links.links.size {
+    edges_meet(links, s)
+    read_link(links, after(s))
+    read_link(links, after(after(s)))
+    unfold links.ahead_of(links.links[after(s)])
+    unfold links.back_of(links.links[after(after(s))])
+  }
+}
+
+proof fn link_steps(links: OppositeTable, link: u32) {
+  spec row = 3 * Int(link & triangle_of(links.corner_mask))
+  spec slot = Int(link >> 30)
+  claim if slot < 3 and row < links.links.size {
+    links.ahead_of(link) >= 0
+      and links.back_of(link) >= 0
+      and links.leads_ahead(links.links[row + (slot + 2) % 3], links.ahead_of(link))
+      and links.leads_back(links.links[row + (slot + 1) % 3], links.back_of(link))
+  }
+
+  if slot < 3 and row < links.links.size {
+    prove side_of(link & links.corner_mask) == row + slot
+    unfold links.ahead_of(link)
+    unfold links.back_of(link)
+    corner_has_links(links, after(row + slot))
+    corner_has_links(links, after(after(row + slot)))
+  }
+}
