@@ -88,7 +88,11 @@ pub inline fn Mesh.vertices(self, triangle: Triangle) -> [Vertex; 3] {
 
 // Returns `vertices` for each triangle in turn, as for an index buffer. It's faster than asking for
 // each one, since it takes many walks at once, on all cores.
-pub fn Mesh.triangles(self) -> List<[Vertex; 3]> { @links.all_vertices() }
+pub fn Mesh.triangles(self) -> List<[Vertex; 3]> {
+  claim result == @listed()
+
+  @links.all_vertices()
+}
 
 // Finds the triangle that has these vertices in this winding, whichever of them is first.
 pub fn Mesh.find_triangle(self, vertices: [Vertex; 3]) -> Triangle? {

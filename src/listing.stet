@@ -6,8 +6,15 @@ const triangles_per_job = 1 << 14
 const triangles_per_batch = 128
 
 pub fn OppositeTable.all_vertices(self) -> List<[Vertex; 3]> {
+  claim result == @triangles
+
   var all = List.filled(@triangle_count(), [u32(0); 3])
-  all.parallel_chunks(triangles_per_job, (start, edit job) => @fill_vertices(start, edit job))
+  all.parallel_chunks(triangles_per_job, (start, edit job) => {
+    invariant every t in 0..min(start, all.size) { all[t] == @triangles[t] }
+
+    @fill_vertices(start, edit job)
+  })
+
   all
 }
 
@@ -18,37 +25,75 @@ type Search { place: u32, next_link: u32, other_link: u32 }
 // The searches of a batch take turns at a step each, so that they wait for memory together and not
 // one after another.
 simd fn OppositeTable.fill_vertices(self, first: Size, edit job: [[Vertex; 3]]) {
+  proved require first + job.size <= @triangles.size
+  claim every i, vertices in job { vertices == @triangles[first + i] }
+
   var ranks = [no_rank; 3 * triangles_per_batch]
   var searches = [Search { place: 0, next_link: 0, other_link: 0 }; 3 * triangles_per_batch]
   for start in 0..job.size by triangles_per_batch {
+    invariant every i in 0..min(start, job.size) { job[i] == @triangles[first + i] }
+
     edit batch = job[start..min(start + triangles_per_batch, job.size)]
-    links = @links[3 * (first + start)..][..3 * batch.size]
-    var count = 0
-    for i in 0..batch.size {
-      own = links[3 * i..][..3]
-      for slot in 0..3 {
-        (ahead, back) = (own[(slot + 1) % 3], own[(slot + 2) % 3])
-        var least = min(@rank_ahead(ahead), @rank_back(back))
-        if slot == 0 { least = min(least, u32(first + start + i)) }
-        ranks[3 * i + slot] = least
-        searches[count] = Search { place: u32(3 * i + slot), next_link: ahead, other_link: back }
-        count += Int(least >= @numbering.count)
-      }
-    }
-
-    for _ in 0..3 {
-      count = @advance(edit searches[..count], edit ranks, true)
-      count = @advance(edit searches[..count], edit ranks, false)
-    }
-
-    if count > 0 or @numbering.unskipped < @numbering.count {
-      for place, edit rank in ranks[..3 * batch.size] {
-        rank = @vertex_from_rank(u32(first + start + place / 3), place % 3, rank)
-      }
-    }
-
+    @find_vertices(first + start, edit ranks[..3 * batch.size], edit searches)
     for i, edit vertices in batch {
+      invariant every done in 0..i { batch[done] == @triangles[first + start + done] }
+
       vertices = [ranks[3 * i], ranks[3 * i + 1], ranks[3 * i + 2]]
+    }
+  }
+}
+
+// Finds the vertex of each corner of a batch of triangles. Until then, each has a rank.
+inline fn OppositeTable.find_vertices(
+  self,
+  first: Size,
+  edit ranks: [u32],
+  edit searches: [Search],
+) {
+  proved require ranks.size % 3 == 0, 3 * first + ranks.size <= @links.size
+  claim every place, vertex in ranks { vertex == vertex_at(@triangles, 3 * first + place) }
+
+  links = @links[3 * first..][..ranks.size]
+  var count = 0
+  for i in 0..ranks.size / 3 {
+    invariant 0 <= count <= searches.size
+      and @is_searching(first, ranks[..3 * i], searches[..count], true)
+
+    own = links[3 * i..][..3]
+    for slot in 0..3 {
+      invariant 0 <= count <= searches.size
+        and @is_searching(first, ranks[..3 * i + slot], searches[..count], true)
+
+      proof corner_has_links(self, 3 * (first + i) + slot)
+      (ahead, back) = (own[(slot + 1) % 3], own[(slot + 2) % 3])
+      var least = min(@rank_ahead(ahead), @rank_back(back))
+      if slot == 0 { least = min(least, u32(first + i)) }
+      spec (old_ranks, old_searches) = (ranks[..3 * i + slot], searches[..count])
+      search = Search { place: u32(3 * i + slot), next_link: ahead, other_link: back }
+      proof search_is_added(self, first, old_ranks, old_searches, least, search)
+      ranks[3 * i + slot] = least
+      searches[count] = search
+      prove ranks[..3 * i + slot + 1] == old_ranks + [least]
+      prove searches[..count] == old_searches and searches[..count + 1] == old_searches + [search]
+      count += Int(least >= @numbering.count)
+    }
+  }
+
+  for _ in 0..3 {
+    invariant 0 <= count <= searches.size and @is_searching(first, ranks, searches[..count], true)
+
+    count = @advance(edit searches[..count], edit ranks, true, first)
+    count = @advance(edit searches[..count], edit ranks, false, first)
+  }
+
+  spec found = ranks
+  prove @is_searching(first, found, searches[..count], true)
+  if count > 0 or @numbering.unskipped < @numbering.count {
+    for place, edit rank in ranks {
+      invariant every done in 0..place { ranks[done] == vertex_at(@triangles, 3 * first + done) }
+      invariant every later in place..ranks.size { ranks[later] == found[later] }
+
+      rank = @vertex_from_rank(u32(first + place / 3), place % 3, rank)
     }
   }
 }
@@ -60,14 +105,37 @@ inline fn OppositeTable.advance(
   edit searches: [Search],
   edit ranks: [u32],
   is_ahead: Bool,
+  _first: Size,
 ) -> Int {
+  proved require @is_searching(_first, ranks, searches, is_ahead)
+  claim 0 <= result <= searches.size
+    and @is_searching(_first, ranks, searches[..result], not is_ahead)
+
   for search in searches { @prefetch(search.next_link) }
 
   var unfinished = 0
   for i in 0..searches.size {
+    invariant 0 <= unfinished <= i and @are_ranks(_first, ranks)
+    invariant every search in searches[..unfinished] {
+      @is_search(_first, ranks.size, search, not is_ahead)
+    }
+
+    invariant every later in i..searches.size { searches[later] == (old searches)[later] }
+    invariant every place, rank in ranks {
+      rank < @numbering.count
+        or (any j in 0..unfinished { searches[j].place == place })
+        or any j in i..searches.size { (old searches)[j].place == place }
+    }
+
     Search { place, next_link, other_link } = searches[i]
+    prove @is_search(_first, ranks.size, searches[i], is_ahead)
     step = if is_ahead { @step_ahead(next_link) } else { @step_back(next_link) }
     link = step else first_signpost
+    proof {
+      unfold @ahead_of(first_signpost)
+      unfold @back_of(first_signpost)
+    }
+
     rank = if is_ahead { @rank_ahead(link) } else { @rank_back(link) }
     ranks[place] = rank
     searches[unfinished] = Search { place, next_link: other_link, other_link: link }

@@ -175,3 +175,55 @@ proof fn link_steps(links: OppositeTable, link: u32) {
     corner_has_links(links, after(after(row + slot)))
   }
 }
+
+spec fn OppositeTable.are_ranks(self, first: Int, ranks: [u32]) -> Bool {
+  every place, rank in ranks { @is_rank(rank, vertex_at(@triangles, 3 * first + place)) }
+}
+
+spec fn OppositeTable.is_search(
+  self,
+  first: Int,
+  size: Int,
+  search: Search,
+  is_ahead: Bool,
+) -> Bool {
+  vertex = vertex_at(@triangles, 3 * first + search.place)
+  search.place < size
+    and if is_ahead {
+      @leads_ahead(search.next_link, vertex) and @leads_back(search.other_link, vertex)
+    } else {
+      @leads_back(search.next_link, vertex) and @leads_ahead(search.other_link, vertex)
+    }
+}
+
+// Each corner of the batch has found its paired triangle, or still has a search.
+spec fn OppositeTable.is_searching(
+  self,
+  first: Int,
+  ranks: [u32],
+  searches: [Search],
+  is_ahead: Bool,
+) -> Bool {
+  @are_ranks(first, ranks)
+    and (every search in searches { @is_search(first, ranks.size, search, is_ahead) })
+    and every place, rank in ranks {
+      rank < @numbering.count or any search in searches { search.place == place }
+    }
+}
+
+proof fn search_is_added(
+  links: OppositeTable,
+  first: Int,
+  ranks: [u32],
+  searches: [Search],
+  rank: u32,
+  search: Search,
+) {
+  require links.is_searching(first, ranks, searches, true), search.place == ranks.size
+  require links.is_search(first, ranks.size + 1, search, true)
+  require links.is_rank(rank, vertex_at(links.triangles, 3 * first + ranks.size))
+  claim links.is_searching(first, ranks + [rank], searches + [search], true)
+  claim if rank < links.numbering.count {
+    links.is_searching(first, ranks + [rank], searches, true)
+  }
+}
