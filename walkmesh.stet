@@ -3,15 +3,20 @@
 
 pub module
 
+part src/proofs/mesh
+
 import vectors { Vec3 }
 import ./src/corners { next_slot, previous_slot, slot_of, triangle_of }
 import ./src/geometry { AngleLimit }
 import ./src/jobs
 import ./src/linking { is_well_formed }
-import ./src/opposite_table { CornerRing, OppositeTable }
+import ./src/opposite_table { CornerRing, OppositeTable, ring_is_whole }
 import ./src/problem
+import ./src/rings { after, is_whole_ring, vertex_at }
 import ./src/selection { grow_face }
-import ./src/sides { are_same_triangles, has_open_edge, has_side, is_bad_edge, sides_of }
+import ./src/sides {
+  are_same_triangles, has_open_edge, has_side, is_bad_edge, is_rotation, side_of, sides_of,
+}
 
 pub type Vertex = corners.Vertex
 pub type Edge = corners.Edge
@@ -25,6 +30,7 @@ pub type Triangle = corners.Triangle
 pub type Degrees = geometry.Degrees
 
 pub type Mesh { pub readonly positions: List<Vec3<F32>>, links: OppositeTable }
+  claim @links.has_whole_rings()
 
 // What claims say that the mesh holds. `triangles()` and `vertices` are proved to return just this.
 pub spec fn Mesh.listed(self) -> [[Vertex; 3]] { @links.triangles }
@@ -35,6 +41,12 @@ pub fn Mesh.new(take positions: List<Vec3<F32>>, triangles: [[Vertex; 3]]) -> Me
   // Every triangle comes back, with the same vertices in the same winding.
   claim if succeeds {
     are_same_triangles(result.listed(), triangles) and identical(result.positions, old positions)
+  }
+
+  // A proof only covers the calls that return, so this tests that they do.
+  tested claim if succeeds {
+    result.triangle_count() == triangles.size
+      and every given in triangles { result.find_triangle(given) is not none }
   }
 
   // Unless its vertex numbers are bad, a mesh is refused for an open edge just when it has one.
@@ -50,11 +62,6 @@ pub fn Mesh.new(take positions: List<Vec3<F32>>, triangles: [[Vertex; 3]]) -> Me
   claim if fails Problem(problem)
       and problem is :open_edge(_) | :mixed_winding(_) | :branching_edge(_) {
     is_bad_edge(sides, problem)
-  }
-
-  tested claim if succeeds {
-    result.triangle_count() == triangles.size
-      and every given in triangles { result.find_triangle(given) is not none }
   }
 
   links = OppositeTable.new(positions, triangles)
@@ -96,11 +103,27 @@ pub fn Mesh.triangles(self) -> List<[Vertex; 3]> {
 
 // Finds the triangle that has these vertices in this winding, whichever of them is first.
 pub fn Mesh.find_triangle(self, vertices: [Vertex; 3]) -> Triangle? {
+  claim match result {
+    some(found) => Int(found) < @listed().size and is_rotation(@listed()[Int(found)], vertices)
+    none => every other in @listed() { not is_rotation(other, vertices) }
+  }
+
   // The three rings take turns, so that the smallest of them sets the cost.
   [a, b, c] = vertices
   var rings = [@links.corners_around(a), @links.corners_around(b), @links.corners_around(c)]
+  proof {
+    ring_is_whole(@links, a)
+    ring_is_whole(@links, b)
+    ring_is_whole(@links, c)
+  }
+
   loop {
+    invariant every j in 0..3 { @may_find(vertices, j, rings[j]) }
+
     for i in 0..3 {
+      invariant every j in 0..3 { @may_find(vertices, j, rings[j]) }
+
+      proof empty_ring_finds_nothing(self, vertices, i, rings[i])
       corner = try rings[i].next()
       (triangle, slot) = (triangle_of(corner), slot_of(corner))
       if @links.vertex(triangle, next_slot(slot)) == vertices[(i + 1) % 3]
@@ -133,24 +156,51 @@ pub inline fn Mesh.neighbors(self, triangle: Triangle) -> [Triangle; 3] {
 // the next spoke's vertex.
 pub data Spoke { vertex: Vertex, triangle: Triangle }
 
-pub type Ring { links: read OppositeTable, centers: CornerRing }
+pub type Ring { centers: CornerRing }
+
+// The spokes that a ring has still to give.
+pub spec fn Ring.remaining(self) -> [Spoke] {
+  spokes_at(@centers.owner.triangles, @centers.remaining())
+}
 
 // Goes once around a vertex in winding order, without allocating. The ring is empty if no triangle
 // uses the vertex.
 pub inline fn Mesh.ring(self, center: Vertex) -> Ring {
   require center < @positions.size
 
+  // It has each of the center's triangles once, and each of those winds on to the next spoke.
+  spec spokes = result.remaining()
+  claim spokes.all_distinct(spoke => spoke.triangle)
+  claim every t, vertices in @listed() {
+    if vertices.has(center) {
+      any spoke in spokes { Int(spoke.triangle) == t }
+    }
+  }
+
+  claim every i, spoke in spokes {
+    following = spokes[if i + 1 < spokes.size { i + 1 } else { 0 }]
+    Int(spoke.triangle) < @listed().size
+      and is_rotation(@listed()[Int(spoke.triangle)], [center, spoke.vertex, following.vertex])
+  }
+
+  proof ring_is_whole(@links, center)
+  proof spokes_cover(@listed(), center, @links.ring_at(center))
   centers = @links.corners_around(center)
   centers.prefetch()
-  Ring { links: @links, centers }
+  Ring { centers }
 }
 
 pub Ring is Iterator {
   inline fn next(edit self) -> Spoke? {
+    claim match result {
+      some(spoke) => (old self).remaining() == [spoke] + @remaining()
+      none => (old self).remaining().is_empty()
+    }
+
     corner = try @centers.next()
     triangle = triangle_of(corner)
     Spoke {
-      vertex: @links.vertex(triangle, next_slot(slot_of(corner))),
+      vertex: @centers.owner.vertex(triangle, next_slot(slot_of(corner))),
       triangle: Triangle(triangle),
     }
   }

@@ -18,8 +18,9 @@ import ./numbering { Numbering, is_ascending }
 import ./pairing { find_anchors, is_pairing, no_anchor }
 import ./problem { Problem }
 import ./rings {
-  after, are_anchored, are_whole_rings, ring_closes, ring_is_long, ring_of, ring_size, ring_total,
-  rings_cover, totals_join, turn, turn_keeps_vertex, turns, turns_step, vertex_at,
+  after, anchor_has_whole_ring, are_anchored, are_whole_rings, corner_has_anchor, is_whole_ring,
+  ring_closes, ring_is_long, ring_of, ring_size, ring_total, rings_cover, totals_join, turn,
+  turn_keeps_vertex, turns, turns_step, vertex_at,
 }
 import ./sharpness { Grade, grade_bits, grade_edges }
 import ./sides {
@@ -315,10 +316,34 @@ inline fn OppositeTable.label(self, triangle: u32, slot: Slot) -> Vertex? {
 }
 
 // The corners at one vertex, starting from its anchor.
-pub type CornerRing { owner: read OppositeTable, anchor: Corner, upcoming: Corner }
+pub type CornerRing {
+  pub readonly owner: read OppositeTable,
+  anchor: Corner,
+  upcoming: Corner,
+  passed: ProofOnly<Int> = proof_only(0),
+}
+  claim @upcoming == no_anchor
+    or @anchor < @owner.numbering.count
+      and 0 <= @passed < ring_size(@owner.opposites, 3 * @anchor)
+      and faces(@upcoming, turns(@owner.opposites, 3 * @anchor, @passed))
+
+pub spec fn CornerRing.remaining(self) -> [Int] {
+  if @upcoming == no_anchor { [] } else { ring_of(@owner.opposites, 3 * @anchor)[@passed..] }
+}
+
+// The ring of a vertex's anchor, if it has one.
+pub spec fn OppositeTable.ring_at(self, vertex: Vertex) -> [Int] {
+  opaque
+  anchor = @numbering.vertices.find(vertex) else return []
+  ring_of(@opposites, 3 * anchor)
+}
 
 pub inline fn OppositeTable.corners_around(self, vertex: Vertex) -> CornerRing {
+  claim identical(result.owner, self) and result.remaining() == @ring_at(vertex)
+
   anchor = @numbering.triangle(vertex) else no_anchor
+  proof unfold turns(@opposites, 3 * anchor, 0)
+  proof unfold @ring_at(vertex)
   CornerRing { owner: self, anchor, upcoming: anchor }
 }
 
@@ -348,9 +373,19 @@ inline fn OppositeTable.prefetch_ring(self, anchor: u32, steps: Int) {
 
 pub CornerRing is Iterator {
   inline fn next(edit self) -> Corner? {
+    claim identical(@owner, old @owner)
+    claim match result {
+      some(corner) =>
+        corner >> 30 < 3 and (old self).remaining() == [side_of(corner)] + @remaining()
+      none => (old self).remaining().is_empty() and @remaining().is_empty()
+    }
+
     corner = @upcoming
     if corner == no_anchor { return none }
+    proof turns_step(@owner.triangles, @owner.opposites, 3 * @anchor, @passed)
+    proof ring_closes(@owner.triangles, @owner.opposites, 3 * @anchor)
     following = @owner.swing(corner)
+    @passed = proof_only(@passed + 1)
     @upcoming = if following == @anchor { no_anchor } else { following }
     corner
   }

@@ -88,6 +88,21 @@ pub spec fn are_whole_rings(opposites: [Corner], count: Int) -> Bool {
   }
 }
 
+// The ring has each corner at this vertex once, and each one's triangle ends where the next begins.
+pub spec fn is_whole_ring(triangles: [[Vertex; 3]], vertex: Int, ring: [Int]) -> Bool {
+  ring.all_distinct(corner => corner / 3)
+    and (every corner in ring {
+      0 <= corner < 3 * triangles.size and vertex_at(triangles, corner) == vertex
+    })
+    and (every corner in 0..3 * triangles.size {
+      if vertex_at(triangles, corner) == vertex { ring.has(corner) }
+    })
+    and every i, corner in ring {
+      vertex_at(triangles, after(after(corner)))
+        == vertex_at(triangles, after(ring[if i + 1 < ring.size { i + 1 } else { 0 }]))
+    }
+}
+
 // A turn crosses the edge from the vertex's previous one, and stays at the vertex.
 pub proof fn turn_keeps_vertex(triangles: [[Vertex; 3]], opposites: [Corner], corner: Int) {
   require is_linked(sides_of(triangles), opposites), 0 <= corner < opposites.size
@@ -251,4 +266,70 @@ pub proof fn rings_cover(triangles: [[Vertex; 3]], opposites: [Corner], count: I
   rings_are_apart(triangles, opposites, count)
   pigeonhole_in_range(first_rings(opposites, count), corner => corner, 0, opposites.size)
   unfold are_whole_rings(opposites, count)
+}
+
+pub proof fn corner_has_anchor(
+  triangles: [[Vertex; 3]],
+  opposites: [Corner],
+  count: Int,
+  corner: Int,
+) {
+  require is_linked(sides_of(triangles), opposites), are_anchored(triangles, count)
+  require are_whole_rings(opposites, count), 0 <= corner < opposites.size
+  claim any t in 0..count {
+    triangles[t][0] == vertex_at(triangles, corner) and ring_of(opposites, 3 * t).has(corner)
+  }
+
+  unfold are_whole_rings(opposites, count)
+  prove every t in 0..count {
+    if ring_of(opposites, 3 * t).has(corner) { triangles[t][0] == vertex_at(triangles, corner) }
+  } by {
+    ring_closes(triangles, opposites, 3 * t)
+  }
+}
+
+pub proof fn anchor_has_whole_ring(
+  triangles: [[Vertex; 3]],
+  opposites: [Corner],
+  count: Int,
+  t: Int,
+) {
+  require is_linked(sides_of(triangles), opposites), are_anchored(triangles, count)
+  require are_whole_rings(opposites, count), 0 <= t < count
+
+  spec ring = ring_of(opposites, 3 * t)
+  claim is_whole_ring(triangles, triangles[t][0], ring)
+
+  ring_closes(triangles, opposites, 3 * t)
+  prove every corner in ring {
+    vertex_at(triangles, after(corner)) != vertex_at(triangles, corner)
+      and vertex_at(triangles, after(after(corner))) != vertex_at(triangles, corner)
+  } by {
+    vertices_differ(triangles, opposites, corner)
+  }
+
+  prove every corner in 0..3 * triangles.size {
+    if vertex_at(triangles, corner) == triangles[t][0] { ring.has(corner) }
+  } by {
+    corner_has_anchor(triangles, opposites, count, corner)
+  }
+
+  prove every i, corner in ring {
+    vertex_at(triangles, after(after(corner)))
+      == vertex_at(triangles, after(ring[if i + 1 < ring.size { i + 1 } else { 0 }]))
+  } by {
+    turns_step(triangles, opposites, 3 * t, 0)
+    turns_step(triangles, opposites, 3 * t, i)
+    turn_keeps_vertex(triangles, opposites, corner)
+  }
+}
+
+// No side is its own reverse.
+proof fn vertices_differ(triangles: [[Vertex; 3]], opposites: [Corner], corner: Int) {
+  require is_linked(sides_of(triangles), opposites), 0 <= corner < opposites.size
+  claim vertex_at(triangles, after(corner)) != vertex_at(triangles, corner)
+  claim vertex_at(triangles, after(after(corner))) != vertex_at(triangles, corner)
+
+  unfold is_unique(sides_of(triangles), after(corner))
+  unfold is_unique(sides_of(triangles), after(after(corner)))
 }

@@ -227,3 +227,19 @@ proof fn search_is_added(
     links.is_searching(first, ranks + [rank], searches, true)
   }
 }
+
+pub proof fn ring_is_whole(links: OppositeTable, vertex: Vertex) {
+  require links.has_whole_rings()
+  claim is_whole_ring(links.triangles, vertex, links.ring_at(vertex))
+
+  unfold links.ring_at(vertex)
+  if links.numbering.vertices.find(vertex) is some(anchor) {
+    anchor_has_whole_ring(links.triangles, links.opposites, links.numbering.count, anchor)
+  } else {
+    prove every corner in 0..3 * links.triangles.size {
+      vertex_at(links.triangles, corner) != vertex
+    } by {
+      corner_has_anchor(links.triangles, links.opposites, links.numbering.count, corner)
+    }
+  }
+}
