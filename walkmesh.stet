@@ -30,7 +30,7 @@ pub type Triangle = corners.Triangle
 pub type Degrees = geometry.Degrees
 
 pub type Mesh { pub readonly positions: List<Vec3<F32>>, links: OppositeTable }
-  claim @links.has_whole_rings()
+  claim @links.has_whole_rings() and @links.is_graded(@positions)
 
 // What claims say that the mesh holds. `triangles()` and `vertices` are proved to return just this.
 pub spec fn Mesh.listed(self) -> [[Vertex; 3]] { @links.triangles }

@@ -12,7 +12,10 @@ pub fn OppositeTable.new(
   spec is_usable = triangles.size <= max_triangles
     and every triangle in triangles { is_well_formed(triangle, positions.size) }
   claim if succeeds {
-    is_usable and are_same_triangles(result.triangles, triangles) and result.has_whole_rings()
+    is_usable
+      and are_same_triangles(result.triangles, triangles)
+      and result.has_whole_rings()
+      and result.is_graded(positions)
   }
 
   claim if is_usable { has_open_edge(sides_of(triangles)) == fails :open_edge(_) }
@@ -36,6 +39,7 @@ pub fn OppositeTable.new(
   }
 
   var sorted = OppositeTable.sorted(
+    positions,
     triangles,
     take opposites,
     take anchors,
@@ -66,15 +70,18 @@ pub fn OppositeTable.new(
 
 // Returns the table without its signposts.
 fn OppositeTable.sorted(
+  _positions: [Vec3<F32>],
   triangles: [[Vertex; 3]],
   take opposites: List<Corner>,
   take anchors: List<Corner>,
   take grades: List<Grade>,
   corner_mask: u32,
 ) -> OppositeTable {
-  proved require is_linked(sides_of(triangles), opposites), grades.size == opposites.size
+  proved require is_linked(sides_of(triangles), opposites),
+    are_grades(_positions, triangles, opposites, grades)
   proved require is_pairing(triangles, anchors), has_room(corner_mask, triangles.size)
   claim are_same_triangles(result.triangles, triangles)
+  claim are_grades(_positions, result.triangles, result.opposites, result.grades)
 
   spec all_anchors = anchors
   numbering = Numbering.new(anchors.size, vertex => anchors[vertex] != no_anchor)
@@ -86,6 +93,7 @@ fn OppositeTable.sorted(
   unsorted: ProofOnly<Unsorted> = proof_only(Unsorted { triangles, opposites, grades })
   (links, destinations) = sort_by_anchor(take opposites, kept, take grades, corner_mask)
   proof sorting_keeps_mesh(unsorted, kept, numbering.vertices, corner_mask, destinations, links)
+  proof sorting_keeps_grades(_positions, unsorted, destinations)
   OppositeTable {
     links,
     corner_mask,

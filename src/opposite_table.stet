@@ -22,7 +22,7 @@ import ./rings {
   ring_closes, ring_is_long, ring_of, ring_size, ring_total, rings_cover, totals_join, turn,
   turn_keeps_vertex, turns, turns_step, vertex_at,
 }
-import ./sharpness { Grade, grade_bits, grade_edges }
+import ./sharpness { Grade, are_grades, grade_bits, grade_edges, has_grade, rotation_keeps_grade }
 import ./sides {
   are_same_triangles, faces, has_open_edge, is_at, is_bad_edge, is_linked, is_opposite, is_rotation,
   is_unique, side_of, sides_of,
@@ -90,6 +90,11 @@ spec fn are_links(
         and signpost.vertex == vertex_at(triangles, s)
     }
   }
+}
+
+pub spec fn OppositeTable.is_graded(self, positions: [Vec3<F32>]) -> Bool {
+  opaque
+  are_grades(positions, @triangles, @opposites, @grades)
 }
 
 // The triangles at each vertex form a single ring, which starts at a paired triangle.

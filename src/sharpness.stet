@@ -4,6 +4,7 @@
 import vectors { Vec3 }
 import ./corners { Corner, Vertex, triangle_of }
 import ./geometry { AngleLimit }
+import ./sides { is_rotation }
 
 // An edge's grade is the bit width of the squared distance between its triangles' rounded normals.
 // So each grade covers angles about 1.4 times those of the one before.
@@ -27,37 +28,130 @@ const distance_error = 1.75
 
 const batch_size = 32
 
+// This is the grade between two triangles, whichever of their corners the normals were taken from.
+pub spec fn has_grade(
+  positions: [Vec3<F32>],
+  a: [Vertex; 3],
+  b: [Vertex; 3],
+  grade: Grade,
+) -> Bool {
+  opaque
+  any near in rounded_normals(positions, a) {
+    any far in rounded_normals(positions, b) { grade == grade_for(near, far) }
+  }
+}
+
+spec fn rounded_normals(positions: [Vec3<F32>], triangle: [Vertex; 3]) -> [u32] {
+  [a, b, c] = triangle
+  [normal_for(positions, a, b, c), normal_for(positions, b, c, a), normal_for(positions, c, a, b)]
+}
+
+// These two hide the floats from the proofs, none of which depends on them.
+spec fn normal_for(positions: [Vec3<F32>], a: Vertex, b: Vertex, c: Vertex) -> u32 {
+  opaque
+  if max(a, max(b, c)) < positions.size {
+    rounded_normal(positions[a], positions[b], positions[c])
+  } else {
+    untrusted_normal
+  }
+}
+
+spec fn grade_for(near: u32, far: u32) -> Grade {
+  opaque
+
+  claim result <= ungraded
+
+  grade_between(near, far)
+}
+
+pub proof fn rotation_keeps_grade(
+  positions: [Vec3<F32>],
+  a: [Vertex; 3],
+  b: [Vertex; 3],
+  new_a: [Vertex; 3],
+  new_b: [Vertex; 3],
+  grade: Grade,
+) {
+  require is_rotation(new_a, a), is_rotation(new_b, b), has_grade(positions, a, b, grade)
+  claim has_grade(positions, new_a, new_b, grade)
+
+  unfold has_grade(positions, a, b, grade)
+  unfold has_grade(positions, new_a, new_b, grade)
+}
+
+// Each side has the grade between its own triangle and its opposite's.
+pub spec fn are_grades(
+  positions: [Vec3<F32>],
+  triangles: [[Vertex; 3]],
+  opposites: [Corner],
+  grades: [Grade],
+) -> Bool {
+  grades.size == opposites.size == 3 * triangles.size and every s, grade in grades {
+    triangle_of(opposites[s]) < triangles.size
+      and has_grade(positions, triangles[s / 3], triangles[triangle_of(opposites[s])], grade)
+  }
+}
+
 // Returns the grade of the edge that each corner faces.
 pub fn grade_edges(
   positions: [Vec3<F32>],
   triangles: [[Vertex; 3]],
   opposites: [Corner],
 ) -> List<Grade> {
-  claim result.size == opposites.size
+  proved require opposites.size == 3 * triangles.size
+  claim are_grades(positions, triangles, opposites, result)
 
   // Two jobs keep up with the pairing, which runs meanwhile. More would take its cores.
   triangles_per_job = max(triangles.size.ceil_div(2), 1 << 14)
   var normals = List.filled(triangles.size, u32(0))
   normals.parallel_chunks(triangles_per_job, (start, edit job) => {
+    invariant every t in 0..min(start, normals.size) {
+      normals[t] == normal_for(positions, triangles[t][0], triangles[t][1], triangles[t][2])
+    }
+
     round_normals(positions, triangles[start..start + job.size], edit job)
   })
 
   var grades = List.filled(opposites.size, Grade(0))
   grades.parallel_chunks(3 * triangles_per_job, (start, edit job) => {
+    invariant every s in 0..min(start, grades.size) {
+      is_compared(normals, s / 3, opposites[s], grades[s])
+    }
+
+    prove start % 3 == 0
     compare_normals(normals, start / 3, opposites[start..start + job.size], edit job)
   })
+
+  prove every s, grade in grades {
+    has_grade(positions, triangles[s / 3], triangles[triangle_of(opposites[s])], grade)
+  } by {
+    unfold has_grade(positions, triangles[s / 3], triangles[triangle_of(opposites[s])], grade)
+  }
 
   grades
 }
 
 simd fn round_normals(positions: [Vec3<F32>], triangles: [[Vertex; 3]], edit normals: [u32]) {
   require normals.size == triangles.size
+  claim every t, triangle in triangles {
+    normals[t] == normal_for(positions, triangle[0], triangle[1], triangle[2])
+  }
 
   // There's a row for each coordinate of each corner, so that the arithmetic can use vectors.
   var rows = [[F32(0); batch_size]; 9]
   for start in 0..triangles.size by batch_size {
+    invariant every t in 0..min(start, normals.size) {
+      normals[t] == normal_for(positions, triangles[t][0], triangles[t][1], triangles[t][2])
+    }
+
     count = min(triangles.size - start, batch_size)
     for k in 0..count {
+      invariant every done in 0..k {
+        every slot in 0..3 {
+          has_position(rows, done, slot, positions, triangles[start + done][slot])
+        }
+      }
+
       if triangles.get(start + k + 24) is some(upcoming) {
         // A position may end in the cache line where the next one starts.
         for slot in 0..3 {
@@ -67,6 +161,16 @@ simd fn round_normals(positions: [Vec3<F32>], triangles: [[Vertex; 3]], edit nor
       }
 
       for slot in 0..3 {
+        invariant every done in 0..k {
+          every each in 0..3 {
+            has_position(rows, done, each, positions, triangles[start + done][each])
+          }
+        }
+
+        invariant every each in 0..slot {
+          has_position(rows, k, each, positions, triangles[start + k][each])
+        }
+
         position = positions[triangles[start + k][slot]]
         (rows[3 * slot][k], rows[3 * slot + 1][k], rows[3 * slot + 2][k]) =
           (position.x, position.y, position.z)
@@ -75,6 +179,20 @@ simd fn round_normals(positions: [Vec3<F32>], triangles: [[Vertex; 3]], edit nor
 
     edit batch = normals[start..start + count]
     for k in 0..count {
+      invariant every done in 0..k {
+        batch[done] == normal_for(
+          positions,
+          triangles[start + done][0],
+          triangles[start + done][1],
+          triangles[start + done][2],
+        )
+      }
+
+      spec triangle = triangles[start + k]
+      prove has_position(rows, k, 0, positions, triangle[0])
+        and has_position(rows, k, 1, positions, triangle[1])
+        and has_position(rows, k, 2, positions, triangle[2])
+      proof unfold normal_for(positions, triangle[0], triangle[1], triangle[2])
       batch[k] = rounded_normal(
         Vec3 { x: rows[0][k], y: rows[1][k], z: rows[2][k] },
         Vec3 { x: rows[3][k], y: rows[4][k], z: rows[5][k] },
@@ -82,6 +200,21 @@ simd fn round_normals(positions: [Vec3<F32>], triangles: [[Vertex; 3]], edit nor
       )
     }
   }
+}
+
+spec fn has_position(
+  rows: [[F32; batch_size]; 9],
+  k: Int,
+  slot: Int,
+  positions: [Vec3<F32>],
+  vertex: Vertex,
+) -> Bool {
+  0 <= k < batch_size
+    and 0 <= slot < 3
+    and vertex < positions.size
+    and identical(rows[3 * slot][k], positions[vertex].x)
+    and identical(rows[3 * slot + 1][k], positions[vertex].y)
+    and identical(rows[3 * slot + 2][k], positions[vertex].z)
 }
 
 inline fn rounded_normal(a: Vec3<F32>, b: Vec3<F32>, c: Vec3<F32>) -> u32 {
@@ -106,25 +239,62 @@ simd fn compare_normals(
   edit grades: [Grade],
 ) {
   require grades.size == opposites.size
+  proved require opposites.size % 3 == 0
+  claim every s, grade in grades {
+    is_compared(normals, first_triangle + s / 3, opposites[s], grade)
+  }
 
   var near = [u32(0); 3 * batch_size], far = [u32(0); 3 * batch_size]
   for start in 0..opposites.size by 3 * batch_size {
+    invariant start % 3 == 0
+    invariant every s in 0..min(start, grades.size) {
+      is_compared(normals, first_triangle + s / 3, opposites[s], grades[s])
+    }
+
     count = min(opposites.size - start, 3 * batch_size)
     for k, normal in normals[first_triangle + start / 3..][..count / 3] {
+      invariant every done in 0..3 * k {
+        normals.get(first_triangle + start / 3 + done / 3) == near[done]
+      }
+
       near.chunk(k, 3).fill(normal)
     }
 
     for k in 0..count {
+      invariant every done in 0..k {
+        normals.get(triangle_of(opposites[start + done])) == far[done]
+      }
+
       if opposites.get(start + k + 96) is some(upcoming) { normals.prefetch(triangle_of(upcoming)) }
       far[k] = normals[triangle_of(opposites[start + k])]
     }
 
     edit batch = grades[start..start + count]
-    for k in 0..count { batch[k] = grade_between(near[k], far[k]) }
+    for k in 0..count {
+      invariant every done in 0..k { batch[done] == grade_for(near[done], far[done]) }
+
+      proof unfold grade_for(near[k], far[k])
+      batch[k] = grade_between(near[k], far[k])
+    }
+
+    prove every s in start..start + count {
+      is_compared(normals, first_triangle + s / 3, opposites[s], grades[s])
+    } by {
+      prove s / 3 == start / 3 + (s - start) / 3
+      prove grades[s] == grade_for(near[s - start], far[s - start])
+    }
   }
 }
 
+spec fn is_compared(normals: [u32], triangle: Int, opposite: Corner, grade: Grade) -> Bool {
+  normals.get(triangle) is some(near)
+    and normals.get(triangle_of(opposite)) is some(far)
+    and grade == grade_for(near, far)
+}
+
 inline fn grade_between(a: u32, b: u32) -> Grade {
+  claim result <= ungraded
+
   var squared: i32 = 0
   for axis in 0..3 {
     difference = i32((a >> (10 * axis)) & 1023) - i32((b >> (10 * axis)) & 1023)
@@ -132,7 +302,7 @@ inline fn grade_between(a: u32, b: u32) -> Grade {
   }
 
   // A float's exponent gives the bit width, which most vectors have no instruction for.
-  width = Grade.wrap(F32(2 * squared + 1).bits() >> 23) -% 127
+  width = Grade(((F32(2 * squared + 1).bits() >> 23) -% 127) & 31)
   if (a | b) >= untrusted_normal { ungraded } else { width }
 }
 

@@ -273,3 +273,34 @@ proof fn sorting_keeps_mesh(
 
   unfold are_links(links, [], corner_mask, triangles, opposites, grades)
 }
+
+proof fn sorting_keeps_grades(positions: [Vec3<F32>], given: Unsorted, destinations: [Corner]) {
+  require is_shuffle(destinations), given.triangles.size == destinations.size
+  require are_grades(positions, given.triangles, given.opposites, given.grades)
+
+  spec triangles = given.sorted_triangles(destinations)
+  spec opposites = given.sorted_opposites(destinations)
+  spec grades = given.sorted_grades(destinations)
+  claim are_grades(positions, triangles, opposites, grades)
+
+  prove every s, grade in grades {
+    triangle_of(opposites[s]) < triangles.size
+      and has_grade(positions, triangles[s / 3], triangles[triangle_of(opposites[s])], grade)
+  } by {
+    source = source_side(destinations, s)
+    side_has_source(destinations, s)
+    (across, new_across) = (triangle_of(given.opposites[source]), triangle_of(opposites[s]))
+    side_has_destination(destinations, 3 * across)
+    side_has_source(destinations, moved_side(destinations, 3 * across))
+    triangle_keeps_winding(given, destinations, s / 3)
+    triangle_keeps_winding(given, destinations, new_across)
+    rotation_keeps_grade(
+      positions,
+      given.triangles[source / 3],
+      given.triangles[across],
+      triangles[s / 3],
+      triangles[new_across],
+      grade,
+    )
+  }
+}
