@@ -22,7 +22,10 @@ import ./rings {
   ring_closes, ring_is_long, ring_of, ring_size, ring_total, rings_cover, totals_join, turn,
   turn_keeps_vertex, turns, turns_step, vertex_at,
 }
-import ./sharpness { Grade, are_grades, grade_bits, grade_edges, has_grade, rotation_keeps_grade }
+import ./sharpness {
+  Bands, Grade, Verdicts, are_grades, grade_bits, grade_edges, grade_shift, has_grade,
+  rotation_keeps_grade, verdict_suits_grade,
+}
 import ./sides {
   are_same_triangles, faces, has_open_edge, is_at, is_bad_edge, is_linked, is_opposite, is_rotation,
   is_unique, side_of, sides_of,

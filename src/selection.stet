@@ -6,7 +6,7 @@ import ./bits { Bits }
 import ./corners { Corner, Slot, Triangle, Vertex, slot_of, triangle_of }
 import ./geometry { AngleLimit, unit_normal }
 import ./opposite_table { OppositeTable }
-import ./sharpness { Verdicts }
+import ./sharpness { Bands, Verdicts }
 
 // A triangle whose vertices have been recovered. They're kept in the table's order, so that its
 // normal is rounded the same way from whichever side it's reached.
@@ -53,7 +53,7 @@ pub fn grow_face(
 ) -> List<Triangle> {
   if facet_at(links, u32(clicked)).normal(positions) is none { return [clicked] }
 
-  verdicts = Verdicts.new(limit, links.kept_grade_bits())
+  verdicts = Verdicts.new(Bands.new(limit), links.kept_grade_bits())
   var search = Search {
     links,
     positions,

@@ -306,33 +306,101 @@ inline fn grade_between(a: u32, b: u32) -> Grade {
   if (a | b) >= untrusted_normal { ungraded } else { width }
 }
 
+// At one angle, the grades below `smooth_count` are smooth, and those from `first_sharp` are sharp.
+pub data Bands { smooth_count: Size, first_sharp: Size }
+
+pub fn Bands.new(limit: AngleLimit) -> Bands {
+  distance = normal_length * limit.chord()
+  Bands {
+    smooth_count: if distance < distance_error {
+      0
+    } else {
+      (squared(distance - distance_error) + 1).bit_width()
+    },
+    first_sharp: squared(distance + distance_error).bit_width() + 1,
+  }
+}
+
+// The grade between two triangles is in the smooth band.
+pub spec fn Bands.are_smooth(self, positions: [Vec3<F32>], a: [Vertex; 3], b: [Vertex; 3]) -> Bool {
+  any grade: Grade { has_grade(positions, a, b, grade) and grade < @smooth_count }
+}
+
+pub spec fn Bands.are_sharp(self, positions: [Vec3<F32>], a: [Vertex; 3], b: [Vertex; 3]) -> Bool {
+  any grade: Grade {
+    has_grade(positions, a, b, grade) and @first_sharp <= grade < ungraded
+  }
+}
+
 // What the grades say at one angle. Each has a bit for every value of a link's five bits.
 pub type Verdicts { passable: u32, unsure: u32 }
 
 // `kept_bits` is how many of a grade's bits the links have room for.
-pub fn Verdicts.new(limit: AngleLimit, kept_bits: Int) -> Verdicts {
+pub fn Verdicts.new(bands: Bands, kept_bits: Int) -> Verdicts {
   require 0 <= kept_bits <= grade_bits
-
-  distance = normal_length * limit.chord()
-  smooth_count = if distance < distance_error {
-    0
-  } else {
-    (squared(distance - distance_error) + 1).bit_width()
-  }
-
-  first_sharp = squared(distance + distance_error).bit_width() + 1
+  claim result.follow(bands, kept_bits)
 
   band = 1 << (grade_bits - kept_bits)
-  smooth = bits_below(smooth_count.round_down(band))
-  sharp = bits_below(Int(ungraded).round_down(band)) & ~bits_below(first_sharp.round_up(band))
-  Verdicts { passable: ~sharp, unsure: ~(sharp | smooth) }
+  smooth = bits_below(bands.smooth_count.round_down(band))
+  sharp = bits_below(Int(ungraded).round_down(band)) & ~bits_below(bands.first_sharp.round_up(band))
+  verdicts = Verdicts { passable: ~sharp, unsure: ~(sharp | smooth) }
+  prove every bits in 0..32 { verdicts.is_right(bands, band, bits) } by { cases kept_bits }
+  verdicts
+}
+
+pub spec fn Verdicts.follow(self, bands: Bands, kept_bits: Int) -> Bool {
+  0 <= kept_bits <= grade_bits
+    and every bits in 0..32 { @is_right(bands, 1 << (grade_bits - kept_bits), bits) }
+}
+
+// A link's five bits could stand for any of `band` grades, and its verdict has to suit them all.
+spec fn Verdicts.is_right(self, bands: Bands, band: Int, bits: Int) -> Bool {
+  require band > 0, 0 <= bits < 32
+
+  lowest = bits / band * band
+  if not has_bit32(@passable, bits) {
+    not has_bit32(@unsure, bits) and bands.first_sharp <= lowest and lowest + band <= ungraded
+  } else {
+    has_bit32(@unsure, bits) or lowest + band <= bands.smooth_count
+  }
+}
+
+pub proof fn verdict_suits_grade(
+  verdicts: Verdicts,
+  bands: Bands,
+  kept_bits: Int,
+  link: u32,
+  positions: [Vec3<F32>],
+  a: [Vertex; 3],
+  b: [Vertex; 3],
+  grade: Grade,
+) {
+  require verdicts.follow(bands, kept_bits), has_grade(positions, a, b, grade)
+  require ((link >> grade_shift) & 31) >> (grade_bits - kept_bits)
+    == (grade & 31) >> (grade_bits - kept_bits)
+  claim if not verdicts.may_pass(link) {
+    not verdicts.needs_measuring(link) and bands.are_sharp(positions, a, b)
+  }
+
+  claim if verdicts.may_pass(link) and not verdicts.needs_measuring(link) {
+    bands.are_smooth(positions, a, b)
+  }
+
+  prove grade <= ungraded by { unfold has_grade(positions, a, b, grade) }
+  prove verdicts.is_right(bands, 1 << (grade_bits - kept_bits), (link >> grade_shift) & 31)
+
+  cases kept_bits
 }
 
 fn squared(distance: F64) -> Int {
   (distance * distance).to_int() else panic("a distance is finite")
 }
 
-fn bits_below(count: Int) -> u32 { u32((1 << count) - 1) }
+fn bits_below(count: Int) -> u32 {
+  claim every bit in 0..32 { has_bit32(result, bit) == (bit < count) }
+
+  u32((1 << count) - 1)
+}
 
 pub inline fn Verdicts.may_pass(self, link: u32) -> Bool {
   (@passable >> ((link >> grade_shift) & 31)) & 1 == 1

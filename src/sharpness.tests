@@ -59,7 +59,7 @@ test "a grade never decides an edge differently from measuring it" (seed: u32) {
       kept_bits = if rng.below(2) == 0 { grade_bits } else { rng.below(grade_bits) }
       lost = 1 << (grade_bits - kept_bits)
       link = u32(Int(grade).round_down(lost) + rng.below(lost)) << grade_shift
-      verdicts = Verdicts.new(limit, kept_bits)
+      verdicts = Verdicts.new(Bands.new(limit), kept_bits)
       if verdicts.needs_measuring(link) {
         expect verdicts.may_pass(link)
       } else {
@@ -75,7 +75,7 @@ test "what a grade decides is right for all of its distances, under the worst ro
   for step in 0..=3000 {
     // The angles are close together near both 0 and 180 degrees.
     degrees = 180.0 * (F64(step) / 3000.0 * pi / 2.0).sin().powi(4)
-    verdicts = Verdicts.new(AngleLimit.new(Degrees(degrees)), kept_bits)
+    verdicts = Verdicts.new(Bands.new(AngleLimit.new(Degrees(degrees))), kept_bits)
     allowed = 2.0 * normal_length * (degrees.to_radians() / 2.0).sin()
     for bits in 0..32 {
       link = u32(bits) << grade_shift
@@ -92,7 +92,7 @@ test "what a grade decides is right for all of its distances, under the worst ro
 }
 
 test "flat edges and square ones needn't be measured at ordinary angles" {
-  verdicts = Verdicts.new(AngleLimit.new(each(0.25, 1.0, 45.0)), grade_bits)
+  verdicts = Verdicts.new(Bands.new(AngleLimit.new(each(0.25, 1.0, 45.0))), grade_bits)
   (origin, x, y, z) = (Vec3<F32>.zero(), vec3(F32(1), 0, 0), vec3(F32(0), 1, 0), vec3(F32(0), 0, 1))
   other = each(-y, z)
   grade = grade_between(rounded_normal(origin, x, y), rounded_normal(x, origin, other))

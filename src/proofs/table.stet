@@ -304,3 +304,57 @@ proof fn sorting_keeps_grades(positions: [Vec3<F32>], given: Unsorted, destinati
     )
   }
 }
+
+// Side s's link, whether or not a signpost has taken its place.
+pub spec fn OppositeTable.link_at(self, s: Int) -> u32 {
+  if 0 <= s < @grades.size { link_of(@opposites[s], @grades[s], @corner_mask) } else { 0 }
+}
+
+// What a link's spare bits say of its edge is what the whole grade says.
+pub proof fn verdict_suits_link(
+  links: OppositeTable,
+  positions: [Vec3<F32>],
+  verdicts: Verdicts,
+  bands: Bands,
+  s: Int,
+) {
+  require links.is_graded(positions),
+    verdicts.follow(bands, links.kept_grade_bits()),
+    0 <= s < links.grades.size
+
+  spec link = links.link_at(s)
+  spec inside = links.triangles[s / 3]
+  spec beyond = links.triangles[triangle_of(links.opposites[s])]
+  claim links.corner_in(link) == links.opposites[s]
+  claim if not verdicts.may_pass(link) {
+    not verdicts.needs_measuring(link) and bands.are_sharp(positions, inside, beyond)
+  }
+
+  claim if verdicts.may_pass(link) and not verdicts.needs_measuring(link) {
+    bands.are_smooth(positions, inside, beyond)
+  }
+
+  unfold links.is_graded(positions)
+  read_link(links, s)
+  link_has_grade(links.opposites[s], links.grades[s], links.corner_mask)
+  verdict_suits_grade(
+    verdicts,
+    bands,
+    links.kept_grade_bits(),
+    link,
+    positions,
+    inside,
+    beyond,
+    links.grades[s],
+  )
+}
+
+proof fn link_has_grade(corner: Corner, grade: Grade, corner_mask: u32) {
+  require has_room(corner_mask, triangle_of(corner) + 1)
+
+  spec lost = grade_bits - (~corner_mask).count_ones()
+  claim 0 <= lost <= grade_bits
+    and ((link_of(corner, grade, corner_mask) >> grade_shift) & 31) >> lost == (grade & 31) >> lost
+
+  unfold link_of(corner, grade, corner_mask)
+}
