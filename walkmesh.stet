@@ -7,13 +7,15 @@ part src/proofs/mesh
 
 import vectors { Vec3 }
 import ./src/corners { next_slot, previous_slot, slot_of, triangle_of }
+import ./src/faces { Judge }
 import ./src/geometry { AngleLimit }
 import ./src/jobs
 import ./src/linking { is_well_formed }
 import ./src/opposite_table { CornerRing, OppositeTable, ring_is_whole }
 import ./src/problem
 import ./src/rings { after, is_whole_ring, vertex_at }
-import ./src/selection { grow_face }
+import ./src/selection { grow_face, numbers_of }
+import ./src/sharpness { Bands }
 import ./src/sides {
   are_same_triangles, has_open_edge, has_side, is_bad_edge, is_rotation, side_of, sides_of,
 }
@@ -212,6 +214,13 @@ pub Ring is Iterator {
 // valley.
 pub fn Mesh.select_face(self, clicked: Triangle, max_angle: Degrees) -> List<Triangle> {
   require Int(clicked) < @triangle_count()
+  claim result.first() == clicked and result.all_distinct(triangle => triangle)
+
+  // It never spreads across a sharp edge, and doesn't stop at a smooth one.
+  spec limit = AngleLimit.new(max_angle)
+  spec judge = Judge { positions: @positions, triangles: @listed(), limit, bands: Bands.new(limit) }
+  claim judge.is_smooth_face(numbers_of(result))
+  claim judge.is_whole_face(numbers_of(result))
 
   grow_face(@links, @positions, clicked, AngleLimit.new(max_angle))
 }

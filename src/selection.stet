@@ -1,29 +1,20 @@
 // Grows a smooth face outward from one triangle, breadth first. The grades in the links decide most
 // edges, and only the rest are measured.
 
+part proofs/selection
+
 import vectors { Vec3 }
 import ./bits { Bits }
 import ./corners { Corner, Slot, Triangle, Vertex, slot_of, triangle_of }
+import ./faces { Judge, neighbors_touch, touch_goes_on }
 import ./geometry { AngleLimit, unit_normal }
-import ./opposite_table { OppositeTable }
+import ./opposite_table { OppositeTable, verdict_suits_link }
 import ./sharpness { Bands, Verdicts }
+import ./sides { is_opposite, is_unique, side_of, sides_of }
 
 // A triangle whose vertices have been recovered. They're kept in the table's order, so that its
 // normal is rounded the same way from whichever side it's reached.
 type Facet { triangle: u32, vertices: [Vertex; 3] }
-
-// Returns the neighbor across from corner i, given the one corner whose vertex isn't shared.
-fn Facet.across(self, i: Size, tip: Corner, tip_vertex: Vertex) -> Facet {
-  var vertices = [tip_vertex; 3]
-  vertices[(slot_of(tip) + 1) % 3] = @vertices[(i + 2) % 3]
-  vertices[(slot_of(tip) + 2) % 3] = @vertices[(i + 1) % 3]
-  Facet { triangle: triangle_of(tip), vertices }
-}
-
-fn Facet.normal(self, positions: [Vec3<F32>]) -> Vec3<F64>? {
-  [a, b, c] = @vertices
-  unit_normal(positions[a], positions[b], positions[c])
-}
 
 // Triangles are handled in batches, since a large mesh spends most of its time waiting for memory.
 const batch_size = 4096
@@ -34,15 +25,24 @@ const lookahead = 48
 
 const no_way_back: u32 = 3 << 30
 
-type Search {
+// All that a search reads and doesn't change.
+type Click {
   links: read OppositeTable,
   positions: [Vec3<F32>],
   limit: AngleLimit,
+  bands: Bands,
   verdicts: Verdicts,
+  clicked: u32,
+}
+  claim @links.is_graded(@positions) and @verdicts.follow(@bands, @links.kept_grade_bits())
+  claim @clicked < @links.triangles.size
+
+type Search {
   reached: Bits,
-  // Those that haven't been spread from yet are the queue. Until then, each has the slot of the
-  // corner that faces the way back, or `no_way_back`.
-  face: List<Triangle> = [],
+  // Those from `done` on are the queue. Until its turn, each has the slot of the corner that faces
+  // the way back, or `no_way_back`.
+  face: List<Triangle>,
+  done: Size = 0,
 }
 
 pub fn grow_face(
@@ -51,55 +51,87 @@ pub fn grow_face(
   clicked: Triangle,
   limit: AngleLimit,
 ) -> List<Triangle> {
-  if facet_at(links, u32(clicked)).normal(positions) is none { return [clicked] }
+  proved require links.is_graded(positions), Int(clicked) < links.triangles.size
+  spec judge = Judge { positions, triangles: links.triangles, limit, bands: Bands.new(limit) }
+  claim result.first() == clicked and result.all_distinct(triangle => triangle)
+  claim judge.is_smooth_face(numbers_of(result)) and judge.is_whole_face(numbers_of(result))
 
-  verdicts = Verdicts.new(Bands.new(limit), links.kept_grade_bits())
-  var search = Search {
-    links,
-    positions,
-    limit,
-    verdicts,
-    reached: Bits.new(links.triangle_count()),
+  bands = Bands.new(limit)
+  verdicts = Verdicts.new(bands, links.kept_grade_bits())
+  click = Click { links, positions, limit, bands, verdicts, clicked: u32(clicked) }
+  if click.normal(click.facet_at(u32(clicked))) is none {
+    prove every beyond: Int { judge.stops(Int(clicked), beyond) }
+    return [clicked]
   }
 
-  search.reach(u32(clicked))
-  search.spread()
+  var reached = Bits.new(links.triangle_count())
+  reached.add(u32(clicked))
+  var search = Search { reached, face: [Triangle(u32(clicked) | no_way_back)] }
+  search.spread(click)
+  proof search_found_face(click, search)
   take search.face
 }
 
-inline fn facet_at(links: OppositeTable, triangle: u32) -> Facet {
-  Facet { triangle, vertices: links.vertices(triangle) }
+inline fn Click.facet_at(self, triangle: u32) -> Facet {
+  claim @is_facet(result) and result.triangle == triangle
+
+  Facet { triangle, vertices: @links.vertices(triangle) }
 }
 
-fn Search.reach(edit self, triangle: u32) {
-  if @reached.add(triangle) == 1 { @face.push(Triangle(triangle | no_way_back)) }
+// Returns the neighbor across from a facet's corner i, which only has one vertex left to find.
+inline fn Click.across(self, facet: Facet, i: Slot) -> Facet {
+  proved require @is_facet(facet)
+  claim @is_facet(result)
+    and result.triangle == triangle_of(@links.opposites[3 * facet.triangle + i])
+
+  tip = @links.opposite(facet.triangle, i)
+  var vertices = [@links.vertex(triangle_of(tip), slot_of(tip)); 3]
+  vertices[(slot_of(tip) + 1) % 3] = facet.vertices[(i + 2) % 3]
+  vertices[(slot_of(tip) + 2) % 3] = facet.vertices[(i + 1) % 3]
+  Facet { triangle: triangle_of(tip), vertices }
 }
 
-simd fn Search.spread(edit self) {
-  var done = 0, buffer = List<u32>()
-  while done < @face.size {
-    count = min(@face.size - done, batch_size)
+fn Click.normal(self, facet: Facet) -> Vec3<F64>? {
+  proved require @is_facet(facet)
+  claim identical(result, @judge().normal(facet.triangle))
+
+  proof unfold @judge().normal(facet.triangle)
+  [a, b, c] = facet.vertices
+  unit_normal(@positions[a], @positions[b], @positions[c])
+}
+
+fn Click.normal_inside(self, facet: Facet) -> Vec3<F64> {
+  proved require @is_facet(facet)
+  claim identical(some(result), @judge().normal(facet.triangle))
+
+  @normal(facet) else panic("a face has no slivers")
+}
+
+inline fn Click.allows(self, inside: Vec3<F64>, beyond: Vec3<F64>) -> Bool {
+  claim result == @judge().allows(inside, beyond)
+
+  proof unfold @judge().allows(inside, beyond)
+  @limit.allows(inside, beyond)
+}
+
+simd fn Search.spread(edit self, click: Click) {
+  proved require @is_growing(click), @done == 0
+  claim @is_growing(click) and @done == @face.size and click.is_spread(@reached, @face, @done)
+
+  var buffer = List<u32>()
+  while @done < @face.size {
+    invariant @is_growing(click) and click.is_spread(@reached, @face, @done)
+
+    (done, count) = (@done, min(@face.size - @done, batch_size))
     buffer.grow_to(3 * count, 0)
-    exit_count = find_exits(@links, edit @face[done..done + count], edit buffer)
+    spec before = self
+    exit_count = click.find_exits(edit @face[done..done + count], edit buffer)
+    @done += count
     edit exits = buffer[..exit_count]
-    done += count
-
-    var crossed = 0
-    if exits.count(link => @verdicts.needs_measuring(link)) > 0 {
-      for (i, crossing) in @measure_doubtful(exits) {
-        match crossing {
-          :smooth => {}
-          :sharp => exits[i] = u32(@face[0])
-          :into_sliver => {
-            @cross(edit exits[crossed..i])
-            @cross_slivers(@links.corner_in(exits[i]))
-            crossed = i + 1
-          }
-        }
-      }
-    }
-
-    @cross(edit exits[crossed..])
+    spec given = exits
+    proof batch_is_taken(click, before, @face, done, count, given)
+    @cross_all(click, edit exits)
+    proof batch_is_spread(click, before, self, done, count, given)
   }
 }
 
@@ -108,95 +140,217 @@ const first_exits: [Slot; 4] = [1, 0, 0, 0]
 const second_exits: [Slot; 4] = [2, 2, 1, 1]
 
 // Lists the links that lead on from a batch of the queue, and counts them.
-simd fn find_exits(links: OppositeTable, edit batch: [Triangle], edit exits: [u32]) -> Size {
-  for entry in batch.first_items(lookahead) { links.prefetch(u32(entry)) }
+simd fn Click.find_exits(self, edit batch: [Triangle], edit exits: [u32]) -> Size {
+  claim result <= exits.size and @are_exits(old batch, exits[..result])
+  claim every i, entry in old batch { u32(batch[i]) == triangle_of(u32(entry)) }
+
+  for entry in batch.first_items(lookahead) { @links.prefetch(u32(entry)) }
 
   var count = 0
   for i in 0..batch.size {
-    if i + lookahead < batch.size { links.prefetch(u32(batch[i + lookahead])) }
+    invariant 0 <= count <= exits.size and @are_exits((old batch)[..i], exits[..count])
+    invariant every j, entry in old batch {
+      u32(batch[j]) == if j < i { triangle_of(u32(entry)) } else { u32(entry) }
+    }
+
+    if i + lookahead < batch.size { @links.prefetch(u32(batch[i + lookahead])) }
     entry = u32(batch[i])
     triangle = triangle_of(entry)
     batch[i] = Triangle(triangle)
-    exits[count] = links.link(triangle, first_exits[entry >> 30])
-    exits[count + 1] = links.link(triangle, second_exits[entry >> 30])
+    spec earlier = exits[..count]
+    exits[count] = @links.link(triangle, first_exits[entry >> 30])
+    exits[count + 1] = @links.link(triangle, second_exits[entry >> 30])
     count += 2
     if entry >= no_way_back {
-      exits[count] = links.link(triangle, 2)
+      exits[count] = @links.link(triangle, 2)
       count += 1
     }
+
+    prove exits[..count] == earlier + @exits_from(entry)
+    prove (old batch)[..i + 1] == (old batch)[..i] + [Triangle(entry)]
+    proof exits_are_added(self, (old batch)[..i], earlier, Triangle(entry))
   }
 
   count
 }
 
+// Reaches the triangles beyond those of the links that are smooth, in order.
+inline fn Search.cross_all(edit self, click: Click, edit exits: [u32]) {
+  proved require @is_growing(click), every link in exits { click.is_exit(@reached, link) }
+  claim @is_growing(click) and @extends(old self)
+  claim every link in old exits { click.is_settled(@reached, link) }
+
+  entrances = click.stop_sharp_exits(@reached, edit exits)
+  spec vetted = exits
+  var crossed: Size = 0
+  for (i, entrance) in entrances {
+    invariant @is_growing(click) and @extends(old self) and crossed <= exits.size
+    invariant every j in crossed..exits.size { exits[j] == vetted[j] }
+    invariant every j in 0..crossed { click.is_crossed(@reached, vetted[j]) }
+
+    @cross(click, edit exits[crossed..i])
+    @cross_slivers(click, entrance)
+    crossed = i
+  }
+
+  @cross(click, edit exits[crossed..])
+  prove every link in vetted { click.is_crossed(@reached, link) }
+}
+
 // Reaches the triangles beyond these links. A sharp edge is made to lead to the clicked triangle
 // instead, which has been reached already, so that nothing here takes a branch.
-inline fn Search.cross(edit self, edit exits: [u32]) {
-  clicked = u32(@face[0])
-  for edit exit in exits {
-    exit = if @verdicts.may_pass(exit) { @links.corner_in(exit) } else { clicked }
+inline fn Search.cross(edit self, click: Click, edit exits: [u32]) {
+  proved require @is_growing(click), every link in exits { click.may_cross(@reached, link) }
+  claim @is_growing(click) and @extends(old self)
+  claim every link in old exits { click.is_crossed(@reached, link) }
+
+  clicked = click.clicked
+  for i, edit exit in exits {
+    invariant every j, link in old exits {
+      exits[j] == if j < i { click.entrance_by(link) } else { link }
+    }
+
+    exit = if click.verdicts.may_pass(exit) { click.links.corner_in(exit) } else { clicked }
+  }
+
+  spec entrances = exits
+  prove every j, entrance in entrances { click.may_enter(@reached, entrance) } by {
+    exit_leads_in(click, @reached, @face, @done, (old exits)[j])
   }
 
   start = @face.size
   count = @reached.add_triangles(edit exits)
   @face.grow_by(count, Triangle(0))
   for i, edit entry in @face[start..start + count] { entry = Triangle(exits[i]) }
+  proof face_grows(click, old self, self, exits[..count])
 }
 
 type Crossing = smooth | sharp | into_sliver
 
-// Measures the exits that their grades don't decide, and returns each with its index.
-fn Search.measure_doubtful(self, exits: [u32]) -> List<(Size, Crossing)> {
+// Measures the exits that their grades don't decide, and makes those that aren't smooth lead to the
+// clicked triangle. It returns the ones that led into slivers, each with its index.
+inline fn Click.stop_sharp_exits(self, reached: Bits, edit exits: [u32]) -> List<(Size, Corner)> {
+  proved require reached.holds(@clicked), every link in exits { @is_exit(reached, link) }
+  claim every j, link in old exits { @is_vetted(reached, link, exits[j]) }
+  claim every (_, entrance) in result { @is_entrance(reached, entrance) }
+
+  var entrances = List<(Size, Corner)>()
+  doubts = @measure_doubtful(reached, exits)
+  prove every j, link in exits {
+    @is_vetted(reached, link, link) or any (i, _) in doubts { i == j }
+  } by {
+    exit_has_verdict(self, reached, link)
+  }
+
+  for k, (i, crossing) in doubts {
+    invariant every (_, entrance) in entrances { @is_entrance(reached, entrance) }
+    invariant every later in k..doubts.size {
+      exits[doubts[later].0] == (old exits)[doubts[later].0]
+    }
+
+    invariant every j, link in old exits {
+      @is_vetted(reached, link, exits[j]) or any later in k..doubts.size { doubts[later].0 == j }
+    }
+
+    proof measured_exit_is_vetted(self, reached, exits[i], crossing)
+    if crossing is :into_sliver { entrances.push((i, @links.corner_in(exits[i]))) }
+    if crossing is not :smooth { exits[i] = @clicked }
+  }
+
+  entrances
+}
+
+// Measures the exits that lead somewhere new and that their grades don't decide, and returns each
+// with its index.
+inline fn Click.measure_doubtful(self, reached: Bits, exits: [u32]) -> List<(Size, Crossing)> {
+  claim result.all_distinct(doubt => doubt.0)
+  claim every (i, crossing) in result { i < exits.size and @is_measured(exits[i], crossing) }
+  claim every j, link in exits {
+    if @is_doubtful(reached, link) {
+      any (i, _) in result { i == j }
+    }
+  }
+
   var doubts = List<(Size, Crossing)>()
+  if exits.count(link => @verdicts.needs_measuring(link)) == 0 { return doubts }
   for i, link in exits {
-    if @verdicts.needs_measuring(link) and not @reached.has(triangle_of(@links.corner_in(link))) {
+    invariant doubts.all_distinct(doubt => doubt.0) and every (j, _) in doubts { j < i }
+    invariant every done in 0..i {
+      if @is_doubtful(reached, exits[done]) {
+        any (j, _) in doubts { j == done }
+      }
+    }
+
+    if @verdicts.needs_measuring(link) and not reached.has(triangle_of(@links.corner_in(link))) {
       doubts.push((i, :smooth))
     }
   }
 
-  doubts.parallel_chunks(measurements_per_job, (_, edit job) => @measure(exits, edit job))
+  spec listed = doubts
+  doubts.parallel_chunks(measurements_per_job, (start, edit job) => {
+    invariant every k, (i, crossing) in doubts {
+      i == listed[k].0 and (k >= start or @is_measured(exits[i], crossing))
+    }
+
+    @measure(exits, edit job)
+  })
+
   doubts
 }
 
-fn Search.normal_inside(self, facet: Facet) -> Vec3<F64> {
-  facet.normal(@positions) else panic("a face has no slivers")
-}
-
 // Finds all the vertices before it reads any position, to give those time to arrive.
-simd fn Search.measure(self, exits: [u32], edit doubts: [(Size, Crossing)]) {
-  for (i, _) in doubts { @links.prefetch(exits[i]) }
-  pairs = doubts.map(((i, _)) => {
-    tip = @links.corner_in(exits[i])
-    beyond = facet_at(@links, triangle_of(tip))
-    corner = @links.opposite(triangle_of(tip), slot_of(tip))
-    vertex = @links.vertex(triangle_of(corner), slot_of(corner))
-    for each_vertex in beyond.vertices { @positions.prefetch(each_vertex) }
-    @positions.prefetch(vertex)
-    (beyond.across(slot_of(tip), corner, vertex), beyond)
-  })
+simd fn Click.measure(self, exits: [u32], edit doubts: [(Size, Crossing)]) {
+  claim every k, (i, crossing) in doubts {
+    i == (old doubts)[k].0 and i < exits.size and @is_measured(exits[i], crossing)
+  }
 
-  for i, (inside, beyond) in pairs {
-    doubts[i].1 = match beyond.normal(@positions) {
-      some(normal) => if @limit.allows(@normal_inside(inside), normal) { :smooth } else { :sharp }
+  for (i, _) in doubts { @links.prefetch(exits[i]) }
+  pairs = doubts.map(((i, _)) => @facets_beside(exits[i]))
+  prove every k, (i, _) in doubts {
+    i < exits.size and @are_beside(exits[i], pairs[k].0, pairs[k].1)
+  }
+
+  for k, (inside, beyond) in pairs {
+    invariant every j, (i, crossing) in doubts {
+      i == (old doubts)[j].0 and (j >= k or @is_measured(exits[i], crossing))
+    }
+
+    doubts[k].1 = match @normal(beyond) {
+      some(normal) => if @allows(@normal_inside(inside), normal) { :smooth } else { :sharp }
       none => :into_sliver
     }
   }
 }
 
+// Returns the triangles that a link leads from and to, and starts to load their positions.
+inline fn Click.facets_beside(self, link: u32) -> (Facet, Facet) {
+  claim @are_beside(link, result.0, result.1)
+
+  tip = @links.corner_in(link)
+  beyond = @facet_at(triangle_of(tip))
+  inside = @across(beyond, slot_of(tip))
+  for vertex in beyond.vertices { @positions.prefetch(vertex) }
+  for vertex in inside.vertices { @positions.prefetch(vertex) }
+  (inside, beyond)
+}
+
 // The part from `low` to `high` of the edge that's opposite one of a facet's corners.
-type Stretch { facet: Facet, corner: Size, low: F64, high: F64 }
+type Stretch { facet: Facet, corner: Slot, low: F64, high: F64 }
 
 // Exporters close cracks with slivers, which are triangles with no area. Stopping at one could cut
 // a face in two, and spreading freely through them could leak along a sharp edge. So this follows
 // the edge through the slivers, to the real triangles that touch some length of it.
-fn Search.cross_slivers(edit self, entrance: Corner) {
-  inside = @links.opposite(triangle_of(entrance), slot_of(entrance))
-  (facet, i) = (facet_at(@links, triangle_of(inside)), slot_of(inside))
-  normal = @normal_inside(facet)
+fn Search.cross_slivers(edit self, click: Click, entrance: Corner) {
+  proved require @is_growing(click), click.is_entrance(@reached, entrance)
+  claim @is_growing(click) and @extends(old self)
+
+  inside = click.links.opposite(triangle_of(entrance), slot_of(entrance))
+  (facet, i) = (click.facet_at(triangle_of(inside)), slot_of(inside))
+  normal = click.normal_inside(facet)
 
   // The slivers all lie on the edge's line, so one coordinate orders their vertices exactly.
-  from = @positions[facet.vertices[(i + 1) % 3]].to_f64()
-  to = @positions[facet.vertices[(i + 2) % 3]].to_f64()
+  from = click.positions[facet.vertices[(i + 1) % 3]].to_f64()
+  to = click.positions[facet.vertices[(i + 2) % 3]].to_f64()
   axis = (to - from).dominant_axis()
   sign = if from.component(axis) < to.component(axis) { 1.0 } else { -1.0 }
 
@@ -207,19 +361,38 @@ fn Search.cross_slivers(edit self, entrance: Corner) {
   ]
 
   while pending.pop() is some(stretch) {
-    tip = @links.opposite(stretch.facet.triangle, stretch.corner)
-    neighbor =
-      stretch.facet.across(stretch.corner, tip, @links.vertex(triangle_of(tip), slot_of(tip)))
-    if neighbor.normal(@positions) is some(beyond) {
-      if @limit.allows(normal, beyond) { @reach(neighbor.triangle) }
+    invariant @is_growing(click) and @extends(old self)
+    invariant every each in pending { click.leads_on(facet.triangle, each.facet) }
+
+    proof stretch_touches(click, facet.triangle, stretch.facet, stretch.corner)
+    neighbor = click.across(stretch.facet, stretch.corner)
+    if click.normal(neighbor) is some(beyond) {
+      if click.allows(normal, beyond) { @reach(click, facet.triangle, neighbor.triangle) }
       continue
     }
 
-    places = neighbor.vertices.map(vertex => sign * F64(@positions[vertex].component(axis)))
+    places = neighbor.vertices.map(vertex => sign * F64(click.positions[vertex].component(axis)))
     for corner in 0..3 {
+      invariant every each in pending { click.leads_on(facet.triangle, each.facet) }
+
       low = max(stretch.low, places[(corner + 1) % 3])
       high = min(stretch.high, places[(corner + 2) % 3])
       if low < high { pending.push(Stretch { facet: neighbor, corner, low, high }) }
     }
+  }
+}
+
+fn Search.reach(edit self, _click: Click, _from: u32, triangle: u32) {
+  proved require @is_growing(_click), @reached.holds(_from), triangle < _click.links.triangles.size
+  proved require _click.judge().touches(_from, triangle),
+    _click.judge().measures_smooth(_from, triangle)
+  claim @is_growing(_click) and @extends(old self)
+
+  prove _click.judge().joins(_from, triangle)
+  if @reached.add(triangle) == 1 {
+    @face.push(Triangle(triangle | no_way_back))
+    proof face_grows(_click, old self, self, [triangle | no_way_back])
+  } else {
+    proof face_grows(_click, old self, self, [])
   }
 }

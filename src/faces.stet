@@ -1,0 +1,120 @@
+// The words that claims use for a smooth face. None of this is compiled.
+
+import vectors { Vec3 }
+import ./corners { Vertex }
+import ./geometry { AngleLimit, unit_normal }
+import ./sharpness { Bands }
+import ./sides { has_side }
+
+// Judges the edges of a plain list of triangles at one angle. Triangles go by their numbers.
+pub spec data Judge {
+  positions: List<Vec3<F32>>,
+  triangles: List<[Vertex; 3]>,
+  limit: AngleLimit,
+  bands: Bands,
+}
+
+// Each triangle after the first was reached from an earlier one, by an edge that's smooth.
+pub spec fn Judge.is_smooth_face(self, face: [Int]) -> Bool {
+  every i in 1..face.size {
+    any earlier in 0..i { @joins(face[earlier], face[i]) }
+  }
+}
+
+// The face only stops where an edge is sharp, or a neighbor has no area.
+pub spec fn Judge.is_whole_face(self, face: [Int]) -> Bool {
+  every inside in face {
+    every beyond in 0..@triangles.size {
+      if @are_neighbors(inside, beyond) { face.has(beyond) or @stops(inside, beyond) }
+    }
+  }
+}
+
+// An edge is smooth by measuring it, or by its grade.
+pub spec fn Judge.joins(self, inside: Int, beyond: Int) -> Bool {
+  opaque
+  @touches(inside, beyond) and @measures_smooth(inside, beyond)
+    or @are_neighbors(inside, beyond)
+      and @bands.are_smooth(@positions, @triangles[inside], @triangles[beyond])
+}
+
+pub spec fn Judge.stops(self, inside: Int, beyond: Int) -> Bool {
+  opaque
+  not @measures_smooth(inside, beyond)
+    or @are_neighbors(inside, beyond)
+      and @bands.are_sharp(@positions, @triangles[inside], @triangles[beyond])
+}
+
+// Both triangles have an area, and their normals are within the limit.
+pub spec fn Judge.measures_smooth(self, a: Int, b: Int) -> Bool {
+  @normal(a) is some(one) and @normal(b) is some(other) and @allows(one, other)
+}
+
+pub spec fn Judge.allows(self, a: Vec3<F64>, b: Vec3<F64>) -> Bool {
+  opaque
+  @limit.allows(a, b)
+}
+
+pub spec fn Judge.normal(self, triangle: Int) -> Vec3<F64>? {
+  opaque
+  [a, b, c] = try @triangles.get(triangle)
+  unit_normal(try @positions.get(a), try @positions.get(b), try @positions.get(c))
+}
+
+pub spec fn Judge.are_neighbors(self, a: Int, b: Int) -> Bool {
+  opaque
+
+  claim if result { 0 <= a < @triangles.size and 0 <= b < @triangles.size }
+
+  [x, y, z] = @triangles.get(a) else return false
+  other = @triangles.get(b) else return false
+  has_side(other, y, x) or has_side(other, z, y) or has_side(other, x, z)
+}
+
+// They're neighbors, or have nothing but a chain of triangles with no area between them.
+pub spec fn Judge.touches(self, a: Int, b: Int) -> Bool {
+  opaque
+  any chain: Chain { @touches_across(a, b, chain.slivers) }
+}
+
+spec data Chain { slivers: Int }
+
+spec fn Judge.touches_across(self, a: Int, b: Int, slivers: Int) -> Bool {
+  opaque
+
+  decreases slivers
+
+  if slivers <= 0 { return @are_neighbors(a, b) }
+  any last in 0..@triangles.size {
+    @normal(last) is none and @are_neighbors(last, b) and @touches_across(a, last, slivers - 1)
+  }
+}
+
+pub proof fn neighbors_touch(judge: Judge, a: Int, b: Int) {
+  require judge.are_neighbors(a, b)
+  claim judge.touches(a, b)
+
+  chain_touches(judge, a, b, Chain { slivers: 0 })
+}
+
+pub proof fn touch_goes_on(judge: Judge, a: Int, sliver: Int, b: Int) {
+  require judge.touches(a, sliver), judge.normal(sliver) is none, judge.are_neighbors(sliver, b)
+  claim judge.touches(a, b)
+
+  unfold judge.touches(a, sliver)
+  prove every chain: Chain {
+    if judge.touches_across(a, sliver, chain.slivers) { judge.touches(a, b) }
+  } by {
+    unfold judge.touches_across(a, sliver, chain.slivers)
+    unfold judge.touches_across(a, sliver, max(chain.slivers, 0))
+    unfold judge.touches_across(a, b, max(chain.slivers, 0) + 1)
+    chain_touches(judge, a, b, Chain { slivers: max(chain.slivers, 0) + 1 })
+  }
+}
+
+proof fn chain_touches(judge: Judge, a: Int, b: Int, chain: Chain) {
+  require judge.touches_across(a, b, chain.slivers)
+  claim judge.touches(a, b)
+
+  unfold judge.touches(a, b)
+}

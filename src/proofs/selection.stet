@@ -1,0 +1,410 @@
+// Why a search only crosses smooth edges, and crosses all of them.
+
+part of selection
+
+spec fn Click.judge(self) -> Judge {
+  Judge { positions: @positions, triangles: @links.triangles, limit: @limit, bands: @bands }
+}
+
+spec fn Click.is_facet(self, facet: Facet) -> Bool {
+  facet.triangle < @links.triangles.size and facet.vertices == @links.triangles[facet.triangle]
+}
+
+pub spec fn numbers_of(face: [Triangle]) -> [Int] {
+  opaque
+
+  claim result.size == face.size and every i, triangle in face { result[i] == Int(triangle) }
+
+  face.map(triangle => Int(triangle))
+}
+
+spec fn triangle_in(entry: Triangle) -> u32 { triangle_of(u32(entry)) }
+
+// The triangle across the edge that a corner faces.
+spec fn Click.behind(self, corner: Corner) -> u32 {
+  triangle_of(@links.opposites.get(side_of(corner)) else 0)
+}
+
+// The face so far is smooth and is just what has been reached. Its queue starts at `done`.
+spec fn Click.is_growing(self, reached: Bits, face: [Triangle], done: Int) -> Bool {
+  0 <= done <= face.size
+    and face.size > 0
+    and reached.holds(@clicked)
+    and @is_face(reached, face, done)
+}
+
+spec fn Click.is_face(self, reached: Bits, face: [Triangle], done: Int) -> Bool {
+  opaque
+  face.size > 0
+    and triangle_in(face[0]) == @clicked
+    and face.all_distinct(entry => triangle_in(entry))
+    and (every entry in face {
+      triangle_in(entry) < @links.triangles.size and reached.holds(triangle_in(entry))
+    })
+    and (every number: u32 {
+      if reached.holds(number) {
+        any entry in face { triangle_in(entry) == number }
+      }
+    })
+    and (every i in 1..face.size {
+      any earlier in 0..i {
+        @judge().joins(triangle_in(face[earlier]), triangle_in(face[i]))
+      }
+    })
+    and every i, entry in face {
+      if i < done {
+        u32(entry) < 1 << 30
+      } else {
+        u32(entry) >= no_way_back or reached.holds(@behind(u32(entry)))
+      }
+    }
+}
+
+spec fn Search.is_growing(self, click: Click) -> Bool { click.is_growing(@reached, @face, @done) }
+
+spec fn Search.extends(self, before: Search) -> Bool {
+  @done == before.done
+    and before.face.size <= @face.size
+    and (every i, entry in before.face { @face[i] == entry })
+    and every number: u32 {
+      if before.reached.holds(number) { @reached.holds(number) }
+    }
+}
+
+// The side's other triangle has been reached, or else there's a reason not to.
+spec fn Click.is_side_settled(self, reached: Bits, s: Int) -> Bool {
+  0 <= s < @links.opposites.size
+    and (reached.holds(triangle_of(@links.opposites[s]))
+      or @judge().stops(s / 3, triangle_of(@links.opposites[s])))
+}
+
+spec fn Click.is_spread(self, reached: Bits, face: [Triangle], done: Int) -> Bool {
+  done <= face.size and every i in 0..done {
+    every slot in 0..3 { @is_side_settled(reached, 3 * triangle_in(face[i]) + slot) }
+  }
+}
+
+// The side that a link belongs to, which is its opposite's opposite.
+spec fn Click.side_with(self, link: u32) -> Int {
+  side_of(@links.opposites.get(side_of(@links.corner_in(link))) else 0)
+}
+
+spec fn Click.target(self, link: u32) -> u32 { triangle_of(@links.corner_in(link)) }
+
+spec fn Click.is_link(self, link: u32) -> Bool {
+  s = @side_with(link)
+  s < @links.opposites.size
+    and link == @links.link_at(s)
+    and @links.corner_in(link) == @links.opposites[s]
+}
+
+// It's a link of a triangle that has been reached.
+spec fn Click.is_exit(self, reached: Bits, link: u32) -> Bool {
+  @is_link(link) and reached.holds(@behind(@links.corner_in(link)))
+}
+
+spec fn Click.is_entrance(self, reached: Bits, corner: Corner) -> Bool {
+  reached.holds(@behind(corner))
+}
+
+spec fn Click.is_settled(self, reached: Bits, link: u32) -> Bool {
+  reached.holds(@target(link)) or @judge().stops(@behind(@links.corner_in(link)), @target(link))
+}
+
+spec fn Click.is_crossed(self, reached: Bits, link: u32) -> Bool {
+  not @verdicts.may_pass(link) or reached.holds(@target(link))
+}
+
+spec fn Click.may_cross(self, reached: Bits, link: u32) -> Bool {
+  not @verdicts.may_pass(link) or @may_enter(reached, @links.corner_in(link))
+}
+
+spec fn Click.may_enter(self, reached: Bits, corner: Corner) -> Bool {
+  reached.holds(triangle_of(corner))
+    or corner >> 30 < 3
+      and triangle_of(corner) < @links.triangles.size
+      and reached.holds(@behind(corner))
+      and @judge().joins(@behind(corner), triangle_of(corner))
+}
+
+spec fn Click.entrance_by(self, link: u32) -> Corner {
+  if @verdicts.may_pass(link) { @links.corner_in(link) } else { @clicked }
+}
+
+// A link has been replaced by one that's safe to cross, and crossing that will settle it.
+spec fn Click.is_vetted(self, reached: Bits, link: u32, vetted: u32) -> Bool {
+  @may_cross(reached, vetted)
+    and (@is_settled(reached, link) or vetted == link and @verdicts.may_pass(link))
+}
+
+spec fn Click.is_doubtful(self, reached: Bits, link: u32) -> Bool {
+  @verdicts.needs_measuring(link) and not reached.holds(@target(link))
+}
+
+spec fn Click.is_measured(self, link: u32, crossing: Crossing) -> Bool {
+  (crossing is :smooth) == @judge().measures_smooth(@behind(@links.corner_in(link)), @target(link))
+}
+
+spec fn Click.are_beside(self, link: u32, inside: Facet, beyond: Facet) -> Bool {
+  @is_facet(inside)
+    and @is_facet(beyond)
+    and inside.triangle == @behind(@links.corner_in(link))
+    and beyond.triangle == @target(link)
+}
+
+// A stretch's facet is where the crossing began, or a sliver that touches that.
+spec fn Click.leads_on(self, start: u32, facet: Facet) -> Bool {
+  @is_facet(facet)
+    and (facet.triangle == start
+      or @judge().touches(start, facet.triangle) and @judge().normal(facet.triangle) is none)
+}
+
+proof fn opposites_are_neighbors(click: Click, s: Int) {
+  require 0 <= s < click.links.opposites.size
+
+  spec across = click.links.opposites[s]
+  claim across >> 30 < 3 and triangle_of(across) < click.links.triangles.size
+  claim click.judge().are_neighbors(s / 3, triangle_of(across))
+  claim side_of(click.links.opposites[side_of(across)]) == s and click.behind(across) == s / 3
+
+  unfold click.judge().are_neighbors(s / 3, triangle_of(across))
+  unfold is_unique(sides_of(click.links.triangles), s)
+}
+
+proof fn neighbors_are_opposite(click: Click, a: Int, b: Int) {
+  require click.judge().are_neighbors(a, b)
+  claim any slot in 0..3 { triangle_of(click.links.opposites[3 * a + slot]) == b }
+
+  sides = sides_of(click.links.triangles)
+  prove every slot in 0..3 {
+    every other in 0..3 {
+      if sides[3 * b + other].from == sides[3 * a + slot].to
+          and sides[3 * b + other].to == sides[3 * a + slot].from {
+        triangle_of(click.links.opposites[3 * a + slot]) == b
+      }
+    }
+  } by {
+    prove is_opposite(sides, 3 * b + other, click.links.opposites[3 * b + other])
+    unfold is_unique(sides, 3 * b + other)
+  }
+
+  unfold click.judge().are_neighbors(a, b)
+  prove sides[3 * a].from == click.links.triangles[a][1]
+    and sides[3 * a + 1].from == click.links.triangles[a][2]
+    and sides[3 * a + 2].from == click.links.triangles[a][0]
+  prove sides[3 * b].from == click.links.triangles[b][1]
+    and sides[3 * b + 1].from == click.links.triangles[b][2]
+    and sides[3 * b + 2].from == click.links.triangles[b][0]
+}
+
+proof fn stretch_touches(click: Click, start: u32, facet: Facet, slot: Slot) {
+  require click.leads_on(start, facet)
+
+  spec beyond = triangle_of(click.links.opposites[3 * facet.triangle + slot])
+  claim click.judge().touches(start, beyond)
+
+  opposites_are_neighbors(click, 3 * facet.triangle + slot)
+  if facet.triangle == start {
+    neighbors_touch(click.judge(), start, beyond)
+  } else {
+    touch_goes_on(click.judge(), start, facet.triangle, beyond)
+  }
+}
+
+proof fn exit_has_verdict(click: Click, reached: Bits, link: u32) {
+  require click.is_exit(reached, link)
+  claim click.is_doubtful(reached, link) or click.is_vetted(reached, link, link)
+  claim click.verdicts.may_pass(link) or click.is_settled(reached, link)
+
+  s = click.side_with(link)
+  opposites_are_neighbors(click, s)
+  verdict_suits_link(click.links, click.positions, click.verdicts, click.bands, s)
+  unfold click.judge().joins(s / 3, click.target(link))
+  unfold click.judge().stops(s / 3, click.target(link))
+}
+
+proof fn measured_exit_is_vetted(click: Click, reached: Bits, link: u32, crossing: Crossing) {
+  require click.is_exit(reached, link),
+    click.is_measured(link, crossing),
+    reached.holds(click.clicked)
+  claim click.is_vetted(reached, link, if crossing is :smooth { link } else { click.clicked })
+
+  s = click.side_with(link)
+  exit_has_verdict(click, reached, link)
+  opposites_are_neighbors(click, s)
+  neighbors_touch(click.judge(), s / 3, click.target(link))
+  prove click.target(click.clicked) == click.clicked
+  unfold click.judge().joins(s / 3, click.target(link))
+  unfold click.judge().stops(s / 3, click.target(link))
+}
+
+proof fn exit_leads_in(click: Click, reached: Bits, face: [Triangle], done: Int, link: u32) {
+  require click.is_growing(reached, face, done), click.may_cross(reached, link)
+  claim click.may_enter(reached, click.entrance_by(link))
+}
+
+proof fn face_grows(click: Click, before: Search, after: Search, added: [Corner]) {
+  spec done = before.done
+
+  require after.done == done
+  require click.is_growing(before.reached, before.face, done),
+    after.reached.has_gained(before.reached, added)
+  require after.face.size == before.face.size + added.size,
+    every i, entry in before.face { after.face[i] == entry }
+  require every i, corner in added { u32(after.face[before.face.size + i]) == corner }
+  require every corner in added {
+    triangle_of(corner) < click.links.triangles.size
+      and (corner >= no_way_back or before.reached.holds(click.behind(corner)))
+      and any from: u32 {
+        before.reached.holds(from) and click.judge().joins(from, triangle_of(corner))
+      }
+  }
+
+  claim click.is_growing(after.reached, after.face, done) and after.extends(before)
+
+  unfold click.is_face(before.reached, before.face, done)
+  prove every i in before.face.size..after.face.size {
+    u32(after.face[i]) == added[i - before.face.size]
+  }
+
+  prove after.face.all_distinct(entry => triangle_in(entry))
+  prove every number: u32 {
+    if after.reached.holds(number) {
+      any entry in after.face { triangle_in(entry) == number }
+    }
+  }
+
+  prove every i in 1..after.face.size {
+    any earlier in 0..i {
+      click.judge().joins(triangle_in(after.face[earlier]), triangle_in(after.face[i]))
+    }
+  }
+
+  unfold click.is_face(after.reached, after.face, done)
+}
+
+// The links of a queued triangle, apart from the way back.
+spec fn Click.exits_from(self, entry: u32) -> [u32] {
+  first = 3 * Int(triangle_of(entry))
+  (a, b, c) = (@links.link_at(first), @links.link_at(first + 1), @links.link_at(first + 2))
+  match entry >> 30 {
+    0 => [b, c]
+    1 => [a, c]
+    2 => [a, b]
+    else => [a, b, c]
+  }
+}
+
+spec fn Click.are_exits(self, batch: [Triangle], exits: [u32]) -> Bool {
+  (every link in exits {
+    any entry in batch { @exits_from(u32(entry)).has(link) }
+  })
+    and every entry in batch {
+      every link in @exits_from(u32(entry)) { exits.has(link) }
+    }
+}
+
+proof fn exits_are_added(click: Click, batch: [Triangle], exits: [u32], entry: Triangle) {
+  require click.are_exits(batch, exits)
+  claim click.are_exits(batch + [entry], exits + click.exits_from(u32(entry)))
+}
+
+proof fn side_has_link(click: Click, s: Int) {
+  require 0 <= s < click.links.opposites.size
+
+  spec link = click.links.link_at(s)
+  claim click.is_link(link) and click.links.corner_in(link) == click.links.opposites[s]
+  claim click.behind(click.links.opposites[s]) == s / 3
+
+  opposites_are_neighbors(click, s)
+  verdict_suits_link(click.links, click.positions, click.verdicts, click.bands, s)
+}
+
+proof fn batch_is_taken(
+  click: Click,
+  before: Search,
+  face: [Triangle],
+  done: Int,
+  count: Int,
+  exits: [u32],
+) {
+  require click.is_growing(before.reached, before.face, done), 0 <= count, done + count <= face.size
+  require face.size == before.face.size, click.are_exits(before.face[done..done + count], exits)
+  require every i, entry in before.face {
+    u32(face[i]) == if done <= i < done + count { triangle_in(entry) } else { u32(entry) }
+  }
+
+  claim click.is_growing(before.reached, face, done + count)
+  claim every link in exits { click.is_exit(before.reached, link) }
+
+  unfold click.is_face(before.reached, before.face, done)
+  prove every i, entry in before.face { triangle_in(face[i]) == triangle_in(entry) }
+  prove click.is_face(before.reached, face, done + count) by {
+    unfold click.is_face(before.reached, face, done + count)
+  }
+
+  prove every entry in before.face {
+    every link in click.exits_from(u32(entry)) { click.is_exit(before.reached, link) }
+  } by {
+    side_has_link(click, 3 * triangle_in(entry))
+    side_has_link(click, 3 * triangle_in(entry) + 1)
+    side_has_link(click, 3 * triangle_in(entry) + 2)
+  }
+}
+
+proof fn batch_is_spread(
+  click: Click,
+  before: Search,
+  after: Search,
+  done: Int,
+  count: Int,
+  exits: [u32],
+) {
+  require click.is_growing(before.reached, before.face, done),
+    click.is_spread(before.reached, before.face, done)
+  require 0 <= count, done + count <= before.face.size <= after.face.size
+  require click.are_exits(before.face[done..done + count], exits),
+    every link in exits { click.is_settled(after.reached, link) }
+  require every i, entry in before.face { triangle_in(after.face[i]) == triangle_in(entry) }
+  require every number: u32 {
+    if before.reached.holds(number) { after.reached.holds(number) }
+  }
+
+  claim click.is_spread(after.reached, after.face, done + count)
+
+  unfold click.is_face(before.reached, before.face, done)
+  prove every i in done..done + count {
+    every slot in 0..3 {
+      click.is_side_settled(after.reached, 3 * triangle_in(before.face[i]) + slot)
+    }
+  } by {
+    entry = before.face[done..done + count][i - done]
+    s = 3 * triangle_in(entry) + slot
+    side_has_link(click, s)
+    if slot != u32(entry) >> 30 {
+      prove click.exits_from(u32(entry)).has(click.links.link_at(s))
+      prove exits.has(click.links.link_at(s))
+    }
+  }
+}
+
+proof fn search_found_face(click: Click, search: Search) {
+  require click.is_growing(search.reached, search.face, search.face.size)
+  require click.is_spread(search.reached, search.face, search.face.size)
+
+  spec face = numbers_of(search.face)
+  claim u32(search.face[0]) == click.clicked and search.face.all_distinct(triangle => triangle)
+  claim click.judge().is_smooth_face(face) and click.judge().is_whole_face(face)
+
+  unfold click.is_face(search.reached, search.face, search.face.size)
+  prove every i, entry in search.face { face[i] == triangle_in(entry) }
+  prove every i, inside in face {
+    every beyond in 0..click.links.triangles.size {
+      if click.judge().are_neighbors(inside, beyond) {
+        face.has(beyond) or click.judge().stops(inside, beyond)
+      }
+    }
+  } by {
+    neighbors_are_opposite(click, inside, beyond)
+  }
+}
