@@ -398,7 +398,7 @@ proof fn search_found_face(click: Click, search: Search) {
 
   unfold click.is_face(search.reached, search.face, search.face.size)
   prove every i, entry in search.face { face[i] == triangle_in(entry) }
-  prove every i, inside in face {
+  prove every inside in face {
     every beyond in 0..click.links.triangles.size {
       if click.judge().are_neighbors(inside, beyond) {
         face.has(beyond) or click.judge().stops(inside, beyond)
