@@ -113,6 +113,8 @@ pub fn Mesh.find_triangle(self, vertices: [Vertex; 3]) -> Triangle? {
   // The three rings take turns, so that the smallest of them sets the cost.
   [a, b, c] = vertices
   var rings = [@links.corners_around(a), @links.corners_around(b), @links.corners_around(c)]
+
+  // If any one ring runs out, the mesh has no such triangle, since each ring is whole.
   proof {
     ring_is_whole(@links, a)
     ring_is_whole(@links, b)
@@ -123,8 +125,6 @@ pub fn Mesh.find_triangle(self, vertices: [Vertex; 3]) -> Triangle? {
     invariant every j in 0..3 { @may_find(vertices, j, rings[j]) }
 
     for i in 0..3 {
-      invariant every j in 0..3 { @may_find(vertices, j, rings[j]) }
-
       proof empty_ring_finds_nothing(self, vertices, i, rings[i])
       corner = try rings[i].next()
       (triangle, slot) = (triangle_of(corner), slot_of(corner))

@@ -51,8 +51,6 @@ pub simd fn Bits.add_triangles(edit self, edit corners: [Corner]) -> Size {
   for i in 0..corners.size {
     invariant 0 <= count <= i and @has_gained(old self, corners[..count])
     invariant every kept in corners[..count] { (old corners).has(kept) }
-    invariant every later in i..corners.size { corners[later] == (old corners)[later] }
-    invariant every done in 0..i { @holds(triangle_of((old corners)[done])) }
 
     if i + lookahead < corners.size { @prefetch(triangle_of(corners[i + lookahead])) }
     corner = corners[i]

@@ -58,12 +58,7 @@ pub fn OppositeTable.new(
   }
 
   proof rings_cover(sorted.triangles, sorted.opposites, sorted.numbering.count)
-  spec plain = sorted
-  for (vertex, corner) in survey.signposts {
-    invariant sorted.is_same_mesh(plain)
-
-    sorted.add_signpost(vertex, corner)
-  }
+  for (vertex, corner) in survey.signposts { sorted.add_signpost(vertex, corner) }
 
   sorted
 }
@@ -88,7 +83,6 @@ fn OppositeTable.sorted(
   var kept = anchors
   if numbering.count < kept.size { kept.retain(anchor => anchor != no_anchor) }
   proof kept_anchors_are_in_order(all_anchors, numbering.vertices, kept)
-  prove are_anchors(kept, triangles.size)
 
   unsorted: ProofOnly<Unsorted> = proof_only(Unsorted { triangles, opposites, grades })
   (links, destinations) = sort_by_anchor(take opposites, kept, take grades, corner_mask)
@@ -139,8 +133,6 @@ fn OppositeTable.survey(self) -> Survey {
 
     invariant @is_survey(whole, 0, start)
 
-    proof totals_join(@opposites, 0, start, min(start + rings_per_job, count))
-    prove @is_survey(part, start, min(start + rings_per_job, count))
     whole.corner_count += part.corner_count
     whole.signposts.extend(part.signposts)
   }
@@ -159,8 +151,6 @@ simd fn OppositeTable.survey_rings(self, start: u32, end: u32) -> Survey {
 
   var survey = Survey {}, walks = [(u32(0), u32(0)); rings_per_batch]
   for first in start..end by rings_per_batch {
-    invariant @is_survey(survey, start, min(first, end))
-
     var unfinished = Int(min(end - first, rings_per_batch))
     spec total = ring_total(@opposites, start, first + unfinished)
     proof totals_join(@opposites, start, first, first + unfinished)
@@ -168,9 +158,9 @@ simd fn OppositeTable.survey_rings(self, start: u32, end: u32) -> Survey {
     survey.corner_count += unfinished
     spec var passed = 1
     for _ in 1..signpost_spacing {
-      invariant 0 <= unfinished <= rings_per_batch and @are_walks(walks[..unfinished], passed)
-      invariant survey.corner_count + @corners_left(walks[..unfinished], passed) == total
-      invariant @are_signposts(survey.signposts)
+      // Each corner of the batch's rings has been counted, or else a walk has yet to come to it.
+      invariant @are_walks(walks[..unfinished], passed)
+        and survey.corner_count + @corners_left(walks[..unfinished], passed) == total
 
       if unfinished == 0 { break }
       survey.corner_count += unfinished
@@ -180,9 +170,7 @@ simd fn OppositeTable.survey_rings(self, start: u32, end: u32) -> Survey {
 
     for i, walk in walks[..unfinished] {
       invariant survey.corner_count + @corners_left(walks[i..unfinished], passed) == total
-      invariant @are_signposts(survey.signposts)
 
-      prove walks[i..unfinished] == [walk] + walks[i + 1..unfinished]
       survey.corner_count += @finish_walk(walk, edit survey.signposts, proof_only(passed))
     }
   }
@@ -196,15 +184,11 @@ inline fn OppositeTable.start_walks(self, first: u32, edit walks: [Walk]) {
   claim walks.size + @corners_left(walks, 1) == ring_total(@opposites, first, first + walks.size)
 
   for i in 0..walks.size {
-    invariant @are_walks(walks[..i], 1)
     invariant i + @corners_left(walks[..i], 1) == ring_total(@opposites, first, first + i)
 
     anchor = first + u32(i)
     proof walk_starts(self, anchor)
-    proof unfold ring_total(@opposites, first, first + i + 1)
-    spec done = walks[..i]
     walks[i] = (@corner_in(@links[3 * Int(anchor) + 1]), anchor | (2 << 30))
-    prove walks[..i + 1] == done + [walks[i]]
     @prefetch(walks[i].0)
   }
 }
@@ -217,7 +201,6 @@ inline fn OppositeTable.step_walks(self, edit walks: [Walk], passed: ProofOnly<I
 
   var unfinished = 0
   for i in 0..walks.size {
-    invariant 0 <= unfinished <= i and @are_walks(walks[..unfinished], passed + 1)
     invariant every later in i..walks.size { walks[later] == (old walks)[later] }
     invariant i + @corners_left(walks[..unfinished], passed + 1)
       == @corners_left((old walks)[..i], passed)
@@ -226,10 +209,7 @@ inline fn OppositeTable.step_walks(self, edit walks: [Walk], passed: ProofOnly<I
     proof walk_steps(self, tip, home, passed)
     following = @corner_in(@links[3 * Int(triangle_of(tip)) + exits_ahead[tip >> 30]])
     @prefetch(following)
-    spec kept = walks[..unfinished]
     walks[unfinished] = (following, home)
-    prove walks[..unfinished] == kept and walks[..unfinished + 1] == kept + [(following, home)]
-    prove (old walks)[..i + 1] == (old walks)[..i] + [(tip, home)]
     unfinished += Int(following != home)
   }
 
@@ -248,15 +228,12 @@ inline fn OppositeTable.finish_walk(
     and @are_signposts(signposts)
 
   anchor = triangle_of(walk.1)
-  spec size = ring_size(@opposites, 3 * anchor)
   proof unfold @is_walk(walk.0, walk.1, earlier)
   proof ring_closes(@triangles, @opposites, 3 * anchor)
   var corner = next(walk.0), passed = 0
   while corner != anchor {
-    invariant passed >= 0 and earlier + passed <= size and @are_signposts(signposts)
     invariant faces(corner, turns(@opposites, 3 * anchor, earlier + passed))
 
-    proof turns_step(@triangles, @opposites, 3 * anchor, earlier + passed)
     if passed % signpost_spacing == 0 { signposts.push((@numbering.vertex(anchor), corner)) }
     corner = @swing(corner)
     passed += 1
@@ -278,9 +255,7 @@ fn OppositeTable.add_signpost(edit self, vertex: Vertex, corner: Corner) {
   proved require is_at(@triangles, corner, vertex)
   claim @is_same_mesh(old self)
 
-  proof unfold are_links(@links, @signposts, @corner_mask, @triangles, @opposites, @grades)
   link = @link(triangle_of(corner), slot_of(corner))
   @links[index_of(corner)] = first_signpost + u32(@signposts.size)
   @signposts.push(Signpost { vertex, link })
-  proof unfold are_links(@links, @signposts, @corner_mask, @triangles, @opposites, @grades)
 }

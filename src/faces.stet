@@ -93,8 +93,6 @@ spec fn Judge.touches_across(self, a: Int, b: Int, slivers: Int) -> Bool {
 pub proof fn neighbors_touch(judge: Judge, a: Int, b: Int) {
   require judge.are_neighbors(a, b)
   claim judge.touches(a, b)
-
-  chain_touches(judge, a, b, Chain { slivers: 0 })
 }
 
 pub proof fn touch_goes_on(judge: Judge, a: Int, sliver: Int, b: Int) {
@@ -115,6 +113,4 @@ pub proof fn touch_goes_on(judge: Judge, a: Int, sliver: Int, b: Int) {
 proof fn chain_touches(judge: Judge, a: Int, b: Int, chain: Chain) {
   require judge.touches_across(a, b, chain.slivers)
   claim judge.touches(a, b)
-
-  unfold judge.touches(a, b)
 }

@@ -11,7 +11,7 @@ import ./corners { Corner, Edge, Vertex, edge_facing, index_of, max_triangles }
 import ./jobs
 import ./problem { Problem }
 import ./sides {
-  faces, has_open_edge, is_linked, have_same_ends, is_bad_edge, is_branching, is_doubled, is_lone,
+  faces, has_open_edge, have_same_ends, is_bad_edge, is_branching, is_doubled, is_linked, is_lone,
   is_open, is_opposite, is_unique, side_of, sides_of,
 }
 
@@ -69,21 +69,13 @@ pub fn find_opposites(
   // A range can't write to the chunks, so its answers wait in a list. Waves keep that list short.
   var first: Size = 0
   while first < sides.range_count {
-    invariant sides.is_laid_out() and sides.plan == plan
+    // The earlier waves had no open edge, and have their answers unless another edge was bad.
     invariant plan.is_matched_below(first, other_problem, sides.held)
 
     count = min(grain.ranges_per_wave, sides.range_count - first)
     spec (earlier_problem, earlier_held) = (other_problem, sides.held)
     problems = sides.match_wave(first, count, edit answers)
-    for i, problem in problems {
-      invariant every done in 0..i { problems[done] is not some(:open_edge(_)) }
-      invariant other_problem is none
-        or other_problem == earlier_problem
-        or problems[..i].has(other_problem)
-      invariant if other_problem is none {
-        earlier_problem is none and every done in 0..i { problems[done] is none }
-      }
-
+    for problem in problems {
       if problem is some(:open_edge(edge)) { fail :open_edge(edge) }
       other_problem = problem else other_problem
     }
@@ -108,34 +100,24 @@ fn Sides.match_wave(self, first: Size, count: Size, edit answers: List<Corner>) 
 
   var bounds: List<Int> = [0]
   for i in 0..count {
-    invariant bounds.size == i + 1
     invariant every j in 0..=i { bounds[j] == @plan.total(2 * first, 2 * (first + j)) }
 
-    proof total_steps(@plan, 2 * first, 2 * (first + i))
-    proof total_steps(@plan, 2 * first, 2 * (first + i) + 1)
     bounds.push(bounds[i] + @lane_sizes[2 * (first + i)] + @lane_sizes[2 * (first + i) + 1])
   }
 
-  prove every i in 0..count {
-    bounds[i + 1] == bounds[i] + @plan.count(2 * (first + i)) + @plan.count(2 * (first + i) + 1)
-  } by {
-    total_steps(@plan, 2 * first, 2 * (first + i))
-    total_steps(@plan, 2 * first, 2 * (first + i) + 1)
-  }
-
   answers.grow_to(bounds[count], 0)
+
+  // An invariant can't name the list that's being made, so the proof keeps a copy.
   spec var found: [Problem?] = []
-  problems = parallel.map_parts(edit answers, bounds, (i, edit part) => {
+  parallel.map_parts(edit answers, bounds, (i, edit part) => {
+    // Each range is settled within its own part of the answers.
     invariant found.size == i
-    invariant every done in 0..i { @plan.is_settled_in_wave(first, done, found[done], answers) }
+      and every done in 0..i { @plan.is_settled_in_wave(first, done, found[done], answers) }
 
     problem = @match_range(first + i, edit part)
     spec found = found + [problem]
     problem
   })
-
-  prove problems == found
-  problems
 }
 
 fn Sides.match_range(self, range: Size, edit answers: [Corner]) -> Problem? {
@@ -201,7 +183,6 @@ fn Sides.new(triangles: [[Vertex; 3]], vertex_count: Size, grain: Grain) -> Side
       runs[done].size == lanes and plan.is_chunk_sorted(done, runs[done], tags, highs, plan.highs)
     }
 
-    spec (old_tags, old_highs) = (tags, highs)
     proof chunk_has_its_sides(triangles, grain, k)
     runs[k] = sort_sides(
       triangles.chunk_up_to(k, size),
@@ -215,26 +196,11 @@ fn Sides.new(triangles: [[Vertex; 3]], vertex_count: Size, grain: Grain) -> Side
     prove plan.is_chunk_sorted(k, runs[k], tags, highs, plan.highs)
     prove every done in 0..k {
       plan.is_chunk_sorted(done, runs[done], tags, highs, plan.highs)
-    } by {
-      chunk_stays_sorted(
-        plan,
-        done,
-        runs[done],
-        runs[done],
-        old_tags,
-        tags,
-        old_highs,
-        highs,
-        plan.highs,
-      )
     }
   })
 
-  spec unplaced = runs
   lane_sizes = place_runs(edit runs, lanes, plan)
-  prove every k in 0..runs.size { plan.is_chunk_sorted(k, runs[k], tags, highs, plan.highs) } by {
-    chunk_stays_sorted(plan, k, unplaced[k], runs[k], tags, tags, highs, highs, plan.highs)
-  }
+  prove every k in 0..runs.size { plan.is_chunk_sorted(k, runs[k], tags, highs, plan.highs) }
 
   Sides { grain, range_count, tags, highs, runs, lane_sizes, plan, held: highs_in(plan) }
 }
@@ -254,17 +220,7 @@ fn place_runs(edit runs: [List<Run>], lanes: Size, plan: ProofOnly<Plan>) -> Lis
 
   var lane_sizes = List.filled(lanes, 0)
   for k, edit chunk in runs {
-    invariant every lane in 0..lanes { lane_sizes[lane] == rank(plan.lanes, lane, plan.starts[k]) }
-    invariant every done in 0..k {
-      have_same_bounds(runs[done], (old runs)[done]) and plan.has_places(done, runs[done])
-    }
-
-    invariant every later in k..runs.size { runs[later] == (old runs)[later] }
-
-    spec before = chunk
-    prove plan.has_runs(plan.starts[k], plan.starts[k + 1], before)
     for lane, edit run in chunk {
-      invariant have_same_bounds(chunk, before)
       invariant every done in 0..lane {
         chunk[done].place == rank(plan.lanes, done, plan.starts[k])
       }
@@ -306,12 +262,7 @@ simd fn sort_sides(
       cursors[lane] == rank(plan.lanes, lane, first + 3 * index) - rank(plan.lanes, lane, first)
     }
 
-    proof {
-      rank_steps(plan.lanes, first + 3 * index)
-      rank_steps(plan.lanes, first + 3 * index + 1)
-      rank_steps(plan.lanes, first + 3 * index + 2)
-    }
-
+    proof rank_steps(plan.lanes, first + 3 * index + 1)
     cursors[lane_of(b, c, range_bits)] += 1
     cursors[lane_of(c, a, range_bits)] += 1
     cursors[lane_of(a, b, range_bits)] += 1
@@ -322,7 +273,6 @@ simd fn sort_sides(
   var total = 0
   for lane, edit cursor in cursors {
     invariant total == counts[..lane].sum() and total >= 0
-    invariant every later in lane..counts.size { cursors[later] == counts[later] }
     invariant every done in 0..lane {
       cursors[done] == runs[done].start
         and runs[done].start + counts[done] == runs[done].end
@@ -340,7 +290,6 @@ simd fn sort_sides(
   prove plan.has_runs(first, end, runs)
   low_mask = (u32(1) << range_bits) - 1
   for index, triangle in triangles {
-    invariant plan.is_filled(first, first + 3 * index, runs, tags, highs)
     invariant plan.has_cursors(first, first + 3 * index, runs, cursors)
 
     for slot in 0..3 {
@@ -356,13 +305,8 @@ simd fn sort_sides(
       at = cursor
       cursor = at + 1
       prove at == plan.spot(first, runs, s)
-      prove every earlier in first..s { plan.spot(first, runs, earlier) != at } by {
-        spots_differ(plan, first, end, runs, earlier, s)
-      }
-
       tags[at] = pack_tag(min(from, to) & low_mask, u32(index), u32(slot))
       highs[at] = max(from, to)
-      prove plan.has_tag(first, s, tags[at])
     }
   }
 
@@ -399,18 +343,6 @@ inline fn Sides.batch(self, chunk: Size, lane: Size) -> Batch {
   }
 
   (Run { start, end, place }, first) = (@runs[chunk][lane], 3 * size * chunk)
-  proof chunk_starts(@plan, chunk)
-  prove every i in 0..end - start {
-    @plan.describes(
-      @plan.member(lane, place + i),
-      @tags[first + start + i],
-      @highs[first + start + i],
-      u32(chunk * size),
-    )
-  } by {
-    run_has_its_members(self, chunk, lane, i)
-  }
-
   Batch {
     tags: @tags[first + start..first + end],
     highs: @highs[first + start..first + end],
@@ -508,12 +440,9 @@ simd fn Sides.match_by_hashing(self, range: Size, edit answers: [Corner]) -> Boo
     Batch { tags, highs, first_triangle, place } = @batch(chunk, 2 * range + 1)
     for i, tag in tags {
       invariant partners.size == place + i
-      invariant is_crossed_off(table.rising, built, partners)
-        and @plan.has_pairs(range, built, partners, answers)
 
       at = table.find(low_of(tag), highs[i], edit probes_left, built)
       if at < 0 or table.rising[at].corner == matched { return false }
-      prove every partner in partners { partner != at }
       answers[count + place + i] = replace(edit table.rising[at].corner, matched)
       answers[at] = facing_corner(tag, first_triangle)
       spec partners = partners + [at]
@@ -542,18 +471,13 @@ fn Sides.match_by_sorting(self, range: Size, edit answers: [Corner]) -> Problem?
   spec unsorted = listed
   listed.sort_by(side => (ends_of(side.edge), side.corner.rotate_left(2)))
   proof sorting_keeps_list(@plan, range, unsorted, listed)
-  prove is_grouped(listed)
 
   var problem: Problem? = none, start: Size = 0
   while start < listed.size {
-    invariant start <= listed.size and is_group_start(listed, start)
     invariant @plan.is_matched_up_to(listed, start, problem, answers)
 
     var end = start + 1
     while end < listed.size and ends_of(listed[end].edge) == ends_of(listed[start].edge) {
-      invariant start < end <= listed.size
-      invariant every i in start..end { ends_of(listed[i].edge) == ends_of(listed[start].edge) }
-
       end += 1
     }
 
@@ -588,13 +512,9 @@ fn Sides.list_range(self, range: Size) -> List<Side> {
 
     for chunk in 0..@runs.size {
       invariant listed.size == earlier + rank(@plan.lanes, lane, @plan.starts[chunk])
-      invariant every j, side in listed { side.place == j and @plan.lists(range, side) }
 
       batch = @batch(chunk, lane)
       for i, tag in batch.tags {
-        invariant listed.size == earlier + batch.place + i
-        invariant every j, side in listed { side.place == j and @plan.lists(range, side) }
-
         proof key_names_side(
           @plan,
           @plan.member(lane, batch.place + i),
@@ -609,7 +529,6 @@ fn Sides.list_range(self, range: Size) -> List<Side> {
         }
 
         corner = facing_corner(tag, batch.first_triangle)
-        prove faces(corner, @plan.member(lane, batch.place + i))
         listed.push(Side { edge, corner, place: listed.size })
       }
     }
@@ -629,7 +548,7 @@ fn Sides.store_answers(edit self, first_lane: Size, end_lane: Size, answers: [Co
   size = 3 * @grain.triangles_per_chunk
   (runs, lane_sizes, plan, held) = (@runs[..], @lane_sizes[..], @plan, @held)
   @held = after_storing(plan, held, first_lane, end_lane, answers)
-  spec (tags, stored, start_highs) = (@tags, @held, @highs)
+  spec (tags, stored) = (@tags, @held)
   @highs.parallel_chunks(size, (offset, edit highs) => {
     invariant every k in 0..runs.size {
       plan.is_chunk_sorted(
@@ -641,11 +560,9 @@ fn Sides.store_answers(edit self, first_lane: Size, end_lane: Size, answers: [Co
       )
     }
 
-    spec before = @highs
     chunk = offset / size
     proof chunk_starts(plan, chunk)
     prove plan.starts[chunk] == offset and plan.starts[chunk + 1] == offset + highs.size
-    prove plan.is_chunk_sorted(chunk, runs[chunk], tags, before, held)
     store_chunk(
       edit highs,
       runs[chunk],
@@ -657,25 +574,6 @@ fn Sides.store_answers(edit self, first_lane: Size, end_lane: Size, answers: [Co
       chunk,
       held,
     )
-    prove plan.is_chunk_sorted(chunk, runs[chunk], tags, @highs, stored)
-    prove every k in 0..runs.size {
-      if k != chunk {
-        plan.is_chunk_sorted(k, runs[k], tags, @highs, if k < chunk { stored } else { held })
-      }
-    } by {
-      chunk_starts(plan, k)
-      chunk_stays_sorted(
-        plan,
-        k,
-        runs[k],
-        runs[k],
-        tags,
-        tags,
-        before,
-        @highs,
-        if k < chunk { stored } else { held },
-      )
-    }
   })
 }
 
@@ -707,14 +605,7 @@ inline fn store_chunk(
       plan.holds(first, last, runs, highs, plan.stored(held, first_lane, lane, answers))
     }
 
-    proof total_steps(plan, first_lane, lane)
     Run { start, end, place } = runs[lane]
-    prove every s in first..last {
-      (start <= plan.spot(first, runs, s) < end) == (plan.lanes[s] == lane)
-    } by {
-      rank_grows(plan.lanes, plan.lanes[s], s, last)
-    }
-
     highs[start..end].copy_from(answers[lane_start + place..][..end - start])
     lane_start += lane_sizes[lane]
   }
@@ -738,7 +629,6 @@ fn Sides.into_opposites(take self) -> List<Corner> {
     prove all.plan.starts[k] == start and all.plan.starts[k + 1] == start + chunk.size
     answers = highs[start..start + chunk.size]
     proof tags_are_a_shuffle(all.plan, k, all.runs[k], all.tags, all.highs, all.held)
-    prove chunk == all.tags[start..start + chunk.size]
     unshuffle(edit chunk, answers, held_by(held, start, chunk.size))
   })
 
@@ -754,7 +644,6 @@ inline fn unshuffle(edit chunk: [Tag], answers: [Corner], wanted: ProofOnly<List
     }
 
     place = Int(tag & 0x3_ffff)
-    prove place - (place >> 2) == index_in_chunk(tag)
     chunk[place - (place >> 2)] = answers[i]
   }
 }

@@ -9,11 +9,7 @@ pub fn OppositeTable.all_vertices(self) -> List<[Vertex; 3]> {
   claim result == @triangles
 
   var all = List.filled(@triangle_count(), [u32(0); 3])
-  all.parallel_chunks(triangles_per_job, (start, edit job) => {
-    invariant every t in 0..min(start, all.size) { all[t] == @triangles[t] }
-
-    @fill_vertices(start, edit job)
-  })
+  all.parallel_chunks(triangles_per_job, (start, edit job) => @fill_vertices(start, edit job))
 
   all
 }
@@ -31,13 +27,9 @@ simd fn OppositeTable.fill_vertices(self, first: Size, edit job: [[Vertex; 3]]) 
   var ranks = [no_rank; 3 * triangles_per_batch]
   var searches = [Search { place: 0, next_link: 0, other_link: 0 }; 3 * triangles_per_batch]
   for start in 0..job.size by triangles_per_batch {
-    invariant every i in 0..min(start, job.size) { job[i] == @triangles[first + i] }
-
     edit batch = job[start..min(start + triangles_per_batch, job.size)]
     @find_vertices(first + start, edit ranks[..3 * batch.size], edit searches)
     for i, edit vertices in batch {
-      invariant every done in 0..i { batch[done] == @triangles[first + start + done] }
-
       vertices = [ranks[3 * i], ranks[3 * i + 1], ranks[3 * i + 2]]
     }
   }
@@ -56,9 +48,6 @@ inline fn OppositeTable.find_vertices(
   links = @links[3 * first..][..ranks.size]
   var count = 0
   for i in 0..ranks.size / 3 {
-    invariant 0 <= count <= searches.size
-      and @is_searching(first, ranks[..3 * i], searches[..count], true)
-
     own = links[3 * i..][..3]
     for slot in 0..3 {
       invariant 0 <= count <= searches.size
@@ -70,7 +59,6 @@ inline fn OppositeTable.find_vertices(
       if slot == 0 { least = min(least, u32(first + i)) }
       spec (old_ranks, old_searches) = (ranks[..3 * i + slot], searches[..count])
       search = Search { place: u32(3 * i + slot), next_link: ahead, other_link: back }
-      proof search_is_added(self, first, old_ranks, old_searches, least, search)
       ranks[3 * i + slot] = least
       searches[count] = search
       prove ranks[..3 * i + slot + 1] == old_ranks + [least]
@@ -116,9 +104,6 @@ inline fn OppositeTable.advance(
   var unfinished = 0
   for i in 0..searches.size {
     invariant 0 <= unfinished <= i and @are_ranks(_first, ranks)
-    invariant every search in searches[..unfinished] {
-      @is_search(_first, ranks.size, search, not is_ahead)
-    }
 
     invariant every later in i..searches.size { searches[later] == (old searches)[later] }
     invariant every place, rank in ranks {
@@ -131,10 +116,6 @@ inline fn OppositeTable.advance(
     prove @is_search(_first, ranks.size, searches[i], is_ahead)
     step = if is_ahead { @step_ahead(next_link) } else { @step_back(next_link) }
     link = step else first_signpost
-    proof {
-      unfold @ahead_of(first_signpost)
-      unfold @back_of(first_signpost)
-    }
 
     rank = if is_ahead { @rank_ahead(link) } else { @rank_back(link) }
     ranks[place] = rank

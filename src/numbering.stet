@@ -60,15 +60,10 @@ pub inline fn Numbering.new(vertex_count: Size, is_used: fn(Size) -> Bool) -> Nu
     }
 
     first = vertex
-    while vertex < vertex_count and is_used(vertex) {
-      invariant first <= vertex <= vertex_count and every each in first..vertex { is_used(each) }
-
-      vertex += 1
-    }
+    while vertex < vertex_count and is_used(vertex) { vertex += 1 }
 
     if vertex > first {
       run = Run { first: u32(first), last: u32(vertex - 1), first_triangle: count }
-      proof run_is_added(runs, vertices, run)
       runs.push(run)
       vertices = proof_only(vertices + vertices_in(run))
       count += u32(vertex - first)
@@ -78,7 +73,6 @@ pub inline fn Numbering.new(vertex_count: Size, is_used: fn(Size) -> Bool) -> Nu
     vertex += 1
   }
 
-  proof unfold are_runs_of(runs, vertices)
   unskipped = if runs.first() is some(run) and run.first == 0 { run.last + 1 } else { 0 }
   Numbering { runs, count, unskipped, vertices }
 }
@@ -90,20 +84,11 @@ spec fn vertices_in(run: Run) -> [Vertex] {
   range_list(run.first, run.last + 1).map(vertex => u32(vertex.clamp(0, 0xffff_ffff)))
 }
 
-proof fn run_is_added(runs: [Run], vertices: [Vertex], run: Run) {
-  require are_runs_of(runs, vertices), run.first <= run.last, run.first_triangle == vertices.size
-  claim are_runs_of(runs + [run], vertices + vertices_in(run))
-
-  unfold are_runs_of(runs, vertices)
-  unfold are_runs_of(runs + [run], vertices + vertices_in(run))
-}
-
 pub fn Numbering.vertex(self, triangle: Size) -> Vertex {
   require triangle < @count
   claim result == @vertices[triangle]
 
   if triangle < @unskipped { return u32(triangle) }
-  proof unfold are_runs_of(@runs, @vertices)
   run = @runs[@runs.partition_point(each => each.first_triangle <= triangle) - 1]
   run.first + u32(triangle - run.first_triangle)
 }
@@ -124,10 +109,8 @@ fn Numbering.search_runs(self, vertex: Vertex) -> u32? {
   claim @is_triangle_of(vertex, result)
 
   k = @runs.partition_point(each => each.last < vertex)
-  proof unfold are_runs_of(@runs, @vertices)
   spec start = start_of(@runs, @vertices, k)
   prove start == 0 or @vertices[start - 1] < vertex
-  prove k == @runs.size or @vertices[start] == @runs[k].first
   run = try @runs.get(k)
   if vertex < run.first { none } else { run.first_triangle + (vertex - run.first) }
 }

@@ -196,7 +196,6 @@ const no_rank = u32.max_value()
 inline fn OppositeTable.swing(self, corner: Corner) -> Corner {
   claim corner >> 30 < 3 and faces(result, turn(@opposites, side_of(corner)))
 
-  proof unfold turn(@opposites, side_of(corner))
   next(@opposite(triangle_of(corner), next_slot(slot_of(corner))))
 }
 
@@ -299,7 +298,6 @@ fn OppositeTable.far_vertex(self, corner: Corner, rank: u32) -> Vertex {
   (triangle, slot) = (triangle_of(corner), slot_of(corner))
   if @label(triangle, slot) is some(vertex) { return vertex }
   var ahead = @opposite(triangle, next_slot(slot)), back = @opposite(triangle, previous_slot(slot))
-  proof edges_meet(self, side_of(corner))
   loop {
     invariant @is_tip(ahead) and vertex_at(@triangles, after(side_of(ahead))) == wanted
     invariant @is_tip(back) and vertex_at(@triangles, after(after(side_of(back)))) == wanted
@@ -317,7 +315,6 @@ fn OppositeTable.far_vertex(self, corner: Corner, rank: u32) -> Vertex {
 inline fn OppositeTable.label(self, triangle: u32, slot: Slot) -> Vertex? {
   claim if result is some(vertex) { vertex == vertex_at(@triangles, 3 * triangle + slot) }
 
-  proof read_link(self, 3 * triangle + slot)
   if corner_at(triangle, slot) < @numbering.count { return @numbering.vertex(triangle) }
   link = @links[3 * Int(triangle) + slot]
   if link < first_signpost { none } else { @signposts[link - first_signpost].vertex }
@@ -350,8 +347,6 @@ pub inline fn OppositeTable.corners_around(self, vertex: Vertex) -> CornerRing {
   claim identical(result.owner, self) and result.remaining() == @ring_at(vertex)
 
   anchor = @numbering.triangle(vertex) else no_anchor
-  proof unfold turns(@opposites, 3 * anchor, 0)
-  proof unfold @ring_at(vertex)
   CornerRing { owner: self, anchor, upcoming: anchor }
 }
 

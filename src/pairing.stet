@@ -42,11 +42,7 @@ pub fn find_anchors(
         anchor == no_anchor or is_at(triangles, anchor, vertex) and search.found.has(anchor)
       }
 
-      spec earlier = search.found
       search.go_on(edit tips)
-      prove every anchor in anchors {
-        anchor == no_anchor or earlier.has(anchor) and search.found.has(anchor)
-      }
 
       not tips.is_empty()
     },
@@ -132,7 +128,6 @@ inline fn Search.take_batch(edit self, edit tips: List<Corner>) {
     (@head, @tail) = (0, @tail - @head)
   }
 
-  prove if (old self).is_orderly() { @is_orderly() }
   count = min(@tail - @head, batch_size)
   tips.extend(@queue[@head..@head + count])
   @queue.grow_to(@tail + 2 * count, 0)
@@ -225,10 +220,6 @@ simd fn pair_tips(
 
   new = found[..count]
   for i, (vertex, tip) in new {
-    invariant every each, anchor in anchors {
-      anchor == (old anchors)[each] or is_at(triangles, anchor, each) and tips.has(anchor)
-    }
-
     if i + lookahead < new.size { anchors.prefetch(new[i + lookahead].0) }
     anchors[vertex] = tip
   }

@@ -111,19 +111,6 @@ pub proof fn turn_keeps_vertex(triangles: [[Vertex; 3]], opposites: [Corner], co
   claim 0 <= following < opposites.size
   claim vertex_at(triangles, following) == vertex_at(triangles, corner)
   claim vertex_at(triangles, after(following)) == vertex_at(triangles, after(after(corner)))
-
-  unfold turn(opposites, corner)
-}
-
-proof fn turn_is_one_to_one(triangles: [[Vertex; 3]], opposites: [Corner], a: Int, b: Int) {
-  require is_linked(sides_of(triangles), opposites),
-    0 <= a < opposites.size,
-    0 <= b < opposites.size
-  claim if turn(opposites, a) == turn(opposites, b) { a == b }
-
-  unfold turn(opposites, a)
-  unfold turn(opposites, b)
-  unfold is_unique(sides_of(triangles), after(a))
 }
 
 pub proof fn turns_step(triangles: [[Vertex; 3]], opposites: [Corner], corner: Int, count: Int) {
@@ -136,12 +123,7 @@ pub proof fn turns_step(triangles: [[Vertex; 3]], opposites: [Corner], corner: I
   claim turns(opposites, corner, count + 1) == turn(opposites, reached)
   claim count > 0 or reached == corner
 
-  unfold turns(opposites, corner, count + 1)
-  unfold turns(opposites, corner, count)
-  if count > 0 {
-    turns_step(triangles, opposites, corner, count - 1)
-    turn_keeps_vertex(triangles, opposites, turns(opposites, corner, count - 1))
-  }
+  if count > 0 { turns_step(triangles, opposites, corner, count - 1) }
 }
 
 // The first corner that a walk meets again is the one that it started from.
@@ -151,17 +133,10 @@ proof fn turns_differ(triangles: [[Vertex; 3]], opposites: [Corner], corner: Int
   decreases i
   claim turns(opposites, corner, i) != turns(opposites, corner, j)
 
-  turns_step(triangles, opposites, corner, i)
   if i > 0 {
     turns_differ(triangles, opposites, corner, i - 1, j - 1)
     turns_step(triangles, opposites, corner, i - 1)
     turns_step(triangles, opposites, corner, j - 1)
-    turn_is_one_to_one(
-      triangles,
-      opposites,
-      turns(opposites, corner, i - 1),
-      turns(opposites, corner, j - 1),
-    )
   }
 }
 
@@ -197,9 +172,6 @@ pub proof fn ring_is_long(triangles: [[Vertex; 3]], opposites: [Corner], corner:
   claim ring_size(opposites, corner) > 1
 
   unfold is_unique(sides_of(triangles), corner)
-  prove sides_of(triangles)[corner].from != sides_of(triangles)[corner].to
-  turn_keeps_vertex(triangles, opposites, corner)
-  turns_step(triangles, opposites, corner, 0)
 }
 
 pub proof fn totals_join(opposites: [Corner], start: Int, middle: Int, end: Int) {
@@ -208,11 +180,7 @@ pub proof fn totals_join(opposites: [Corner], start: Int, middle: Int, end: Int)
   claim ring_total(opposites, start, end)
     == ring_total(opposites, start, middle) + ring_total(opposites, middle, end)
 
-  unfold ring_total(opposites, middle, end)
-  if middle < end {
-    unfold ring_total(opposites, start, end)
-    totals_join(opposites, start, middle, end - 1)
-  }
+  if middle < end { totals_join(opposites, start, middle, end - 1) }
 }
 
 spec fn first_rings(opposites: [Corner], count: Int) -> [Int] {
@@ -250,7 +218,6 @@ proof fn rings_are_apart(triangles: [[Vertex; 3]], opposites: [Corner], count: I
       and vertex_at(triangles, corner) <= triangles[count - 1][0]
   }
 
-  unfold first_rings(opposites, count)
   if count > 0 {
     rings_are_apart(triangles, opposites, count - 1)
     ring_closes(triangles, opposites, 3 * (count - 1))
@@ -265,7 +232,6 @@ pub proof fn rings_cover(triangles: [[Vertex; 3]], opposites: [Corner], count: I
 
   rings_are_apart(triangles, opposites, count)
   pigeonhole_in_range(first_rings(opposites, count), corner => corner, 0, opposites.size)
-  unfold are_whole_rings(opposites, count)
 }
 
 pub proof fn corner_has_anchor(
@@ -280,7 +246,6 @@ pub proof fn corner_has_anchor(
     triangles[t][0] == vertex_at(triangles, corner) and ring_of(opposites, 3 * t).has(corner)
   }
 
-  unfold are_whole_rings(opposites, count)
   prove every t in 0..count {
     if ring_of(opposites, 3 * t).has(corner) { triangles[t][0] == vertex_at(triangles, corner) }
   } by {
@@ -318,7 +283,6 @@ pub proof fn anchor_has_whole_ring(
     vertex_at(triangles, after(after(corner)))
       == vertex_at(triangles, after(ring[if i + 1 < ring.size { i + 1 } else { 0 }]))
   } by {
-    turns_step(triangles, opposites, 3 * t, 0)
     turns_step(triangles, opposites, 3 * t, i)
     turn_keeps_vertex(triangles, opposites, corner)
   }
@@ -331,5 +295,4 @@ proof fn vertices_differ(triangles: [[Vertex; 3]], opposites: [Corner], corner: 
   claim vertex_at(triangles, after(after(corner))) != vertex_at(triangles, corner)
 
   unfold is_unique(sides_of(triangles), after(corner))
-  unfold is_unique(sides_of(triangles), after(after(corner)))
 }

@@ -59,10 +59,7 @@ pub fn grow_face(
   bands = Bands.new(limit)
   verdicts = Verdicts.new(bands, links.kept_grade_bits())
   click = Click { links, positions, limit, bands, verdicts, clicked: u32(clicked) }
-  if click.normal(click.facet_at(u32(clicked))) is none {
-    prove every beyond: Int { judge.stops(Int(clicked), beyond) }
-    return [clicked]
-  }
+  if click.normal(click.facet_at(u32(clicked))) is none { return [clicked] }
 
   var reached = Bits.new(links.triangle_count())
   reached.add(u32(clicked))
@@ -95,7 +92,6 @@ fn Click.normal(self, facet: Facet) -> Vec3<F64>? {
   proved require @is_facet(facet)
   claim identical(result, @judge().normal(facet.triangle))
 
-  proof unfold @judge().normal(facet.triangle)
   [a, b, c] = facet.vertices
   unit_normal(@positions[a], @positions[b], @positions[c])
 }
@@ -110,7 +106,6 @@ fn Click.normal_inside(self, facet: Facet) -> Vec3<F64> {
 inline fn Click.allows(self, inside: Vec3<F64>, beyond: Vec3<F64>) -> Bool {
   claim result == @judge().allows(inside, beyond)
 
-  proof unfold @judge().allows(inside, beyond)
   @limit.allows(inside, beyond)
 }
 
@@ -120,8 +115,6 @@ simd fn Search.spread(edit self, click: Click) {
 
   var buffer = List<u32>()
   while @done < @face.size {
-    invariant @is_growing(click) and click.is_spread(@reached, @face, @done)
-
     (done, count) = (@done, min(@face.size - @done, batch_size))
     buffer.grow_to(3 * count, 0)
     spec before = self
@@ -149,9 +142,6 @@ simd fn Click.find_exits(self, edit batch: [Triangle], edit exits: [u32]) -> Siz
   var count = 0
   for i in 0..batch.size {
     invariant 0 <= count <= exits.size and @are_exits((old batch)[..i], exits[..count])
-    invariant every j, entry in old batch {
-      u32(batch[j]) == if j < i { triangle_of(u32(entry)) } else { u32(entry) }
-    }
 
     if i + lookahead < batch.size { @links.prefetch(u32(batch[i + lookahead])) }
     entry = u32(batch[i])
@@ -167,8 +157,6 @@ simd fn Click.find_exits(self, edit batch: [Triangle], edit exits: [u32]) -> Siz
     }
 
     prove exits[..count] == earlier + @exits_from(entry)
-    prove (old batch)[..i + 1] == (old batch)[..i] + [Triangle(entry)]
-    proof exits_are_added(self, (old batch)[..i], earlier, Triangle(entry))
   }
 
   count
@@ -205,11 +193,7 @@ inline fn Search.cross(edit self, click: Click, edit exits: [u32]) {
   claim every link in old exits { click.is_crossed(@reached, link) }
 
   clicked = click.clicked
-  for i, edit exit in exits {
-    invariant every j, link in old exits {
-      exits[j] == if j < i { click.entrance_by(link) } else { link }
-    }
-
+  for edit exit in exits {
     exit = if click.verdicts.may_pass(exit) { click.links.corner_in(exit) } else { clicked }
   }
 
@@ -243,7 +227,6 @@ inline fn Click.stop_sharp_exits(self, reached: Bits, edit exits: [u32]) -> List
   }
 
   for k, (i, crossing) in doubts {
-    invariant every (_, entrance) in entrances { @is_entrance(reached, entrance) }
     invariant every later in k..doubts.size {
       exits[doubts[later].0] == (old exits)[doubts[later].0]
     }
@@ -306,9 +289,6 @@ simd fn Click.measure(self, exits: [u32], edit doubts: [(Size, Crossing)]) {
 
   for (i, _) in doubts { @links.prefetch(exits[i]) }
   pairs = doubts.map(((i, _)) => @facets_beside(exits[i]))
-  prove every k, (i, _) in doubts {
-    i < exits.size and @are_beside(exits[i], pairs[k].0, pairs[k].1)
-  }
 
   for k, (inside, beyond) in pairs {
     invariant every j, (i, crossing) in doubts {
@@ -373,8 +353,6 @@ fn Search.cross_slivers(edit self, click: Click, entrance: Corner) {
 
     places = neighbor.vertices.map(vertex => sign * F64(click.positions[vertex].component(axis)))
     for corner in 0..3 {
-      invariant every each in pending { click.leads_on(facet.triangle, each.facet) }
-
       low = max(stretch.low, places[(corner + 1) % 3])
       high = min(stretch.high, places[(corner + 2) % 3])
       if low < high { pending.push(Stretch { facet: neighbor, corner, low, high }) }
@@ -388,11 +366,8 @@ fn Search.reach(edit self, _click: Click, _from: u32, triangle: u32) {
     _click.judge().measures_smooth(_from, triangle)
   claim @is_growing(_click) and @extends(old self)
 
-  prove _click.judge().joins(_from, triangle)
   if @reached.add(triangle) == 1 {
     @face.push(Triangle(triangle | no_way_back))
     proof face_grows(_click, old self, self, [triangle | no_way_back])
-  } else {
-    proof face_grows(_click, old self, self, [])
-  }
+  } else {}
 }

@@ -74,9 +74,6 @@ pub proof fn rotation_keeps_grade(
 ) {
   require is_rotation(new_a, a), is_rotation(new_b, b), has_grade(positions, a, b, grade)
   claim has_grade(positions, new_a, new_b, grade)
-
-  unfold has_grade(positions, a, b, grade)
-  unfold has_grade(positions, new_a, new_b, grade)
 }
 
 // Each side has the grade between its own triangle and its opposite's.
@@ -114,19 +111,8 @@ pub fn grade_edges(
 
   var grades = List.filled(opposites.size, Grade(0))
   grades.parallel_chunks(3 * triangles_per_job, (start, edit job) => {
-    invariant every s in 0..min(start, grades.size) {
-      is_compared(normals, s / 3, opposites[s], grades[s])
-    }
-
-    prove start % 3 == 0
     compare_normals(normals, start / 3, opposites[start..start + job.size], edit job)
   })
-
-  prove every s, grade in grades {
-    has_grade(positions, triangles[s / 3], triangles[triangle_of(opposites[s])], grade)
-  } by {
-    unfold has_grade(positions, triangles[s / 3], triangles[triangle_of(opposites[s])], grade)
-  }
 
   grades
 }
@@ -247,9 +233,6 @@ simd fn compare_normals(
   var near = [u32(0); 3 * batch_size], far = [u32(0); 3 * batch_size]
   for start in 0..opposites.size by 3 * batch_size {
     invariant start % 3 == 0
-    invariant every s in 0..min(start, grades.size) {
-      is_compared(normals, first_triangle + s / 3, opposites[s], grades[s])
-    }
 
     count = min(opposites.size - start, 3 * batch_size)
     for k, normal in normals[first_triangle + start / 3..][..count / 3] {
@@ -270,19 +253,7 @@ simd fn compare_normals(
     }
 
     edit batch = grades[start..start + count]
-    for k in 0..count {
-      invariant every done in 0..k { batch[done] == grade_for(near[done], far[done]) }
-
-      proof unfold grade_for(near[k], far[k])
-      batch[k] = grade_between(near[k], far[k])
-    }
-
-    prove every s in start..start + count {
-      is_compared(normals, first_triangle + s / 3, opposites[s], grades[s])
-    } by {
-      prove s / 3 == start / 3 + (s - start) / 3
-      prove grades[s] == grade_for(near[s - start], far[s - start])
-    }
+    for k in 0..count { batch[k] = grade_between(near[k], far[k]) }
   }
 }
 
@@ -344,7 +315,7 @@ pub fn Verdicts.new(bands: Bands, kept_bits: Int) -> Verdicts {
   smooth = bits_below(bands.smooth_count.round_down(band))
   sharp = bits_below(Int(ungraded).round_down(band)) & ~bits_below(bands.first_sharp.round_up(band))
   verdicts = Verdicts { passable: ~sharp, unsure: ~(sharp | smooth) }
-  prove every bits in 0..32 { verdicts.is_right(bands, band, bits) } by { cases kept_bits }
+  prove every bits in 0..32 { verdicts.is_right(bands, band, bits) }
   verdicts
 }
 
@@ -386,10 +357,7 @@ pub proof fn verdict_suits_grade(
     bands.are_smooth(positions, a, b)
   }
 
-  prove grade <= ungraded by { unfold has_grade(positions, a, b, grade) }
   prove verdicts.is_right(bands, 1 << (grade_bits - kept_bits), (link >> grade_shift) & 31)
-
-  cases kept_bits
 }
 
 fn squared(distance: F64) -> Int {

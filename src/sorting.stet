@@ -206,15 +206,8 @@ simd fn rename(edit corners: [Corner], destinations: [Corner], grades: [Grade], 
     corners[i] = moved(destinations, corners[i])
   }
 
-  spec moved_corners = corners
   for i, edit corner in corners {
-    invariant every j in 0..corners.size {
-      corners[j]
-        == if j < i { link_of(moved_corners[j], grades[j], corner_mask) } else { moved_corners[j] }
-    }
-
     corner |= u32((u64(grades[i]) << grade_shift) & u64(~corner_mask))
-    prove corner == link_of(moved_corners[i], grades[i], corner_mask)
   }
 }
 
@@ -240,15 +233,10 @@ simd fn find_unpaired(all_destinations: [Corner], anchors: [Corner], job: Size) 
   spec first = job * triangles_per_job
   prove every t, destination in destinations {
     (triangle_of(destination) >= paired_count) == not is_paired(anchors, first + t)
-  } by {
-    prove is_destination(anchors, first + t, all_destinations[first + t])
   }
 
   var masks = List.filled(destinations.size.ceil_div(64), u64(0)), count = 0
   for i, edit mask in masks {
-    invariant count
-      == unpaired_before(anchors, first + min(64 * i, destinations.size))
-        - unpaired_before(anchors, first)
     invariant every done in 0..i {
       is_mask(anchors, first + 64 * done, first + destinations.size, masks[done])
     }
@@ -283,13 +271,7 @@ fn find_destinations(triangle_count: Size, anchors: [Corner]) -> List<Corner> {
   var destinations = List.filled(triangle_count, u32(0))
   destinations.parallel_chunks(
     max(triangle_count.ceil_div(4), triangles_per_job),
-    (start, edit part) => {
-      invariant every t in 0..min(start, destinations.size) {
-        is_destination(anchors, t, destinations[t])
-      }
-
-      decide_part(u32(start), edit part, anchors, triangle_count)
-    },
+    (start, edit part) => { decide_part(u32(start), edit part, anchors, triangle_count) },
   )
 
   destinations
@@ -307,11 +289,9 @@ simd fn decide_part(start: u32, edit part: [Corner], anchors: [Corner], _triangl
   var paired_earlier = 0, own = [u32(0); 256]
   for first in 0..anchors.size by 256 {
     invariant paired_earlier == paired_before(anchors[..min(first, anchors.size)], start)
-    invariant is_decided(anchors, start, part, min(first, anchors.size))
 
     batch = anchors[first..min(first + 256, anchors.size)]
     var count = 0
-    prove anchors[..first + batch.size] == anchors[..first] + batch
     paired_earlier += batch.count(anchor => triangle_of(anchor) < start)
     for i, anchor in batch {
       invariant 0 <= count <= i and is_selection(batch, start, size, own[..count], i)
@@ -326,16 +306,11 @@ simd fn decide_part(start: u32, edit part: [Corner], anchors: [Corner], _triangl
       invariant every done in own[..k] { part[triangle_of(batch[done]) - start] != undecided }
 
       anchor = batch[i]
-      prove is_paired(anchors, triangle_of(anchor))
       part[triangle_of(anchor) - start] = corner_at(u32(first + i), first_slots[slot_of(anchor)])
-      prove is_destination(anchors, triangle_of(anchor), part[triangle_of(anchor) - start])
     }
-
-    prove is_decided(anchors, start, part, first + batch.size)
   }
 
   spec decided = part
-  prove is_decided(anchors, start, decided, anchors.size)
   prove every i, destination in decided {
     (destination == undecided) == not is_paired(anchors, start + i)
   }
@@ -347,11 +322,7 @@ simd fn decide_part(start: u32, edit part: [Corner], anchors: [Corner], _triangl
   var free = u32(anchors.size + start - paired_earlier)
   for i, edit destination in part {
     invariant free == anchors.size + unpaired_before(anchors, start + i)
-    invariant every done in 0..i { is_destination(anchors, start + done, part[done]) }
-    invariant every later in i..part.size { part[later] == decided[later] }
 
-    proof unpaired_steps(anchors, start + i)
-    proof triangles_add_up(anchors, _triangle_count, start + i + 1)
     is_free = destination == undecided
     destination = destination ^ ((u32(0) -% u32(is_free)) & ~free)
     prove destination == if is_free { free } else { decided[i] }
@@ -364,8 +335,6 @@ simd fn copy_paired(opposites: [Corner], anchors: [Corner], edit sorted: [u32]) 
   claim every i, anchor in anchors { is_row(opposites, anchor, sorted, i) }
 
   for i, anchor in anchors {
-    invariant every done in 0..i { is_row(opposites, anchors[done], sorted, done) }
-
     if anchors.get(i + lookahead) is some(upcoming) {
       prefetch_row(opposites, triangle_of(upcoming))
     }
@@ -399,33 +368,16 @@ simd fn copy_unpaired(
     var left = mask
     spec var passed = 0
     while left != 0 {
-      invariant 0 <= passed <= 64
-        and base + passed <= end
-        and is_left(_anchors, base, passed, end, left)
       invariant count
         == unpaired_before(_anchors, base + passed) - unpaired_before(_anchors, _first)
       invariant has_unpaired_rows(opposites, _anchors, _first, base + passed, sorted)
 
       proof lowest_is_next(_anchors, base, passed, end, left)
       first = 3 * (64 * i + left.trailing_zeros())
-      spec before = sorted
       sorted.chunk(count, 3).copy_from(opposites[first..first + 3])
-      proof row_is_added(
-        opposites,
-        _anchors,
-        _first,
-        base + passed,
-        base + left.trailing_zeros(),
-        before,
-        sorted,
-      )
       count += 1
       spec passed = left.trailing_zeros() + 1
       left &= left - 1
-    }
-
-    prove every t in base + passed..min(base + 64, end) { is_paired(_anchors, t) } by {
-      prove not has_bit(left, t - base)
     }
 
     proof all_paired(_anchors, base + passed, min(base + 64, end))

@@ -12,11 +12,6 @@ spec fn Plan.total(self, first_lane: Int, end_lane: Int) -> Int {
   if end_lane <= first_lane { 0 } else { @total(first_lane, end_lane - 1) + @count(end_lane - 1) }
 }
 
-proof fn total_steps(plan: Plan, first_lane: Int, lane: Int) {
-  require first_lane <= lane
-  claim plan.total(first_lane, lane + 1) == plan.total(first_lane, lane) + plan.count(lane)
-}
-
 spec fn Plan.is_settled_in_wave(
   self,
   first: Int,
@@ -107,7 +102,6 @@ proof fn wave_is_matched(
     }
   } by {
     i = plan.lanes[s] / 2 - first
-    total_steps(plan, 2 * first, 2 * (first + i))
     prove plan.is_settled_in_wave(first, i, problems[i], answers)
   }
 }
@@ -153,8 +147,6 @@ proof fn tags_are_a_shuffle(
   pigeonhole_in_range(spots, spot => spot, 0, end - first)
   prove every place in 0..end - first {
     any tag in tags[first..end] { index_in_chunk(tag) == place }
-  } by {
-    prove index_in_chunk(tags[first..end][plan.spot(first, runs, first + place)]) == place
   }
 }
 

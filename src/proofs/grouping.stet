@@ -119,9 +119,6 @@ proof fn judge_group(plan: Plan, range: Int, listed: [Side], start: Int, end: In
     if have_same_ends(plan.sides[s], first.edge) {
       any i in start..end { side_of(listed[i].corner) == s }
     }
-  } by {
-    unfold plan.is_covered(range, listed)
-    prove plan.lanes[s] / 2 == plan.lanes[a] / 2
   }
 
   if end == start + 1 { prove is_lone(plan.sides, a) }
@@ -130,7 +127,6 @@ proof fn judge_group(plan: Plan, range: Int, listed: [Side], start: Int, end: In
     prove a != b
       and have_same_ends(plan.sides[b], first.edge)
       and have_same_ends(plan.sides[a], first.edge)
-    if listed[start + 1].edge == first.edge { prove not is_unique(plan.sides, a) }
     if end > start + 2 {
       c = side_of(listed[start + 2].corner)
       prove c != a and c != b and have_same_ends(plan.sides[c], first.edge)
@@ -147,6 +143,4 @@ proof fn list_settles_range(
 ) {
   require plan.is_list(range, listed), plan.is_matched_up_to(listed, listed.size, problem, answers)
   claim plan.is_settled(range, problem, answers)
-
-  unfold plan.is_covered(range, listed)
 }

@@ -75,8 +75,6 @@ proof fn chunk_starts(plan: Plan, k: Int) {
   claim plan.starts[k] == 3 * plan.chunk_size * k and plan.starts[k] < plan.sides.size
   claim plan.starts[k + 1] == min(plan.starts[k] + 3 * plan.chunk_size, plan.sides.size)
   claim every earlier in 0..k { plan.starts[earlier + 1] <= plan.starts[k] }
-
-  unfold plan.has_starts()
 }
 
 // These make proof-only values for functions that can't, because they have steps in closures.
@@ -105,8 +103,6 @@ proof fn chunk_has_its_sides(triangles: [[Vertex; 3]], grain: Grain, k: Int) {
   claim plan.has_chunk(plan.starts[k], chunk)
   claim plan.starts[k] == k * (3 * size) and plan.starts[k + 1] == plan.starts[k] + 3 * chunk.size
   claim every earlier in 0..k { plan.starts[earlier + 1] <= plan.starts[k] }
-
-  chunk_starts(plan, k)
 }
 
 // How many of the sides before `end` are in this lane.
@@ -139,10 +135,7 @@ proof fn rank_grows(lanes: [Int], lane: Int, start: Int, end: Int) {
     rank(lanes, lane, start) < rank(lanes, lane, end)
   }
 
-  if start < end {
-    unfold rank(lanes, lane, end)
-    rank_grows(lanes, lane, start, end - 1)
-  }
+  if start < end { rank_grows(lanes, lane, start, end - 1) }
 }
 
 // The side's place in its chunk, from its tag.
@@ -197,15 +190,6 @@ spec fn Plan.has_cursors(self, first: Int, s: Int, runs: [Run], cursors: [Int]) 
   }
 }
 
-proof fn spots_differ(plan: Plan, first: Int, end: Int, runs: [Run], a: Int, b: Int) {
-  require 0 <= first <= a < b < end <= plan.lanes.size, plan.has_runs(first, end, runs)
-  require 0 <= plan.lanes[b] < runs.size
-  claim plan.spot(first, runs, a) != plan.spot(first, runs, b)
-
-  rank_grows(plan.lanes, plan.lanes[a], a, end)
-  rank_grows(plan.lanes, plan.lanes[b], b, end)
-}
-
 // Each side of chunk k has its tag and its value in its spot.
 spec fn Plan.is_chunk_sorted(
   self,
@@ -235,31 +219,6 @@ spec fn Plan.has_places(self, k: Int, runs: [Run]) -> Bool {
 spec fn have_same_bounds(a: [Run], b: [Run]) -> Bool {
   a.size == b.size and every lane in 0..a.size {
     a[lane].start == b[lane].start and a[lane].end == b[lane].end
-  }
-}
-
-proof fn chunk_stays_sorted(
-  plan: Plan,
-  k: Int,
-  old_runs: [Run],
-  runs: [Run],
-  old_tags: [Tag],
-  tags: [Tag],
-  old_highs: [u32],
-  highs: [u32],
-  held: [u32],
-) {
-  require plan.is_chunk_sorted(k, old_runs, old_tags, old_highs, held),
-    have_same_bounds(runs, old_runs)
-  require tags.size == highs.size == old_tags.size
-  require every at in plan.starts[k]..plan.starts[k + 1] {
-    tags[at] == old_tags[at] and highs[at] == old_highs[at]
-  }
-
-  claim plan.is_chunk_sorted(k, runs, tags, highs, held)
-
-  prove every s in plan.starts[k]..plan.starts[k + 1] {
-    plan.spot(plan.starts[k], runs, s) == plan.spot(plan.starts[k], old_runs, s)
   }
 }
 

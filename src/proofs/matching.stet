@@ -51,33 +51,6 @@ spec fn Plan.describes(self, s: Int, tag: Tag, high: u32, first_triangle: u32) -
     and 3 * first_triangle + index_in_chunk(tag) == s
 }
 
-proof fn run_has_its_members(all: Sides, chunk: Int, lane: Int, i: Int) {
-  require all.is_laid_out(), 0 <= chunk < all.runs.size, 0 <= lane < all.lane_sizes.size
-  require all.plan.awaits(lane / 2, all.held)
-
-  spec run = all.runs[chunk][lane]
-
-  require 0 <= i < run.end - run.start
-
-  spec at = all.plan.starts[chunk] + run.start + i
-  claim at < all.tags.size and 0 <= chunk * all.plan.chunk_size < 1 << 30
-  claim all.plan.describes(
-    all.plan.member(lane, run.place + i),
-    all.tags[at],
-    all.highs[at],
-    u32(chunk * all.plan.chunk_size),
-  )
-
-  s = all.plan.member(lane, run.place + i)
-  chunk_starts(all.plan, chunk)
-  prove all.plan.is_chunk_sorted(chunk, all.runs[chunk], all.tags, all.highs, all.held)
-  prove run.place + i
-    < rank(all.plan.lanes, lane, all.plan.starts[chunk + 1])
-    <= all.plan.count(lane)
-  prove all.plan.starts[chunk] <= s < all.plan.starts[chunk + 1]
-  prove all.plan.spot(all.plan.starts[chunk], all.runs[chunk], s) == run.start + i
-}
-
 // Where a side's answer goes among its range's.
 spec fn Plan.place(self, s: Int) -> Int {
   lane = @lanes.get(s) else return -1
@@ -175,8 +148,6 @@ proof fn key_names_side(plan: Plan, s: Int, low: u32, high: u32) {
   } else {
     plan.sides[s].from == high and plan.sides[s].to == lowest
   }
-
-  cases plan.range_bits
 }
 
 // There are as many rising sides as falling ones, so each has been taken, and is the only one with
@@ -194,7 +165,6 @@ proof fn pairs_answer_range(
   claim plan.is_answered(range, answers)
 
   pigeonhole_in_range(partners, at => at, 0, built.size)
-  prove every at in 0..built.size { is_latest(built, at) }
   prove every j in 0..built.size { plan.is_pair_answered(range, j, partners[j], answers) } by {
     pair_is_answered(plan, range, built, partners, answers, j)
   }
@@ -204,12 +174,9 @@ proof fn pairs_answer_range(
       0 <= plan.place(s) < answers.size and is_opposite(plan.sides, s, answers[plan.place(s)])
     }
   } by {
-    side_is_member(plan, s)
     j = rank(plan.lanes, plan.lanes[s], s)
     if plan.lanes[s] == 2 * range {
       prove any at in partners { at == j }
-    } else {
-      prove plan.is_pair_answered(range, j, partners[j], answers)
     }
   }
 }
@@ -243,21 +210,11 @@ proof fn pair_is_answered(
     if plan.sides[other] == plan.sides[up] { other == up }
   } by {
     side_is_member(plan, other)
-    prove plan.lanes[other] == 2 * range
-    prove plan.has_key(
-      other,
-      built[rank(plan.lanes, 2 * range, other)].low,
-      built[rank(plan.lanes, 2 * range, other)].high,
-    )
   }
 
   prove every other in 0..plan.sides.size {
     if plan.sides[other] == plan.sides[down] { other == down }
   } by {
     side_is_member(plan, other)
-    prove plan.lanes[other] == 2 * range + 1
-    prove partners[rank(plan.lanes, 2 * range + 1, other)] == at
   }
-
-  prove is_unique(plan.sides, up) and is_unique(plan.sides, down)
 }

@@ -70,6 +70,5 @@ proof fn spokes_cover(triangles: [[Vertex; 3]], center: Vertex, ring: [Int]) {
   } by {
     corner = 3 * t + if vertices[0] == center { 0 } else if vertices[1] == center { 1 } else { 2 }
     prove vertex_at(triangles, corner) == center and ring.has(corner)
-    if ring.find(corner) is some(i) { prove Int(spokes[i].triangle) == t }
   }
 }

@@ -168,7 +168,6 @@ proof fn opposites_are_neighbors(click: Click, s: Int) {
   claim side_of(click.links.opposites[side_of(across)]) == s and click.behind(across) == s / 3
 
   unfold click.judge().are_neighbors(s / 3, triangle_of(across))
-  unfold is_unique(sides_of(click.links.triangles), s)
 }
 
 proof fn neighbors_are_opposite(click: Click, a: Int, b: Int) {
@@ -183,18 +182,11 @@ proof fn neighbors_are_opposite(click: Click, a: Int, b: Int) {
         triangle_of(click.links.opposites[3 * a + slot]) == b
       }
     }
-  } by {
-    prove is_opposite(sides, 3 * b + other, click.links.opposites[3 * b + other])
-    unfold is_unique(sides, 3 * b + other)
   }
 
-  unfold click.judge().are_neighbors(a, b)
   prove sides[3 * a].from == click.links.triangles[a][1]
     and sides[3 * a + 1].from == click.links.triangles[a][2]
     and sides[3 * a + 2].from == click.links.triangles[a][0]
-  prove sides[3 * b].from == click.links.triangles[b][1]
-    and sides[3 * b + 1].from == click.links.triangles[b][2]
-    and sides[3 * b + 2].from == click.links.triangles[b][0]
 }
 
 proof fn stretch_touches(click: Click, start: u32, facet: Facet, slot: Slot) {
@@ -203,7 +195,6 @@ proof fn stretch_touches(click: Click, start: u32, facet: Facet, slot: Slot) {
   spec beyond = triangle_of(click.links.opposites[3 * facet.triangle + slot])
   claim click.judge().touches(start, beyond)
 
-  opposites_are_neighbors(click, 3 * facet.triangle + slot)
   if facet.triangle == start {
     neighbors_touch(click.judge(), start, beyond)
   } else {
@@ -219,8 +210,6 @@ proof fn exit_has_verdict(click: Click, reached: Bits, link: u32) {
   s = click.side_with(link)
   opposites_are_neighbors(click, s)
   verdict_suits_link(click.links, click.positions, click.verdicts, click.bands, s)
-  unfold click.judge().joins(s / 3, click.target(link))
-  unfold click.judge().stops(s / 3, click.target(link))
 }
 
 proof fn measured_exit_is_vetted(click: Click, reached: Bits, link: u32, crossing: Crossing) {
@@ -262,7 +251,6 @@ proof fn face_grows(click: Click, before: Search, after: Search, added: [Corner]
 
   claim click.is_growing(after.reached, after.face, done) and after.extends(before)
 
-  unfold click.is_face(before.reached, before.face, done)
   prove every i in before.face.size..after.face.size {
     u32(after.face[i]) == added[i - before.face.size]
   }
@@ -279,8 +267,6 @@ proof fn face_grows(click: Click, before: Search, after: Search, added: [Corner]
       click.judge().joins(triangle_in(after.face[earlier]), triangle_in(after.face[i]))
     }
   }
-
-  unfold click.is_face(after.reached, after.face, done)
 }
 
 // The links of a queued triangle, apart from the way back.
@@ -302,11 +288,6 @@ spec fn Click.are_exits(self, batch: [Triangle], exits: [u32]) -> Bool {
     and every entry in batch {
       every link in @exits_from(u32(entry)) { exits.has(link) }
     }
-}
-
-proof fn exits_are_added(click: Click, batch: [Triangle], exits: [u32], entry: Triangle) {
-  require click.are_exits(batch, exits)
-  claim click.are_exits(batch + [entry], exits + click.exits_from(u32(entry)))
 }
 
 proof fn side_has_link(click: Click, s: Int) {
@@ -337,11 +318,8 @@ proof fn batch_is_taken(
   claim click.is_growing(before.reached, face, done + count)
   claim every link in exits { click.is_exit(before.reached, link) }
 
-  unfold click.is_face(before.reached, before.face, done)
   prove every i, entry in before.face { triangle_in(face[i]) == triangle_in(entry) }
-  prove click.is_face(before.reached, face, done + count) by {
-    unfold click.is_face(before.reached, face, done + count)
-  }
+  prove click.is_face(before.reached, face, done + count)
 
   prove every entry in before.face {
     every link in click.exits_from(u32(entry)) { click.is_exit(before.reached, link) }
@@ -396,7 +374,6 @@ proof fn search_found_face(click: Click, search: Search) {
   claim u32(search.face[0]) == click.clicked and search.face.all_distinct(triangle => triangle)
   claim click.judge().is_smooth_face(face) and click.judge().is_whole_face(face)
 
-  unfold click.is_face(search.reached, search.face, search.face.size)
   prove every i, entry in search.face { face[i] == triangle_in(entry) }
   prove every inside in face {
     every beyond in 0..click.links.triangles.size {

@@ -63,10 +63,7 @@ proof fn unpaired_grows(anchors: [Corner], start: Int, end: Int) {
     unpaired_before(anchors, start) < unpaired_before(anchors, end)
   }
 
-  if start < end {
-    unpaired_steps(anchors, end - 1)
-    unpaired_grows(anchors, start, end - 1)
-  }
+  if start < end { unpaired_grows(anchors, start, end - 1) }
 }
 
 proof fn all_paired(anchors: [Corner], start: Int, end: Int) {
@@ -74,24 +71,7 @@ proof fn all_paired(anchors: [Corner], start: Int, end: Int) {
   decreases end
   claim unpaired_before(anchors, start) == unpaired_before(anchors, end)
 
-  if start < end {
-    unpaired_steps(anchors, end - 1)
-    all_paired(anchors, start, end - 1)
-  }
-}
-
-proof fn paired_steps(anchors: [Corner], t: Int) {
-  require anchors.all_distinct(anchor => triangle_of(anchor))
-  decreases anchors.size
-  claim paired_before(anchors, t + 1) == paired_before(anchors, t) + Int(is_paired(anchors, t))
-
-  unfold is_paired(anchors, t)
-  if anchors.size > 0 {
-    rest = anchors[..anchors.size - 1]
-    prove anchors == rest + [anchors[anchors.size - 1]]
-    unfold is_paired(rest, t)
-    paired_steps(rest, t)
-  }
+  if start < end { all_paired(anchors, start, end - 1) }
 }
 
 proof fn each_is_paired_or_not(anchors: [Corner], end: Int) {
@@ -99,11 +79,7 @@ proof fn each_is_paired_or_not(anchors: [Corner], end: Int) {
   decreases end
   claim paired_before(anchors, end) + unpaired_before(anchors, end) == end
 
-  if end > 0 {
-    paired_steps(anchors, end - 1)
-    unpaired_steps(anchors, end - 1)
-    each_is_paired_or_not(anchors, end - 1)
-  }
+  if end > 0 { each_is_paired_or_not(anchors, end - 1) }
 }
 
 proof fn triangles_add_up(anchors: [Corner], triangle_count: Int, end: Int) {
@@ -112,7 +88,6 @@ proof fn triangles_add_up(anchors: [Corner], triangle_count: Int, end: Int) {
   claim anchors.size + unpaired_before(anchors, end) <= triangle_count
   claim anchors.size + unpaired_before(anchors, triangle_count) == triangle_count
 
-  each_is_paired_or_not(anchors, end)
   each_is_paired_or_not(anchors, triangle_count)
 }
 
@@ -126,11 +101,6 @@ pub proof fn destinations_are_a_shuffle(anchors: [Corner], destinations: [Corner
   claim destinations.all_distinct(destination => triangle_of(destination))
 
   triangles_add_up(anchors, destinations.size, 0)
-  prove every t, destination in destinations {
-    destination >> 30 < 3 and triangle_of(destination) < destinations.size
-  } by {
-    unpaired_grows(anchors, t, destinations.size)
-  }
 }
 
 // Of the triangles from `start`, those of the anchors before `end` have their destinations.
@@ -196,7 +166,6 @@ proof fn mask_steps(anchors: [Corner], base: Int, k: Int, mask: u64) {
     == unpaired_before(anchors, base + k + 1) - unpaired_before(anchors, base + k)
 
   unpaired_steps(anchors, base + k)
-  set_bit_if(mask, k, not is_paired(anchors, base + k))
   new_bit_counts(mask, k)
 }
 
@@ -230,12 +199,8 @@ proof fn lowest_is_next(anchors: [Corner], base: Int, passed: Int, end: Int, lef
   claim is_left(anchors, base, lowest + 1, end, left & u64(left - 1))
 
   lowest_bit(left)
-  prove every t in base + passed..base + lowest { is_paired(anchors, t) } by {
-    prove not has_bit(left, t - base)
-  }
 
   all_paired(anchors, base + passed, base + lowest)
-  unpaired_steps(anchors, base + lowest)
 }
 
 // Row i of `sorted` is the anchor's triangle's, starting from the anchor.
@@ -273,26 +238,6 @@ spec fn has_unpaired_rows(
   }
 }
 
-proof fn row_is_added(
-  opposites: [Corner],
-  anchors: [Corner],
-  first: Int,
-  end: Int,
-  t: Int,
-  before: [u32],
-  sorted: [u32],
-) {
-  require 0 <= first <= end <= t, has_unpaired_rows(opposites, anchors, first, end, before)
-  require every skipped in end..t { is_paired(anchors, skipped) }
-
-  spec row = unpaired_before(anchors, t) - unpaired_before(anchors, first)
-
-  require sorted.size == before.size, has_row(opposites, t - first, 0, sorted, row)
-  require every at in 0..3 * row { sorted[at] == before[at] }
-
-  claim has_unpaired_rows(opposites, anchors, first, t + 1, sorted)
-}
-
 // The first of the sorted triangles that a job copies.
 spec fn job_start(anchors: [Corner], triangle_count: Int, job: Int) -> Int {
   paired_jobs = (anchors.size + triangles_per_job - 1) / triangles_per_job
@@ -327,15 +272,6 @@ proof fn paired_job_copies(
   }
 
   claim is_copied(opposites, destinations, sorted, end)
-
-  prove every t, destination in destinations {
-    if start <= triangle_of(destination) < end {
-      has_row(opposites, t, 3 - Int(destination >> 30), sorted, triangle_of(destination))
-    }
-  } by {
-    i = triangle_of(destination) - start
-    prove is_row(opposites, anchors[start..end][i], sorted[3 * start..3 * end], i)
-  }
 }
 
 proof fn unpaired_job_copies(
@@ -365,19 +301,4 @@ proof fn unpaired_job_copies(
   )
 
   claim is_copied(opposites, destinations, sorted, end)
-
-  prove every t, destination in destinations {
-    if start <= triangle_of(destination) < end {
-      has_row(opposites, t, 3 - Int(destination >> 30), sorted, triangle_of(destination))
-    }
-  } by {
-    prove not is_paired(anchors, t) and first <= t < last
-    prove has_row(
-      opposites[3 * first..3 * last],
-      t - first,
-      0,
-      sorted[3 * start..3 * end],
-      triangle_of(destination) - start,
-    )
-  }
 }

@@ -16,10 +16,6 @@ proof fn kept_anchors_are_in_order(anchors: [Corner], vertices: [Vertex], kept: 
   claim kept.size == vertices.size and every t, vertex in vertices { kept[t] == anchors[vertex] }
 
   filter_follows_vertices(anchors, vertices)
-  if kept == anchors and vertices.size >= anchors.size {
-    pigeonhole_in_range(vertices, vertex => vertex, 0, anchors.size)
-    prove every anchor in anchors { anchor != no_anchor }
-  }
 }
 
 proof fn filter_follows_vertices(anchors: [Corner], vertices: [Vertex]) {
@@ -38,11 +34,9 @@ proof fn filter_follows_vertices(anchors: [Corner], vertices: [Vertex]) {
 
   if anchors.size > 0 {
     last = anchors.size - 1
-    prove anchors == anchors[..last] + [anchors[last]]
     if anchors[last] == no_anchor {
       filter_follows_vertices(anchors[..last], vertices)
     } else {
-      prove vertices.size > 0 and vertices[vertices.size - 1] == last
       filter_follows_vertices(anchors[..last], vertices[..vertices.size - 1])
     }
   }
@@ -132,12 +126,6 @@ proof fn side_has_source(destinations: [Corner], s: Int) {
   claim source / 3 == source_of(destinations, s / 3)
   claim source_side(destinations, after(s)) == after(source)
   claim source_side(destinations, after(after(s))) == after(after(source))
-
-  unfold is_shuffle(destinations)
-  unfold source_side(destinations, s)
-  unfold source_side(destinations, after(s))
-  unfold source_side(destinations, after(after(s)))
-  prove after(s) / 3 == s / 3 and after(after(s)) / 3 == s / 3
 }
 
 proof fn side_has_destination(destinations: [Corner], s: Int) {
@@ -145,10 +133,6 @@ proof fn side_has_destination(destinations: [Corner], s: Int) {
 
   spec moved = moved_side(destinations, s)
   claim moved < 3 * destinations.size and source_side(destinations, moved) == s
-
-  unfold is_shuffle(destinations)
-  unfold source_side(destinations, moved)
-  prove source_of(destinations, moved / 3) == s / 3
 }
 
 proof fn side_keeps_edge(given: Unsorted, destinations: [Corner], s: Int) {
@@ -161,7 +145,6 @@ proof fn side_keeps_edge(given: Unsorted, destinations: [Corner], s: Int) {
   claim sides_of(given.sorted_triangles(destinations))[s] == sides_of(given.triangles)[source]
 
   side_has_source(destinations, s)
-  cases s % 3
 }
 
 proof fn side_keeps_opposite(given: Unsorted, destinations: [Corner], s: Int) {
@@ -179,12 +162,9 @@ proof fn side_keeps_opposite(given: Unsorted, destinations: [Corner], s: Int) {
   side_has_destination(destinations, across)
   prove side_of(given.sorted_opposites(destinations)[s]) == moved_side(destinations, across)
   side_keeps_edge(given, destinations, moved_side(destinations, across))
-  unfold is_unique(sides_of(given.triangles), source)
   prove every other in 0..sides.size { other == s or sides[other] != sides[s] } by {
     side_keeps_edge(given, destinations, other)
   }
-
-  prove is_unique(sides, s)
 }
 
 proof fn triangle_keeps_winding(given: Unsorted, destinations: [Corner], t: Int) {
@@ -196,19 +176,6 @@ proof fn triangle_keeps_winding(given: Unsorted, destinations: [Corner], t: Int)
     given.sorted_triangles(destinations)[t],
     given.triangles[source_of(destinations, t)],
   )
-
-  side_has_source(destinations, 3 * t)
-}
-
-// A link's corner and grade don't overlap, and it can't be taken for a signpost.
-proof fn link_has_corner(corner: Corner, grade: Grade, corner_mask: u32) {
-  require has_room(corner_mask, triangle_of(corner) + 1), corner >> 30 < 3
-
-  spec link = link_of(corner, grade, corner_mask)
-  claim link < first_signpost and link & corner_mask == corner and link >> 30 == corner >> 30
-  claim link & triangle_of(corner_mask) == triangle_of(corner)
-
-  unfold link_of(corner, grade, corner_mask)
 }
 
 proof fn sorting_keeps_mesh(
@@ -235,7 +202,6 @@ proof fn sorting_keeps_mesh(
 
   destinations_are_a_shuffle(anchors, destinations)
   pigeonhole_in_range(destinations, destination => destination & 0x3fff_ffff, 0, destinations.size)
-  prove is_shuffle(destinations) by { unfold is_shuffle(destinations) }
   prove every s in 0..opposites.size { is_opposite(sides_of(triangles), s, opposites[s]) } by {
     side_keeps_opposite(given, destinations, s)
   }
@@ -249,18 +215,12 @@ proof fn sorting_keeps_mesh(
   prove every t, other in given.triangles {
     any one in triangles { is_rotation(one, other) }
   } by {
-    side_has_destination(destinations, 3 * t)
-    side_has_source(destinations, moved_side(destinations, 3 * t))
     triangle_keeps_winding(given, destinations, moved_side(destinations, 3 * t) / 3)
   }
 
-  prove are_same_triangles(triangles, given.triangles) by {
-    unfold are_same_triangles(triangles, given.triangles)
-  }
+  prove are_same_triangles(triangles, given.triangles)
 
   prove every t, vertex in vertices { triangles[t][0] == vertex } by {
-    prove is_destination(anchors, triangle_of(anchors[t]), destinations[triangle_of(anchors[t])])
-    prove moved_side(destinations, side_of(anchors[t])) == 3 * t
     side_has_destination(destinations, side_of(anchors[t]))
   }
 
@@ -268,10 +228,7 @@ proof fn sorting_keeps_mesh(
     link < first_signpost and link == link_of(opposites[s], grades[s], corner_mask)
   } by {
     side_has_source(destinations, s)
-    link_has_corner(opposites[s], grades[s], corner_mask)
   }
-
-  unfold are_links(links, [], corner_mask, triangles, opposites, grades)
 }
 
 proof fn sorting_keeps_grades(positions: [Vec3<F32>], given: Unsorted, destinations: [Corner]) {
@@ -292,8 +249,6 @@ proof fn sorting_keeps_grades(positions: [Vec3<F32>], given: Unsorted, destinati
     (across, new_across) = (triangle_of(given.opposites[source]), triangle_of(opposites[s]))
     side_has_destination(destinations, 3 * across)
     side_has_source(destinations, moved_side(destinations, 3 * across))
-    triangle_keeps_winding(given, destinations, s / 3)
-    triangle_keeps_winding(given, destinations, new_across)
     rotation_keeps_grade(
       positions,
       given.triangles[source / 3],
@@ -334,7 +289,6 @@ pub proof fn verdict_suits_link(
     bands.are_smooth(positions, inside, beyond)
   }
 
-  unfold links.is_graded(positions)
   read_link(links, s)
   link_has_grade(links.opposites[s], links.grades[s], links.corner_mask)
   verdict_suits_grade(
@@ -355,6 +309,4 @@ proof fn link_has_grade(corner: Corner, grade: Grade, corner_mask: u32) {
   spec lost = grade_bits - (~corner_mask).count_ones()
   claim 0 <= lost <= grade_bits
     and ((link_of(corner, grade, corner_mask) >> grade_shift) & 31) >> lost == (grade & 31) >> lost
-
-  unfold link_of(corner, grade, corner_mask)
 }

@@ -26,13 +26,6 @@ proof fn read_link(links: OppositeTable, s: Int) {
         and signpost.vertex == vertex_at(links.triangles, s)
     }
   }
-
-  unfold are_links(
-    links.links, links.signposts, links.corner_mask, links.triangles, links.opposites, links.grades,
-  )
-  if is_side {
-    link_has_corner(links.opposites[s], links.grades[s], links.corner_mask)
-  }
 }
 
 spec fn OppositeTable.are_signposts(self, signposts: [(Vertex, Corner)]) -> Bool {
@@ -67,9 +60,6 @@ proof fn walk_starts(links: OppositeTable, anchor: u32) {
 
   read_link(links, 3 * anchor + 1)
   ring_is_long(links.triangles, links.opposites, 3 * anchor)
-  turns_step(links.triangles, links.opposites, 3 * anchor, 0)
-  unfold turn(links.opposites, 3 * anchor)
-  unfold links.is_walk(links.opposites[3 * anchor + 1], anchor | (2 << 30), 1)
 }
 
 proof fn walk_steps(links: OppositeTable, tip: Corner, home: Corner, passed: Int) {
@@ -83,13 +73,9 @@ proof fn walk_steps(links: OppositeTable, tip: Corner, home: Corner, passed: Int
     links.is_walk(links.links[exit] & links.corner_mask, home, passed + 1)
   }
 
-  unfold links.is_walk(tip, home, passed)
   turns_step(links.triangles, links.opposites, 3 * triangle_of(home), passed)
   ring_closes(links.triangles, links.opposites, 3 * triangle_of(home))
-  prove exit == after(after(side_of(tip)))
   read_link(links, exit)
-  unfold turn(links.opposites, after(side_of(tip)))
-  unfold links.is_walk(links.opposites[exit], home, passed + 1)
 }
 
 // The vertex that a walk is going round, if it has come ahead to this link's corner. It's -1 for a
@@ -152,8 +138,6 @@ proof fn corner_has_links(links: OppositeTable, s: Int) {
     edges_meet(links, s)
     read_link(links, after(s))
     read_link(links, after(after(s)))
-    unfold links.ahead_of(links.links[after(s)])
-    unfold links.back_of(links.links[after(after(s))])
   }
 }
 
@@ -169,8 +153,6 @@ proof fn link_steps(links: OppositeTable, link: u32) {
 
   if slot < 3 and row < links.links.size {
     prove side_of(link & links.corner_mask) == row + slot
-    unfold links.ahead_of(link)
-    unfold links.back_of(link)
     corner_has_links(links, after(row + slot))
     corner_has_links(links, after(after(row + slot)))
   }
@@ -211,28 +193,10 @@ spec fn OppositeTable.is_searching(
     }
 }
 
-proof fn search_is_added(
-  links: OppositeTable,
-  first: Int,
-  ranks: [u32],
-  searches: [Search],
-  rank: u32,
-  search: Search,
-) {
-  require links.is_searching(first, ranks, searches, true), search.place == ranks.size
-  require links.is_search(first, ranks.size + 1, search, true)
-  require links.is_rank(rank, vertex_at(links.triangles, 3 * first + ranks.size))
-  claim links.is_searching(first, ranks + [rank], searches + [search], true)
-  claim if rank < links.numbering.count {
-    links.is_searching(first, ranks + [rank], searches, true)
-  }
-}
-
 pub proof fn ring_is_whole(links: OppositeTable, vertex: Vertex) {
   require links.has_whole_rings()
   claim is_whole_ring(links.triangles, vertex, links.ring_at(vertex))
 
-  unfold links.ring_at(vertex)
   if links.numbering.vertices.find(vertex) is some(anchor) {
     anchor_has_whole_ring(links.triangles, links.opposites, links.numbering.count, anchor)
   } else {
