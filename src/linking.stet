@@ -550,19 +550,13 @@ fn Sides.store_answers(edit self, first_lane: Size, end_lane: Size, answers: [Co
   @held = after_storing(plan, held, first_lane, end_lane, answers)
   spec (tags, stored) = (@tags, @held)
   @highs.parallel_chunks(size, (offset, edit highs) => {
-    invariant every k in 0..runs.size {
-      plan.is_chunk_sorted(
-        k,
-        runs[k],
-        tags,
-        @highs,
-        if plan.starts[k] < offset { stored } else { held },
-      )
-    }
+    invariant plan.is_stored_below(offset, runs, tags, @highs, held, stored)
 
+    spec before = @highs
     chunk = offset / size
     proof chunk_starts(plan, chunk)
     prove plan.starts[chunk] == offset and plan.starts[chunk + 1] == offset + highs.size
+    prove plan.holds(offset, offset + highs.size, runs[chunk], highs, held)
     store_chunk(
       edit highs,
       runs[chunk],
@@ -574,6 +568,9 @@ fn Sides.store_answers(edit self, first_lane: Size, end_lane: Size, answers: [Co
       chunk,
       held,
     )
+
+    // This step keeps the search short, since an importer doesn't get the saved proofs.
+    proof chunk_is_stored(plan, runs, tags, before, @highs, held, stored, chunk)
   })
 }
 

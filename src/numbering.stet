@@ -14,7 +14,7 @@ pub type Numbering {
   pub readonly vertices: ProofOnly<List<Vertex>>,  // Each paired triangle's.
 }
   claim @count == @vertices.size and is_ascending(@vertices) and are_runs_of(@runs, @vertices)
-  claim @unskipped <= @count
+  claim @unskipped <= @vertices.size
     and every triangle in 0..Int(@unskipped) { @vertices[triangle] == triangle }
 
 pub spec fn is_ascending(vertices: [Vertex]) -> Bool {

@@ -385,9 +385,8 @@ pub CornerRing is Iterator {
 
     corner = @upcoming
     if corner == no_anchor { return none }
-    proof turns_step(@owner.triangles, @owner.opposites, 3 * @anchor, @passed)
-    proof ring_closes(@owner.triangles, @owner.opposites, 3 * @anchor)
     following = @owner.swing(corner)
+    proof ring_steps(@owner, @anchor, @passed, corner, following)
     @passed = proof_only(@passed + 1)
     @upcoming = if following == @anchor { no_anchor } else { following }
     corner

@@ -31,7 +31,7 @@ pub spec fn turns(opposites: [Corner], corner: Int, count: Int) -> Int {
 pub spec fn ring_size(opposites: [Corner], corner: Int) -> Int {
   opaque
 
-  claim result >= 1
+  claim 1 <= result <= opposites.size + 1
   claim every count in 1..result { turns(opposites, corner, count) != corner }
   claim result > opposites.size or turns(opposites, corner, result) == corner
 
@@ -40,7 +40,7 @@ pub spec fn ring_size(opposites: [Corner], corner: Int) -> Int {
 
 spec fn first_return(opposites: [Corner], corner: Int, from: Int) -> Int {
   decreases opposites.size + 1 - from
-  claim result >= from
+  claim from <= result <= max(from, opposites.size + 1)
   claim every count in from..result { turns(opposites, corner, count) != corner }
   claim result > opposites.size or turns(opposites, corner, result) == corner
 

@@ -155,3 +155,62 @@ fn held_by(held: ProofOnly<List<u32>>, start: Size, size: Size) -> ProofOnly<Lis
 
   proof_only(if start + size <= held.size { held[start..start + size] } else { [] })
 }
+
+// The chunks that start before `offset` hold their new values, and the rest their old ones.
+spec fn Plan.is_stored_below(
+  self,
+  offset: Int,
+  runs: [List<Run>],
+  tags: [Tag],
+  highs: [u32],
+  held: [u32],
+  stored: [u32],
+) -> Bool {
+  runs.size < @starts.size and every k in 0..runs.size {
+    if @starts[k] < offset {
+      @is_chunk_sorted(k, runs[k], tags, highs, stored)
+    } else {
+      @is_chunk_sorted(k, runs[k], tags, highs, held)
+    }
+  }
+}
+
+proof fn chunk_is_stored(
+  plan: Plan,
+  runs: [List<Run>],
+  tags: [Tag],
+  before: [u32],
+  highs: [u32],
+  held: [u32],
+  stored: [u32],
+  chunk: Int,
+) {
+  require plan.is_valid(), 0 <= chunk < runs.size, plan.starts.size == runs.size + 1
+
+  spec first = plan.starts[chunk]
+  spec end = plan.starts[chunk + 1]
+
+  require plan.is_stored_below(first, runs, tags, before, held, stored)
+  require highs.size == before.size == stored.size, first <= end <= highs.size
+  require every at in 0..highs.size { first <= at < end or highs[at] == before[at] }
+  require plan.holds(first, end, runs[chunk], highs[first..end], stored)
+
+  claim plan.is_stored_below(first + 3 * plan.chunk_size, runs, tags, highs, held, stored)
+
+  chunk_starts(plan, chunk)
+  prove plan.is_chunk_sorted(chunk, runs[chunk], tags, highs, stored)
+  prove every k in 0..chunk {
+    plan.starts[k] < first and plan.is_chunk_sorted(k, runs[k], tags, highs, stored)
+  } by {
+    chunk_starts(plan, k)
+    prove plan.is_chunk_sorted(k, runs[k], tags, before, stored)
+  }
+
+  prove every k in chunk + 1..runs.size {
+    plan.starts[k] >= first + 3 * plan.chunk_size
+      and plan.is_chunk_sorted(k, runs[k], tags, highs, held)
+  } by {
+    chunk_starts(plan, k)
+    prove plan.is_chunk_sorted(k, runs[k], tags, before, held)
+  }
+}

@@ -207,3 +207,25 @@ pub proof fn ring_is_whole(links: OppositeTable, vertex: Vertex) {
     }
   }
 }
+
+// A swing takes one corner off what's left of a ring, and only gets to the anchor at the end.
+proof fn ring_steps(
+  links: OppositeTable,
+  anchor: Corner,
+  passed: Int,
+  corner: Corner,
+  following: Corner,
+) {
+  spec ring = ring_of(links.opposites, 3 * anchor)
+
+  require anchor < links.numbering.count, 0 <= passed < ring_size(links.opposites, 3 * anchor)
+  require faces(corner, turns(links.opposites, 3 * anchor, passed))
+  require faces(following, turn(links.opposites, side_of(corner)))
+
+  claim passed < ring.size <= 1 << 32 and ring[passed..] == [side_of(corner)] + ring[passed + 1..]
+  claim (following == anchor) == (passed + 1 == ring.size)
+  claim faces(following, turns(links.opposites, 3 * anchor, passed + 1))
+
+  turns_step(links.triangles, links.opposites, 3 * anchor, passed)
+  ring_closes(links.triangles, links.opposites, 3 * anchor)
+}
