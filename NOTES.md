@@ -16,6 +16,7 @@
 
 ## Other rules
 - An edge is open if exactly one triangle has it, going by vertex numbers and not by positions. It's named in the direction that its triangle winds.
+- However thin a triangle is, it has the normal that its F32 positions give exactly. So a needle that an exporter meant to be flat can point any way, and stop a face like any other triangle.
 - A refusal names one problem. Bad vertex numbers come first, then open edges, and then the rest.
 - A vertex that no triangle uses may have any position, even one that isn't finite.
 - A mesh with no triangles is accepted. So are shells that face inward or pass through each other.

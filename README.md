@@ -43,7 +43,7 @@ fn main() {
 
 **Numbers.** Vertices keep your numbers, even if some aren't used, at 12 bytes for each gap. Triangles are reordered, so either draw `triangles()` and turn a click on the nth into `Triangle(n)`, or keep drawing your own list and use `find_triangle`. Passing a triangle, a ring's center or an angle that's out of range panics. `Degrees.of(x)` checks an angle that a user typed.
 
-**Sharpness** is the angle between two triangles' normals, from 0 to 180 degrees. An edge of exactly the chosen angle is crossed, with 1e-12 degrees allowed for rounding. A triangle with no area belongs to no face, and selects only itself. The real triangles that touch along it are compared with each other instead, which for n such triangles fanned along one edge can take n² steps.
+**Sharpness** is the angle between two triangles' normals, from 0 to 180 degrees. An edge of exactly the chosen angle is crossed, with 1e-12 degrees allowed for rounding. A triangle with no area, whose vertices are exactly in line, belongs to no face, and selects only itself. The real triangles that touch along it are compared with each other instead, which for n such triangles fanned along one edge can take n² steps.
 
 **Refusals.** A mesh may have any number of shells and handles, and up to 2^30 triangles. Triangles have to share their vertex numbers, so merge an STL file's repeated vertices first. A `Problem` prints as a sentence, such as "the edge from vertex 1 to vertex 0 is open: it has a triangle on only one side".
 
@@ -73,11 +73,22 @@ A ring mostly waits for memory, so take vertices in order if you can. A million 
 Building, `triangles()` and a click's measuring use several cores. A build needs about 26 bytes a triangle while it runs, including the links. That rises slowly with the mesh's size, by one byte for every 45 million triangles.
 
 ## What's proved, and what's tested
-These are proved, for calls that return:
-- The first check of a build passes exactly when there are at most 2^30 triangles, each with three different vertices that exist. No other triangle gets as far as being linked.
-- Stepping to the next or previous corner stays in the triangle, and goes the right way round. The tables that a walk turns by do too.
-- The formula that moves a corner in the sort keeps a triangle's corners together, and never mirrors them. That each triangle gets a place of its own is only tested.
+The claims are on the functions in walkmesh.stet, in the words of src/sides.stet and src/faces.stet. They hold for every mesh, on any number of cores, but only for calls that return. That a call doesn't panic or run forever is only tested.
 
-The main rules, which NOTES.md lists, are only tested. Triangles, neighbors, rings and faces are compared with a plain list of triangles, on generated spheres and tori. They're also compared with tests/plain_table.tests, which builds and clicks one step at a time, down to the triangles' numbers, the order of a face and the problem that a refusal names. That a link's spare bits never decide an edge differently from measuring it is tested too, and not proved. Damaged meshes have to be refused for a true reason, and cubes full of zero-area triangles have to keep their six sides. Space and the length of walks are tested on turned parts, and test/large.stet builds and clicks parts of a million triangles, on several cores.
+**Proved**
+- **The same triangles come back.** A mesh has as many triangles as it was given, each of yours is there in the same winding, and it has no others. `vertices` and `triangles()` return just those, and your positions are unchanged. A link always has room for its triangle's number.
+- **An open edge is refused and named.** No mesh with an open edge is accepted. Unless it has bad vertex numbers or too many triangles, it's refused with `:open_edge` exactly when it has one. An edge that's named as open, branching or wound both ways really is.
+- **A face only spreads across edges that are judged smooth.** It starts with the clicked triangle, and has none twice. Each of the others was reached from an earlier one, either because their normals were measured and are within the limit, or because they're neighbors whose grade says so. A grade is the rough note of sharpness in a link's spare bits, and each link has that of its own edge.
+- **A face doesn't stop early.** A neighbor is only left out if its edge is sharp by measuring or by its grade, or if one of the two triangles has no area.
+- **Neighbors and rings are right.** Each neighbor has the edge that it's meant to, the other way round. A ring has each of its vertex's triangles once, in winding order. `find_triangle` finds a triangle just when the mesh has it.
 
-Indexes and arithmetic that the compiler doesn't prove safe are checked at run time.
+**Checked on every build.** The proofs rely on two checks, which would panic. One is that the first triangles of a shell haven't been visited already. The other is that if the rings miss some corners, a pinched vertex is to blame. So that each vertex has one whole ring is checked by counting, and it's proved that the count is enough. Indexes and arithmetic that the compiler doesn't prove safe are also checked at run time.
+
+**Only tested**
+- **The floating-point arithmetic,** which the claims on a face share with the code. That's a triangle's normal, the test of two normals against an angle, and that a grade never says something different from measuring. Normals, and the rounding bound that grades rest on, are compared with whole-number geometry in tests/exact.tests, down to the thinnest needles.
+- **Which triangles touch along a crack.** It's proved that a face only passes through triangles with no area to reach one that measures smooth against where it entered. That the two touch along some length, and that it finds all that do, is compared with a search by position alone, in tests/cracks.tests.
+- **That a sound mesh is never refused.** The proofs rule out a false complaint about an edge or about vertex numbers, but not a false `:pinched_vertex`, `:flat_shell` or `:not_finite`. Generated spheres and tori have to be accepted, and damaged ones refused for a true reason. Refusing a position that isn't finite is only tested too.
+- **The order of the answers.** The triangles' numbers, the order of a face and which of several problems is named are compared with tests/plain_table.tests, which builds and clicks one step at a time.
+- **Space, and the length of walks,** on turned parts. test/large.stet builds and clicks parts of a million triangles on several cores, and test/huge.stet one of just over 2^25, where the grades lose their first bit. No test builds a larger one.
+
+`stet prove` takes about two minutes the first time, here or in a project that uses the package.
