@@ -51,13 +51,14 @@ pub fn Mesh.new(take positions: List<Vec3<F32>>, triangles: [[Vertex; 3]]) -> Me
       and every given in triangles { result.find_triangle(given) is not none }
   }
 
-  // Unless its vertex numbers are bad, a mesh is refused for an open edge just when it has one.
-  spec sides = sides_of(triangles)
-  claim if triangles.size <= 1 << 30
-      and every given in triangles { is_well_formed(given, (old positions).size) } {
-    has_open_edge(sides) == fails :open_edge(_)
-  }
+  // It's refused for its size or its vertex numbers just when those are bad.
+  spec is_usable = triangles.size <= 1 << 30
+    and every given in triangles { is_well_formed(given, (old positions).size) }
+  claim is_usable != fails :too_many_triangles | :missing_vertex(_, _) | :repeated_vertex(_, _)
 
+  // Otherwise it's refused for an open edge just when it has one.
+  spec sides = sides_of(triangles)
+  claim if is_usable { has_open_edge(sides) == fails :open_edge(_) }
   claim if has_open_edge(sides) { fails }
 
   // An edge that's named is really bad in that way.
