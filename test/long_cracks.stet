@@ -1,0 +1,40 @@
+// Checks that a click is quick where a great many slivers lie along one edge.
+
+import vectors { vec3 }
+import walkmesh { Degrees, Mesh }
+import ../demo/shapes { Shape }
+
+// A click here takes a few hundredths of a second, or a minute if its time is quadratic.
+const time_limit = 3s
+const strips: u32 = 50_000
+
+fn main() {
+  ensure(click(fanned_wedge(), 30.0) == strips, "the wrong face was selected")
+}
+
+// A tetrahedron, one of whose sides is cut into strips that end on an edge. A fan of slivers closes
+// the crack.
+fn fanned_wedge() -> Shape {
+  (top, low) = (strips + 1, strips + 2)
+  var positions = List.filled_by(top, i => vec3(F32(i), 0, 0))
+  positions.extend([vec3(F32(0), 1, 0), vec3(F32(0), 0, 1)])
+  var triangles = List.filled_by(strips, i => [u32(i), u32(i + 1), top])
+  triangles.extend([[strips, 0, low], [0, top, low], [top, strips, low]])
+  for i in 1..strips { triangles.push([0, i + 1, i]) }
+  Shape { positions, triangles }
+}
+
+// Clicks the first triangle, and returns the size of its face.
+fn click(shape: Shape, max_angle: Degrees) -> Size {
+  mesh = Mesh.new(shape.positions, shape.triangles)
+  clicked = mesh.find_triangle(shape.triangles[0]) else panic("a triangle was lost")
+  start = Clock.monotonic()
+  face = mesh.select_face(clicked, max_angle)
+  elapsed = Clock.monotonic() - start
+  ensure(elapsed < time_limit, "a click on {shape.triangles.size} triangles took {elapsed}")
+  face.size
+}
+
+fn ensure(holds: Bool, otherwise: Str) {
+  if not holds { panic("{otherwise}") }
+}
