@@ -1,15 +1,31 @@
 // Checks that a click is quick where a great many slivers lie along one edge.
 
+import random { Rng }
 import vectors { vec3 }
 import walkmesh { Degrees, Mesh }
 import ../demo/shapes { Shape }
+import ../tests/wedges { any_style, wedge }
 
 // A click here takes a few hundredths of a second, or a minute if its time is quadratic.
 const time_limit = 3s
 const strips: u32 = 50_000
 
 fn main() {
+  // However a crack is filled, and however the mesh is numbered, a click is quick.
+  var rng = random.new(1)
+  for _ in 0..40 {
+    (upper, lower) = (any_count(edit rng), any_count(edit rng))
+    var shape = wedge(upper, lower, any_style(edit rng), edit rng)
+    if rng.below(2) == 0 { rng.shuffle(edit shape.triangles[1..]) }
+    ensure(click(shape, 30.0) == upper, "the face isn't the upper side")
+    ensure(click(shape, 180.0) == upper + lower + 2, "the face isn't the whole wedge")
+  }
+
   ensure(click(fanned_wedge(), 30.0) == strips, "the wrong face was selected")
+}
+
+fn any_count(edit rng: Rng) -> Size {
+  if rng.below(3) == 0 { 1 + rng.below(3) } else { strips - rng.below(1000) }
 }
 
 // A tetrahedron, one of whose sides is cut into strips that end on an edge. A fan of slivers closes

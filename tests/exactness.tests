@@ -1,12 +1,14 @@
 // However the package is tuned, its answers stay those of the plain table, in the same order.
 
 import random { Rng }
+import vectors { vec3 }
 import walkmesh { Degrees, Mesh, Triangle }
 import ../demo/shapes { Shape, cylinder, flange }
 import ./damage { damage }
 import ./plain_table { PlainTable }
 import ./slivers { cracked_cube }
 import ./surfaces { Surface, random_surface }
+import ./wedges { any_style, wedge }
 
 fn expect_plain_answers(surface: Surface, edit rng: Rng) {
   plain = PlainTable.new(surface)
@@ -24,7 +26,7 @@ fn expect_plain_answers(surface: Surface, edit rng: Rng) {
     expect spokes == plain.ring(center)
   }
 
-  for angle in [0.0, rng.float(), 45.0 * rng.float(), F64(rng.below(181))] {
+  for angle in [0.0, rng.float(), 45.0 * rng.float(), F64(rng.below(181)), 180.0] {
     clicked = rng.below(plain.triangles.size)
     face = mesh.select_face(Triangle(u32(clicked)), Degrees(angle))
     expect face.map(triangle => Int(triangle)) == plain.select_face(clicked, Degrees(angle))
@@ -44,6 +46,23 @@ test "generated surfaces, some with vertices that aren't used" (seed: u32) {
 test "cubes full of slivers" (seed: u32) {
   var rng = random.new(seed)
   expect_plain_answers(surface_of(cracked_cube(edit rng).shape), edit rng)
+}
+
+test "wedges with long cracks" (seed: u32) {
+  var rng = random.new(seed)
+  shape = wedge(1 + rng.below(100), 1 + rng.below(100), any_style(edit rng), edit rng)
+  expect_plain_answers(surface_of(shape).shuffled(edit rng), edit rng)
+}
+
+test "surfaces crushed almost onto a line, whose slivers overlap and form loops" (seed: u32) {
+  var rng = random.new(seed), surface = random_surface(seed)
+  (length, rarity) = (2 + rng.below(30), 3 + rng.below(20))
+  along = vec3(F32(rng.below(3)), F32(rng.below(3) - 1), F32(2 * rng.below(2) - 1))
+  for edit position in surface.positions {
+    if rng.below(rarity) > 0 { position = along.scale(F32(rng.below(length))) }
+  }
+
+  expect_plain_answers(surface, edit rng)
 }
 
 test "turned parts, in order and not" {
