@@ -96,17 +96,43 @@ pub proof fn neighbors_touch(judge: Judge, a: Int, b: Int) {
 }
 
 pub proof fn touch_goes_on(judge: Judge, a: Int, sliver: Int, b: Int) {
-  require judge.touches(a, sliver), judge.normal(sliver) is none, judge.are_neighbors(sliver, b)
+  require judge.touches(a, sliver), judge.normal(sliver) is none, judge.touches(sliver, b)
   claim judge.touches(a, b)
 
   unfold judge.touches(a, sliver)
-  prove every chain: Chain {
-    if judge.touches_across(a, sliver, chain.slivers) { judge.touches(a, b) }
+  unfold judge.touches(sliver, b)
+  prove every near: Chain {
+    every far: Chain {
+      if judge.touches_across(a, sliver, near.slivers)
+          and judge.touches_across(sliver, b, far.slivers) {
+        judge.touches(a, b)
+      }
+    }
   } by {
-    unfold judge.touches_across(a, sliver, chain.slivers)
-    unfold judge.touches_across(a, sliver, max(chain.slivers, 0))
-    unfold judge.touches_across(a, b, max(chain.slivers, 0) + 1)
-    chain_touches(judge, a, b, Chain { slivers: max(chain.slivers, 0) + 1 })
+    chains_join(judge, a, sliver, b, near.slivers, far.slivers)
+    chain_touches(judge, a, b, Chain { slivers: max(near.slivers, 0) + 1 + max(far.slivers, 0) })
+  }
+}
+
+proof fn chains_join(judge: Judge, a: Int, sliver: Int, b: Int, near: Int, far: Int) {
+  require judge.touches_across(a, sliver, near), judge.touches_across(sliver, b, far)
+  require judge.normal(sliver) is none
+  decreases far
+
+  spec total = max(near, 0) + 1 + max(far, 0)
+  claim judge.touches_across(a, b, total)
+
+  unfold judge.touches_across(a, b, total)
+  unfold judge.touches_across(sliver, b, far)
+  if far <= 0 {
+    unfold judge.touches_across(a, sliver, near)
+    unfold judge.touches_across(a, sliver, max(near, 0))
+  } else {
+    prove every last in 0..judge.triangles.size {
+      if judge.touches_across(sliver, last, far - 1) { judge.touches_across(a, last, total - 1) }
+    } by {
+      chains_join(judge, a, sliver, last, near, far - 1)
+    }
   }
 }
 

@@ -1,9 +1,9 @@
 // Grows a smooth face outward from one triangle, breadth first. The grades in the links decide most
 // edges, and only the rest are measured.
 
-part proofs/selection
+part cracks, proofs/selection
 
-import vectors { Vec3 }
+import vectors { Axis, Vec3 }
 import ./bits { Bits }
 import ./corners { Corner, Slot, Triangle, Vertex, slot_of, triangle_of }
 import ./faces { Judge, neighbors_touch, touch_goes_on }
@@ -314,48 +314,19 @@ inline fn Click.facets_beside(self, link: u32) -> (Facet, Facet) {
   (inside, beyond)
 }
 
-// The part from `low` to `high` of the edge that's opposite one of a facet's corners.
-type Stretch { facet: Facet, corner: Slot, low: F64, high: F64 }
-
-// Exporters close cracks with slivers, which are triangles with no area. Stopping at one could cut
-// a face in two, and spreading freely through them could leak along a sharp edge. So this follows
-// the edge through the slivers, to the real triangles that touch some length of it.
+// Reaches the real triangles that touch an edge through the slivers beyond it, if they're smooth.
 fn Search.cross_slivers(edit self, click: Click, entrance: Corner) {
   proved require @is_growing(click), click.is_entrance(@reached, entrance)
   claim @is_growing(click) and @extends(old self)
 
   inside = click.links.opposite(triangle_of(entrance), slot_of(entrance))
-  (facet, i) = (click.facet_at(triangle_of(inside)), slot_of(inside))
+  facet = click.facet_at(triangle_of(inside))
   normal = click.normal_inside(facet)
-
-  // The slivers all lie on the edge's line, so one coordinate orders their vertices exactly.
-  from = click.positions[facet.vertices[(i + 1) % 3]].to_f64()
-  to = click.positions[facet.vertices[(i + 2) % 3]].to_f64()
-  axis = (to - from).dominant_axis()
-  sign = if from.component(axis) < to.component(axis) { 1.0 } else { -1.0 }
-
-  // At any point of the line, a sliver has one edge that leads in and one that leads out. So no
-  // stretch can come back to a sliver that it has passed.
-  var pending: List<Stretch> = [
-    Stretch { facet, corner: i, low: sign * from.component(axis), high: sign * to.component(axis) },
-  ]
-
-  while pending.pop() is some(stretch) {
+  for stretch in click.across_crack(facet, slot_of(inside)) {
     invariant @is_growing(click) and @extends(old self)
-    invariant every each in pending { click.leads_on(facet.triangle, each.facet) }
 
-    proof stretch_touches(click, facet.triangle, stretch.facet, stretch.corner)
-    neighbor = click.across(stretch.facet, stretch.corner)
-    if click.normal(neighbor) is some(beyond) {
-      if click.allows(normal, beyond) { @reach(click, facet.triangle, neighbor.triangle) }
-      continue
-    }
-
-    places = neighbor.vertices.map(vertex => sign * F64(click.positions[vertex].component(axis)))
-    for corner in 0..3 {
-      low = max(stretch.low, places[(corner + 1) % 3])
-      high = min(stretch.high, places[(corner + 2) % 3])
-      if low < high { pending.push(Stretch { facet: neighbor, corner, low, high }) }
+    if click.allows(normal, click.normal_inside(stretch.facet)) {
+      @reach(click, facet.triangle, stretch.facet.triangle)
     }
   }
 }

@@ -118,7 +118,7 @@ pub fn PlainTable.select_face(self, clicked: Int, max_angle: Degrees) -> List<In
     done += 1
     normal = @normal(inside) else continue
     for corner in 3 * inside..3 * inside + 3 {
-      for (other, beyond) in @touching(corner) {
+      for (_, other, beyond) in @touching(corner) {
         if limit.allows(normal, beyond) { face.push_unique(other) }
       }
     }
@@ -136,13 +136,14 @@ fn PlainTable.position(self, corner: Int) -> Vec3<F64> {
   @positions[vertex_at(@triangles, corner)].to_f64()
 }
 
-// Returns the triangles with an area that touch some length of the edge that a corner faces.
-fn PlainTable.touching(self, corner: Int) -> List<(Int, Vec3<F64>)> {
+// Returns the triangles with an area that touch some length of the edge that a corner faces, in
+// order along it.
+fn PlainTable.touching(self, corner: Int) -> List<(F64, Int, Vec3<F64>)> {
   (from, to) = (@position(after(corner, 1)), @position(after(corner, 2)))
   axis = (to - from).dominant_axis()
   sign = if from.component(axis) < to.component(axis) { 1.0 } else { -1.0 }
 
-  var found = List<(Int, Vec3<F64>)>()
+  var found = List<(F64, Int, Vec3<F64>)>()
   var pending: List<(Int, F64, F64)> = [
     (corner, sign * from.component(axis), sign * to.component(axis)),
   ]
@@ -150,7 +151,7 @@ fn PlainTable.touching(self, corner: Int) -> List<(Int, Vec3<F64>)> {
   while pending.pop() is some((exit, start, end)) {
     other = @opposites[exit] / 3
     if @normal(other) is some(beyond) {
-      found.push((other, beyond))
+      found.push((start, other, beyond))
       continue
     }
 
@@ -161,5 +162,5 @@ fn PlainTable.touching(self, corner: Int) -> List<(Int, Vec3<F64>)> {
     }
   }
 
-  found
+  found.sorted_by(each => each.0)
 }

@@ -152,11 +152,11 @@ spec fn Click.are_beside(self, link: u32, inside: Facet, beyond: Facet) -> Bool 
     and beyond.triangle == @target(link)
 }
 
-// A stretch's facet is where the crossing began, or a sliver that touches that.
-spec fn Click.leads_on(self, start: u32, facet: Facet) -> Bool {
-  @is_facet(facet)
-    and (facet.triangle == start
-      or @judge().touches(start, facet.triangle) and @judge().normal(facet.triangle) is none)
+// Nothing but slivers lies between the start and each stretch's facet.
+spec fn Click.are_touched(self, start: u32, stretches: [Stretch]) -> Bool {
+  every stretch in stretches {
+    @is_facet(stretch.facet) and @judge().touches(start, stretch.facet.triangle)
+  }
 }
 
 proof fn opposites_are_neighbors(click: Click, s: Int) {
@@ -189,16 +189,22 @@ proof fn neighbors_are_opposite(click: Click, a: Int, b: Int) {
     and sides[3 * a + 2].from == click.links.triangles[a][0]
 }
 
-proof fn stretch_touches(click: Click, start: u32, facet: Facet, slot: Slot) {
-  require click.leads_on(start, facet)
+proof fn neighbor_touches(click: Click, facet: Facet, slot: Slot) {
+  require click.is_facet(facet)
 
   spec beyond = triangle_of(click.links.opposites[3 * facet.triangle + slot])
-  claim click.judge().touches(start, beyond)
+  claim click.judge().touches(facet.triangle, beyond)
 
-  if facet.triangle == start {
-    neighbors_touch(click.judge(), start, beyond)
-  } else {
-    touch_goes_on(click.judge(), start, facet.triangle, beyond)
+  neighbors_touch(click.judge(), facet.triangle, beyond)
+}
+
+proof fn stretches_go_on(click: Click, start: u32, sliver: u32, onward: [Stretch]) {
+  require click.judge().touches(start, sliver), click.judge().normal(sliver) is none
+  require click.are_touched(sliver, onward)
+  claim click.are_touched(start, onward)
+
+  prove every stretch in onward { click.judge().touches(start, stretch.facet.triangle) } by {
+    touch_goes_on(click.judge(), start, sliver, stretch.facet.triangle)
   }
 }
 
