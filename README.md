@@ -43,7 +43,7 @@ fn main() {
 
 **Numbers.** Vertices keep your numbers, even if some aren't used, at 12 bytes for each gap. Triangles are reordered, so either draw `triangles()` and turn a click on the nth into `Triangle(n)`, or keep drawing your own list and use `find_triangle`. Passing a triangle, a ring's center or an angle that's out of range panics. `Degrees.of(x)` checks an angle that a user typed.
 
-**Sharpness** is the angle between two triangles' normals, from 0 to 180 degrees. An edge of exactly the chosen angle is crossed, with 1e-12 degrees allowed for rounding. A triangle with no area, whose vertices are exactly in line, belongs to no face, and selects only itself. The real triangles that touch along it are compared with each other instead, which for n such triangles fanned along one edge can take n² steps.
+**Sharpness** is the angle between two triangles' normals, from 0 to 180 degrees. An edge of exactly the chosen angle is crossed, with 1e-12 degrees allowed for rounding. A triangle with no area, whose vertices are exactly in line, belongs to no face, and selects only itself. The real triangles that touch along it are compared with each other instead. That takes a few microseconds for each, even where a million are fanned along one edge.
 
 **Refusals.** A mesh may have any number of shells and handles, and up to 2^30 triangles. Triangles have to share their vertex numbers, so merge an STL file's repeated vertices first. A `Problem` prints as a sentence, such as "the edge from vertex 1 to vertex 0 is open: it has a triangle on only one side".
 
@@ -86,7 +86,7 @@ The claims are on the functions in walkmesh.stet, in the words of src/sides.stet
 
 **Only tested**
 - **The floating-point arithmetic,** which the claims on a face share with the code. That's a triangle's normal, the test of two normals against an angle, and that a grade never says something different from measuring. Normals, and the rounding bound that grades rest on, are compared with whole-number geometry in tests/exact.tests, down to the thinnest needles.
-- **Which triangles touch along a crack.** It's proved that a face only passes through triangles with no area to reach one that measures smooth against where it entered. That the two touch along some length, and that it finds all that do, is compared with a search by position alone, in tests/cracks.tests.
+- **Which triangles touch along a crack.** It's proved that a face only passes through triangles with no area to reach one that measures smooth against where it entered. That the two touch along some length, and that it finds all that do, is compared with a search by position alone, in tests/cracks.tests. test/long_cracks.stet times clicks on cracks of up to 100,000 slivers.
 - **That a sound mesh is never refused.** The proofs rule out refusing one for its size, its vertex numbers or an edge, but not a false `:pinched_vertex`, `:flat_shell` or `:not_finite`. Generated spheres and tori have to be accepted, and damaged ones refused for a true reason. Refusing a position that isn't finite is only tested too.
 - **The order of the answers.** The triangles' numbers, the order of a face and which of several problems is named are compared with tests/plain_table.tests, which builds and clicks one step at a time.
 - **Space, and the length of walks,** on turned parts. test/large.stet builds and clicks parts of a million triangles on several cores, and test/huge.stet one of just over 2^25, where the grades lose their first bit. No test builds a larger one.

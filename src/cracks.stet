@@ -23,45 +23,103 @@ fn Line.place(self, position: Vec3<F32>) -> F32 {
 // From `low` to `high` along the line, the edge has been followed as far as this facet.
 type Stretch { facet: Facet, low: F32, high: F32 }
 
+// Thousands of edges may be followed through the same thousands of slivers, as in a fan. So the
+// slivers have levels, like the nodes of a skip list. One above level 0 has a shortcut, which is
+// the stretches that lead from it to the next slivers of its own level or higher. That's worked out
+// when a click first needs it, and kept by the sliver's number and the line's direction.
+type Shortcuts = Map<(u32, Bool), List<Stretch>>
+
+// Higher than any sliver's level.
+const top_level = 11
+
+// About one in eight of the slivers that reach a level also reach the next. They're picked by a
+// hash, which changes how long a click takes but not its answer.
+fn level_of(sliver: u32) -> Size {
+  claim result < top_level
+
+  mixed = (sliver +% 1) *% 0x9e37_79b1
+  ((mixed ^ (mixed >> 16)) *% 0x85eb_ca6b).leading_zeros() / 3
+}
+
 // Returns the real triangles beyond the edge that a facet's corner i faces, in order along it.
-fn Click.across_crack(self, facet: Facet, i: Slot) -> List<Stretch> {
-  proved require @is_facet(facet)
-  claim @are_touched(facet.triangle, result)
+fn Click.across_crack(self, facet: Facet, i: Slot, edit shortcuts: Shortcuts) -> List<Stretch> {
+  proved require @is_facet(facet), @are_shortcuts(shortcuts)
+  claim @are_touched(facet.triangle, result) and @are_shortcuts(shortcuts)
 
   (from, to) = (@positions[facet.vertices[(i + 1) % 3]], @positions[facet.vertices[(i + 2) % 3]])
   line = Line.new(from, to)
   proof neighbor_touches(self, facet, i)
   whole = Stretch { facet: @across(facet, i), low: line.place(from), high: line.place(to) }
-  @follow(line, [whole], proof_only(facet.triangle))
+  @follow(line, [whole], top_level, edit shortcuts, proof_only(facet.triangle))
 }
 
-// At any point of the line, a sliver has one edge that leads in and one that leads out. So no
-// stretch can come back to a sliver that it has passed.
+// Follows each stretch to a real triangle, or to a sliver of this level or higher. At any point of
+// the line, a sliver has one edge that leads in and one that leads out. So a stretch can only come
+// back to the triangle that it started from, which stops it.
 fn Click.follow(
   self,
   line: Line,
   take stretches: List<Stretch>,
+  level: Size,
+  edit shortcuts: Shortcuts,
   start: ProofOnly<u32>,
 ) -> List<Stretch> {
-  proved require @are_touched(start, stretches)
-  claim @are_touched(start, result)
+  proved require @are_touched(start, stretches), @are_shortcuts(shortcuts)
+  claim @are_touched(start, result) and @are_shortcuts(shortcuts)
 
   var pending = stretches, ends = List<Stretch>()
   while pending.pop() is some(stretch) {
     invariant @are_touched(start, pending) and @are_touched(start, ends)
+    invariant @are_shortcuts(shortcuts)
 
-    if @normal(stretch.facet) is not none {
+    own_level = level_of(stretch.facet.triangle)
+    if own_level >= level or @normal(stretch.facet) is not none {
       ends.push(stretch)
       continue
     }
 
-    onward = @pass_sliver(line, stretch)
+    onward = if own_level == 0 {
+      @pass_sliver(line, stretch)
+    } else {
+      // allow(may-not-terminate): each call of `follow` from there has a lower level.
+      @take_shortcut(line, stretch, edit shortcuts)
+    }
+
     proof stretches_go_on(self, start, stretch.facet.triangle, onward)
     pending.extend(onward)
   }
 
   ends.sort_by(end => end.low)
   ends
+}
+
+// Returns the part of a sliver's shortcut that lies within a stretch.
+fn Click.take_shortcut(
+  self,
+  line: Line,
+  stretch: Stretch,
+  edit shortcuts: Shortcuts,
+) -> List<Stretch> {
+  proved require @is_facet(stretch.facet), @are_shortcuts(shortcuts)
+  claim @are_touched(stretch.facet.triangle, result) and @are_shortcuts(shortcuts)
+
+  Stretch { facet, low, high } = stretch
+  key = (facet.triangle, line.is_negated)
+  if not shortcuts.has(key) {
+    exits = @pass_sliver(line, Stretch { facet, low: -F32.infinity(), high: F32.infinity() })
+    found =
+      @follow(line, exits, level_of(facet.triangle), edit shortcuts, proof_only(facet.triangle))
+    shortcuts[key] = found
+  }
+
+  all = shortcuts.get(key) else panic("it has been added")
+  first = all.partition_point(each => each.high <= low)
+  end = all.partition_point(each => each.low < high)
+  all[first..end].map(each => Stretch {
+    ..each,
+    low: max(low, each.low),
+    high: min(high, each.high),
+  })
 }
 
 // Returns the one or two stretches that lead out of a sliver.

@@ -43,6 +43,7 @@ type Search {
   // the way back, or `no_way_back`.
   face: List<Triangle>,
   done: Size = 0,
+  shortcuts: Shortcuts = Map(),
 }
 
 pub fn grow_face(
@@ -322,7 +323,7 @@ fn Search.cross_slivers(edit self, click: Click, entrance: Corner) {
   inside = click.links.opposite(triangle_of(entrance), slot_of(entrance))
   facet = click.facet_at(triangle_of(inside))
   normal = click.normal_inside(facet)
-  for stretch in click.across_crack(facet, slot_of(inside)) {
+  for stretch in click.across_crack(facet, slot_of(inside), edit @shortcuts) {
     invariant @is_growing(click) and @extends(old self)
 
     if click.allows(normal, click.normal_inside(stretch.facet)) {

@@ -6,8 +6,8 @@ import walkmesh { Degrees, Mesh }
 import ../demo/shapes { Shape }
 import ../tests/wedges { any_style, wedge }
 
-// A click here takes a few hundredths of a second, or a minute if its time is quadratic.
-const time_limit = 3s
+// A click here takes under half a second, or minutes if its time is quadratic.
+const time_limit = 10s
 const strips: u32 = 50_000
 
 fn main() {

@@ -60,7 +60,9 @@ spec fn Click.is_face(self, reached: Bits, face: [Triangle], done: Int) -> Bool 
     }
 }
 
-spec fn Search.is_growing(self, click: Click) -> Bool { click.is_growing(@reached, @face, @done) }
+spec fn Search.is_growing(self, click: Click) -> Bool {
+  click.is_growing(@reached, @face, @done) and click.are_shortcuts(@shortcuts)
+}
 
 spec fn Search.extends(self, before: Search) -> Bool {
   @done == before.done
@@ -157,6 +159,11 @@ spec fn Click.are_touched(self, start: u32, stretches: [Stretch]) -> Bool {
   every stretch in stretches {
     @is_facet(stretch.facet) and @judge().touches(start, stretch.facet.triangle)
   }
+}
+
+spec fn Click.are_shortcuts(self, shortcuts: Shortcuts) -> Bool {
+  opaque
+  every (sliver, _), stretches in shortcuts { @are_touched(sliver, stretches) }
 }
 
 proof fn opposites_are_neighbors(click: Click, s: Int) {
