@@ -1,6 +1,7 @@
 import random
 import vectors { Vec3 }
 import walkmesh { Mesh, Triangle }
+import ../demo/shapes { flange }
 import ./plain { in_order }
 import ./surfaces { Surface, random_surface }
 
@@ -23,6 +24,13 @@ test "vertices keep their numbers when some aren't used" (seed: u32, unused: u8)
   mesh = Mesh.new(surface.positions, surface.triangles)
   expect in_order(walk_all(mesh)) == in_order(surface.triangles)
   expect mesh.triangles() == walk_all(mesh)
+}
+
+test "a mesh takes roughly half the usual space even if every other vertex is unused" {
+  shape = flange(2, 20)
+  positions = shape.positions.flat_map(position => [position, position])
+  mesh = Mesh.new(positions, shape.triangles.map(([a, b, c]) => [2 * a, 2 * b, 2 * c]))
+  expect mesh.link_bytes() <= 14 * shape.triangles.size
 }
 
 test "a hole is refused with one of its edges named" (seed: u32) {
