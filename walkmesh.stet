@@ -37,6 +37,15 @@ pub type Mesh { pub readonly positions: List<Vec3<F32>>, links: OppositeTable }
 // What claims say that the mesh holds. `triangles()` and `vertices` are proved to return just this.
 pub spec fn Mesh.listed(self) -> [[Vertex; 3]] { @links.triangles }
 
+pub spec fn Mesh.used_vertices(self) -> [Vertex] {
+  claim result.all_distinct(vertex => vertex)
+  claim every vertex in result {
+    any triangle in @listed() { triangle.has(vertex) }
+  }
+
+  @links.paired_vertices()
+}
+
 // Builds a mesh in which each triangle is three places in `positions`. It may have any number of
 // shells and handles, but each edge needs exactly two triangles, which wind the same way.
 pub fn Mesh.new(take positions: List<Vec3<F32>>, triangles: [[Vertex; 3]]) -> Mesh fails Problem {
@@ -86,7 +95,12 @@ pub fn Mesh.triangle_count(self) -> Size {
 }
 
 // The size of all that the mesh stores, apart from its positions.
-pub fn Mesh.link_bytes(self) -> Int { @links.bytes() }
+pub fn Mesh.link_bytes(self) -> Int {
+  // It's at most 12.75 bytes a triangle and 4 for each vertex in use, however they're numbered.
+  claim 4 * result <= 51 * @listed().size + 16 * @used_vertices().size
+
+  @links.bytes()
+}
 
 // Returns a triangle's vertices in the winding that they were given in. Any of them may be first.
 pub inline fn Mesh.vertices(self, triangle: Triangle) -> [Vertex; 3] {

@@ -158,10 +158,12 @@ simd fn OppositeTable.survey_rings(self, start: u32, end: u32) -> Survey {
     @start_walks(first, edit walks[..unfinished])
     survey.corner_count += unfinished
     spec var passed = 1
-    for _ in 1..signpost_spacing {
+    for step in 1..signpost_spacing {
       // Each corner of the batch's rings has been counted, or else a walk has yet to come to it.
       invariant @are_walks(walks[..unfinished], passed)
         and survey.corner_count + @corners_left(walks[..unfinished], passed) == total
+      invariant passed == step
+        and signpost_spacing * survey.signposts.size + passed * unfinished <= survey.corner_count
 
       if unfinished == 0 { break }
       survey.corner_count += unfinished
@@ -171,6 +173,7 @@ simd fn OppositeTable.survey_rings(self, start: u32, end: u32) -> Survey {
 
     for i, walk in walks[..unfinished] {
       invariant survey.corner_count + @corners_left(walks[i..unfinished], passed) == total
+      invariant signpost_spacing * (survey.signposts.size + unfinished - i) <= survey.corner_count
 
       survey.corner_count += @finish_walk(walk, edit survey.signposts, proof_only(passed))
     }
@@ -227,6 +230,7 @@ inline fn OppositeTable.finish_walk(
   proved require @is_walk(walk.0, walk.1, earlier), @are_signposts(signposts)
   claim earlier + result == ring_size(@opposites, 3 * triangle_of(walk.1))
     and @are_signposts(signposts)
+  claim signpost_spacing * (signposts.size - (old signposts).size) < result + signpost_spacing
 
   anchor = triangle_of(walk.1)
   proof unfold @is_walk(walk.0, walk.1, earlier)
@@ -234,6 +238,7 @@ inline fn OppositeTable.finish_walk(
   var corner = next(walk.0), passed = 0
   while corner != anchor {
     invariant faces(corner, turns(@opposites, 3 * anchor, earlier + passed))
+    invariant signposts.size == (old signposts).size + passed.ceil_div(signpost_spacing)
 
     if passed % signpost_spacing == 0 { signposts.push((@numbering.vertex(anchor), corner)) }
     corner = @swing(corner)
@@ -254,7 +259,8 @@ fn count_degrees(triangles: [[Vertex; 3]], vertex_count: Size) -> List<u32> {
 
 fn OppositeTable.add_signpost(edit self, vertex: Vertex, corner: Corner) {
   proved require is_at(@triangles, corner, vertex)
-  claim @is_same_mesh(old self)
+  proved require signpost_spacing * (@signposts.size + 1) <= @links.size
+  claim @is_same_mesh(old self) and @signposts.size == (old @signposts).size + 1
 
   link = @link(triangle_of(corner), slot_of(corner))
   @links[index_of(corner)] = first_signpost + u32(@signposts.size)

@@ -115,4 +115,8 @@ fn Numbering.search_runs(self, vertex: Vertex) -> u32? {
   if vertex < run.first { none } else { run.first_triangle + (vertex - run.first) }
 }
 
-pub fn Numbering.bytes(self) -> Int { 12 * @runs.size }
+pub fn Numbering.bytes(self) -> Int {
+  claim result <= 4 * @count
+
+  12 * @runs.size
+}

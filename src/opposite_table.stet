@@ -63,6 +63,7 @@ pub type OppositeTable {
   claim @links.size == @grades.size == 3 * @triangles.size
   claim are_paired(@triangles, @numbering.vertices)
   claim are_links(@links, @signposts, @corner_mask, @triangles, @opposites, @grades)
+  claim signpost_spacing * @signposts.size <= @links.size
 
 // The mask is one of those that leave up to five bits for a grade, and covers every triangle.
 spec fn has_room(corner_mask: u32, triangle_count: Int) -> Bool {
@@ -111,7 +112,11 @@ pub fn OppositeTable.triangle_count(self) -> Size {
   @links.size / 3
 }
 
+pub spec fn OppositeTable.paired_vertices(self) -> [Vertex] { @numbering.vertices }
+
 pub fn OppositeTable.bytes(self) -> Int {
+  claim 4 * result <= 51 * @triangles.size + 16 * @paired_vertices().size
+
   4 * @links.size + 8 * @signposts.size + @numbering.bytes()
 }
 

@@ -33,7 +33,9 @@ spec fn OppositeTable.are_signposts(self, signposts: [(Vertex, Corner)]) -> Bool
 }
 
 spec fn OppositeTable.is_survey(self, survey: Survey, start: Int, end: Int) -> Bool {
-  survey.corner_count == ring_total(@opposites, start, end) and @are_signposts(survey.signposts)
+  survey.corner_count == ring_total(@opposites, start, end)
+    and @are_signposts(survey.signposts)
+    and signpost_spacing * survey.signposts.size <= survey.corner_count
 }
 
 // The walk has passed this many of its ring's corners, and has more to go.
