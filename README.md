@@ -41,7 +41,7 @@ fn main() {
 | `ring(vertex)` | An iterator over the vertices and triangles around it, in winding order |
 | `select_face(triangle, max_angle)` | Every triangle that can be reached without crossing an edge sharper than that many degrees |
 
-**Numbers.** Vertices keep your numbers, even if some aren't used, at 12 bytes for each gap. Triangles are reordered, so either draw `triangles()` and turn a click on the nth into `Triangle(n)`, or keep drawing your own list and use `find_triangle`. Passing a triangle, a ring's center or an angle that's out of range panics. `Degrees.of(x)` checks an angle that a user typed.
+**Numbers.** Vertices keep your numbers, even if some aren't used. That costs 12 bytes for each gap, or 4 for each vertex in use if that's less, so an ordinary mesh with gaps everywhere takes 14 bytes a triangle. Triangles are reordered, so either draw `triangles()` and turn a click on the nth into `Triangle(n)`, or keep drawing your own list and use `find_triangle`. Passing a triangle, a ring's center or an angle that's out of range panics. `Degrees.of(x)` checks an angle that a user typed.
 
 **Sharpness** is the angle between two triangles' normals, from 0 to 180 degrees. An edge of exactly the chosen angle is crossed, with 1e-12 degrees allowed for rounding. A triangle with no area, whose vertices are exactly in line, belongs to no face, and selects only itself. The real triangles that touch along it are compared with each other instead. That takes a few microseconds for each, even where a million are fanned along one edge.
 
@@ -81,6 +81,7 @@ The claims are on the functions in walkmesh.stet, in the words of src/sides.stet
 - **A face only spreads across edges that are judged smooth.** It starts with the clicked triangle, and has none twice. Each of the others was reached from an earlier one, which is its neighbor or has only triangles with no area in between. Either their normals were measured and are within the limit, or they're neighbors whose grade says so. A grade is the rough note of sharpness in a link's spare bits, and each link has that of its own edge.
 - **A face doesn't stop early.** A neighbor is only left out if its edge is sharp by measuring or by its grade, or if one of the two triangles has no area.
 - **Neighbors and rings are right.** Each neighbor has the edge that it's meant to, the other way round. A ring has each of its vertex's triangles once, in winding order. `find_triangle` finds a triangle just when the mesh has it.
+- **Space is limited.** `link_bytes()` is at most 12.75 bytes a triangle, and 4 more for each vertex in use. It counts what the mesh's lists hold, and not their spare capacity.
 
 **Checked on every build.** The proofs rely on two checks, which would panic. One is that the first triangles of a shell haven't been visited already. The other is that if the rings miss some corners, a pinched vertex is to blame. So that each vertex has one whole ring is checked by counting, and it's proved that the count is enough. Indexes and arithmetic that the compiler doesn't prove safe are also checked at run time.
 
@@ -89,6 +90,6 @@ The claims are on the functions in walkmesh.stet, in the words of src/sides.stet
 - **Which triangles touch along a crack.** It's proved that a face only passes through triangles with no area to reach one that measures smooth against where it entered. That the two touch along some length, and that it finds all that do, is compared with a search by position alone, in tests/cracks.tests. test/long_cracks.stet times clicks on cracks of up to 100,000 slivers.
 - **That a sound mesh is never refused.** The proofs rule out refusing one for its size, its vertex numbers or an edge, but not a false `:pinched_vertex`, `:flat_shell` or `:not_finite`. Generated spheres and tori have to be accepted, and damaged ones refused for a true reason. Refusing a position that isn't finite is only tested too.
 - **The order of the answers.** The triangles' numbers, the order of a face and which of several problems is named are compared with tests/plain_table.tests, which builds and clicks one step at a time.
-- **Space, and the length of walks,** on turned parts. test/large.stet builds and clicks parts of a million triangles on several cores, and test/huge.stet one of just over 2^25, where the grades lose their first bit. No test builds a larger one.
+- **That a mesh with no gaps in its numbers takes about 12 bytes a triangle, and that walks are short,** on turned parts. test/large.stet builds and clicks parts of a million triangles on several cores, and test/huge.stet one of just over 2^25, where the grades lose their first bit. No test builds a larger one.
 
 `stet prove` takes about two minutes the first time, here or in a project that uses the package.

@@ -6,14 +6,21 @@ import ./corners { Vertex }
 // Consecutive vertices that are paired with consecutive triangles. Most meshes have just one run.
 type Run { first: Vertex, last: Vertex, first_triangle: u32 }
 
+// The vertices in use are kept in whichever way takes less space.
+type Used = runs(List<Run>) | listed(List<Vertex>)
+
 // The vertices below `unskipped` are all in use, so each has its triangle's number.
 pub type Numbering {
-  runs: List<Run>,
+  used: Used,
   pub readonly count: u32,
   pub readonly unskipped: u32,
   pub readonly vertices: ProofOnly<List<Vertex>>,  // Each paired triangle's.
 }
-  claim @count == @vertices.size and is_ascending(@vertices) and are_runs_of(@runs, @vertices)
+  claim @count == @vertices.size and is_ascending(@vertices)
+  claim match @used {
+    :runs(runs) => are_runs_of(runs, @vertices) and 3 * runs.size <= @count
+    :listed(listed) => listed == @vertices
+  }
   claim @unskipped <= @vertices.size
     and every triangle in 0..Int(@unskipped) { @vertices[triangle] == triangle }
 
@@ -74,7 +81,32 @@ pub inline fn Numbering.new(vertex_count: Size, is_used: fn(Size) -> Bool) -> Nu
   }
 
   unskipped = if runs.first() is some(run) and run.first == 0 { run.last + 1 } else { 0 }
-  Numbering { runs, count, unskipped, vertices }
+  used: Used = if 3 * runs.size <= count {
+    :runs(runs)
+  } else {
+    :listed(list_runs(runs, count, vertices))
+  }
+
+  Numbering { used, count, unskipped, vertices }
+}
+
+fn list_runs(runs: [Run], count: Size, vertices: ProofOnly<List<Vertex>>) -> List<Vertex> {
+  proved require are_runs_of(runs, vertices)
+  claim result == vertices
+
+  var listed = List<Vertex>()
+  listed.reserve(count)
+  for k, run in runs {
+    invariant listed == vertices[..start_of(runs, vertices, k)]
+
+    for i in 0..Int(run.last - run.first) + 1 {
+      invariant listed == vertices[..run.first_triangle + i]
+
+      listed.push(run.first + u32(i))
+    }
+  }
+
+  listed
 }
 
 spec fn vertices_in(run: Run) -> [Vertex] {
@@ -89,15 +121,20 @@ pub fn Numbering.vertex(self, triangle: Size) -> Vertex {
   claim result == @vertices[triangle]
 
   if triangle < @unskipped { return u32(triangle) }
-  run = @runs[@runs.partition_point(each => each.first_triangle <= triangle) - 1]
-  run.first + u32(triangle - run.first_triangle)
+  match @used {
+    :runs(runs) => {
+      run = runs[runs.partition_point(each => each.first_triangle <= triangle) - 1]
+      run.first + u32(triangle - run.first_triangle)
+    }
+    :listed(listed) => listed[triangle]
+  }
 }
 
 // Returns none for a vertex that was skipped.
 pub inline fn Numbering.triangle(self, vertex: Vertex) -> u32? {
   claim @is_triangle_of(vertex, result)
 
-  if vertex < @unskipped { vertex } else { @search_runs(vertex) }
+  if vertex < @unskipped { vertex } else { @search(vertex) }
 }
 
 pub spec fn Numbering.is_triangle_of(self, vertex: Vertex, found: u32?) -> Bool {
@@ -105,18 +142,29 @@ pub spec fn Numbering.is_triangle_of(self, vertex: Vertex, found: u32?) -> Bool 
   triangle < @vertices.size and @vertices[triangle] == vertex
 }
 
-fn Numbering.search_runs(self, vertex: Vertex) -> u32? {
+fn Numbering.search(self, vertex: Vertex) -> u32? {
   claim @is_triangle_of(vertex, result)
 
-  k = @runs.partition_point(each => each.last < vertex)
-  spec start = start_of(@runs, @vertices, k)
-  prove start == 0 or @vertices[start - 1] < vertex
-  run = try @runs.get(k)
-  if vertex < run.first { none } else { run.first_triangle + (vertex - run.first) }
+  match @used {
+    :runs(runs) => {
+      k = runs.partition_point(each => each.last < vertex)
+      spec start = start_of(runs, @vertices, k)
+      prove start == 0 or @vertices[start - 1] < vertex
+      run = try runs.get(k)
+      if vertex < run.first { none } else { run.first_triangle + (vertex - run.first) }
+    }
+    :listed(listed) => {
+      triangle = listed.partition_point(each => each < vertex)
+      if listed.get(triangle) == vertex { u32(triangle) } else { none }
+    }
+  }
 }
 
 pub fn Numbering.bytes(self) -> Int {
   claim result <= 4 * @count
 
-  12 * @runs.size
+  match @used {
+    :runs(runs) => 12 * runs.size
+    :listed(listed) => 4 * listed.size
+  }
 }

@@ -1,4 +1,7 @@
-test "it agrees with a plain list of the vertices in use" (is_used: List<Bool>) {
+test "it agrees with a plain list of the vertices in use" (pattern: List<Bool>) {
+  // Long runs are kept as runs, and short ones as a list.
+  run_size = each(1, 3)
+  is_used = List.filled_by(run_size * pattern.size, vertex => pattern[vertex / run_size])
   numbering = Numbering.new(is_used.size, vertex => is_used[vertex])
   used = List.filled_by(is_used.size, i => u32(i)).filter(vertex => is_used[vertex])
   expect numbering.count == used.size
@@ -9,5 +12,5 @@ test "it agrees with a plain list of the vertices in use" (is_used: List<Bool>) 
 }
 
 test "it doesn't grow while no vertex is skipped" {
-  expect Numbering.new(1000, _ => true).runs.size == 1
+  expect Numbering.new(1000, _ => true).bytes() == 12
 }
