@@ -76,9 +76,27 @@ pub fn Mesh.new(take positions: List<Vec3<F32>>, triangles: [[Vertex; 3]]) -> Me
     is_bad_edge(sides, problem)
   }
 
+  // Every position in use is finite, and one that's blamed is in use and isn't.
+  claim if succeeds {
+    every triangle in result.listed() {
+      every vertex in triangle { result.positions.get(vertex) is some(at) and at.is_finite() }
+    }
+  }
+
+  claim if fails :not_finite(vertex) {
+    (old positions).get(vertex) is some(at)
+      and not at.is_finite()
+      and any given in triangles { given.has(vertex) }
+  }
+
   links = OppositeTable.new(positions, triangles)
   if jobs.find_where(positions, position => not position.is_finite()) is some(first) {
     for vertex in u32(first)..u32(positions.size) {
+      invariant every earlier in 0..Int(vertex) {
+        positions[earlier].is_finite() or not has_vertex(links.triangles, earlier)
+      }
+
+      proof ring_shows_use(links, vertex)
       if not positions[vertex].is_finite() and links.corners_around(vertex).first() is not none {
         fail :not_finite(vertex)
       }

@@ -18,6 +18,7 @@ pub fn OppositeTable.new(
       and result.is_graded(positions)
   }
 
+  claim never fails :not_finite(_)
   claim is_usable != fails :too_many_triangles | :missing_vertex(_, _) | :repeated_vertex(_, _)
   claim if is_usable { has_open_edge(sides_of(triangles)) == fails :open_edge(_) }
   claim if fails Problem(problem)

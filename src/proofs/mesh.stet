@@ -19,6 +19,22 @@ spec fn spoke_at(triangles: [[Vertex; 3]], corner: Int) -> Spoke {
   Spoke { vertex: triangles[corner / 3][(corner + 1) % 3], triangle: Triangle(u32(corner / 3)) }
 }
 
+spec fn has_vertex(triangles: [[Vertex; 3]], vertex: Int) -> Bool {
+  any triangle in triangles {
+    triangle[0] == vertex or triangle[1] == vertex or triangle[2] == vertex
+  }
+}
+
+proof fn ring_shows_use(links: OppositeTable, vertex: Vertex) {
+  require links.has_whole_rings()
+  claim links.ring_at(vertex).is_empty() != has_vertex(links.triangles, vertex)
+
+  ring_is_whole(links, vertex)
+  prove every t, triangle in links.triangles {
+    every slot in 0..3 { vertex_at(links.triangles, 3 * t + slot) == triangle[slot] }
+  }
+}
+
 // If the mesh has the triangle, then the ring of its vertex i has yet to come to it.
 spec fn Mesh.may_find(self, vertices: [Vertex; 3], i: Int, ring: CornerRing) -> Bool {
   require 0 <= i < 3
