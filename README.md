@@ -43,7 +43,7 @@ fn main() {
 
 **Numbers.** Vertices keep your numbers, even if some aren't used. That costs 12 bytes for each gap, or 4 for each vertex in use if that's less, so an ordinary mesh with gaps everywhere takes 14 bytes a triangle. Triangles are reordered, so either draw `triangles()` and turn a click on the nth into `Triangle(n)`, or keep drawing your own list and use `find_triangle`. Passing a triangle, a ring's center or an angle that's out of range panics. `Degrees.of(x)` checks an angle that a user typed.
 
-**Sharpness** is the angle between two triangles' normals, from 0 to 180 degrees. An edge of exactly the chosen angle is crossed, with 1e-12 degrees allowed for rounding. A triangle with no area, whose vertices are exactly in line, belongs to no face, and selects only itself. The real triangles that touch along it are compared with each other instead. That takes a few microseconds for each, even where a million are fanned along one edge.
+**Sharpness** is the angle between two triangles' normals, from 0 to 180 degrees. An edge of exactly the chosen angle is crossed, with 1e-12 degrees allowed for rounding. A triangle with no area, whose vertices are exactly in line, belongs to no face, and selects only itself. The real triangles that touch along it are compared with each other instead. That takes a few microseconds for each, even where a million are fanned along one edge. But turning a part off its axes rounds such triangles into needles, which can cut a flat face in two or lead round a sharp edge. So build the mesh before you move the part.
 
 **Refusals.** A mesh may have any number of shells and handles, and up to 2^30 triangles. Triangles have to share their vertex numbers, so merge an STL file's repeated vertices first. A `Problem` prints as a sentence, such as "the edge from vertex 1 to vertex 0 is open: it has a triangle on only one side".
 
@@ -70,7 +70,7 @@ fn main() {
 
 A ring mostly waits for memory, so take vertices in order if you can. A million rings then take 0.1 s, or 0.3 s on the shuffled plate. A click at under 0.2 degrees measures every edge, and takes about five times as long. `tmp/bench unusual` times those, along with huge fans, a refusal and tiny meshes.
 
-Building, `triangles()` and a click's measuring use several cores. A build needs about 26 bytes a triangle while it runs, including the links. That rises slowly with the mesh's size, by one byte for every 45 million triangles.
+Building, `triangles()` and a click's measuring use several cores. A build needs about 26 bytes a triangle while it runs, including the links. That rises slowly with the mesh's size, by one byte for every 45 million triangles. A mesh that's all huge fans needs about 42 bytes a triangle, or 80 if it's refused for an edge.
 
 ## What's proved, and what's tested
 The claims are on the functions in walkmesh.stet, in the words of src/sides.stet and src/faces.stet. They hold for every mesh, on any number of cores, but only for calls that return. That a call doesn't panic or run forever is only tested.
