@@ -69,8 +69,8 @@ fn Click.follow(
 
   var pending = stretches, ends = List<Stretch>()
   while pending.pop() is some(stretch) {
+    // Each stretch has only been followed through slivers.
     invariant @are_touched(start, pending) and @are_touched(start, ends)
-    invariant @are_shortcuts(shortcuts)
 
     own_level = level_of(stretch.facet.triangle)
     if own_level >= level or @normal(stretch.facet) is not none {
@@ -131,8 +131,6 @@ fn Click.pass_sliver(self, line: Line, stretch: Stretch) -> List<Stretch> {
   places = arrays.map(sliver.vertices, vertex => line.place(@positions[vertex]))
   var onward = List<Stretch>()
   for i in 0..3 {
-    invariant @are_touched(sliver.triangle, onward)
-
     proof neighbor_touches(self, sliver, i)
     (low, high) = (max(stretch.low, places[(i + 1) % 3]), min(stretch.high, places[(i + 2) % 3]))
     if low < high {

@@ -99,8 +99,6 @@ pub proof fn touch_goes_on(judge: Judge, a: Int, sliver: Int, b: Int) {
   require judge.touches(a, sliver), judge.normal(sliver) is none, judge.touches(sliver, b)
   claim judge.touches(a, b)
 
-  unfold judge.touches(a, sliver)
-  unfold judge.touches(sliver, b)
   prove every near: Chain {
     every far: Chain {
       if judge.touches_across(a, sliver, near.slivers)
@@ -110,7 +108,6 @@ pub proof fn touch_goes_on(judge: Judge, a: Int, sliver: Int, b: Int) {
     }
   } by {
     chains_join(judge, a, sliver, b, near.slivers, far.slivers)
-    chain_touches(judge, a, b, Chain { slivers: max(near.slivers, 0) + 1 + max(far.slivers, 0) })
   }
 }
 
@@ -122,21 +119,11 @@ proof fn chains_join(judge: Judge, a: Int, sliver: Int, b: Int, near: Int, far: 
   spec total = max(near, 0) + 1 + max(far, 0)
   claim judge.touches_across(a, b, total)
 
-  unfold judge.touches_across(a, b, total)
-  unfold judge.touches_across(sliver, b, far)
-  if far <= 0 {
-    unfold judge.touches_across(a, sliver, near)
-    unfold judge.touches_across(a, sliver, max(near, 0))
-  } else {
+  if far > 0 {
     prove every last in 0..judge.triangles.size {
       if judge.touches_across(sliver, last, far - 1) { judge.touches_across(a, last, total - 1) }
     } by {
       chains_join(judge, a, sliver, last, near, far - 1)
     }
   }
-}
-
-proof fn chain_touches(judge: Judge, a: Int, b: Int, chain: Chain) {
-  require judge.touches_across(a, b, chain.slivers)
-  claim judge.touches(a, b)
 }

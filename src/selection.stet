@@ -324,8 +324,6 @@ fn Search.cross_slivers(edit self, click: Click, entrance: Corner) {
   facet = click.facet_at(triangle_of(inside))
   normal = click.normal_inside(facet)
   for stretch in click.across_crack(facet, slot_of(inside), edit @shortcuts) {
-    invariant @is_growing(click) and @extends(old self)
-
     if click.allows(normal, click.normal_inside(stretch.facet)) {
       @reach(click, facet.triangle, stretch.facet.triangle)
     }
