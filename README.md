@@ -89,7 +89,7 @@ The claims are on the functions in walkmesh.stet, in the words of src/sides.stet
 **Only tested**
 - **The floating-point arithmetic,** which the claims on a face share with the code. That's a triangle's normal, the test of two normals against an angle, and that a grade never says something different from measuring. Normals, and the rounding bound that grades rest on, are compared with whole-number geometry in tests/exact.tests, down to the thinnest needles.
 - **Which triangles touch along a crack.** It's proved that a face only passes through triangles with no area to reach one that measures smooth against where it entered. That the two touch along some length, and that it finds all that do, is compared with a search by position alone, in tests/cracks.tests. test/long_cracks.stet times clicks on cracks of up to 100,000 slivers.
-- **That a sound mesh is never refused.** The proofs rule out refusing one for its size, its vertex numbers, a position or an edge, but not a false `:pinched_vertex` or `:flat_shell`. Generated spheres and tori have to be accepted, hundreds at a time in test/assemblies.stet, and damaged ones refused for a true reason. Which triangle and vertex a refusal for bad numbers names is only tested too.
+- **That a sound mesh is never refused.** The proofs rule out refusing one for its size, its vertex numbers, a position or an edge, but not a false `:pinched_vertex` or `:flat_shell`. Generated spheres and tori have to be accepted, dozens at a time in test/assemblies.stet, and damaged ones refused for a true reason. Which triangle and vertex a refusal for bad numbers names is only tested too.
 - **The order of the answers.** The triangles' numbers, the order of a face and which of several problems is named are compared with tests/plain_table.tests, which builds and clicks one step at a time.
 - **That a mesh with no gaps in its numbers takes about 12 bytes a triangle, and that walks are short,** on turned parts. test/large.stet builds and clicks parts of a million triangles on several cores, and test/huge.stet one of just over 2^25, where the grades lose their first bit. No test builds a larger one.
 

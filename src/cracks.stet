@@ -4,8 +4,6 @@
 
 part of selection
 
-import arrays
-
 // A crack's slivers all lie on one line, so one coordinate orders their vertices exactly. It's
 // negated if need be, to rise along the edge that's being followed.
 type Line { axis: Axis, is_negated: Bool }
@@ -128,7 +126,8 @@ fn Click.pass_sliver(self, line: Line, stretch: Stretch) -> List<Stretch> {
   claim @are_touched(stretch.facet.triangle, result)
 
   sliver = stretch.facet
-  places = arrays.map(sliver.vertices, vertex => line.place(@positions[vertex]))
+  [a, b, c] = sliver.vertices
+  places = [line.place(@positions[a]), line.place(@positions[b]), line.place(@positions[c])]
   var onward = List<Stretch>()
   for i in 0..3 {
     proof neighbor_touches(self, sliver, i)
