@@ -3,7 +3,7 @@
 
 import walkmesh { Mesh, Problem, Triangle }
 import ../bench/parts { plate }
-import ../demo/shapes { Shape, cylinder, flange }
+import ../demo/shapes { Shape, cylinder, flange, revolve }
 
 fn main() {
   band = 2 * 50 * 1500
@@ -11,6 +11,10 @@ fn main() {
 
   // If walks around its two fans weren't short, this would take many minutes.
   check_part(cylinder(250_000), [250_000, 500_000, 250_000])
+
+  // The top's triangles are narrow enough for slivers, but have no wide angle.
+  rod = revolve([(0.0, 0.0), (1.0, 0.0), (1.0, 100.0), (0.0, 100.0)], 100_000)
+  check_part(rod, [100_000, 200_000, 100_000])
 
   // These digests are from before any tuning, when a build and a click took one step at a time.
   ensure(digest(plate(500).shape) == 0xd20715eb17d0682d, "the plate's answers changed")

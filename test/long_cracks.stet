@@ -4,6 +4,8 @@ import random { Rng }
 import vectors { vec3 }
 import walkmesh { Degrees, Mesh }
 import ../demo/shapes { Shape }
+import ../tests/blocks { fanned_block }
+import ../tests/turning { Turn }
 import ../tests/wedges { any_style, wedge }
 
 // A click here takes under half a second, or minutes if its time is quadratic.
@@ -22,6 +24,13 @@ fn main() {
   }
 
   ensure(click(fanned_wedge(), 30.0) == strips, "the wrong face was selected")
+
+  for turn in [Turn {}, Turn { x: 0.4, z: 0.7 }] {
+    var cube = turn.apply(fanned_block(32_768))
+    ensure(click(cube, 30.0) == 32_769, "the top's large triangle didn't select the whole top")
+    cube.triangles.swap(0, 1)
+    ensure(click(cube, 30.0) == 32_769, "the top's first strip didn't select the whole top")
+  }
 }
 
 fn any_count(edit rng: Rng) -> Size {

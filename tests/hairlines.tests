@@ -1,0 +1,73 @@
+// Slivers that have a trace of width, and thin triangles that aren't slivers.
+
+import vectors { Vec3, vec3 }
+import walkmesh { Mesh }
+import ../demo/shapes { Shape }
+import ./blocks { block }
+import ./plain { in_order }
+import ./selecting { face_of }
+import ./turning { Turn }
+
+// The top's corners, and the vertices that are added to it.
+const a: u32 = 0
+const b: u32 = 1
+const c: u32 = 2
+const d: u32 = 3
+const m: u32 = 8
+const n: u32 = 9
+
+// The step between F32 numbers at 100.
+const step = 1.0 / 131_072.0
+
+// The last of the top's four triangles stands on its diagonal, and is this many steps high.
+fn raised_diagonal(along: F64, steps: F64) -> Shape {
+  block([vec3(along, along, 100.0 + steps * step)], [[a, b, c], [a, m, d], [m, c, d], [a, c, m]])
+}
+
+test "a sliver with a trace of width doesn't cut a flat side" {
+  cube = raised_diagonal(50.0, 2.0)
+  expect face_of(cube, each(0..3), 30.0) == in_order(cube.triangles[..3])
+}
+
+test "a sliver is in no face even at 180 degrees, but is still in the mesh" {
+  cube = raised_diagonal(50.0, 2.0)
+  expect face_of(cube, 0, 180.0) == in_order(cube.triangles[..3] + cube.triangles[4..])
+  expect face_of(cube, 3, 180.0) == in_order([[a, c, m]])
+
+  mesh = Mesh.new(cube.positions, cube.triangles)
+  expect mesh.positions == cube.positions
+  expect in_order(mesh.triangles()) == in_order(cube.triangles)
+  sliver = mesh.find_triangle([a, c, m]) else panic("the sliver was lost")
+  expect mesh.neighbors(mesh.find_triangle([a, b, c]) else panic("a triangle was lost")).has(sliver)
+}
+
+test "a sliver on an edge doesn't lead round it" {
+  cube = block(
+    [vec3(50.0, 2.0 * step, 100.0 + 2.0 * step)],
+    [[a, c, d], [a, m, c], [m, b, c], [a, b, m]],
+  )
+  expect face_of(cube, 0, 60.0) == in_order(cube.triangles[..3])
+  expect face_of(cube, each(4, 5), 60.0) == in_order(cube.triangles[4..6])
+  expect face_of(cube, 0, 100.0) == in_order(cube.triangles[..3] + cube.triangles[4..])
+}
+
+test "a sliver is at most a millionth as wide as its largest coordinate" {
+  (steps, selected) = each((13.0, 3), (14.0, 1))
+  cube = raised_diagonal(50.0, steps)
+  expect face_of(cube, 0, 30.0) == in_order(cube.triangles[..selected])
+}
+
+test "a sliver has an angle of over 179 degrees" {
+  (along, selected) = each((1.0 / 1024.0, 3), (1.0 / 2048.0, 1), (0.0, 1))
+  cube = raised_diagonal(along, 2.0)
+  expect face_of(cube, 0, 30.0) == in_order(cube.triangles[..selected])
+}
+
+test "a side with two slivers is one face, square on or turned and moved" {
+  square = block(
+    [vec3(25.0, 25.0, 100.0), vec3(75.0, 75.0, 100.0)],
+    [[a, b, n], [n, b, c], [a, m, d], [m, c, d], [a, c, m], [c, a, n]],
+  )
+  cube = each(Turn {}, Turn { x: 0.4, z: 0.7, shift: vec3(2000.0, 900.0, 400.0) }).apply(square)
+  expect face_of(cube, each(0..4), each(1.0, 30.0, 60.0)) == in_order(cube.triangles[..4])
+}
