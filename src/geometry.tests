@@ -1,6 +1,8 @@
 import random
 import vectors { vec3 }
-import ../tests/exact { awkward_triangle, degrees_between, exact_normal }
+import ../tests/exact {
+  awkward_triangle, borderline_triangle, degrees_between, exact_normal, exact_verdict,
+}
 
 fn direction(degrees: F64) -> Vec3<F64> {
   vec3(degrees.to_radians().cos(), degrees.to_radians().sin(), 0.0)
@@ -30,8 +32,20 @@ test "a normal is right to a tenth of the allowance, however thin its triangle" 
   for _ in 0..20 {
     [a, b, c] = awkward_triangle(edit rng)
     (measured, exact) = (unit_normal(a, b, c), exact_normal(a, b, c))
-    expect (measured is none) == (exact is none)
     expect degrees_between(measured else continue, exact else continue) < 1e-13
+  }
+}
+
+test "only a sliver has no normal, whichever way round its corners are given" (seed: u32) {
+  var rng = random.new(seed)
+  for _ in 0..10 {
+    for [a, b, c] in [awkward_triangle(edit rng), borderline_triangle(edit rng)] {
+      has_none = unit_normal(a, b, c) is none
+      if exact_verdict(a, b, c) is some(is_sliver) { expect has_none == is_sliver }
+      for [p, q, r] in [[b, c, a], [c, a, b], [c, b, a], [b, a, c], [a, c, b]] {
+        expect (unit_normal(p, q, r) is none) == has_none
+      }
+    }
   }
 }
 

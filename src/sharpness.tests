@@ -1,7 +1,9 @@
 import math { pi }
 import random
 import vectors { vec3 }
-import ../tests/exact { any_direction, any_scale, awkward_triangle, exact_normal }
+import ../tests/exact {
+  any_direction, any_scale, awkward_triangle, borderline_triangle, exact_normal, exact_verdict,
+}
 import ./geometry { Degrees, unit_normal }
 
 // Each normal may use up half of the error that a distance is allowed.
@@ -34,6 +36,15 @@ test "so is that of a needle of each width, from its far end" {
         any_direction(edit rng).scale(width).to_f32(),
       )
     }
+  }
+}
+
+test "a sliver's normal is never trusted, and a plainly real triangle's is" (seed: u32) {
+  var rng = random.new(seed)
+  for _ in 0..20 {
+    [a, b, c] = borderline_triangle(edit rng)
+    is_sliver = exact_verdict(a, b, c) else (unit_normal(a, b, c) is none)
+    expect (rounded_normal(a, b, c) == untrusted_normal) == is_sliver
   }
 }
 

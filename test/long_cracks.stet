@@ -5,7 +5,7 @@ import vectors { vec3 }
 import walkmesh { Degrees, Mesh }
 import ../demo/shapes { Shape }
 import ../tests/blocks { fanned_block }
-import ../tests/turning { Turn }
+import ../tests/turning { Turn, any_turn }
 import ../tests/wedges { any_style, wedge }
 
 // A click here takes under half a second, or minutes if its time is quadratic.
@@ -13,14 +13,16 @@ const time_limit = 10s
 const strips: u32 = 50_000
 
 fn main() {
-  // However a crack is filled, and however the mesh is numbered, a click is quick.
+  // However a crack is filled, and however the mesh is numbered or turned, a click is quick.
   var rng = random.new(1)
   for _ in 0..40 {
     (upper, lower) = (any_count(edit rng), any_count(edit rng))
     var shape = wedge(upper, lower, any_style(edit rng), edit rng)
     if rng.below(2) == 0 { rng.shuffle(edit shape.triangles[1..]) }
-    ensure(click(shape, 30.0) == upper, "the face isn't the upper side")
-    ensure(click(shape, 180.0) == upper + lower + 2, "the face isn't the whole wedge")
+    for placed in [shape, any_turn(edit rng).apply(shape)] {
+      ensure(click(placed, 30.0) == upper, "the face isn't the upper side")
+      ensure(click(placed, 180.0) == upper + lower + 2, "the face isn't the whole wedge")
+    }
   }
 
   ensure(click(fanned_wedge(), 30.0) == strips, "the wrong face was selected")
@@ -42,7 +44,7 @@ fn any_count(edit rng: Rng) -> Size {
 fn fanned_wedge() -> Shape {
   (top, low) = (strips + 1, strips + 2)
   var positions = List.filled_by(top, i => vec3(F32(i), 0, 0))
-  positions.extend([vec3(F32(0), 1, 0), vec3(F32(0), 0, 1)])
+  positions.extend([vec3(0, F32(strips), 0), vec3(0, 0, F32(strips))])
   var triangles = List.filled_by(strips, i => [u32(i), u32(i + 1), top])
   triangles.extend([[strips, 0, low], [0, top, low], [top, strips, low]])
   for i in 1..strips { triangles.push([0, i + 1, i]) }

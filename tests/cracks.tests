@@ -3,8 +3,11 @@
 import random { Rng }
 import vectors { Vec3 }
 import walkmesh { Degrees, Mesh }
-import ./plain { face_by_touch, has_area, in_order }
+import ../demo/shapes { Shape }
+import ./exact { any_direction }
+import ./plain { face_by_touch, has_area, has_same_slivers, in_order }
 import ./surfaces { Surface, random_surface, rotated }
+import ./turning { Turn, any_turn }
 
 // Puts a point of the unit cube on a grid that leaves room to divide its edges exactly.
 fn on_grid(position: Vec3<F32>) -> Vec3<F32> { position.map(x => (x * 16_384.0).floor() * 256.0) }
@@ -55,14 +58,31 @@ fn cracked_surface(edit rng: Rng) -> Surface {
   surface.shuffled(edit rng)
 }
 
-test "a face is what a search by position finds, whatever slivers lie between" (seed: u32) {
-  var rng = random.new(seed)
-  surface = cracked_surface(edit rng)
-  mesh = Mesh.new(surface.positions, surface.triangles)
+fn expect_faces_by_touch(surface: Surface, placed: Surface, edit rng: Rng) {
+  mesh = Mesh.new(placed.positions, placed.triangles)
   for degrees in [0.0, 90.0 * rng.float(), 180.0 * rng.float()] {
     clicked = surface.triangles[rng.below(surface.triangles.size)]
     start = mesh.find_triangle(clicked) else panic("a triangle was lost")
     face = mesh.select_face(start, Degrees(degrees)).map(triangle => mesh.vertices(triangle))
-    expect in_order(face) == in_order(face_by_touch(surface, clicked, degrees))
+    expect in_order(face) == in_order(face_by_touch(surface, placed, clicked, degrees))
+  }
+}
+
+test "a face is what a search by position finds, whatever slivers lie between" (seed: u32) {
+  var rng = random.new(seed)
+  surface = cracked_surface(edit rng)
+  expect_faces_by_touch(surface, surface, edit rng)
+}
+
+test "the same triangles touch, however the surface is turned and moved" (seed: u32) {
+  var rng = random.new(seed)
+  loop {
+    surface = cracked_surface(edit rng)
+    turn = Turn { ..any_turn(edit rng), shift: any_direction(edit rng).scale(1e8 * rng.float()) }
+    shape = turn.apply(Shape { positions: surface.positions, triangles: surface.triangles })
+    placed = Surface { positions: shape.positions, triangles: shape.triangles }
+
+    // Rounding can make a wall of a very short sliver, and then the faces do change.
+    if has_same_slivers(surface, placed) { return expect_faces_by_touch(surface, placed, edit rng) }
   }
 }

@@ -6,16 +6,47 @@ import vectors { Vec3, vec3 }
 
 // Returns none for a triangle with no area.
 pub fn exact_normal(a: Vec3<F32>, b: Vec3<F32>, c: Vec3<F32>) -> Vec3<F64>? {
-  (u, v) = (difference(b, a), difference(c, a))
-  normal = List.filled_by(3, axis => {
-    (i, j) = ((axis + 1) % 3, (axis + 2) % 3)
-    u[i].mul(v[j]).sub(u[j].mul(v[i]))
-  })
-
+  normal = cross(difference(b, a), difference(c, a))
   total = normal[0].abs().add(normal[1].abs()).add(normal[2].abs())
   if total.is_zero() { return none }
   shares = normal.map(component => component.divide_to_float(total) else panic("it's at most 1"))
   vec3(shares[0], shares[1], shares[2]).normalize()
+}
+
+// Says whether a triangle is a sliver. It's none so near a limit that either answer will do.
+pub fn exact_verdict(a: Vec3<F32>, b: Vec3<F32>, c: Vec3<F32>) -> Bool? {
+  if exact_normal(a, b, c) is none { return true }
+
+  // The widest corner is opposite the longest side.
+  sides = [difference(b, a), difference(c, b), difference(a, c)]
+  squares = sides.map(side => dot(side, side))
+  longest = squares.find_where(one => squares.all(other => one.compare(other) >= 0))
+    else panic("one is longest")
+  (inward, outward) = (sides[(longest + 1) % 3], sides[(longest + 2) % 3])
+  if dot(inward, outward).sign() <= 0 { return false }
+
+  normal = cross(inward, outward)
+  sine = root_of_ratio(dot(normal, normal), dot(inward, inward).mul(dot(outward, outward)))
+  degrees = 180.0 - sine.asin().to_degrees()
+  largest = whole(a.abs().max(b.abs()).max(c.abs()).max_abs_component())
+  millionths = 1e6 * root_of_ratio(dot(normal, normal), squares[longest].mul(largest).mul(largest))
+  if degrees < 178.999 or millionths > 1.001 { return false }
+  if degrees > 179.001 and millionths < 0.999 { true } else { none }
+}
+
+fn root_of_ratio(top: Integer, bottom: Integer) -> F64 {
+  (top.divide_to_float(bottom) else panic("the ratio is small")).sqrt()
+}
+
+fn dot(u: [Integer], v: [Integer]) -> Integer {
+  u[0].mul(v[0]).add(u[1].mul(v[1])).add(u[2].mul(v[2]))
+}
+
+fn cross(u: [Integer], v: [Integer]) -> List<Integer> {
+  List.filled_by(3, axis => {
+    (i, j) = ((axis + 1) % 3, (axis + 2) % 3)
+    u[i].mul(v[j]).sub(u[j].mul(v[i]))
+  })
 }
 
 fn difference(a: Vec3<F32>, b: Vec3<F32>) -> List<Integer> {
@@ -56,4 +87,20 @@ pub fn awkward_triangle(edit rng: Rng) -> [Vec3<F32>; 3] {
   }
 
   points
+}
+
+// Its width and its widest angle are each near a sliver's limit. It may have any size and place.
+pub fn borderline_triangle(edit rng: Rng) -> [Vec3<F32>; 3] {
+  size = (2.0).powi(rng.below(240) - 120)
+  corner = any_direction(edit rng).scale(size)
+  along = any_direction(edit rng).normalize() else panic("it has some length")
+  across = along.unit_perpendicular() else panic("it has some length")
+  width = 1e-6 * corner.max_abs_component() * (0.5 + rng.float())
+  (bend, share) = ((0.5 + rng.float()).to_radians(), any_scale(edit rng, 3.0))
+  foot = corner + across.scale(width)
+  [
+    corner.to_f32(),
+    (foot + along.scale(width / (bend * share / (1.0 + share)))).to_f32(),
+    (foot - along.scale(width / (bend / (1.0 + share)))).to_f32(),
+  ]
 }

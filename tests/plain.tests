@@ -1,7 +1,7 @@
 // Slow and obvious answers, from a plain list of triangles. Nothing here calls the package.
 
 import vectors { Vec3 }
-import ./exact { degrees_between, exact_normal }
+import ./exact { degrees_between, exact_normal, exact_verdict }
 import ./surfaces { Surface, rotated }
 
 // Starts a triangle at its lowest vertex, which keeps its winding.
@@ -33,8 +33,14 @@ pub fn plain_face(surface: Surface, clicked: [u32; 3], max_degrees: F64) -> List
 
 // Finds a face by position alone. It throws away the triangles with no area, and joins the others
 // wherever their edges run against each other. So the coordinates have to be whole numbers below
-// 2^24, and edges mustn't overlap by chance.
-pub fn face_by_touch(surface: Surface, clicked: [u32; 3], max_degrees: F64) -> List<[u32; 3]> {
+// 2^24, and edges mustn't overlap by chance. The normals are those of `placed`, which is the same
+// surface, and may have been turned.
+pub fn face_by_touch(
+  surface: Surface,
+  placed: Surface,
+  clicked: [u32; 3],
+  max_degrees: F64,
+) -> List<[u32; 3]> {
   if not has_area(surface, clicked) { return [clicked] }
   var unreached = surface.triangles.filter(other => other != clicked and has_area(surface, other))
   var face: List<[u32; 3]> = [clicked], done = 0
@@ -43,7 +49,7 @@ pub fn face_by_touch(surface: Surface, clicked: [u32; 3], max_degrees: F64) -> L
     done += 1
     unreached.retain(other => {
       joins = touch(surface, inside, other)
-        and degrees_between(normal(surface, inside), normal(surface, other)) <= max_degrees
+        and degrees_between(normal(placed, inside), normal(placed, other)) <= max_degrees
       if joins { face.push(other) }
       not joins
     })
@@ -55,6 +61,14 @@ pub fn face_by_touch(surface: Surface, clicked: [u32; 3], max_degrees: F64) -> L
 pub fn has_area(surface: Surface, triangle: [u32; 3]) -> Bool {
   p = triangle.map(vertex => surface.positions[vertex])
   exact_normal(p[0], p[1], p[2]) is not none
+}
+
+// Says whether the slivers in `placed` are just the triangles that have no area in `surface`.
+pub fn has_same_slivers(surface: Surface, placed: Surface) -> Bool {
+  surface.triangles.all(triangle => {
+    p = triangle.map(vertex => placed.positions[vertex])
+    exact_verdict(p[0], p[1], p[2]) == not has_area(surface, triangle)
+  })
 }
 
 fn touch(surface: Surface, first: [u32; 3], second: [u32; 3]) -> Bool {

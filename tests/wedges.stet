@@ -15,7 +15,8 @@ pub fn any_style(edit rng: Rng) -> Style {
 }
 
 // The two sides that meet at the crack are at right angles, and are cut into strips that end on it.
-// The upper side's strips are the first triangles.
+// The upper side's strips are the first triangles. The wedge is as wide as it's long, so that they
+// aren't slivers too.
 pub fn wedge(upper: Size, lower: Size, style: Style, edit rng: Rng) -> Shape {
   require upper > 0, lower > 0
 
@@ -23,8 +24,8 @@ pub fn wedge(upper: Size, lower: Size, style: Style, edit rng: Rng) -> Shape {
   var positions: List<Vec3<F32>> = [
     vec3(0, 0, 0),
     vec3(F32(length), 0, 0),
-    vec3(0, 1, 0),
-    vec3(0, 0, 1),
+    vec3(0, F32(length), 0),
+    vec3(0, 0, F32(length)),
   ]
   (start, end, top, low) = (u32(0), u32(1), u32(2), u32(3))
   there = [start] + add_cuts(edit positions, upper - 1, length, edit rng)
