@@ -43,7 +43,17 @@ fn main() {
 
 **Numbers.** Vertices keep your numbers, even if some aren't used. That costs 12 bytes for each gap, or 4 for each vertex in use if that's less, so an ordinary mesh with gaps everywhere takes 14 bytes a triangle. Triangles are reordered, so either draw `triangles()` and turn a click on the nth into `Triangle(n)`, or keep drawing your own list and use `find_triangle`. Passing a triangle, a ring's center or an angle that's out of range panics. `Degrees.of(x)` checks an angle that a user typed.
 
-**Sharpness** is the angle between two triangles' normals, from 0 to 180 degrees. An edge of exactly the chosen angle is crossed, with 1e-12 degrees allowed for rounding. A triangle with no area, whose vertices are exactly in line, belongs to no face, and selects only itself. The real triangles that touch along it are compared with each other instead. That takes a few microseconds for each, even where a million are fanned along one edge. But turning a part off its axes rounds such triangles into needles, which can cut a flat face in two or lead round a sharp edge. So build the mesh before you move the part.
+**Sharpness** is the angle between two triangles' normals, from 0 to 180 degrees. An edge of exactly the chosen angle is crossed, with 1e-12 degrees allowed for rounding.
+
+**Slivers** are what exporters close cracks with. A triangle is one if it has no area, or if both of these are true:
+- Its widest angle is over 179 degrees.
+- Its width, from that corner to the opposite side, is at most a millionth of the largest of its nine coordinates, ignoring their signs.
+
+That covers the trace of width that a sliver gets when a part is turned and rounded to F32. A sliver has no normal, belongs to no face, and selects only itself, even at 180 degrees. The real triangles that touch along it, or along a chain of slivers, are compared with each other instead. That takes a few microseconds for each, even where a million are fanned along one edge. Every other triangle is real, however thin, and keeps its exact normal. So a fan from a disk's center stays in its face, and a very low wall of right triangles stops one.
+
+Positions can't tell rounding from design, so the rule has limits:
+- A hairline triangle that was designed may be left out of its face.
+- A triangle just too wide to be a sliver may still be tilted by rounding, and then cut a face or lead it round an edge. So may one whose edge is so short that rounding bends it by a degree, which takes under about a hundred F32 steps.
 
 **Refusals.** A mesh may have any number of shells and handles, and up to 2^30 triangles. Triangles have to share their vertex numbers, so merge an STL file's repeated vertices first. A `Problem` prints as a sentence, such as "the edge from vertex 1 to vertex 0 is open: it has a triangle on only one side".
 

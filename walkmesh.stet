@@ -244,7 +244,8 @@ pub Ring is Iterator {
 // Returns every triangle that can be reached from the clicked one without crossing an edge sharper
 // than `max_angle`, starting with the clicked one. An edge's angle is the one between its two
 // triangles' normals, so it's 0 where the surface is flat, and the same for a ridge as for a
-// valley.
+// valley. A sliver, as README.md defines it, selects only itself, and the triangles that touch
+// along it are compared with each other instead.
 pub fn Mesh.select_face(self, clicked: Triangle, max_angle: Degrees) -> List<Triangle> {
   require Int(clicked) < @triangle_count()
   claim result.first() == clicked and result.all_distinct(triangle => triangle)

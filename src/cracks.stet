@@ -1,16 +1,16 @@
-// Exporters close cracks with slivers, which are triangles with no area. Stopping at one could cut
+// Exporters close cracks with slivers, whose corners are almost in line. Stopping at one could cut
 // a face in two, and spreading freely through them could leak along a sharp edge. So this follows
 // an edge through the slivers, to the real triangles that touch some length of it.
 
 part of selection
 
-// A crack's slivers all lie on one line, so one coordinate orders their vertices exactly. It's
-// negated if need be, to rise along the edge that's being followed.
+// A sliver's edges are within a degree of each other, so the coordinate that changes most along one
+// of them orders its vertices exactly. It's negated if need be, to rise along the edge that's being
+// followed.
 type Line { axis: Axis, is_negated: Bool }
 
-// Any two points of a line give the same axis.
 fn Line.new(from: Vec3<F32>, to: Vec3<F32>) -> Line {
-  axis: Axis = if from.x != to.x { 0 } else if from.y != to.y { 1 } else { 2 }
+  axis = (to.to_f64() - from.to_f64()).dominant_axis()
   Line { axis, is_negated: to.component(axis) < from.component(axis) }
 }
 
@@ -24,8 +24,8 @@ type Stretch { facet: Facet, low: F32, high: F32 }
 // Thousands of edges may be followed through the same thousands of slivers, as in a fan. So the
 // slivers have levels, like the nodes of a skip list. One above level 0 has a shortcut, which is
 // the stretches that lead from it to the next slivers of its own level or higher. That's worked out
-// when a click first needs it, and kept by the sliver's number and the line's direction.
-type Shortcuts = Map<(u32, Bool), List<Stretch>>
+// when a click first needs it, and kept by the sliver's number and the line.
+type Shortcuts = Map<(u32, Line), List<Stretch>>
 
 // Higher than any sliver's level.
 const top_level = 11
@@ -102,7 +102,7 @@ fn Click.take_shortcut(
   claim @are_touched(stretch.facet.triangle, result) and @are_shortcuts(shortcuts)
 
   Stretch { facet, low, high } = stretch
-  key = (facet.triangle, line.is_negated)
+  key = (facet.triangle, line)
   if not shortcuts.has(key) {
     exits = @pass_sliver(line, Stretch { facet, low: -F32.infinity(), high: F32.infinity() })
     found =

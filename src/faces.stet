@@ -21,7 +21,7 @@ pub spec fn Judge.is_smooth_face(self, face: [Int]) -> Bool {
   }
 }
 
-// The face only stops where an edge is sharp, or a neighbor has no area.
+// The face only stops where an edge is sharp, or a neighbor is a sliver.
 pub spec fn Judge.is_whole_face(self, face: [Int]) -> Bool {
   every inside in face {
     every beyond in 0..@triangles.size {
@@ -45,7 +45,7 @@ pub spec fn Judge.stops(self, inside: Int, beyond: Int) -> Bool {
       and @bands.are_sharp(@positions, @triangles[inside], @triangles[beyond])
 }
 
-// Both triangles have an area, and their normals are within the limit.
+// Neither triangle is a sliver, and their normals are within the limit.
 pub spec fn Judge.measures_smooth(self, a: Int, b: Int) -> Bool {
   @normal(a) is some(one) and @normal(b) is some(other) and @allows(one, other)
 }
@@ -71,7 +71,7 @@ pub spec fn Judge.are_neighbors(self, a: Int, b: Int) -> Bool {
   has_side(other, y, x) or has_side(other, z, y) or has_side(other, x, z)
 }
 
-// They're neighbors, or have nothing but a chain of triangles with no area between them.
+// They're neighbors, or have nothing but a chain of slivers between them.
 pub spec fn Judge.touches(self, a: Int, b: Int) -> Bool {
   opaque
   any chain: Chain { @touches_across(a, b, chain.slivers) }

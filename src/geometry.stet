@@ -6,8 +6,32 @@ import vectors { Vec3, vec3 }
 
 pub type Degrees = F64 where 0.0 <= it <= 180.0
 
-// Returns none for a triangle with no area.
+// A sliver's widest angle is over 179 degrees, and its width is at most this share of its largest
+// coordinate. Rounding to F32 gives three points of a line less width than that.
+const sliver_cosine = (179.0).to_radians().cos()
+const sliver_width = 1e-6
+
+// A triangle with no area is one too. The answer is the same for any order of the corners.
+pub inline fn is_sliver(a: Vec3<F32>, b: Vec3<F32>, c: Vec3<F32>) -> Bool {
+  (u, v, w) = (b.to_f64() - a.to_f64(), c.to_f64() - b.to_f64(), a.to_f64() - c.to_f64())
+  (uu, vv, ww) = (u.length_squared(), v.length_squared(), w.length_squared())
+
+  // These are of the two edges at the widest corner. Both are 0 if two corners are in one place.
+  dot = max(u.dot(v), max(v.dot(w), w.dot(u)))
+  squares = min(uu * vv, min(vv * ww, ww * uu))
+
+  // The subtraction leaves the square of twice the area. Even in the longest triangle, its rounding
+  // moves the limit on width by under a thousandth.
+  largest = a.abs().max(b.abs()).max(c.abs()).max_abs_component()
+  max_width = sliver_width * F64(largest)
+  dot * dot.abs() >= sliver_cosine * sliver_cosine * squares
+    and squares - dot * dot <= max_width * max_width * max(uu, max(vv, ww))
+}
+
+// Returns none for a sliver.
 pub fn unit_normal(a: Vec3<F32>, b: Vec3<F32>, c: Vec3<F32>) -> Vec3<F64>? {
+  if is_sliver(a, b, c) { return none }
+
   (u, v) = (b.to_f64() - a.to_f64(), c.to_f64() - a.to_f64())
   (plus, minus) = (turned(u).times(turned(turned(v))), turned(turned(u)).times(turned(v)))
   var normal = plus - minus
@@ -19,8 +43,7 @@ pub fn unit_normal(a: Vec3<F32>, b: Vec3<F32>, c: Vec3<F32>) -> Vec3<F64>? {
     normal = exact_cross(a.to_f64(), b.to_f64(), c.to_f64())
   }
 
-  length = normal.length_squared().sqrt()
-  if length == 0.0 { none } else { normal.scale(1.0 / length) }
+  normal.scale(1.0 / normal.length_squared().sqrt())
 }
 
 inline fn turned(v: Vec3<F64>) -> Vec3<F64> { vec3(v.y, v.z, v.x) }

@@ -3,14 +3,14 @@
 
 import vectors { Vec3 }
 import ./corners { Corner, Vertex, triangle_of }
-import ./geometry { AngleLimit }
+import ./geometry { AngleLimit, is_sliver }
 import ./sides { is_rotation }
 
 // An edge's grade is the bit width of the squared distance between its triangles' rounded normals.
 // So each grade covers angles about 1.4 times those of the one before.
 pub type Grade = u8
 
-// The grade of an edge whose triangle is too thin for its normal to be trusted.
+// The grade of an edge whose triangle is a sliver, or too thin for its normal to be trusted.
 const ungraded: Grade = 31
 
 // A link has its grade in the five bits below its slot. In a mesh of over 2^25 triangles, their
@@ -212,7 +212,8 @@ inline fn rounded_normal(a: Vec3<F32>, b: Vec3<F32>, c: Vec3<F32>) -> u32 {
   // If the area is at least a billionth of the edges' squares, the normal is good to a few
   // millionths of a radian, whichever corner it's computed from.
   size = u.length_squared() + v.length_squared()
-  if normal.length_squared() > 1e-18 * size * size { packed } else { untrusted_normal }
+  is_accurate = normal.length_squared() > 1e-18 * size * size
+  if is_accurate and not is_sliver(a, b, c) { packed } else { untrusted_normal }
 }
 
 // Rounds to a whole number and adds 512. An F32 of this size counts whole numbers in its low bits.

@@ -89,9 +89,10 @@ pub fn awkward_triangle(edit rng: Rng) -> [Vec3<F32>; 3] {
   points
 }
 
-// Its width and its widest angle are each near a sliver's limit. It may have any size and place.
+// Its width is near a sliver's limit, and often its widest angle too. It may have any size.
 pub fn borderline_triangle(edit rng: Rng) -> [Vec3<F32>; 3] {
   size = (2.0).powi(rng.below(240) - 120)
+  if rng.below(3) == 0 { return long_borderline_triangle(size, edit rng) }
   corner = any_direction(edit rng).scale(size)
   along = any_direction(edit rng).normalize() else panic("it has some length")
   across = along.unit_perpendicular() else panic("it has some length")
@@ -103,4 +104,13 @@ pub fn borderline_triangle(edit rng: Rng) -> [Vec3<F32>; 3] {
     (foot + along.scale(width / (bend * share / (1.0 + share)))).to_f32(),
     (foot - along.scale(width / (bend / (1.0 + share)))).to_f32(),
   ]
+}
+
+// The longer a triangle is beside its coordinates, the harder its width is to work out.
+fn long_borderline_triangle(size: F64, edit rng: Rng) -> [Vec3<F32>; 3] {
+  end = (vec3(5.0, -5.0, 5.0) + any_direction(edit rng)).scale(size)
+  across = end.unit_perpendicular() else panic("it has some length")
+  width = 1e-6 * end.max_abs_component() * (0.98 + 0.04 * rng.float())
+  corner = end.scale(0.2 * rng.float()) + across.scale(width)
+  [corner.to_f32(), end.to_f32(), (-end).to_f32()]
 }
