@@ -16,6 +16,7 @@ None.
 ## Other rules
 - An edge is open if exactly one triangle has it, going by vertex numbers and not by positions. It's named in the direction that its triangle winds.
 - Within a thousandth of a sliver's limit on width, or a thousandth of a degree of its angle, a triangle may be judged either way. It's always judged the same way, whichever of its corners is first.
+- Two edges touch along a crack if a plane that's square to an axis cuts both, with only slivers between them. Each edge picks an axis that it runs along, and if they pick different ones, both have to agree. So edges that only meet at a point never touch, and those that overlap by less than the crack's width may not.
 - A face never steps across a sharp edge that fades out, but may go around its end, and then holds the triangles on both sides.
 - Bodies that touch at an edge or a vertex are accepted only if each has vertex numbers of its own.
 - A refusal names one problem. Bad vertex numbers come first, then open edges, and then the rest.

@@ -4,22 +4,17 @@
 
 part of selection
 
-// A sliver's edges are within a degree of each other, so the coordinate that changes most along one
-// of them orders its vertices exactly. It's negated if need be, to rise along the edge that's being
-// followed.
+// A sliver's edges are within a degree of each other, so an axis that one of them runs along orders
+// its vertices exactly. It's negated if need be, to rise along the edge that's being followed.
 type Line { axis: Axis, is_negated: Bool }
-
-fn Line.new(from: Vec3<F32>, to: Vec3<F32>) -> Line {
-  axis = (to.to_f64() - from.to_f64()).dominant_axis()
-  Line { axis, is_negated: to.component(axis) < from.component(axis) }
-}
 
 fn Line.place(self, position: Vec3<F32>) -> F32 {
   if @is_negated { -position.component(@axis) } else { position.component(@axis) }
 }
 
-// From `low` to `high` along the line, the edge has been followed as far as this facet.
-type Stretch { facet: Facet, low: F32, high: F32 }
+// From `low` to `high` along the line, the edge has been followed as far as this facet. It came in
+// by the edge that the tip faces.
+type Stretch { facet: Facet, tip: Corner, low: F32, high: F32 }
 
 // Thousands of edges may be followed through the same thousands of slivers, as in a fan. So the
 // slivers have levels, like the nodes of a skip list. One above level 0 has a shortcut, which is
@@ -44,11 +39,59 @@ fn Click.across_crack(self, facet: Facet, i: Slot, edit shortcuts: Shortcuts) ->
   proved require @is_facet(facet), @are_shortcuts(shortcuts)
   claim @are_touched(facet.triangle, result) and @are_shortcuts(shortcuts)
 
-  (from, to) = (@positions[facet.vertices[(i + 1) % 3]], @positions[facet.vertices[(i + 2) % 3]])
-  line = Line.new(from, to)
-  proof neighbor_touches(self, facet, i)
-  whole = Stretch { facet: @across(facet, i), low: line.place(from), high: line.place(to) }
+  own_axis = @axis_facing(facet, i)
+  var ends = @follow_edge(facet, i, own_axis, edit shortcuts)
+
+  // A crack isn't quite straight, so two axes may disagree on whether edges overlap. An edge that
+  // has another axis has to be found by that too, or a face could spread to it and not back.
+  for axis in 0..3 {
+    if axis == own_axis or not ends.any(end => @axis_of(end) == axis) { continue }
+    tips = Set.of(@follow_edge(facet, i, axis, edit shortcuts).map(end => end.tip))
+    ends.retain(end => @axis_of(end) != axis or tips.has(end.tip))
+  }
+
+  ends
+}
+
+fn Click.edge_facing(self, facet: Facet, i: Slot) -> (Vec3<F32>, Vec3<F32>) {
+  (@positions[facet.vertices[(i + 1) % 3]], @positions[facet.vertices[(i + 2) % 3]])
+}
+
+fn Click.axis_facing(self, facet: Facet, i: Slot) -> Axis {
+  (from, to) = @edge_facing(facet, i)
+  axis_along(from, to)
+}
+
+fn Click.axis_of(self, stretch: Stretch) -> Axis {
+  @axis_facing(stretch.facet, slot_of(stretch.tip))
+}
+
+// Follows the edge that a facet's corner i faces, keeping to the same places on one axis. That
+// takes the same way through the slivers from either side.
+fn Click.follow_edge(
+  self,
+  facet: Facet,
+  i: Slot,
+  axis: Axis,
+  edit shortcuts: Shortcuts,
+) -> List<Stretch> {
+  proved require @is_facet(facet), @are_shortcuts(shortcuts)
+  claim @are_touched(facet.triangle, result) and @are_shortcuts(shortcuts)
+
+  (from, to) = @edge_facing(facet, i)
+  line = Line { axis, is_negated: to.component(axis) < from.component(axis) }
+  whole = @stretch_across(facet, i, line.place(from), line.place(to)) else return []
   @follow(line, [whole], top_level, edit shortcuts, proof_only(facet.triangle))
+}
+
+// Returns none if the stretch would have no length.
+inline fn Click.stretch_across(self, facet: Facet, i: Slot, low: F32, high: F32) -> Stretch? {
+  proved require @is_facet(facet)
+  claim if result is some(stretch) { @are_touched(facet.triangle, [stretch]) }
+
+  if low >= high { return none }
+  proof neighbor_touches(self, facet, i)
+  Stretch { facet: @across(facet, i), tip: @links.opposite(facet.triangle, i), low, high }
 }
 
 // Follows each stretch to a real triangle, or to a sliver of this level or higher. At any point of
@@ -101,10 +144,10 @@ fn Click.take_shortcut(
   proved require @is_facet(stretch.facet), @are_shortcuts(shortcuts)
   claim @are_touched(stretch.facet.triangle, result) and @are_shortcuts(shortcuts)
 
-  Stretch { facet, low, high } = stretch
+  Stretch { facet, low, high, .. } = stretch
   key = (facet.triangle, line)
   if not shortcuts.has(key) {
-    exits = @pass_sliver(line, Stretch { facet, low: -F32.infinity(), high: F32.infinity() })
+    exits = @pass_sliver(line, Stretch { ..stretch, low: -F32.infinity(), high: F32.infinity() })
     found =
       @follow(line, exits, level_of(facet.triangle), edit shortcuts, proof_only(facet.triangle))
     shortcuts[key] = found
@@ -130,11 +173,8 @@ fn Click.pass_sliver(self, line: Line, stretch: Stretch) -> List<Stretch> {
   places = [line.place(@positions[a]), line.place(@positions[b]), line.place(@positions[c])]
   var onward = List<Stretch>()
   for i in 0..3 {
-    proof neighbor_touches(self, sliver, i)
     (low, high) = (max(stretch.low, places[(i + 1) % 3]), min(stretch.high, places[(i + 2) % 3]))
-    if low < high {
-      onward.push(Stretch { facet: @across(sliver, i), low, high })
-    }
+    onward.push(@stretch_across(sliver, i, low, high) else continue)
   }
 
   onward

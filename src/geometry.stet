@@ -2,7 +2,7 @@
 // or vanish.
 
 import math { exact_sum }
-import vectors { Vec3, vec3 }
+import vectors { Axis, Vec3, vec3 }
 
 pub type Degrees = F64 where 0.0 <= it <= 180.0
 
@@ -61,6 +61,14 @@ fn exact_cross(a: Vec3<F64>, b: Vec3<F64>, c: Vec3<F64>) -> Vec3<F64> {
     exact_sum([a.z * b.x, -a.x * b.z, b.z * c.x, -b.x * c.z, c.z * a.x, -c.x * a.z]),
     exact_sum([a.x * b.y, -a.y * b.x, b.x * c.y, -b.y * c.x, c.x * a.y, -c.y * a.x]),
   )
+}
+
+// These differ so that a diagonal isn't a tie, which rounding would settle anew for each edge.
+pub const axis_weights = vec3(1.0, 0.9, 0.8)
+
+// Returns an axis that an edge runs well along. It's the same from either end.
+pub inline fn axis_along(from: Vec3<F32>, to: Vec3<F32>) -> Axis {
+  (to.to_f64() - from.to_f64()).times(axis_weights).dominant_axis()
 }
 
 // Without this, rounding would decide whether a cube's edges are sharper than 90 degrees.

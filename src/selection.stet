@@ -7,7 +7,7 @@ import vectors { Axis, Vec3 }
 import ./bits { Bits }
 import ./corners { Corner, Slot, Triangle, Vertex, slot_of, triangle_of }
 import ./faces { Judge, neighbors_touch, touch_goes_on }
-import ./geometry { AngleLimit, unit_normal }
+import ./geometry { AngleLimit, axis_along, unit_normal }
 import ./opposite_table { OppositeTable, verdict_suits_link }
 import ./sharpness { Bands, Verdicts }
 import ./sides { is_opposite, is_unique, side_of, sides_of }

@@ -4,7 +4,9 @@ import random { Rng }
 import vectors { vec3 }
 import walkmesh { Degrees, Mesh, Triangle }
 import ../demo/shapes { Shape, cylinder, flange }
+import ../src/geometry { axis_weights }
 import ./damage { damage }
+import ./exact { any_direction }
 import ./plain_table { PlainTable }
 import ./slivers { cracked_cube }
 import ./surfaces { Surface, random_surface }
@@ -63,6 +65,39 @@ test "surfaces crushed almost onto a line, whose slivers overlap and form loops"
   }
 
   expect_plain_answers(surface, edit rng)
+}
+
+// Crushes a surface almost onto a line, with many vertices only a few F32 steps apart. The line
+// usually runs just where the choice of an axis changes.
+fn roughly_crushed(seed: u32, edit rng: Rng) -> Surface {
+  var surface = random_surface(seed)
+  shares = vec3(0.0, 0.0, 0.0).map(_ => [1.0, -1.0, rng.float()][rng.below(3)])
+  (along, start) = (shares.over(axis_weights), any_direction(edit rng).scale(100.0))
+  (length, rarity) = (2 + rng.below(10), 3 + rng.below(8))
+  for edit position in surface.positions {
+    roughness = any_direction(edit rng).scale(2e-5)
+    on_line = start + along.scale(F64(rng.below(length))) + roughness
+    position = (if rng.below(rarity) > 0 { on_line } else { start + position.to_f64() }).to_f32()
+  }
+
+  surface
+}
+
+test "surfaces crushed onto a rough line" (seed: u32) {
+  var rng = random.new(seed)
+  expect_plain_answers(roughly_crushed(seed, edit rng), edit rng)
+}
+
+test "on those too, each triangle of a face selects that same face" (seed: u32) {
+  var rng = random.new(seed)
+  surface = roughly_crushed(seed, edit rng)
+  mesh = Mesh.new(surface.positions, surface.triangles)
+  angle = Degrees(120.0 * rng.float())
+  faces =
+    List.filled_by(mesh.triangle_count(), i => mesh.select_face(Triangle(u32(i)), angle).sorted())
+  for face in faces {
+    for triangle in face { expect faces[Int(triangle)] == face }
+  }
 }
 
 test "turned parts, in order and not" {

@@ -1,8 +1,9 @@
 // Slivers that have a trace of width, and thin triangles that aren't slivers.
 
+import math { tau }
 import vectors { Vec3, vec3 }
 import walkmesh { Mesh }
-import ../demo/shapes { Shape }
+import ../demo/shapes { Shape, revolve }
 import ./blocks { block }
 import ./plain { in_order }
 import ./selecting { face_of }
@@ -70,4 +71,27 @@ test "a side with two slivers is one face, square on or turned and moved" {
   )
   cube = each(Turn {}, Turn { x: 0.4, z: 0.7, shift: vec3(2000.0, 900.0, 400.0) }).apply(square)
   expect face_of(cube, each(0..4), each(1.0, 30.0, 60.0)) == in_order(cube.triangles[..4])
+}
+
+test "a face crosses a crack that goes round a circle, and stops at one on the rim" {
+  segments = 200
+  var can = revolve(
+    [(0.0, 0.0), (2.0, 0.0), (2.0, 1.0), (2.0, 1.0), (1.0, 1.0), (1.0, 1.0), (0.0, 1.0)],
+    segments,
+  )
+
+  // The inner side of each crack is turned by half a segment, which makes a zigzag of slivers.
+  staggered = Turn { z: -tau / F64(2 * segments) }.apply(can)
+  for vertex in 1 + 2 * segments..1 + 3 * segments {
+    can.positions[vertex] = staggered.positions[vertex]
+  }
+
+  for vertex in 1 + 4 * segments..1 + 5 * segments {
+    can.positions[vertex] = staggered.positions[vertex]
+  }
+
+  placed = Turn { x: each(0.0, 0.4), z: 0.7, shift: vec3(0.0, 0.0, 400.0) }.apply(can)
+  top = can.triangles[5 * segments..7 * segments] + can.triangles[9 * segments..]
+  expect face_of(placed, 5 * segments, 60.0) == in_order(top)
+  expect face_of(placed, 0, 100.0) == in_order(can.triangles[..3 * segments] + top)
 }

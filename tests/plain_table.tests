@@ -3,7 +3,7 @@
 
 import vectors { Vec3 }
 import ../src/corners { Edge }
-import ../src/geometry { AngleLimit, Degrees, unit_normal }
+import ../src/geometry { AngleLimit, Degrees, axis_along, unit_normal }
 import ../src/problem { Problem }
 import ./surfaces { Surface, rotated }
 
@@ -118,8 +118,9 @@ pub fn PlainTable.select_face(self, clicked: Int, max_angle: Degrees) -> List<In
     done += 1
     normal = @normal(inside) else continue
     for corner in 3 * inside..3 * inside + 3 {
-      for (_, other, beyond) in @touching(corner) {
-        if limit.allows(normal, beyond) { face.push_unique(other) }
+      for (_, other, beyond) in @found_from(corner) {
+        is_mutual = @found_from(other).any(each => each.1 == corner)
+        if is_mutual and limit.allows(normal, beyond) { face.push_unique(other / 3) }
       }
     }
   }
@@ -136,11 +137,11 @@ fn PlainTable.position(self, corner: Int) -> Vec3<F64> {
   @positions[vertex_at(@triangles, corner)].to_f64()
 }
 
-// Returns the triangles with an area that touch some length of the edge that a corner faces, in
-// order along it.
-fn PlainTable.touching(self, corner: Int) -> List<(F64, Int, Vec3<F64>)> {
+// Follows the edge that a corner faces through any slivers, and returns the corners that face the
+// real triangles' edges that it comes to, in order along it.
+fn PlainTable.found_from(self, corner: Int) -> List<(F64, Int, Vec3<F64>)> {
   (from, to) = (@position(after(corner, 1)), @position(after(corner, 2)))
-  axis = (to - from).dominant_axis()
+  axis = axis_along(from.to_f32(), to.to_f32())
   sign = if from.component(axis) < to.component(axis) { 1.0 } else { -1.0 }
 
   var found = List<(F64, Int, Vec3<F64>)>()
@@ -151,7 +152,7 @@ fn PlainTable.touching(self, corner: Int) -> List<(F64, Int, Vec3<F64>)> {
   while pending.pop() is some((exit, start, end)) {
     other = @opposites[exit] / 3
     if @normal(other) is some(beyond) {
-      found.push((start, other, beyond))
+      found.push((start, @opposites[exit], beyond))
       continue
     }
 
