@@ -90,18 +90,19 @@ The claims are on the functions in walkmesh.stet, in the words of src/sides.stet
 - **The same triangles come back.** A mesh has as many triangles as it was given, each of yours is there in the same winding, and it has no others. `vertices` and `triangles()` return just those, and your positions are unchanged. A link always has room for its triangle's number.
 - **An open edge is refused and named.** No mesh with an open edge is accepted. Unless it has bad vertex numbers or too many triangles, it's refused with `:open_edge` exactly when it has one. An edge that's named as open, branching or wound both ways really is.
 - **Positions are finite.** No mesh is accepted if a triangle has a position that isn't. A vertex that's named as `:not_finite` really isn't, and is in use.
-- **A face only spreads across edges that are judged smooth.** It starts with the clicked triangle, and has none twice. Each of the others was reached from an earlier one, which is its neighbor or has only triangles with no area in between. Either their normals were measured and are within the limit, or they're neighbors whose grade says so. A grade is the rough note of sharpness in a link's spare bits, and each link has that of its own edge.
-- **A face doesn't stop early.** A neighbor is only left out if its edge is sharp by measuring or by its grade, or if one of the two triangles has no area.
+- **A face only spreads across edges that are judged smooth.** It starts with the clicked triangle, and has none twice. Each of the others was reached from an earlier one, which is its neighbor or has only slivers in between. Either their normals were measured and are within the limit, or they're neighbors whose grade says so. A grade is the rough note of sharpness in a link's spare bits, and each link has that of its own edge.
+- **A face doesn't stop early.** A neighbor is only left out if its edge is sharp by measuring or by its grade, or if one of the two triangles is a sliver.
+- **A sliver is only ever selected alone,** at any angle. No grade leads a face into one or out of one.
 - **Neighbors and rings are right.** Each neighbor has the edge that it's meant to, the other way round. A ring has each of its vertex's triangles once, in winding order. `find_triangle` finds a triangle just when the mesh has it.
 - **Space is limited.** `link_bytes()` is at most 12.75 bytes a triangle, and 4 more for each vertex in use. It counts what the mesh's lists hold, and not their spare capacity.
 
 **Checked on every build.** The proofs rely on two checks, which would panic. One is that the first triangles of a shell haven't been visited already. The other is that if the rings miss some corners, a pinched vertex is to blame. So that each vertex has one whole ring is checked by counting, and it's proved that the count is enough. Indexes and arithmetic that the compiler doesn't prove safe are also checked at run time.
 
 **Only tested**
-- **The floating-point arithmetic,** which the claims on a face share with the code. That's a triangle's normal, the test of two normals against an angle, and that a grade never says something different from measuring. Normals, and the rounding bound that grades rest on, are compared with whole-number geometry in tests/exact.tests, down to the thinnest needles.
-- **Which triangles touch along a crack.** It's proved that a face only passes through triangles with no area to reach one that measures smooth against where it entered. That the two touch along some length, and that it finds all that do, is compared with a search by position alone, in tests/cracks.tests. test/long_cracks.stet times clicks on cracks of up to 100,000 slivers.
+- **The floating-point arithmetic,** which the claims on a face share with the code. That's which triangles are slivers, a triangle's normal, the test of two normals against an angle, and that a grade never says something different from measuring. The rule for slivers, normals, and the rounding bound that grades rest on, are compared with whole-number geometry in tests/exact.tests, down to the thinnest needles.
+- **Which triangles touch along a crack.** It's proved that a face only passes through slivers to reach one that measures smooth against where it entered. That the two touch along some length, and that it finds all that do, is compared with a search by position alone, in tests/cracks.tests, both square on and turned. That each triangle of a face selects the same face, even across a rough crack, is tested in tests/exactness.tests. test/long_cracks.stet times clicks on cracks of up to 100,000 slivers, turned and not.
 - **That a sound mesh is never refused.** The proofs rule out refusing one for its size, its vertex numbers, a position or an edge, but not a false `:pinched_vertex` or `:flat_shell`. Generated spheres and tori have to be accepted, dozens at a time in test/assemblies.stet, and damaged ones refused for a true reason. Which triangle and vertex a refusal for bad numbers names is only tested too.
 - **The order of the answers.** The triangles' numbers, the order of a face and which of several problems is named are compared with tests/plain_table.tests, which builds and clicks one step at a time.
-- **That a mesh with no gaps in its numbers takes about 12 bytes a triangle, and that walks are short,** on turned parts. test/large.stet builds and clicks parts of a million triangles on several cores, and test/huge.stet one of just over 2^25, where the grades lose their first bit. No test builds a larger one.
+- **That a mesh with no gaps in its numbers takes about 12 bytes a triangle, and that walks are short,** on round parts. test/large.stet builds and clicks parts of a million triangles on several cores, and test/huge.stet one of just over 2^25, where the grades lose their first bit. No test builds a larger one.
 
 `stet prove` takes about two minutes the first time, here or in a project that uses the package.

@@ -7,7 +7,7 @@ part src/proofs/mesh
 
 import vectors { Vec3 }
 import ./src/corners { next_slot, previous_slot, slot_of, triangle_of }
-import ./src/faces { Judge }
+import ./src/faces { Judge, smooth_face_keeps_out_slivers }
 import ./src/geometry { AngleLimit }
 import ./src/jobs
 import ./src/linking { is_well_formed }
@@ -255,6 +255,9 @@ pub fn Mesh.select_face(self, clicked: Triangle, max_angle: Degrees) -> List<Tri
   spec judge = Judge { positions: @positions, triangles: @listed(), limit, bands: Bands.new(limit) }
   claim judge.is_smooth_face(numbers_of(result))
   claim judge.is_whole_face(numbers_of(result))
+  claim judge.keeps_out_slivers(numbers_of(result)) by {
+    smooth_face_keeps_out_slivers(judge, numbers_of(result))
+  }
 
   grow_face(@links, @positions, clicked, AngleLimit.new(max_angle))
 }

@@ -3,7 +3,7 @@
 import vectors { Vec3 }
 import ./corners { Vertex }
 import ./geometry { AngleLimit, unit_normal }
-import ./sharpness { Bands }
+import ./sharpness { Bands, is_real, smooth_grade_rules_out_slivers }
 import ./sides { has_side }
 
 // Judges the edges of a plain list of triangles at one angle. Triangles go by their numbers.
@@ -28,6 +28,15 @@ pub spec fn Judge.is_whole_face(self, face: [Int]) -> Bool {
       if @are_neighbors(inside, beyond) { face.has(beyond) or @stops(inside, beyond) }
     }
   }
+}
+
+// A sliver is only ever selected alone.
+pub spec fn Judge.keeps_out_slivers(self, face: [Int]) -> Bool {
+  face.size == 1 or every triangle in face { @is_real(triangle) }
+}
+
+spec fn Judge.is_real(self, triangle: Int) -> Bool {
+  @triangles.get(triangle) is some(vertices) and is_real(@positions, vertices)
 }
 
 // An edge is smooth by measuring it, or by its grade.
@@ -88,6 +97,43 @@ spec fn Judge.touches_across(self, a: Int, b: Int, slivers: Int) -> Bool {
   any last in 0..@triangles.size {
     @normal(last) is none and @are_neighbors(last, b) and @touches_across(a, last, slivers - 1)
   }
+}
+
+pub proof fn smooth_face_keeps_out_slivers(judge: Judge, face: [Int]) {
+  require judge.is_smooth_face(face)
+  claim judge.keeps_out_slivers(face)
+
+  prove every inside in face {
+    every beyond in face {
+      if judge.joins(inside, beyond) { judge.is_real(inside) and judge.is_real(beyond) }
+    }
+  } by {
+    joined_are_real(judge, inside, beyond)
+  }
+
+  if face.size > 1 { prove judge.joins(face[0], face[1]) }
+}
+
+proof fn joined_are_real(judge: Judge, a: Int, b: Int) {
+  require judge.joins(a, b)
+  claim judge.is_real(a) and judge.is_real(b)
+
+  if judge.measures_smooth(a, b) {
+    normal_shows_real(judge, a)
+    normal_shows_real(judge, b)
+  } else {
+    smooth_grade_rules_out_slivers(
+      judge.bands,
+      judge.positions,
+      judge.triangles[a],
+      judge.triangles[b],
+    )
+  }
+}
+
+proof fn normal_shows_real(judge: Judge, triangle: Int) {
+  require judge.normal(triangle) is not none
+  claim judge.is_real(triangle)
 }
 
 pub proof fn neighbors_touch(judge: Judge, a: Int, b: Int) {

@@ -22,10 +22,30 @@ pub inline fn is_sliver(a: Vec3<F32>, b: Vec3<F32>, c: Vec3<F32>) -> Bool {
 
   // The subtraction leaves the square of twice the area. Even in the longest triangle, its rounding
   // moves the limit on width by under a thousandth.
-  largest = a.abs().max(b.abs()).max(c.abs()).max_abs_component()
+  largest = max(a.max_abs_component(), max(b.max_abs_component(), c.max_abs_component()))
   max_width = sliver_width * F64(largest)
   dot * dot.abs() >= sliver_cosine * sliver_cosine * squares
     and squares - dot * dot <= max_width * max_width * max(uu, max(vv, ww))
+}
+
+pub proof fn rotation_keeps_sliver(a: Vec3<F32>, b: Vec3<F32>, c: Vec3<F32>) {
+  claim is_sliver(a, b, c) == is_sliver(b, c, a)
+
+  (u, v, w) = (b.to_f64() - a.to_f64(), c.to_f64() - b.to_f64(), a.to_f64() - c.to_f64())
+  (uu, vv, ww) = (u.length_squared(), v.length_squared(), w.length_squared())
+  extremes_rotate(u.dot(v), v.dot(w), w.dot(u))
+  extremes_rotate(uu * vv, vv * ww, ww * uu)
+  extremes_rotate(uu, vv, ww)
+  largest_rotates(a.max_abs_component(), b.max_abs_component(), c.max_abs_component())
+}
+
+proof fn extremes_rotate(x: F64, y: F64, z: F64) {
+  claim identical(max(x, max(y, z)), max(y, max(z, x)))
+  claim identical(min(x, min(y, z)), min(y, min(z, x)))
+}
+
+proof fn largest_rotates(x: F32, y: F32, z: F32) {
+  claim identical(max(x, max(y, z)), max(y, max(z, x)))
 }
 
 // Returns none for a sliver.

@@ -3,7 +3,7 @@
 
 import vectors { Vec3 }
 import ./corners { Corner, Vertex, triangle_of }
-import ./geometry { AngleLimit, is_sliver }
+import ./geometry { AngleLimit, is_sliver, rotation_keeps_sliver }
 import ./sides { is_rotation }
 
 // An edge's grade is the bit width of the squared distance between its triangles' rounded normals.
@@ -60,6 +60,7 @@ spec fn grade_for(near: u32, far: u32) -> Grade {
   opaque
 
   claim result <= ungraded
+  claim if near == untrusted_normal or far == untrusted_normal { result == ungraded }
 
   grade_between(near, far)
 }
@@ -279,7 +280,7 @@ inline fn grade_between(a: u32, b: u32) -> Grade {
 }
 
 // At one angle, the grades below `smooth_count` are smooth, and those from `first_sharp` are sharp.
-pub data Bands { smooth_count: Size, first_sharp: Size }
+pub data Bands { smooth_count: Size, first_sharp: Size } where smooth_count <= ungraded
 
 pub fn Bands.new(limit: AngleLimit) -> Bands {
   distance = normal_length * limit.chord()
@@ -296,6 +297,41 @@ pub fn Bands.new(limit: AngleLimit) -> Bands {
 // The grade between two triangles is in the smooth band.
 pub spec fn Bands.are_smooth(self, positions: [Vec3<F32>], a: [Vertex; 3], b: [Vertex; 3]) -> Bool {
   any grade: Grade { has_grade(positions, a, b, grade) and grade < @smooth_count }
+}
+
+pub proof fn smooth_grade_rules_out_slivers(
+  bands: Bands,
+  positions: [Vec3<F32>],
+  a: [Vertex; 3],
+  b: [Vertex; 3],
+) {
+  require bands.are_smooth(positions, a, b)
+  claim is_real(positions, a) and is_real(positions, b)
+
+  trust_shows_real(positions, a)
+  trust_shows_real(positions, b)
+}
+
+proof fn trust_shows_real(positions: [Vec3<F32>], triangle: [Vertex; 3]) {
+  claim every normal in rounded_normals(positions, triangle) {
+    normal == untrusted_normal or is_real(positions, triangle)
+  }
+
+  [a, b, c] = triangle
+  unfold normal_for(positions, a, b, c)
+  unfold normal_for(positions, b, c, a)
+  unfold normal_for(positions, c, a, b)
+  if max(a, max(b, c)) < positions.size {
+    rotation_keeps_sliver(positions[a], positions[b], positions[c])
+    rotation_keeps_sliver(positions[b], positions[c], positions[a])
+  }
+}
+
+// The triangle isn't a sliver.
+pub spec fn is_real(positions: [Vec3<F32>], triangle: [Vertex; 3]) -> Bool {
+  opaque
+  [a, b, c] = triangle
+  max(a, max(b, c)) < positions.size and not is_sliver(positions[a], positions[b], positions[c])
 }
 
 pub spec fn Bands.are_sharp(self, positions: [Vec3<F32>], a: [Vertex; 3], b: [Vertex; 3]) -> Bool {
