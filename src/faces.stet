@@ -118,10 +118,7 @@ proof fn joined_are_real(judge: Judge, a: Int, b: Int) {
   require judge.joins(a, b)
   claim judge.is_real(a) and judge.is_real(b)
 
-  if judge.measures_smooth(a, b) {
-    normal_shows_real(judge, a)
-    normal_shows_real(judge, b)
-  } else {
+  if not judge.measures_smooth(a, b) {
     smooth_grade_rules_out_slivers(
       judge.bands,
       judge.positions,
@@ -129,11 +126,6 @@ proof fn joined_are_real(judge: Judge, a: Int, b: Int) {
       judge.triangles[b],
     )
   }
-}
-
-proof fn normal_shows_real(judge: Judge, triangle: Int) {
-  require judge.normal(triangle) is not none
-  claim judge.is_real(triangle)
 }
 
 pub proof fn neighbors_touch(judge: Judge, a: Int, b: Int) {

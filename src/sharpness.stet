@@ -318,9 +318,6 @@ proof fn trust_shows_real(positions: [Vec3<F32>], triangle: [Vertex; 3]) {
   }
 
   [a, b, c] = triangle
-  unfold normal_for(positions, a, b, c)
-  unfold normal_for(positions, b, c, a)
-  unfold normal_for(positions, c, a, b)
   if max(a, max(b, c)) < positions.size {
     rotation_keeps_sliver(positions[a], positions[b], positions[c])
     rotation_keeps_sliver(positions[b], positions[c], positions[a])
