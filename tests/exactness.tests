@@ -88,7 +88,7 @@ test "surfaces crushed onto a rough line" (seed: u32) {
   expect_plain_answers(roughly_crushed(seed, edit rng), edit rng)
 }
 
-test "on those too, each triangle of a face selects that same face" (seed: u32) {
+fn expect_same_face_from_each_triangle(seed: u32) {
   var rng = random.new(seed)
   surface = roughly_crushed(seed, edit rng)
   mesh = Mesh.new(surface.positions, surface.triangles)
@@ -98,6 +98,14 @@ test "on those too, each triangle of a face selects that same face" (seed: u32) 
   for face in faces {
     for triangle in face { expect faces[Int(triangle)] == face }
   }
+}
+
+test "on those too, each triangle of a face selects that same face" (seed: u32) {
+  expect_same_face_from_each_triangle(seed)
+}
+
+test "a face is the same from both sides of a crack whose axes disagree" {
+  expect_same_face_from_each_triangle(31)
 }
 
 test "turned parts, in order and not" {
