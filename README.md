@@ -53,7 +53,7 @@ That covers the trace of width that a sliver gets when a part is turned and roun
 
 Positions can't tell rounding from design, so the rule has limits:
 - A hairline triangle that was designed may be left out of its face.
-- A triangle just too wide to be a sliver may still be tilted by rounding, and then cut a face or lead it round an edge. So may one whose edge is so short that rounding bends it by a degree, which takes under about a hundred F32 steps.
+- A triangle just too wide to be a sliver may still be tilted by rounding, and then cut a face or lead it round an edge. So may one with an edge under about a hundred F32 steps long, since rounding can take its widest angle below 179 degrees.
 - Triangles along a crack are matched by their places on an axis. If their edges overlap by less than the crack is wide, or the slivers between them swing round by tens of degrees, whether they touch can depend on how the part is turned. It never depends on which was clicked.
 
 **Refusals.** A mesh may have any number of shells and handles, and up to 2^30 triangles. Triangles have to share their vertex numbers, so merge an STL file's repeated vertices first. A `Problem` prints as a sentence, such as "the edge from vertex 1 to vertex 0 is open: it has a triangle on only one side".
