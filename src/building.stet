@@ -9,13 +9,25 @@ pub fn OppositeTable.new(
   max_grade_bits: Int = grade_bits,
 ) -> OppositeTable fails Problem {
   require 0 <= max_grade_bits <= grade_bits
+
+  (sorted, _) = OppositeTable.with_order(positions, triangles, max_grade_bits)
+  sorted
+}
+
+// Also returns the order that it put the triangles in.
+pub fn OppositeTable.with_order(
+  positions: [Vec3<F32>],
+  triangles: [[Vertex; 3]],
+  max_grade_bits: Int = grade_bits,
+) -> (OppositeTable, Order) fails Problem {
+  require 0 <= max_grade_bits <= grade_bits
   spec is_usable = triangles.size <= max_triangles
     and every triangle in triangles { is_well_formed(triangle, positions.size) }
   claim if succeeds {
     is_usable
-      and are_same_triangles(result.triangles, triangles)
-      and result.has_whole_rings()
-      and result.is_graded(positions)
+      and are_same_triangles(result.0.triangles, triangles)
+      and result.0.has_whole_rings()
+      and result.0.is_graded(positions)
   }
 
   claim never fails :not_finite(_)
@@ -40,7 +52,7 @@ pub fn OppositeTable.new(
     )
   }
 
-  var sorted = OppositeTable.sorted(
+  var (sorted, order) = OppositeTable.sorted(
     positions,
     triangles,
     take opposites,
@@ -62,7 +74,7 @@ pub fn OppositeTable.new(
   proof rings_cover(sorted.triangles, sorted.opposites, sorted.numbering.count)
   for (vertex, corner) in survey.signposts { sorted.add_signpost(vertex, corner) }
 
-  sorted
+  (sorted, order)
 }
 
 // Returns the table without its signposts.
@@ -73,12 +85,12 @@ fn OppositeTable.sorted(
   take anchors: List<Corner>,
   take grades: List<Grade>,
   corner_mask: u32,
-) -> OppositeTable {
+) -> (OppositeTable, Order) {
   proved require is_linked(sides_of(triangles), opposites),
     are_grades(_positions, triangles, opposites, grades)
   proved require is_pairing(triangles, anchors), has_room(corner_mask, triangles.size)
-  claim are_same_triangles(result.triangles, triangles)
-  claim are_grades(_positions, result.triangles, result.opposites, result.grades)
+  claim are_same_triangles(result.0.triangles, triangles)
+  claim are_grades(_positions, result.0.triangles, result.0.opposites, result.0.grades)
 
   spec all_anchors = anchors
   numbering = Numbering.new(anchors.size, vertex => anchors[vertex] != no_anchor)
@@ -90,7 +102,7 @@ fn OppositeTable.sorted(
   (links, destinations) = sort_by_anchor(take opposites, kept, take grades, corner_mask)
   proof sorting_keeps_mesh(unsorted, kept, numbering.vertices, corner_mask, destinations, links)
   proof sorting_keeps_grades(_positions, unsorted, destinations)
-  OppositeTable {
+  sorted = OppositeTable {
     links,
     corner_mask,
     signposts: [],
@@ -99,6 +111,8 @@ fn OppositeTable.sorted(
     opposites: proof_only(unsorted.sorted_opposites(destinations)),
     grades: proof_only(unsorted.sorted_grades(destinations)),
   }
+
+  (sorted, Order { anchors: kept, triangle_count: triangles.size })
 }
 
 // Returns the bits of a link that its corner takes. The rest are left for its grade.

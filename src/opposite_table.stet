@@ -31,8 +31,8 @@ import ./sides {
   is_unique, side_of, sides_of,
 }
 import ./sorting {
-  are_anchors, are_destinations, destinations_are_a_shuffle, is_destination, is_sorted, link_of,
-  moved_side, renamed, sort_by_anchor,
+  Order, are_anchors, are_destinations, destinations_are_a_shuffle, is_destination, is_sorted,
+  link_of, moved_side, renamed, sort_by_anchor,
 }
 
 // A part model often has thousands of triangles around one vertex, as at the center of a disk. To

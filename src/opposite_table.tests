@@ -29,3 +29,13 @@ test "a link gives up a bit of its grade just when a triangle's number needs it"
   expect triangle_of(corner_mask_for(1 << bits, grade_bits)) == (1 << bits) - 1
   expect triangle_of(corner_mask_for((1 << bits) + 1, grade_bits)) == (2 << bits) - 1
 }
+
+test "the order says where each of the sorted triangles came from" {
+  shape = cylinder(each(3, 50, 5000))
+  (sorted, order) = OppositeTable.with_order(shape.positions, shape.triangles)
+  sources = order.sources()
+  expect sources.size == shape.triangles.size
+  for triangle, [a, b, c] in sorted.all_vertices() {
+    expect [[a, b, c], [b, c, a], [c, a, b]].has(shape.triangles[sources[triangle]])
+  }
+}

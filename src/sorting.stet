@@ -82,6 +82,22 @@ pub fn sort_by_anchor(
   (sorted, destinations)
 }
 
+// The order that a sort put the triangles in. Most builds never ask for it, so it's kept as the
+// anchors that decided it.
+pub data Order { anchors: List<Corner>, triangle_count: Size }
+
+// Returns the number that each of the sorted triangles had before the sort.
+pub fn Order.sources(self) -> List<u32> {
+  proved require are_anchors(@anchors, @triangle_count)
+
+  var sources = List.filled(@triangle_count, u32(0))
+  for source, destination in find_destinations(@triangle_count, @anchors) {
+    sources[triangle_of(destination)] = u32(source)
+  }
+
+  sources
+}
+
 // Copies each triangle's links to its new place.
 fn copy_rows(
   opposites: [Corner],
