@@ -11,6 +11,8 @@ import ./src/faces { Judge, smooth_face_keeps_out_slivers }
 import ./src/geometry { AngleLimit }
 import ./src/jobs
 import ./src/linking { is_well_formed }
+import ./src/loose
+import ./src/merging { Merged, merge }
 import ./src/opposite_table { CornerRing, OppositeTable, ring_is_whole }
 import ./src/problem
 import ./src/rings { after, is_whole_ring, vertex_at }
@@ -23,6 +25,9 @@ import ./src/sides {
 pub type Vertex = corners.Vertex
 pub type Edge = corners.Edge
 pub type Problem = problem.Problem
+pub type LooseTriangle = loose.LooseTriangle
+pub type LooseEdge = loose.LooseEdge
+pub type Refusal = loose.Refusal
 
 // A triangle's place in the mesh, from 0 up to `triangle_count()`. The mesh reorders its triangles,
 // so this isn't its place in the list that the mesh was built from.
@@ -104,6 +109,21 @@ pub fn Mesh.new(take positions: List<Vec3<F32>>, triangles: [[Vertex; 3]]) -> Me
   }
 
   Mesh { positions, links }
+}
+
+// A mesh that was merged from loose triangles, and the way back to them. A place is a triangle's
+// number in the file or list, from 0.
+pub data Part {
+  mesh: Mesh,
+  places: List<u32>,    // That of each of the mesh's triangles in turn.
+  left_out: List<u32>,  // Those that merging gave one vertex twice, in ascending order.
+}
+
+// Builds a mesh from triangles that each have three positions of their own. README.md has the rules
+// for merging them.
+pub fn Part.from_triangles(triangles: [LooseTriangle]) -> Part fails Refusal {
+  Merged { positions, links, places, left_out } = merge(triangles)
+  Part { mesh: Mesh { positions, links }, places, left_out }
 }
 
 pub fn Mesh.triangle_count(self) -> Size {

@@ -1,0 +1,40 @@
+// Loose triangles, as an STL file has them. A triangle's place is its number in the file or list.
+
+import vectors { Vec3 }
+import ./corners { max_triangles }
+
+// Three positions in winding order.
+pub type LooseTriangle = [Vec3<F32>; 3]
+
+// An edge of the triangle at `place`, in the direction that it winds. Its ends are as they were
+// given, before any merging.
+pub data LooseEdge { place: Int, from: Vec3<F32>, to: Vec3<F32> }
+
+// Why a file or a list of loose triangles was refused. A triangle is named by its place.
+pub type Refusal =
+  | not_finite(place: Int)
+  | too_many_triangles
+  | open_edge(LooseEdge)
+  | branching_edge(LooseEdge)
+  | mixed_winding(LooseEdge)
+  | flat_shell(first: Int, second: Int)
+
+pub Refusal is Shown {
+  fn text(self) -> Text {
+    match self {
+      :not_finite(place) => "triangle {place} has a coordinate that isn't finite"
+      :too_many_triangles => "a part can have at most {max_triangles.with_commas()} triangles"
+      :open_edge(edge) => "{describe(edge)} is open: it has a triangle on only one side"
+      :branching_edge(edge) => "{describe(edge)} has more than two triangles"
+      :mixed_winding(edge) => "{describe(edge)} joins triangles that wind in opposite directions"
+      :flat_shell(first, second) =>
+        "triangles {first} and {second} lie back to back, and enclose nothing"
+    }
+  }
+}
+
+fn describe(edge: LooseEdge) -> Text {
+  "the edge of triangle {edge.place} from {point(edge.from)} to {point(edge.to)}"
+}
+
+fn point(at: Vec3<F32>) -> Text { "({at.x}, {at.y}, {at.z})" }

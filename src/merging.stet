@@ -1,0 +1,107 @@
+// Turns loose triangles into a table, by the rules for merging in README.md.
+
+import vectors { Vec3, vec3 }
+import ./corners { Corner, Edge, Vertex, max_triangles }
+import ./fans { number_fans }
+import ./jobs
+import ./linking { find_opposites }
+import ./loose { LooseEdge, LooseTriangle, Refusal }
+import ./opposite_table { OppositeTable }
+
+// `places` has the place of each of the table's triangles.
+pub data Merged {
+  positions: List<Vec3<F32>>,
+  links: OppositeTable,
+  places: List<u32>,
+  left_out: List<u32>,
+}
+
+pub fn merge(given: [LooseTriangle]) -> Merged fails Refusal {
+  if jobs.find_where(given, ([a, b, c]) => not (a.is_finite() and b.is_finite() and c.is_finite()))
+      is some(place) {
+    fail :not_finite(place)
+  }
+
+  if given.size > max_triangles { fail :too_many_triangles }
+  draft = Draft.new(given)
+  opposites = draft.link(given)
+  (positions, triangles) = number_fans(draft.positions, draft.triangles, opposites)
+  (links, order) = OppositeTable.with_order(positions, triangles) catch problem {
+    :flat_shell(first, second) = problem else panic("fans keep their edges, and aren't pinched")
+    fail Refusal.flat_shell(draft.places[first], draft.places[second])
+  }
+
+  places = order.sources().map(source => draft.places[source])
+  Merged { positions, links, places, left_out: draft.left_out }
+}
+
+// A part that's being merged. Its vertices are numbered in the order that they were first given,
+// and `places` has the place of each triangle that remains.
+type Draft {
+  positions: List<Vec3<F32>>,
+  triangles: List<[Vertex; 3]> = [],
+  places: List<u32> = [],
+  left_out: List<u32> = [],
+}
+
+// Makes one vertex of the corners at equal positions.
+fn Draft.new(given: [LooseTriangle]) -> Draft {
+  // A Map's hash has a random key, so no choice of positions can crowd it.
+  var numbers = Map<PositionKey, ()>(), draft = Draft { positions: [] }
+  for place, corners in given {
+    var triangle = [Vertex(0); 3]
+    for slot in 0..3 {
+      triangle[slot] = u32(numbers.position_or_insert(key_of(corners[slot]), ()))
+    }
+
+    draft.add(u32(place), triangle)
+  }
+
+  draft.positions = numbers.map((key, _) => position_of(key))
+  draft
+}
+
+// Leaves the triangle out if it has one vertex twice.
+inline fn Draft.add(edit self, place: u32, triangle: [Vertex; 3]) {
+  [a, b, c] = triangle
+  if a == b or b == c or c == a { return @left_out.push(place) }
+  @triangles.push(triangle)
+  @places.push(place)
+}
+
+type PositionKey = (u32, u32, u32)
+
+// Adding 0 turns -0 into 0, and changes no other number.
+inline fn key_of(at: Vec3<F32>) -> PositionKey {
+  ((at.x + 0.0).bits(), (at.y + 0.0).bits(), (at.z + 0.0).bits())
+}
+
+inline fn position_of(key: PositionKey) -> Vec3<F32> {
+  vec3(F32.from_bits(key.0), F32.from_bits(key.1), F32.from_bits(key.2))
+}
+
+// Returns each corner's opposite, or refuses a bad edge in the caller's terms.
+fn Draft.link(self, given: [LooseTriangle]) -> List<Corner> fails Refusal {
+  find_opposites(@triangles, @positions.size) catch problem {
+    match problem {
+      :open_edge(edge) => fail :open_edge(@as_given(edge, given))
+      :branching_edge(edge) => fail :branching_edge(@as_given(edge, given))
+      :mixed_winding(edge) => fail :mixed_winding(@as_given(edge, given))
+      else => panic("linking only refuses edges")
+    }
+  }
+}
+
+// Names an edge by the first triangle that winds along it.
+fn Draft.as_given(self, edge: Edge, given: [LooseTriangle]) -> LooseEdge {
+  for index, triangle in @triangles {
+    for slot in 0..3 {
+      if triangle[slot] == edge.from and triangle[(slot + 1) % 3] == edge.to {
+        place = @places[index]
+        return LooseEdge { place, from: given[place][slot], to: given[place][(slot + 1) % 3] }
+      }
+    }
+  }
+
+  panic("some triangle has the bad edge")
+}

@@ -1,0 +1,85 @@
+import vectors { Vec3, vec3 }
+import walkmesh { LooseEdge, LooseTriangle, Part, Refusal, Triangle }
+import ./tetrahedra { is_the_tetrahedron, moved, o, tetrahedron, tetrahedron_places, x, y, z }
+
+fn refusal(triangles: [LooseTriangle]) -> Refusal {
+  _ = Part.from_triangles(triangles) catch refused { return refused }
+  panic("the part was accepted")
+}
+
+fn is_open_at(refused: Refusal, edges: [(Int, Vec3<F32>, Vec3<F32>)]) -> Bool {
+  refused is :open_edge(edge) and edges.has((edge.place, edge.from, edge.to))
+}
+
+test "corners at equal positions are one vertex, and -0 equals 0" {
+  var triangles = tetrahedron()
+  triangles[3][1] = each(o, vec3(F32(-0.0), 0, F32(-0.0)))
+  expect is_the_tetrahedron(Part.from_triangles(triangles))
+}
+
+test "a triangle with one vertex twice is left out, and still has a place" {
+  middle: Vec3<F32> = vec3(5, 5, 5)
+  var triangles = tetrahedron()
+  triangles.insert(0, [z, z, x])
+  triangles.push([middle, middle, middle])
+  part = Part.from_triangles(triangles)
+  expect part.mesh.positions == [o, y, x, z]
+  expect tetrahedron_places(part) == [1, 2, 3, 4] and part.left_out == [0, 5]
+  expect is_open_at(refusal(triangles[..4]), [(1, o, y), (2, z, o), (3, y, z)])
+}
+
+test "a sliver with three vertices stays" {
+  half: Vec3<F32> = vec3(5, 0, 0)
+  part = Part.from_triangles([[o, y, half], [half, y, x], [o, half, x]] + tetrahedron()[1..])
+  expect part.mesh.triangle_count() == 6 and part.left_out.is_empty()
+}
+
+test "bodies that meet at a vertex each get one of their own" {
+  mesh = Part.from_triangles(tetrahedron() + moved(tetrahedron(), x)).mesh
+  expect mesh.positions.size == 8 and mesh.positions[2] == x and mesh.positions[4] == x
+  expect mesh.ring(2).count() == 3 and mesh.ring(4).count() == 3
+  expect mesh.select_face(Triangle(u32(each(0..8))), 180.0).size == 4
+}
+
+test "bodies that share an edge are refused" {
+  turned = tetrahedron() + [[o, -y, x], [o, x, -z], [x, -y, -z], [-y, o, -z]]
+  expect refusal(turned) is :branching_edge(edge)
+    and [(0, x, o), (1, o, x), (4, x, o), (5, o, x)].has((edge.place, edge.from, edge.to))
+}
+
+test "a flipped triangle is refused" {
+  triangles = tetrahedron()[..3] + [[o, y, z]]
+  expect refusal(triangles) is :mixed_winding(edge)
+    and [o, y, z].has(edge.from)
+    and [o, y, z].has(edge.to)
+    and triangles[edge.place].has(edge.from)
+    and triangles[edge.place].has(edge.to)
+}
+
+test "triangles back to back are named by their places" {
+  expect refusal([[z, z, x], [o, x, y], [o, o, o], [y, x, o]]) == :flat_shell(1, 3)
+}
+
+test "the first coordinate that isn't finite is refused, even in a triangle that would be left out" {
+  bad = vec3(0, each(F32.infinity(), -F32.infinity(), F32(0.0 / 0.0)), 0)
+  expect refusal([[o, x, y], [z, z, bad], [bad, x, y]]) == :not_finite(1)
+}
+
+test "a part may be empty, or have nothing left" {
+  given = List.filled(each(0, 2), [o, x, x])
+  part = Part.from_triangles(given)
+  expect part.mesh.triangle_count() == 0 and part.mesh.positions.is_empty()
+  expect part.places.is_empty() and part.left_out.size == given.size
+}
+
+test "a refusal prints as a sentence" {
+  edge = LooseEdge { place: 2, from: y, to: vec3(0, 0, 10.25) }
+  named = "the edge of triangle 2 from (0, 10, 0) to (0, 0, 10.25)"
+  expect "{Refusal.open_edge(edge)}" == "{named} is open: it has a triangle on only one side"
+  expect "{Refusal.branching_edge(edge)}" == "{named} has more than two triangles"
+  expect "{Refusal.mixed_winding(edge)}"
+    == "{named} joins triangles that wind in opposite directions"
+  expect "{Refusal.not_finite(2)}" == "triangle 2 has a coordinate that isn't finite"
+  expect "{Refusal.flat_shell(1, 3)}" == "triangles 1 and 3 lie back to back, and enclose nothing"
+  expect "{Refusal.too_many_triangles}" == "a part can have at most 1,073,741,824 triangles"
+}
