@@ -8,6 +8,7 @@ part src/proofs/mesh
 import vectors { Vec3 }
 import ./src/corners { next_slot, previous_slot, slot_of, triangle_of }
 import ./src/faces { Judge, smooth_face_keeps_out_slivers }
+import ./src/gaps
 import ./src/geometry { AngleLimit }
 import ./src/jobs
 import ./src/linking { is_well_formed }
@@ -35,6 +36,10 @@ pub type Triangle = corners.Triangle
 
 // An angle from 0 to 180. `Degrees.of(x)` checks one that a user typed.
 pub type Degrees = geometry.Degrees
+
+// How far a vertex may move to close a seam. It's finite, and 0 or more. `Gap.of(x)` checks one
+// that a user typed.
+pub type Gap = gaps.Gap
 
 pub type Mesh { pub readonly positions: List<Vec3<F32>>, links: OppositeTable }
   claim @links.has_whole_rings() and @links.is_graded(@positions)
@@ -121,8 +126,8 @@ pub data Part {
 
 // Builds a mesh from triangles that each have three positions of their own. README.md has the rules
 // for merging them.
-pub fn Part.from_triangles(triangles: [LooseTriangle]) -> Part fails Refusal {
-  Merged { positions, links, places, left_out } = merge(triangles)
+pub fn Part.from_triangles(triangles: [LooseTriangle], gap: Gap) -> Part fails Refusal {
+  Merged { positions, links, places, left_out } = merge(triangles, gap)
   Part { mesh: Mesh { positions, links }, places, left_out }
 }
 

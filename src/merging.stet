@@ -3,6 +3,7 @@
 import vectors { Vec3, vec3 }
 import ./corners { Corner, Edge, Vertex, max_triangles }
 import ./fans { number_fans }
+import ./gaps { Gap, find_targets }
 import ./jobs
 import ./linking { find_opposites }
 import ./loose { LooseEdge, LooseTriangle, Refusal }
@@ -16,15 +17,20 @@ pub data Merged {
   left_out: List<u32>,
 }
 
-pub fn merge(given: [LooseTriangle]) -> Merged fails Refusal {
+pub fn merge(given: [LooseTriangle], gap: Gap) -> Merged fails Refusal {
   if jobs.find_where(given, ([a, b, c]) => not (a.is_finite() and b.is_finite() and c.is_finite()))
       is some(place) {
     fail :not_finite(place)
   }
 
   if given.size > max_triangles { fail :too_many_triangles }
-  draft = Draft.new(given)
-  opposites = draft.link(given)
+  var draft = Draft.new(given)
+  opposites = draft.link(given) catch refusal {
+    if refusal is not :open_edge(_) or gap == 0.0 { fail refusal }
+    draft = draft.joined(gap)
+    draft.link(given)
+  }
+
   (positions, triangles) = number_fans(draft.positions, draft.triangles, opposites)
   (links, order) = OppositeTable.with_order(positions, triangles) catch problem {
     :flat_shell(first, second) = problem else panic("fans keep their edges, and aren't pinched")
@@ -58,6 +64,18 @@ fn Draft.new(given: [LooseTriangle]) -> Draft {
   }
 
   draft.positions = numbers.map((key, _) => position_of(key))
+  draft
+}
+
+// Joins the vertices of open edges that are within the gap of each other.
+fn Draft.joined(take self, gap: Gap) -> Draft {
+  require gap > 0.0
+
+  targets = find_targets(@positions, @triangles, gap)
+  Draft { positions, triangles, places, left_out } = take self
+  var draft = Draft { positions, left_out }
+  for i, [a, b, c] in triangles { draft.add(places[i], [targets[a], targets[b], targets[c]]) }
+  draft.left_out.sort()
   draft
 }
 

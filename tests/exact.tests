@@ -34,6 +34,19 @@ pub fn exact_verdict(a: Vec3<F32>, b: Vec3<F32>, c: Vec3<F32>) -> Bool? {
   if degrees > 179.001 and millionths < 0.999 { true } else { none }
 }
 
+// Says whether two positions are at most the gap apart.
+pub fn exactly_within(a: Vec3<F32>, b: Vec3<F32>, gap: F64) -> Bool {
+  if gap > 1e40 { return true }
+
+  // The gap is counted in 2^-60ths of the smallest F32. One that has a finer fraction is less than
+  // any distance but 0.
+  scale = Integer.from_int(1 << 60)
+  parts = (gap / F64(F32.from_bits(1)) * F64(1 << 60)).floor()
+  limit = Integer.from_float(parts) else panic("a gap is finite")
+  line = difference(a, b).map(component => component.mul(scale))
+  dot(line, line).compare(limit.mul(limit)) <= 0
+}
+
 fn root_of_ratio(top: Integer, bottom: Integer) -> F64 {
   (top.divide_to_float(bottom) else panic("the ratio is small")).sqrt()
 }

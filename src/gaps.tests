@@ -1,0 +1,51 @@
+import random { Rng }
+import vectors { vec3 }
+import ../tests/exact { exactly_within }
+
+fn any_coordinate(edit rng: Rng) -> F32 {
+  if rng.below(4) == 0 { return 0.0 }
+  size = F32.from_bits(u32(rng.below(0x7f80_0000)))
+  if rng.below(2) == 0 { size } else { -size }
+}
+
+fn any_position(edit rng: Rng) -> Vec3<F32> {
+  vec3(any_coordinate(edit rng), any_coordinate(edit rng), any_coordinate(edit rng))
+}
+
+// It's the same, a few steps away, or anywhere.
+fn beside(coordinate: F32, edit rng: Rng) -> F32 {
+  match rng.below(4) {
+    0 => coordinate
+    1 => any_coordinate(edit rng)
+    else => F32.from_bits(coordinate.bits() ^ u32(rng.below(1 << rng.below(12))))
+  }
+}
+
+test "two vertices of any size join just when they're within the gap, to its last bit" (seed: u32) {
+  var rng = random.new(seed)
+  a = any_position(edit rng)
+  b = vec3(beside(a.x, edit rng), beside(a.y, edit rng), beside(a.z, edit rng))
+  if a == b { return }
+  distance = (a.to_f64() - b.to_f64()).length_squared().sqrt()
+  var gaps = List.filled_by(5, step => F64.from_bits(distance.bits() + u64(step) - 2))
+  gaps.extend([F64.from_bits(1), distance / 2.0, distance * 2.0, F64.max_value()])
+  for gap in gaps {
+    targets = find_targets([a, b, a], [[0, 1, 2]], gap)
+    expect (targets[1] == 0) == exactly_within(a, b, gap)
+    expect targets[2] == 0
+  }
+}
+
+test "a distance is over the gap by however little" {
+  tiny = F32.from_bits(1)
+  expect is_within(vec3(3, 4, 0), vec3(0, 0, 0), 5.0)
+  expect is_within(vec3(3, 4, 0), vec3(tiny, 0, 0), 5.0)
+  expect not is_within(vec3(3, 4, 0), vec3(-tiny, 0, 0), 5.0)
+  expect not is_within(vec3(3, 4, 0), vec3(0, 0, tiny), 5.0)
+}
+
+test "a vertex joins the earliest that's near enough, and not the nearest" {
+  (first, second) = (F32(each(-3..=3)), F32(each(-1, 1)))
+  positions = [vec3(first, 0, 0), vec3(first + 1.5 * second, 0, 0), vec3(first + second, 0, 0)]
+  expect find_targets(positions, [[0, 1, 2]], 1.0) == [0, 1, 0]
+}
