@@ -22,6 +22,7 @@ import ./src/sharpness { Bands }
 import ./src/sides {
   are_same_triangles, has_open_edge, has_side, is_bad_edge, is_rotation, side_of, sides_of,
 }
+import ./src/stl { read_stl }
 
 pub type Vertex = corners.Vertex
 pub type Edge = corners.Edge
@@ -129,6 +130,11 @@ pub data Part {
 pub fn Part.from_triangles(triangles: [LooseTriangle], gap: Gap) -> Part fails Refusal {
   Merged { positions, links, places, left_out } = merge(triangles, gap)
   Part { mesh: Mesh { positions, links }, places, left_out }
+}
+
+// Builds a mesh from the bytes of an STL file, as `from_triangles` does from its triangles.
+pub fn Part.from_stl(bytes: [u8], gap: Gap) -> Part fails Refusal {
+  Part.from_triangles(read_stl(bytes), gap)
 }
 
 pub fn Mesh.triangle_count(self) -> Size {

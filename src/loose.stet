@@ -12,6 +12,7 @@ pub data LooseEdge { place: Int, from: Vec3<F32>, to: Vec3<F32> }
 
 // Why a file or a list of loose triangles was refused. A triangle is named by its place.
 pub type Refusal =
+  | unreadable(line: Int?)  // Only text has a line, which counts from 1.
   | not_finite(place: Int)
   | too_many_triangles
   | open_edge(LooseEdge)
@@ -22,6 +23,8 @@ pub type Refusal =
 pub Refusal is Shown {
   fn text(self) -> Text {
     match self {
+      :unreadable(none) => "the file isn't STL text, and its length doesn't fit a binary STL file"
+      :unreadable(some(line)) => "the file can't be read as STL text at line {line}"
       :not_finite(place) => "triangle {place} has a coordinate that isn't finite"
       :too_many_triangles => "a part can have at most {max_triangles.with_commas()} triangles"
       :open_edge(edge) => "{describe(edge)} is open: it has a triangle on only one side"
