@@ -3,6 +3,7 @@
 import parallel
 import vectors { Vec3, vec3 }
 import ./loose { LooseTriangle, Refusal }
+import ./stl_text { read_text }
 
 // A binary file's header ends with its count. Each record is a normal, three positions and two
 // spare bytes.
@@ -19,7 +20,9 @@ pub fn read_stl(bytes: [u8]) -> List<LooseTriangle> fails Refusal {
     )
   }
 
-  fail :unreadable(none)
+  // A damaged binary file may begin with "solid", but has no lines to name.
+  if bytes.is_empty() or bytes.find(0) is not none { fail :unreadable(none) }
+  read_text(bytes)
 }
 
 inline fn read_record(record: [u8]) -> LooseTriangle {

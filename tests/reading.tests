@@ -1,6 +1,6 @@
-import walkmesh { Part }
+import walkmesh { Part, Refusal }
 import ./plain_merging { check_answer, random_triangles }
-import ./stl_files { binary_file }
+import ./stl_files { binary_file, text_file }
 import ./tetrahedra { is_the_tetrahedron, tetrahedron }
 
 test "a file of the right length is binary, whatever it begins with" {
@@ -34,7 +34,110 @@ test "a binary file may have no triangles" {
   expect Part.from_stl(binary_file([]), 0.0).mesh.triangle_count() == 0
 }
 
-test "a binary file gives what its triangles do" (seed: u32) {
+test "a file gives what its triangles do" (seed: u32) {
   given = random_triangles(seed)
-  check_answer(given, 0.5, () => Part.from_stl(binary_file(given), 0.5))
+  file = each(binary_file(given), text_file(given).into_bytes())
+  check_answer(given, 0.5, () => Part.from_stl(file, 0.5))
+}
+
+// The tetrahedron's text, with one of its lines replaced.
+fn with_line(number: Int, line: Str, take text: Text = text_file(tetrahedron())) -> Text {
+  var lines = text.lines()
+  lines[number - 1] = line
+  lines.join("\n")
+}
+
+fn unreadable_line(file: [u8]) -> Int? {
+  _ = Part.from_stl(file, 0.0) catch :unreadable(line) { return line }
+  panic("the file was accepted")
+}
+
+fn two_solids(name: Str) -> Text {
+  text_file(tetrahedron()[..2], name) + text_file(tetrahedron()[2..], name)
+}
+
+test "text may be in capitals, with CR LF, two solids, exponents and normals of nan" {
+  text = two_solids("part").replace("10", "1.0E+01").upper_ascii().replace("\n", "\r\n")
+  file =
+    text.replace("NORMAL 0 0 0", each("NORMAL nan nan nan", "NORMAL -1.#IND00 1e999 -nan(ind)"))
+  expect is_the_tetrahedron(Part.from_stl(file, each(0.0, 1000.0)))
+}
+
+test "text may have any spacing and line ends, or be all on one line" {
+  text = two_solids(each("", "part")).replace(" ", each(" ", "\t \u{b}\u{c}"))
+  file = each("", "\n ", "\u{feff}") + text.replace("\n", each("\n", "\r", "\n\n \r\n", " "))
+  expect is_the_tetrahedron(Part.from_stl(file, 0.0))
+  expect is_the_tetrahedron(Part.from_stl(two_solids("").replace(" ", "\n"), 0.0))
+}
+
+test "a name may be anything, even keywords" {
+  name = each("Solid 1", "endsolid", "facet", "facet normal test", "vertex 1 2 3", "pièce n° 2")
+  expect is_the_tetrahedron(Part.from_stl(two_solids(name), 0.0))
+}
+
+test "a solid may be empty" {
+  text = each("solid\nendsolid", "solid a endsolid a", "solid a\nendsolid b solid c\nendsolid")
+  expect Part.from_stl(text, 0.0).mesh.triangle_count() == 0
+}
+
+test "a number is rounded once, to the nearest F32" {
+  // By way of an F64, the first would be a tie, and go down to 1.
+  for (written, nearest) in [
+    ("1.00000005960464477539062500001", F32.from_bits(0x3f80_0001)),
+    ("1.000000059604644775390625", F32(1)),
+    ("+.5", F32(0.5)),
+    ("-7.", F32(-7)),
+    ("3.4028235e38", F32.max_value()),
+    ("1e-45", F32.from_bits(1)),
+  ] {
+    text = text_file(tetrahedron()).replace("10", written).replace(" 0 ", " -1e-999 ")
+    expect Part.from_stl(text, 0.0).mesh.positions[2].x == nearest
+  }
+}
+
+test "text is unreadable at the line of its first wrong word" {
+  (number, line) = each(
+    (1, "hello"),
+    (2, "facet 0 0 0"),
+    (3, "outer lop"),
+    (5, "vertex 0 ten 0"),
+    (5, "vertex 0 1,5 0"),
+    (5, "vertex 0 10 0 0"),
+    (6, "endloop"),
+    (7, "vertex 0 0 0"),
+    (9, "solid part"),
+  )
+  text = with_line(number, line)
+  expect unreadable_line(text.replace("\n", each("\n", "\r\n", "\r"))) == number
+}
+
+test "nothing but a solid may follow one" {
+  text = text_file(tetrahedron()) + each("end", "endsolid", "facet normal 0 0 0", "solid")
+  expect Part.from_stl(text, 0.0) fails :unreadable(31)
+}
+
+test "text that's cut short is unreadable at its last word" {
+  text = text_file(tetrahedron())
+  expect Part.from_stl(text.replace("endsolid part\n", ""), 0.0) fails :unreadable(29)
+  expect Part.from_stl(" \n", 0.0) fails :unreadable(1)
+  for size in 1..text.size - " part\n".size {
+    expect unreadable_line(text[..size]) == text[..size].trim().lines().size
+  }
+}
+
+test "a damaged facet on a name's line isn't taken for the name" {
+  text = with_line(each(2, 3), "oops").replace("\n", " ")
+  expect Part.from_stl(text, 0.0) fails :unreadable(1)
+}
+
+test "a number that's too large is refused as not finite, unless the text is unreadable" {
+  text = with_line(20, "vertex 0 0 {each("1e39", "-1e999", "nan", "-INF")}")
+  expect Part.from_stl(text, 0.0) fails :not_finite(2)
+  expect Part.from_stl(with_line(29, "endfaucet", text), 0.0) fails :unreadable(29)
+}
+
+test "an unreadable file is refused in a sentence" {
+  expect "{Refusal.unreadable(5)}" == "the file can't be read as STL text at line 5"
+  expect "{Refusal.unreadable(none)}"
+    == "the file isn't STL text, and its length doesn't fit a binary STL file"
 }

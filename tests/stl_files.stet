@@ -18,3 +18,16 @@ pub fn binary_file(triangles: [[Vec3<F32>; 3]], title: Str = "solid part") -> Li
 
   bytes
 }
+
+// One solid, in which each facet takes seven lines.
+pub fn text_file(triangles: [[Vec3<F32>; 3]], name: Str = "part") -> Text {
+  var text = "solid {name}\n"
+  for corners in triangles {
+    text.add("  facet normal 0 0 0\n    outer loop\n")
+    for at in corners { text.add("      vertex {at.x} {at.y} {at.z}\n") }
+    text.add("    endloop\n  endfacet\n")
+  }
+
+  text.add("endsolid {name}\n")
+  text
+}
