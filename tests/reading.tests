@@ -47,7 +47,7 @@ fn with_line(number: Int, line: Str, take text: Text = text_file(tetrahedron()))
   lines.join("\n")
 }
 
-fn unreadable_line(file: [u8]) -> Int? {
+pub fn unreadable_line(file: [u8]) -> Int? {
   _ = Part.from_stl(file, 0.0) catch :unreadable(line) { return line }
   panic("the file was accepted")
 }
