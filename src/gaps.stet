@@ -7,19 +7,32 @@ import ./corners { Vertex }
 
 pub type Gap = F64 where it.is_finite() and it >= 0.0
 
-// Returns the vertex that each one joins, which is itself if it stays.
-pub fn find_targets(positions: [Vec3<F32>], triangles: [[Vertex; 3]], gap: Gap) -> List<Vertex> {
-  require gap > 0.0
+// Returns the vertex that each one joins, which is itself if it stays. The size of a batch changes
+// no answer.
+pub fn find_targets(
+  positions: [Vec3<F32>],
+  triangles: [[Vertex; 3]],
+  gap: Gap,
+  batch_size: Size = 1 << 13,
+) -> List<Vertex> {
+  require gap > 0.0, batch_size > 0
 
   is_open = find_open_vertices(triangles, positions.size)
-  var targets = List<Vertex>(), grid = Grid { gap }
-  for vertex, at in positions {
-    var target = u32(vertex)
-    if is_open[vertex] {
-      if grid.earliest_near(at) is some(earlier) { target = earlier } else { grid.add(target, at) }
-    }
+  var targets = List.filled_by(positions.size, vertex => u32(vertex)), stayed = Grid { gap }
 
-    targets.push(target)
+  // A search of a large grid mostly waits for memory, so a batch's searches share all the cores.
+  // A vertex that finds nothing there then looks among those of its own batch.
+  for batch in targets.filter(vertex => is_open[vertex]).chunks(batch_size) {
+    found = parallel.map(batch, vertex => stayed.earliest_near(positions[vertex]))
+    var recent = Grid { gap }
+    for i, vertex in batch {
+      if (found[i] else recent.earliest_near(positions[vertex])) is some(earlier) {
+        targets[vertex] = earlier
+      } else {
+        recent.add(vertex, positions[vertex])
+        stayed.add(vertex, positions[vertex])
+      }
+    }
   }
 
   targets
@@ -61,12 +74,11 @@ fn exact_excess(a: Vec3<F64>, b: Vec3<F64>, gap: F64) -> F64 {
 
 // The open vertices that have stayed, in cubic cells. They're all more than the gap apart, so only
 // so many fit in a cell, however the vertices that join them are crowded.
-type Grid { gap: Gap, latest: Map<Cell, u32> = Map(), members: List<Member> = [] }
+type Grid { gap: Gap, cells: Map<Cell, List<Member>> = Map() }
 
 type Cell = (u32, u32, u32)
 
-// `earlier` is the member before this one in its cell.
-type Member { vertex: Vertex, at: Vec3<F32>, earlier: u32? }
+type Member { vertex: Vertex, at: Vec3<F32> }
 
 // With wider cells a search looks in fewer of them, but each can hold more.
 const gaps_per_cell = 4.0
@@ -84,24 +96,18 @@ inline fn Grid.row(self, coordinate: F32, shift: F64 = 0.0) -> Int {
 inline fn cell_at(x: Int, y: Int, z: Int) -> Cell { (u32.wrap(x), u32.wrap(y), u32.wrap(z)) }
 
 fn Grid.add(edit self, vertex: Vertex, at: Vec3<F32>) {
-  earlier = @latest.put(cell_at(@row(at.x), @row(at.y), @row(at.z)), u32(@members.size))
-  @members.push(Member { vertex, at, earlier })
+  @cells.get_or_insert(cell_at(@row(at.x), @row(at.y), @row(at.z)), []).push(Member { vertex, at })
 }
 
-// Returns the lowest vertex that's within the gap of a position.
+// Returns the lowest vertex that's within the gap of a position. Each cell's are in order.
 fn Grid.earliest_near(self, at: Vec3<F32>) -> Vertex? {
   var earliest: Vertex? = none
   for x in @row(at.x, -@gap)..=@row(at.x, @gap) {
     for y in @row(at.y, -@gap)..=@row(at.y, @gap) {
       for z in @row(at.z, -@gap)..=@row(at.z, @gap) {
-        var upcoming: u32? = @latest.get(cell_at(x, y, z))
-        while upcoming is some(index) {
-          member = @members[index]
-          if is_within(at, member.at, @gap) {
-            earliest = min(member.vertex, earliest else member.vertex)
-          }
-
-          upcoming = member.earlier
+        members = @cells.get(cell_at(x, y, z)) else continue
+        if members.first_where(member => is_within(at, member.at, @gap)) is some(member) {
+          earliest = min(member.vertex, earliest else member.vertex)
         }
       }
     }

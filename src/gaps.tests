@@ -49,3 +49,21 @@ test "a vertex joins the earliest that's near enough, and not the nearest" {
   positions = [vec3(first, 0, 0), vec3(first + 1.5 * second, 0, 0), vec3(first + second, 0, 0)]
   expect find_targets(positions, [[0, 1, 2]], 1.0) == [0, 1, 0]
 }
+
+test "a crowd of vertices joins as it would one at a time, however it's cut into batches" (
+  seed: u32,
+) {
+  var rng = random.new(seed)
+  gap = 1.0 + F64(rng.below(8)) / 2.0
+  positions = List.filled_by(90, _ => Vec3<F32>.zero().map(_ => F32(rng.below(13) - 6)))
+  triangles = List.filled_by(30, i => [u32(3 * i), u32(3 * i + 1), u32(3 * i + 2)])
+
+  var wanted = List<Vertex>()
+  for vertex, at in positions {
+    earliest =
+      wanted.first_where(target => F64((positions[target] - at).length_squared()) <= gap * gap)
+    wanted.push(earliest else u32(vertex))
+  }
+
+  expect find_targets(positions, triangles, gap, each(1, 7, 90)) == wanted
+}
