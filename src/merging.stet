@@ -24,7 +24,7 @@ pub fn merge(given: [LooseTriangle], gap: Gap) -> Merged fails Refusal {
   }
 
   if given.size > max_triangles { fail :too_many_triangles }
-  var draft = Draft.new(given)
+  var draft = Draft.exact(given)
   opposites = draft.link(given) catch refusal {
     if refusal is not :open_edge(_) or gap == 0.0 { fail refusal }
     draft = draft.joined(gap)
@@ -41,50 +41,56 @@ pub fn merge(given: [LooseTriangle], gap: Gap) -> Merged fails Refusal {
   Merged { positions, links, places, left_out: draft.left_out }
 }
 
-// A part that's being merged. Its vertices are numbered in the order that they were first given,
-// and `places` has the place of each triangle that remains.
+// A part that's being merged. Its vertices are numbered in the order that they were first given.
 type Draft {
   positions: List<Vec3<F32>>,
-  triangles: List<[Vertex; 3]> = [],
-  places: List<u32> = [],
-  left_out: List<u32> = [],
+  by_place: List<[Vertex; 3]>,   // Every triangle, even those that are left out.
+  triangles: List<[Vertex; 3]>,  // Those that remain.
+  places: List<u32>,             // The place of each that remains.
+  left_out: List<u32>,
+}
+
+// Leaves out the triangles that have one vertex twice.
+fn Draft.new(take positions: List<Vec3<F32>>, take by_place: List<[Vertex; 3]>) -> Draft {
+  var triangles = List<[Vertex; 3]>(), places = List<u32>(), left_out = List<u32>()
+  for place, triangle in by_place {
+    if is_collapsed(triangle) {
+      left_out.push(u32(place))
+    } else {
+      triangles.push(triangle)
+      places.push(u32(place))
+    }
+  }
+
+  Draft { positions, by_place, triangles, places, left_out }
+}
+
+inline fn is_collapsed(triangle: [Vertex; 3]) -> Bool {
+  [a, b, c] = triangle
+  a == b or b == c or c == a
 }
 
 // Makes one vertex of the corners at equal positions.
-fn Draft.new(given: [LooseTriangle]) -> Draft {
+fn Draft.exact(given: [LooseTriangle]) -> Draft {
   // A Map's hash has a random key, so no choice of positions can crowd it.
-  var numbers = Map<PositionKey, ()>(), draft = Draft { positions: [] }
-  for place, corners in given {
-    var triangle = [Vertex(0); 3]
-    for slot in 0..3 {
-      triangle[slot] = u32(numbers.position_or_insert(key_of(corners[slot]), ()))
-    }
-
-    draft.add(u32(place), triangle)
+  var numbers = Map<PositionKey, ()>(), by_place = List<[Vertex; 3]>()
+  for [a, b, c] in given {
+    by_place.push([number(edit numbers, a), number(edit numbers, b), number(edit numbers, c)])
   }
 
-  draft.positions = numbers.map((key, _) => position_of(key))
-  draft
+  Draft.new(List.filled_by(numbers.size, vertex => position_of(numbers.key_at(vertex))), by_place)
+}
+
+inline fn number(edit numbers: Map<PositionKey, ()>, at: Vec3<F32>) -> Vertex {
+  u32(numbers.position_or_insert(key_of(at), ()))
 }
 
 // Joins the vertices of open edges that are within the gap of each other.
-fn Draft.joined(take self, gap: Gap) -> Draft {
+fn Draft.joined(self, gap: Gap) -> Draft {
   require gap > 0.0
 
   targets = find_targets(@positions, @triangles, gap)
-  Draft { positions, triangles, places, left_out } = take self
-  var draft = Draft { positions, left_out }
-  for i, [a, b, c] in triangles { draft.add(places[i], [targets[a], targets[b], targets[c]]) }
-  draft.left_out.sort()
-  draft
-}
-
-// Leaves the triangle out if it has one vertex twice.
-inline fn Draft.add(edit self, place: u32, triangle: [Vertex; 3]) {
-  [a, b, c] = triangle
-  if a == b or b == c or c == a { return @left_out.push(place) }
-  @triangles.push(triangle)
-  @places.push(place)
+  Draft.new(@positions, @by_place.map(([a, b, c]) => [targets[a], targets[b], targets[c]]))
 }
 
 type PositionKey = (u32, u32, u32)
