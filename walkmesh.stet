@@ -15,6 +15,7 @@ import ./src/linking { is_well_formed }
 import ./src/loose
 import ./src/merging { Merged, merge }
 import ./src/opposite_table { CornerRing, OppositeTable, ring_is_whole }
+import ./src/places { are_finite, is_way_back, names_given }
 import ./src/problem
 import ./src/rings { after, is_whole_ring, vertex_at }
 import ./src/selection { grow_face, numbers_of }
@@ -125,11 +126,33 @@ pub data Part {
   left_out: List<u32>,  // Those that merging gave one vertex twice, in ascending order.
 }
 
+pub spec fn Part.is_of(self, given: [LooseTriangle], gap: Gap) -> Bool {
+  is_way_back(given, gap, @mesh.positions, @mesh.listed(), @places, @left_out)
+}
+
 // Builds a mesh from triangles that each have three positions of their own. README.md has the rules
 // for merging them.
 pub fn Part.from_triangles(triangles: [LooseTriangle], gap: Gap) -> Part fails Refusal {
+  // Each triangle is left out or comes back once, with no corner moved further than the gap.
+  claim if succeeds { result.is_of(triangles, gap) }
+
+  // A coordinate that isn't finite comes first, and a refusal names things as they were given.
+  claim are_finite(triangles) != fails :not_finite(_)
+  claim if fails Refusal(refusal) { names_given(triangles, refusal) }
+
   Merged { positions, links, places, left_out } = merge(triangles, gap)
   Part { mesh: Mesh { positions, links }, places, left_out }
+}
+
+// A part that's closed at a gap of 0 is the same at any gap.
+pub proof fn closed_part_ignores_gap(triangles: [LooseTriangle], gap: Gap) {
+  claim if try_merge(triangles, 0.0) is some(closed) {
+    identical(try_merge(triangles, gap), closed)
+  }
+}
+
+fn try_merge(triangles: [LooseTriangle], gap: Gap) -> Part? {
+  Part.from_triangles(triangles, gap) catch _ { none }
 }
 
 // Builds a mesh from the bytes of an STL file, as `from_triangles` does from its triangles.

@@ -26,6 +26,7 @@ pub fn OppositeTable.with_order(
   claim if succeeds {
     is_usable
       and are_same_triangles(result.0.triangles, triangles)
+      and result.1.sorts(triangles, result.0.triangles)
       and result.0.has_whole_rings()
       and result.0.is_graded(positions)
   }
@@ -90,6 +91,7 @@ fn OppositeTable.sorted(
     are_grades(_positions, triangles, opposites, grades)
   proved require is_pairing(triangles, anchors), has_room(corner_mask, triangles.size)
   claim are_same_triangles(result.0.triangles, triangles)
+  claim result.1.sorts(triangles, result.0.triangles)
   claim are_grades(_positions, result.0.triangles, result.0.opposites, result.0.grades)
 
   spec all_anchors = anchors
@@ -112,7 +114,7 @@ fn OppositeTable.sorted(
     grades: proof_only(unsorted.sorted_grades(destinations)),
   }
 
-  (sorted, Order { anchors: kept, triangle_count: triangles.size })
+  (sorted, Order { anchors: kept, triangle_count: triangles.size, destinations })
 }
 
 // Returns the bits of a link that its corner takes. The rest are left for its grade.

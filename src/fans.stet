@@ -2,7 +2,8 @@
 
 import vectors { Vec3 }
 import ./corners { Corner, Vertex, at_corner, corner_at, index_of, next, slot_of, triangle_of }
-import ./sides { is_linked, sides_of }
+import ./rings { turn_keeps_vertex }
+import ./sides { is_at, is_linked, side_of, sides_of }
 
 // There are fewer corners than this, so it isn't any fan's number.
 const unnumbered: Vertex = 0xffff_ffff
@@ -14,16 +15,32 @@ pub fn number_fans(
   triangles: [[Vertex; 3]],
   opposites: [Corner],
 ) -> (List<Vec3<F32>>, List<[Vertex; 3]>) {
-  proved require is_linked(sides_of(triangles), opposites)
+  proved require is_linked(sides_of(triangles), opposites), triangles.size <= 1 << 30
+  claim result.1.size == triangles.size
+  claim every t, fans in result.1 {
+    every slot in 0..3 {
+      is_fan_at(result.0, fans[slot], positions, triangles[t][slot])
+    }
+  }
 
   var centers = List<Vec3<F32>>(), numbered = List.filled(triangles.size, [unnumbered; 3])
   for triangle in 0..triangles.size {
+    invariant are_fans(centers, numbered, positions, triangles, 3 * triangle)
+
     for slot in 0..3 {
+      invariant are_fans(centers, numbered, positions, triangles, 3 * triangle + slot)
+
       if numbered[triangle][slot] != unnumbered { continue }
       var corner = corner_at(u32(triangle), slot)
       fan = u32(centers.size)
+      if fan == unnumbered { panic("there are fewer fans than corners") }
       centers.push(positions[triangles[triangle][slot]])
       while at_corner(numbered, corner) == unnumbered {
+        invariant are_fans(centers, numbered, positions, triangles, 3 * triangle + slot)
+        invariant is_at(triangles, corner, triangles[triangle][slot])
+        invariant numbered[triangle][slot] != unnumbered or corner == corner_at(u32(triangle), slot)
+
+        proof turn_keeps_vertex(triangles, opposites, side_of(corner))
         numbered[triangle_of(corner)][slot_of(corner)] = fan
         corner = next(opposites[index_of(next(corner))])
       }
@@ -33,4 +50,32 @@ pub fn number_fans(
   // The mesh keeps this list.
   centers.shrink_to_fit()
   (centers, numbered)
+}
+
+pub spec fn is_fan_at(
+  centers: [Vec3<F32>],
+  fan: Vertex,
+  positions: [Vec3<F32>],
+  vertex: Vertex,
+) -> Bool {
+  fan < centers.size and vertex < positions.size and identical(centers[fan], positions[vertex])
+}
+
+// The corners before `end` have their fans, and so may some of the later ones.
+spec fn are_fans(
+  centers: [Vec3<F32>],
+  numbered: [[Vertex; 3]],
+  positions: [Vec3<F32>],
+  triangles: [[Vertex; 3]],
+  end: Int,
+) -> Bool {
+  numbered.size == triangles.size and every t, fans in numbered {
+    every slot in 0..3 {
+      if fans[slot] == unnumbered {
+        3 * t + slot >= end
+      } else {
+        is_fan_at(centers, fans[slot], positions, triangles[t][slot])
+      }
+    }
+  }
 }

@@ -16,6 +16,8 @@ pub fn find_targets(
   batch_size: Size = 1 << 13,
 ) -> List<Vertex> {
   require gap > 0.0, batch_size > 0
+  claim result.size == positions.size
+  claim every vertex, target in result { may_join(positions, vertex, target, gap) }
 
   is_open = find_open_vertices(triangles, positions.size)
   var targets = List.filled_by(positions.size, vertex => u32(vertex)), stayed = Grid { gap }
@@ -23,9 +25,16 @@ pub fn find_targets(
   // A search of a large grid mostly waits for memory, so a batch's searches share all the cores.
   // A vertex that finds nothing there then looks among those of its own batch.
   for batch in targets.filter(vertex => is_open[vertex]).chunks(batch_size) {
+    invariant stayed.gap == gap and stayed.is_of(positions) and targets.size == positions.size
+    invariant every vertex, target in targets { may_join(positions, vertex, target, gap) }
+
     found = parallel.map(batch, vertex => stayed.earliest_near(positions[vertex]))
     var recent = Grid { gap }
     for i, vertex in batch {
+      invariant stayed.gap == gap and stayed.is_of(positions) and targets.size == positions.size
+      invariant recent.gap == gap and recent.is_of(positions)
+      invariant every each, target in targets { may_join(positions, each, target, gap) }
+
       if (found[i] else recent.earliest_near(positions[vertex])) is some(earlier) {
         targets[vertex] = earlier
       } else {
@@ -36,6 +45,12 @@ pub fn find_targets(
   }
 
   targets
+}
+
+spec fn may_join(positions: [Vec3<F32>], vertex: Int, target: Vertex, gap: Gap) -> Bool {
+  0 <= vertex < positions.size
+    and target < positions.size
+    and (target == vertex or is_within(positions[vertex], positions[target], gap))
 }
 
 // Says of each vertex whether it's on an edge that just one triangle has.
@@ -80,6 +95,20 @@ type Cell = (u32, u32, u32)
 
 type Member { vertex: Vertex, at: Vec3<F32> }
 
+spec fn Grid.is_of(self, positions: [Vec3<F32>]) -> Bool {
+  every _, members in @cells {
+    every member in members {
+      member.vertex < positions.size and identical(member.at, positions[member.vertex])
+    }
+  }
+}
+
+spec fn Grid.has_near(self, vertex: Vertex, at: Vec3<F32>) -> Bool {
+  any _, members in @cells {
+    any member in members { member.vertex == vertex and is_within(at, member.at, @gap) }
+  }
+}
+
 // With wider cells a search looks in fewer of them, but each can hold more.
 const gaps_per_cell = 4.0
 
@@ -101,6 +130,8 @@ fn Grid.add(edit self, vertex: Vertex, at: Vec3<F32>) {
 
 // Returns the lowest vertex that's within the gap of a position. Each cell's are in order.
 fn Grid.earliest_near(self, at: Vec3<F32>) -> Vertex? {
+  claim if result is some(vertex) { @has_near(vertex, at) }
+
   var earliest: Vertex? = none
   for x in @row(at.x, -@gap)..=@row(at.x, @gap) {
     for y in @row(at.y, -@gap)..=@row(at.y, @gap) {

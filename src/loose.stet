@@ -1,10 +1,17 @@
 // Loose triangles, as an STL file has them. A triangle's place is its number in the file or list.
 
-import vectors { Vec3 }
+import vectors { Vec3, vec3 }
 import ./corners { max_triangles }
 
 // Three positions in winding order.
 pub type LooseTriangle = [Vec3<F32>; 3]
+
+// Adding 0 turns -0 into 0, and changes no other number.
+pub inline fn with_plain_zeros(at: Vec3<F32>) -> Vec3<F32> {
+  claim if at.is_finite() { result == at }
+
+  vec3(at.x + 0.0, at.y + 0.0, at.z + 0.0)
+}
 
 // An edge of the triangle at `place`, in the direction that it winds. Its ends are as they were
 // given, before any merging.

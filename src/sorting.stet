@@ -5,10 +5,11 @@ part proofs/sorting
 
 import parallel
 import ./corners {
-  Corner, Slot, corner_at, next_slot, previous_slot, prefetch_row, slot_of, triangle_of,
+  Corner, Slot, Vertex, corner_at, next_slot, previous_slot, prefetch_row, slot_of, triangle_of,
 }
 import ./jobs
 import ./sharpness { Grade, grade_shift }
+import ./sides { is_rotation }
 
 const triangles_per_job = 1 << 14
 
@@ -84,14 +85,54 @@ pub fn sort_by_anchor(
 
 // The order that a sort put the triangles in. Most builds never ask for it, so it's kept as the
 // anchors that decided it.
-pub data Order { anchors: List<Corner>, triangle_count: Size }
+pub data Order {
+  anchors: List<Corner>,
+  triangle_count: Size,
+  destinations: ProofOnly<List<Corner>>,
+}
+
+// Sorting the given triangles into this order gives the sorted ones.
+pub spec fn Order.sorts(self, given: [[Vertex; 3]], sorted: [[Vertex; 3]]) -> Bool {
+  @is_valid()
+    and given.size == sorted.size == @triangle_count
+    and every source, destination in @destinations {
+      sorted.get(triangle_of(destination)) is some(triangle)
+        and is_rotation(triangle, given[source])
+    }
+}
+
+pub spec fn Order.is_valid(self) -> Bool {
+  @destinations.size == @triangle_count and are_destinations(@anchors, @destinations)
+}
 
 // Returns the number that each of the sorted triangles had before the sort.
 pub fn Order.sources(self) -> List<u32> {
-  proved require are_anchors(@anchors, @triangle_count)
+  proved require @is_valid()
+  claim result.size == @triangle_count
+  claim every t, source in result {
+    source < @triangle_count and triangle_of(@destinations[source]) == t
+  }
 
+  claim every source, destination in @destinations {
+    result.get(triangle_of(destination)) == u32(source)
+  }
+
+  destinations = find_destinations(@triangle_count, @anchors)
+  prove every t, destination in destinations {
+    triangle_of(destination) == triangle_of(@destinations[t])
+  }
+
+  proof destinations_are_a_shuffle(@anchors, destinations)
+  proof pigeonhole_in_range(
+    destinations,
+    destination => destination & 0x3fff_ffff,
+    0,
+    destinations.size,
+  )
   var sources = List.filled(@triangle_count, u32(0))
-  for source, destination in find_destinations(@triangle_count, @anchors) {
+  for source, destination in destinations {
+    invariant every done in 0..source { sources[triangle_of(destinations[done])] == done }
+
     sources[triangle_of(destination)] = u32(source)
   }
 

@@ -12,17 +12,23 @@ const record_size = 50
 const vector_size = 12
 
 pub fn read_stl(bytes: [u8]) -> List<LooseTriangle> fails Refusal {
+  claim succeeds or fails :unreadable(_)
+  claim never panics
+
   if bytes.le32(header_size - 4) is some(count)
       and bytes.size == header_size + record_size * Int(count) {
-    return parallel.filled_by(
-      count,
-      place => read_record(bytes[header_size..].chunk(place, record_size)),
-    )
+    return read_records(bytes[header_size..], count)
   }
 
   // A damaged binary file may begin with "solid", but has no lines to name.
   if bytes.is_empty() or bytes.find(0) is not none { fail :unreadable(none) }
   read_text(bytes)
+}
+
+fn read_records(records: [u8], count: Size) -> List<LooseTriangle> {
+  require records.size == record_size * count
+
+  parallel.filled_by(count, place => read_record(records.chunk(place, record_size)))
 }
 
 inline fn read_record(record: [u8]) -> LooseTriangle {

@@ -197,6 +197,12 @@ proof fn sorting_keeps_mesh(
   spec grades = given.sorted_grades(destinations)
   claim is_shuffle(destinations)
   claim are_same_triangles(triangles, given.triangles) and is_linked(sides_of(triangles), opposites)
+  claim every t, destination in destinations {
+    triangles.get(triangle_of(destination)) is some(one) and is_rotation(one, given.triangles[t])
+  } by {
+    triangle_keeps_winding(given, destinations, moved_side(destinations, 3 * t) / 3)
+  }
+
   claim are_paired(triangles, vertices)
     and are_links(links, [], corner_mask, triangles, opposites, grades)
 
