@@ -33,6 +33,7 @@ fn main() {
 | Call | What it gives |
 |-|-|
 | `Mesh.new(positions, triangles)` | A mesh, from F32 positions and triples of vertex numbers. It fails with a `Problem`. |
+| `Part.from_stl(bytes, gap)`, `Part.from_triangles(triangles, gap)` | A mesh and the way back to your triangles, from an STL file or triples of positions. They fail with a `Refusal`. See [Opening an STL file](#opening-an-stl-file). |
 | `positions`, `triangle_count()`, `link_bytes()` | Your positions, the number of triangles, and the size of the links |
 | `vertices(triangle)` | Its three vertices, in the winding that you gave, though another may be first |
 | `triangles()` | Those of every triangle, as an index buffer in the mesh's order |
@@ -56,7 +57,7 @@ Positions can't tell rounding from design, so the rule has limits:
 - A triangle just too wide to be a sliver may still be tilted by rounding, and then cut a face or lead it round an edge. So may one with an edge under about a hundred F32 steps long, since rounding can take its widest angle below 179 degrees.
 - Triangles along a crack are matched by their places on an axis. If their edges overlap by less than the crack is wide, or the slivers between them swing round by tens of degrees, whether they touch can depend on how the part is turned. It never depends on which was clicked.
 
-**Refusals.** A mesh may have any number of shells and handles, and up to 2^30 triangles. Triangles have to share their vertex numbers, so merge an STL file's repeated vertices first. A `Problem` prints as a sentence, such as "the edge from vertex 1 to vertex 0 is open: it has a triangle on only one side".
+**Refusals.** A mesh may have any number of shells and handles, and up to 2^30 triangles. For `Mesh.new`, triangles have to share their vertex numbers. A `Problem` prints as a sentence, such as "the edge from vertex 1 to vertex 0 is open: it has a triangle on only one side".
 
 | Problem | Cause |
 |-|-|
@@ -66,6 +67,51 @@ Positions can't tell rounding from design, so the rule has limits:
 | `:flat_shell(first, second)` | A shell is just two triangles, back to back. |
 | `:missing_vertex(triangle, vertex)`, `:repeated_vertex(triangle, vertex)` | A triangle has a vertex with no position, or has one twice. |
 | `:not_finite(vertex)`, `:too_many_triangles` | A coordinate is infinite or NaN, or the mesh is over the limit. |
+
+## Opening an STL file
+In an STL file each triangle has three positions of its own. `Part.from_stl` merges them, and closes the seams that miss by no more than a **gap**. `Part.from_triangles` does the same for a list. A triangle's **place** is its number in the file or list, from 0.
+
+```stet
+import cad/walkmesh { Part, Triangle }
+import io
+
+fn main() {
+  part = Part.from_stl(io.read("bracket.stl"), 0.0001)
+  Console.print("merging left out the triangles at {part.left_out}")
+
+  // Select the face that has the file's first triangle.
+  first = part.places.find(0) else return
+  for triangle in part.mesh.select_face(Triangle(u32(first)), 30.0) {
+    Console.print("the face has the triangle at place {part.places[Int(triangle)]}")
+  }
+}
+```
+
+`part.mesh` is an ordinary mesh, whose slivers and sharpness go by its merged positions. `part.places` has the place of each of its triangles, and `part.left_out` has the other places, in order. Those take 4 bytes a triangle, so keep just the mesh if you don't need them. A gap is finite, and 0 or more. Any other panics, and `Gap.of(x)` checks one that a user typed.
+
+**Reading.** A file is binary if its length is 84 bytes plus 50 for each triangle that its header counts, even if it begins with "solid". Otherwise it has to be text, with one or more solids that make one part. Keywords may be in any case, with any spacing and line ends. Numbers are rounded to the nearest F32, and stored normals are ignored.
+
+**Merging** takes five steps.
+1. Corners at equal positions are one vertex, and -0 equals 0.
+2. A triangle that then has one vertex twice is left out. Slivers with three vertices stay.
+3. Only vertices that are now on an open edge may move. In the order that the file first gives them, each joins the earliest of them that hasn't moved and is at most the gap away. Then step 2 applies again.
+4. Where separate fans of triangles meet at a vertex, each gets a vertex of its own there.
+5. Vertices are numbered from 0, in the order that the remaining triangles first use them.
+
+Positions are all that it has to go by, so it has limits:
+- A gap that's too wide swallows small holes, and the small triangles along a seam. Use the least that closes the part.
+- A crack whose sides have different vertices stays open, as where one triangle's edge runs along two others'.
+- Bodies that share an edge are refused.
+
+**Refusals** come in the order of this table's first three rows, and then the rest. Each prints as a sentence. An edge has the `place` of a triangle that has it, and its ends `from` and `to` as the file gives them there, in winding order.
+
+| Refusal | Cause |
+|-|-|
+| `:unreadable(line)` | The file isn't STL, or is cut short. The line is none unless it's text. |
+| `:not_finite(place)`, `:too_many_triangles` | This is the first triangle with a coordinate that's infinite, NaN or too large for an F32, or else there are over 2^30. |
+| `:open_edge(edge)` | The edge has only one triangle after merging. |
+| `:branching_edge(edge)`, `:mixed_winding(edge)` | It has more than two, or one of its two is flipped. |
+| `:flat_shell(first, second)` | The triangles at these places are back to back. |
 
 ## Speed
 `stet build bench/main.stet -o tmp/bench && tmp/bench parts` times a designer's work on three parts of 10 million triangles, whose links take 120 MB each. These times are from a four-core Xeon, and vary by a tenth or more.
@@ -83,26 +129,33 @@ A ring mostly waits for memory, so take vertices in order if you can. A million 
 
 Building, `triangles()` and a click's measuring use several cores. A build needs about 26 bytes a triangle while it runs, including the links. That rises slowly with the mesh's size, by one byte for every 45 million triangles. A mesh that's all huge fans needs about 42 bytes a triangle, or 80 if it's refused for an edge.
 
+A binary file of 10 million triangles opens in 2 to 4 s, and needs about 110 bytes a triangle beside the file while it does. It takes 10 s if the triangles are in random order, 10 to 15 s if every corner misses its neighbors, and 25 s with both. The slowest that we found has corners strewn at random through a cube, about a gap apart, and takes up to a minute and 4 GB to refuse. Text is read at 2 to 3 million triangles a second.
+
 ## What's proved, and what's tested
-The claims are on the functions in walkmesh.stet, in the words of src/sides.stet and src/faces.stet. They hold for every mesh, on any number of cores, but only for calls that return. That a call doesn't panic or run forever is only tested.
+The claims are on the functions in walkmesh.stet, in the words of src/sides.stet, src/faces.stet and src/places.stet. They hold for every mesh, on any number of cores, but only for calls that return. Unless it says so below, that a call doesn't panic or run forever is only tested.
 
 **Proved**
-- **The same triangles come back.** A mesh has as many triangles as it was given, each of yours is there in the same winding, and it has no others. `vertices` and `triangles()` return just those, and your positions are unchanged. A link always has room for its triangle's number.
-- **An open edge is refused and named.** No mesh with an open edge is accepted. Unless it has bad vertex numbers or too many triangles, it's refused with `:open_edge` exactly when it has one. An edge that's named as open, branching or wound both ways really is.
+- **The same triangles come back.** A mesh from `Mesh.new` has as many triangles as it was given, each of yours is there in the same winding, and it has no others. `vertices` and `triangles()` return just those, and your positions are unchanged. A link always has room for its triangle's number.
+- **An open edge is refused and named.** `Mesh.new` accepts no mesh with an open edge. Unless it has bad vertex numbers or too many triangles, it's refused with `:open_edge` exactly when it has one. An edge that's named as open, branching or wound both ways really is.
 - **Positions are finite.** No mesh is accepted if a triangle has a position that isn't. A vertex that's named as `:not_finite` really isn't, and is in use.
 - **A face only spreads across edges that are judged smooth.** It starts with the clicked triangle, and has none twice. Each of the others was reached from an earlier one, which is its neighbor or has only slivers in between. Either their normals were measured and are within the limit, or they're neighbors whose grade says so. A grade is the rough note of sharpness in a link's spare bits, and each link has that of its own edge.
 - **A face doesn't stop early.** A neighbor is only left out if its edge is sharp by measuring or by its grade, or if one of the two triangles is a sliver.
 - **A sliver is only ever selected alone,** at any angle. No grade leads a face into one or out of one.
 - **Neighbors and rings are right.** Each neighbor has the edge that it's meant to, the other way round. A ring has each of its vertex's triangles once, in winding order. `find_triangle` finds a triangle just when the mesh has it.
 - **Space is limited.** `link_bytes()` is at most 12.75 bytes a triangle, and 4 more for each vertex in use. It counts what the mesh's lists hold, and not their spare capacity.
+- **Loose triangles come back, or are listed.** Each place is in `places` or `left_out`, just once. The mesh's triangle at a place is the one that was given there, in the same winding, with each corner unmoved or measured to be within the gap. One that's left out has two corners within the gap of one point. The mesh is closed, and what's proved above about walking and clicking holds for it.
+- **A part that's closed at a gap of 0 is the same at any gap.**
+- **A refusal names what was given.** Triangles are refused as `:not_finite` just when a coordinate isn't, at the first such place. A named edge has the two ends that were given at its place, in winding order. Reading a file's bytes never panics, and only refuses it as `:unreadable`.
 
-**Checked on every build.** The proofs rely on two checks, which would panic. One is that the first triangles of a shell haven't been visited already. The other is that if the rings miss some corners, a pinched vertex is to blame. So that each vertex has one whole ring is checked by counting, and it's proved that the count is enough. Indexes and arithmetic that the compiler doesn't prove safe are also checked at run time.
+**Checked on every build.** The proofs rely on two checks, which would panic. One is that the first triangles of a shell haven't been visited already. The other is that if the rings miss some corners, a pinched vertex is to blame. So that each vertex has one whole ring is checked by counting, and it's proved that the count is enough. Merging also panics if its fans make a bad mesh other than a flat shell, or run out of numbers. Indexes and arithmetic that the compiler doesn't prove safe are also checked at run time.
 
 **Only tested**
 - **The floating-point arithmetic,** which the claims on a face share with the code. That's which triangles are slivers, a triangle's normal, the test of two normals against an angle, and that a grade never says something different from measuring. The rule for slivers, normals, and the rounding bound that grades rest on, are compared with whole-number geometry in tests/exact.tests, down to the thinnest needles.
 - **Which triangles touch along a crack.** It's proved that a face only passes through slivers to reach one that measures smooth against where it entered. That the two touch along some length, and that it finds all that do, is compared with a search by position alone, in tests/cracks.tests, both square on and turned. That each triangle of a face selects the same face, even across a rough crack, is tested in tests/exactness.tests. test/long_cracks.stet times clicks on cracks of up to 100,000 slivers, turned and not.
 - **That a sound mesh is never refused.** The proofs rule out refusing one for its size, its vertex numbers, a position or an edge, but not a false `:pinched_vertex` or `:flat_shell`. Generated spheres and tori have to be accepted, dozens at a time in test/assemblies.stet, and damaged ones refused for a true reason. Which triangle and vertex a refusal for bad numbers names is only tested too.
+- **That merging follows its five steps, and that its refusals of edges and flat shells are true.** That's which vertex joins which, that just the collapsed triangles are left out, how fans are split and numbered, and that a sound part is accepted. They're compared with tests/plain_merging.tests, which takes one step at a time. Measuring against the gap, which the claims share with the code, is compared with whole numbers in src/gaps.tests.
+- **What a file is read as, and that opening it doesn't crash or crawl.** tests/reading.tests has the forms and line numbers, and tests/damaged_files.tests damages both kinds of file. test/large_files.stet times one of 10 million triangles, and others that are laid out to be slow.
 - **The order of the answers.** The triangles' numbers, the order of a face and which of several problems is named are compared with tests/plain_table.tests, which builds and clicks one step at a time.
 - **That a mesh with no gaps in its numbers takes about 12 bytes a triangle, and that walks are short,** on round parts. test/large.stet builds and clicks parts of a million triangles on several cores, and test/huge.stet one of just over 2^25, where the grades lose their first bit. No test builds a larger one.
 
-`stet prove` takes about two minutes the first time, here or in a project that uses the package.
+`stet prove` takes about three minutes the first time, here or in a project that uses the package.
