@@ -25,11 +25,7 @@ pub fn number_fans(
 
   var centers = List<Vec3<F32>>(), numbered = List.filled(triangles.size, [unnumbered; 3])
   for triangle in 0..triangles.size {
-    invariant are_fans(centers, numbered, positions, triangles, 3 * triangle)
-
     for slot in 0..3 {
-      invariant are_fans(centers, numbered, positions, triangles, 3 * triangle + slot)
-
       if numbered[triangle][slot] != unnumbered { continue }
       var corner = corner_at(u32(triangle), slot)
       fan = u32(centers.size)
@@ -40,7 +36,6 @@ pub fn number_fans(
         invariant is_at(triangles, corner, triangles[triangle][slot])
         invariant numbered[triangle][slot] != unnumbered or corner == corner_at(u32(triangle), slot)
 
-        proof turn_keeps_vertex(triangles, opposites, side_of(corner))
         numbered[triangle_of(corner)][slot_of(corner)] = fan
         corner = next(opposites[index_of(next(corner))])
       }

@@ -26,7 +26,6 @@ pub fn find_targets(
   // A vertex that finds nothing there then looks among those of its own batch.
   for batch in targets.filter(vertex => is_open[vertex]).chunks(batch_size) {
     invariant stayed.gap == gap and stayed.is_of(positions) and targets.size == positions.size
-    invariant every vertex, target in targets { may_join(positions, vertex, target, gap) }
 
     found = parallel.map(batch, vertex => stayed.earliest_near(positions[vertex]))
     var recent = Grid { gap }

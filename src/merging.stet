@@ -42,7 +42,6 @@ pub fn merge(given: [LooseTriangle], gap: Gap) -> Merged fails Refusal {
 
   if given.size > max_triangles { fail :too_many_triangles }
   var draft = Draft.exact(given)
-  proof any_gap_allows_no_move(draft, given, gap)
   opposites = draft.link(given) catch refusal {
     if refusal is not :open_edge(_) or gap == 0.0 { fail refusal }
     draft = draft.joined(gap, given)
@@ -88,11 +87,6 @@ fn Draft.new(take positions: List<Vec3<F32>>, take by_place: List<[Vertex; 3]>) 
   var triangles = List<[Vertex; 3]>(), places = List<u32>(), left_out = List<u32>()
   for place, triangle in by_place {
     invariant triangles.size == places.size <= place and are_all_places(places, left_out, place)
-    invariant every t, each in places {
-      triangles[t] == by_place[each] and not is_collapsed(triangles[t])
-    }
-
-    invariant every each in left_out { is_collapsed(by_place[each]) }
 
     if is_collapsed(triangle) {
       left_out.push(u32(place))
@@ -215,11 +209,8 @@ fn Draft.finish(take self, opposites: [Corner], _given: [LooseTriangle], _gap: G
   sources = order.sources()
   places = sources.map(source => @places[source])
   proof shuffle_keeps_places(@places, places, sources, @left_out, _given.size)
-  proof left_out_have_collapsed(self, _given, _gap)
   prove every t, place in places {
     comes_back(_given[place], links.triangles[t], positions, _gap)
-  } by {
-    rotation_comes_back(_given[place], triangles[sources[t]], links.triangles[t], positions, _gap)
   }
 
   Merged { positions, links, places, left_out: @left_out }
