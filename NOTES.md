@@ -4,7 +4,7 @@
 None.
 
 ## Rules that must always hold
-1. From numbered vertices, every triangle comes back once, with the same vertices in the same winding direction. That includes slivers, and no position is moved.
+1. From numbered vertices, every triangle comes back once, with the same vertices in the same winding direction. That includes slivers, and building moves no position.
 2. A face never spreads from one real triangle to another that it meets, directly or along slivers, at more than the chosen angle. A sliver's own edges are neither sharp nor smooth.
 3. A click selects the same whole face whichever of its triangles was clicked, however the part is turned.
 4. A mesh with an open edge is refused with that edge named, and a sound mesh is never refused.
@@ -16,6 +16,9 @@ None.
 10. A part that's closed at a gap of 0 is the same at any gap.
 11. Any file, however damaged, gives a closed mesh or a true refusal, and never a crash.
 12. Opening a file takes time roughly in proportion to its size, whatever the positions and the gap.
+13. A list of moves changes the positions of its vertices and no others, and one that's refused changes nothing.
+14. Through any moves, every triangle keeps its number, its vertices and its winding.
+15. A list of moves takes time roughly in proportion to its length plus the triangles around its vertices, however large the mesh is, and however often it lists a vertex.
 
 ## Other rules
 - An edge is open if exactly one triangle has it, going by vertex numbers and not by positions. It's named in the direction that its triangle winds.
@@ -24,7 +27,7 @@ None.
 - A face never steps across a sharp edge that fades out, but may go around its end, and then holds the triangles on both sides.
 - From numbered vertices, bodies that touch at an edge or a vertex are accepted only if each has vertex numbers of its own.
 - A refusal names one problem. From numbered vertices, bad numbers come first, then open edges, and then the rest.
-- A vertex that no triangle uses may have any position, even one that isn't finite.
+- A vertex that no triangle uses may be built with any position, even one that isn't finite, but can only be moved to a finite one.
 - A mesh with no triangles is accepted. So are shells that face inward or pass through each other.
 - The same input always gives the same triangle numbers, and a click the same order of triangles, on any number of cores.
 - The gap is an F64, and is compared exactly with the distance between two F32 positions. So 0 and the F32 nearest to 0.1, which is a little more, don't join at a gap of 0.1.
@@ -35,3 +38,5 @@ None.
 - Lines count from 1, and end at LF, CR LF or CR. The line that's named has the first word that doesn't fit, or the last word if the text is cut short.
 - A solid's name is the rest of its line, but stops at "facet normal", so that a whole file may be on one line. The name after "endsolid" needn't match. A UTF-8 byte order mark is skipped.
 - A stored normal is any three words, such as "-1.#IND00". A coordinate of "nan" or "inf" is readable, and refused as not finite.
+- After a move, slivers and sharpness go by the new positions. A click selects what it would on a mesh that was built with them, in the same order.
+- A move may flatten a triangle, turn it over or push it through another. A move to -0 keeps its sign, even in a part that was merged.
