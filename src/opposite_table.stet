@@ -4,7 +4,7 @@
 // first corner is its vertex's anchor. So a corner's vertex needn't be stored: swinging around it
 // leads to the anchor, whose place in the table gives the vertex's number.
 
-part building, listing, proofs/table, proofs/walks
+part building, listing, regrading, proofs/table, proofs/walks
 
 import parallel
 import vectors { Vec3 }
@@ -23,7 +23,7 @@ import ./rings {
   turn_keeps_vertex, turns, turns_step, vertex_at,
 }
 import ./sharpness {
-  Bands, Grade, Verdicts, are_grades, grade_bits, grade_edges, grade_shift, has_grade,
+  Bands, Grade, Verdicts, are_grades, grade_bits, grade_edge, grade_edges, grade_shift, has_grade,
   rotation_keeps_grade, verdict_suits_grade,
 }
 import ./sides {

@@ -1,4 +1,7 @@
+import random { Rng }
+import vectors { vec3 }
 import ../demo/shapes { cylinder, revolve }
+import ../tests/surfaces { random_surface }
 
 test "no walk passes more than 32 corners, however large the ring" {
   shape = cylinder(each(3, 31, 32, 33, 64, 65, 1000))
@@ -38,4 +41,23 @@ test "the order says where each of the sorted triangles came from" {
   for triangle, [a, b, c] in sorted.all_vertices() {
     expect [[a, b, c], [b, c, a], [c, a, b]].has(shape.triangles[sources[triangle]])
   }
+}
+
+// With small whole numbers, a normal is exactly the same from each corner, and slivers are common.
+fn any_grid_point(edit rng: Rng) -> Vec3<F32> {
+  vec3(F32(rng.below(5)), F32(rng.below(5)), F32(rng.below(5)))
+}
+
+test "regrading gives the links of a fresh build, however few bits a grade has" (seed: u32) {
+  var rng = random.new(seed), surface = random_surface(seed)
+  for edit position in surface.positions { position = any_grid_point(edit rng) }
+  kept_bits = rng.below(grade_bits + 1)
+  var sorted = OppositeTable.new(surface.positions, surface.triangles, kept_bits)
+
+  moved = List.filled_by(rng.below(6), _ => u32(rng.below(surface.positions.size)))
+  for vertex in moved { surface.positions[vertex] = any_grid_point(edit rng) }
+  sorted.regrade_around(surface.positions, moved)
+
+  fresh = OppositeTable.new(surface.positions, surface.triangles, kept_bits)
+  expect sorted.links == fresh.links and sorted.signposts == fresh.signposts
 }

@@ -90,6 +90,13 @@ pub spec fn are_grades(
   }
 }
 
+// Returns the grade of the edge between two triangles, which is the same from either side.
+pub inline fn grade_edge(positions: [Vec3<F32>], a: [Vertex; 3], b: [Vertex; 3]) -> Grade {
+  near = rounded_normal(positions[a[0]], positions[a[1]], positions[a[2]])
+  far = rounded_normal(positions[b[0]], positions[b[1]], positions[b[2]])
+  grade_between(near, far)
+}
+
 // Returns the grade of the edge that each corner faces.
 pub fn grade_edges(
   positions: [Vec3<F32>],
