@@ -14,6 +14,7 @@ import ./src/jobs
 import ./src/linking { is_well_formed }
 import ./src/loose
 import ./src/merging { Merged, merge }
+import ./src/moves { check_moves }
 import ./src/opposite_table { CornerRing, OppositeTable, ring_is_whole }
 import ./src/places { are_finite, is_way_back, names_given }
 import ./src/problem
@@ -31,6 +32,8 @@ pub type Problem = problem.Problem
 pub type LooseTriangle = loose.LooseTriangle
 pub type LooseEdge = loose.LooseEdge
 pub type Refusal = loose.Refusal
+pub type Move = moves.Move
+pub type BadMove = moves.BadMove
 
 // A triangle's place in the mesh, from 0 up to `triangle_count()`. The mesh reorders its triangles,
 // so this isn't its place in the list that the mesh was built from.
@@ -314,4 +317,13 @@ pub fn Mesh.select_face(self, clicked: Triangle, max_angle: Degrees) -> List<Tri
   }
 
   grow_face(@links, @positions, clicked, AngleLimit.new(max_angle))
+}
+
+// Gives each listed vertex its new position, or the last one if it has several. Nothing is merged,
+// and later clicks go by the new shape. The time depends on the list and the triangles around its
+// vertices, and not on the mesh's size.
+pub fn Mesh.move_vertices(edit self, moves: [Move]) fails BadMove {
+  check_moves(moves, @positions.size)
+  for move in moves { @positions[move.vertex] = move.position }
+  @links.regrade_around(@positions, moves.map(move => move.vertex))
 }

@@ -1,0 +1,124 @@
+import vectors { Vec3, vec3 }
+import walkmesh { BadMove, Mesh, Move, Part, Triangle }
+import ./plain { in_order }
+import ./stl_files { binary_file }
+import ./tetrahedra { moved, tetrahedron }
+
+const nan = F32.nan()
+const infinity = F32.infinity()
+
+// Vertices 4 to 7 are its top, and those that aren't used start at 8.
+fn box(unused: [Vec3<F32>] = []) -> Mesh {
+  corners = List.filled_by(8, i => vec3(F32(i % 2), F32(i / 2 % 2), F32(i / 4)).scale(10))
+  ends: List<[u32; 3]> = [[0, 2, 3], [0, 3, 1], [4, 5, 7], [4, 7, 6]]
+  front_and_back: List<[u32; 3]> = [[0, 1, 5], [0, 5, 4], [2, 6, 7], [2, 7, 3]]
+  sides: List<[u32; 3]> = [[0, 4, 6], [0, 6, 2], [1, 3, 7], [1, 7, 5]]
+  Mesh.new(corners + unused, ends + front_and_back + sides)
+}
+
+fn move(vertex: u32, x: F32, y: F32, z: F32) -> Move { Move { vertex, position: vec3(x, y, z) } }
+
+fn click(mesh: Mesh, vertices: [u32; 3]) -> List<[u32; 3]> {
+  clicked = mesh.find_triangle(vertices) else panic("a triangle was lost")
+  in_order(mesh.select_face(clicked, 30.0).map(triangle => mesh.vertices(triangle)))
+}
+
+fn expect_same_links(mesh: Mesh, before: Mesh) {
+  expect mesh.triangles() == before.triangles() and mesh.link_bytes() == before.link_bytes()
+  for i in u32(0)..u32(before.triangle_count()) {
+    expect mesh.neighbors(Triangle(i)) == before.neighbors(Triangle(i))
+  }
+
+  for center in u32(0)..u32(before.positions.size) {
+    expect mesh.ring(center).list() == before.ring(center).list()
+  }
+}
+
+test "a box's top is dragged up, and is still the same face" {
+  var mesh = box()
+  expect click(mesh, [4, 5, 7]) == [[4, 5, 7], [4, 7, 6]]
+  moves = [move(4, 0, 0, 25), move(5, 10, 0, 25), move(6, 0, 10, 25), move(7, 10, 10, 25)]
+  mesh.move_vertices(moves)
+  expect mesh.positions == box().positions[..4] + moves.map(each => each.position)
+  expect_same_links(mesh, box())
+  expect click(mesh, [4, 5, 7]) == [[4, 5, 7], [4, 7, 6]]
+}
+
+test "an empty list changes nothing" {
+  var mesh = box()
+  mesh.move_vertices([])
+  expect mesh.positions == box().positions
+  expect_same_links(mesh, box())
+}
+
+test "a vertex's last move wins" {
+  var mesh = box()
+  mesh.move_vertices([move(7, 9, 9, 9), move(7, 10, 10, 12)])
+  expect mesh.positions[7] == vec3(10, 10, 12) and mesh.positions[..7] == box().positions[..7]
+}
+
+test "a list is refused whole, for its first bad move" {
+  var mesh = box()
+  (good, not_finite, missing) = (move(4, 0, 0, 25), move(5, 10, nan, 25), move(8, 0, 0, 0))
+  expect mesh.move_vertices([good, not_finite, missing]) fails :not_finite(5)
+  expect mesh.positions == box().positions
+  expect mesh.move_vertices([good, missing, not_finite]) fails :missing_vertex(8)
+  expect mesh.positions == box().positions
+}
+
+test "a bad move is refused even if a later one would replace it" {
+  var mesh = box()
+  expect mesh.move_vertices([move(5, 10, nan, 25), move(5, 10, 0, 25)]) fails :not_finite(5)
+  expect mesh.positions == box().positions
+}
+
+test "a move that's bad both ways is refused for its vertex" {
+  var mesh = each(box(), Mesh.new([], []))
+  vertex = each(u32(8), u32.max_value())
+  mesh.move_vertices([move(vertex, 0, 0, -infinity)]) catch bad {
+    expect bad == :missing_vertex(vertex)
+    return
+  }
+
+  panic("a bad move was accepted")
+}
+
+test "vertices that end up at one position aren't merged" {
+  var mesh = box()
+  mesh.move_vertices([move(7, 0, 10, 10)])
+  expect mesh.positions[7] == mesh.positions[6]
+  expect mesh.positions.size == 8 and mesh.triangle_count() == 12
+  expect mesh.ring(6).count() == 4 and mesh.ring(7).count() == 6
+  expect_same_links(mesh, box())
+}
+
+test "a vertex that isn't used may be moved, but only to a finite position" {
+  var mesh = box([vec3(each(F32(5), nan), 5, 5)])
+  expect mesh.move_vertices([move(8, infinity, 2, 3)]) fails :not_finite(8)
+  mesh.move_vertices([move(8, 1, 2, 3)])
+  expect mesh.positions[8] == vec3(1, 2, 3) and mesh.ring(8).count() == 0
+}
+
+test "a move to -0 keeps its sign" {
+  var mesh = box()
+  mesh.move_vertices([move(0, -0.0, 0, 0)])
+  expect mesh.positions[0].x.bits() == 1 << 31
+}
+
+test "bodies from a file that touch at a point can be pulled apart" {
+  file = binary_file(tetrahedron() + moved(tetrahedron(), vec3(10, 0, 0)))
+  before = Part.from_stl(file, 0.0)
+  expect before.mesh.positions[2] == tetrahedra.x and before.mesh.positions[4] == tetrahedra.x
+
+  var part = copy before
+  moves = [move(4, 15, 0, 0), move(5, 15, 10, 0), move(6, 25, 0, 0), move(7, 15, 0, 10)]
+  part.mesh.move_vertices(moves)
+  expect part.mesh.positions == before.mesh.positions[..4] + moves.map(each => each.position)
+  expect part.places == before.places and part.left_out.is_empty()
+  expect_same_links(part.mesh, before.mesh)
+}
+
+test "a bad move prints as a sentence" {
+  expect "{BadMove.missing_vertex(8)}" == "vertex 8 can't be moved, because it has no position"
+  expect "{BadMove.not_finite(5)}" == "vertex 5 can't be moved to a position that isn't finite"
+}
