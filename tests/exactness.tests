@@ -2,7 +2,7 @@
 
 import random { Rng }
 import vectors { vec3 }
-import walkmesh { Degrees, Mesh, Triangle }
+import walkmesh { Degrees, Mesh, Move, Triangle }
 import ../demo/shapes { Shape, cylinder, flange }
 import ../src/geometry { axis_weights }
 import ./damage { damage }
@@ -13,8 +13,11 @@ import ./surfaces { Surface, random_surface }
 import ./wedges { any_style, wedge }
 
 fn expect_plain_answers(surface: Surface, edit rng: Rng) {
+  expect_answers_of(Mesh.new(surface.positions, surface.triangles), surface, edit rng)
+}
+
+fn expect_answers_of(mesh: Mesh, surface: Surface, edit rng: Rng) {
   plain = PlainTable.new(surface)
-  mesh = Mesh.new(surface.positions, surface.triangles)
   expect mesh.triangles() == plain.triangles
   for index, vertices in plain.triangles {
     triangle = Triangle(u32(index))
@@ -131,4 +134,38 @@ test "a damaged mesh is refused for the same reason" (seed: u32) {
   }
 
   expect_plain_answers(surface, edit rng)
+}
+
+// It goes a step of any size, or to a point of an edge or its end, which often makes a sliver.
+fn any_move(surface: Surface, edit rng: Rng) -> Move {
+  if rng.below(2) == 0 {
+    vertex = u32(rng.below(surface.positions.size))
+    step = any_direction(edit rng).scale((0.1).powi(rng.below(8))).to_f32()
+    return Move { vertex, position: surface.positions[vertex] + step }
+  }
+
+  [vertex, a, b] = surface.triangles[rng.below(surface.triangles.size)]
+  (from, to) = (surface.positions[a], surface.positions[b])
+  Move { vertex, position: from + (to - from).scale(F32(rng.below(3)) / 2) }
+}
+
+test "after each step of a drag, a mesh answers as if it had been built that way" (seed: u32) {
+  var rng = random.new(seed)
+  var surface = match rng.below(4) {
+    0 => random_surface(seed)
+    1 => roughly_crushed(seed, edit rng)
+    2 => surface_of(cracked_cube(edit rng).shape)
+    else => surface_of(cylinder(3 + rng.below(40)))
+  }
+
+  for _ in 0..rng.below(2) * rng.below(30) { _ = surface.add_vertex(edit rng) }
+  surface = surface.shuffled(edit rng)
+  var mesh = Mesh.new(surface.positions, surface.triangles)
+  for _ in 0..3 {
+    moves = List.filled_by(rng.below(8), _ => any_move(surface, edit rng))
+    mesh.move_vertices(moves)
+    for move in moves { surface.positions[move.vertex] = move.position }
+    expect mesh.positions == surface.positions
+    expect_answers_of(mesh, surface, edit rng)
+  }
 }

@@ -44,6 +44,24 @@ test "a box's top is dragged up, and is still the same face" {
   expect click(mesh, [4, 5, 7]) == [[4, 5, 7], [4, 7, 6]]
 }
 
+test "a click stops at an edge that a move has bent, and crosses it once it's flat again" {
+  // Vertex 5 isn't on the top's diagonal, and is in only one of the two triangles.
+  var mesh = box()
+  clicked: [u32; 3] = each([4, 5, 7], [4, 7, 6])
+  mesh.move_vertices([move(5, 10, 0, 25)])
+  expect click(mesh, clicked) == [clicked]
+  mesh.move_vertices([move(5, 10, 0, 10)])
+  expect click(mesh, clicked) == [[4, 5, 7], [4, 7, 6]]
+}
+
+test "a triangle that a move has flattened is a sliver, until it's moved back" {
+  var mesh = box()
+  mesh.move_vertices([move(5, 5.000001, 5, 10)])
+  expect click(mesh, [4, 5, 7]) == [[4, 5, 7]] and click(mesh, [4, 7, 6]) == [[4, 7, 6]]
+  mesh.move_vertices([move(5, 10, 0, 10)])
+  expect click(mesh, [4, 7, 6]) == [[4, 5, 7], [4, 7, 6]]
+}
+
 test "an empty list changes nothing" {
   var mesh = box()
   mesh.move_vertices([])
