@@ -14,8 +14,8 @@ import ./src/jobs
 import ./src/linking { is_well_formed }
 import ./src/loose
 import ./src/merging { Merged, merge }
-import ./src/moves { check_moves }
-import ./src/opposite_table { CornerRing, OppositeTable, ring_is_whole }
+import ./src/moves { are_moved, check_moves }
+import ./src/opposite_table { CornerRing, OppositeTable, moves_keep_far_grades, ring_is_whole }
 import ./src/places { are_finite, is_way_back, names_given }
 import ./src/problem
 import ./src/rings { after, is_whole_ring, vertex_at }
@@ -236,6 +236,11 @@ pub inline fn Mesh.neighbors(self, triangle: Triangle) -> [Triangle; 3] {
       and has_side(@listed()[Int(neighbor)], own[(i + 2) % 3], own[(i + 1) % 3])
   }
 
+  // They depend on the links' corners alone, and so not on positions.
+  claim every i, neighbor in result {
+    u32(neighbor) == triangle_of(@links.opposites[3 * Int(triangle) + i])
+  }
+
   var across = [triangle; 3]
   for i in 0..3 {
     across[i] = Triangle(triangle_of(@links.opposite(u32(triangle), i)))
@@ -323,7 +328,37 @@ pub fn Mesh.select_face(self, clicked: Triangle, max_angle: Degrees) -> List<Tri
 // and later clicks go by the new shape. The time depends on the list and the triangles around its
 // vertices, and not on the mesh's size.
 pub fn Mesh.move_vertices(edit self, moves: [Move]) fails BadMove {
+  // It moves the listed vertices and no others, or else changes nothing.
+  claim if succeeds {
+    are_moved(old @positions, moves, @positions)
+  } else {
+    identical(self, old self)
+  }
+
+  // It's refused just when a move is bad, and for the first of those.
+  claim succeeds == every move in moves { move.is_good(@positions.size) }
+  claim if fails BadMove(bad) { bad.is_first_of(moves, @positions.size) }
+
+  // Every triangle keeps its number, its vertices and its winding, and walks are as they were.
+  claim @listed() == (old self).listed() and @link_bytes() == (old self).link_bytes()
+  claim every triangle: Triangle {
+    if Int(triangle) < @listed().size { @neighbors(triangle) == (old self).neighbors(triangle) }
+  }
+
+  claim every center: Vertex {
+    if center < @positions.size {
+      @ring(center).remaining() == (old self).ring(center).remaining()
+    }
+  }
+
   check_moves(moves, @positions.size)
-  for move in moves { @positions[move.vertex] = move.position }
-  @links.regrade_around(@positions, moves.map(move => move.vertex))
+  for i, move in moves {
+    invariant are_moved(old @positions, moves[..i], @positions)
+
+    @positions[move.vertex] = move.position
+  }
+
+  moved = moves.map(move => move.vertex)
+  proof moves_keep_far_grades(@links, old @positions, @positions, moved)
+  @links.regrade_around(@positions, moved)
 }

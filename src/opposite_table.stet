@@ -4,7 +4,7 @@
 // first corner is its vertex's anchor. So a corner's vertex needn't be stored: swinging around it
 // leads to the anchor, whose place in the table gives the vertex's number.
 
-part building, listing, regrading, proofs/table, proofs/walks
+part building, listing, regrading, proofs/regrading, proofs/table, proofs/walks
 
 import parallel
 import vectors { Vec3 }
@@ -24,7 +24,7 @@ import ./rings {
 }
 import ./sharpness {
   Bands, Grade, Verdicts, are_grades, grade_bits, grade_edge, grade_edges, grade_shift, has_grade,
-  rotation_keeps_grade, verdict_suits_grade,
+  is_unmoved, rotation_keeps_grade, unmoved_edge_keeps_grade, verdict_suits_grade,
 }
 import ./sides {
   are_same_triangles, faces, has_open_edge, is_at, is_bad_edge, is_linked, is_opposite, is_rotation,
@@ -63,6 +63,7 @@ pub type OppositeTable {
   claim @links.size == @grades.size == 3 * @triangles.size
   claim are_paired(@triangles, @numbering.vertices)
   claim are_links(@links, @signposts, @corner_mask, @triangles, @opposites, @grades)
+  claim are_signposts_unshared(@links)
   claim signpost_spacing * @signposts.size <= @links.size
 
 // The mask is one of those that leave up to five bits for a grade, and covers every triangle.
@@ -93,6 +94,14 @@ spec fn are_links(
         and signpost.link == link_of(opposites[s], grades[s], corner_mask)
         and signpost.vertex == vertex_at(triangles, s)
     }
+  }
+}
+
+// No two corners have the same signpost, so one's grade can change without another's.
+spec fn are_signposts_unshared(links: [u32]) -> Bool {
+  opaque
+  every s, link in links {
+    link < first_signpost or every other in 0..links.size { other == s or links[other] != link }
   }
 }
 

@@ -77,6 +77,25 @@ pub proof fn rotation_keeps_grade(
   claim has_grade(positions, new_a, new_b, grade)
 }
 
+pub spec fn is_unmoved(before: [Vec3<F32>], positions: [Vec3<F32>], vertex: Vertex) -> Bool {
+  identical(positions.get(vertex), before.get(vertex))
+}
+
+pub proof fn unmoved_edge_keeps_grade(
+  before: [Vec3<F32>],
+  positions: [Vec3<F32>],
+  a: [Vertex; 3],
+  b: [Vertex; 3],
+  grade: Grade,
+) {
+  require has_grade(before, a, b, grade), positions.size == before.size
+  claim has_grade(positions, a, b, grade) or any slot in 0..3 {
+    not is_unmoved(before, positions, a[slot]) or not is_unmoved(before, positions, b[slot])
+  }
+}
+
+proof fn grade_is_mutual(near: u32, far: u32) { claim grade_for(near, far) == grade_for(far, near) }
+
 // Each side has the grade between its own triangle and its opposite's.
 pub spec fn are_grades(
   positions: [Vec3<F32>],
@@ -92,8 +111,12 @@ pub spec fn are_grades(
 
 // Returns the grade of the edge between two triangles, which is the same from either side.
 pub inline fn grade_edge(positions: [Vec3<F32>], a: [Vertex; 3], b: [Vertex; 3]) -> Grade {
+  claim has_grade(positions, a, b, result) and has_grade(positions, b, a, result)
+
   near = rounded_normal(positions[a[0]], positions[a[1]], positions[a[2]])
   far = rounded_normal(positions[b[0]], positions[b[1]], positions[b[2]])
+  prove near == rounded_normals(positions, a)[0] and far == rounded_normals(positions, b)[0]
+  proof grade_is_mutual(near, far)
   grade_between(near, far)
 }
 
