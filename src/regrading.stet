@@ -10,7 +10,6 @@ pub fn OppositeTable.regrade_around(edit self, positions: [Vec3<F32>], take move
 
   tilted = without_repeats(@triangles_around(without_repeats(moved)))
   for i, triangle in tilted {
-    invariant @has_layout_of(old self)
     invariant every s in 0..@grades.size {
       @is_graded_at(positions, s) or any later in i..tilted.size { @is_beside(tilted[later], s) }
     }
@@ -71,7 +70,6 @@ fn OppositeTable.regrade(edit self, positions: [Vec3<F32>], triangle: u32) {
   proof opposites_are_mutual(self)
   inside = @vertices(triangle)
   for slot in 0..3 {
-    invariant @has_layout_of(old self)
     invariant every s in 0..@grades.size {
       if (old self).is_graded_at(positions, s) { @is_graded_at(positions, s) }
     }

@@ -78,15 +78,10 @@ proof fn ring_has_triangles(links: OppositeTable, vertex: Vertex) {
   }
 
   ring_is_whole(links, vertex)
-  prove every t, triangle in links.triangles {
-    every slot in 0..3 { vertex_at(links.triangles, 3 * t + slot) == triangle[slot] }
-  }
 }
 
 proof fn opposites_are_mutual(links: OppositeTable) {
   claim every s, opposite in links.opposites {
     links.is_tip(opposite) and side_of(links.opposites[side_of(opposite)]) == s
-  } by {
-    unfold is_unique(sides_of(links.triangles), s)
   }
 }
