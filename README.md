@@ -41,6 +41,7 @@ fn main() {
 | `neighbors(triangle)` | The three triangles across its edges |
 | `ring(vertex)` | An iterator over the vertices and triangles around it, in winding order |
 | `select_face(triangle, max_angle)` | Every triangle that can be reached without crossing an edge sharper than that many degrees |
+| `move_vertices(moves)` | New positions for some vertices, in place. It fails with a `BadMove`. See [Moving vertices](#moving-vertices). |
 
 **Numbers.** Vertices keep your numbers, even if some aren't used. That costs 12 bytes for each gap, or 4 for each vertex in use if that's less, so an ordinary mesh with gaps everywhere takes 14 bytes a triangle. Triangles are reordered, so either draw `triangles()` and turn a click on the nth into `Triangle(n)`, or keep drawing your own list and use `find_triangle`. Passing a triangle, a ring's center or an angle that's out of range panics. `Degrees.of(x)` checks an angle that a user typed.
 
@@ -113,6 +114,35 @@ Positions are all that it has to go by, so it has limits:
 | `:branching_edge(edge)`, `:mixed_winding(edge)` | It has more than two, or one of its two is flipped. |
 | `:flat_shell(first, second)` | The triangles at these places are back to back. |
 
+## Moving vertices
+`move_vertices` takes a list of `Move`s, each a vertex and its new position. It works on any mesh, including a `part.mesh`.
+
+```stet
+import cad/walkmesh { Mesh, Move, Triangle }
+import vectors { Vec3 }
+
+// Takes one step of a drag. It's fine to list a vertex once for each of its triangles.
+pub fn drag(edit mesh: Mesh, face: [Triangle], step: Vec3<F32>) {
+  var moves = List<Move>()
+  for triangle in face {
+    for vertex in mesh.vertices(triangle) {
+      moves.push(Move { vertex, position: mesh.positions[vertex] + step })
+    }
+  }
+
+  mesh.move_vertices(moves)
+}
+```
+
+Each listed vertex takes exactly the position of its last move, even if no triangle uses it. Nothing is merged, split or left out, so triangles, neighbors, rings, the size of the links and a part's places stay as they were. Slivers and sharpness go by the new positions, so a later click may select a different face.
+
+A list with a bad move changes nothing, even if a later move would replace it. It's refused for the first one, with a `BadMove` that prints as a sentence.
+
+| BadMove | Cause |
+|-|-|
+| `:missing_vertex(vertex)` | The mesh has no position for this vertex. |
+| `:not_finite(vertex)` | It has one, but a new coordinate is infinite or NaN. |
+
 ## Speed
 `stet build bench/main.stet -o tmp/bench && tmp/bench parts` times a designer's work on three parts of 10 million triangles, whose links take 120 MB each. These times are from a four-core Xeon, and vary by a tenth or more.
 
@@ -131,8 +161,10 @@ Building, `triangles()` and a click's measuring use several cores. A build needs
 
 A binary file of 10 million triangles opens in 2 to 4 s, and needs about 110 bytes a triangle beside the file while it does. It takes 10 s if the triangles are in random order, 10 to 15 s if every corner misses its neighbors, and 25 s with both. The slowest that we found has corners strewn at random through a cube, about a gap apart, and takes up to a minute and 4 GB to refuse. Text is read at 2 to 3 million triangles a second.
 
+Moving one vertex of a torus of 10 million triangles takes about 3 microseconds, and a long list about half a microsecond for each vertex. The time goes by the list and the triangles around its vertices, so moving a fan of 250,000 takes 0.2 s. It uses one core, so to move more than about a fifth of a mesh, it's quicker to build it again.
+
 ## What's proved, and what's tested
-The claims are on the functions in walkmesh.stet, in the words of src/sides.stet, src/faces.stet and src/places.stet. They hold for every mesh, on any number of cores, but only for calls that return. Unless it says so below, that a call doesn't panic or run forever is only tested.
+The claims are on the functions in walkmesh.stet, in the words of src/sides.stet, src/faces.stet, src/places.stet and src/moves.stet. They hold for every mesh, on any number of cores, but only for calls that return. Unless it says so below, that a call doesn't panic or run forever is only tested.
 
 **Proved**
 - **The same triangles come back.** A mesh from `Mesh.new` has as many triangles as it was given, each of yours is there in the same winding, and it has no others. `vertices` and `triangles()` return just those, and your positions are unchanged. A link always has room for its triangle's number.
@@ -146,6 +178,8 @@ The claims are on the functions in walkmesh.stet, in the words of src/sides.stet
 - **Loose triangles come back, or are listed.** Each place is in `places` or `left_out`, just once. The mesh's triangle at a place is the one that was given there, in the same winding, with each corner unmoved or measured to be within the gap. One that's left out has two corners within the gap of one point. The mesh is closed, and what's proved above about walking and clicking holds for it.
 - **A part that's closed at a gap of 0 is the same at any gap.**
 - **A refusal names what was given.** Triangles are refused as `:not_finite` just when a coordinate isn't, at the first such place. A named edge has the two ends that were given at its place, in winding order. Reading a file's bytes never panics, and only refuses it as `:unreadable`.
+- **Moves change the listed positions and no others.** Each listed vertex is exactly where its last move puts it. Every triangle keeps its number, its vertices and its winding, and neighbors, rings and `link_bytes()` are unchanged. Every grade is brought up to date, so what's proved above about a face holds for the new positions.
+- **A list of moves is refused just when one is bad,** and then nothing changes. The refusal has the first bad move's vertex, and the right reason.
 
 **Checked on every build.** The proofs rely on two checks, which would panic. One is that the first triangles of a shell haven't been visited already. The other is that if the rings miss some corners, a pinched vertex is to blame. So that each vertex has one whole ring is checked by counting, and it's proved that the count is enough. Merging also panics if its fans make a bad mesh other than a flat shell, or run out of numbers. Indexes and arithmetic that the compiler doesn't prove safe are also checked at run time.
 
@@ -155,6 +189,7 @@ The claims are on the functions in walkmesh.stet, in the words of src/sides.stet
 - **That a sound mesh is never refused.** The proofs rule out refusing one for its size, its vertex numbers, a position or an edge, but not a false `:pinched_vertex` or `:flat_shell`. Generated spheres and tori have to be accepted, dozens at a time in test/assemblies.stet, and damaged ones refused for a true reason. Which triangle and vertex a refusal for bad numbers names is only tested too.
 - **That merging follows its five steps, and that its refusals of edges and flat shells are true.** That's which vertex joins which, that just the collapsed triangles are left out, how fans are split and numbered, and that a sound part is accepted. They're compared with tests/plain_merging.tests, which takes one step at a time. Measuring against the gap, which the claims share with the code, is compared with whole numbers in src/gaps.tests.
 - **What a file is read as, and that opening it doesn't crash or crawl.** tests/reading.tests has the forms and line numbers, and tests/damaged_files.tests damages both kinds of file. test/large_files.stet times one of 10 million triangles, and others that are laid out to be slow.
+- **That moving is quick, and that a click then gives just what it would on a fresh build,** in the same order. tests/exactness.tests compares each step of a drag with the plain table, and test/drags.stet times moves on 10 million triangles and around huge fans.
 - **The order of the answers.** The triangles' numbers, the order of a face and which of several problems is named are compared with tests/plain_table.tests, which builds and clicks one step at a time.
 - **That a mesh with no gaps in its numbers takes about 12 bytes a triangle, and that walks are short,** on round parts. test/large.stet builds and clicks parts of a million triangles on several cores, and test/huge.stet one of just over 2^25, where the grades lose their first bit. No test builds a larger one.
 
