@@ -164,29 +164,37 @@ A binary file of 10 million triangles opens in 2 to 4 s, and needs about 110 byt
 Moving one vertex of a torus of 10 million triangles takes about 3 microseconds, and a long list about half a microsecond for each vertex. The time goes by the list and the triangles around its vertices, so moving a fan of 250,000 takes 0.2 s. It uses one core, so to move more than about a fifth of a mesh, it's quicker to build it again.
 
 ## What's proved, and what's tested
-The claims are on the functions in walkmesh.stet, in the words of src/sides.stet, src/faces.stet, src/places.stet and src/moves.stet. They hold for every mesh, on any number of cores, but only for calls that return. Unless it says so below, that a call doesn't panic or run forever is only tested.
+What's proved holds for every mesh, on any number of cores, but only for calls that return. Unless it says so below, that a call doesn't panic or run forever is only tested. The claims are on the functions in walkmesh.stet, and their terms are defined in src/sides.stet, src/faces.stet, src/places.stet and src/moves.stet.
 
-**Proved**
-- **The same triangles come back.** A mesh from `Mesh.new` has as many triangles as it was given, each of yours is there in the same winding, and it has no others. `vertices` and `triangles()` return just those, and your positions are unchanged. A link always has room for its triangle's number.
-- **An open edge is refused and named.** `Mesh.new` accepts no mesh with an open edge. Unless it has bad vertex numbers or too many triangles, it's refused with `:open_edge` exactly when it has one. An edge that's named as open, branching or wound both ways really is.
-- **Positions are finite.** No mesh is accepted if a triangle has a position that isn't. A vertex that's named as `:not_finite` really isn't, and is in use.
-- **A face only spreads across edges that are judged smooth.** It starts with the clicked triangle, and has none twice. Each of the others was reached from an earlier one, which is its neighbor or has only slivers in between. Either their normals were measured and are within the limit, or they're neighbors whose grade says so. A grade is the rough note of sharpness in a link's spare bits, and each link has that of its own edge.
-- **A face doesn't stop early.** A neighbor is only left out if its edge is sharp by measuring or by its grade, or if one of the two triangles is a sliver.
-- **A sliver is only ever selected alone,** at any angle. No grade leads a face into one or out of one.
-- **Neighbors and rings are right.** Each neighbor has the edge that it's meant to, the other way round. A ring has each of its vertex's triangles once, in winding order. `find_triangle` finds a triangle just when the mesh has it.
-- **Space is limited.** `link_bytes()` is at most 12.75 bytes a triangle, and 4 more for each vertex in use. It counts what the mesh's lists hold, and not their spare capacity.
-- **Loose triangles come back, or are listed.** Each place is in `places` or `left_out`, just once. The mesh's triangle at a place is the one that was given there, in the same winding, with each corner unmoved or measured to be within the gap. One that's left out has two corners within the gap of one point. The mesh is closed, and what's proved above about walking and clicking holds for it.
-- **A part that's closed at a gap of 0 is the same at any gap.**
-- **A refusal names what was given.** Triangles are refused as `:not_finite` just when a coordinate isn't, at the first such place. A named edge has the two ends that were given at its place, in winding order. Reading a file's bytes never panics, and only refuses it as `:unreadable`.
-- **Moves change the listed positions and no others.** Each listed vertex is exactly where its last move puts it. Every triangle keeps its number, its vertices and its winding, and neighbors, rings and `link_bytes()` are unchanged. Every grade is brought up to date, so what's proved above about a face holds for the new positions.
+**Proved of `Mesh.new`**
+- **The same triangles come back.** The mesh has as many as you gave it, each of yours is there in the same winding, and it has no others. `vertices` and `triangles()` return just those, and your positions are unchanged.
+- **An open edge is refused and named.** No mesh with one is accepted. Unless it has bad vertex numbers or too many triangles, a mesh is refused with `:open_edge` exactly when it has one. An edge that's named as open, branching or wound both ways really is.
+- **Every position in use is finite.** A `:not_finite` refusal names a vertex that's in use, and has a coordinate that's infinite or NaN.
+
+**Proved of any mesh,** whether it was built, opened or moved
+- **Neighbors and rings are right.** Each neighbor shares the edge that it's meant to. A ring has each of its vertex's triangles once, in winding order. `find_triangle` finds a triangle just when the mesh has it.
+- **A face only spreads where it's judged smooth.** It starts with the clicked triangle, and has none twice. Each of the others is judged smooth against an earlier one, which is its neighbor or has only slivers in between.
+- **A face takes in every neighbor that's judged smooth.** That it also carries on across slivers is only tested.
+- **A triangle that's judged a sliver is only ever selected alone,** at any angle.
+- **Moves change the listed positions and no others.** Each listed vertex is exactly where its last move puts it. Every triangle keeps its number, its vertices and its winding, and neighbors, rings and `link_bytes()` are unchanged. Later clicks are judged by the new positions.
 - **A list of moves is refused just when one is bad,** and then nothing changes. The refusal has the first bad move's vertex, and the right reason.
+- **`link_bytes()` is at most 12.75 bytes a triangle,** plus 4 for each vertex in use. That's 14.75 a triangle for an ordinary mesh, so the usual 12 is only tested. It isn't proved that the count covers all that the mesh stores, and it leaves out spare capacity in lists.
 
-**Checked on every build.** The proofs rely on two checks, which would panic. One is that the first triangles of a shell haven't been visited already. The other is that if the rings miss some corners, a pinched vertex is to blame. So that each vertex has one whole ring is checked by counting, and it's proved that the count is enough. Merging also panics if its fans make a bad mesh other than a flat shell, or run out of numbers. Indexes and arithmetic that the compiler doesn't prove safe are also checked at run time.
+"Judged" means by the package's own arithmetic, which measures an edge or goes by its **grade**, the rough note of sharpness in a link's spare bits. That this arithmetic gets angles and slivers right is only tested.
+
+**Proved of `Part.from_triangles`**
+- **Each triangle comes back, or is listed as left out.** Each place is in `places` or `left_out`, just once. One that comes back has the same winding, and each corner is unmoved or measured to be within the gap. One that's left out has two corners within the gap of one point. The mesh is closed.
+- **A part that's accepted at a gap of 0 is the same at any gap.**
+- **A refusal names what you gave.** It's `:not_finite` just when a coordinate is infinite or NaN, and has the first such place. A named edge is one that you gave at that place, in winding order. That the edge is really bad is only tested.
+
+`Part.from_stl` reads a file's triangles, and passes them to `Part.from_triangles`. It's proved that the reading step never panics, and that its only refusal is `:unreadable`. That it reads the right triangles, and all of them, is only tested.
+
+**Checked on every build.** That the triangles at each vertex form a single ring is checked by counting them, and it's proved that the count is enough. Building and merging also check a few of their own steps, and would panic rather than return a wrong mesh. Indexes and arithmetic that the compiler doesn't prove safe are checked at run time.
 
 **Only tested**
-- **The floating-point arithmetic,** which the claims on a face share with the code. That's which triangles are slivers, a triangle's normal, the test of two normals against an angle, and that a grade never says something different from measuring. The rule for slivers, normals, and the rounding bound that grades rest on, are compared with whole-number geometry in tests/exact.tests, down to the thinnest needles.
-- **Which triangles touch along a crack.** It's proved that a face only passes through slivers to reach one that measures smooth against where it entered. That the two touch along some length, and that it finds all that do, is compared with a search by position alone, in tests/cracks.tests, both square on and turned. That each triangle of a face selects the same face, even across a rough crack, is tested in tests/exactness.tests. test/long_cracks.stet times clicks on cracks of up to 100,000 slivers, turned and not.
-- **That a sound mesh is never refused.** The proofs rule out refusing one for its size, its vertex numbers, a position or an edge, but not a false `:pinched_vertex` or `:flat_shell`. Generated spheres and tori have to be accepted, dozens at a time in test/assemblies.stet, and damaged ones refused for a true reason. Which triangle and vertex a refusal for bad numbers names is only tested too.
+- **The arithmetic that judges a face.** That's which triangles are slivers, which way a triangle faces, whether two are within the angle, and that a grade always agrees with measuring. Slivers, normals and the grades' rounding are compared with whole-number geometry, in src/geometry.tests and src/sharpness.tests.
+- **Which triangles touch along a crack.** A face should cross slivers to all the smooth triangles that touch it along some length, and to no others. That's compared with a search by position alone in tests/cracks.tests, both square on and turned. That each triangle of a face selects the same face, even across a rough crack, is tested in tests/exactness.tests. test/long_cracks.stet times clicks on cracks of up to 100,000 slivers, turned and not.
+- **That a sound mesh is never refused.** For `Mesh.new`, the proofs rule out refusing one for its size, its vertex numbers, a position or an edge, but not a false `:pinched_vertex` or `:flat_shell`. Generated spheres and tori have to be accepted, dozens at a time in test/assemblies.stet, and damaged ones refused for a true reason. Which triangle and vertex a refusal for bad numbers names is only tested too.
 - **That merging follows its five steps, and that its refusals of edges and flat shells are true.** That's which vertex joins which, that just the collapsed triangles are left out, how fans are split and numbered, and that a sound part is accepted. They're compared with tests/plain_merging.tests, which takes one step at a time. Measuring against the gap, which the claims share with the code, is compared with whole numbers in src/gaps.tests.
 - **What a file is read as, and that opening it doesn't crash or crawl.** tests/reading.tests has the forms and line numbers, and tests/damaged_files.tests damages both kinds of file. test/large_files.stet times one of 10 million triangles, and others that are laid out to be slow.
 - **That moving is quick, and that a click then gives just what it would on a fresh build,** in the same order. tests/exactness.tests compares each step of a drag with the plain table, and test/drags.stet times moves on 10 million triangles and around huge fans.
