@@ -37,3 +37,32 @@ These follow the written rules, but could hurt a user. The **block** is a cube f
 5. **A sliver with a very short edge still cuts a face.** With t = 0.0001, turned at random and moved by 100 on each axis, ABC didn't reach MCD in 590 of 1,000 blocks. README.md names this limit.
 6. **Some files with only one meaning are refused as unreadable:** a binary file with a line end after it, and text with a zero byte in its name, a Ctrl-Z at its end, or a second solid that has its own byte order mark. So is a solid named "endloop endfacet", which NOTES.md's rule on names allows.
 7. **A wide gap can swallow a whole open body.** Three sides of a tetrahedron with legs of 10 open as an empty mesh at a gap of 10, with only `left_out` to show it. Bodies that share an edge, such as two stacked boxes, are refused. README.md names both limits.
+
+## 2027-01-09, a second look, at a4f8aaf
+One more bug, which is slowness when a caller finds all of a part's faces. No new wrong answer, panic or false refusal was found. The code hasn't changed since the review above, so its bug and its questions still stand.
+
+### What was tried
+All of it was done from a separate project, which took the package with `stet add` and isn't committed.
+- README.md's three examples, and `stet prove deps`, which passed.
+- 200,000 numbers in STL text against exact rounding, most of them at or beside a tie between two F32s. Also numbers of a million digits, and exponents of 20 digits.
+- 3,000 angles on random tetrahedra, at an edge's own angle or 2e-12 degrees under it, against exact fractions.
+- 60,000 tangled closed surfaces on up to 17 vertices, such as tori, pinched ones and several shells, both built and opened. Each was accepted, or refused for a true reason.
+- 25 turned cones with a seam of slivers all round the rim, and 7 spheres made by marching tetrahedra. No face crossed a rim. One sphere's face left out 42 of its 68,556 real triangles, which fits question 5 above.
+- 48 parts built, opened, clicked and dragged inside `parallel.map` and in tasks, on one to four cores, and again after a CPU limit had stopped a job midway. The answers never differed.
+- A binary file of 4.3 GB, a text file of 4.8 GB, and a mesh of 269 million triangles, which is just over 2^28. Nothing over 2^29, where a link has no grade, was tried, since building it needs more than the 24 GB at hand.
+
+### Bugs
+**2. Finding all of a part's faces takes minutes, and the time grows with the square of the part's size.** The caller goes through the triangles in order, and calls `select_face` on each one that isn't in a face yet, as a viewer would to color or count them.
+- Input: these meshes, at the angles given.
+
+  | Mesh | Angle | Triangles | Faces | Time |
+  |-|-:|-:|-:|-:|
+  | 83,334 separate unit cubes, 2 apart on a grid | 30 | 1,000,008 | 500,004 | 0.4 s |
+  | 833,334 of them | 30 | 10,000,008 | 5,000,004 | 63 s |
+  | The torus in test/drags.stet | 0 | 10,000,000 | 9,977,216 | 124 s |
+  | The long crack, with n = 65,536 | 0.1 | 131,082 | 73,206 | 18 s |
+  | The long crack, with n = 131,072 | 0.1 | 262,154 | 151,789 | 130 s |
+
+  The long crack is the block above, turned, with the points P0 = A to Pn = C evenly spaced along its diagonal. Its top is ABC, the n triangles (Pk, Pk+1, D) and the n - 1 slivers (Pk, C, Pk+1). Each sliver counts as a face here.
+- Right answer: the same faces, in a few seconds at most. SPEC.md offers "regions bounded by sharp edges" on a huge part, and each triangle is selected only once. A caller's own search by `neighbors` finds all the cubes' faces in 0.3 s, and at 1 degree all of the longer crack's take 0.4 s.
+- What it did: it took the times in the table. A click on one side of a cube takes about 1 microsecond in a mesh of a million triangles, 12 in one of 10 million and 52 in one of 36 million. So someone who clicks by hand would never notice, and no written rule gives a time for this. It only matters with very many faces: the benchmark's plate has 527,158 at 1 degree, which take 7 s.
