@@ -1,0 +1,33 @@
+import vectors { vec3 }
+import ../tests/blocks { block }
+import ../tests/turning { Turn }
+import ./shapes { Shape }
+
+const readme: Str = embed "../README.md"
+const source: Str = embed "drag.stet"
+
+test "README.md shows the code that's tested here" {
+  code = source.cut_text("Triangle }\n").1 else panic("the imports have changed")
+  expect readme.contains("{code}```")
+}
+
+// The top is ABC, AMD, MCD and the sliver ACM, where M is on the diagonal.
+fn cracked_block(along: F64) -> Shape {
+  block([vec3(along, along, 100.0)], [[0, 1, 2], [0, 8, 3], [8, 2, 3], [0, 2, 8]])
+}
+
+fn find(mesh: Mesh, vertices: [u32; 3]) -> Triangle {
+  mesh.find_triangle(vertices) else panic("a triangle was lost")
+}
+
+test "a face with a sliver stays whole through a hundred steps" {
+  (x, z) = (0.4, 0.7)
+  cube = Turn { x, z }.apply(cracked_block(75.0))
+  normal = vec3(x.sin() * z.sin(), -x.sin() * z.cos(), x.cos())
+  var mesh = Mesh.new(cube.positions, cube.triangles)
+  top = cube.triangles[..3].map(vertices => find(mesh, vertices))
+  for step in 1..=100 {
+    drag(edit mesh, top, normal.scale(0.1).to_f32())
+    expect (step, mesh.select_face(top[0], 30.0).sorted()) == (step, top.sorted())
+  }
+}
