@@ -1,6 +1,7 @@
+import random
 import vectors { vec3 }
 import ../tests/blocks { block }
-import ../tests/turning { Turn }
+import ../tests/turning { Turn, any_turn }
 import ./shapes { Shape }
 
 const readme: Str = embed "../README.md"
@@ -29,5 +30,22 @@ test "a face with a sliver stays whole through a hundred steps" {
   for step in 1..=100 {
     drag(edit mesh, top, normal.scale(0.1).to_f32())
     expect (step, mesh.select_face(top[0], 30.0).sorted()) == (step, top.sorted())
+  }
+}
+
+test "any steps leave a part just as one move by the whole distance does" (seed: u32) {
+  var rng = random.new(seed)
+  cube = any_turn(edit rng).apply(cracked_block(100.0 * rng.float()))
+  var mesh = Mesh.new(cube.positions, cube.triangles), whole = vec3(0.0, 0.0, 0.0)
+  face = mesh.select_face(Triangle(u32(rng.below(mesh.triangle_count()))), 30.0)
+  moved = face.flat_map(triangle => mesh.vertices(triangle))
+  for _ in 0..=rng.below(100) {
+    step = vec3(0.0, 0.0, 0.0).map(_ => rng.float() - 0.5).to_f32()
+    drag(edit mesh, face, step)
+    whole = whole + step.to_f64()
+    for vertex, start in cube.positions {
+      expected = if moved.has(u32(vertex)) { (start.to_f64() + whole).to_f32() } else { start }
+      expect mesh.positions[vertex] == expected
+    }
   }
 }
