@@ -121,18 +121,27 @@ Positions are all that it has to go by, so it has limits:
 import cad/walkmesh { Mesh, Move, Triangle }
 import vectors { Vec3 }
 
-// Takes one step of a drag. It's fine to list a vertex once for each of its triangles.
-pub fn drag(edit mesh: Mesh, face: [Triangle], step: Vec3<F32>) {
-  var moves = List<Move>()
-  for triangle in face {
-    for vertex in mesh.vertices(triangle) {
-      moves.push(Move { vertex, position: mesh.positions[vertex] + step })
-    }
-  }
+// Where a face's vertices were when a drag began, and how far it has gone since.
+pub type Drag { starts: List<Move>, offset: Vec3<F64> = Vec3.zero() }
 
-  mesh.move_vertices(moves)
+// It's fine to list a vertex once for each of its triangles.
+pub fn Drag.new(mesh: Mesh, face: [Triangle]) -> Drag {
+  vertices = face.flat_map(triangle => mesh.vertices(triangle))
+  Drag { starts: vertices.map(vertex => Move { vertex, position: mesh.positions[vertex] }) }
+}
+
+// Each step moves from the start by the whole offset, so that rounding doesn't build up.
+pub fn Drag.step(edit self, edit mesh: Mesh, step: Vec3<F32>) {
+  offset = @offset + step.to_f64()
+  mesh.move_vertices(@starts.map(start => {
+    Move { ..start, position: (start.position.to_f64() + offset).to_f32() }
+  }))
+
+  @offset = offset
 }
 ```
+
+Don't add each step to the current positions. They're rounded every time, so a few dozen steps can widen a sliver until it cuts the face. For the same reason, keep one `Drag` for as long as the same face is being moved.
 
 Each listed vertex takes exactly the position of its last move, even if no triangle uses it. Nothing is merged, split or left out, so triangles, neighbors, rings, the size of the links and a part's places stay as they were. Slivers and sharpness go by the new positions, so a later click may select a different face.
 
@@ -197,7 +206,7 @@ What's proved holds for every mesh, on any number of cores, but only for calls t
 - **That a sound mesh is never refused.** For `Mesh.new`, the proofs rule out refusing one for its size, its vertex numbers, a position or an edge, but not a false `:pinched_vertex` or `:flat_shell`. Generated spheres and tori have to be accepted, dozens at a time in test/assemblies.stet, and damaged ones refused for a true reason. Which triangle and vertex a refusal for bad numbers names is only tested too.
 - **That merging follows its five steps, and that its refusals of edges and flat shells are true.** That's which vertex joins which, that just the collapsed triangles are left out, how fans are split and numbered, and that a sound part is accepted. They're compared with tests/plain_merging.tests, which takes one step at a time. Measuring against the gap, which the claims share with the code, is compared with whole numbers in src/gaps.tests.
 - **What a file is read as, and that opening it doesn't crash or crawl.** tests/reading.tests has the forms and line numbers, and tests/damaged_files.tests damages both kinds of file. test/large_files.stet times one of 10 million triangles, and others that are laid out to be slow.
-- **That moving is quick, and that a click then gives just what it would on a fresh build,** in the same order. tests/exactness.tests compares each step of a drag with the plain table, and test/drags.stet times moves on 10 million triangles and around huge fans.
+- **That moving is quick, and that a click then gives just what it would on a fresh build,** in the same order. tests/exactness.tests compares each step of a drag with the plain table, and test/drags.stet times moves on 10 million triangles and around huge fans. demo/drag.tests checks that the example's steps end just where one move would.
 - **The order of the answers.** The triangles' numbers, the order of a face and which of several problems is named are compared with tests/plain_table.tests, which builds and clicks one step at a time.
 - **That a mesh with no gaps in its numbers takes about 12 bytes a triangle, and that walks are short,** on round parts. test/large.stet builds and clicks parts of a million triangles on several cores, and test/huge.stet one of just over 2^25, where the grades lose their first bit. No test builds a larger one.
 
