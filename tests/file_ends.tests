@@ -1,7 +1,9 @@
 // Files that stop too soon, or have a little too much.
 
+import random { Rng }
 import vectors { vec3 }
 import walkmesh { Part }
+import ./reading { unreadable_line }
 import ./stl_files { text_file }
 import ./tetrahedra { is_the_tetrahedron, moved, tetrahedron }
 
@@ -22,4 +24,61 @@ test "a line of two solids is refused if it stops anywhere among the second's fa
 
 test "a last name that could begin another solid is still a name" {
   expect is_the_tetrahedron(Part.from_stl(on_one_line(text_file(tetrahedron(), "Solid 1")), 0.0))
+}
+
+// A text of some solids, and the sizes at which it would stop between one's first "facet normal"
+// and the end of its "endsolid". Each facet is a point, so any number of them open.
+type Layout { text: Text = "", facets: Size = 0, cuts: List<Size> = [] }
+
+const names = ["", "a", "Solid 1", "endsolid", "facet", "facet normal", "facet normal test"]
+const normals = ["0 0 0", "nan -1.#IND00 1e999"]
+
+fn any_layout(edit rng: Rng) -> Layout {
+  (solids, rarity) = (1 + rng.below(3), [1, 2, 5, 1000][rng.below(4)])
+  var layout = Layout {}
+  for solid in 1..=solids {
+    layout.text.add("solid {names[rng.below(names.size)]}{any_gap(rarity, edit rng)}")
+    count = if solid < solids { rng.below(3) } else { 1 + rng.below(2) }
+    facet = "facet normal {normals[rng.below(2)]} outer loop {"vertex 0 0 0 ".repeat(3)}"
+    var first_cut: Size? = none
+    for word in "{facet} endloop endfacet ".repeat(count).words() {
+      layout.text.add(word)
+      if word == "normal" and first_cut is none { first_cut = layout.text.size }
+      layout.text.add(any_gap(rarity, edit rng))
+    }
+
+    layout.text.add("endsolid")
+    layout.facets += count
+    for size in (first_cut else layout.text.size)..layout.text.size { layout.cuts.push(size) }
+    layout.text.add(" {names[rng.below(names.size)]}{any_gap(rarity, edit rng)}")
+  }
+
+  layout
+}
+
+fn any_gap(rarity: Size, edit rng: Rng) -> Str {
+  if rng.below(rarity) == 0 { ["\n", "\r\n", " \n "][rng.below(3)] } else { " " }
+}
+
+test "in any layout, a whole text opens and one that stops among facets is refused" (seed: u32) {
+  var rng = random.new(seed)
+  Layout { text, facets, cuts } = any_layout(edit rng)
+  expect Part.from_stl(text, 0.0).left_out.size == facets
+  for size in cuts {
+    expect unreadable_line(text[..size]) == text[..size].trim().lines().size
+  }
+}
+
+test "a cut is refused even where the solids were joined with no space between" {
+  first = on_one_line(text_file(tetrahedron(), each("", "a"))) + each("", "\u{feff}", " \u{feff}")
+  second = on_one_line(second_body())
+  for size in "solid b facet normal".size..second.size - " b".size {
+    expect Part.from_stl(first + second[..size], 0.0) fails :unreadable(1)
+  }
+}
+
+test "a name with facet normal in it is kept wherever it can't be a cut" {
+  name = each("a facet normal", "Solid facet normal 1 2 3 4", "Solid facet normal 1 2 3 out 5")
+  expect is_the_tetrahedron(Part.from_stl(text_file(tetrahedron(), name), 0.0))
+  expect Part.from_stl(text_file([], each("facet normal", name)), 0.0).mesh.triangle_count() == 0
 }
