@@ -19,6 +19,7 @@ None.
 13. A list of moves changes the positions of its vertices and no others, and one that's refused changes nothing.
 14. Through any moves, every triangle keeps its number, its vertices and its winding.
 15. A list of moves takes time roughly in proportion to its length plus the triangles around its vertices, however large the mesh is, and however often it lists a vertex.
+16. A text that stops between a facet's "facet normal" and its solid's "endsolid" is refused, however its lines are laid out.
 
 ## Other rules
 - An edge is open if exactly one triangle has it, going by vertex numbers and not by positions. It's named in the direction that its triangle winds.
@@ -36,7 +37,7 @@ None.
 - The limit of 2^30 triangles counts those that would be left out, so it's tested before merging.
 - A file that isn't binary counts as text, and its refusal has a line, unless it's empty or has a zero byte.
 - Lines count from 1, and end at LF, CR LF or CR. The line that's named has the first word that doesn't fit, or the last word if the text is cut short.
-- A solid's name is the rest of its line, but stops at "facet normal", so that a whole file may be on one line. The name after "endsolid" needn't match. A UTF-8 byte order mark is skipped.
+- A solid's name is the rest of its line, but stops where a facet begins, so that a whole file may be on one line. That's at "facet normal", if three words and "outer" follow, or if the text could have been cut short in that facet. The name after "endsolid" needn't match. A UTF-8 byte order mark is skipped.
 - A stored normal is any three words, such as "-1.#IND00". A coordinate of "nan" or "inf" is readable, and refused as not finite.
 - After a move, slivers and sharpness go by the new positions. A click selects what it would on a mesh that was built with them, in the same order.
 - A move may flatten a triangle, turn it over or push it through another. A move to -0 keeps its sign, even in a part that was merged.

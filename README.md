@@ -92,6 +92,10 @@ fn main() {
 
 **Reading.** A file is binary if its length is 84 bytes plus 50 for each triangle that its header counts, even if it begins with "solid". Otherwise it has to be text, with one or more solids that make one part. Keywords may be in any case, with any spacing and line ends. Numbers are rounded to the nearest F32, and stored normals are ignored.
 
+A text that stops between a facet's "facet normal" and its solid's "endsolid" is refused, however its lines are laid out. A name may be almost any words, so reading has limits:
+- An earlier cut can't be told from a name, or from a whole file. A line that stops at "endsolid a solid b facet" opens without the solid b.
+- A last line that could be such a cut is refused, even if it was meant as a name, as in "endsolid Solid facet normal 1".
+
 **Merging** takes five steps.
 1. Corners at equal positions are one vertex, and -0 equals 0.
 2. A triangle that then has one vertex twice is left out. Slivers with three vertices stay.
@@ -205,7 +209,7 @@ What's proved holds for every mesh, on any number of cores, but only for calls t
 - **Which triangles touch along a crack.** A face should cross slivers to all the smooth triangles that touch it along some length, and to no others. That's compared with a search by position alone in tests/cracks.tests, both square on and turned. That each triangle of a face selects the same face, even across a rough crack, is tested in tests/exactness.tests. test/long_cracks.stet times clicks on cracks of up to 100,000 slivers, turned and not.
 - **That a sound mesh is never refused.** For `Mesh.new`, the proofs rule out refusing one for its size, its vertex numbers, a position or an edge, but not a false `:pinched_vertex` or `:flat_shell`. Generated spheres and tori have to be accepted, dozens at a time in test/assemblies.stet, and damaged ones refused for a true reason. Which triangle and vertex a refusal for bad numbers names is only tested too.
 - **That merging follows its five steps, and that its refusals of edges and flat shells are true.** That's which vertex joins which, that just the collapsed triangles are left out, how fans are split and numbered, and that a sound part is accepted. They're compared with tests/plain_merging.tests, which takes one step at a time. Measuring against the gap, which the claims share with the code, is compared with whole numbers in src/gaps.tests.
-- **What a file is read as, and that opening it doesn't crash or crawl.** tests/reading.tests has the forms and line numbers, and tests/damaged_files.tests damages both kinds of file. test/large_files.stet times one of 10 million triangles, and others that are laid out to be slow.
+- **What a file is read as, and that opening it doesn't crash or crawl.** tests/reading.tests has the forms and line numbers, tests/file_ends.tests cuts texts in any layout, and tests/damaged_files.tests damages both kinds of file. test/large_files.stet times one of 10 million triangles, and others that are laid out to be slow.
 - **That moving is quick, and that a click then gives just what it would on a fresh build,** in the same order. tests/exactness.tests compares each step of a drag with the plain table, and test/drags.stet times moves on 10 million triangles and around huge fans. demo/drag.tests checks that the example's steps end just where one move would.
 - **The order of the answers.** The triangles' numbers, the order of a face and which of several problems is named are compared with tests/plain_table.tests, which builds and clicks one step at a time.
 - **That a mesh with no gaps in its numbers takes about 12 bytes a triangle, and that walks are short,** on round parts. test/large.stet builds and clicks parts of a million triangles on several cores, and test/huge.stet one of just over 2^25, where the grades lose their first bit. No test builds a larger one.

@@ -63,17 +63,21 @@ fn Reader.refusal(self) -> Refusal {
 
 // Skips the current word and the name that follows it, and says whether that had this keyword.
 fn Reader.skip_name(edit self, keyword: Str) -> Bool {
-  var has_keyword = false
+  var has_keyword = false, may_be_in_solid = @is_at("solid")
   loop {
     passed = @end
     @advance()
     if @word().is_empty()
         or @text[passed..@start].find_in(line_ends) is not none
-        or @is_in_facet() {
+        or @is_in_facet()
+        or may_be_in_solid and @is_at_cut_facet() {
       return has_keyword
     }
 
     has_keyword = has_keyword or @is_at(keyword)
+
+    // Where files were joined, one's last word may have run into the next one's first.
+    may_be_in_solid = may_be_in_solid or @word().ends_with_no_case_ascii("solid")
   }
 }
 
@@ -81,6 +85,16 @@ fn Reader.skip_name(edit self, keyword: Str) -> Bool {
 fn Reader.is_in_facet(self) -> Bool {
   @is_at("facet") and @ahead(1).is_at("normal") and @ahead(5).is_at("outer")
     or @is_at("endloop") and @ahead(1).is_at("endfacet")
+}
+
+// Says whether the text stops between this "facet normal" and the end of its "outer". That could
+// also be the end of a name, but to take it for one would drop a body without a word.
+fn Reader.is_at_cut_facet(self) -> Bool {
+  @is_at("facet")
+    and @ahead(1).is_at("normal")
+    and not [2, 3, 4].any(words => @ahead(words).is_at("endsolid"))
+    and "outer".bytes.starts_with_no_case_ascii(@ahead(5).word())
+    and @ahead(6).word().is_empty()
 }
 
 fn Reader.read_facet(edit self) -> LooseTriangle fails Refusal {
