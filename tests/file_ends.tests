@@ -4,8 +4,11 @@ import random { Rng }
 import vectors { vec3 }
 import walkmesh { Part }
 import ./reading { unreadable_line }
-import ./stl_files { text_file }
+import ./stl_files { binary_file, text_file }
 import ./tetrahedra { is_the_tetrahedron, moved, tetrahedron }
+
+const ctrl_z = "\u{1a}"
+const mark = "\u{feff}"
 
 fn second_body() -> Text { text_file(moved(tetrahedron(), vec3(20, 0, 0)), "b") }
 
@@ -70,7 +73,7 @@ test "in any layout, a whole text opens and one that stops among facets is refus
 }
 
 test "a cut is refused even where the solids were joined with no space between" {
-  first = on_one_line(text_file(tetrahedron(), each("", "a"))) + each("", "\u{feff}", " \u{feff}")
+  first = on_one_line(text_file(tetrahedron(), each("", "a"))) + each("", mark, " " + mark)
   second = on_one_line(second_body())
   for size in "solid b facet normal".size..second.size - " b".size {
     expect Part.from_stl(first + second[..size], 0.0) fails :unreadable(1)
@@ -81,4 +84,31 @@ test "a name with facet normal in it is kept wherever it can't be a cut" {
   name = each("a facet normal", "Solid facet normal 1 2 3 4", "Solid facet normal 1 2 3 out 5")
   expect is_the_tetrahedron(Part.from_stl(text_file(tetrahedron(), name), 0.0))
   expect Part.from_stl(text_file([], each("facet normal", name)), 0.0).mesh.triangle_count() == 0
+}
+
+test "a binary file may have up to 49 bytes too many, and none too few" {
+  file = binary_file(tetrahedron())
+  expect file.size == 284
+  expect is_the_tetrahedron(Part.from_stl(file + ['\n'], 0.0))
+  expect is_the_tetrahedron(Part.from_stl(file + List.filled(49, u8(0)), 0.0))
+  expect Part.from_stl(file + List.filled(50, u8(0)), 0.0) fails :unreadable(none)
+  expect Part.from_stl(file[..283], 0.0) fails :unreadable(none)
+}
+
+test "a Ctrl-Z is skipped only if it's the last byte" {
+  text = text_file(tetrahedron(), "a") + ctrl_z
+  expect is_the_tetrahedron(Part.from_stl(text, 0.0))
+  expect Part.from_stl(text + each(second_body(), ctrl_z, "\n"), 0.0) fails :unreadable(31)
+}
+
+test "texts with byte order marks may be joined" {
+  text = mark + text_file(tetrahedron(), "a") + mark + second_body()
+  expect Part.from_stl(text, 0.0).mesh.triangle_count() == 8
+}
+
+test "a byte order mark is only skipped before a solid" {
+  text = text_file(tetrahedron())
+  expect Part.from_stl(text + mark + each("", mark + text, "endsolid"), 0.0) fails :unreadable(31)
+  expect Part.from_stl(text.replace("endsolid", mark + "endsolid"), 0.0) fails :unreadable(30)
+  expect Part.from_stl(text.replace("  facet", mark + "facet"), 0.0) fails :unreadable(2)
 }
