@@ -3,6 +3,7 @@
 import random { Rng }
 import vectors { vec3 }
 import walkmesh { Part }
+import ./plain_merging { check_answer, random_triangles }
 import ./reading { unreadable_line }
 import ./stl_files { binary_file, text_file }
 import ./tetrahedra { is_the_tetrahedron, moved, tetrahedron }
@@ -111,4 +112,34 @@ test "a byte order mark is only skipped before a solid" {
   expect Part.from_stl(text + mark + each("", mark + text, "endsolid"), 0.0) fails :unreadable(31)
   expect Part.from_stl(text.replace("endsolid", mark + "endsolid"), 0.0) fails :unreadable(30)
   expect Part.from_stl(text.replace("  facet", mark + "facet"), 0.0) fails :unreadable(2)
+}
+
+test "whatever follows a binary file's triangles changes nothing, if it's too short for one" (
+  seed: u32,
+) {
+  var rng = random.new(seed)
+  given = random_triangles(seed)
+  stray = List.filled_by(1 + rng.below(49), _ => u8(rng.below(256)))
+  check_answer(given, 0.5, () => Part.from_stl(binary_file(given) + stray, 0.5))
+}
+
+test "any texts may be joined, with or without their marks, and end in a Ctrl-Z" (seed: u32) {
+  var rng = random.new(seed), joined = "", facets = 0
+  for _ in 0..=rng.below(3) {
+    layout = any_layout(edit rng)
+    joined.add(["", mark, mark + " ", mark + "\n"][rng.below(4)])
+    joined.add(layout.text.trim() + ["\n", "\r", "\r\n "][rng.below(3)])
+    facets += layout.facets
+  }
+
+  file = (if rng.below(2) == 0 { joined.trim() } else { joined[..] }) + each("", ctrl_z)
+  expect Part.from_stl(file, 0.0).left_out.size == facets
+}
+
+test "a Ctrl-Z doesn't hide a cut" (seed: u32) {
+  var rng = random.new(seed)
+  Layout { text, cuts, .. } = any_layout(edit rng)
+  for size in cuts {
+    expect unreadable_line(text[..size] + ctrl_z) == unreadable_line(text[..size])
+  }
 }
