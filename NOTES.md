@@ -37,7 +37,8 @@ None.
 - The limit of 2^30 triangles counts those that would be left out, so it's tested before merging.
 - A file that isn't binary counts as text, and its refusal has a line, unless it's empty or has a zero byte.
 - Lines count from 1, and end at LF, CR LF or CR. The line that's named has the first word that doesn't fit, or the last word if the text is cut short.
-- A solid's name is the rest of its line, but stops where a facet begins, so that a whole file may be on one line. That's at "facet normal", if three words and "outer" follow, or if the text could have been cut short in that facet. The name after "endsolid" needn't match. A UTF-8 byte order mark is skipped.
+- A solid's name is the rest of its line, but stops where a facet begins, so that a whole file may be on one line. That's at "facet normal", if three words and "outer" follow, or if the text could have been cut short in that facet. The name after "endsolid" needn't match.
+- A UTF-8 byte order mark is skipped at the start of a text. After a solid, one is skipped if only spaces come before it on its line, and the next word is "solid".
 - A stored normal is any three words, such as "-1.#IND00". A coordinate of "nan" or "inf" is readable, and refused as not finite.
 - After a move, slivers and sharpness go by the new positions. A click selects what it would on a mesh that was built with them, in the same order.
 - A move may flatten a triangle, turn it over or push it through another. A move to -0 keeps its sign, even in a part that was merged.

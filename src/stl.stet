@@ -15,9 +15,10 @@ pub fn read_stl(bytes: [u8]) -> List<LooseTriangle> fails Refusal {
   claim succeeds or fails :unreadable(_)
   claim never panics
 
+  // A few stray bytes may follow the records. Any more could be a triangle that wasn't counted.
   if bytes.le32(header_size - 4) is some(count)
-      and bytes.size == header_size + record_size * Int(count) {
-    return read_records(bytes[header_size..], count)
+      and (bytes.size - header_size) / record_size == Int(count) {
+    return read_records(bytes[header_size..][..record_size * Int(count)], count)
   }
 
   // A damaged binary file may begin with "solid", but has no lines to name.

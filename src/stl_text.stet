@@ -6,9 +6,11 @@ import ./loose { LooseTriangle, Refusal }
 const spaces = ascii_set_where(byte => byte is ' ' | 9..=13)
 const line_ends = ascii_set("\r\n")
 const byte_order_mark: [u8; 3] = [0xef, 0xbb, 0xbf]
+const ctrl_z: [u8; 1] = [26]
 
 pub fn read_text(bytes: [u8]) -> List<LooseTriangle> fails Refusal {
-  var reader = Reader { text: bytes.strip_prefix(byte_order_mark) else bytes }
+  text = bytes.strip_suffix(ctrl_z) else bytes
+  var reader = Reader { text: text.strip_prefix(byte_order_mark) else text }
   reader.advance()
   if not reader.is_at("solid") { fail reader.refusal() }
 
@@ -24,6 +26,8 @@ pub fn read_text(bytes: [u8]) -> List<LooseTriangle> fails Refusal {
       (may_be_inside, may_be_outside) = (true, reader.skip_name("endsolid"))
     } else if may_be_inside and reader.is_at("endsolid") {
       (may_be_inside, may_be_outside) = (reader.skip_name("solid"), true)
+    } else if may_be_outside and reader.after_mark().is_at("solid") {
+      reader = reader.after_mark()
     } else {
       fail reader.refusal()
     }
@@ -48,6 +52,12 @@ fn Reader.ahead(self, words: Size) -> Reader {
   var later = self
   for _ in 0..words { later.advance() }
   later
+}
+
+// Goes past a byte order mark, if the current word begins with one. Joining files leaves those.
+fn Reader.after_mark(self) -> Reader {
+  if not @word().starts_with(byte_order_mark) { return self }
+  Reader { ..self, end: @start + byte_order_mark.size }.ahead(1)
 }
 
 // Blames the current word's line, or else the last word's.

@@ -22,7 +22,7 @@ test "a binary file's normals and spare bytes are ignored" {
 test "a binary file of the wrong length is unreadable, with no line" {
   file = binary_file(tetrahedron(), each("solid part", "solid a endsolid a", "solid\nendsolid"))
   expect Part.from_stl(file[..each(0, 83, 84, 234, 283)], 0.0) fails :unreadable(none)
-  expect Part.from_stl(file + [0], 0.0) fails :unreadable(none)
+  expect Part.from_stl(file + [0; 50], 0.0) fails :unreadable(none)
 
   var miscounted = copy file
   miscounted.store_le32(80, each(3, 4_000_000_000, 4 + (1 << 31)))
