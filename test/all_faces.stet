@@ -1,0 +1,74 @@
+// Times finding all of a part's faces, where it has a great many.
+
+import vectors { vec3 }
+import walkmesh { Degrees, Mesh, Triangle }
+import ../demo/shapes { Shape }
+import ../tests/blocks { block, fanned_block }
+import ../tests/turning { Turn }
+
+fn main() {
+  check_long_crack()
+  check_cubes()
+}
+
+fn check_long_crack() {
+  cube = Turn { x: 0.4, z: 0.7 }.apply(fanned_block(65_536))
+  mesh = build(cube)
+  ensure(mesh.triangle_count() == 131_082, "the block is the wrong size")
+  faces = time("a long crack", 5s, () => clicked_faces(mesh, 0.1))
+  ensure(faces.size == 7671 + 65_535, "the block has the wrong faces")
+
+  large = mesh.find_triangle(cube.triangles[0]) else panic("a triangle was lost")
+  ensure(faces.any(face => face.size == 57_872 and face.has(large)), "ABC has the wrong face")
+
+  longer = build(Turn { x: 0.4, z: 0.7 }.apply(fanned_block(131_072)))
+  _ = time("a longer crack", 5s, () => clicked_faces(longer, 0.1))
+}
+
+fn check_cubes() {
+  mesh = build(cubes(833_334))
+  faces = time("clicks on cubes", 10s, () => clicked_faces(mesh, 30.0))
+  ensure(faces.size == 5_000_004 and faces.all(face => face.size == 2), "a side isn't a face")
+}
+
+// Unit cubes, 2 apart on a grid.
+fn cubes(count: Size) -> Shape {
+  cube = block([], [[0, 1, 2], [0, 2, 3]])
+  var all = Shape { positions: [], triangles: [] }
+  for i in 0..count {
+    first = u32(all.positions.size)
+    offset = vec3(F32(i % 100), F32(i / 100 % 100), F32(i / 10_000)).scale(2)
+    for at in cube.positions { all.positions.push(at.map(x => x / 100) + offset) }
+    for [a, b, c] in cube.triangles { all.triangles.push([first + a, first + b, first + c]) }
+  }
+
+  all
+}
+
+// Clicks each triangle that isn't in a face yet.
+fn clicked_faces(mesh: Mesh, max_angle: Degrees) -> List<List<Triangle>> {
+  var faces = List<List<Triangle>>(), is_taken = List.filled(mesh.triangle_count(), false)
+  for i in 0..is_taken.size {
+    if is_taken[i] { continue }
+    face = mesh.select_face(Triangle(u32(i)), max_angle)
+    for triangle in face { is_taken[Int(triangle)] = true }
+    faces.push(face)
+  }
+
+  faces
+}
+
+fn build(take shape: Shape) -> Mesh { Mesh.new(take shape.positions, shape.triangles) }
+
+fn time<T>(job: Str, limit: Duration, work: fn() -> T) -> T {
+  start = Clock.monotonic()
+  answer = work()
+  elapsed = Clock.monotonic() - start
+  Console.print("{job}: {elapsed.ms()} ms")
+  ensure(elapsed < limit, "{job} took over {limit}")
+  answer
+}
+
+fn ensure(holds: Bool, otherwise: Str) {
+  if not holds { panic("{otherwise}") }
+}
