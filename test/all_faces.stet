@@ -1,14 +1,17 @@
 // Times finding all of a part's faces, where it has a great many.
 
+import random
 import vectors { vec3 }
 import walkmesh { Degrees, Mesh, Triangle }
-import ../demo/shapes { Shape }
+import ../demo/shapes { Shape, cylinder, flange }
 import ../tests/blocks { block, fanned_block }
-import ../tests/turning { Turn }
+import ../tests/turning { Turn, any_turn }
+import ../tests/wedges { any_style, wedge }
 
 fn main() {
   check_long_crack()
   check_cubes()
+  check_any_parts()
 }
 
 fn check_long_crack() {
@@ -29,6 +32,44 @@ fn check_cubes() {
   mesh = build(cubes(833_334))
   faces = time("clicks on cubes", 10s, () => clicked_faces(mesh, 30.0))
   ensure(faces.size == 5_000_004 and faces.all(face => face.size == 2), "a side isn't a face")
+
+  (huge, small) = (least_time_to_click(mesh), least_time_to_click(build(cubes(100))))
+  Console.print("1,000 clicks: {huge.micros()} us, and {small.micros()} us on a small mesh")
+  ensure(huge < small * 4, "a small face takes far longer in a huge mesh")
+}
+
+// It's the best of many tries, since other scripts are running too.
+fn least_time_to_click(mesh: Mesh) -> Duration {
+  var least = 1h
+  for _ in 0..200 {
+    start = Clock.monotonic()
+    var selected = 0
+    for i in u32(0)..1000 { selected += mesh.select_face(Triangle(i), 30.0).size }
+    least = min(least, Clock.monotonic() - start)
+    ensure(selected == 2000, "a side isn't a face")
+  }
+
+  least
+}
+
+// Once a part is turned, the smallest angles break it into faces of every size. Each of these takes
+// under a second, or minutes if its time is quadratic.
+fn check_any_parts() {
+  var rng = random.new(1), shapes: List<Shape> = [cylinder(100_000), flange(20, 1500)]
+  for i in 0..8 {
+    shapes.push(wedge(50_000, [1, 50_000][i % 2], any_style(edit rng), edit rng))
+  }
+
+  for i, shape in shapes {
+    mesh = build(any_turn(edit rng).apply(shape))
+    for angle in [0.0, (0.1).pow(4.0 * rng.float())] {
+      _ = time(
+        "part {i} at {angle.to_fixed(4)} degrees",
+        10s,
+        () => clicked_faces(mesh, Degrees(angle)),
+      )
+    }
+  }
 }
 
 // Unit cubes, 2 apart on a grid.
