@@ -170,6 +170,8 @@ A list with a bad move changes nothing, even if a later move would replace it. I
 
 A ring mostly waits for memory, so take vertices in order if you can. A million rings then take 0.1 s, or 0.3 s on the shuffled plate. A click at under 0.2 degrees measures every edge, and takes about five times as long. `tmp/bench unusual` times those, along with huge fans, a refusal and tiny meshes.
 
+A click on a small face, away from cracks, takes about as long in a huge mesh as in a small one. That's a tenth of a microsecond for a side of a cube.
+
 Building, `triangles()` and a click's measuring use several cores. A build needs about 26 bytes a triangle while it runs, including the links. That rises slowly with the mesh's size, by one byte for every 45 million triangles. A mesh that's all huge fans needs about 42 bytes a triangle, or 80 if it's refused for an edge.
 
 A binary file of 10 million triangles opens in 2 to 4 s, and needs about 110 bytes a triangle beside the file while it does. It takes 10 s if the triangles are in random order, 10 to 15 s if every corner misses its neighbors, and 25 s with both. The slowest that we found has corners strewn at random through a cube, about a gap apart, and takes up to a minute and 4 GB to refuse. Text is read at 2 to 3 million triangles a second.

@@ -4,11 +4,11 @@
 part cracks, proofs/selection
 
 import vectors { Axis, Vec3 }
-import ./bits { Bits }
 import ./corners { Corner, Slot, Triangle, Vertex, slot_of, triangle_of }
 import ./faces { Judge, neighbors_touch, touch_goes_on }
 import ./geometry { AngleLimit, axis_along, unit_normal }
 import ./opposite_table { OppositeTable, verdict_suits_link }
+import ./reached { Reached }
 import ./sharpness { Bands, Verdicts }
 import ./sides { is_opposite, is_unique, side_of, sides_of }
 
@@ -38,7 +38,7 @@ type Click {
   claim @clicked < @links.triangles.size
 
 type Search {
-  reached: Bits,
+  reached: Reached,
   // Those from `done` on are the queue. Until its turn, each has the slot of the corner that faces
   // the way back, or `no_way_back`.
   face: List<Triangle>,
@@ -62,7 +62,7 @@ pub fn grow_face(
   click = Click { links, positions, limit, bands, verdicts, clicked: u32(clicked) }
   if click.normal(click.facet_at(u32(clicked))) is none { return [clicked] }
 
-  var reached = Bits.new(links.triangle_count())
+  var reached = Reached.new(links.triangle_count())
   reached.add(u32(clicked))
   var search = Search { reached, face: [Triangle(u32(clicked) | no_way_back)] }
   search.spread(click)
@@ -214,7 +214,11 @@ type Crossing = smooth | sharp | into_sliver
 
 // Measures the exits that their grades don't decide, and makes those that aren't smooth lead to the
 // clicked triangle. It returns the ones that led into slivers, each with its index.
-inline fn Click.stop_sharp_exits(self, reached: Bits, edit exits: [u32]) -> List<(Size, Corner)> {
+inline fn Click.stop_sharp_exits(
+  self,
+  reached: Reached,
+  edit exits: [u32],
+) -> List<(Size, Corner)> {
   proved require reached.holds(@clicked), every link in exits { @is_exit(reached, link) }
   claim every j, link in old exits { @is_vetted(reached, link, exits[j]) }
   claim every (_, entrance) in result { @is_entrance(reached, entrance) }
@@ -246,7 +250,7 @@ inline fn Click.stop_sharp_exits(self, reached: Bits, edit exits: [u32]) -> List
 
 // Measures the exits that lead somewhere new and that their grades don't decide, and returns each
 // with its index.
-inline fn Click.measure_doubtful(self, reached: Bits, exits: [u32]) -> List<(Size, Crossing)> {
+inline fn Click.measure_doubtful(self, reached: Reached, exits: [u32]) -> List<(Size, Crossing)> {
   claim result.all_distinct(doubt => doubt.0)
   claim every (i, crossing) in result { i < exits.size and @is_measured(exits[i], crossing) }
   claim every j, link in exits {
@@ -336,7 +340,7 @@ fn Search.reach(edit self, _click: Click, _from: u32, triangle: u32) {
     _click.judge().measures_smooth(_from, triangle)
   claim @is_growing(_click) and @extends(old self)
 
-  if @reached.add(triangle) == 1 {
+  if @reached.add(triangle) {
     @face.push(Triangle(triangle | no_way_back))
     proof face_grows(_click, old self, self, [triangle | no_way_back])
   } else {}

@@ -26,14 +26,14 @@ spec fn Click.behind(self, corner: Corner) -> u32 {
 }
 
 // The face so far is smooth and is just what has been reached. Its queue starts at `done`.
-spec fn Click.is_growing(self, reached: Bits, face: [Triangle], done: Int) -> Bool {
+spec fn Click.is_growing(self, reached: Reached, face: [Triangle], done: Int) -> Bool {
   0 <= done <= face.size
     and face.size > 0
     and reached.holds(@clicked)
     and @is_face(reached, face, done)
 }
 
-spec fn Click.is_face(self, reached: Bits, face: [Triangle], done: Int) -> Bool {
+spec fn Click.is_face(self, reached: Reached, face: [Triangle], done: Int) -> Bool {
   opaque
   face.size > 0
     and triangle_in(face[0]) == @clicked
@@ -74,13 +74,13 @@ spec fn Search.extends(self, before: Search) -> Bool {
 }
 
 // The side's other triangle has been reached, or else there's a reason not to.
-spec fn Click.is_side_settled(self, reached: Bits, s: Int) -> Bool {
+spec fn Click.is_side_settled(self, reached: Reached, s: Int) -> Bool {
   0 <= s < @links.opposites.size
     and (reached.holds(triangle_of(@links.opposites[s]))
       or @judge().stops(s / 3, triangle_of(@links.opposites[s])))
 }
 
-spec fn Click.is_spread(self, reached: Bits, face: [Triangle], done: Int) -> Bool {
+spec fn Click.is_spread(self, reached: Reached, face: [Triangle], done: Int) -> Bool {
   done <= face.size and every i in 0..done {
     every slot in 0..3 { @is_side_settled(reached, 3 * triangle_in(face[i]) + slot) }
   }
@@ -101,27 +101,27 @@ spec fn Click.is_link(self, link: u32) -> Bool {
 }
 
 // It's a link of a triangle that has been reached.
-spec fn Click.is_exit(self, reached: Bits, link: u32) -> Bool {
+spec fn Click.is_exit(self, reached: Reached, link: u32) -> Bool {
   @is_link(link) and reached.holds(@behind(@links.corner_in(link)))
 }
 
-spec fn Click.is_entrance(self, reached: Bits, corner: Corner) -> Bool {
+spec fn Click.is_entrance(self, reached: Reached, corner: Corner) -> Bool {
   reached.holds(@behind(corner))
 }
 
-spec fn Click.is_settled(self, reached: Bits, link: u32) -> Bool {
+spec fn Click.is_settled(self, reached: Reached, link: u32) -> Bool {
   reached.holds(@target(link)) or @judge().stops(@behind(@links.corner_in(link)), @target(link))
 }
 
-spec fn Click.is_crossed(self, reached: Bits, link: u32) -> Bool {
+spec fn Click.is_crossed(self, reached: Reached, link: u32) -> Bool {
   not @verdicts.may_pass(link) or reached.holds(@target(link))
 }
 
-spec fn Click.may_cross(self, reached: Bits, link: u32) -> Bool {
+spec fn Click.may_cross(self, reached: Reached, link: u32) -> Bool {
   not @verdicts.may_pass(link) or @may_enter(reached, @links.corner_in(link))
 }
 
-spec fn Click.may_enter(self, reached: Bits, corner: Corner) -> Bool {
+spec fn Click.may_enter(self, reached: Reached, corner: Corner) -> Bool {
   reached.holds(triangle_of(corner))
     or corner >> 30 < 3
       and triangle_of(corner) < @links.triangles.size
@@ -134,12 +134,12 @@ spec fn Click.entrance_by(self, link: u32) -> Corner {
 }
 
 // A link has been replaced by one that's safe to cross, and crossing that will settle it.
-spec fn Click.is_vetted(self, reached: Bits, link: u32, vetted: u32) -> Bool {
+spec fn Click.is_vetted(self, reached: Reached, link: u32, vetted: u32) -> Bool {
   @may_cross(reached, vetted)
     and (@is_settled(reached, link) or vetted == link and @verdicts.may_pass(link))
 }
 
-spec fn Click.is_doubtful(self, reached: Bits, link: u32) -> Bool {
+spec fn Click.is_doubtful(self, reached: Reached, link: u32) -> Bool {
   @verdicts.needs_measuring(link) and not reached.holds(@target(link))
 }
 
@@ -215,7 +215,7 @@ proof fn stretches_go_on(click: Click, start: u32, sliver: u32, onward: [Stretch
   }
 }
 
-proof fn exit_has_verdict(click: Click, reached: Bits, link: u32) {
+proof fn exit_has_verdict(click: Click, reached: Reached, link: u32) {
   require click.is_exit(reached, link)
   claim click.is_doubtful(reached, link) or click.is_vetted(reached, link, link)
   claim click.verdicts.may_pass(link) or click.is_settled(reached, link)
@@ -225,7 +225,7 @@ proof fn exit_has_verdict(click: Click, reached: Bits, link: u32) {
   verdict_suits_link(click.links, click.positions, click.verdicts, click.bands, s)
 }
 
-proof fn measured_exit_is_vetted(click: Click, reached: Bits, link: u32, crossing: Crossing) {
+proof fn measured_exit_is_vetted(click: Click, reached: Reached, link: u32, crossing: Crossing) {
   require click.is_exit(reached, link),
     click.is_measured(link, crossing),
     reached.holds(click.clicked)
@@ -240,7 +240,7 @@ proof fn measured_exit_is_vetted(click: Click, reached: Bits, link: u32, crossin
   unfold click.judge().stops(s / 3, click.target(link))
 }
 
-proof fn exit_leads_in(click: Click, reached: Bits, face: [Triangle], done: Int, link: u32) {
+proof fn exit_leads_in(click: Click, reached: Reached, face: [Triangle], done: Int, link: u32) {
   require click.is_growing(reached, face, done), click.may_cross(reached, link)
   claim click.may_enter(reached, click.entrance_by(link))
 }
