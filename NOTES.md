@@ -20,6 +20,8 @@ None.
 14. Through any moves, every triangle keeps its number, its vertices and its winding.
 15. A list of moves takes time roughly in proportion to its length plus the triangles around its vertices, however large the mesh is, and however often it lists a vertex.
 16. A text that stops between a facet's "facet normal" and its solid's "endsolid" is refused, however its lines are laid out.
+17. Finding all of a part's faces takes time roughly in proportion to its size, however many there are, and gives the faces that clicks give. Along a crack, that only holds for `faces`, and not for separate clicks.
+18. A click on a small face, away from cracks, takes about as long in a huge mesh as in a small one.
 
 ## Other rules
 - An edge is open if exactly one triangle has it, going by vertex numbers and not by positions. It's named in the direction that its triangle winds.

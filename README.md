@@ -41,6 +41,7 @@ fn main() {
 | `neighbors(triangle)` | The three triangles across its edges |
 | `ring(vertex)` | An iterator over the vertices and triangles around it, in winding order |
 | `select_face(triangle, max_angle)` | Every triangle that can be reached without crossing an edge sharper than that many degrees |
+| `faces(max_angle)` | Every face at once, as `select_face` gives it for its lowest triangle, and in the order of those. Slivers are in none. |
 | `move_vertices(moves)` | New positions for some vertices, in place. It fails with a `BadMove`. See [Moving vertices](#moving-vertices). |
 
 **Numbers.** Vertices keep your numbers, even if some aren't used. That costs 12 bytes for each gap, or 4 for each vertex in use if that's less, so an ordinary mesh with gaps everywhere takes 14 bytes a triangle. Triangles are reordered, so either draw `triangles()` and turn a click on the nth into `Triangle(n)`, or keep drawing your own list and use `find_triangle`. Passing a triangle, a ring's center or an angle that's out of range panics. `Degrees.of(x)` checks an angle that a user typed.
@@ -170,7 +171,7 @@ A list with a bad move changes nothing, even if a later move would replace it. I
 
 A ring mostly waits for memory, so take vertices in order if you can. A million rings then take 0.1 s, or 0.3 s on the shuffled plate. A click at under 0.2 degrees measures every edge, and takes about five times as long. `tmp/bench unusual` times those, along with huge fans, a refusal and tiny meshes.
 
-A click on a small face, away from cracks, takes about as long in a huge mesh as in a small one. That's a tenth of a microsecond for a side of a cube.
+A click on a small face, away from cracks, takes about as long in a huge mesh as in a small one. That's a tenth of a microsecond for a side of a cube. `faces` takes time roughly in proportion to the part's size, however many faces it has: 0.7 s for five million sides of cubes, and 0.3 s with a crack of 131,071 slivers. Use it to color or count faces, since separate clicks along one long crack each have to cross it again, which can add up to minutes.
 
 Building, `triangles()` and a click's measuring use several cores. A build needs about 26 bytes a triangle while it runs, including the links. That rises slowly with the mesh's size, by one byte for every 45 million triangles. A mesh that's all huge fans needs about 42 bytes a triangle, or 80 if it's refused for an edge.
 
@@ -213,6 +214,7 @@ What's proved holds for every mesh, on any number of cores, but only for calls t
 - **That merging follows its five steps, and that its refusals of edges and flat shells are true.** That's which vertex joins which, that just the collapsed triangles are left out, how fans are split and numbered, and that a sound part is accepted. They're compared with tests/plain_merging.tests, which takes one step at a time. Measuring against the gap, which the claims share with the code, is compared with whole numbers in src/gaps.tests.
 - **What a file is read as, and that opening it doesn't crash or crawl.** tests/reading.tests has the forms and line numbers, tests/file_ends.tests has cuts and stray bytes, and tests/damaged_files.tests damages both kinds of file. test/large_files.stet times one of 10 million triangles, and others that are laid out to be slow.
 - **That moving is quick, and that a click then gives just what it would on a fresh build,** in the same order. tests/exactness.tests compares each step of a drag with the plain table, and test/drags.stet times moves on 10 million triangles and around huge fans. demo/drag.tests checks that the example's steps end just where one move would.
+- **That `faces` gives just what clicks do, with no triangle in two faces, and is quick.** tests/exactness.tests compares it with clicks, and test/all_faces.stet times both on parts with up to five million faces.
 - **The order of the answers.** The triangles' numbers, the order of a face and which of several problems is named are compared with tests/plain_table.tests, which builds and clicks one step at a time.
 - **That a mesh with no gaps in its numbers takes about 12 bytes a triangle, and that walks are short,** on round parts. test/large.stet builds and clicks parts of a million triangles on several cores, and test/huge.stet one of just over 2^25, where the grades lose their first bit. No test builds a larger one.
 

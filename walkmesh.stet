@@ -19,7 +19,7 @@ import ./src/opposite_table { CornerRing, OppositeTable, moves_keep_far_grades, 
 import ./src/places { are_finite, is_way_back, names_given }
 import ./src/problem
 import ./src/rings { after, is_whole_ring, vertex_at }
-import ./src/selection { grow_face, numbers_of }
+import ./src/selection { grow_face, grow_faces, numbers_of }
 import ./src/sharpness { Bands }
 import ./src/sides {
   are_same_triangles, has_open_edge, has_side, is_bad_edge, is_rotation, side_of, sides_of,
@@ -322,6 +322,12 @@ pub fn Mesh.select_face(self, clicked: Triangle, max_angle: Degrees) -> List<Tri
   }
 
   grow_face(@links, @positions, clicked, AngleLimit.new(max_angle))
+}
+
+// Returns what `select_face` gives for each triangle in turn that isn't a sliver, or in an earlier
+// face. Where many faces lie along one crack, it's far quicker than those clicks.
+pub fn Mesh.faces(self, max_angle: Degrees) -> List<List<Triangle>> {
+  grow_faces(@links, @positions, AngleLimit.new(max_angle))
 }
 
 // Gives each listed vertex its new position, or the last one if it has several. Nothing is merged,

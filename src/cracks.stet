@@ -19,7 +19,8 @@ type Stretch { facet: Facet, tip: Corner, low: F32, high: F32 }
 // Thousands of edges may be followed through the same thousands of slivers, as in a fan. So the
 // slivers have levels, like the nodes of a skip list. One above level 0 has a shortcut, which is
 // the stretches that lead from it to the next slivers of its own level or higher. That's worked out
-// when a click first needs it, and kept by the sliver's number and the line.
+// when a click first needs it, and kept by the sliver's number and the line. It doesn't depend on
+// what was clicked.
 type Shortcuts = Map<(u32, Line), List<Stretch>>
 
 // Higher than any sliver's level.

@@ -4,6 +4,7 @@
 part cracks, proofs/selection
 
 import vectors { Axis, Vec3 }
+import ./bits { Bits }
 import ./corners { Corner, Slot, Triangle, Vertex, slot_of, triangle_of }
 import ./faces { Judge, neighbors_touch, touch_goes_on }
 import ./geometry { AngleLimit, axis_along, unit_normal }
@@ -43,7 +44,7 @@ type Search {
   // the way back, or `no_way_back`.
   face: List<Triangle>,
   done: Size = 0,
-  shortcuts: Shortcuts = Map(),
+  shortcuts: Shortcuts,
 }
 
 pub fn grow_face(
@@ -60,13 +61,45 @@ pub fn grow_face(
   bands = Bands.new(limit)
   verdicts = Verdicts.new(bands, links.kept_grade_bits())
   click = Click { links, positions, limit, bands, verdicts, clicked: u32(clicked) }
-  if click.normal(click.facet_at(u32(clicked))) is none { return [clicked] }
+  var shortcuts: Shortcuts = Map()
+  click.grow(edit shortcuts) else [clicked]
+}
 
-  var reached = Reached.new(links.triangle_count())
-  reached.add(u32(clicked))
-  var search = Search { reached, face: [Triangle(u32(clicked) | no_way_back)] }
-  search.spread(click)
-  proof search_found_face(click, search)
+// Clicks each triangle that isn't in a face yet. The clicks share their shortcuts, or else each
+// face along a crack would find its own way through the same slivers.
+pub fn grow_faces(
+  links: OppositeTable,
+  positions: [Vec3<F32>],
+  limit: AngleLimit,
+) -> List<List<Triangle>> {
+  proved require links.is_graded(positions)
+
+  bands = Bands.new(limit)
+  verdicts = Verdicts.new(bands, links.kept_grade_bits())
+  var faces = List<List<Triangle>>(), taken = Bits.new(links.triangle_count())
+  var shortcuts: Shortcuts = Map()
+  for clicked in u32(0)..u32(links.triangle_count()) {
+    if taken.has(clicked) { continue }
+    click = Click { links, positions, limit, bands, verdicts, clicked }
+    face = click.grow(edit shortcuts) else continue
+    for triangle in face { taken.add(u32(triangle)) }
+    faces.push(face)
+  }
+
+  faces
+}
+
+// Returns none if the clicked triangle is a sliver.
+fn Click.grow(self, edit shortcuts: Shortcuts) -> List<Triangle>? {
+  if @normal(@facet_at(@clicked)) is none { return none }
+
+  var reached = Reached.new(@links.triangle_count())
+  reached.add(@clicked)
+  face: List<Triangle> = [Triangle(@clicked | no_way_back)]
+  var search = Search { reached, face, shortcuts: replace(edit shortcuts, Map()) }
+  search.spread(self)
+  proof search_found_face(self, search)
+  shortcuts = take search.shortcuts
   take search.face
 }
 

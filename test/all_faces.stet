@@ -18,20 +18,25 @@ fn check_long_crack() {
   cube = Turn { x: 0.4, z: 0.7 }.apply(fanned_block(65_536))
   mesh = build(cube)
   ensure(mesh.triangle_count() == 131_082, "the block is the wrong size")
-  faces = time("a long crack", 5s, () => clicked_faces(mesh, 0.1))
-  ensure(faces.size == 7671 + 65_535, "the block has the wrong faces")
+  faces = time("a long crack", 5s, () => mesh.faces(0.1))
+  ensure(faces.size == 7671, "the block has the wrong faces")
+  ensure(faces.sum(face => face.size) == 131_082 - 65_535, "the wrong slivers were left out")
+  for i in 0..faces.size by 500 {
+    ensure(faces[i] == mesh.select_face(faces[i][0], 0.1), "a click selects another face")
+  }
 
   large = mesh.find_triangle(cube.triangles[0]) else panic("a triangle was lost")
   ensure(faces.any(face => face.size == 57_872 and face.has(large)), "ABC has the wrong face")
 
   longer = build(Turn { x: 0.4, z: 0.7 }.apply(fanned_block(131_072)))
-  _ = time("a longer crack", 5s, () => clicked_faces(longer, 0.1))
+  _ = time("a longer crack", 5s, () => longer.faces(0.1))
 }
 
 fn check_cubes() {
   mesh = build(cubes(833_334))
   faces = time("clicks on cubes", 10s, () => clicked_faces(mesh, 30.0))
   ensure(faces.size == 5_000_004 and faces.all(face => face.size == 2), "a side isn't a face")
+  ensure(time("the cubes at once", 10s, () => mesh.faces(30.0)) == faces, "the faces differ")
 
   (huge, small) = (least_time_to_click(mesh), least_time_to_click(build(cubes(100))))
   Console.print("1,000 clicks: {huge.micros()} us, and {small.micros()} us on a small mesh")
@@ -63,11 +68,7 @@ fn check_any_parts() {
   for i, shape in shapes {
     mesh = build(any_turn(edit rng).apply(shape))
     for angle in [0.0, (0.1).pow(4.0 * rng.float())] {
-      _ = time(
-        "part {i} at {angle.to_fixed(4)} degrees",
-        10s,
-        () => clicked_faces(mesh, Degrees(angle)),
-      )
+      _ = time("part {i} at {angle.to_fixed(4)} degrees", 10s, () => mesh.faces(Degrees(angle)))
     }
   }
 }

@@ -4,7 +4,7 @@ import random { Rng }
 import vectors { vec3 }
 import walkmesh { Degrees, Mesh, Move, Triangle }
 import ../demo/shapes { Shape, cylinder, flange }
-import ../src/geometry { axis_weights }
+import ../src/geometry { axis_weights, is_sliver }
 import ./damage { damage }
 import ./exact { any_direction }
 import ./plain_table { PlainTable }
@@ -36,7 +36,27 @@ fn expect_answers_of(mesh: Mesh, surface: Surface, edit rng: Rng) {
     face = mesh.select_face(Triangle(u32(clicked)), Degrees(angle))
     expect face.map(triangle => Int(triangle)) == plain.select_face(clicked, Degrees(angle))
   }
+
+  expect_faces_of_clicks(mesh, Degrees(180.0 * rng.float().powi(4)))
 }
+
+// Each triangle that isn't a sliver is in just one face, which a click on its lowest selects.
+fn expect_faces_of_clicks(mesh: Mesh, max_angle: Degrees) {
+  faces = mesh.faces(max_angle)
+  expect faces.map(face => face[0]).is_sorted()
+  for face in faces {
+    expect face.min() == face[0] and face == mesh.select_face(face[0], max_angle)
+  }
+
+  real = List.filled_by(mesh.triangle_count(), i => Triangle(u32(i))).filter(triangle => {
+    [a, b, c] = mesh.vertices(triangle)
+    not is_sliver(mesh.positions[a], mesh.positions[b], mesh.positions[c])
+  })
+
+  expect faces.flat_map(face => face).sorted() == real
+}
+
+test "a mesh with no triangles has no faces" { expect Mesh.new([], []).faces(30.0).is_empty() }
 
 fn surface_of(shape: Shape) -> Surface {
   Surface { positions: shape.positions, triangles: shape.triangles }
