@@ -192,6 +192,7 @@ What's proved holds for every mesh, on any number of cores, but only for calls t
 - **A face only spreads where it's judged smooth.** It starts with the clicked triangle, and has none twice. Each of the others is judged smooth against an earlier one, which is its neighbor or has only slivers in between.
 - **A face takes in every neighbor that's judged smooth.** That it also carries on across slivers is only tested.
 - **A triangle that's judged a sliver is only ever selected alone,** at any angle.
+- **`faces` leaves out just the triangles that are judged slivers.** Each of its faces has no triangle twice, only spreads where it's judged smooth, and takes in every neighbor that is. That no two of them overlap is only tested.
 - **Moves change the listed positions and no others.** Each listed vertex is exactly where its last move puts it. Every triangle keeps its number, its vertices and its winding, and neighbors, rings and `link_bytes()` are unchanged. Later clicks are judged by the new positions.
 - **A list of moves is refused just when one is bad,** and then nothing changes. The refusal has the first bad move's vertex, and the right reason.
 - **`link_bytes()` is at most 12.75 bytes a triangle,** plus 4 for each vertex in use. That's 14.75 a triangle for an ordinary mesh, so the usual 12 is only tested. It isn't proved that the count covers all that the mesh stores, and it leaves out spare capacity in lists.

@@ -327,6 +327,16 @@ pub fn Mesh.select_face(self, clicked: Triangle, max_angle: Degrees) -> List<Tri
 // Returns what `select_face` gives for each triangle in turn that isn't a sliver, or in an earlier
 // face. Where many faces lie along one crack, it's far quicker than those clicks.
 pub fn Mesh.faces(self, max_angle: Degrees) -> List<List<Triangle>> {
+  // Each face keeps the rules of a click, and only slivers are left out.
+  spec limit = AngleLimit.new(max_angle)
+  spec judge = Judge { positions: @positions, triangles: @listed(), limit, bands: Bands.new(limit) }
+  claim every face in result { judge.is_real_face(numbers_of(face)) }
+  claim every t in 0..@listed().size {
+    if judge.is_real(t) {
+      any face in result { numbers_of(face).has(t) }
+    }
+  }
+
   grow_faces(@links, @positions, AngleLimit.new(max_angle))
 }
 

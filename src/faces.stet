@@ -30,12 +30,22 @@ pub spec fn Judge.is_whole_face(self, face: [Int]) -> Bool {
   }
 }
 
+// It's smooth and whole, and has some triangles, with none twice and no slivers.
+pub spec fn Judge.is_real_face(self, face: [Int]) -> Bool {
+  opaque
+  face.size > 0
+    and face.all_distinct(triangle => triangle)
+    and (every triangle in face { @is_real(triangle) })
+    and @is_smooth_face(face)
+    and @is_whole_face(face)
+}
+
 // A sliver is only ever selected alone.
 pub spec fn Judge.keeps_out_slivers(self, face: [Int]) -> Bool {
   face.size == 1 or every triangle in face { @is_real(triangle) }
 }
 
-spec fn Judge.is_real(self, triangle: Int) -> Bool {
+pub spec fn Judge.is_real(self, triangle: Int) -> Bool {
   @triangles.get(triangle) is some(vertices) and is_real(@positions, vertices)
 }
 

@@ -6,7 +6,7 @@ part cracks, proofs/selection
 import vectors { Axis, Vec3 }
 import ./bits { Bits }
 import ./corners { Corner, Slot, Triangle, Vertex, slot_of, triangle_of }
-import ./faces { Judge, neighbors_touch, touch_goes_on }
+import ./faces { Judge, neighbors_touch, smooth_face_keeps_out_slivers, touch_goes_on }
 import ./geometry { AngleLimit, axis_along, unit_normal }
 import ./opposite_table { OppositeTable, verdict_suits_link }
 import ./reached { Reached }
@@ -73,16 +73,40 @@ pub fn grow_faces(
   limit: AngleLimit,
 ) -> List<List<Triangle>> {
   proved require links.is_graded(positions)
+  spec judge = Judge { positions, triangles: links.triangles, limit, bands: Bands.new(limit) }
+  claim every face in result { judge.is_real_face(numbers_of(face)) }
+  claim every t in 0..links.triangles.size {
+    if judge.is_real(t) {
+      any face in result { numbers_of(face).has(t) }
+    }
+  }
 
   bands = Bands.new(limit)
   verdicts = Verdicts.new(bands, links.kept_grade_bits())
   var faces = List<List<Triangle>>(), taken = Bits.new(links.triangle_count())
   var shortcuts: Shortcuts = Map()
   for clicked in u32(0)..u32(links.triangle_count()) {
+    invariant are_true_shortcuts(judge, shortcuts)
+    invariant every face in faces { judge.is_real_face(numbers_of(face)) }
+    invariant every t in u32(0)..clicked { taken.holds(t) or not judge.is_real(t) }
+    invariant every t: u32 {
+      if taken.holds(t) {
+        any face in faces { numbers_of(face).has(t) }
+      }
+    }
+
     if taken.has(clicked) { continue }
     click = Click { links, positions, limit, bands, verdicts, clicked }
     face = click.grow(edit shortcuts) else continue
-    for triangle in face { taken.add(u32(triangle)) }
+    spec before = taken
+    for i, triangle in face {
+      invariant every t: u32 {
+        taken.holds(t) == (before.holds(t) or numbers_of(face)[..i].has(t))
+      }
+
+      taken.add(u32(triangle))
+    }
+
     faces.push(face)
   }
 
@@ -91,6 +115,15 @@ pub fn grow_faces(
 
 // Returns none if the clicked triangle is a sliver.
 fn Click.grow(self, edit shortcuts: Shortcuts) -> List<Triangle>? {
+  proved require @are_shortcuts(shortcuts)
+  claim @are_shortcuts(shortcuts)
+  claim (result is not none) == @judge().is_real(@clicked)
+  claim if result is some(face) {
+    face.first() == Triangle(@clicked)
+      and face.all_distinct(triangle => triangle)
+      and @judge().is_real_face(numbers_of(face))
+  }
+
   if @normal(@facet_at(@clicked)) is none { return none }
 
   var reached = Reached.new(@links.triangle_count())
@@ -99,6 +132,7 @@ fn Click.grow(self, edit shortcuts: Shortcuts) -> List<Triangle>? {
   var search = Search { reached, face, shortcuts: replace(edit shortcuts, Map()) }
   search.spread(self)
   proof search_found_face(self, search)
+  proof smooth_face_keeps_out_slivers(@judge(), numbers_of(search.face))
   shortcuts = take search.shortcuts
   take search.face
 }

@@ -162,8 +162,18 @@ spec fn Click.are_touched(self, start: u32, stretches: [Stretch]) -> Bool {
 }
 
 spec fn Click.are_shortcuts(self, shortcuts: Shortcuts) -> Bool {
+  are_true_shortcuts(@judge(), shortcuts)
+}
+
+// This doesn't depend on what was clicked, so one click can take another's shortcuts.
+spec fn are_true_shortcuts(judge: Judge, shortcuts: Shortcuts) -> Bool {
   opaque
-  every (sliver, _), stretches in shortcuts { @are_touched(sliver, stretches) }
+  every (sliver, _), stretches in shortcuts {
+    every stretch in stretches {
+      judge.triangles.get(stretch.facet.triangle) == stretch.facet.vertices
+        and judge.touches(sliver, stretch.facet.triangle)
+    }
+  }
 }
 
 proof fn opposites_are_neighbors(click: Click, s: Int) {
