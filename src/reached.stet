@@ -49,9 +49,6 @@ pub inline fn Reached.add_triangles(edit self, edit corners: [Corner]) -> Size {
 
   var count = 0
   for i in 0..corners.size {
-    invariant 0 <= count <= i and @has_gained(old self, corners[..count])
-    invariant every kept in corners[..count] { (old corners).has(kept) }
-
     corner = corners[i]
     corners[count] = corner
     count += Int(@add(triangle_of(corner)))

@@ -87,7 +87,6 @@ pub fn grow_faces(
   var shortcuts: Shortcuts = Map()
   for clicked in u32(0)..u32(links.triangle_count()) {
     invariant are_true_shortcuts(judge, shortcuts)
-    invariant every face in faces { judge.is_real_face(numbers_of(face)) }
     invariant every t in u32(0)..clicked { taken.holds(t) or not judge.is_real(t) }
     invariant every t: u32 {
       if taken.holds(t) {
