@@ -6,7 +6,7 @@ None.
 ## Rules that must always hold
 1. From numbered vertices, every triangle comes back once, with the same vertices in the same winding direction. That includes slivers, and building moves no position.
 2. A face never spreads from one real triangle to another that it meets, directly or along slivers, at more than the chosen angle. A sliver's own edges are neither sharp nor smooth.
-3. A click selects the same whole face whichever of its triangles was clicked, however the part is turned.
+3. A click selects the same whole face whichever of its triangles was clicked. Turning the part doesn't change that face, except within README.md's limits on rounding, as at an edge of just the chosen angle, or a sliver that's rounded too wide.
 4. A mesh with an open edge is refused with that edge named, and a sound mesh is never refused.
 5. A triangle's neighbors really share its edges, and a ring goes once around its vertex, in order.
 6. The mesh takes roughly half the usual space. That's a corner table's 24 bytes a triangle, and 14 counts as roughly half.
@@ -39,8 +39,8 @@ None.
 - The limit of 2^30 triangles counts those that would be left out, so it's tested before merging.
 - A file that isn't binary counts as text, and its refusal has a line, unless it's empty or has a zero byte.
 - Lines count from 1, and end at LF, CR LF or CR. The line that's named has the first word that doesn't fit, or the last word if the text is cut short.
-- A solid's name is the rest of its line, but stops where a facet begins, so that a whole file may be on one line. That's at "facet normal", if three words and "outer" follow, or if the text could have been cut short in that facet. The name after "endsolid" needn't match.
+- A solid's name is the rest of its line, but stops where a facet begins, so that a whole file may be on one line. That's at "facet normal", if three words and "outer" follow, or if the text could have been cut short in that facet. It can't hold a zero byte, or "endloop endfacet". The name after "endsolid" needn't match.
 - A UTF-8 byte order mark is skipped at the start of a text. After a solid, one is skipped if only spaces come before it on its line, and the next word is "solid".
-- A stored normal is any three words, such as "-1.#IND00". A coordinate of "nan" or "inf" is readable, and refused as not finite.
+- A stored normal is any three words, such as "-1.#IND00". But on a name's line, a text that stops at a normal with the word "endsolid" in it counts as a whole, empty solid. A coordinate of "nan" or "inf" is readable, and refused as not finite.
 - After a move, slivers and sharpness go by the new positions. A click selects what it would on a mesh that was built with them, in the same order.
 - A move may flatten a triangle, turn it over or push it through another. A move to -0 keeps its sign, even in a part that was merged.

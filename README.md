@@ -46,7 +46,7 @@ fn main() {
 
 **Numbers.** Vertices keep your numbers, even if some aren't used. That costs 12 bytes for each gap, or 4 for each vertex in use if that's less, so an ordinary mesh with gaps everywhere takes 14 bytes a triangle. Triangles are reordered, so either draw `triangles()` and turn a click on the nth into `Triangle(n)`, or keep drawing your own list and use `find_triangle`. Passing a triangle, a ring's center or an angle that's out of range panics. `Degrees.of(x)` checks an angle that a user typed.
 
-**Sharpness** is the angle between two triangles' normals, from 0 to 180 degrees. An edge of exactly the chosen angle is crossed, with 1e-12 degrees allowed for rounding.
+**Sharpness** is the angle between two triangles' normals, from 0 to 180 degrees. An edge of exactly the chosen angle is crossed, with 1e-12 degrees allowed for rounding. But that's the angle between the F32 positions. An edge that's designed at just the chosen angle may go either way once it's rounded, so choose a little more.
 
 **Slivers** are what exporters close cracks with. A triangle is one if it has no area, or if both of these are true:
 - Its widest angle is over 179 degrees.
@@ -57,6 +57,7 @@ That covers the trace of width that a sliver gets when a part is turned and roun
 Positions can't tell rounding from design, so the rule has limits:
 - A hairline triangle that was designed may be left out of its face.
 - A triangle just too wide to be a sliver may still be tilted by rounding, and then cut a face or lead it round an edge. So may one with an edge under about a hundred F32 steps long, since rounding can take its widest angle below 179 degrees.
+- Text that keeps six digits or fewer can have slivers too wide for the rule, which cut a face or lead it round an edge.
 - Triangles along a crack are matched by their places on an axis. If their edges overlap by less than the crack is wide, or the slivers between them swing round by tens of degrees, whether they touch can depend on how the part is turned. It never depends on which was clicked.
 
 **Refusals.** A mesh may have any number of shells and handles, and up to 2^30 triangles. For `Mesh.new`, triangles have to share their vertex numbers. A `Problem` prints as a sentence, such as "the edge from vertex 1 to vertex 0 is open: it has a triangle on only one side".
@@ -96,6 +97,7 @@ fn main() {
 A text that stops between a facet's "facet normal" and its solid's "endsolid" is refused, however its lines are laid out. A name may be almost any words, so reading has limits:
 - An earlier cut can't be told from a name, or from a whole file. A line that stops at "endsolid a solid b facet" opens without the solid b.
 - A last line that could be such a cut is refused, even if it was meant as a name, as in "endsolid Solid facet normal 1".
+- A solid's name can't hold a zero byte, or "endloop endfacet".
 
 **Merging** takes five steps.
 1. Corners at equal positions are one vertex, and -0 equals 0.
@@ -147,6 +149,8 @@ pub fn Drag.step(edit self, edit mesh: Mesh, step: Vec3<F32>) {
 ```
 
 Don't add each step to the current positions. They're rounded every time, so a few dozen steps can widen a sliver until it cuts the face. For the same reason, keep one `Drag` for as long as the same face is being moved.
+
+A drag leaves behind a vertex that only a face's hairline triangles have, since those count as slivers and aren't selected.
 
 Each listed vertex takes exactly the position of its last move, even if no triangle uses it. Nothing is merged, split or left out, so triangles, neighbors, rings, the size of the links and a part's places stay as they were. Slivers and sharpness go by the new positions, so a later click may select a different face.
 

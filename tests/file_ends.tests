@@ -24,6 +24,9 @@ test "a line of two solids is refused if it stops anywhere among the second's fa
   for size in first_cut..text.size - " b".size {
     expect Part.from_stl(text[..size], 0.0) fails :unreadable(1)
   }
+
+  // An earlier cut can't be told from a name.
+  expect is_the_tetrahedron(Part.from_stl(text[..first_cut - 1], 0.0))
 }
 
 test "a last name that could begin another solid is still a name" {
@@ -85,6 +88,11 @@ test "a name with facet normal in it is kept wherever it can't be a cut" {
   name = each("a facet normal", "Solid facet normal 1 2 3 4", "Solid facet normal 1 2 3 out 5")
   expect is_the_tetrahedron(Part.from_stl(text_file(tetrahedron(), name), 0.0))
   expect Part.from_stl(text_file([], each("facet normal", name)), 0.0).mesh.triangle_count() == 0
+}
+
+test "a name can't hold a zero byte or the end of a facet" {
+  (name, line) = each(("a\u{0}b", none), ("endloop endfacet", some(1)))
+  expect unreadable_line(text_file(tetrahedron(), name)) == line
 }
 
 test "a binary file may have up to 49 bytes too many, and none too few" {
