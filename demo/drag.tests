@@ -1,7 +1,7 @@
 import random
 import vectors { vec3 }
-import ../tests/blocks { block }
-import ../tests/turning { Turn, any_turn }
+import ../support/blocks { block }
+import ../support/turning { Turn, any_turn }
 import ./shapes { Shape }
 
 const readme: Str = embed "../README.md"

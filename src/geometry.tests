@@ -1,6 +1,6 @@
 import random
 import vectors { vec3 }
-import ../tests/exact {
+import ../support/exact {
   awkward_triangle, borderline_triangle, degrees_between, exact_normal, exact_verdict,
 }
 

@@ -1,7 +1,6 @@
 import random
-import ../tests/damage { damage }
-import ../tests/plain_table { plain_opposites }
-import ../tests/surfaces { random_surface }
+import ../support/plain_table { plain_opposites }
+import ../support/surfaces { damage, random_surface }
 import ./corners { corner_at }
 
 const tetrahedron: List<[Vertex; 3]> = [[0, 2, 1], [0, 1, 3], [1, 2, 3], [2, 0, 3]]

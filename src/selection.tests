@@ -1,8 +1,8 @@
 import random
 import vectors { vec3 }
 import ../demo/shapes { flange }
-import ../tests/plain_table { PlainTable }
-import ../tests/surfaces { Surface }
+import ../support/plain_table { PlainTable }
+import ../support/surfaces { Surface }
 import ./geometry { Degrees }
 
 test "a rough part has the plain faces, however few bits are left for grades" (seed: u32) {

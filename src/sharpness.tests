@@ -1,7 +1,7 @@
 import math { pi }
 import random
 import vectors { vec3 }
-import ../tests/exact {
+import ../support/exact {
   any_direction, any_scale, awkward_triangle, borderline_triangle, exact_normal, exact_verdict,
 }
 import ./geometry { Degrees, unit_normal }

@@ -4,9 +4,9 @@ import random
 import vectors { vec3 }
 import walkmesh { Degrees, Mesh, Triangle }
 import ../demo/shapes { Shape, cylinder, flange }
-import ../tests/blocks { block, fanned_block }
-import ../tests/turning { Turn, any_turn }
-import ../tests/wedges { any_style, wedge }
+import ../support/blocks { block, fanned_block }
+import ../support/turning { Turn, any_turn }
+import ../support/wedges { any_style, wedge }
 
 fn main() {
   check_long_crack()

@@ -5,8 +5,8 @@ import random
 import vectors { vec3 }
 import walkmesh { Mesh, Move, Part, Triangle, Vertex }
 import ../demo/shapes { cylinder, revolve }
-import ../tests/balls { ball }
-import ../tests/stl_files { binary_file }
+import ../support/balls { ball }
+import ../support/stl_files { binary_file }
 
 fn main() {
   check_torus()

@@ -3,8 +3,8 @@
 import random { Rng }
 import vectors { Vec3, vec3 }
 import walkmesh { Gap, LooseTriangle, Part, Refusal, Triangle }
-import ../tests/balls { ball }
-import ../tests/stl_files { binary_file, text_file }
+import ../support/balls { ball }
+import ../support/stl_files { binary_file, text_file }
 
 // Each file takes a few seconds at most, or hours if the time is quadratic.
 const time_limit = 60s

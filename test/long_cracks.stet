@@ -4,9 +4,9 @@ import random { Rng }
 import vectors { vec3 }
 import walkmesh { Degrees, Mesh }
 import ../demo/shapes { Shape }
-import ../tests/blocks { fanned_block }
-import ../tests/turning { Turn, any_turn }
-import ../tests/wedges { any_style, wedge }
+import ../support/blocks { fanned_block }
+import ../support/turning { Turn, any_turn }
+import ../support/wedges { any_style, wedge }
 
 // A click here takes under half a second, or minutes if its time is quadratic.
 const time_limit = 10s

@@ -2,8 +2,8 @@ import random
 import vectors { Vec3 }
 import walkmesh { Mesh, Triangle }
 import ../demo/shapes { flange }
-import ./plain { in_order }
-import ./surfaces { Surface, random_surface }
+import ../support/plain { in_order }
+import ../support/surfaces { Surface, random_surface }
 
 fn walk_all(mesh: Mesh) -> List<[u32; 3]> {
   List.filled_by(mesh.triangle_count(), i => mesh.vertices(Triangle(u32(i))))

@@ -4,10 +4,10 @@ import random { Rng }
 import vectors { Vec3 }
 import walkmesh { Degrees, Mesh }
 import ../demo/shapes { Shape }
-import ./exact { any_direction }
-import ./plain { face_by_touch, has_area, has_same_slivers, in_order }
-import ./surfaces { Surface, random_surface, rotated }
-import ./turning { Turn, any_turn }
+import ../support/exact { any_direction }
+import ../support/plain { face_by_touch, has_area, has_same_slivers, in_order }
+import ../support/surfaces { Surface, random_surface, rotated }
+import ../support/turning { Turn, any_turn }
 
 // Puts a point of the unit cube on a grid that leaves room to divide its edges exactly.
 fn on_grid(position: Vec3<F32>) -> Vec3<F32> { position.map(x => (x * 16_384.0).floor() * 256.0) }

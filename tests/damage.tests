@@ -1,26 +1,7 @@
 import random { Rng }
 import walkmesh { Mesh, Problem }
-import ./plain { count_sides, in_order, is_open, is_pinched }
-import ./surfaces { Surface, random_surface }
-
-pub fn damage(edit surface: Surface, edit rng: Rng) {
-  index = rng.below(surface.triangles.size)
-  [a, b, c] = surface.triangles[index]
-  other = u32(rng.below(surface.positions.size + 1))
-  match rng.below(6) {
-    0 => _ = surface.triangles.remove(index)
-    1 => surface.triangles.push([a, b, c])
-    2 => surface.triangles[index] = [a, c, b]
-    3 => surface.triangles[index] = [a, b, other]
-    4 => {
-      (d, e) = (surface.add_vertex(edit rng), surface.add_vertex(edit rng))
-      surface.triangles.extend([[a, d, e], [e, d, a]])
-    }
-    else => for edit triangle in surface.triangles {
-      if triangle.find(a) is some(i) { triangle[i] = other }
-    }
-  }
-}
+import ../support/plain { count_sides, in_order, is_open, is_pinched }
+import ../support/surfaces { Surface, damage, random_surface }
 
 fn is_true_of(problem: Problem, surface: Surface) -> Bool {
   match problem {

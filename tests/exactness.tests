@@ -5,12 +5,11 @@ import vectors { vec3 }
 import walkmesh { Degrees, Mesh, Move, Triangle }
 import ../demo/shapes { Shape, cylinder, flange }
 import ../src/geometry { axis_weights, is_sliver }
-import ./damage { damage }
-import ./exact { any_direction }
-import ./plain_table { PlainTable }
-import ./slivers { cracked_cube }
-import ./surfaces { Surface, random_surface }
-import ./wedges { any_style, wedge }
+import ../support/cracked_cubes { cracked_cube }
+import ../support/exact { any_direction }
+import ../support/plain_table { PlainTable }
+import ../support/surfaces { Surface, damage, random_surface }
+import ../support/wedges { any_style, wedge }
 
 fn expect_plain_answers(surface: Surface, edit rng: Rng) {
   expect_answers_of(Mesh.new(surface.positions, surface.triangles), surface, edit rng)

@@ -3,10 +3,9 @@
 import random { Rng }
 import vectors { vec3 }
 import walkmesh { Part }
-import ./plain_merging { check_answer, random_triangles }
-import ./reading { unreadable_line }
-import ./stl_files { binary_file, text_file }
-import ./tetrahedra { is_the_tetrahedron, moved, tetrahedron }
+import ../support/plain_merging { check_answer, random_triangles }
+import ../support/stl_files { binary_file, text_file, unreadable_line }
+import ../support/tetrahedra { is_the_tetrahedron, moved, tetrahedron }
 
 const ctrl_z = "\u{1a}"
 const mark = "\u{feff}"

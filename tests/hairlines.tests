@@ -4,10 +4,10 @@ import math { tau }
 import vectors { Vec3, vec3 }
 import walkmesh { Mesh }
 import ../demo/shapes { Shape, revolve }
-import ./blocks { block }
-import ./plain { in_order }
-import ./selecting { face_of }
-import ./turning { Turn }
+import ../support/blocks { block }
+import ../support/clicks { face_of }
+import ../support/plain { in_order }
+import ../support/turning { Turn }
 
 // The top's corners, and the vertices that are added to it.
 const a: u32 = 0

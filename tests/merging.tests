@@ -1,6 +1,10 @@
+import random
 import vectors { Vec3, vec3 }
 import walkmesh { Gap, LooseEdge, LooseTriangle, Part, Refusal, Triangle }
-import ./tetrahedra { is_the_tetrahedron, moved, o, tetrahedron, tetrahedron_places, x, y, z }
+import ../support/plain_merging { check_answer, random_triangles }
+import ../support/tetrahedra {
+  is_the_tetrahedron, moved, o, tetrahedron, tetrahedron_places, x, y, z,
+}
 
 fn refusal(triangles: [LooseTriangle], gap: Gap = 0.0) -> Refusal {
   _ = Part.from_triangles(triangles, gap) catch refused { return refused }
@@ -140,4 +144,30 @@ test "a refusal prints as a sentence" {
   expect "{Refusal.not_finite(2)}" == "triangle 2 has a coordinate that isn't finite"
   expect "{Refusal.flat_shell(1, 3)}" == "triangles 1 and 3 lie back to back, and enclose nothing"
   expect "{Refusal.too_many_triangles}" == "a part can have at most 1,073,741,824 triangles"
+}
+
+test "merging follows the rules, and only refuses for a true reason" (seed: u32) {
+  (given, gap) = (random_triangles(seed), each(0.0, 0.125, 0.25, 0.5, 3.0))
+  check_answer(given, gap, () => Part.from_triangles(given, gap))
+}
+
+test "bodies that meet at any of their vertices follow the rules" (seed: u32) {
+  var rng = random.new(seed), given = List<LooseTriangle>()
+  for _ in 0..2 + rng.below(5) {
+    [a, b, c, d] = List.filled_by(4, _ => vec3(F32(rng.below(4)), F32(rng.below(4)), 0))
+      else panic("there are four")
+    given.extend([[a, c, b], [a, b, d], [b, c, d], [c, a, d]])
+  }
+
+  rng.shuffle(edit given)
+  check_answer(given, 0.0, () => Part.from_triangles(given, 0.0))
+}
+
+test "a part that's closed at a gap of 0 is the same at any gap" (seed: u32, gap: Gap) {
+  given = random_triangles(seed)
+  closed = Part.from_triangles(given, 0.0) catch _ { return }
+  part = Part.from_triangles(given, gap)
+  expect part.mesh.positions == closed.mesh.positions
+  expect part.mesh.triangles() == closed.mesh.triangles()
+  expect part.places == closed.places and part.left_out == closed.left_out
 }

@@ -1,8 +1,8 @@
 import vectors { Vec3, vec3 }
 import walkmesh { BadMove, Mesh, Move, Part, Triangle }
-import ./plain { in_order }
-import ./stl_files { binary_file }
-import ./tetrahedra { moved, tetrahedron }
+import ../support/plain { in_order }
+import ../support/stl_files { binary_file }
+import ../support/tetrahedra { moved, tetrahedron }
 
 const nan = F32.nan()
 const infinity = F32.infinity()

@@ -1,7 +1,7 @@
 import walkmesh { Part, Refusal }
-import ./plain_merging { check_answer, random_triangles }
-import ./stl_files { binary_file, text_file }
-import ./tetrahedra { is_the_tetrahedron, tetrahedron }
+import ../support/plain_merging { check_answer, random_triangles }
+import ../support/stl_files { binary_file, text_file, unreadable_line }
+import ../support/tetrahedra { is_the_tetrahedron, tetrahedron }
 
 test "a file of the right length is binary, whatever it begins with" {
   file = binary_file(tetrahedron(), each("solid part", "solid\nendsolid\n", ""))
@@ -45,11 +45,6 @@ fn with_line(number: Int, line: Str, take text: Text = text_file(tetrahedron()))
   var lines = text.lines()
   lines[number - 1] = line
   lines.join("\n")
-}
-
-pub fn unreadable_line(file: [u8]) -> Int? {
-  _ = Part.from_stl(file, 0.0) catch :unreadable(line) { return line }
-  panic("the file was accepted")
 }
 
 fn two_solids(name: Str) -> Text {

@@ -3,17 +3,9 @@ import sim
 import vectors { vec3 }
 import walkmesh { Degrees, Mesh }
 import ../demo/shapes { Shape, cylinder, revolve }
-import ./plain { in_order, plain_face }
-import ./surfaces { Surface, random_surface }
-
-// Clicks one of the triangles that a mesh was built from.
-pub fn face_of(shape: Shape, clicked: Int, max_angle: Degrees) -> List<[u32; 3]> {
-  mesh = Mesh.new(shape.positions, shape.triangles)
-  start = mesh.find_triangle(shape.triangles[clicked]) else panic("a triangle was lost")
-  face = mesh.select_face(start, max_angle)
-  expect face[0] == start
-  in_order(face.map(triangle => mesh.vertices(triangle)))
-}
+import ../support/clicks { face_of }
+import ../support/plain { in_order, plain_face }
+import ../support/surfaces { Surface, random_surface }
 
 test "a face is exactly what a plain search finds" (seed: u32) {
   surface = random_surface(seed)

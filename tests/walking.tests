@@ -1,7 +1,7 @@
 import random
 import walkmesh { Mesh, Triangle }
-import ./plain { canonical, in_order }
-import ./surfaces { random_surface, rotated }
+import ../support/plain { canonical, in_order }
+import ../support/surfaces { random_surface, rotated }
 
 test "each neighbor has the edge opposite its vertex, the other way round" (seed: u32) {
   surface = random_surface(seed)

@@ -83,3 +83,23 @@ pub fn Surface.flip(edit self, index: Int) {
     }
   }
 }
+
+// Spoils a surface in one of the ways that a mesh is refused for, though it may stay sound.
+pub fn damage(edit surface: Surface, edit rng: Rng) {
+  index = rng.below(surface.triangles.size)
+  [a, b, c] = surface.triangles[index]
+  other = u32(rng.below(surface.positions.size + 1))
+  match rng.below(6) {
+    0 => _ = surface.triangles.remove(index)
+    1 => surface.triangles.push([a, b, c])
+    2 => surface.triangles[index] = [a, c, b]
+    3 => surface.triangles[index] = [a, b, other]
+    4 => {
+      (d, e) = (surface.add_vertex(edit rng), surface.add_vertex(edit rng))
+      surface.triangles.extend([[a, d, e], [e, d, a]])
+    }
+    else => for edit triangle in surface.triangles {
+      if triangle.find(a) is some(i) { triangle[i] = other }
+    }
+  }
+}

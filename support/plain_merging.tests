@@ -3,10 +3,9 @@
 import random { Rng }
 import vectors { Vec3, vec3 }
 import walkmesh { Gap, LooseEdge, LooseTriangle, Part, Refusal }
-import ./damage { damage }
 import ./exact { exactly_within }
 import ./plain { canonical, count_sides, is_open }
-import ./surfaces { Surface, random_surface }
+import ./surfaces { Surface, damage, random_surface }
 
 // Follows rules 1 to 3. It keeps a triangle for every place, even one that's left out.
 fn plain_merge(given: [LooseTriangle], gap: Gap) -> Surface {
@@ -161,29 +160,3 @@ pub fn random_triangles(seed: u32) -> List<LooseTriangle> {
 }
 
 fn nudge(edit rng: Rng) -> F32 { F32(rng.below(3) - 1) / 8.0 }
-
-test "merging follows the rules, and only refuses for a true reason" (seed: u32) {
-  (given, gap) = (random_triangles(seed), each(0.0, 0.125, 0.25, 0.5, 3.0))
-  check_answer(given, gap, () => Part.from_triangles(given, gap))
-}
-
-test "bodies that meet at any of their vertices follow the rules" (seed: u32) {
-  var rng = random.new(seed), given = List<LooseTriangle>()
-  for _ in 0..2 + rng.below(5) {
-    [a, b, c, d] = List.filled_by(4, _ => vec3(F32(rng.below(4)), F32(rng.below(4)), 0))
-      else panic("there are four")
-    given.extend([[a, c, b], [a, b, d], [b, c, d], [c, a, d]])
-  }
-
-  rng.shuffle(edit given)
-  check_answer(given, 0.0, () => Part.from_triangles(given, 0.0))
-}
-
-test "a part that's closed at a gap of 0 is the same at any gap" (seed: u32, gap: Gap) {
-  given = random_triangles(seed)
-  closed = Part.from_triangles(given, 0.0) catch _ { return }
-  part = Part.from_triangles(given, gap)
-  expect part.mesh.positions == closed.mesh.positions
-  expect part.mesh.triangles() == closed.mesh.triangles()
-  expect part.places == closed.places and part.left_out == closed.left_out
-}
