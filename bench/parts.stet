@@ -56,12 +56,7 @@ pub fn plate(size: Size) -> Part {
     for y in bore.y..bore.y + bore.width { is_bored[y * size + bore.x..][..bore.width].fill(true) }
   }
 
-  var part = Part {
-    shape: Shape { positions: [], triangles: [] },
-    large_faces: [],
-    small_faces: [],
-  }
-
+  var part = Part { shape: Shape {}, large_faces: [], small_faces: [] }
   for height in [0.0, -20.0] {
     for y in 0..=size {
       for x in 0..=size {

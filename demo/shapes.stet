@@ -3,7 +3,8 @@
 import math { tau }
 import vectors { Vec3, vec3 }
 
-pub data Shape { positions: List<Vec3<F32>>, triangles: List<[u32; 3]> }
+// What a mesh is built from.
+pub data Shape { positions: List<Vec3<F32>> = [], triangles: List<[u32; 3]> = [] }
 
 // Spins a closed outline of (radius, height) points around the z axis. A point on the axis becomes
 // one vertex, with a fan of triangles around it. The triangles follow the outline's order.

@@ -2,7 +2,6 @@ import random
 import vectors { vec3 }
 import ../demo/shapes { flange }
 import ../support/plain_table { PlainTable }
-import ../support/surfaces { Surface }
 import ./geometry { Degrees }
 
 test "a rough part has the plain faces, however few bits are left for grades" (seed: u32) {
@@ -12,7 +11,7 @@ test "a rough part has the plain faces, however few bits are left for grades" (s
     position = position + vec3(rng.float(), rng.float(), rng.float()).scale(roughness).to_f32()
   }
 
-  plain = PlainTable.new(Surface { positions: shape.positions, triangles: shape.triangles })
+  plain = PlainTable.new(shape)
   links = OppositeTable.new(shape.positions, shape.triangles, rng.below(6))
   expect links.all_vertices() == plain.triangles
   for angle in [10.0 * roughness * rng.float(), 100.0 * rng.float()] {

@@ -1,8 +1,9 @@
 // Slow and obvious answers, from a plain list of triangles. Nothing here calls the package.
 
 import vectors { Vec3 }
+import ../demo/shapes { Shape }
 import ./exact { degrees_between, exact_normal, exact_verdict }
-import ./surfaces { Surface, rotated }
+import ./surfaces { rotated }
 
 // Starts a triangle at its lowest vertex, which keeps its winding.
 pub fn canonical(triangle: [u32; 3]) -> [u32; 3] {
@@ -15,7 +16,7 @@ pub fn in_order(triangles: [[u32; 3]]) -> List<[u32; 3]> {
 }
 
 // The surface can have no triangles without an area.
-pub fn plain_face(surface: Surface, clicked: [u32; 3], max_degrees: F64) -> List<[u32; 3]> {
+pub fn plain_face(surface: Shape, clicked: [u32; 3], max_degrees: F64) -> List<[u32; 3]> {
   var face: List<[u32; 3]> = [clicked], done = 0
   while done < face.size {
     inside = face[done]
@@ -36,8 +37,8 @@ pub fn plain_face(surface: Surface, clicked: [u32; 3], max_degrees: F64) -> List
 // 2^24, and edges mustn't overlap by chance. The normals are those of `placed`, which is the same
 // surface, and may have been turned.
 pub fn face_by_touch(
-  surface: Surface,
-  placed: Surface,
+  surface: Shape,
+  placed: Shape,
   clicked: [u32; 3],
   max_degrees: F64,
 ) -> List<[u32; 3]> {
@@ -58,20 +59,20 @@ pub fn face_by_touch(
   face
 }
 
-pub fn has_area(surface: Surface, triangle: [u32; 3]) -> Bool {
+pub fn has_area(surface: Shape, triangle: [u32; 3]) -> Bool {
   p = triangle.map(vertex => surface.positions[vertex])
   exact_normal(p[0], p[1], p[2]) is not none
 }
 
 // Says whether the slivers in `placed` are just the triangles that have no area in `surface`.
-pub fn has_same_slivers(surface: Surface, placed: Surface) -> Bool {
+pub fn has_same_slivers(surface: Shape, placed: Shape) -> Bool {
   surface.triangles.all(triangle => {
     p = triangle.map(vertex => placed.positions[vertex])
     exact_verdict(p[0], p[1], p[2]) == not has_area(surface, triangle)
   })
 }
 
-fn touch(surface: Surface, first: [u32; 3], second: [u32; 3]) -> Bool {
+fn touch(surface: Shape, first: [u32; 3], second: [u32; 3]) -> Bool {
   for i in 0..3 {
     for j in 0..3 {
       start = surface.positions[first[i]].to_f64()
@@ -89,22 +90,22 @@ fn touch(surface: Surface, first: [u32; 3], second: [u32; 3]) -> Bool {
   false
 }
 
-fn normal(surface: Surface, triangle: [u32; 3]) -> Vec3<F64> {
+fn normal(surface: Shape, triangle: [u32; 3]) -> Vec3<F64> {
   p = triangle.map(vertex => surface.positions[vertex])
   exact_normal(p[0], p[1], p[2]) else panic("the triangle has an area")
 }
 
 // Counts the triangles that wind from one vertex straight to another.
-pub fn count_sides(surface: Surface, from: u32, to: u32) -> Int {
+pub fn count_sides(surface: Shape, from: u32, to: u32) -> Int {
   surface.triangles.count(t => [0, 1, 2].any(i => t[i] == from and t[(i + 1) % 3] == to))
 }
 
-pub fn is_open(surface: Surface, from: u32, to: u32) -> Bool {
+pub fn is_open(surface: Shape, from: u32, to: u32) -> Bool {
   count_sides(surface, to, from) == 0 and count_sides(surface, from, to) == 1
 }
 
 // Says whether some of a vertex's triangles can't be reached from the others by its edges.
-pub fn is_pinched(surface: Surface, center: u32) -> Bool {
+pub fn is_pinched(surface: Shape, center: u32) -> Bool {
   var unreached = surface.triangles.filter(triangle => triangle.has(center))
   var fan = copy unreached[0][..]
   while unreached.find_where(t => t.any(vertex => vertex != center and fan.has(vertex)))

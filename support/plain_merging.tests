@@ -3,13 +3,14 @@
 import random { Rng }
 import vectors { Vec3, vec3 }
 import walkmesh { Gap, LooseEdge, LooseTriangle, Part, Refusal }
+import ../demo/shapes { Shape }
 import ./exact { exactly_within }
 import ./plain { canonical, count_sides, is_open }
-import ./surfaces { Surface, damage, random_surface }
+import ./surfaces { add_vertex, damage, random_surface }
 
 // Follows rules 1 to 3. It keeps a triangle for every place, even one that's left out.
-fn plain_merge(given: [LooseTriangle], gap: Gap) -> Surface {
-  var merged = Surface {}
+fn plain_merge(given: [LooseTriangle], gap: Gap) -> Shape {
+  var merged = Shape {}
   for corners in given {
     for at in corners { merged.positions.push_unique(at) }
     [a, b, c] = corners.map(at => u32(merged.positions.find(at) else panic("it was added")))
@@ -35,22 +36,22 @@ fn plain_merge(given: [LooseTriangle], gap: Gap) -> Surface {
 
 fn is_left_out(triangle: [u32; 3]) -> Bool { Set.of(triangle).size < 3 }
 
-fn remaining(merged: Surface) -> Surface {
-  Surface { ..merged, triangles: merged.triangles.filter(triangle => not is_left_out(triangle)) }
+fn remaining(merged: Shape) -> Shape {
+  Shape { ..merged, triangles: merged.triangles.filter(triangle => not is_left_out(triangle)) }
 }
 
-fn sides(surface: Surface) -> List<(u32, u32)> {
+fn sides(surface: Shape) -> List<(u32, u32)> {
   surface.triangles.flat_map(([a, b, c]) => [(a, b), (b, c), (c, a)])
 }
 
-fn open_vertices(surface: Surface) -> List<u32> {
+fn open_vertices(surface: Shape) -> List<u32> {
   open = sides(surface).filter(((from, to)) => is_open(surface, from, to))
   Set.of(open.flat_map(((from, to)) => [from, to])).keys().sorted()
 }
 
 // Follows rules 4 and 5.
-fn with_own_vertices(surface: Surface) -> Surface {
-  var fans = List<(u32, Int)>(), result = Surface {}
+fn with_own_vertices(surface: Shape) -> Shape {
+  var fans = List<(u32, Int)>(), result = Shape {}
   for index, triangle in surface.triangles {
     var numbered = triangle
     for edit vertex in numbered {
@@ -67,7 +68,7 @@ fn with_own_vertices(surface: Surface) -> Surface {
 }
 
 // Returns the first triangle that can be reached from this one by the edges at a vertex.
-fn first_of_fan(surface: Surface, start: Int, center: u32) -> Int {
+fn first_of_fan(surface: Shape, start: Int, center: u32) -> Int {
   var unreached = List.filled_by(surface.triangles.size, index => index)
   unreached.retain(index => surface.triangles[index].has(center))
   var rim = surface.triangles[start].filter(vertex => vertex != center), first = start
@@ -82,7 +83,7 @@ fn first_of_fan(surface: Surface, start: Int, center: u32) -> Int {
 }
 
 // Counts the triangles that wind along a named edge, and then those that wind against it.
-fn count_along(edge: LooseEdge, given: [LooseTriangle], merged: Surface) -> (Int, Int) {
+fn count_along(edge: LooseEdge, given: [LooseTriangle], merged: Shape) -> (Int, Int) {
   (corners, triangle) = (given[edge.place], merged.triangles[edge.place])
   expect not is_left_out(triangle)
   slot = corners.find(edge.from) else panic("the triangle has no such corner")
@@ -142,7 +143,7 @@ pub fn check_answer(given: [LooseTriangle], gap: Gap, answer: fn() -> Part fails
 pub fn random_triangles(seed: u32) -> List<LooseTriangle> {
   var rng = random.new(seed), surface = random_surface(seed)
   if rng.below(4) == 0 { damage(edit surface, edit rng) }
-  _ = surface.add_vertex(edit rng)
+  _ = add_vertex(edit surface, edit rng)
   steps = F32(4 << rng.below(5))
   positions = surface.positions.map(at => at.map(share => ((share - 0.5) * steps).round()))
   var triangles = surface.triangles.map(([a, b, c]) => [positions[a], positions[b], positions[c]])

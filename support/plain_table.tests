@@ -2,10 +2,11 @@
 // the package's exact answers, down to the numbers of the triangles and the order of a selection.
 
 import vectors { Vec3 }
+import ../demo/shapes { Shape }
 import ../src/corners { Edge }
 import ../src/geometry { AngleLimit, Degrees, axis_along, unit_normal }
 import ../src/problem { Problem }
-import ./surfaces { Surface, rotated }
+import ./surfaces { rotated }
 
 pub data PlainTable {
   positions: List<Vec3<F32>>,
@@ -15,7 +16,7 @@ pub data PlainTable {
 }
 
 // The triangles have to be well formed, and the positions finite.
-pub fn PlainTable.new(surface: Surface) -> PlainTable {
+pub fn PlainTable.new(surface: Shape) -> PlainTable {
   given = surface.triangles
   var triangles = List<[u32; 3]>(), anchors = List<Int?>(), paired = Set<Int>()
   for anchor in plain_anchors(given, plain_opposites(given), surface.positions.size) {

@@ -76,7 +76,7 @@ fn check_any_parts() {
 // Unit cubes, 2 apart on a grid.
 fn cubes(count: Size) -> Shape {
   cube = block([], [[0, 1, 2], [0, 2, 3]])
-  var all = Shape { positions: [], triangles: [] }
+  var all = Shape {}
   for i in 0..count {
     first = u32(all.positions.size)
     offset = vec3(F32(i % 100), F32(i / 100 % 100), F32(i / 10_000)).scale(2)

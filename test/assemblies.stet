@@ -15,7 +15,7 @@ fn main() {
 }
 
 fn check_assembly(size: Size, edit rng: Rng) {
-  var whole = Shape { positions: [], triangles: [] }, bodies = List<List<[u32; 3]>>()
+  var whole = Shape {}, bodies = List<List<[u32; 3]>>()
   while whole.triangles.size < size {
     body = any_body(min(size - whole.triangles.size, 10.pow(1 + rng.below(4))), edit rng)
     first = u32(whole.positions.size)

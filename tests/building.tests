@@ -1,9 +1,9 @@
 import random
 import vectors { Vec3 }
 import walkmesh { Mesh, Triangle }
-import ../demo/shapes { flange }
+import ../demo/shapes { Shape, flange }
 import ../support/plain { in_order }
-import ../support/surfaces { Surface, random_surface }
+import ../support/surfaces { add_vertex, random_surface, shuffled }
 
 fn walk_all(mesh: Mesh) -> List<[u32; 3]> {
   List.filled_by(mesh.triangle_count(), i => mesh.vertices(Triangle(u32(i))))
@@ -19,8 +19,8 @@ test "every triangle comes back with the same vertices and winding" (seed: u32) 
 
 test "vertices keep their numbers when some aren't used" (seed: u32, unused: u8) {
   var rng = random.new(seed), surface = random_surface(seed)
-  for _ in 0..unused { _ = surface.add_vertex(edit rng) }
-  surface = surface.shuffled(edit rng)
+  for _ in 0..unused { _ = add_vertex(edit surface, edit rng) }
+  surface = shuffled(surface, edit rng)
   mesh = Mesh.new(surface.positions, surface.triangles)
   expect in_order(walk_all(mesh)) == in_order(surface.triangles)
   expect mesh.triangles() == walk_all(mesh)

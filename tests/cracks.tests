@@ -6,7 +6,7 @@ import walkmesh { Degrees, Mesh }
 import ../demo/shapes { Shape }
 import ../support/exact { any_direction }
 import ../support/plain { face_by_touch, has_area, has_same_slivers, in_order }
-import ../support/surfaces { Surface, random_surface, rotated }
+import ../support/surfaces { flip, random_surface, rotated, shuffled, split }
 import ../support/turning { Turn, any_turn }
 
 // Puts a point of the unit cube on a grid that leaves room to divide its edges exactly.
@@ -14,27 +14,29 @@ fn on_grid(position: Vec3<F32>) -> Vec3<F32> { position.map(x => (x * 16_384.0).
 
 // Cuts a triangle in two at a point on its first edge's line, and closes the crack with a sliver.
 // Only a sliver may be cut beyond the edge's ends.
-fn Surface.crack(edit self, index: Int, edit rng: Rng) {
-  [a, b, c] = @triangles[index]
-  quarters = if has_area(self, [a, b, c]) { rng.below(5) } else { rng.below(7) - 1 }
-  (from, to) = (@positions[a].to_f64(), @positions[b].to_f64())
+fn crack(edit surface: Shape, index: Int, edit rng: Rng) {
+  [a, b, c] = surface.triangles[index]
+  quarters = if has_area(surface, [a, b, c]) { rng.below(5) } else { rng.below(7) - 1 }
+  (from, to) = (surface.positions[a].to_f64(), surface.positions[b].to_f64())
   point = from + (to - from).scale(F64(quarters) / 4.0)
   if point != point.map(x => x.floor()) or point.max_abs_component() > 8e6 { return }
 
-  cut = u32(@positions.size)
-  @positions.push(point.to_f32())
-  @triangles[index] = [a, cut, c]
-  @triangles.extend([[cut, b, c], [a, b, cut]])
+  cut = u32(surface.positions.size)
+  surface.positions.push(point.to_f32())
+  surface.triangles[index] = [a, cut, c]
+  surface.triangles.extend([[cut, b, c], [a, b, cut]])
 }
 
 // Says whether a triangle's first edge has some length, and slivers on both sides.
-fn Surface.is_among_slivers(self, index: Int) -> Bool {
-  [a, b, _] = @triangles[index]
-  @positions[a] != @positions[b]
-    and not @triangles.any(other => other.has(a) and other.has(b) and has_area(self, other))
+fn is_among_slivers(surface: Shape, index: Int) -> Bool {
+  [a, b, _] = surface.triangles[index]
+  surface.positions[a] != surface.positions[b]
+    and not surface.triangles.any(
+      other => other.has(a) and other.has(b) and has_area(surface, other)
+    )
 }
 
-fn cracked_surface(edit rng: Rng) -> Surface {
+fn cracked_surface(edit rng: Rng) -> Shape {
   // It needs a seed of its own, or a new vertex could repeat an old one's position.
   var surface = random_surface(u32(rng.below(1 << 32)))
   for edit position in surface.positions { position = on_grid(position) }
@@ -43,22 +45,22 @@ fn cracked_surface(edit rng: Rng) -> Surface {
     count = surface.triangles.size
     index = count - 1 - rng.below(if rng.below(4) == 0 { count } else { 4 })
     surface.triangles[index] = rotated(surface.triangles[index], rng.below(3))
-    if surface.is_among_slivers(index) and rng.below(2) == 0 {
-      surface.flip(index)
+    if is_among_slivers(surface, index) and rng.below(2) == 0 {
+      flip(edit surface, index)
     } else if has_area(surface, surface.triangles[index]) and rng.below(3) == 0 {
       // This raises a tent, so that the triangles along one crack face different ways.
-      surface.split(index, edit rng)
+      split(edit surface, index, edit rng)
       edit peak = surface.positions[surface.positions.size - 1]
       peak = on_grid(peak)
     } else {
-      surface.crack(index, edit rng)
+      crack(edit surface, index, edit rng)
     }
   }
 
-  surface.shuffled(edit rng)
+  shuffled(surface, edit rng)
 }
 
-fn expect_faces_by_touch(surface: Surface, placed: Surface, edit rng: Rng) {
+fn expect_faces_by_touch(surface: Shape, placed: Shape, edit rng: Rng) {
   mesh = Mesh.new(placed.positions, placed.triangles)
   for degrees in [0.0, 90.0 * rng.float(), 180.0 * rng.float()] {
     clicked = surface.triangles[rng.below(surface.triangles.size)]
@@ -79,8 +81,7 @@ test "the same triangles touch, however the surface is turned and moved" (seed: 
   loop {
     surface = cracked_surface(edit rng)
     turn = Turn { ..any_turn(edit rng), shift: any_direction(edit rng).scale(1e8 * rng.float()) }
-    shape = turn.apply(Shape { positions: surface.positions, triangles: surface.triangles })
-    placed = Surface { positions: shape.positions, triangles: shape.triangles }
+    placed = turn.apply(surface)
 
     // Rounding can make a wall of a very short sliver, and then the faces do change.
     if has_same_slivers(surface, placed) { return expect_faces_by_touch(surface, placed, edit rng) }

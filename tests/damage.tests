@@ -1,9 +1,10 @@
 import random { Rng }
 import walkmesh { Mesh, Problem }
+import ../demo/shapes { Shape }
 import ../support/plain { count_sides, in_order, is_open, is_pinched }
-import ../support/surfaces { Surface, damage, random_surface }
+import ../support/surfaces { damage, random_surface }
 
-fn is_true_of(problem: Problem, surface: Surface) -> Bool {
+fn is_true_of(problem: Problem, surface: Shape) -> Bool {
   match problem {
     :missing_vertex(index, vertex) =>
       surface.triangles[index].has(vertex) and vertex >= surface.positions.size

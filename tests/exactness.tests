@@ -8,14 +8,14 @@ import ../src/geometry { axis_weights, is_sliver }
 import ../support/cracked_cubes { cracked_cube }
 import ../support/exact { any_direction }
 import ../support/plain_table { PlainTable }
-import ../support/surfaces { Surface, damage, random_surface }
+import ../support/surfaces { add_vertex, damage, random_surface, shuffled }
 import ../support/wedges { any_style, wedge }
 
-fn expect_plain_answers(surface: Surface, edit rng: Rng) {
+fn expect_plain_answers(surface: Shape, edit rng: Rng) {
   expect_answers_of(Mesh.new(surface.positions, surface.triangles), surface, edit rng)
 }
 
-fn expect_answers_of(mesh: Mesh, surface: Surface, edit rng: Rng) {
+fn expect_answers_of(mesh: Mesh, surface: Shape, edit rng: Rng) {
   plain = PlainTable.new(surface)
   expect mesh.triangles() == plain.triangles
   for index, vertices in plain.triangles {
@@ -57,25 +57,21 @@ fn expect_faces_of_clicks(mesh: Mesh, max_angle: Degrees) {
 
 test "a mesh with no triangles has no faces" { expect Mesh.new([], []).faces(30.0).is_empty() }
 
-fn surface_of(shape: Shape) -> Surface {
-  Surface { positions: shape.positions, triangles: shape.triangles }
-}
-
 test "generated surfaces, some with vertices that aren't used" (seed: u32) {
   var rng = random.new(seed), surface = random_surface(seed)
-  for _ in 0..rng.below(2) * rng.below(100) { _ = surface.add_vertex(edit rng) }
-  expect_plain_answers(surface.shuffled(edit rng), edit rng)
+  for _ in 0..rng.below(2) * rng.below(100) { _ = add_vertex(edit surface, edit rng) }
+  expect_plain_answers(shuffled(surface, edit rng), edit rng)
 }
 
 test "cubes full of slivers" (seed: u32) {
   var rng = random.new(seed)
-  expect_plain_answers(surface_of(cracked_cube(edit rng).shape), edit rng)
+  expect_plain_answers(cracked_cube(edit rng).shape, edit rng)
 }
 
 test "wedges with long cracks" (seed: u32) {
   var rng = random.new(seed)
   shape = wedge(1 + rng.below(100), 1 + rng.below(100), any_style(edit rng), edit rng)
-  expect_plain_answers(surface_of(shape).shuffled(edit rng), edit rng)
+  expect_plain_answers(shuffled(shape, edit rng), edit rng)
 }
 
 test "surfaces crushed almost onto a line, whose slivers overlap and form loops" (seed: u32) {
@@ -91,7 +87,7 @@ test "surfaces crushed almost onto a line, whose slivers overlap and form loops"
 
 // Crushes a surface almost onto a line, with many vertices only a few F32 steps apart. The line
 // usually runs just where the choice of an axis changes.
-fn roughly_crushed(seed: u32, edit rng: Rng) -> Surface {
+fn roughly_crushed(seed: u32, edit rng: Rng) -> Shape {
   var surface = random_surface(seed)
   shares = vec3(0.0, 0.0, 0.0).map(_ => [1.0, -1.0, rng.float()][rng.below(3)])
   (along, start) = (shares.over(axis_weights), any_direction(edit rng).scale(100.0))
@@ -132,9 +128,9 @@ test "a face is the same from both sides of a crack whose axes disagree" {
 
 test "turned parts, in order and not" {
   var rng = random.new(1)
-  surface = surface_of(each(cylinder(3), cylinder(33), cylinder(400), flange(4, 30)))
+  surface = each(cylinder(3), cylinder(33), cylinder(400), flange(4, 30))
   expect_plain_answers(
-    if each(true, false) { surface } else { surface.shuffled(edit rng) },
+    if each(true, false) { surface } else { shuffled(surface, edit rng) },
     edit rng,
   )
 }
@@ -156,7 +152,7 @@ test "a damaged mesh is refused for the same reason" (seed: u32) {
 }
 
 // It goes a step of any size, or to a point of an edge or its end, which often makes a sliver.
-fn any_move(surface: Surface, edit rng: Rng) -> Move {
+fn any_move(surface: Shape, edit rng: Rng) -> Move {
   if rng.below(2) == 0 {
     vertex = u32(rng.below(surface.positions.size))
     step = any_direction(edit rng).scale((0.1).powi(rng.below(8))).to_f32()
@@ -173,12 +169,12 @@ test "after each step of a drag, a mesh answers as if it had been built that way
   var surface = match rng.below(4) {
     0 => random_surface(seed)
     1 => roughly_crushed(seed, edit rng)
-    2 => surface_of(cracked_cube(edit rng).shape)
-    else => surface_of(cylinder(3 + rng.below(40)))
+    2 => cracked_cube(edit rng).shape
+    else => cylinder(3 + rng.below(40))
   }
 
-  for _ in 0..rng.below(2) * rng.below(30) { _ = surface.add_vertex(edit rng) }
-  surface = surface.shuffled(edit rng)
+  for _ in 0..rng.below(2) * rng.below(30) { _ = add_vertex(edit surface, edit rng) }
+  surface = shuffled(surface, edit rng)
   var mesh = Mesh.new(surface.positions, surface.triangles)
   for _ in 0..3 {
     moves = List.filled_by(rng.below(8), _ => any_move(surface, edit rng))

@@ -5,13 +5,12 @@ import walkmesh { Degrees, Mesh }
 import ../demo/shapes { Shape, cylinder, revolve }
 import ../support/clicks { face_of }
 import ../support/plain { in_order, plain_face }
-import ../support/surfaces { Surface, random_surface }
+import ../support/surfaces { random_surface, shuffled }
 
 test "a face is exactly what a plain search finds" (seed: u32) {
   surface = random_surface(seed)
   max_angle = F64(Sim.below(181))
-  shape = Shape { positions: surface.positions, triangles: surface.triangles }
-  expect face_of(shape, 0, max_angle)
+  expect face_of(surface, 0, max_angle)
     == in_order(plain_face(surface, surface.triangles[0], max_angle))
 }
 
@@ -43,18 +42,17 @@ test "a needle that's too thin for plain arithmetic still has its own direction"
     vec3(1.0, 1.0, 1.0),
     vec3(-1.0, 2.0, 3.0),
   ]
-  surface = Surface {
+  surface = Shape {
     positions: positions.map(position => position.to_f32()),
     triangles: [[1, 2, 3], [2, 0, 3], [0, 2, 1], [0, 1, 3]],
   }
 
   var rng = random.new(each(0..6))
-  shuffled = surface.shuffled(edit rng)
-  shape = Shape { positions: shuffled.positions, triangles: shuffled.triangles }
+  shape = shuffled(surface, edit rng)
   for degrees in 0..180 by 7 {
     for clicked, triangle in shape.triangles {
       expect face_of(shape, clicked, Degrees(F64(degrees)))
-        == in_order(plain_face(shuffled, triangle, F64(degrees)))
+        == in_order(plain_face(shape, triangle, F64(degrees)))
     }
   }
 }

@@ -1,7 +1,7 @@
 import random
 import walkmesh { Mesh, Triangle }
 import ../support/plain { canonical, in_order }
-import ../support/surfaces { random_surface, rotated }
+import ../support/surfaces { add_vertex, random_surface, rotated }
 
 test "each neighbor has the edge opposite its vertex, the other way round" (seed: u32) {
   surface = random_surface(seed)
@@ -31,7 +31,7 @@ test "a ring has each of its vertex's triangles once, in winding order" (seed: u
 
 test "a vertex that isn't used has an empty ring" {
   var rng = random.new(1), surface = random_surface(1)
-  unused = surface.add_vertex(edit rng)
+  unused = add_vertex(edit surface, edit rng)
   mesh = Mesh.new(surface.positions, surface.triangles)
   expect mesh.ring(unused).count() == 0
 }
