@@ -1,8 +1,7 @@
 import random
 import vectors { vec3 }
-import ../support/blocks { block }
+import ../support/blocks { cracked_block, top_corners }
 import ../support/turning { Turn, any_turn }
-import ./shapes { Shape }
 
 const readme: Str = embed "../README.md"
 const source: Str = embed "drag.stet"
@@ -10,11 +9,6 @@ const source: Str = embed "drag.stet"
 test "README.md shows the code that's tested here" {
   code = source.cut_text("Triangle }\n").1 else panic("the imports have changed")
   expect readme.contains("{code}```")
-}
-
-// The top is ABC, AMD, MCD and the sliver ACM, where M is on the diagonal.
-fn cracked_block(along: F64) -> Shape {
-  block([vec3(along, along, 100.0)], [[0, 1, 2], [0, 8, 3], [8, 2, 3], [0, 2, 8]])
 }
 
 fn find(mesh: Mesh, vertices: [u32; 3]) -> Triangle {
@@ -55,8 +49,8 @@ test "any steps leave a part just as one move by the whole distance does" (seed:
 test "a step that's refused doesn't count toward the next" {
   cube = cracked_block(75.0)
   var mesh = Mesh.new(cube.positions, cube.triangles)
-  var drag = Drag.new(mesh, [find(mesh, [0, 1, 2])])
+  var drag = Drag.new(mesh, [find(mesh, cube.triangles[0])])
   expect drag.step(edit mesh, vec3(0, 0, F32.nan())) fails :not_finite(_)
   drag.step(edit mesh, vec3(0, 0, 1))
-  expect mesh.positions[1] == vec3(100, 0, 101)
+  expect mesh.positions[top_corners[1]] == vec3(100, 0, 101)
 }

@@ -1,33 +1,12 @@
 // Cubes that are full of triangles with no area.
 
 import random { Rng }
-import vectors { vec3 }
 import ../demo/shapes { Shape }
+import ./blocks { box }
 import ./surfaces { rotated }
 
 // A cube that records which of its six sides each triangle is on. A sliver is on none.
 pub data Cube { shape: Shape, sides: List<Int?> }
-
-fn Cube.new() -> Cube {
-  positions = List.filled_by(8, i => vec3(F32(i % 2), F32(i / 2 % 2), F32(i / 4)))
-  squares: List<[u32; 4]> = [
-    [0, 2, 3, 1],
-    [4, 5, 7, 6],
-    [0, 1, 5, 4],
-    [2, 6, 7, 3],
-    [0, 4, 6, 2],
-    [1, 3, 7, 5],
-  ]
-
-  var cube = Cube { shape: Shape { positions, triangles: [] }, sides: [] }
-  for side, square in squares {
-    [a, b, c, d] = square
-    cube.shape.triangles.extend([[a, b, c], [a, c, d]])
-    cube.sides.grow_by(2, side)
-  }
-
-  cube
-}
 
 // Cuts a triangle in two at a point on one of its edges, and closes the crack with a sliver. If the
 // point is at the edge's end, one of the two parts is a sliver too.
@@ -43,7 +22,7 @@ fn Cube.crack(edit self, index: Int, start: Int, at_end: Bool) {
 }
 
 pub fn cracked_cube(edit rng: Rng) -> Cube {
-  var cube = Cube.new()
+  var cube = Cube { shape: box(1), sides: List<Int?>.filled_by(12, triangle => triangle / 2) }
   for _ in 0..rng.below(24) {
     cube.crack(rng.below(cube.sides.size), rng.below(3), rng.below(2) == 0)
   }

@@ -4,7 +4,7 @@ import random
 import vectors { vec3 }
 import walkmesh { Degrees, Mesh, Triangle }
 import ../demo/shapes { Shape, cylinder, flange }
-import ../support/blocks { block, fanned_block }
+import ../support/blocks { box, fanned_block }
 import ../support/turning { Turn, any_turn }
 import ../support/wedges { any_style, wedge }
 
@@ -75,12 +75,12 @@ fn check_any_parts() {
 
 // Unit cubes, 2 apart on a grid.
 fn cubes(count: Size) -> Shape {
-  cube = block([], [[0, 1, 2], [0, 2, 3]])
+  cube = box(1)
   var all = Shape {}
   for i in 0..count {
     first = u32(all.positions.size)
     offset = vec3(F32(i % 100), F32(i / 100 % 100), F32(i / 10_000)).scale(2)
-    for at in cube.positions { all.positions.push(at.map(x => x / 100) + offset) }
+    for at in cube.positions { all.positions.push(at + offset) }
     for [a, b, c] in cube.triangles { all.triangles.push([first + a, first + b, first + c]) }
   }
 

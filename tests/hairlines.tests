@@ -4,34 +4,29 @@ import math { tau }
 import vectors { Vec3, vec3 }
 import walkmesh { Mesh }
 import ../demo/shapes { Shape, revolve }
-import ../support/blocks { block }
+import ../support/blocks { block, cracked_block, top_corners }
 import ../support/clicks { face_of }
 import ../support/plain { in_order }
 import ../support/turning { Turn }
 
 // The top's corners, and the vertices that are added to it.
-const a: u32 = 0
-const b: u32 = 1
-const c: u32 = 2
-const d: u32 = 3
+const a = top_corners[0]
+const b = top_corners[1]
+const c = top_corners[2]
+const d = top_corners[3]
 const m: u32 = 8
 const n: u32 = 9
 
 // The step between F32 numbers at 100.
 const step = 1.0 / 131_072.0
 
-// The last of the top's four triangles stands on its diagonal, and is this many steps high.
-fn raised_diagonal(along: F64, steps: F64) -> Shape {
-  block([vec3(along, along, 100.0 + steps * step)], [[a, b, c], [a, m, d], [m, c, d], [a, c, m]])
-}
-
 test "a sliver with a trace of width doesn't cut a flat side" {
-  cube = raised_diagonal(50.0, 2.0)
+  cube = cracked_block(50.0, 2.0 * step)
   expect face_of(cube, each(0..3), 30.0) == in_order(cube.triangles[..3])
 }
 
 test "a sliver is in no face even at 180 degrees, but is still in the mesh" {
-  cube = raised_diagonal(50.0, 2.0)
+  cube = cracked_block(50.0, 2.0 * step)
   expect face_of(cube, 0, 180.0) == in_order(cube.triangles[..3] + cube.triangles[4..])
   expect face_of(cube, 3, 180.0) == in_order([[a, c, m]])
 
@@ -54,13 +49,13 @@ test "a sliver on an edge doesn't lead round it" {
 
 test "a sliver is at most a millionth as wide as its largest coordinate" {
   (steps, selected) = each((13.0, 3), (14.0, 1))
-  cube = raised_diagonal(50.0, steps)
+  cube = cracked_block(50.0, steps * step)
   expect face_of(cube, 0, 30.0) == in_order(cube.triangles[..selected])
 }
 
 test "a sliver has an angle of over 179 degrees" {
   (along, selected) = each((1.0 / 1024.0, 3), (1.0 / 2048.0, 1), (0.0, 1))
-  cube = raised_diagonal(along, 2.0)
+  cube = cracked_block(along, 2.0 * step)
   expect face_of(cube, 0, 30.0) == in_order(cube.triangles[..selected])
 }
 

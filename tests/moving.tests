@@ -1,5 +1,7 @@
 import vectors { Vec3, vec3 }
 import walkmesh { BadMove, Mesh, Move, Part, Triangle }
+import ../demo/shapes { Shape }
+import ../support/blocks { box }
 import ../support/plain { in_order }
 import ../support/stl_files { binary_file }
 import ../support/tetrahedra { moved, tetrahedron }
@@ -8,12 +10,9 @@ const nan = F32.nan()
 const infinity = F32.infinity()
 
 // Vertices 4 to 7 are its top, and those that aren't used start at 8.
-fn box(unused: [Vec3<F32>] = []) -> Mesh {
-  corners = List.filled_by(8, i => vec3(F32(i % 2), F32(i / 2 % 2), F32(i / 4)).scale(10))
-  ends: List<[u32; 3]> = [[0, 2, 3], [0, 3, 1], [4, 5, 7], [4, 7, 6]]
-  front_and_back: List<[u32; 3]> = [[0, 1, 5], [0, 5, 4], [2, 6, 7], [2, 7, 3]]
-  sides: List<[u32; 3]> = [[0, 4, 6], [0, 6, 2], [1, 3, 7], [1, 7, 5]]
-  Mesh.new(corners + unused, ends + front_and_back + sides)
+fn box_mesh(unused: [Vec3<F32>] = []) -> Mesh {
+  Shape { positions, triangles } = box(10)
+  Mesh.new(positions + unused, triangles)
 }
 
 fn move(vertex: u32, x: F32, y: F32, z: F32) -> Move { Move { vertex, position: vec3(x, y, z) } }
@@ -35,18 +34,18 @@ fn expect_same_links(mesh: Mesh, before: Mesh) {
 }
 
 test "a box's top is dragged up, and is still the same face" {
-  var mesh = box()
+  var mesh = box_mesh()
   expect click(mesh, [4, 5, 7]) == [[4, 5, 7], [4, 7, 6]]
   moves = [move(4, 0, 0, 25), move(5, 10, 0, 25), move(6, 0, 10, 25), move(7, 10, 10, 25)]
   mesh.move_vertices(moves)
-  expect mesh.positions == box().positions[..4] + moves.map(each => each.position)
-  expect_same_links(mesh, box())
+  expect mesh.positions == box_mesh().positions[..4] + moves.map(each => each.position)
+  expect_same_links(mesh, box_mesh())
   expect click(mesh, [4, 5, 7]) == [[4, 5, 7], [4, 7, 6]]
 }
 
 test "a click stops at an edge that a move has bent, and crosses it once it's flat again" {
   // Vertex 5 isn't on the top's diagonal, and is in only one of the two triangles.
-  var mesh = box()
+  var mesh = box_mesh()
   clicked: [u32; 3] = each([4, 5, 7], [4, 7, 6])
   mesh.move_vertices([move(5, 10, 0, 25)])
   expect click(mesh, clicked) == [clicked]
@@ -55,7 +54,7 @@ test "a click stops at an edge that a move has bent, and crosses it once it's fl
 }
 
 test "a triangle that a move has flattened is a sliver, until it's moved back" {
-  var mesh = box()
+  var mesh = box_mesh()
   mesh.move_vertices([move(5, 5.000001, 5, 10)])
   expect click(mesh, [4, 5, 7]) == [[4, 5, 7]] and click(mesh, [4, 7, 6]) == [[4, 7, 6]]
   mesh.move_vertices([move(5, 10, 0, 10)])
@@ -63,35 +62,35 @@ test "a triangle that a move has flattened is a sliver, until it's moved back" {
 }
 
 test "an empty list changes nothing" {
-  var mesh = box()
+  var mesh = box_mesh()
   mesh.move_vertices([])
-  expect mesh.positions == box().positions
-  expect_same_links(mesh, box())
+  expect mesh.positions == box_mesh().positions
+  expect_same_links(mesh, box_mesh())
 }
 
 test "a vertex's last move wins" {
-  var mesh = box()
+  var mesh = box_mesh()
   mesh.move_vertices([move(7, 9, 9, 9), move(7, 10, 10, 12)])
-  expect mesh.positions[7] == vec3(10, 10, 12) and mesh.positions[..7] == box().positions[..7]
+  expect mesh.positions[7] == vec3(10, 10, 12) and mesh.positions[..7] == box_mesh().positions[..7]
 }
 
 test "a list is refused whole, for its first bad move" {
-  var mesh = box()
+  var mesh = box_mesh()
   (good, not_finite, missing) = (move(4, 0, 0, 25), move(5, 10, nan, 25), move(8, 0, 0, 0))
   expect mesh.move_vertices([good, not_finite, missing]) fails :not_finite(5)
-  expect mesh.positions == box().positions
+  expect mesh.positions == box_mesh().positions
   expect mesh.move_vertices([good, missing, not_finite]) fails :missing_vertex(8)
-  expect mesh.positions == box().positions
+  expect mesh.positions == box_mesh().positions
 }
 
 test "a bad move is refused even if a later one would replace it" {
-  var mesh = box()
+  var mesh = box_mesh()
   expect mesh.move_vertices([move(5, 10, nan, 25), move(5, 10, 0, 25)]) fails :not_finite(5)
-  expect mesh.positions == box().positions
+  expect mesh.positions == box_mesh().positions
 }
 
 test "a move that's bad both ways is refused for its vertex" {
-  var mesh = each(box(), Mesh.new([], []))
+  var mesh = each(box_mesh(), Mesh.new([], []))
   vertex = each(u32(8), u32.max_value())
   mesh.move_vertices([move(vertex, 0, 0, -infinity)]) catch bad {
     expect bad == :missing_vertex(vertex)
@@ -102,23 +101,23 @@ test "a move that's bad both ways is refused for its vertex" {
 }
 
 test "vertices that end up at one position aren't merged" {
-  var mesh = box()
+  var mesh = box_mesh()
   mesh.move_vertices([move(7, 0, 10, 10)])
   expect mesh.positions[7] == mesh.positions[6]
   expect mesh.positions.size == 8 and mesh.triangle_count() == 12
   expect mesh.ring(6).count() == 4 and mesh.ring(7).count() == 6
-  expect_same_links(mesh, box())
+  expect_same_links(mesh, box_mesh())
 }
 
 test "a vertex that isn't used may be moved, but only to a finite position" {
-  var mesh = box([vec3(each(F32(5), nan), 5, 5)])
+  var mesh = box_mesh([vec3(each(F32(5), nan), 5, 5)])
   expect mesh.move_vertices([move(8, infinity, 2, 3)]) fails :not_finite(8)
   mesh.move_vertices([move(8, 1, 2, 3)])
   expect mesh.positions[8] == vec3(1, 2, 3) and mesh.ring(8).count() == 0
 }
 
 test "a move to -0 keeps its sign" {
-  var mesh = box()
+  var mesh = box_mesh()
   mesh.move_vertices([move(0, -0.0, 0, 0)])
   expect mesh.positions[0].x.bits() == 1 << 31
 }
