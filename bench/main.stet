@@ -4,6 +4,7 @@
 import random
 import walkmesh { Degrees, Mesh, Triangle }
 import ../demo/shapes { cylinder }
+import ../support/meshes { find }
 import ./parts { Part, plate, shaft }
 
 fn main() -> u8 {
@@ -44,7 +45,7 @@ fn work_on(name: Str, take part: Part) -> Duration {
   for click in 0..50 {
     faces = if click % 12 == 6 { large_faces } else { small_faces }
     clicked_at = Clock.monotonic()
-    clicked = mesh.find_triangle(faces[rng.below(faces.size)]) else panic("a triangle was lost")
+    clicked = find(mesh, faces[rng.below(faces.size)])
     face = mesh.select_face(clicked, Degrees(1.0 + 44.0 * rng.float()))
     selected_at = Clock.monotonic()
     for triangle in face { digest = mix_triangle(digest, mesh.vertices(triangle)) }
@@ -98,13 +99,13 @@ fn can(segments: Size) -> Part {
 fn try_other_calls(name: Str, take part: Part) -> Duration {
   Console.print(name)
   mesh = Mesh.new(part.shape.positions, part.shape.triangles)
-  clicked = mesh.find_triangle(part.large_faces[0]) else panic("a triangle was lost")
+  clicked = find(mesh, part.large_faces[0])
   var total = time("select at 0 degrees", () => u64(mesh.select_face(clicked, 0.0).size))
   total += time("1M rings in order", () => walk_rings(mesh, i => i))
   total += time("find 1M triangles", () => {
     var digest: u64 = 0
     for vertices in part.shape.triangles[..1_000_000] {
-      digest = mix(digest, u32(mesh.find_triangle(vertices) else panic("a triangle was lost")))
+      digest = mix(digest, u32(find(mesh, vertices)))
     }
 
     digest

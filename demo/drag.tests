@@ -1,6 +1,7 @@
 import random
 import vectors { vec3 }
 import ../support/blocks { cracked_block, top_corners }
+import ../support/meshes { find }
 import ../support/turning { Turn, any_turn }
 
 const readme: Str = embed "../README.md"
@@ -9,10 +10,6 @@ const source: Str = embed "drag.stet"
 test "README.md shows the code that's tested here" {
   code = source.cut_text("Triangle }\n").1 else panic("the imports have changed")
   expect readme.contains("{code}```")
-}
-
-fn find(mesh: Mesh, vertices: [u32; 3]) -> Triangle {
-  mesh.find_triangle(vertices) else panic("a triangle was lost")
 }
 
 test "a face with a sliver stays whole through a hundred steps" {

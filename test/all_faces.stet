@@ -5,6 +5,7 @@ import vectors { vec3 }
 import walkmesh { Degrees, Mesh, Triangle }
 import ../demo/shapes { Shape, cylinder, flange }
 import ../support/blocks { box, fanned_block }
+import ../support/meshes { add_body, build, find }
 import ../support/turning { Turn, any_turn }
 import ../support/wedges { any_style, wedge }
 
@@ -25,7 +26,7 @@ fn check_long_crack() {
     ensure(faces[i] == mesh.select_face(faces[i][0], 0.1), "a click selects another face")
   }
 
-  large = mesh.find_triangle(cube.triangles[0]) else panic("a triangle was lost")
+  large = find(mesh, cube.triangles[0])
   ensure(faces.any(face => face.size == 57_872 and face.has(large)), "ABC has the wrong face")
 
   longer = build(Turn { x: 0.4, z: 0.7 }.apply(fanned_block(131_072)))
@@ -78,10 +79,8 @@ fn cubes(count: Size) -> Shape {
   cube = box(1)
   var all = Shape {}
   for i in 0..count {
-    first = u32(all.positions.size)
     offset = vec3(F32(i % 100), F32(i / 100 % 100), F32(i / 10_000)).scale(2)
-    for at in cube.positions { all.positions.push(at + offset) }
-    for [a, b, c] in cube.triangles { all.triangles.push([first + a, first + b, first + c]) }
+    add_body(edit all, Shape { ..cube, positions: cube.positions.map(at => at + offset) })
   }
 
   all
@@ -99,8 +98,6 @@ fn clicked_faces(mesh: Mesh, max_angle: Degrees) -> List<List<Triangle>> {
 
   faces
 }
-
-fn build(take shape: Shape) -> Mesh { Mesh.new(take shape.positions, shape.triangles) }
 
 fn time<T>(job: Str, limit: Duration, work: fn() -> T) -> T {
   start = Clock.monotonic()

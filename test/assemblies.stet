@@ -5,6 +5,7 @@ import random { Rng }
 import vectors { vec3 }
 import walkmesh { Mesh }
 import ../demo/shapes { Shape, cylinder, revolve }
+import ../support/meshes { add_body, find }
 
 fn main() {
   var rng = random.new(1)
@@ -18,18 +19,14 @@ fn check_assembly(size: Size, edit rng: Rng) {
   var whole = Shape {}, bodies = List<List<[u32; 3]>>()
   while whole.triangles.size < size {
     body = any_body(min(size - whole.triangles.size, 10.pow(1 + rng.below(4))), edit rng)
-    first = u32(whole.positions.size)
-    triangles = body.triangles.map(([a, b, c]) => [first + a, first + b, first + c])
-    whole.positions.extend(body.positions)
+    bodies.push(add_body(edit whole, body))
     whole.positions.grow_by(rng.below(2), vec3(F32.infinity(), 0, 0))
-    whole.triangles.extend(triangles)
-    bodies.push(triangles)
   }
 
   if rng.below(2) == 0 { rng.shuffle(edit whole.triangles) }
   mesh = Mesh.new(whole.positions, whole.triangles)
   for body in bodies {
-    found = body.map(given => mesh.find_triangle(given) else panic("a triangle was lost"))
+    found = body.map(given => find(mesh, given))
     face = mesh.select_face(found[rng.below(found.size)], 180.0)
     if face.sorted() != found.sorted() { panic("a click at 180 degrees didn't select its body") }
   }

@@ -6,6 +6,7 @@ import vectors { vec3 }
 import walkmesh { Mesh, Move, Part, Triangle, Vertex }
 import ../demo/shapes { cylinder, revolve }
 import ../support/balls { ball }
+import ../support/meshes { find }
 import ../support/stl_files { binary_file }
 
 fn main() {
@@ -64,7 +65,7 @@ fn check_huge_fans() {
   bottom = can.triangles[..segments]
   moves = bottom.flat_map(corners => corners.map(vertex => raised(mesh, vertex, -1.0)))
   time("each corner of a fan", 10s, () => mesh.move_vertices(moves))
-  clicked = mesh.find_triangle(bottom[0]) else panic("a triangle was lost")
+  clicked = find(mesh, bottom[0])
   ensure(mesh.select_face(clicked, 30.0).size == segments, "the bottom isn't one face")
 }
 

@@ -3,6 +3,7 @@
 
 import walkmesh { Mesh }
 import ../demo/shapes { revolve }
+import ../support/meshes { find }
 
 fn main() {
   // A tall can, with two triangles for each vertex of each circle.
@@ -15,7 +16,7 @@ fn main() {
   mesh = Mesh.new(can.positions, can.triangles)
   ensure(digest(mesh.triangles()) == digest(can.triangles), "a triangle changed")
   for (first, size) in [(0, segments), (segments, count - 2 * segments), (count - 1, segments)] {
-    clicked = mesh.find_triangle(can.triangles[first]) else panic("a triangle was lost")
+    clicked = find(mesh, can.triangles[first])
     ensure(mesh.select_face(clicked, 30.0).size == size, "the wrong face was selected")
   }
 }

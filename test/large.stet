@@ -4,6 +4,7 @@
 import walkmesh { Mesh, Problem, Triangle }
 import ../bench/parts { plate }
 import ../demo/shapes { Shape, cylinder, flange, revolve }
+import ../support/meshes { find }
 
 fn main() {
   band = 2 * 50 * 1500
@@ -82,7 +83,7 @@ fn check_part(shape: Shape, face_sizes: [Int]) {
 
   listed = mesh.triangles()
   found = shape.triangles.map(given => {
-    triangle = mesh.find_triangle(given) else panic("a triangle was lost")
+    triangle = find(mesh, given)
     [a, b, c] = given
     ensure([[a, b, c], [b, c, a], [c, a, b]].has(listed[Int(triangle)]), "a triangle changed")
     triangle

@@ -5,6 +5,7 @@ import vectors { vec3 }
 import walkmesh { Degrees, Mesh }
 import ../demo/shapes { Shape }
 import ../support/blocks { fanned_block }
+import ../support/meshes { find }
 import ../support/turning { Turn, any_turn }
 import ../support/wedges { any_style, wedge }
 
@@ -54,7 +55,7 @@ fn fanned_wedge() -> Shape {
 // Clicks the first triangle, and returns the size of its face.
 fn click(shape: Shape, max_angle: Degrees) -> Size {
   mesh = Mesh.new(shape.positions, shape.triangles)
-  clicked = mesh.find_triangle(shape.triangles[0]) else panic("a triangle was lost")
+  clicked = find(mesh, shape.triangles[0])
   start = Clock.monotonic()
   face = mesh.select_face(clicked, max_angle)
   elapsed = Clock.monotonic() - start

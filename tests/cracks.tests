@@ -4,6 +4,7 @@ import random { Rng }
 import vectors { Vec3 }
 import walkmesh { Degrees, Mesh }
 import ../demo/shapes { Shape }
+import ../support/clicks { face_at }
 import ../support/exact { any_direction }
 import ../support/plain { face_by_touch, has_area, has_same_slivers, in_order }
 import ../support/surfaces { flip, random_surface, rotated, shuffled, split }
@@ -64,9 +65,8 @@ fn expect_faces_by_touch(surface: Shape, placed: Shape, edit rng: Rng) {
   mesh = Mesh.new(placed.positions, placed.triangles)
   for degrees in [0.0, 90.0 * rng.float(), 180.0 * rng.float()] {
     clicked = surface.triangles[rng.below(surface.triangles.size)]
-    start = mesh.find_triangle(clicked) else panic("a triangle was lost")
-    face = mesh.select_face(start, Degrees(degrees)).map(triangle => mesh.vertices(triangle))
-    expect in_order(face) == in_order(face_by_touch(surface, placed, clicked, degrees))
+    expect face_at(mesh, clicked, Degrees(degrees))
+      == in_order(face_by_touch(surface, placed, clicked, degrees))
   }
 }
 

@@ -6,6 +6,7 @@ import walkmesh { Mesh }
 import ../demo/shapes { Shape, revolve }
 import ../support/blocks { block, cracked_block, top_corners }
 import ../support/clicks { face_of }
+import ../support/meshes { find }
 import ../support/plain { in_order }
 import ../support/turning { Turn }
 
@@ -33,8 +34,8 @@ test "a sliver is in no face even at 180 degrees, but is still in the mesh" {
   mesh = Mesh.new(cube.positions, cube.triangles)
   expect mesh.positions == cube.positions
   expect in_order(mesh.triangles()) == in_order(cube.triangles)
-  sliver = mesh.find_triangle([a, c, m]) else panic("the sliver was lost")
-  expect mesh.neighbors(mesh.find_triangle([a, b, c]) else panic("a triangle was lost")).has(sliver)
+  sliver = find(mesh, [a, c, m])
+  expect mesh.neighbors(find(mesh, [a, b, c])).has(sliver)
 }
 
 test "a sliver on an edge doesn't lead round it" {

@@ -2,6 +2,7 @@ import vectors { Vec3, vec3 }
 import walkmesh { BadMove, Mesh, Move, Part, Triangle }
 import ../demo/shapes { Shape }
 import ../support/blocks { box }
+import ../support/clicks { face_at }
 import ../support/plain { in_order }
 import ../support/stl_files { binary_file }
 import ../support/tetrahedra { moved, tetrahedron }
@@ -17,11 +18,6 @@ fn box_mesh(unused: [Vec3<F32>] = []) -> Mesh {
 
 fn move(vertex: u32, x: F32, y: F32, z: F32) -> Move { Move { vertex, position: vec3(x, y, z) } }
 
-fn click(mesh: Mesh, vertices: [u32; 3]) -> List<[u32; 3]> {
-  clicked = mesh.find_triangle(vertices) else panic("a triangle was lost")
-  in_order(mesh.select_face(clicked, 30.0).map(triangle => mesh.vertices(triangle)))
-}
-
 fn expect_same_links(mesh: Mesh, before: Mesh) {
   expect mesh.triangles() == before.triangles() and mesh.link_bytes() == before.link_bytes()
   for i in u32(0)..u32(before.triangle_count()) {
@@ -35,12 +31,12 @@ fn expect_same_links(mesh: Mesh, before: Mesh) {
 
 test "a box's top is dragged up, and is still the same face" {
   var mesh = box_mesh()
-  expect click(mesh, [4, 5, 7]) == [[4, 5, 7], [4, 7, 6]]
+  expect face_at(mesh, [4, 5, 7], 30.0) == [[4, 5, 7], [4, 7, 6]]
   moves = [move(4, 0, 0, 25), move(5, 10, 0, 25), move(6, 0, 10, 25), move(7, 10, 10, 25)]
   mesh.move_vertices(moves)
   expect mesh.positions == box_mesh().positions[..4] + moves.map(each => each.position)
   expect_same_links(mesh, box_mesh())
-  expect click(mesh, [4, 5, 7]) == [[4, 5, 7], [4, 7, 6]]
+  expect face_at(mesh, [4, 5, 7], 30.0) == [[4, 5, 7], [4, 7, 6]]
 }
 
 test "a click stops at an edge that a move has bent, and crosses it once it's flat again" {
@@ -48,17 +44,18 @@ test "a click stops at an edge that a move has bent, and crosses it once it's fl
   var mesh = box_mesh()
   clicked: [u32; 3] = each([4, 5, 7], [4, 7, 6])
   mesh.move_vertices([move(5, 10, 0, 25)])
-  expect click(mesh, clicked) == [clicked]
+  expect face_at(mesh, clicked, 30.0) == [clicked]
   mesh.move_vertices([move(5, 10, 0, 10)])
-  expect click(mesh, clicked) == [[4, 5, 7], [4, 7, 6]]
+  expect face_at(mesh, clicked, 30.0) == [[4, 5, 7], [4, 7, 6]]
 }
 
 test "a triangle that a move has flattened is a sliver, until it's moved back" {
   var mesh = box_mesh()
   mesh.move_vertices([move(5, 5.000001, 5, 10)])
-  expect click(mesh, [4, 5, 7]) == [[4, 5, 7]] and click(mesh, [4, 7, 6]) == [[4, 7, 6]]
+  expect face_at(mesh, [4, 5, 7], 30.0) == [[4, 5, 7]]
+    and face_at(mesh, [4, 7, 6], 30.0) == [[4, 7, 6]]
   mesh.move_vertices([move(5, 10, 0, 10)])
-  expect click(mesh, [4, 7, 6]) == [[4, 5, 7], [4, 7, 6]]
+  expect face_at(mesh, [4, 7, 6], 30.0) == [[4, 5, 7], [4, 7, 6]]
 }
 
 test "an empty list changes nothing" {
