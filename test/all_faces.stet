@@ -6,6 +6,7 @@ import walkmesh { Degrees, Mesh, Triangle }
 import ../demo/shapes { Shape, cylinder, flange }
 import ../support/blocks { box, fanned_block }
 import ../support/meshes { add_body, build, find }
+import ../support/scripts { ensure, least_time, time }
 import ../support/turning { Turn, any_turn }
 import ../support/wedges { any_style, wedge }
 
@@ -44,18 +45,12 @@ fn check_cubes() {
   ensure(huge < small * 4, "a small face takes far longer in a huge mesh")
 }
 
-// It's the best of many tries, since other scripts are running too.
 fn least_time_to_click(mesh: Mesh) -> Duration {
-  var least = 1h
-  for _ in 0..200 {
-    start = Clock.monotonic()
+  least_time(() => {
     var selected = 0
     for i in u32(0)..1000 { selected += mesh.select_face(Triangle(i), 30.0).size }
-    least = min(least, Clock.monotonic() - start)
     ensure(selected == 2000, "a side isn't a face")
-  }
-
-  least
+  })
 }
 
 // Once a part is turned, the smallest angles break it into faces of every size. Each of these takes
@@ -97,17 +92,4 @@ fn clicked_faces(mesh: Mesh, max_angle: Degrees) -> List<List<Triangle>> {
   }
 
   faces
-}
-
-fn time<T>(job: Str, limit: Duration, work: fn() -> T) -> T {
-  start = Clock.monotonic()
-  answer = work()
-  elapsed = Clock.monotonic() - start
-  Console.print("{job}: {elapsed.ms()} ms")
-  ensure(elapsed < limit, "{job} took over {limit}")
-  answer
-}
-
-fn ensure(holds: Bool, otherwise: Str) {
-  if not holds { panic("{otherwise}") }
 }

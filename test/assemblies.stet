@@ -6,6 +6,7 @@ import vectors { vec3 }
 import walkmesh { Mesh }
 import ../demo/shapes { Shape, cylinder, revolve }
 import ../support/meshes { add_body, find }
+import ../support/scripts { ensure }
 
 fn main() {
   var rng = random.new(1)
@@ -28,7 +29,7 @@ fn check_assembly(size: Size, edit rng: Rng) {
   for body in bodies {
     found = body.map(given => find(mesh, given))
     face = mesh.select_face(found[rng.below(found.size)], 180.0)
-    if face.sorted() != found.sorted() { panic("a click at 180 degrees didn't select its body") }
+    ensure(face.sorted() == found.sorted(), "a click at 180 degrees didn't select its body")
   }
 }
 

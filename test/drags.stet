@@ -7,6 +7,7 @@ import walkmesh { Mesh, Move, Part, Triangle, Vertex }
 import ../demo/shapes { cylinder, revolve }
 import ../support/balls { ball }
 import ../support/meshes { find }
+import ../support/scripts { ensure, time }
 import ../support/stl_files { binary_file }
 
 fn main() {
@@ -71,16 +72,4 @@ fn check_huge_fans() {
 
 fn raised(mesh: Mesh, vertex: Vertex, height: F32) -> Move {
   Move { vertex, position: mesh.positions[vertex] + vec3(0, 0, height) }
-}
-
-fn time<E>(job: Str, limit: Duration, work: fn() fails E) fails E {
-  start = Clock.monotonic()
-  work()
-  elapsed = Clock.monotonic() - start
-  Console.print("{job}: {elapsed.ms()} ms")
-  ensure(elapsed < limit, "{job} took over {limit}")
-}
-
-fn ensure(holds: Bool, otherwise: Str) {
-  if not holds { panic("{otherwise}") }
 }

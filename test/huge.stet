@@ -4,6 +4,7 @@
 import walkmesh { Mesh }
 import ../demo/shapes { revolve }
 import ../support/meshes { find }
+import ../support/scripts { ensure }
 
 fn main() {
   // A tall can, with two triangles for each vertex of each circle.
@@ -31,8 +32,4 @@ fn digest(triangles: [[u32; 3]]) -> u64 {
 fn mix(from: u32, to: u32) -> u64 {
   spread = ((u64(from) << 32) | u64(to)) *% 0x9e37_79b9_7f4a_7c15
   (spread ^ (spread >> 29)) *% 0xbf58_476d_1ce4_e5b9
-}
-
-fn ensure(holds: Bool, otherwise: Str) {
-  if not holds { panic("{otherwise}") }
 }

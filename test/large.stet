@@ -5,6 +5,7 @@ import walkmesh { Mesh, Problem, Triangle }
 import ../bench/parts { plate }
 import ../demo/shapes { Shape, cylinder, flange, revolve }
 import ../support/meshes { find }
+import ../support/scripts { ensure }
 
 fn main() {
   band = 2 * 50 * 1500
@@ -105,8 +106,4 @@ fn check_part(shape: Shape, face_sizes: [Int]) {
   }
 
   panic("a mesh with a hole was accepted")
-}
-
-fn ensure(holds: Bool, otherwise: Str) {
-  if not holds { panic("{otherwise}") }
 }

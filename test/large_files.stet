@@ -4,6 +4,7 @@ import random { Rng }
 import vectors { Vec3, vec3 }
 import walkmesh { Gap, LooseTriangle, Part, Refusal, Triangle }
 import ../support/balls { ball }
+import ../support/scripts { ensure, time }
 import ../support/stl_files { binary_file, text_file }
 
 // Each file takes a few seconds at most, or hours if the time is quadratic.
@@ -96,26 +97,10 @@ fn check_shared_vertex() {
 }
 
 fn open(file: [u8], gap: Gap) -> Part {
-  start = Clock.monotonic()
-  part = Part.from_stl(file, gap) catch refused {
-    ensure_quick(start)
-    fail refused
-  }
-
-  ensure_quick(start)
-  part
+  time("a file of {file.size} bytes", time_limit, () => Part.from_stl(file, gap))
 }
 
 fn refusal(file: [u8], gap: Gap) -> Refusal {
   _ = open(file, gap) catch refused { return refused }
   panic("a bad file was accepted")
-}
-
-fn ensure_quick(start: MonotonicTime) {
-  elapsed = Clock.monotonic() - start
-  ensure(elapsed < time_limit, "a file took {elapsed}")
-}
-
-fn ensure(holds: Bool, otherwise: Str) {
-  if not holds { panic("{otherwise}") }
 }

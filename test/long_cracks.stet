@@ -6,6 +6,7 @@ import walkmesh { Degrees, Mesh }
 import ../demo/shapes { Shape }
 import ../support/blocks { fanned_block }
 import ../support/meshes { find }
+import ../support/scripts { ensure, time }
 import ../support/turning { Turn, any_turn }
 import ../support/wedges { any_style, wedge }
 
@@ -56,13 +57,6 @@ fn fanned_wedge() -> Shape {
 fn click(shape: Shape, max_angle: Degrees) -> Size {
   mesh = Mesh.new(shape.positions, shape.triangles)
   clicked = find(mesh, shape.triangles[0])
-  start = Clock.monotonic()
-  face = mesh.select_face(clicked, max_angle)
-  elapsed = Clock.monotonic() - start
-  ensure(elapsed < time_limit, "a click on {shape.triangles.size} triangles took {elapsed}")
-  face.size
-}
-
-fn ensure(holds: Bool, otherwise: Str) {
-  if not holds { panic("{otherwise}") }
+  job = "a click on {shape.triangles.size} triangles"
+  time(job, time_limit, () => mesh.select_face(clicked, max_angle)).size
 }
