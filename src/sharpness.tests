@@ -1,9 +1,10 @@
 import math { pi }
 import random
 import vectors { vec3 }
-import ../support/exact {
-  any_direction, any_scale, awkward_triangle, borderline_triangle, exact_normal, exact_verdict,
+import ../support/random_geometry {
+  any_direction, any_scale, awkward_triangle, borderline_triangle,
 }
+import ../support/whole_geometry { exact_normal, exact_verdict }
 import ./geometry { Degrees, unit_normal }
 
 // Each normal may use up half of the error that a distance is allowed.

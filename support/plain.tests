@@ -2,8 +2,8 @@
 
 import vectors { Vec3 }
 import ../demo/shapes { Shape }
-import ./exact { degrees_between, exact_normal, exact_verdict }
 import ./surfaces { rotated }
+import ./whole_geometry { degrees_between, exact_normal, exact_verdict }
 
 // Starts a triangle at its lowest vertex, which keeps its winding.
 pub fn canonical(triangle: [u32; 3]) -> [u32; 3] {

@@ -4,9 +4,9 @@ import random { Rng }
 import vectors { Vec3, vec3 }
 import walkmesh { Gap, LooseEdge, LooseTriangle, Part, Refusal }
 import ../demo/shapes { Shape }
-import ./exact { exactly_within }
 import ./plain { canonical, count_sides, is_open }
 import ./surfaces { add_vertex, damage, random_surface }
+import ./whole_geometry { exactly_within }
 
 // Follows rules 1 to 3. It keeps a triangle for every place, even one that's left out.
 fn plain_merge(given: [LooseTriangle], gap: Gap) -> Shape {

@@ -6,8 +6,8 @@ import walkmesh { Degrees, Mesh, Move, Triangle }
 import ../demo/shapes { Shape, cylinder, flange }
 import ../src/geometry { axis_weights, is_sliver }
 import ../support/cracked_cubes { cracked_cube }
-import ../support/exact { any_direction }
 import ../support/plain_table { PlainTable }
+import ../support/random_geometry { any_direction }
 import ../support/surfaces { add_vertex, damage, random_surface, shuffled }
 import ../support/wedges { any_style, wedge }
 

@@ -5,8 +5,8 @@ import vectors { Vec3 }
 import walkmesh { Degrees, Mesh }
 import ../demo/shapes { Shape }
 import ../support/clicks { face_at }
-import ../support/exact { any_direction }
 import ../support/plain { face_by_touch, has_area, has_same_slivers, in_order }
+import ../support/random_geometry { any_direction }
 import ../support/surfaces { flip, random_surface, rotated, shuffled, split }
 import ../support/turning { Turn, any_turn }
 
