@@ -14,6 +14,15 @@ fn second_body() -> Text { text_file(moved(tetrahedron(), vec3(20, 0, 0)), "b") 
 
 fn on_one_line(text: Str) -> Text { text.words().list().join(" ") }
 
+test "text that's cut short is unreadable at its last word" {
+  text = text_file(tetrahedron())
+  expect Part.from_stl(text.replace("endsolid part\n", ""), 0.0) fails :unreadable(29)
+  expect Part.from_stl(" \n", 0.0) fails :unreadable(1)
+  for size in 1..text.size - " part\n".size {
+    expect unreadable_line(text[..size]) == text[..size].trim().lines().size
+  }
+}
+
 test "a line of two solids is refused if it stops anywhere among the second's facets" {
   text = on_one_line(text_file(tetrahedron(), "a") + second_body())
   expect Part.from_stl(text, 0.0).mesh.triangle_count() == 8
@@ -89,18 +98,22 @@ test "a name with facet normal in it is kept wherever it can't be a cut" {
   expect Part.from_stl(text_file([], each("facet normal", name)), 0.0).mesh.triangle_count() == 0
 }
 
-test "a name can't hold a zero byte or the end of a facet" {
-  (name, line) = each(("a\u{0}b", none), ("endloop endfacet", some(1)))
-  expect unreadable_line(text_file(tetrahedron(), name)) == line
-}
-
 test "a binary file may have up to 49 bytes too many, and none too few" {
-  file = binary_file(tetrahedron())
+  file = binary_file(tetrahedron(), each("solid part", "solid a endsolid a", "solid\nendsolid"))
   expect file.size == 284
   expect is_the_tetrahedron(Part.from_stl(file + ['\n'], 0.0))
   expect is_the_tetrahedron(Part.from_stl(file + List.filled(49, u8(0)), 0.0))
   expect Part.from_stl(file + List.filled(50, u8(0)), 0.0) fails :unreadable(none)
-  expect Part.from_stl(file[..283], 0.0) fails :unreadable(none)
+  expect Part.from_stl(file[..each(0, 83, 84, 234, 283)], 0.0) fails :unreadable(none)
+
+  var miscounted = copy file
+  miscounted.store_le32(80, each(3, 4_000_000_000, 4 + (1 << 31)))
+  expect Part.from_stl(miscounted, 0.0) fails :unreadable(none)
+}
+
+test "nothing but a solid may follow one" {
+  text = text_file(tetrahedron()) + each("end", "endsolid", "facet normal 0 0 0", "solid")
+  expect Part.from_stl(text, 0.0) fails :unreadable(31)
 }
 
 test "a Ctrl-Z is skipped only if it's the last byte" {

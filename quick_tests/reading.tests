@@ -1,3 +1,5 @@
+// The forms that a whole file may take, and wrong words in one. file_ends.tests has the rest.
+
 import walkmesh { Part, Refusal }
 import ../support/plain_merging { check_answer, random_triangles }
 import ../support/stl_files { binary_file, text_file, unreadable_line }
@@ -17,16 +19,6 @@ test "a binary file's normals and spare bytes are ignored" {
   }
 
   expect is_the_tetrahedron(Part.from_stl(file, 0.0))
-}
-
-test "a binary file of the wrong length is unreadable, with no line" {
-  file = binary_file(tetrahedron(), each("solid part", "solid a endsolid a", "solid\nendsolid"))
-  expect Part.from_stl(file[..each(0, 83, 84, 234, 283)], 0.0) fails :unreadable(none)
-  expect Part.from_stl(file + [0; 50], 0.0) fails :unreadable(none)
-
-  var miscounted = copy file
-  miscounted.store_le32(80, each(3, 4_000_000_000, 4 + (1 << 31)))
-  expect Part.from_stl(miscounted, 0.0) fails :unreadable(none)
 }
 
 test "a binary file may have no triangles" {
@@ -70,6 +62,11 @@ test "a name may be anything, even keywords" {
   expect is_the_tetrahedron(Part.from_stl(two_solids(name), 0.0))
 }
 
+test "a name can't hold a zero byte or the end of a facet" {
+  (name, line) = each(("a\u{0}b", none), ("endloop endfacet", some(1)))
+  expect unreadable_line(text_file(tetrahedron(), name)) == line
+}
+
 test "a solid may be empty" {
   text = each("solid\nendsolid", "solid a endsolid a", "solid a\nendsolid b solid c\nendsolid")
   expect Part.from_stl(text, 0.0).mesh.triangle_count() == 0
@@ -104,20 +101,6 @@ test "text is unreadable at the line of its first wrong word" {
   )
   text = with_line(number, line)
   expect unreadable_line(text.replace("\n", each("\n", "\r\n", "\r"))) == number
-}
-
-test "nothing but a solid may follow one" {
-  text = text_file(tetrahedron()) + each("end", "endsolid", "facet normal 0 0 0", "solid")
-  expect Part.from_stl(text, 0.0) fails :unreadable(31)
-}
-
-test "text that's cut short is unreadable at its last word" {
-  text = text_file(tetrahedron())
-  expect Part.from_stl(text.replace("endsolid part\n", ""), 0.0) fails :unreadable(29)
-  expect Part.from_stl(" \n", 0.0) fails :unreadable(1)
-  for size in 1..text.size - " part\n".size {
-    expect unreadable_line(text[..size]) == text[..size].trim().lines().size
-  }
 }
 
 test "a damaged facet on a name's line isn't taken for the name" {
