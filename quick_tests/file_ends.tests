@@ -92,6 +92,13 @@ test "a cut is refused even where the solids were joined with no space between" 
   }
 }
 
+test "a solid whose keyword has run into a name is refused at its first facet" {
+  joined = text_file(tetrahedron(), "a").trim() + "solid b facet\nnormal 0"
+  expect unreadable_line(joined) == 30
+  expect unreadable_line(joined.replace("asolid", "a solid")) == 31
+  expect unreadable_line(text_file([], "a").trim() + on_one_line(second_body())) == 2
+}
+
 test "a name with facet normal in it is kept wherever it can't be a cut" {
   name = each("a facet normal", "Solid facet normal 1 2 3 4", "Solid facet normal 1 2 3 out 5")
   expect is_the_tetrahedron(Part.from_stl(text_file(tetrahedron(), name), 0.0))
@@ -125,6 +132,17 @@ test "a Ctrl-Z is skipped only if it's the last byte" {
 test "texts with byte order marks may be joined" {
   text = mark + text_file(tetrahedron(), "a") + mark + second_body()
   expect Part.from_stl(text, 0.0).mesh.triangle_count() == 8
+}
+
+test "spaces may come before a later solid's byte order mark on its line, but no words" {
+  text = text_file(tetrahedron(), "a") + "  " + mark + second_body()
+  expect Part.from_stl(text, 0.0).mesh.triangle_count() == 8
+  expect Part.from_stl(text.replace("\n", " "), 0.0) fails :unreadable(1)
+}
+
+test "the first solid's byte order mark has to be the text's first bytes" {
+  expect unreadable_line(each(" ", mark) + mark + second_body()) == 1
+  expect unreadable_line(mark + "\n\nhello") == 3
 }
 
 test "a byte order mark is only skipped before a solid" {

@@ -21,6 +21,18 @@ test "corners at equal positions are one vertex, and -0 equals 0" {
   expect is_the_tetrahedron(Part.from_triangles(triangles, each(0.0, 1000.0)))
 }
 
+test "a merged position has 0 where -0 was given, and a refusal has the -0" {
+  var triangles = tetrahedron()
+  for edit corners in triangles {
+    if corners.find(o) is some(slot) { corners[slot].x = -0.0 }
+  }
+
+  expect Part.from_triangles(triangles, 0.0).mesh.positions[0].x.bits() == 0
+  expect refusal(triangles[..1]) is :open_edge(edge)
+    and (edge.from, edge.to) == (o, y)
+    and edge.from.x.bits() == 1 << 31
+}
+
 test "a triangle with one vertex twice is left out, and still has a place" {
   middle: Vec3<F32> = vec3(5, 5, 5)
   var triangles = tetrahedron()
@@ -90,6 +102,13 @@ test "a seam is closed by a gap as wide as it is, and by no less" {
     (3, z, y),
   ])
   expect is_the_tetrahedron(Part.from_triangles(triangles, 0.25))
+}
+
+test "the F32 nearest to 0.1 is more than a gap of 0.1 from 0" {
+  var triangles = tetrahedron()
+  triangles[3][1] = vec3(0.1, 0, 0)
+  expect refusal(triangles, 0.1) is :open_edge(_)
+  expect is_the_tetrahedron(Part.from_triangles(triangles, 0.1000001))
 }
 
 test "a vertex that has moved can't be joined" {

@@ -3,6 +3,7 @@ import walkmesh { BadMove, Mesh, Move, Part, Triangle }
 import ../demo/shapes { Shape }
 import ../support/blocks { box }
 import ../support/clicks { face_at }
+import ../support/meshes { find }
 import ../support/plain { in_order }
 import ../support/stl_files { binary_file }
 import ../support/tetrahedra { moved, tetrahedron }
@@ -47,6 +48,20 @@ test "a click stops at an edge that a move has bent, and crosses it once it's fl
   expect face_at(mesh, clicked, 30.0) == [clicked]
   mesh.move_vertices([move(5, 10, 0, 10)])
   expect face_at(mesh, clicked, 30.0) == [[4, 5, 7], [4, 7, 6]]
+}
+
+test "a box has six faces, and seven while a corner is raised" {
+  var mesh = box_mesh()
+  before = mesh.faces(30.0)
+  expect before.map(face => face.size) == [2; 6]
+
+  mesh.move_vertices([move(5, 10, 0, 25)])
+  raised = mesh.faces(30.0)
+  expect raised.size == 7
+  expect raised.has([find(mesh, [4, 5, 7])]) and raised.has([find(mesh, [4, 7, 6])])
+
+  mesh.move_vertices([move(5, 10, 0, 10)])
+  expect mesh.faces(30.0) == before
 }
 
 test "a triangle that a move has flattened is a sliver, until it's moved back" {

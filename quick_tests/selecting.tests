@@ -3,7 +3,9 @@ import sim
 import vectors { vec3 }
 import walkmesh { Degrees, Mesh }
 import ../demo/shapes { Shape, cylinder, revolve }
+import ../support/blocks { box }
 import ../support/clicks { face_of }
+import ../support/meshes { add_body, build }
 import ../support/plain { in_order, plain_face }
 import ../support/surfaces { random_surface, shuffled }
 
@@ -31,6 +33,29 @@ test "an edge of exactly the chosen angle is crossed" {
 test "a valley stops a face as a ridge does" {
   stepped = revolve([(0.0, 0.0), (2.0, 0.0), (2.0, 1.0), (1.0, 1.0), (1.0, 2.0), (0.0, 2.0)], 20)
   expect face_of(stepped, 60, 80.0) == in_order(stepped.triangles[60..100])
+}
+
+test "a face goes round the end of a sharp edge" {
+  // The edge from vertex 2 to the peak is 29.8 degrees, and the peak's other two are 21.1.
+  tent = Shape {
+    positions: [vec3(0, 0, 0), vec3(100, 0, 0), vec3(50, 200, 0), vec3(50, 50, 10)],
+    triangles: [[0, 2, 1], [0, 1, 3], [1, 2, 3], [2, 0, 3]],
+  }
+
+  expect face_of(tent, 2, 25.0) == in_order(tent.triangles[1..])
+  expect face_of(tent, 2, 20.0) == [[1, 2, 3]]
+}
+
+test "a shell that faces inward has faces of its own, even if it passes through another" {
+  (inner, start) = (box(6), F32(each(2, 7)))
+  var shape = box(10)
+  add_body(edit shape, Shape {
+    positions: inner.positions.map(at => at + vec3(start, start, start)),
+    triangles: inner.triangles.map(([a, b, c]) => [a, c, b]),
+  })
+
+  mesh = build(shape)
+  expect mesh.faces(30.0).size == 12 and mesh.faces(180.0).size == 2
 }
 
 test "a needle that's too thin for plain arithmetic still has its own direction" {
