@@ -8,32 +8,50 @@ const line_ends = ascii_set("\r\n")
 const byte_order_mark: [u8; 3] = [0xef, 0xbb, 0xbf]
 const ctrl_z: [u8; 1] = [26]
 
-pub fn read_text(bytes: [u8]) -> List<LooseTriangle> fails Refusal {
-  text = bytes.strip_suffix(ctrl_z) else bytes
-  var reader = Reader { text: text.strip_prefix(byte_order_mark) else text }
-  reader.advance()
-  if not reader.is_at("solid") { fail reader.refusal() }
+// A stored normal is any words, since exporters have many ways to spell one that they couldn't work
+// out.
+const normal_words = 3
 
-  // A solid may also end or begin on a name's line. The word for that could just be part of the
-  // name, as in "endsolid Solid 1", so both of these are true until the next word settles it.
-  var may_be_inside = false, may_be_outside = true
-  var triangles = List<LooseTriangle>()
-  while not (may_be_outside and reader.word().is_empty()) {
-    if may_be_inside and reader.is_at("facet") {
+pub fn read_text(bytes: [u8]) -> List<LooseTriangle> fails Refusal {
+  var reader = Reader { text: bytes.strip_suffix(ctrl_z) else bytes }.ahead(1)
+  var nesting = Nesting.start, triangles = List<LooseTriangle>()
+  loop {
+    reader.skip_mark(nesting)
+    if nesting.may_be_inside and reader.is_at("facet") {
       triangles.push(reader.read_facet())
-      may_be_outside = false
-    } else if may_be_outside and reader.is_at("solid") {
-      (may_be_inside, may_be_outside) = (true, reader.skip_name("endsolid"))
-    } else if may_be_inside and reader.is_at("endsolid") {
-      (may_be_inside, may_be_outside) = (reader.skip_name("solid"), true)
-    } else if may_be_outside and reader.after_mark().is_at("solid") {
-      reader = reader.after_mark()
+      nesting = :inside
+    } else if nesting.may_be_inside and reader.is_at("endsolid") {
+      nesting = reader.skip_name(:outside)
+    } else if nesting.may_be_outside and reader.is_at("solid") {
+      nesting = reader.skip_name(:inside)
+    } else if nesting.may_have_ended and reader.word().is_empty() {
+      return triangles
     } else {
       fail reader.refusal()
     }
   }
+}
 
-  triangles
+// Whether a solid is open. One may also end or begin on a name's line, but the word for that could
+// just be part of the name, as in "endsolid Solid 1". Then it's `either`, until a keyword settles
+// it. It's `run_together` after a word like "asolid", where one file's last word may have run into
+// the next one's first. That opens no solid, but what follows could still be a facet.
+table Nesting  | may_be_inside: Bool | may_be_outside: Bool | may_have_ended: Bool {
+  start        | false               | true                 | false
+  inside       | true                | false                | false
+  outside      | false               | true                 | true
+  run_together | false               | true                 | true
+  either       | true                | true                 | true
+}
+
+// Returns the nesting after one more word of a name.
+fn Nesting.after(self, word: [u8]) -> Nesting {
+  match self {
+    :inside if word.equals_no_case_ascii("endsolid") => :either
+    :outside | :run_together if word.equals_no_case_ascii("solid") => :either
+    :outside if word.ends_with_no_case_ascii("solid") => :run_together
+    else => self
+  }
 }
 
 // The current word is at `start..end`, and is empty once the text has run out.
@@ -54,10 +72,12 @@ fn Reader.ahead(self, words: Size) -> Reader {
   later
 }
 
-// Goes past a byte order mark, if the current word begins with one. Joining files leaves those.
-fn Reader.after_mark(self) -> Reader {
-  if not @word().starts_with(byte_order_mark) { return self }
-  Reader { ..self, end: @start + byte_order_mark.size }.ahead(1)
+// Goes past a byte order mark that begins the text, or one that joining files has left before a
+// later solid.
+fn Reader.skip_mark(edit self, nesting: Nesting) {
+  if not @word().starts_with(byte_order_mark) { return }
+  after = Reader { ..self, end: @start + byte_order_mark.size }.ahead(1)
+  if @start == 0 or nesting.may_have_ended and after.is_at("solid") { self = after }
 }
 
 // Blames the current word's line, or else the last word's.
@@ -71,48 +91,59 @@ fn Reader.refusal(self) -> Refusal {
   :unreadable(line)
 }
 
-// Skips the current word and the name that follows it, and says whether that had this keyword.
-fn Reader.skip_name(edit self, keyword: Str) -> Bool {
-  var has_keyword = false, may_be_in_solid = @is_at("solid")
+// Skips a keyword that has led to this nesting, and then its name, which may lead to another.
+fn Reader.skip_name(edit self, after_keyword: Nesting) -> Nesting {
+  var nesting = after_keyword
   loop {
     passed = @end
     @advance()
-    if @word().is_empty()
-        or @text[passed..@start].find_in(line_ends) is not none
-        or @is_in_facet()
-        or may_be_in_solid and @is_at_cut_facet() {
-      return has_keyword
-    }
-
-    has_keyword = has_keyword or @is_at(keyword)
-
-    // Where files were joined, one's last word may have run into the next one's first.
-    may_be_in_solid = may_be_in_solid or @word().ends_with_no_case_ascii("solid")
+    if @is_past_name(passed, nesting) { return nesting }
+    nesting = nesting.after(@word())
   }
 }
 
-// It knows a facet by its end too, so that one whose start is damaged can't pass for a name.
-fn Reader.is_in_facet(self) -> Bool {
-  @is_at("facet") and @ahead(1).is_at("normal") and @ahead(5).is_at("outer")
-    or @is_at("endloop") and @ahead(1).is_at("endfacet")
+// A name is the rest of its line, but stops at a facet, so that a whole file may be on one line.
+// The word before the current one ended at `passed`.
+fn Reader.is_past_name(self, passed: Size, nesting: Nesting) -> Bool {
+  if @word().is_empty() or @text[passed..@start].find_in(line_ends) is not none { return true }
+  match @facet_start() {
+    :whole => true
+
+    // This could be the end of a name too. But if a solid may have begun, to take it for one would
+    // drop a body without a word.
+    :cut_short => nesting is not :outside
+
+    // A facet is also known by its end, so that one whose start is damaged can't pass for a name.
+    :absent => @is_at("endloop") and @ahead(1).is_at("endfacet")
+  }
 }
 
-// Says whether the text stops between this "facet normal" and the end of its "outer". That could
-// also be the end of a name, but to take it for one would drop a body without a word.
-fn Reader.is_at_cut_facet(self) -> Bool {
-  @is_at("facet")
-    and @ahead(1).is_at("normal")
-    and not [2, 3, 4].any(words => @ahead(words).is_at("endsolid"))
-    and "outer".bytes.starts_with_no_case_ascii(@ahead(5).word())
-    and @ahead(6).word().is_empty()
+// A facet starts with "facet normal", the normal and "outer". That's cut short if the text stops
+// anywhere after the first two words.
+type FacetStart = whole | cut_short | absent
+
+fn Reader.facet_start(self) -> FacetStart {
+  if not (@is_at("facet") and @ahead(1).is_at("normal")) { return :absent }
+
+  // If the normal has "endsolid" in it, this may be a whole, empty solid named "facet normal".
+  var later = @ahead(1), may_be_cut = true
+  for _ in 0..normal_words {
+    later.advance()
+    if later.is_at("endsolid") { may_be_cut = false }
+  }
+
+  later.advance()
+  if later.is_at("outer") { return :whole }
+  is_cut = may_be_cut
+    and "outer".bytes.starts_with_no_case_ascii(later.word())
+    and later.ahead(1).word().is_empty()
+  if is_cut { :cut_short } else { :absent }
 }
 
 fn Reader.read_facet(edit self) -> LooseTriangle fails Refusal {
   @pass("facet")
   @pass("normal")
-
-  // Exporters have many ways to spell a normal that they couldn't work out.
-  for _ in 0..3 {
+  for _ in 0..normal_words {
     if @is_at("outer") { fail @refusal() }
     @advance()
   }
