@@ -5,7 +5,7 @@ import random
 import walkmesh { Degrees, Mesh, Triangle }
 import ../demo/shapes { cylinder }
 import ../support/meshes { find }
-import ./parts { Part, plate, shaft }
+import ./workpieces { Workpiece, plate, shaft }
 
 fn main() -> u8 {
   [load] = Env.args() else return usage()
@@ -32,8 +32,8 @@ fn usage() -> u8 {
   2
 }
 
-fn work_on(name: Str, take part: Part) -> Duration {
-  Part { shape, large_faces, small_faces } = take part
+fn work_on(name: Str, take piece: Workpiece) -> Duration {
+  Workpiece { shape, large_faces, small_faces } = take piece
   Console.print("{name}: {shape.triangles.size.with_commas()} triangles")
   start = Clock.monotonic()
   mesh = Mesh.new(take shape.positions, shape.triangles)
@@ -91,29 +91,29 @@ fn walk_rings(mesh: Mesh, center: fn(Int) -> Int) -> u64 {
   digest
 }
 
-fn can(segments: Size) -> Part {
+fn can(segments: Size) -> Workpiece {
   shape = cylinder(segments)
-  Part { large_faces: [shape.triangles[0]], small_faces: [shape.triangles[0]], shape }
+  Workpiece { large_faces: [shape.triangles[0]], small_faces: [shape.triangles[0]], shape }
 }
 
-fn try_other_calls(name: Str, take part: Part) -> Duration {
+fn try_other_calls(name: Str, take piece: Workpiece) -> Duration {
   Console.print(name)
-  mesh = Mesh.new(part.shape.positions, part.shape.triangles)
-  clicked = find(mesh, part.large_faces[0])
+  mesh = Mesh.new(piece.shape.positions, piece.shape.triangles)
+  clicked = find(mesh, piece.large_faces[0])
   var total = time("select at 0 degrees", () => u64(mesh.select_face(clicked, 0.0).size))
   total += time("1M rings in order", () => walk_rings(mesh, i => i))
   total += time("find 1M triangles", () => {
     var digest: u64 = 0
-    for vertices in part.shape.triangles[..1_000_000] {
+    for vertices in piece.shape.triangles[..1_000_000] {
       digest = mix(digest, u32(find(mesh, vertices)))
     }
 
     digest
   })
 
-  _ = part.shape.triangles.pop()
+  _ = piece.shape.triangles.pop()
   total + time("refuse a hole", () => {
-    _ = Mesh.new(part.shape.positions, part.shape.triangles) catch :open_edge(edge) {
+    _ = Mesh.new(piece.shape.positions, piece.shape.triangles) catch :open_edge(edge) {
       return mix(u64(edge.from), edge.to)
     }
 

@@ -254,7 +254,7 @@ inline fn OppositeTable.finish_walk(
   proof ring_closes(@triangles, @opposites, 3 * anchor)
   var corner = next(walk.0), passed = 0
   while corner != anchor {
-    invariant faces(corner, turns(@opposites, 3 * anchor, earlier + passed))
+    invariant is_facing(corner, turns(@opposites, 3 * anchor, earlier + passed))
     invariant signposts.size == (old signposts).size + passed.ceil_div(signpost_spacing)
 
     if passed % signpost_spacing == 0 { signposts.push((@numbering.vertex(anchor), corner)) }

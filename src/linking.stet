@@ -11,8 +11,8 @@ import ./corners { Corner, Edge, Vertex, edge_facing, index_of, max_triangles }
 import ./jobs
 import ./problem { Problem }
 import ./sides {
-  faces, has_open_edge, have_same_ends, is_bad_edge, is_branching, is_doubled, is_linked, is_lone,
-  is_open, is_opposite, is_unique, side_of, sides_of,
+  is_facing, has_open_edge, have_same_ends, is_bad_edge, is_branching, is_doubled, is_linked,
+  is_lone, is_open, is_opposite, is_unique, side_of, sides_of,
 }
 
 // Checks that each triangle has three different vertices, and that they exist.

@@ -16,7 +16,7 @@ pub fn OppositeTable.all_vertices(self) -> List<[Vertex; 3]> {
 
 // A search for a corner's vertex goes both ways round in turn. It has the corner's place in its
 // batch, and the link that it will go on from in each direction.
-type Search { place: u32, next_link: u32, other_link: u32 }
+type VertexSearch { place: u32, next_link: u32, other_link: u32 }
 
 // The searches of a batch take turns at a step each, so that they wait for memory together and not
 // one after another.
@@ -25,7 +25,7 @@ simd fn OppositeTable.fill_vertices(self, first: Size, edit job: [[Vertex; 3]]) 
   claim every i, vertices in job { vertices == @triangles[first + i] }
 
   var ranks = [no_rank; 3 * triangles_per_batch]
-  var searches = [Search { place: 0, next_link: 0, other_link: 0 }; 3 * triangles_per_batch]
+  var searches = [VertexSearch { place: 0, next_link: 0, other_link: 0 }; 3 * triangles_per_batch]
   for start in 0..job.size by triangles_per_batch {
     edit batch = job[start..min(start + triangles_per_batch, job.size)]
     @find_vertices(first + start, edit ranks[..3 * batch.size], edit searches)
@@ -40,7 +40,7 @@ inline fn OppositeTable.find_vertices(
   self,
   first: Size,
   edit ranks: [u32],
-  edit searches: [Search],
+  edit searches: [VertexSearch],
 ) {
   proved require ranks.size % 3 == 0, 3 * first + ranks.size <= @links.size
   claim every place, vertex in ranks { vertex == vertex_at(@triangles, 3 * first + place) }
@@ -58,7 +58,7 @@ inline fn OppositeTable.find_vertices(
       var least = min(@rank_ahead(ahead), @rank_back(back))
       if slot == 0 { least = min(least, u32(first + i)) }
       spec (old_ranks, old_searches) = (ranks[..3 * i + slot], searches[..count])
-      search = Search { place: u32(3 * i + slot), next_link: ahead, other_link: back }
+      search = VertexSearch { place: u32(3 * i + slot), next_link: ahead, other_link: back }
       ranks[3 * i + slot] = least
       searches[count] = search
       prove ranks[..3 * i + slot + 1] == old_ranks + [least]
@@ -90,7 +90,7 @@ inline fn OppositeTable.find_vertices(
 // meets a signpost gets no further that way.
 inline fn OppositeTable.advance(
   self,
-  edit searches: [Search],
+  edit searches: [VertexSearch],
   edit ranks: [u32],
   is_ahead: Bool,
   _first: Size,
@@ -112,14 +112,14 @@ inline fn OppositeTable.advance(
         or any j in i..searches.size { (old searches)[j].place == place }
     }
 
-    Search { place, next_link, other_link } = searches[i]
+    VertexSearch { place, next_link, other_link } = searches[i]
     prove @is_search(_first, ranks.size, searches[i], is_ahead)
     step = if is_ahead { @step_ahead(next_link) } else { @step_back(next_link) }
     link = step else first_signpost
 
     rank = if is_ahead { @rank_ahead(link) } else { @rank_back(link) }
     ranks[place] = rank
-    searches[unfinished] = Search { place, next_link: other_link, other_link: link }
+    searches[unfinished] = VertexSearch { place, next_link: other_link, other_link: link }
     unfinished += Int(rank >= @numbering.count)
   }
 

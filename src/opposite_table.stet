@@ -27,8 +27,8 @@ import ./sharpness {
   is_unmoved, rotation_keeps_grade, unmoved_edge_keeps_grade, verdict_suits_grade,
 }
 import ./sides {
-  are_same_triangles, faces, has_open_edge, is_at, is_bad_edge, is_linked, is_opposite, is_rotation,
-  is_unique, side_of, sides_of,
+  are_same_triangles, is_facing, has_open_edge, is_at, is_bad_edge, is_linked, is_opposite,
+  is_rotation, is_unique, side_of, sides_of,
 }
 import ./sorting {
   Order, are_anchors, are_destinations, destinations_are_a_shuffle, is_destination, is_sorted,
@@ -208,7 +208,7 @@ const no_rank = u32.max_value()
 
 // Returns the next corner around the same vertex, in winding order.
 inline fn OppositeTable.swing(self, corner: Corner) -> Corner {
-  claim corner >> 30 < 3 and faces(result, turn(@opposites, side_of(corner)))
+  claim corner >> 30 < 3 and is_facing(result, turn(@opposites, side_of(corner)))
 
   next(@opposite(triangle_of(corner), next_slot(slot_of(corner))))
 }
@@ -344,7 +344,7 @@ pub type CornerRing {
   claim @upcoming == no_anchor
     or @anchor < @owner.numbering.count
       and 0 <= @passed < ring_size(@owner.opposites, 3 * @anchor)
-      and faces(@upcoming, turns(@owner.opposites, 3 * @anchor, @passed))
+      and is_facing(@upcoming, turns(@owner.opposites, 3 * @anchor, @passed))
 
 pub spec fn CornerRing.remaining(self) -> [Int] {
   if @upcoming == no_anchor { [] } else { ring_of(@owner.opposites, 3 * @anchor)[@passed..] }

@@ -32,7 +32,12 @@ pub fn find_anchors(
   claim succeeds or fails :flat_shell(_, _)
 
   var anchors = List.filled(vertex_count, no_anchor), paired = Bits.new(vertex_count)
-  var search = Search { opposites, visited: Bits.new(triangles.size), unvisited: triangles.size }
+  var search = ShellSearch {
+    opposites,
+    visited: Bits.new(triangles.size),
+    unvisited: triangles.size,
+  }
+
   var buffers = List.filled(8, List<Corner>())
   _ = buffers.pipeline(
     triangles.size.ceil_div(stride),
@@ -67,7 +72,7 @@ pub spec fn is_pairing(triangles: [[Vertex; 3]], anchors: [Corner]) -> Bool {
 
 // A triangle's tip is the corner that faces the edge it was entered by. Those of the triangles that
 // wait their turn are at `head..tail` in the queue, and still count as unvisited.
-type Search {
+type ShellSearch {
   opposites: [Corner],
   visited: Bits,
   unvisited: Size,
@@ -79,7 +84,7 @@ type Search {
 }
 
 // No triangle is found twice.
-spec fn Search.is_orderly(self) -> Bool {
+spec fn ShellSearch.is_orderly(self) -> Bool {
   @head <= @tail <= @queue.size
     and @found.all_distinct(tip => triangle_of(tip))
     and (every tip in @found { @visited.holds(triangle_of(tip)) })
@@ -92,7 +97,7 @@ const batch_size = 4096
 const lookahead = 48
 
 // Replaces `tips` with those of the next stride of triangles.
-fn Search.go_on(edit self, edit tips: List<Corner>) fails Problem {
+fn ShellSearch.go_on(edit self, edit tips: List<Corner>) fails Problem {
   spec was_orderly = (old self).is_orderly()
   claim if succeeds and was_orderly {
     @is_orderly() and @has_found(old @found) and @has_found(tips)
@@ -113,12 +118,12 @@ fn Search.go_on(edit self, edit tips: List<Corner>) fails Problem {
   @unvisited -= tips.size
 }
 
-spec fn Search.has_found(self, tips: [Corner]) -> Bool {
+spec fn ShellSearch.has_found(self, tips: [Corner]) -> Bool {
   every tip in tips { @found.has(tip) }
 }
 
 // Moves a batch from the queue to `tips`, and queues the new triangles beyond those.
-inline fn Search.take_batch(edit self, edit tips: List<Corner>) {
+inline fn ShellSearch.take_batch(edit self, edit tips: List<Corner>) {
   claim if (old self).is_orderly() and (old self).has_found(old tips) {
     @is_orderly() and @has_found(old @found) and @has_found(tips)
   }
@@ -143,7 +148,7 @@ inline fn Search.take_batch(edit self, edit tips: List<Corner>) {
 // triangles form a disk, which can't cut the rest of the shell in two. Only a shell of two
 // triangles lacks them, and it has too few for any pairing. This queues the third neighbor, and
 // returns the three anchors.
-fn Search.start_shell(edit self) -> [Corner; 3] fails Problem {
+fn ShellSearch.start_shell(edit self) -> [Corner; 3] fails Problem {
   claim if succeeds and (old self).is_orderly() {
     @is_orderly() and @has_found(old @found) and @has_found(result)
   }

@@ -38,7 +38,7 @@ type Click {
   claim @links.is_graded(@positions) and @verdicts.follow(@bands, @links.kept_grade_bits())
   claim @clicked < @links.triangles.size
 
-type Search {
+type FaceSearch {
   reached: Reached,
   // Those from `done` on are the queue. Until its turn, each has the slot of the corner that faces
   // the way back, or `no_way_back`.
@@ -128,7 +128,7 @@ fn Click.grow(self, edit shortcuts: Shortcuts) -> List<Triangle>? {
   var reached = Reached.new(@links.triangle_count())
   reached.add(@clicked)
   face: List<Triangle> = [Triangle(@clicked | no_way_back)]
-  var search = Search { reached, face, shortcuts: replace(edit shortcuts, Map()) }
+  var search = FaceSearch { reached, face, shortcuts: replace(edit shortcuts, Map()) }
   search.spread(self)
   proof search_found_face(self, search)
   proof smooth_face_keeps_out_slivers(@judge(), numbers_of(search.face))
@@ -176,7 +176,7 @@ inline fn Click.allows(self, inside: Vec3<F64>, beyond: Vec3<F64>) -> Bool {
   @limit.allows(inside, beyond)
 }
 
-simd fn Search.spread(edit self, click: Click) {
+simd fn FaceSearch.spread(edit self, click: Click) {
   proved require @is_growing(click), @done == 0
   claim @is_growing(click) and @done == @face.size and click.is_spread(@reached, @face, @done)
 
@@ -230,7 +230,7 @@ simd fn Click.find_exits(self, edit batch: [Triangle], edit exits: [u32]) -> Siz
 }
 
 // Reaches the triangles beyond those of the links that are smooth, in order.
-inline fn Search.cross_all(edit self, click: Click, edit exits: [u32]) {
+inline fn FaceSearch.cross_all(edit self, click: Click, edit exits: [u32]) {
   proved require @is_growing(click), every link in exits { click.is_exit(@reached, link) }
   claim @is_growing(click) and @extends(old self)
   claim every link in old exits { click.is_settled(@reached, link) }
@@ -254,7 +254,7 @@ inline fn Search.cross_all(edit self, click: Click, edit exits: [u32]) {
 
 // Reaches the triangles beyond these links. A sharp edge is made to lead to the clicked triangle
 // instead, which has been reached already, so that nothing here takes a branch.
-inline fn Search.cross(edit self, click: Click, edit exits: [u32]) {
+inline fn FaceSearch.cross(edit self, click: Click, edit exits: [u32]) {
   proved require @is_growing(click), every link in exits { click.may_cross(@reached, link) }
   claim @is_growing(click) and @extends(old self)
   claim every link in old exits { click.is_crossed(@reached, link) }
@@ -386,7 +386,7 @@ inline fn Click.facets_beside(self, link: u32) -> (Facet, Facet) {
 }
 
 // Reaches the real triangles that touch an edge through the slivers beyond it, if they're smooth.
-fn Search.cross_slivers(edit self, click: Click, entrance: Corner) {
+fn FaceSearch.cross_slivers(edit self, click: Click, entrance: Corner) {
   proved require @is_growing(click), click.is_entrance(@reached, entrance)
   claim @is_growing(click) and @extends(old self)
 
@@ -400,7 +400,7 @@ fn Search.cross_slivers(edit self, click: Click, entrance: Corner) {
   }
 }
 
-fn Search.reach(edit self, _click: Click, _from: u32, triangle: u32) {
+fn FaceSearch.reach(edit self, _click: Click, _from: u32, triangle: u32) {
   proved require @is_growing(_click), @reached.holds(_from), triangle < _click.links.triangles.size
   proved require _click.judge().touches(_from, triangle),
     _click.judge().measures_smooth(_from, triangle)

@@ -52,7 +52,7 @@ pub spec fn sides_of(triangles: [[Vertex; 3]]) -> [Edge] {
 }
 
 // Says that this is the corner which faces side s.
-pub spec fn faces(corner: Corner, s: Int) -> Bool { corner >> 30 < 3 and side_of(corner) == s }
+pub spec fn is_facing(corner: Corner, s: Int) -> Bool { corner >> 30 < 3 and side_of(corner) == s }
 
 pub spec fn side_of(corner: Corner) -> Int { 3 * Int(corner & 0x3fff_ffff) + Int(corner >> 30) }
 

@@ -2,7 +2,7 @@
 // cores.
 
 import walkmesh { Mesh, Problem, Triangle }
-import ../bench/parts { plate }
+import ../bench/workpieces { plate }
 import ../demo/shapes { Shape, cylinder, flange, revolve }
 import ../support/meshes { find }
 import ../support/scripts { ensure }

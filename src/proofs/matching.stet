@@ -68,7 +68,7 @@ spec fn Plan.is_answered(self, range: Int, answers: [Corner]) -> Bool {
 spec fn Plan.has_rising(self, range: Int, rising: [Rising], end: Int) -> Bool {
   end <= rising.size and every j in 0..end {
     @has_key(@member(2 * range, j), rising[j].low, rising[j].high)
-      and faces(rising[j].corner, @member(2 * range, j))
+      and is_facing(rising[j].corner, @member(2 * range, j))
   }
 }
 
@@ -134,7 +134,7 @@ spec fn Plan.has_pairs(
       is_latest(built, at)
         and @has_key(@member(2 * range + 1, j), built[at].low, built[at].high)
         and answers[built.size + j] == built[at].corner
-        and faces(answers[at], @member(2 * range + 1, j))
+        and is_facing(answers[at], @member(2 * range + 1, j))
     }
 }
 

@@ -60,11 +60,11 @@ spec fn Click.is_face(self, reached: Reached, face: [Triangle], done: Int) -> Bo
     }
 }
 
-spec fn Search.is_growing(self, click: Click) -> Bool {
+spec fn FaceSearch.is_growing(self, click: Click) -> Bool {
   click.is_growing(@reached, @face, @done) and click.are_shortcuts(@shortcuts)
 }
 
-spec fn Search.extends(self, before: Search) -> Bool {
+spec fn FaceSearch.extends(self, before: FaceSearch) -> Bool {
   @done == before.done
     and before.face.size <= @face.size
     and (every i, entry in before.face { @face[i] == entry })
@@ -255,7 +255,7 @@ proof fn exit_leads_in(click: Click, reached: Reached, face: [Triangle], done: I
   claim click.may_enter(reached, click.entrance_by(link))
 }
 
-proof fn face_grows(click: Click, before: Search, after: Search, added: [Corner]) {
+proof fn face_grows(click: Click, before: FaceSearch, after: FaceSearch, added: [Corner]) {
   spec done = before.done
 
   require after.done == done
@@ -326,7 +326,7 @@ proof fn side_has_link(click: Click, s: Int) {
 
 proof fn batch_is_taken(
   click: Click,
-  before: Search,
+  before: FaceSearch,
   face: [Triangle],
   done: Int,
   count: Int,
@@ -355,8 +355,8 @@ proof fn batch_is_taken(
 
 proof fn batch_is_spread(
   click: Click,
-  before: Search,
-  after: Search,
+  before: FaceSearch,
+  after: FaceSearch,
   done: Int,
   count: Int,
   exits: [u32],
@@ -389,7 +389,7 @@ proof fn batch_is_spread(
   }
 }
 
-proof fn search_found_face(click: Click, search: Search) {
+proof fn search_found_face(click: Click, search: FaceSearch) {
   require click.is_growing(search.reached, search.face, search.face.size)
   require click.is_spread(search.reached, search.face, search.face.size)
 

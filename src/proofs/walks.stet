@@ -168,7 +168,7 @@ spec fn OppositeTable.is_search(
   self,
   first: Int,
   size: Int,
-  search: Search,
+  search: VertexSearch,
   is_ahead: Bool,
 ) -> Bool {
   vertex = vertex_at(@triangles, 3 * first + search.place)
@@ -185,7 +185,7 @@ spec fn OppositeTable.is_searching(
   self,
   first: Int,
   ranks: [u32],
-  searches: [Search],
+  searches: [VertexSearch],
   is_ahead: Bool,
 ) -> Bool {
   @are_ranks(first, ranks)
@@ -221,12 +221,12 @@ proof fn ring_steps(
   spec ring = ring_of(links.opposites, 3 * anchor)
 
   require anchor < links.numbering.count, 0 <= passed < ring_size(links.opposites, 3 * anchor)
-  require faces(corner, turns(links.opposites, 3 * anchor, passed))
-  require faces(following, turn(links.opposites, side_of(corner)))
+  require is_facing(corner, turns(links.opposites, 3 * anchor, passed))
+  require is_facing(following, turn(links.opposites, side_of(corner)))
 
   claim passed < ring.size <= 1 << 32 and ring[passed..] == [side_of(corner)] + ring[passed + 1..]
   claim (following == anchor) == (passed + 1 == ring.size)
-  claim faces(following, turns(links.opposites, 3 * anchor, passed + 1))
+  claim is_facing(following, turns(links.opposites, 3 * anchor, passed + 1))
 
   turns_step(links.triangles, links.opposites, 3 * anchor, passed)
   ring_closes(links.triangles, links.opposites, 3 * anchor)

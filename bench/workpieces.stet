@@ -6,11 +6,11 @@ import vectors { Vec3, vec3 }
 import ../demo/shapes { Shape, revolve }
 
 // Has a triangle from each face, for a designer to click.
-pub data Part { shape: Shape, large_faces: List<[u32; 3]>, small_faces: List<[u32; 3]> }
+pub data Workpiece { shape: Shape, large_faces: List<[u32; 3]>, small_faces: List<[u32; 3]> }
 
 // A stepped shaft with two long journals, many filleted grooves, and a fan at each end. It has
 // about 2.4 * size * size triangles.
-pub fn shaft(size: Size) -> Part {
+pub fn shaft(size: Size) -> Workpiece {
   var outline: List<(F64, F64)> = [(0.0, 0.0)], large = List<Size>(), small: List<Size> = [0]
   var height = 0.0
   for _ in 0..2 {
@@ -34,7 +34,7 @@ pub fn shaft(size: Size) -> Part {
 
   outline.push((0.0, height))
   shape = revolve(outline, size)
-  Part {
+  Workpiece {
     large_faces: large.map(band => shape.triangles[2 * band * size]),
     small_faces: small.map(band => shape.triangles[2 * band * size]),
     shape,
@@ -43,7 +43,7 @@ pub fn shaft(size: Size) -> Part {
 
 // A square plate with blind bores, each with a fillet and a fan at its bottom. Two of the bores are
 // wide, and the rest are 24 squares of the grid across. It has about 4.2 * size * size triangles.
-pub fn plate(size: Size) -> Part {
+pub fn plate(size: Size) -> Workpiece {
   var bores = List<Bore>()
   wide = size * 3 / 8
   for x in [1, wide + 2] { bores.push(Bore { x, y: 1, width: wide }) }
@@ -56,11 +56,11 @@ pub fn plate(size: Size) -> Part {
     for y in bore.y..bore.y + bore.width { is_bored[y * size + bore.x..][..bore.width].fill(true) }
   }
 
-  var part = Part { shape: Shape {}, large_faces: [], small_faces: [] }
+  var piece = Workpiece { shape: Shape {}, large_faces: [], small_faces: [] }
   for height in [0.0, -20.0] {
     for y in 0..=size {
       for x in 0..=size {
-        _ = part.add_vertex(vec3(F64(x) * pitch, F64(y) * pitch, height))
+        _ = piece.add_vertex(vec3(F64(x) * pitch, F64(y) * pitch, height))
       }
     }
   }
@@ -69,23 +69,23 @@ pub fn plate(size: Size) -> Part {
   for y in 0..size {
     for x in 0..size {
       at = u32(y * row + x)
-      if not is_bored[y * size + x] { part.add_quad(at, at + 1, at + row + 1, at + row) }
+      if not is_bored[y * size + x] { piece.add_quad(at, at + 1, at + row + 1, at + row) }
     }
   }
 
-  part.large_faces.push(part.last_triangle())
+  piece.large_faces.push(piece.last_triangle())
   for y in 0..size {
     for x in 0..size {
       at = u32((y + row) * row + x)
-      part.add_quad(at, at + row, at + row + 1, at + 1)
+      piece.add_quad(at, at + row, at + row + 1, at + 1)
     }
   }
 
-  part.large_faces.push(part.last_triangle())
+  piece.large_faces.push(piece.last_triangle())
   rim = Bore { x: 0, y: 0, width: size }.outline(row)
-  part.add_band(rim.map(vertex => vertex + row * row), rim)
-  for bore in bores { part.add_bore(bore, row) }
-  part.in_order_of_use()
+  piece.add_band(rim.map(vertex => vertex + row * row), rim)
+  for bore in bores { piece.add_bore(bore, row) }
+  piece.in_order_of_use()
 }
 
 const pitch = 0.15
@@ -103,7 +103,7 @@ fn Bore.outline(self, row: u32) -> List<u32> {
   })
 }
 
-fn Part.add_bore(edit self, bore: Bore, row: u32) {
+fn Workpiece.add_bore(edit self, bore: Bore, row: u32) {
   half = F64(bore.width) * pitch / 2.0
   center = vec3(F64(bore.x) * pitch + half, F64(bore.y) * pitch + half, 0.0)
   var outline = List.filled_by(9, step => (0.8 * half, -F64(step)))
@@ -132,26 +132,26 @@ fn Part.add_bore(edit self, bore: Bore, row: u32) {
   @small_faces.push(@last_triangle())
 }
 
-fn Part.add_vertex(edit self, position: Vec3<F64>) -> u32 {
+fn Workpiece.add_vertex(edit self, position: Vec3<F64>) -> u32 {
   @shape.positions.push(position.to_f32())
   u32(@shape.positions.size - 1)
 }
 
-fn Part.add_quad(edit self, a: u32, b: u32, c: u32, d: u32) {
+fn Workpiece.add_quad(edit self, a: u32, b: u32, c: u32, d: u32) {
   @shape.triangles.extend([[a, b, c], [a, c, d]])
 }
 
-fn Part.add_band(edit self, outer: [u32], inner: [u32]) {
+fn Workpiece.add_band(edit self, outer: [u32], inner: [u32]) {
   for i in 0..outer.size {
     following = (i + 1) % outer.size
     @add_quad(outer[i], outer[following], inner[following], inner[i])
   }
 }
 
-fn Part.last_triangle(self) -> [u32; 3] { @shape.triangles[@shape.triangles.size - 1] }
+fn Workpiece.last_triangle(self) -> [u32; 3] { @shape.triangles[@shape.triangles.size - 1] }
 
 // Numbers the vertices as the triangles come to them, and drops the rest.
-fn Part.in_order_of_use(take self) -> Part {
+fn Workpiece.in_order_of_use(take self) -> Workpiece {
   var numbers = List<u32?>.filled(@shape.positions.size, none), count: u32 = 0
   for triangle in @shape.triangles {
     for vertex in triangle {
@@ -165,14 +165,14 @@ fn Part.in_order_of_use(take self) -> Part {
 }
 
 // Shuffles the vertices and the triangles, which is the worst case for the cache.
-pub fn Part.scrambled(take self) -> Part {
+pub fn Workpiece.scrambled(take self) -> Workpiece {
   var rng = random.new(1), numbers = List<u32?>.filled_by(@shape.positions.size, i => u32(i))
   rng.shuffle(edit numbers)
   rng.shuffle(edit @shape.triangles)
   @renumbered(numbers, numbers.size)
 }
 
-fn Part.renumbered(take self, numbers: [u32?], count: Size) -> Part {
+fn Workpiece.renumbered(take self, numbers: [u32?], count: Size) -> Workpiece {
   var positions = List.filled(count, Vec3<F32>.zero())
   for vertex, position in @shape.positions {
     if numbers[vertex] is some(number) { positions[number] = position }
