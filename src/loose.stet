@@ -2,6 +2,7 @@
 
 import vectors { Vec3, vec3 }
 import ./corners { max_triangles }
+import ./wording
 
 // Three positions in winding order.
 pub type LooseTriangle = [Vec3<F32>; 3]
@@ -34,11 +35,10 @@ pub Refusal is Shown {
       :unreadable(some(line)) => "the file can't be read as STL text at line {line}"
       :not_finite(place) => "triangle {place} has a coordinate that isn't finite"
       :too_many_triangles => "a part can have at most {max_triangles.with_commas()} triangles"
-      :open_edge(edge) => "{describe(edge)} is open: it has a triangle on only one side"
-      :branching_edge(edge) => "{describe(edge)} has more than two triangles"
-      :mixed_winding(edge) => "{describe(edge)} joins triangles that wind in opposite directions"
-      :flat_shell(first, second) =>
-        "triangles {first} and {second} lie back to back, and enclose nothing"
+      :open_edge(edge) => wording.open_edge(describe(edge))
+      :branching_edge(edge) => wording.branching_edge(describe(edge))
+      :mixed_winding(edge) => wording.mixed_winding(describe(edge))
+      :flat_shell(first, second) => wording.flat_shell(first, second)
     }
   }
 }

@@ -1,4 +1,5 @@
 import ./corners { Edge, Vertex, max_triangles }
+import ./wording
 
 // Why a mesh was refused. A triangle is named by its place in the caller's list.
 pub type Problem =
@@ -21,11 +22,10 @@ pub Problem is Shown {
         "triangle {triangle} uses vertex {vertex}, which has no position"
       :repeated_vertex(triangle, vertex) =>
         "triangle {triangle} uses vertex {vertex} more than once"
-      :open_edge(edge) => "{describe(edge)} is open: it has a triangle on only one side"
-      :branching_edge(edge) => "{describe(edge)} has more than two triangles"
-      :mixed_winding(edge) => "{describe(edge)} joins triangles that wind in opposite directions"
-      :flat_shell(first, second) =>
-        "triangles {first} and {second} lie back to back, and enclose nothing"
+      :open_edge(edge) => wording.open_edge(describe(edge))
+      :branching_edge(edge) => wording.branching_edge(describe(edge))
+      :mixed_winding(edge) => wording.mixed_winding(describe(edge))
+      :flat_shell(first, second) => wording.flat_shell(first, second)
       :pinched_vertex(vertex) => "separate fans of triangles meet at vertex {vertex}"
     }
   }
