@@ -6,12 +6,12 @@ pub module
 part src/proofs/mesh
 
 import vectors { Vec3 }
+import ./src/checking { is_well_formed }
 import ./src/corners { next_slot, previous_slot, slot_of, triangle_of }
 import ./src/faces { Judge, smooth_face_keeps_out_slivers }
 import ./src/gaps
 import ./src/geometry { AngleLimit }
 import ./src/jobs
-import ./src/linking { is_well_formed }
 import ./src/loose
 import ./src/merging { Merged, merge }
 import ./src/moves { are_moved, check_moves }

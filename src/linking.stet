@@ -1,4 +1,4 @@
-// The first stage of a build, which checks the triangles and finds each corner's opposite.
+// The first stage of a build, which finds each corner's opposite.
 //
 // An edge has two sides, one in each of its triangles. Each chunk of triangles sorts its sides by
 // ranges of their lower vertex, each range matches its sides from all the chunks, and each chunk
@@ -7,36 +7,12 @@
 part proofs/linking, proofs/matching, proofs/grouping, proofs/collecting
 
 import parallel
+import ./checking { is_well_formed }
 import ./corners { Corner, Edge, Vertex, edge_facing, index_of, max_triangles }
-import ./jobs
 import ./problem { Problem }
 import ./sides {
-  is_facing, has_open_edge, have_same_ends, is_bad_edge, is_branching, is_doubled, is_linked,
+  has_open_edge, have_same_ends, is_bad_edge, is_branching, is_doubled, is_facing, is_linked,
   is_lone, is_open, is_opposite, is_unique, side_of, sides_of,
-}
-
-// Checks that each triangle has three different vertices, and that they exist.
-pub fn check_triangles(triangles: [[Vertex; 3]], vertex_count: Size) fails Problem {
-  claim succeeds
-    == (triangles.size <= 1 << 30
-      and every triangle in triangles { is_well_formed(triangle, vertex_count) })
-
-  if triangles.size > max_triangles { fail :too_many_triangles }
-  index = jobs.find_where(
-    triangles,
-    ([a, b, c]) => max(a, max(b, c)) >= vertex_count or a == b or a == c or b == c,
-  ) else return
-
-  [a, b, c] = triangles[index]
-  highest = max(a, max(b, c))
-  if highest >= vertex_count { fail :missing_vertex(index, highest) }
-  fail :repeated_vertex(index, if b == c { b } else { a })
-}
-
-pub spec fn is_well_formed(triangle: [Vertex; 3], vertex_count: Int) -> Bool {
-  every i in 0..3 {
-    triangle[i] < vertex_count and triangle[i] != triangle[(i + 1) % 3]
-  }
 }
 
 // How the work is cut up, which changes no answer. The limits are those of a side's tag.

@@ -1,6 +1,7 @@
 import random
 import ../support/plain_table { plain_opposites }
 import ../support/surfaces { damage, random_surface }
+import ./checking { check_triangles }
 import ./corners { corner_at }
 
 const tetrahedron: List<[Vertex; 3]> = [[0, 2, 1], [0, 1, 3], [1, 2, 3], [2, 0, 3]]
@@ -34,12 +35,6 @@ test "a flipped triangle is refused" {
 test "two bodies that share an edge are refused" {
   both = tetrahedron + [[0, 4, 1], [0, 1, 5], [1, 4, 5], [4, 0, 5]]
   expect find_opposites(both, 6) fails :branching_edge(Edge { from: 1, to: 0 })
-}
-
-test "a triangle needs three different vertices that exist" {
-  check_triangles(tetrahedron, 4)
-  expect check_triangles(tetrahedron, 3) fails :missing_vertex(1, 3)
-  expect check_triangles([each([2, 2, 0], [2, 0, 2], [0, 2, 2])], 3) fails :repeated_vertex(0, 2)
 }
 
 test "however the work is cut up, it gives the plain opposites or the plain refusal" (seed: u32) {

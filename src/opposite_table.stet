@@ -8,12 +8,13 @@ part building, listing, regrading, proofs/regrading, proofs/table, proofs/walks
 
 import parallel
 import vectors { Vec3 }
+import ./checking { check_triangles, is_well_formed }
 import ./corners {
-  Corner, Slot, Vertex, corner_at, index_of, max_triangles, next, next_slot, previous,
-  previous_slot, prefetch_row, slot_of, triangle_of,
+  Corner, Slot, Vertex, corner_at, index_of, max_triangles, next, next_slot, prefetch_row, previous,
+  previous_slot, slot_of, triangle_of,
 }
 import ./jobs { min_items_for_threads }
-import ./linking { check_triangles, find_opposites, is_well_formed }
+import ./linking { find_opposites }
 import ./numbering { Numbering, is_ascending }
 import ./pairing { find_anchors, is_pairing, no_anchor }
 import ./problem { Problem }
@@ -27,7 +28,7 @@ import ./sharpness {
   is_unmoved, rotation_keeps_grade, unmoved_edge_keeps_grade, verdict_suits_grade,
 }
 import ./sides {
-  are_same_triangles, is_facing, has_open_edge, is_at, is_bad_edge, is_linked, is_opposite,
+  are_same_triangles, has_open_edge, is_at, is_bad_edge, is_facing, is_linked, is_opposite,
   is_rotation, is_unique, side_of, sides_of,
 }
 import ./sorting {
