@@ -238,3 +238,78 @@ spec fn Sides.is_laid_out(self) -> Bool {
         and @plan.is_chunk_sorted(k, @runs[k], @tags, @highs, @held)
     }
 }
+
+spec fn Plan.count(self, lane: Int) -> Int { rank(@lanes, lane, @sides.size) }
+
+// The side that has this place in its lane, among those before `end`.
+spec fn nth(lanes: [Int], lane: Int, place: Int, end: Int) -> Int {
+  opaque
+
+  decreases end
+  claim if 0 <= place < rank(lanes, lane, end) {
+    0 <= result < min(end, lanes.size)
+      and lanes[result] == lane
+      and rank(lanes, lane, result) == place
+  }
+
+  if end <= 0 { return 0 }
+  if place < rank(lanes, lane, end - 1) { nth(lanes, lane, place, end - 1) } else { end - 1 }
+}
+
+spec fn Plan.member(self, lane: Int, place: Int) -> Int { nth(@lanes, lane, place, @sides.size) }
+
+proof fn side_is_member(plan: Plan, s: Int) {
+  require plan.is_valid(), 0 <= s < plan.sides.size
+
+  spec lane = plan.lanes[s]
+  claim rank(plan.lanes, lane, s) < plan.count(lane)
+  claim plan.member(lane, rank(plan.lanes, lane, s)) == s
+}
+
+// The range's sides still hold their higher vertices.
+spec fn Plan.awaits(self, range: Int, held: [u32]) -> Bool {
+  held.size == @lanes.size == @highs.size and every s in 0..held.size {
+    if @lanes[s] / 2 == range { held[s] == @highs[s] }
+  }
+}
+
+// Within a range, these two numbers say which edge a side is on.
+spec fn Plan.has_key(self, s: Int, low: u32, high: u32) -> Bool {
+  0 <= s < @sides.size
+    and 0 <= @range_bits <= 14
+    and low == min(@sides[s].from, @sides[s].to) & ((u32(1) << @range_bits) - 1)
+    and high == max(@sides[s].from, @sides[s].to)
+}
+
+// A side's lane and key say what it is.
+proof fn key_names_side(plan: Plan, s: Int, low: u32, high: u32) {
+  require plan.is_valid(), plan.has_key(s, low, high)
+
+  spec lowest = ((plan.lanes[s] / 2) << plan.range_bits) + low
+  claim if plan.lanes[s] % 2 == 0 {
+    plan.sides[s].from == lowest and plan.sides[s].to == high
+  } else {
+    plan.sides[s].from == high and plan.sides[s].to == lowest
+  }
+}
+
+spec fn Plan.describes(self, s: Int, tag: Tag, high: u32, first_triangle: u32) -> Bool {
+  @has_key(s, tag >> 18, high)
+    and s < 3 << 30
+    and tag & 3 < 3
+    and 3 * first_triangle + index_in_chunk(tag) == s
+}
+
+// Where a side's answer goes among its range's.
+spec fn Plan.place(self, s: Int) -> Int {
+  lane = @lanes.get(s) else return -1
+  rank(@lanes, lane, s) + if lane % 2 == 1 { @count(lane - 1) } else { 0 }
+}
+
+spec fn Plan.is_answered(self, range: Int, answers: [Corner]) -> Bool {
+  every s in 0..@lanes.size {
+    if @lanes[s] / 2 == range {
+      0 <= @place(s) < answers.size and is_opposite(@sides, s, answers[@place(s)])
+    }
+  }
+}
