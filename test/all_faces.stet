@@ -75,7 +75,8 @@ fn cubes(count: Size) -> Shape {
   var all = Shape {}
   for i in 0..count {
     offset = vec3(F32(i % 100), F32(i / 100 % 100), F32(i / 10_000)).scale(2)
-    add_body(edit all, Shape { ..cube, positions: cube.positions.map(at => at + offset) })
+    positions = cube.positions.map(at => at + offset)
+    add_body(edit all, Shape { positions, triangles: copy cube.triangles })
   }
 
   all
