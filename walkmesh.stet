@@ -7,7 +7,7 @@ part src/proofs/mesh
 
 import vectors { Vec3 }
 import ./src/checking { is_well_formed }
-import ./src/corners { next_slot, previous_slot, slot_of, triangle_of }
+import ./src/corners { max_triangles, next_slot, previous_slot, slot_of, triangle_of }
 import ./src/faces { Judge, smooth_face_keeps_out_slivers }
 import ./src/gaps
 import ./src/geometry { AngleLimit }
@@ -75,7 +75,8 @@ pub fn Mesh.new(take positions: List<Vec3<F32>>, triangles: [[Vertex; 3]]) -> Me
       and every given in triangles { result.find_triangle(given) is not none }
   }
 
-  // It's refused for its size or its vertex numbers just when those are bad.
+  // It's refused for its size or its vertex numbers just when those are bad. The limit is
+  // spelled out, so that the claim doesn't take it from the code that it checks.
   spec is_usable = triangles.size <= 1 << 30
     and every given in triangles { is_well_formed(given, (old positions).size) }
   claim is_usable != fails :too_many_triangles | :missing_vertex(_, _) | :repeated_vertex(_, _)

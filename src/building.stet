@@ -117,19 +117,6 @@ fn OppositeTable.sorted(
   (sorted, Order { anchors: kept, triangle_count: triangles.size, destinations })
 }
 
-// Returns the bits of a link that its corner takes. The rest are left for its grade.
-fn corner_mask_for(triangle_count: Size, max_grade_bits: Int) -> u32 {
-  require triangle_count <= max_triangles, 0 <= max_grade_bits <= grade_bits
-  claim every corner: Corner {
-    if triangle_of(corner) < triangle_count { corner & result == corner }
-  }
-
-  claim has_room(result, triangle_count)
-
-  triangle_bits = max(30 - max_grade_bits, max(triangle_count - 1, 0).bit_width())
-  u32((3 << 30) | ((1 << triangle_bits) - 1))
-}
-
 const rings_per_job = 1 << 14
 const rings_per_batch = 128
 
@@ -209,7 +196,7 @@ inline fn OppositeTable.start_walks(self, first: u32, edit walks: [Walk]) {
 
     anchor = first + u32(i)
     proof walk_starts(self, anchor)
-    walks[i] = (@corner_in(@links[3 * Int(anchor) + 1]), anchor | (2 << 30))
+    walks[i] = (@corner_in(@links[3 * Int(anchor) + 1]), anchor | slot_bits(2))
     @prefetch(walks[i].0)
   }
 }
@@ -228,7 +215,7 @@ inline fn OppositeTable.step_walks(self, edit walks: [Walk], passed: ProofOnly<I
 
     (tip, home) = walks[i]
     proof walk_steps(self, tip, home, passed)
-    following = @corner_in(@links[3 * Int(triangle_of(tip)) + exits_ahead[tip >> 30]])
+    following = @corner_in(@links[3 * Int(triangle_of(tip)) + exits_ahead[slot_field(tip)]])
     @prefetch(following)
     walks[unfinished] = (following, home)
     unfinished += Int(following != home)

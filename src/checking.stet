@@ -6,6 +6,7 @@ import ./problem { Problem }
 
 // Checks that each triangle has three different vertices, and that they exist.
 pub fn check_triangles(triangles: [[Vertex; 3]], vertex_count: Size) fails Problem {
+  // The limit is spelled out, so that this checks `max_triangles` too.
   claim succeeds
     == (triangles.size <= 1 << 30
       and every triangle in triangles { is_well_formed(triangle, vertex_count) })

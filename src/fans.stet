@@ -1,7 +1,9 @@
 // The last stage of merging, which gives each fan of triangles a vertex of its own.
 
 import vectors { Vec3 }
-import ./corners { Corner, Vertex, at_corner, corner_at, index_of, next, slot_of, triangle_of }
+import ./corners {
+  Corner, Vertex, at_corner, corner_at, index_of, max_triangles, next, slot_of, triangle_of,
+}
 import ./rings { turn_keeps_vertex }
 import ./sides { is_at, is_linked, side_of, sides_of }
 
@@ -15,7 +17,7 @@ pub fn number_fans(
   triangles: [[Vertex; 3]],
   opposites: [Corner],
 ) -> (List<Vec3<F32>>, List<[Vertex; 3]>) {
-  proved require is_linked(sides_of(triangles), opposites), triangles.size <= 1 << 30
+  proved require is_linked(sides_of(triangles), opposites), triangles.size <= max_triangles
   claim result.1.size == triangles.size
   claim every t, fans in result.1 {
     every slot in 0..3 {

@@ -8,7 +8,7 @@ type Rising { low: u32, high: u32, corner: Corner, earlier: u32 }
 // Each bucket has its latest side, counting from 1.
 type HashTable { bits: Int where 1 <= it <= 31, buckets: List<u32>, rising: List<Rising> }
 
-const matched: Corner = 0xffff_ffff
+const matched = no_corner
 
 simd fn Sides.hash_rising(self, range: Size) -> HashTable {
   proved require @is_laid_out(), range < @range_count, @plan.awaits(range, @held)

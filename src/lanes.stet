@@ -23,7 +23,7 @@ inline fn lane_of(from: Vertex, to: Vertex, range_bits: Int) -> Int {
 }
 
 fn Sides.new(triangles: [[Vertex; 3]], vertex_count: Size, grain: Grain) -> Sides {
-  proved require triangles.size <= 1 << 30
+  proved require triangles.size <= max_triangles
   claim result.is_laid_out() and result.plan.sides == sides_of(triangles)
   claim result.held == result.plan.highs and result.grain == grain
   claim result.range_count == vertex_count.ceil_div(1 << grain.range_bits)

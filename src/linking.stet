@@ -10,7 +10,9 @@ part proofs/lanes, proofs/hashing, proofs/grouping, proofs/collecting
 
 import parallel
 import ./checking { is_well_formed }
-import ./corners { Corner, Edge, Vertex, edge_facing, index_of, max_triangles }
+import ./corners {
+  Corner, Edge, Vertex, edge_facing, has_slot, index_of, max_triangles, no_corner, slot_bits,
+}
 import ./problem { Problem }
 import ./sides {
   has_open_edge, have_same_ends, is_bad_edge, is_branching, is_doubled, is_facing, is_linked,
@@ -112,7 +114,7 @@ type Tag = u32
 
 inline fn pack_tag(low: u32, triangle: u32, slot: u32) -> Tag {
   require low < 1 << 14, triangle < 1 << 16, slot < 3
-  claim low_of(result) == low and facing_corner(result, 0) == (slot << 30) + triangle
+  claim low_of(result) == low and facing_corner(result, 0) == slot_bits(slot) + triangle
   claim result & 3 == slot and index_in_chunk(result) == 3 * triangle + slot
 
   (low << 18) | (triangle << 2) | slot
@@ -121,5 +123,5 @@ inline fn pack_tag(low: u32, triangle: u32, slot: u32) -> Tag {
 inline fn low_of(tag: Tag) -> u32 { tag >> 18 }
 
 inline fn facing_corner(tag: Tag, first_triangle: u32) -> Corner {
-  ((tag & 3) << 30) + ((tag >> 2) & 0xffff) + first_triangle
+  slot_bits(tag & 3) + ((tag >> 2) & 0xffff) + first_triangle
 }

@@ -59,7 +59,7 @@ type Draft {
   places: List<u32>,             // The place of each that remains.
   left_out: List<u32>,
 }
-  claim @by_place.size <= 1 << 30 and @triangles.size == @places.size <= @by_place.size
+  claim @by_place.size <= max_triangles and @triangles.size == @places.size <= @by_place.size
   claim are_all_places(@places, @left_out, @by_place.size)
   claim every t, place in @places {
     @triangles[t] == @by_place[place] and not is_collapsed(@triangles[t])
@@ -81,7 +81,7 @@ spec fn Draft.is_of(self, given: [LooseTriangle], gap: Gap) -> Bool {
 
 // Leaves out the triangles that have one vertex twice.
 fn Draft.new(take positions: List<Vec3<F32>>, take by_place: List<[Vertex; 3]>) -> Draft {
-  proved require by_place.size <= 1 << 30, are_vertices(by_place, positions.size)
+  proved require by_place.size <= max_triangles, are_vertices(by_place, positions.size)
   claim identical(result.positions, old positions) and result.by_place == old by_place
 
   var triangles = List<[Vertex; 3]>(), places = List<u32>(), left_out = List<u32>()
@@ -106,7 +106,7 @@ inline fn is_collapsed(triangle: [Vertex; 3]) -> Bool {
 
 // Makes one vertex of the corners at equal positions.
 fn Draft.exact(given: [LooseTriangle]) -> Draft {
-  proved require given.size <= 1 << 30, are_finite(given)
+  proved require given.size <= max_triangles, are_finite(given)
   claim result.is_of(given, 0.0)
 
   // A Map's hash has a random key, so no choice of positions can crowd it.

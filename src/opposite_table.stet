@@ -10,8 +10,9 @@ import parallel
 import vectors { Vec3 }
 import ./checking { check_triangles, is_well_formed }
 import ./corners {
-  Corner, Slot, Vertex, corner_at, index_of, max_triangles, next, next_slot, prefetch_row, previous,
-  previous_slot, slot_of, triangle_of,
+  Corner, Slot, Vertex, corner_at, corner_mask_for, first_signpost, grade_bits, grade_field,
+  has_room, has_slot, index_of, link_of, max_triangles, next, next_slot, pack_link, prefetch_row,
+  previous, previous_slot, slot_bits, slot_field, slot_of, triangle_of,
 }
 import ./jobs { min_items_for_threads }
 import ./linking { find_opposites }
@@ -24,8 +25,8 @@ import ./rings {
   turn_keeps_vertex, turns, turns_step, vertex_at,
 }
 import ./sharpness {
-  Bands, Grade, Verdicts, are_grades, grade_bits, grade_edge, grade_edges, grade_shift, has_grade,
-  is_unmoved, rotation_keeps_grade, unmoved_edge_keeps_grade, verdict_suits_grade,
+  Bands, Grade, Verdicts, are_grades, grade_edge, grade_edges, has_grade, is_unmoved,
+  rotation_keeps_grade, unmoved_edge_keeps_grade, verdict_suits_grade,
 }
 import ./sides {
   are_same_triangles, has_open_edge, is_at, is_bad_edge, is_facing, is_linked, is_opposite,
@@ -33,7 +34,7 @@ import ./sides {
 }
 import ./sorting {
   Order, are_anchors, are_destinations, destinations_are_a_shuffle, is_destination, is_sorted,
-  link_of, moved_side, renamed, sort_by_anchor,
+  moved_side, renamed, sort_by_anchor,
 }
 
 // A part model often has thousands of triangles around one vertex, as at the center of a disk. To
@@ -41,12 +42,9 @@ import ./sorting {
 // from its anchor. Ordinary rings have none.
 const signpost_spacing = 32
 
-// A signpost takes the place of a corner's link, and so has to keep that.
+// A signpost takes the place of a corner's link, and so has to keep that. The table has
+// `first_signpost` plus its index there instead.
 type Signpost { vertex: Vertex, link: u32 }
-
-// A corner's link is its opposite, with its edge's grade in the bits outside `corner_mask`. If it
-// has a signpost, it's this plus the signpost's index, which no corner can be.
-const first_signpost: u32 = 3 << 30
 
 pub type OppositeTable {
   links: List<u32>,  // Three for each triangle.
@@ -66,12 +64,6 @@ pub type OppositeTable {
   claim are_links(@links, @signposts, @corner_mask, @triangles, @opposites, @grades)
   claim are_signposts_unshared(@links)
   claim signpost_spacing * @signposts.size <= @links.size
-
-// The mask is one of those that leave up to five bits for a grade, and covers every triangle.
-spec fn has_room(corner_mask: u32, triangle_count: Int) -> Bool {
-  corner_mask is 0xc1ff_ffff | 0xc3ff_ffff | 0xc7ff_ffff | 0xcfff_ffff | 0xdfff_ffff | 0xffff_ffff
-    and triangle_count <= triangle_of(corner_mask) + 1
-}
 
 spec fn are_paired(triangles: [[Vertex; 3]], vertices: [Vertex]) -> Bool {
   vertices.size <= triangles.size and every t, vertex in vertices { triangles[t][0] == vertex }
@@ -176,7 +168,7 @@ inline fn OppositeTable.step_ahead(self, link: u32) -> u32? {
   }
 
   proof link_steps(self, link)
-  @links.get(@row_of(link) + exits_ahead[link >> 30])
+  @links.get(@row_of(link) + exits_ahead[slot_field(link)])
 }
 
 inline fn OppositeTable.step_back(self, link: u32) -> u32? {
@@ -185,7 +177,7 @@ inline fn OppositeTable.step_back(self, link: u32) -> u32? {
   }
 
   proof link_steps(self, link)
-  @links.get(@row_of(link) + exits_back[link >> 30])
+  @links.get(@row_of(link) + exits_back[slot_field(link)])
 }
 
 // A rank is the number of a link's triangle if the walk's vertex is that triangle's first corner,
@@ -195,21 +187,21 @@ inline fn OppositeTable.rank_ahead(self, link: u32) -> u32 {
   claim @is_rank(result, @ahead_of(link))
 
   proof unfold @ahead_of(link)
-  @corner_in(link) ^ (2 << 30)
+  @corner_in(link) ^ slot_bits(2)
 }
 
 inline fn OppositeTable.rank_back(self, link: u32) -> u32 {
   claim @is_rank(result, @back_of(link))
 
   proof unfold @back_of(link)
-  @corner_in(link) ^ (1 << 30)
+  @corner_in(link) ^ slot_bits(1)
 }
 
 const no_rank = u32.max_value()
 
 // Returns the next corner around the same vertex, in winding order.
 inline fn OppositeTable.swing(self, corner: Corner) -> Corner {
-  claim corner >> 30 < 3 and is_facing(result, turn(@opposites, side_of(corner)))
+  claim has_slot(corner) and is_facing(result, turn(@opposites, side_of(corner)))
 
   next(@opposite(triangle_of(corner), next_slot(slot_of(corner))))
 }
@@ -295,7 +287,7 @@ inline fn OppositeTable.least_rank(self, triangle: u32, slot: Slot) -> u32? {
   back = @links[3 * Int(triangle) + previous_slot(slot)]
   second_ahead = try @step_ahead(ahead)
   least = min(
-    min((u32(slot) << 30) | triangle, @rank_back(back)),
+    min(slot_bits(u32(slot)) | triangle, @rank_back(back)),
     min(@rank_ahead(ahead), @rank_ahead(second_ahead)),
   )
   if least < @numbering.count { return least }
@@ -394,7 +386,7 @@ pub CornerRing is Iterator {
     claim identical(@owner, old @owner)
     claim match result {
       some(corner) =>
-        corner >> 30 < 3 and (old self).remaining() == [side_of(corner)] + @remaining()
+        has_slot(corner) and (old self).remaining() == [side_of(corner)] + @remaining()
       none => (old self).remaining().is_empty() and @remaining().is_empty()
     }
 

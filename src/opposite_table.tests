@@ -27,12 +27,6 @@ test "a mesh that's nothing but large fans takes only a little more" {
   expect OppositeTable.new(spindle.positions, spindle.triangles).bytes() <= 12_300
 }
 
-test "a link gives up a bit of its grade just when a triangle's number needs it" {
-  bits = each(25..30)
-  expect triangle_of(corner_mask_for(1 << bits, grade_bits)) == (1 << bits) - 1
-  expect triangle_of(corner_mask_for((1 << bits) + 1, grade_bits)) == (2 << bits) - 1
-}
-
 test "the order says where each of the sorted triangles came from" {
   shape = cylinder(each(3, 50, 5000))
   (sorted, order) = OppositeTable.with_order(shape.positions, shape.triangles)

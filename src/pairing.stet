@@ -7,14 +7,14 @@
 
 import ./bits { Bits }
 import ./corners {
-  Corner, Vertex, at_corner, corner_at, next, next_slot, previous, previous_slot, prefetch_row,
-  slot_of, triangle_of,
+  Corner, Vertex, at_corner, corner_at, next, next_slot, no_corner, prefetch_row, previous,
+  previous_slot, slot_field, slot_of, triangle_of,
 }
 import ./problem { Problem }
 import ./sides { is_at }
 
-// Stands for the anchor of a vertex that no triangle uses. It isn't any corner.
-pub const no_anchor: Corner = 0xffff_ffff
+// Stands for the anchor of a vertex that no triangle uses.
+pub const no_anchor = no_corner
 
 // The search hands over the tips of about this many triangles at a time.
 const stride = 1 << 14
@@ -207,7 +207,7 @@ simd fn pair_tips(
 
     if i + lookahead < tips.size {
       upcoming = tips[i + lookahead]
-      triangles[triangle_of(upcoming)].prefetch(upcoming >> 30)
+      triangles[triangle_of(upcoming)].prefetch(slot_field(upcoming))
     }
 
     found[i] = (at_corner(triangles, tip), tip)

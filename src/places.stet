@@ -94,7 +94,7 @@ pub spec fn names_given(given: [LooseTriangle], refusal: Refusal) -> Bool {
     :unreadable(_) => false
     :not_finite(place) =>
       0 <= place < given.size and are_finite(given[..place]) and not are_finite(given[..place + 1])
-    :too_many_triangles => given.size > 1 << 30
+    :too_many_triangles => given.size > 1 << 30  // Spelled out, to check the code's limit.
     :open_edge(edge) | :branching_edge(edge) | :mixed_winding(edge) => is_given_edge(given, edge)
     :flat_shell(first, second) => 0 <= first < given.size and 0 <= second < given.size
   }

@@ -91,7 +91,7 @@ fn OppositeTable.set_grade(edit self, corner: Corner, grade: Grade) {
 
   s = index_of(corner)
   opposite = @opposite(triangle_of(corner), slot_of(corner))
-  link = opposite | ((u32(grade) << grade_shift) & ~@corner_mask)
+  link = pack_link(opposite, grade, @corner_mask)
   @grades = proof_only(with_grade(@grades, s, grade))
   if @links[s] < first_signpost {
     @links[s] = link

@@ -5,7 +5,10 @@ part cracks, proofs/selection
 
 import vectors { Axis, Vec3 }
 import ./bits { Bits }
-import ./corners { Corner, Slot, Triangle, Vertex, slot_of, triangle_of }
+import ./corners {
+  Corner, Slot, Triangle, Vertex, has_slot, max_triangles, no_way_back, slot_field, slot_of,
+  triangle_of,
+}
 import ./faces { Judge, neighbors_touch, smooth_face_keeps_out_slivers, touch_goes_on }
 import ./geometry { AngleLimit, axis_along, unit_normal }
 import ./opposite_table { OppositeTable, verdict_suits_link }
@@ -23,8 +26,6 @@ const measurements_per_job = 128
 
 // How many items ahead of its turn each one is prefetched.
 const lookahead = 48
-
-const no_way_back: u32 = 3 << 30
 
 // All that a search reads and doesn't change.
 type Click {
@@ -215,8 +216,8 @@ simd fn Click.find_exits(self, edit batch: [Triangle], edit exits: [u32]) -> Siz
     triangle = triangle_of(entry)
     batch[i] = Triangle(triangle)
     spec earlier = exits[..count]
-    exits[count] = @links.link(triangle, first_exits[entry >> 30])
-    exits[count + 1] = @links.link(triangle, second_exits[entry >> 30])
+    exits[count] = @links.link(triangle, first_exits[slot_field(entry)])
+    exits[count + 1] = @links.link(triangle, second_exits[slot_field(entry)])
     count += 2
     if entry >= no_way_back {
       exits[count] = @links.link(triangle, 2)

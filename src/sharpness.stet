@@ -2,7 +2,7 @@
 // close to its angle. The notes go in bits of the links that would otherwise be unused.
 
 import vectors { Vec3 }
-import ./corners { Corner, Vertex, triangle_of }
+import ./corners { Corner, Vertex, grade_bits, grade_field, triangle_of }
 import ./geometry { AngleLimit, is_sliver, rotation_keeps_sliver }
 import ./sides { is_rotation }
 
@@ -12,11 +12,6 @@ pub type Grade = u8
 
 // The grade of an edge whose triangle is a sliver, or too thin for its normal to be trusted.
 const ungraded: Grade = 31
-
-// A link has its grade in the five bits below its slot. In a mesh of over 2^25 triangles, their
-// numbers take the lowest of those, and what's left of a grade stands for a wider band of angles.
-pub const grade_bits = 5
-pub const grade_shift = 30 - grade_bits
 
 // A rounded normal has this length, and its components take ten bits each.
 const normal_length = 511.0
@@ -411,8 +406,7 @@ pub proof fn verdict_suits_grade(
   grade: Grade,
 ) {
   require verdicts.follow(bands, kept_bits), has_grade(positions, a, b, grade)
-  require ((link >> grade_shift) & 31) >> (grade_bits - kept_bits)
-    == (grade & 31) >> (grade_bits - kept_bits)
+  require grade_field(link) >> (grade_bits - kept_bits) == (grade & 31) >> (grade_bits - kept_bits)
   claim if not verdicts.may_pass(link) {
     not verdicts.needs_measuring(link) and bands.are_sharp(positions, a, b)
   }
@@ -421,7 +415,7 @@ pub proof fn verdict_suits_grade(
     bands.are_smooth(positions, a, b)
   }
 
-  prove verdicts.is_right(bands, 1 << (grade_bits - kept_bits), (link >> grade_shift) & 31)
+  prove verdicts.is_right(bands, 1 << (grade_bits - kept_bits), grade_field(link))
 }
 
 fn squared(distance: F64) -> Int {
@@ -435,9 +429,9 @@ fn bits_below(count: Int) -> u32 {
 }
 
 pub inline fn Verdicts.may_pass(self, link: u32) -> Bool {
-  (@passable >> ((link >> grade_shift) & 31)) & 1 == 1
+  (@passable >> grade_field(link)) & 1 == 1
 }
 
 pub inline fn Verdicts.needs_measuring(self, link: u32) -> Bool {
-  (@unsure >> ((link >> grade_shift) & 31)) & 1 == 1
+  (@unsure >> grade_field(link)) & 1 == 1
 }

@@ -5,7 +5,10 @@ import ../support/random_geometry {
   any_direction, any_scale, awkward_triangle, borderline_triangle,
 }
 import ../support/whole_geometry { exact_normal, exact_verdict }
+import ./corners { corner_mask_for, pack_link }
 import ./geometry { Degrees, unit_normal }
+
+fn link_with(grade: Int) -> u32 { pack_link(0, u8(grade), corner_mask_for(0, grade_bits)) }
 
 // Each normal may use up half of the error that a distance is allowed.
 fn expect_near_or_untrusted(a: Vec3<F32>, b: Vec3<F32>, c: Vec3<F32>) {
@@ -70,7 +73,7 @@ test "a grade never decides an edge differently from measuring it" (seed: u32) {
       limit = AngleLimit.new(Degrees.of(degrees) else continue)
       kept_bits = if rng.below(2) == 0 { grade_bits } else { rng.below(grade_bits) }
       lost = 1 << (grade_bits - kept_bits)
-      link = u32(Int(grade).round_down(lost) + rng.below(lost)) << grade_shift
+      link = link_with(Int(grade).round_down(lost) + rng.below(lost))
       verdicts = Verdicts.new(Bands.new(limit), kept_bits)
       if verdicts.needs_measuring(link) {
         expect verdicts.may_pass(link)
@@ -90,7 +93,7 @@ test "what a grade decides is right for all of its distances, under the worst ro
     verdicts = Verdicts.new(Bands.new(AngleLimit.new(Degrees(degrees))), kept_bits)
     allowed = 2.0 * normal_length * (degrees.to_radians() / 2.0).sin()
     for bits in 0..32 {
-      link = u32(bits) << grade_shift
+      link = link_with(bits)
       if verdicts.needs_measuring(link) { continue }
       (lowest, highest) = (bits.round_down(band), bits.round_down(band) + band - 1)
       expect highest < ungraded
@@ -108,7 +111,7 @@ test "flat edges and square ones needn't be measured at ordinary angles" {
   (origin, x, y, z) = (Vec3<F32>.zero(), vec3(F32(1), 0, 0), vec3(F32(0), 1, 0), vec3(F32(0), 0, 1))
   other = each(-y, z)
   grade = grade_between(rounded_normal(origin, x, y), rounded_normal(x, origin, other))
-  expect not verdicts.needs_measuring(u32(grade) << grade_shift)
+  expect not verdicts.needs_measuring(link_with(grade))
 }
 
 test "a grade is the bit width of the squared distance between rounded normals" {

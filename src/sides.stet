@@ -1,6 +1,6 @@
 // The words that claims use for the edges of a plain list of triangles. None of this is compiled.
 
-import ./corners { Corner, Edge, Vertex, triangle_of }
+import ./corners { Corner, Edge, Vertex, has_slot, slot_field, triangle_of }
 import ./problem { Problem }
 
 // They have the same vertices in the same winding.
@@ -31,9 +31,9 @@ pub spec fn are_same_triangles(a: [[Vertex; 3]], b: [[Vertex; 3]]) -> Bool {
 
 // Says that this is one of the triangles' corners, and that it's at this vertex.
 pub spec fn is_at(triangles: [[Vertex; 3]], corner: Corner, vertex: Int) -> Bool {
-  corner >> 30 < 3
+  has_slot(corner)
     and triangle_of(corner) < triangles.size
-    and triangles[triangle_of(corner)][corner >> 30] == vertex
+    and triangles[triangle_of(corner)][slot_field(corner)] == vertex
 }
 
 // Each triangle has three sides, which are its edges in the direction that it winds. Side 3t + i
@@ -52,9 +52,11 @@ pub spec fn sides_of(triangles: [[Vertex; 3]]) -> [Edge] {
 }
 
 // Says that this is the corner which faces side s.
-pub spec fn is_facing(corner: Corner, s: Int) -> Bool { corner >> 30 < 3 and side_of(corner) == s }
+pub spec fn is_facing(corner: Corner, s: Int) -> Bool { has_slot(corner) and side_of(corner) == s }
 
-pub spec fn side_of(corner: Corner) -> Int { 3 * Int(corner & 0x3fff_ffff) + Int(corner >> 30) }
+pub spec fn side_of(corner: Corner) -> Int {
+  3 * Int(triangle_of(corner)) + Int(slot_field(corner))
+}
 
 pub spec fn have_same_ends(a: Edge, b: Edge) -> Bool { a == b or a.from == b.to and a.to == b.from }
 
@@ -112,7 +114,7 @@ pub spec fn is_unique(sides: [Edge], s: Int) -> Bool {
 // The corner faces another side, which runs back along side s.
 pub spec fn is_opposite(sides: [Edge], s: Int, corner: Corner) -> Bool {
   other = side_of(corner)
-  corner >> 30 < 3
+  has_slot(corner)
     and 0 <= s < sides.size
     and other < sides.size
     and other != s

@@ -5,10 +5,11 @@ part proofs/sorting
 
 import parallel
 import ./corners {
-  Corner, Slot, Vertex, corner_at, next_slot, previous_slot, prefetch_row, slot_of, triangle_of,
+  Corner, Slot, Vertex, corner_at, has_slot, link_of, max_triangles, next_slot, no_corner,
+  pack_link, prefetch_row, previous_slot, rotated_by, slot_field, slot_of, triangle_of,
 }
 import ./jobs
-import ./sharpness { Grade, grade_shift }
+import ./sharpness { Grade }
 import ./sides { is_rotation }
 
 const triangles_per_job = 1 << 14
@@ -23,9 +24,9 @@ pub spec fn is_destination(anchors: [Corner], triangle: Int, destination: Corner
   if is_paired(anchors, triangle) {
     place < anchors.size
       and triangle_of(anchors[place]) == triangle
-      and destination >> 30 == (3 - Int(anchors[place] >> 30)) % 3
+      and slot_field(destination) == (3 - Int(slot_field(anchors[place]))) % 3
   } else {
-    destination == anchors.size + unpaired_before(anchors, triangle) and destination < 1 << 30
+    destination == anchors.size + unpaired_before(anchors, triangle) and destination < max_triangles
   }
 }
 
@@ -33,20 +34,14 @@ pub spec fn is_destination(anchors: [Corner], triangle: Int, destination: Corner
 pub spec fn renamed(destinations: [Corner], corner: Corner) -> Corner {
   opaque
 
-  claim result >> 30 < 3
+  claim has_slot(result)
   claim if destinations.get(triangle_of(corner)) is some(destination) {
     triangle_of(result) == triangle_of(destination)
-      and result >> 30 == ((destination >> 30) + (corner >> 30)) % 3
+      and slot_field(result) == (slot_field(destination) + slot_field(corner)) % 3
   }
 
   destination = destinations.get(triangle_of(corner)) else return 0
-  u32(((Int(destination >> 30) + Int(corner >> 30)) % 3) * (1 << 30) + triangle_of(destination))
-}
-
-// A link is an opposite, with as much of its edge's grade as fits outside the mask.
-pub spec fn link_of(opposite: Corner, grade: Grade, corner_mask: u32) -> u32 {
-  opaque
-  opposite | u32((u64(grade) << grade_shift) & u64(~corner_mask))
+  corner_at(triangle_of(destination), (Int(slot_field(destination)) + Int(slot_field(corner))) % 3)
 }
 
 // Each triangle has a place of its own, and its links have gone there with it.
@@ -125,7 +120,7 @@ pub fn Order.sources(self) -> List<u32> {
   proof destinations_are_a_shuffle(@anchors, destinations)
   proof pigeonhole_in_range(
     destinations,
-    destination => destination & 0x3fff_ffff,
+    destination => triangle_of(destination),
     0,
     destinations.size,
   )
@@ -263,22 +258,19 @@ simd fn rename(edit corners: [Corner], destinations: [Corner], grades: [Grade], 
     corners[i] = moved(destinations, corners[i])
   }
 
-  for i, edit corner in corners {
-    corner |= u32((u64(grades[i]) << grade_shift) & u64(~corner_mask))
-  }
+  for i, edit corner in corners { corner = pack_link(corner, grades[i], corner_mask) }
 }
 
 // Returns what a corner becomes in the sort.
 inline fn moved(destinations: [Corner], corner: Corner) -> Corner {
   // A triangle's corners stay together, and are rotated but never mirrored.
   claim triangle_of(result) == triangle_of(destinations[triangle_of(corner)])
-  claim result >> 30 == ((destinations[triangle_of(corner)] >> 30) + (corner >> 30)) % 3
+  claim slot_field(result)
+    == (slot_field(destinations[triangle_of(corner)]) + slot_field(corner)) % 3
   claim result == renamed(destinations, corner)
-  require corner >> 30 < 3
+  require has_slot(corner)
 
-  // The slots add up in the top bits. Taking 3 from them wraps round unless they've reached it.
-  sum = u64(destinations[triangle_of(corner)]) + u64(corner & (3 << 30))
-  u32.wrap(min(sum, sum -% (3 << 30)))
+  rotated_by(destinations[triangle_of(corner)], corner)
 }
 
 simd fn find_unpaired(all_destinations: [Corner], anchors: [Corner], job: Size) -> Unpaired {
@@ -315,8 +307,7 @@ simd fn find_unpaired(all_destinations: [Corner], anchors: [Corner], job: Size) 
   Unpaired { masks, count }
 }
 
-// No corner has a fourth slot.
-const undecided: Corner = 0xffff_ffff
+const undecided = no_corner
 
 // Returns where each triangle's first corner goes, which gives both its new place and its rotation.
 fn find_destinations(triangle_count: Size, anchors: [Corner]) -> List<Corner> {

@@ -14,7 +14,7 @@ spec fn Plan.is_settled(self, range: Int, problem: Problem?, answers: [Corner]) 
 
 spec fn Plan.lists(self, range: Int, side: Side) -> Bool {
   s = side_of(side.corner)
-  side.corner >> 30 < 3
+  has_slot(side.corner)
     and s < @sides.size
     and s < @lanes.size
     and @lanes[s] / 2 == range

@@ -16,7 +16,7 @@ spec data Plan {
 spec fn plan_for(triangles: [[Vertex; 3]], grain: Grain) -> Plan {
   opaque
 
-  require triangles.size <= 1 << 30
+  require triangles.size <= max_triangles
   claim result.is_valid() and result.sides == sides_of(triangles)
   claim result.range_bits == grain.range_bits and result.chunk_size == grain.triangles_per_chunk
   claim result.starts.size == triangles.size.ceil_div(grain.triangles_per_chunk) + 1
@@ -43,7 +43,7 @@ spec fn Plan.is_valid(self) -> Bool {
   0 <= @range_bits <= 14
     and 1 <= @chunk_size <= 1 << 16
     and @lanes.size == @highs.size == @sides.size
-    and @sides.size <= 3 << 30
+    and @sides.size <= 3 * max_triangles
     and @starts.size > 0
     and @starts[0] == 0
     and @starts[@starts.size - 1] == @sides.size
@@ -79,7 +79,7 @@ proof fn chunk_starts(plan: Plan, k: Int) {
 
 // These make proof-only values for functions that can't, because they have steps in closures.
 fn make_plan(triangles: [[Vertex; 3]], grain: Grain) -> ProofOnly<Plan> {
-  proved require triangles.size <= 1 << 30
+  proved require triangles.size <= max_triangles
   claim result == plan_for(triangles, grain)
 
   proof_only(plan_for(triangles, grain))
@@ -96,7 +96,7 @@ fn first_side(plan: ProofOnly<Plan>, k: Int) -> ProofOnly<Int> {
 proof fn chunk_has_its_sides(triangles: [[Vertex; 3]], grain: Grain, k: Int) {
   spec size = grain.triangles_per_chunk
 
-  require triangles.size <= 1 << 30, 0 <= k < triangles.size.ceil_div(size)
+  require triangles.size <= max_triangles, 0 <= k < triangles.size.ceil_div(size)
 
   spec plan = plan_for(triangles, grain)
   spec chunk = triangles[k * size..min(k * size + size, triangles.size)]
@@ -295,7 +295,7 @@ proof fn key_names_side(plan: Plan, s: Int, low: u32, high: u32) {
 
 spec fn Plan.describes(self, s: Int, tag: Tag, high: u32, first_triangle: u32) -> Bool {
   @has_key(s, tag >> 18, high)
-    and s < 3 << 30
+    and s < 3 * max_triangles
     and tag & 3 < 3
     and 3 * first_triangle + index_in_chunk(tag) == s
 }

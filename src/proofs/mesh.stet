@@ -12,7 +12,7 @@ spec fn spokes_at(triangles: [[Vertex; 3]], corners: [Int]) -> [Spoke] {
 }
 
 spec fn spoke_at(triangles: [[Vertex; 3]], corner: Int) -> Spoke {
-  if not (0 <= corner < 3 * min(triangles.size, 1 << 30)) {
+  if not (0 <= corner < 3 * min(triangles.size, max_triangles)) {
     return Spoke { vertex: 0, triangle: Triangle(0) }
   }
 
@@ -70,7 +70,7 @@ proof fn empty_ring_finds_nothing(mesh: Mesh, vertices: [Vertex; 3], i: Int, rin
 }
 
 proof fn spokes_cover(triangles: [[Vertex; 3]], center: Vertex, ring: [Int]) {
-  require is_whole_ring(triangles, center, ring), triangles.size <= 1 << 30
+  require is_whole_ring(triangles, center, ring), triangles.size <= max_triangles
 
   spec spokes = spokes_at(triangles, ring)
   claim every t, vertices in triangles {

@@ -53,7 +53,7 @@ spec fn Click.is_face(self, reached: Reached, face: [Triangle], done: Int) -> Bo
     })
     and every i, entry in face {
       if i < done {
-        u32(entry) < 1 << 30
+        u32(entry) < max_triangles
       } else {
         u32(entry) >= no_way_back or reached.holds(@behind(u32(entry)))
       }
@@ -123,7 +123,7 @@ spec fn Click.may_cross(self, reached: Reached, link: u32) -> Bool {
 
 spec fn Click.may_enter(self, reached: Reached, corner: Corner) -> Bool {
   reached.holds(triangle_of(corner))
-    or corner >> 30 < 3
+    or has_slot(corner)
       and triangle_of(corner) < @links.triangles.size
       and reached.holds(@behind(corner))
       and @judge().joins(@behind(corner), triangle_of(corner))
@@ -180,7 +180,7 @@ proof fn opposites_are_neighbors(click: Click, s: Int) {
   require 0 <= s < click.links.opposites.size
 
   spec across = click.links.opposites[s]
-  claim across >> 30 < 3 and triangle_of(across) < click.links.triangles.size
+  claim has_slot(across) and triangle_of(across) < click.links.triangles.size
   claim click.judge().are_neighbors(s / 3, triangle_of(across))
   claim side_of(click.links.opposites[side_of(across)]) == s and click.behind(across) == s / 3
 
@@ -296,7 +296,7 @@ proof fn face_grows(click: Click, before: FaceSearch, after: FaceSearch, added: 
 spec fn Click.exits_from(self, entry: u32) -> [u32] {
   first = 3 * Int(triangle_of(entry))
   (a, b, c) = (@links.link_at(first), @links.link_at(first + 1), @links.link_at(first + 2))
-  match entry >> 30 {
+  match slot_field(entry) {
     0 => [b, c]
     1 => [a, c]
     2 => [a, b]
@@ -382,7 +382,7 @@ proof fn batch_is_spread(
     entry = before.face[done..done + count][i - done]
     s = 3 * triangle_in(entry) + slot
     side_has_link(click, s)
-    if slot != u32(entry) >> 30 {
+    if slot != slot_field(u32(entry)) {
       prove click.exits_from(u32(entry)).has(click.links.link_at(s))
       prove exits.has(click.links.link_at(s))
     }

@@ -4,9 +4,9 @@ part of sorting
 
 // Each is a corner of a different one of the triangles.
 pub spec fn are_anchors(anchors: [Corner], triangle_count: Int) -> Bool {
-  0 <= triangle_count <= 1 << 30
+  0 <= triangle_count <= max_triangles
     and anchors.all_distinct(anchor => triangle_of(anchor))
-    and every anchor in anchors { anchor >> 30 < 3 and triangle_of(anchor) < triangle_count }
+    and every anchor in anchors { has_slot(anchor) and triangle_of(anchor) < triangle_count }
 }
 
 pub spec fn are_destinations(anchors: [Corner], destinations: [Corner]) -> Bool {
@@ -20,7 +20,7 @@ pub spec fn moved_side(destinations: [Corner], s: Int) -> Int {
   claim result >= 0
 
   destination = destinations.get(s / 3) else return 0
-  3 * Int(triangle_of(destination)) + (Int(destination >> 30) + s.abs()) % 3
+  3 * Int(triangle_of(destination)) + (Int(slot_field(destination)) + s.abs()) % 3
 }
 
 spec fn is_paired(anchors: [Corner], triangle: Int) -> Bool {
@@ -95,7 +95,7 @@ pub proof fn destinations_are_a_shuffle(anchors: [Corner], destinations: [Corner
   require are_destinations(anchors, destinations)
   claim anchors.size + unpaired_before(anchors, destinations.size) == destinations.size
   claim every destination in destinations {
-    destination >> 30 < 3 and triangle_of(destination) < destinations.size
+    has_slot(destination) and triangle_of(destination) < destinations.size
   }
 
   claim destinations.all_distinct(destination => triangle_of(destination))
@@ -205,7 +205,7 @@ proof fn lowest_is_next(anchors: [Corner], base: Int, passed: Int, end: Int, lef
 
 // Row i of `sorted` is the anchor's triangle's, starting from the anchor.
 spec fn is_row(opposites: [Corner], anchor: Corner, sorted: [u32], i: Int) -> Bool {
-  has_row(opposites, triangle_of(anchor), anchor >> 30, sorted, i)
+  has_row(opposites, triangle_of(anchor), slot_field(anchor), sorted, i)
 }
 
 spec fn has_row(opposites: [Corner], triangle: Int, slot: Int, sorted: [u32], i: Int) -> Bool {
@@ -250,7 +250,7 @@ spec fn job_start(anchors: [Corner], triangle_count: Int, job: Int) -> Int {
 spec fn is_copied(opposites: [Corner], destinations: [Corner], sorted: [u32], end: Int) -> Bool {
   every t, destination in destinations {
     if triangle_of(destination) < end {
-      has_row(opposites, t, 3 - Int(destination >> 30), sorted, triangle_of(destination))
+      has_row(opposites, t, 3 - Int(slot_field(destination)), sorted, triangle_of(destination))
     }
   }
 }

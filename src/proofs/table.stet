@@ -54,14 +54,14 @@ spec fn source_of(destinations: [Corner], place: Int) -> Int {
     result < destinations.size and triangle_of(destinations[result]) == place
   }
 
-  destinations.find_where(destination => destination & 0x3fff_ffff == place) else 0
+  destinations.find_where(destination => triangle_of(destination) == place) else 0
 }
 
 // The side that becomes this one.
 spec fn source_side(destinations: [Corner], s: Int) -> Int {
   opaque
   source = source_of(destinations, s / 3)
-  3 * source + (s.abs() + 3 - Int((destinations.get(source) else 0) >> 30)) % 3
+  3 * source + (s.abs() + 3 - Int(slot_field(destinations.get(source) else 0))) % 3
 }
 
 spec fn Unsorted.vertex(self, destinations: [Corner], s: Int) -> Vertex {
@@ -111,7 +111,7 @@ spec fn is_shuffle(destinations: [Corner]) -> Bool {
   opaque
   destinations.all_distinct(destination => triangle_of(destination))
     and (every destination in destinations {
-      destination >> 30 < 3 and triangle_of(destination) < destinations.size
+      has_slot(destination) and triangle_of(destination) < destinations.size
     })
     and every place in 0..destinations.size {
       any destination in destinations { triangle_of(destination) == place }
@@ -207,7 +207,7 @@ proof fn sorting_keeps_mesh(
     and are_links(links, [], corner_mask, triangles, opposites, grades)
 
   destinations_are_a_shuffle(anchors, destinations)
-  pigeonhole_in_range(destinations, destination => destination & 0x3fff_ffff, 0, destinations.size)
+  pigeonhole_in_range(destinations, destination => triangle_of(destination), 0, destinations.size)
   prove every s in 0..opposites.size { is_opposite(sides_of(triangles), s, opposites[s]) } by {
     side_keeps_opposite(given, destinations, s)
   }
@@ -314,5 +314,5 @@ proof fn link_has_grade(corner: Corner, grade: Grade, corner_mask: u32) {
 
   spec lost = grade_bits - (~corner_mask).count_ones()
   claim 0 <= lost <= grade_bits
-    and ((link_of(corner, grade, corner_mask) >> grade_shift) & 31) >> lost == (grade & 31) >> lost
+    and grade_field(link_of(corner, grade, corner_mask)) >> lost == (grade & 31) >> lost
 }

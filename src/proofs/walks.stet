@@ -41,10 +41,10 @@ spec fn OppositeTable.is_survey(self, survey: Survey, start: Int, end: Int) -> B
 // The walk has passed this many of its ring's corners, and has more to go.
 spec fn OppositeTable.is_walk(self, tip: Corner, home: Corner, passed: Int) -> Bool {
   opaque
-  home >> 30 == 2
+  slot_field(home) == 2
     and triangle_of(home) < @numbering.count
     and 1 <= passed < ring_size(@opposites, 3 * triangle_of(home))
-    and tip >> 30 < 3
+    and has_slot(tip)
     and after(side_of(tip)) == turns(@opposites, 3 * triangle_of(home), passed)
 }
 
@@ -53,12 +53,12 @@ spec fn OppositeTable.are_walks(self, walks: [Walk], passed: Int) -> Bool {
 }
 
 spec fn OppositeTable.corners_left(self, walks: [Walk], passed: Int) -> Int {
-  walks.sum(walk => ring_size(@opposites, 3 * Int(walk.1 & 0x3fff_ffff)) - passed)
+  walks.sum(walk => ring_size(@opposites, 3 * Int(triangle_of(walk.1))) - passed)
 }
 
 proof fn walk_starts(links: OppositeTable, anchor: u32) {
   require links.signposts.is_empty(), anchor < links.numbering.count
-  claim links.is_walk(links.links[3 * anchor + 1] & links.corner_mask, anchor | (2 << 30), 1)
+  claim links.is_walk(links.links[3 * anchor + 1] & links.corner_mask, anchor | slot_bits(2), 1)
 
   read_link(links, 3 * anchor + 1)
   ring_is_long(links.triangles, links.opposites, 3 * anchor)
@@ -67,8 +67,8 @@ proof fn walk_starts(links: OppositeTable, anchor: u32) {
 proof fn walk_steps(links: OppositeTable, tip: Corner, home: Corner, passed: Int) {
   require links.signposts.is_empty(), links.is_walk(tip, home, passed)
 
-  spec exit = 3 * triangle_of(tip) + (Int(tip >> 30) + 2) % 3
-  claim tip >> 30 < 3 and exit < links.links.size
+  spec exit = 3 * triangle_of(tip) + (Int(slot_field(tip)) + 2) % 3
+  claim has_slot(tip) and exit < links.links.size
   claim if links.links[exit] & links.corner_mask == home {
     passed + 1 == ring_size(links.opposites, 3 * triangle_of(home))
   } else {
@@ -114,7 +114,7 @@ spec fn OppositeTable.is_rank(self, rank: u32, vertex: Int) -> Bool {
 }
 
 spec fn OppositeTable.is_tip(self, corner: Corner) -> Bool {
-  corner >> 30 < 3 and triangle_of(corner) < @triangles.size
+  has_slot(corner) and triangle_of(corner) < @triangles.size
 }
 
 // The two edges at a corner lead to other corners at its vertex.
@@ -145,7 +145,7 @@ proof fn corner_has_links(links: OppositeTable, s: Int) {
 
 proof fn link_steps(links: OppositeTable, link: u32) {
   spec row = 3 * Int(link & triangle_of(links.corner_mask))
-  spec slot = Int(link >> 30)
+  spec slot = Int(slot_field(link))
   claim if slot < 3 and row < links.links.size {
     links.ahead_of(link) >= 0
       and links.back_of(link) >= 0
