@@ -103,7 +103,6 @@ inline fn unshuffle(edit chunk: [Tag], answers: [Corner], wanted: ProofOnly<List
       every done in 0..i { chunk[index_in_chunk((old chunk)[done])] == answers[done] }
     }
 
-    place = Int(tag & 0x3_ffff)
-    chunk[place - (place >> 2)] = answers[i]
+    chunk[unsorted_place(tag)] = answers[i]
   }
 }

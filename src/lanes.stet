@@ -103,7 +103,9 @@ simd fn sort_sides(
   plan: ProofOnly<Plan>,
   first: ProofOnly<Int>,
 ) -> List<Run> {
-  require 0 <= range_bits <= 14, tags.size == highs.size, triangles.size <= 1 << 16
+  require 0 <= range_bits <= max_range_bits,
+    tags.size == highs.size,
+    triangles.size <= max_chunk_size
   spec end = first + 3 * triangles.size
   proved require plan.is_valid(), plan.range_bits == range_bits, tags.size == 3 * triangles.size
   proved require plan.has_chunk(first, triangles)

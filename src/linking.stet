@@ -18,11 +18,15 @@ import ./sides {
   has_open_edge, have_same_ends, is_bad_edge, is_branching, is_doubled, is_facing, is_linked,
   is_lone, is_open, is_opposite, is_unique, side_of, sides_of,
 }
+import ./tags {
+  Tag, facing_corner, index_in_chunk, low_of, max_chunk_size, max_range_bits, pack_tag, slot_in,
+  unsorted_place,
+}
 
-// How the work is cut up, which changes no answer. The limits are those of a side's tag.
+// How the work is cut up, which changes no answer. It has to fit in a side's tag.
 pub data Grain {
-  triangles_per_chunk: Int where 1 <= it <= 1 << 16 = 1 << 16,
-  range_bits: Int where 0 <= it <= 14 = 13,
+  triangles_per_chunk: Int where 1 <= it <= max_chunk_size = max_chunk_size,
+  range_bits: Int where 0 <= it <= max_range_bits = 13,
   ranges_per_wave: Int where 1 <= it = 64,
   probes_per_side: Size = 8,
 }
@@ -106,22 +110,4 @@ fn Sides.match_range(self, range: Size, edit answers: [Corner]) -> Problem? {
   claim @plan.is_settled(range, result, answers)
 
   if @match_by_hashing(range, edit answers) { none } else { @match_by_sorting(range, edit answers) }
-}
-
-// A side's tag has its lower vertex's place in its range, its triangle's place in its chunk, and
-// the slot of the corner that faces it.
-type Tag = u32
-
-inline fn pack_tag(low: u32, triangle: u32, slot: u32) -> Tag {
-  require low < 1 << 14, triangle < 1 << 16, slot < 3
-  claim low_of(result) == low and facing_corner(result, 0) == slot_bits(slot) + triangle
-  claim result & 3 == slot and index_in_chunk(result) == 3 * triangle + slot
-
-  (low << 18) | (triangle << 2) | slot
-}
-
-inline fn low_of(tag: Tag) -> u32 { tag >> 18 }
-
-inline fn facing_corner(tag: Tag, first_triangle: u32) -> Corner {
-  slot_bits(tag & 3) + ((tag >> 2) & 0xffff) + first_triangle
 }

@@ -110,7 +110,7 @@ proof fn wave_is_matched(
 spec fn is_shuffle(tags: [Tag], answers: [Corner], wanted: [Corner]) -> Bool {
   tags.size == answers.size == wanted.size
     and (every i, tag in tags {
-      tag & 3 < 3
+      slot_in(tag) < 3
         and index_in_chunk(tag) < wanted.size
         and answers[i] == wanted[index_in_chunk(tag)]
     })

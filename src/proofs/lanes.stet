@@ -34,14 +34,14 @@ spec fn plan_for(triangles: [[Vertex; 3]], grain: Grain) -> Plan {
 }
 
 spec fn lane_for(side: Edge, range_bits: Int) -> Int {
-  require 0 <= range_bits <= 14
+  require 0 <= range_bits <= max_range_bits
 
   2 * Int(min(side.from, side.to) >> range_bits) + Int(side.from > side.to)
 }
 
 spec fn Plan.is_valid(self) -> Bool {
-  0 <= @range_bits <= 14
-    and 1 <= @chunk_size <= 1 << 16
+  0 <= @range_bits <= max_range_bits
+    and 1 <= @chunk_size <= max_chunk_size
     and @lanes.size == @highs.size == @sides.size
     and @sides.size <= 3 * max_triangles
     and @starts.size > 0
@@ -62,7 +62,7 @@ spec fn Plan.has_starts(self) -> Bool {
 }
 
 spec fn Plan.has_lanes(self) -> Bool {
-  0 <= @range_bits <= 14
+  0 <= @range_bits <= max_range_bits
     and @lanes.size == @highs.size == @sides.size
     and every s in 0..@sides.size {
       @lanes[s] == lane_for(@sides[s], @range_bits)
@@ -138,14 +138,11 @@ proof fn rank_grows(lanes: [Int], lane: Int, start: Int, end: Int) {
   if start < end { rank_grows(lanes, lane, start, end - 1) }
 }
 
-// The side's place in its chunk, from its tag.
-spec fn index_in_chunk(tag: Tag) -> Int { 3 * Int((tag >> 2) & 0xffff) + Int(tag & 3) }
-
 // Says that this is the tag of side s, in the chunk that starts at side `first`.
 spec fn Plan.has_tag(self, first: Int, s: Int, tag: Tag) -> Bool {
   0 <= s < @sides.size
-    and 0 <= @range_bits <= 14
-    and tag & 3 < 3
+    and 0 <= @range_bits <= max_range_bits
+    and slot_in(tag) < 3
     and first + index_in_chunk(tag) == s
     and low_of(tag) == min(@sides[s].from, @sides[s].to) & ((u32(1) << @range_bits) - 1)
 }
@@ -276,7 +273,7 @@ spec fn Plan.awaits(self, range: Int, held: [u32]) -> Bool {
 // Within a range, these two numbers say which edge a side is on.
 spec fn Plan.has_key(self, s: Int, low: u32, high: u32) -> Bool {
   0 <= s < @sides.size
-    and 0 <= @range_bits <= 14
+    and 0 <= @range_bits <= max_range_bits
     and low == min(@sides[s].from, @sides[s].to) & ((u32(1) << @range_bits) - 1)
     and high == max(@sides[s].from, @sides[s].to)
 }
@@ -294,9 +291,9 @@ proof fn key_names_side(plan: Plan, s: Int, low: u32, high: u32) {
 }
 
 spec fn Plan.describes(self, s: Int, tag: Tag, high: u32, first_triangle: u32) -> Bool {
-  @has_key(s, tag >> 18, high)
+  @has_key(s, low_of(tag), high)
     and s < 3 * max_triangles
-    and tag & 3 < 3
+    and slot_in(tag) < 3
     and 3 * first_triangle + index_in_chunk(tag) == s
 }
 
