@@ -19,8 +19,7 @@ import ./src/opposite_table { CornerRing, OppositeTable, moves_keep_far_grades, 
 import ./src/places { are_finite, is_way_back, names_given }
 import ./src/problem
 import ./src/rings { after, is_whole_ring, vertex_at }
-import ./src/selection { grow_face, grow_faces, numbers_of }
-import ./src/sharpness { Bands }
+import ./src/selection { Selector, numbers_of }
 import ./src/sides {
   are_same_triangles, has_open_edge, has_side, is_bad_edge, is_rotation, side_of, sides_of,
 }
@@ -304,6 +303,11 @@ pub Ring is Iterator {
   }
 }
 
+// What claims judge the mesh's edges by, at this angle.
+spec fn Mesh.judge(self, max_angle: Degrees) -> Judge {
+  Judge.new(@positions, @listed(), AngleLimit.new(max_angle))
+}
+
 // Returns every triangle that can be reached from the clicked one without crossing an edge sharper
 // than `max_angle`, starting with the clicked one. An edge's angle is the one between its two
 // triangles' normals, so it's 0 where the surface is flat, and the same for a ridge as for a
@@ -314,23 +318,21 @@ pub fn Mesh.select_face(self, clicked: Triangle, max_angle: Degrees) -> List<Tri
   claim result.first() == clicked and result.all_distinct(triangle => triangle)
 
   // It never spreads across a sharp edge, and doesn't stop at a smooth one.
-  spec limit = AngleLimit.new(max_angle)
-  spec judge = Judge { positions: @positions, triangles: @listed(), limit, bands: Bands.new(limit) }
+  spec judge = @judge(max_angle)
   claim judge.is_smooth_face(numbers_of(result))
   claim judge.is_whole_face(numbers_of(result))
   claim judge.keeps_out_slivers(numbers_of(result)) by {
     smooth_face_keeps_out_slivers(judge, numbers_of(result))
   }
 
-  grow_face(@links, @positions, clicked, AngleLimit.new(max_angle))
+  Selector.new(@links, @positions, AngleLimit.new(max_angle)).face(clicked)
 }
 
 // Returns what `select_face` gives for each triangle in turn that isn't a sliver, or in an earlier
 // face. Where many faces lie along one crack, it's far quicker than those clicks.
 pub fn Mesh.faces(self, max_angle: Degrees) -> List<List<Triangle>> {
   // Each face keeps the rules of a click, and only slivers are left out.
-  spec limit = AngleLimit.new(max_angle)
-  spec judge = Judge { positions: @positions, triangles: @listed(), limit, bands: Bands.new(limit) }
+  spec judge = @judge(max_angle)
   claim every face in result { judge.is_real_face(numbers_of(face)) }
   claim every t in 0..@listed().size {
     if judge.is_real(t) {
@@ -338,7 +340,7 @@ pub fn Mesh.faces(self, max_angle: Degrees) -> List<List<Triangle>> {
     }
   }
 
-  grow_faces(@links, @positions, AngleLimit.new(max_angle))
+  Selector.new(@links, @positions, AngleLimit.new(max_angle)).faces()
 }
 
 // Gives each listed vertex its new position, or the last one if it has several. Nothing is merged,

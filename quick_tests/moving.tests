@@ -4,7 +4,6 @@ import ../demo/shapes { Shape }
 import ../support/blocks { box }
 import ../support/clicks { face_at }
 import ../support/meshes { find }
-import ../support/plain { in_order }
 import ../support/stl_files { binary_file }
 import ../support/tetrahedra { moved, tetrahedron }
 

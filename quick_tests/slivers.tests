@@ -6,7 +6,6 @@ import ../demo/shapes { Shape, revolve }
 import ../support/clicks { face_of }
 import ../support/cracked_cubes { cracked_cube }
 import ../support/plain { in_order }
-import ../support/surfaces { rotated }
 
 test "slivers neither split a cube's side nor join it to another" (seed: u32) {
   var rng = random.new(seed)

@@ -36,7 +36,7 @@ fn level_of(sliver: u32) -> Size {
 }
 
 // Returns the real triangles beyond the edge that a facet's corner i faces, in order along it.
-fn Click.across_crack(self, facet: Facet, i: Slot, edit shortcuts: Shortcuts) -> List<Stretch> {
+fn Selector.across_crack(self, facet: Facet, i: Slot, edit shortcuts: Shortcuts) -> List<Stretch> {
   proved require @is_facet(facet), @are_shortcuts(shortcuts)
   claim @are_touched(facet.triangle, result) and @are_shortcuts(shortcuts)
 
@@ -54,22 +54,22 @@ fn Click.across_crack(self, facet: Facet, i: Slot, edit shortcuts: Shortcuts) ->
   ends
 }
 
-fn Click.edge_facing(self, facet: Facet, i: Slot) -> (Vec3<F32>, Vec3<F32>) {
+fn Selector.edge_facing(self, facet: Facet, i: Slot) -> (Vec3<F32>, Vec3<F32>) {
   (@positions[facet.vertices[(i + 1) % 3]], @positions[facet.vertices[(i + 2) % 3]])
 }
 
-fn Click.axis_facing(self, facet: Facet, i: Slot) -> Axis {
+fn Selector.axis_facing(self, facet: Facet, i: Slot) -> Axis {
   (from, to) = @edge_facing(facet, i)
   axis_along(from, to)
 }
 
-fn Click.axis_of(self, stretch: Stretch) -> Axis {
+fn Selector.axis_of(self, stretch: Stretch) -> Axis {
   @axis_facing(stretch.facet, slot_of(stretch.tip))
 }
 
 // Follows the edge that a facet's corner i faces, keeping to the same places on one axis. That
 // takes the same way through the slivers from either side.
-fn Click.follow_edge(
+fn Selector.follow_edge(
   self,
   facet: Facet,
   i: Slot,
@@ -86,7 +86,7 @@ fn Click.follow_edge(
 }
 
 // Returns none if the stretch would have no length.
-inline fn Click.stretch_across(self, facet: Facet, i: Slot, low: F32, high: F32) -> Stretch? {
+inline fn Selector.stretch_across(self, facet: Facet, i: Slot, low: F32, high: F32) -> Stretch? {
   proved require @is_facet(facet)
   claim if result is some(stretch) { @are_touched(facet.triangle, [stretch]) }
 
@@ -98,7 +98,7 @@ inline fn Click.stretch_across(self, facet: Facet, i: Slot, low: F32, high: F32)
 // Follows each stretch to a real triangle, or to a sliver of this level or higher. At any point of
 // the line, a sliver has one edge that leads in and one that leads out. So a stretch can only come
 // back to the triangle that it started from, which stops it.
-fn Click.follow(
+fn Selector.follow(
   self,
   line: Line,
   take stretches: List<Stretch>,
@@ -136,7 +136,7 @@ fn Click.follow(
 }
 
 // Returns the part of a sliver's shortcut that lies within a stretch.
-fn Click.take_shortcut(
+fn Selector.take_shortcut(
   self,
   line: Line,
   stretch: Stretch,
@@ -165,7 +165,7 @@ fn Click.take_shortcut(
 }
 
 // Returns the one or two stretches that lead out of a sliver.
-fn Click.pass_sliver(self, line: Line, stretch: Stretch) -> List<Stretch> {
+fn Selector.pass_sliver(self, line: Line, stretch: Stretch) -> List<Stretch> {
   proved require @is_facet(stretch.facet)
   claim @are_touched(stretch.facet.triangle, result)
 

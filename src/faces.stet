@@ -14,6 +14,14 @@ pub spec data Judge {
   bands: Bands,
 }
 
+pub spec fn Judge.new(
+  positions: [Vec3<F32>],
+  triangles: [[Vertex; 3]],
+  limit: AngleLimit,
+) -> Judge {
+  Judge { positions, triangles, limit, bands: Bands.new(limit) }
+}
+
 // Each triangle after the first was reached from an earlier one, by an edge that's smooth.
 pub spec fn Judge.is_smooth_face(self, face: [Int]) -> Bool {
   every i in 1..face.size {

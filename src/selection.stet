@@ -27,68 +27,49 @@ const measurements_per_job = 128
 // How many items ahead of its turn each one is prefetched.
 const lookahead = 48
 
-// All that a search reads and doesn't change.
-type Click {
+// Selects the faces of one mesh at one angle.
+pub type Selector {
   links: read OppositeTable,
   positions: [Vec3<F32>],
   limit: AngleLimit,
   bands: Bands,
   verdicts: Verdicts,
-  clicked: u32,
 }
   claim @links.is_graded(@positions) and @verdicts.follow(@bands, @links.kept_grade_bits())
-  claim @clicked < @links.triangles.size
 
-type FaceSearch {
-  reached: Reached,
-  // Those from `done` on are the queue. Until its turn, each has the slot of the corner that faces
-  // the way back, or `no_way_back`.
-  face: List<Triangle>,
-  done: Size = 0,
-  shortcuts: Shortcuts,
-}
-
-pub fn grow_face(
-  links: OppositeTable,
-  positions: [Vec3<F32>],
-  clicked: Triangle,
-  limit: AngleLimit,
-) -> List<Triangle> {
-  proved require links.is_graded(positions), Int(clicked) < links.triangles.size
-  spec judge = Judge { positions, triangles: links.triangles, limit, bands: Bands.new(limit) }
-  claim result.first() == clicked and result.all_distinct(triangle => triangle)
-  claim judge.is_smooth_face(numbers_of(result)) and judge.is_whole_face(numbers_of(result))
+pub fn Selector.new(links: OppositeTable, positions: [Vec3<F32>], limit: AngleLimit) -> Selector {
+  proved require links.is_graded(positions)
+  claim identical(result.judge(), Judge.new(positions, links.triangles, limit))
 
   bands = Bands.new(limit)
   verdicts = Verdicts.new(bands, links.kept_grade_bits())
-  click = Click { links, positions, limit, bands, verdicts, clicked: u32(clicked) }
+  Selector { links, positions, limit, bands, verdicts }
+}
+
+pub fn Selector.face(self, clicked: Triangle) -> List<Triangle> {
+  proved require Int(clicked) < @judge().triangles.size
+  claim result.first() == clicked and result.all_distinct(triangle => triangle)
+  claim @judge().is_smooth_face(numbers_of(result)) and @judge().is_whole_face(numbers_of(result))
+
   var shortcuts: Shortcuts = Map()
-  click.grow(edit shortcuts) else [clicked]
+  @grow(u32(clicked), edit shortcuts) else [clicked]
 }
 
 // Clicks each triangle that isn't in a face yet. The clicks share their shortcuts, or else each
 // face along a crack would find its own way through the same slivers.
-pub fn grow_faces(
-  links: OppositeTable,
-  positions: [Vec3<F32>],
-  limit: AngleLimit,
-) -> List<List<Triangle>> {
-  proved require links.is_graded(positions)
-  spec judge = Judge { positions, triangles: links.triangles, limit, bands: Bands.new(limit) }
-  claim every face in result { judge.is_real_face(numbers_of(face)) }
-  claim every t in 0..links.triangles.size {
-    if judge.is_real(t) {
+pub fn Selector.faces(self) -> List<List<Triangle>> {
+  claim every face in result { @judge().is_real_face(numbers_of(face)) }
+  claim every t in 0..@judge().triangles.size {
+    if @judge().is_real(t) {
       any face in result { numbers_of(face).has(t) }
     }
   }
 
-  bands = Bands.new(limit)
-  verdicts = Verdicts.new(bands, links.kept_grade_bits())
-  var faces = List<List<Triangle>>(), taken = Bits.new(links.triangle_count())
+  var faces = List<List<Triangle>>(), taken = Bits.new(@links.triangle_count())
   var shortcuts: Shortcuts = Map()
-  for clicked in u32(0)..u32(links.triangle_count()) {
-    invariant are_true_shortcuts(judge, shortcuts)
-    invariant every t in u32(0)..clicked { taken.holds(t) or not judge.is_real(t) }
+  for clicked in u32(0)..u32(@links.triangle_count()) {
+    invariant @are_shortcuts(shortcuts)
+    invariant every t in u32(0)..clicked { taken.holds(t) or not @judge().is_real(t) }
     invariant every t: u32 {
       if taken.holds(t) {
         any face in faces { numbers_of(face).has(t) }
@@ -96,8 +77,7 @@ pub fn grow_faces(
     }
 
     if taken.has(clicked) { continue }
-    click = Click { links, positions, limit, bands, verdicts, clicked }
-    face = click.grow(edit shortcuts) else continue
+    face = @grow(clicked, edit shortcuts) else continue
     spec before = taken
     for i, triangle in face {
       invariant every t: u32 {
@@ -113,23 +93,33 @@ pub fn grow_faces(
   faces
 }
 
+type FaceSearch {
+  clicked: u32,
+  reached: Reached,
+  // Those from `done` on are the queue. Until its turn, each has the slot of the corner that faces
+  // the way back, or `no_way_back`.
+  face: List<Triangle>,
+  done: Size = 0,
+  shortcuts: Shortcuts,
+}
+
 // Returns none if the clicked triangle is a sliver.
-fn Click.grow(self, edit shortcuts: Shortcuts) -> List<Triangle>? {
-  proved require @are_shortcuts(shortcuts)
+fn Selector.grow(self, clicked: u32, edit shortcuts: Shortcuts) -> List<Triangle>? {
+  proved require clicked < @links.triangles.size, @are_shortcuts(shortcuts)
   claim @are_shortcuts(shortcuts)
-  claim (result is not none) == @judge().is_real(@clicked)
+  claim (result is not none) == @judge().is_real(clicked)
   claim if result is some(face) {
-    face.first() == Triangle(@clicked)
+    face.first() == Triangle(clicked)
       and face.all_distinct(triangle => triangle)
       and @judge().is_real_face(numbers_of(face))
   }
 
-  if @normal(@facet_at(@clicked)) is none { return none }
+  if @normal(@facet_at(clicked)) is none { return none }
 
   var reached = Reached.new(@links.triangle_count())
-  reached.add(@clicked)
-  face: List<Triangle> = [Triangle(@clicked | no_way_back)]
-  var search = FaceSearch { reached, face, shortcuts: replace(edit shortcuts, Map()) }
+  reached.add(clicked)
+  face: List<Triangle> = [Triangle(clicked | no_way_back)]
+  var search = FaceSearch { clicked, reached, face, shortcuts: replace(edit shortcuts, Map()) }
   search.spread(self)
   proof search_found_face(self, search)
   proof smooth_face_keeps_out_slivers(@judge(), numbers_of(search.face))
@@ -137,14 +127,14 @@ fn Click.grow(self, edit shortcuts: Shortcuts) -> List<Triangle>? {
   take search.face
 }
 
-inline fn Click.facet_at(self, triangle: u32) -> Facet {
+inline fn Selector.facet_at(self, triangle: u32) -> Facet {
   claim @is_facet(result) and result.triangle == triangle
 
   Facet { triangle, vertices: @links.vertices(triangle) }
 }
 
 // Returns the neighbor across from a facet's corner i, which only has one vertex left to find.
-inline fn Click.across(self, facet: Facet, i: Slot) -> Facet {
+inline fn Selector.across(self, facet: Facet, i: Slot) -> Facet {
   proved require @is_facet(facet)
   claim @is_facet(result)
     and result.triangle == triangle_of(@links.opposites[3 * facet.triangle + i])
@@ -156,7 +146,7 @@ inline fn Click.across(self, facet: Facet, i: Slot) -> Facet {
   Facet { triangle: triangle_of(tip), vertices }
 }
 
-fn Click.normal(self, facet: Facet) -> Vec3<F64>? {
+fn Selector.normal(self, facet: Facet) -> Vec3<F64>? {
   proved require @is_facet(facet)
   claim identical(result, @judge().normal(facet.triangle))
 
@@ -164,35 +154,36 @@ fn Click.normal(self, facet: Facet) -> Vec3<F64>? {
   unit_normal(@positions[a], @positions[b], @positions[c])
 }
 
-fn Click.normal_inside(self, facet: Facet) -> Vec3<F64> {
+fn Selector.normal_inside(self, facet: Facet) -> Vec3<F64> {
   proved require @is_facet(facet)
   claim identical(some(result), @judge().normal(facet.triangle))
 
   @normal(facet) else panic("a face has no slivers")
 }
 
-inline fn Click.allows(self, inside: Vec3<F64>, beyond: Vec3<F64>) -> Bool {
+inline fn Selector.allows(self, inside: Vec3<F64>, beyond: Vec3<F64>) -> Bool {
   claim result == @judge().allows(inside, beyond)
 
   @limit.allows(inside, beyond)
 }
 
-simd fn FaceSearch.spread(edit self, click: Click) {
-  proved require @is_growing(click), @done == 0
-  claim @is_growing(click) and @done == @face.size and click.is_spread(@reached, @face, @done)
+simd fn FaceSearch.spread(edit self, selector: Selector) {
+  proved require @is_growing(selector), @done == 0
+  claim @clicked == old @clicked
+  claim @is_growing(selector) and @done == @face.size and selector.is_spread(@reached, @face, @done)
 
   var buffer = List<u32>()
   while @done < @face.size {
     (done, count) = (@done, min(@face.size - @done, batch_size))
     buffer.grow_to(3 * count, 0)
     spec before = self
-    exit_count = click.find_exits(edit @face[done..done + count], edit buffer)
+    exit_count = selector.find_exits(edit @face[done..done + count], edit buffer)
     @done += count
     edit exits = buffer[..exit_count]
     spec given = exits
-    proof batch_is_taken(click, before, @face, done, count, given)
-    @cross_all(click, edit exits)
-    proof batch_is_spread(click, before, self, done, count, given)
+    proof batch_is_taken(selector, before, @face, done, count, given)
+    @cross_all(selector, edit exits)
+    proof batch_is_spread(selector, before, self, done, count, given)
   }
 }
 
@@ -201,7 +192,7 @@ const first_exits: [Slot; 4] = [1, 0, 0, 0]
 const second_exits: [Slot; 4] = [2, 2, 1, 1]
 
 // Lists the links that lead on from a batch of the queue, and counts them.
-simd fn Click.find_exits(self, edit batch: [Triangle], edit exits: [u32]) -> Size {
+simd fn Selector.find_exits(self, edit batch: [Triangle], edit exits: [u32]) -> Size {
   claim result <= exits.size and @are_exits(old batch, exits[..result])
   claim every i, entry in old batch { u32(batch[i]) == triangle_of(u32(entry)) }
 
@@ -231,62 +222,64 @@ simd fn Click.find_exits(self, edit batch: [Triangle], edit exits: [u32]) -> Siz
 }
 
 // Reaches the triangles beyond those of the links that are smooth, in order.
-inline fn FaceSearch.cross_all(edit self, click: Click, edit exits: [u32]) {
-  proved require @is_growing(click), every link in exits { click.is_exit(@reached, link) }
-  claim @is_growing(click) and @extends(old self)
-  claim every link in old exits { click.is_settled(@reached, link) }
+inline fn FaceSearch.cross_all(edit self, selector: Selector, edit exits: [u32]) {
+  proved require @is_growing(selector), every link in exits { selector.is_exit(@reached, link) }
+  claim @is_growing(selector) and @extends(old self)
+  claim every link in old exits { selector.is_settled(@reached, link) }
 
-  entrances = click.stop_sharp_exits(@reached, edit exits)
+  entrances = selector.stop_sharp_exits(@clicked, @reached, edit exits)
   spec vetted = exits
   var crossed: Size = 0
   for (i, entrance) in entrances {
-    invariant @is_growing(click) and @extends(old self) and crossed <= exits.size
+    invariant @is_growing(selector) and @extends(old self) and crossed <= exits.size
     invariant every j in crossed..exits.size { exits[j] == vetted[j] }
-    invariant every j in 0..crossed { click.is_crossed(@reached, vetted[j]) }
+    invariant every j in 0..crossed { selector.is_crossed(@reached, vetted[j]) }
 
-    @cross(click, edit exits[crossed..i])
-    @cross_slivers(click, entrance)
+    @cross(selector, edit exits[crossed..i])
+    @cross_slivers(selector, entrance)
     crossed = i
   }
 
-  @cross(click, edit exits[crossed..])
-  prove every link in vetted { click.is_crossed(@reached, link) }
+  @cross(selector, edit exits[crossed..])
+  prove every link in vetted { selector.is_crossed(@reached, link) }
 }
 
 // Reaches the triangles beyond these links. A sharp edge is made to lead to the clicked triangle
 // instead, which has been reached already, so that nothing here takes a branch.
-inline fn FaceSearch.cross(edit self, click: Click, edit exits: [u32]) {
-  proved require @is_growing(click), every link in exits { click.may_cross(@reached, link) }
-  claim @is_growing(click) and @extends(old self)
-  claim every link in old exits { click.is_crossed(@reached, link) }
+inline fn FaceSearch.cross(edit self, selector: Selector, edit exits: [u32]) {
+  proved require @is_growing(selector), every link in exits { selector.may_cross(@reached, link) }
+  claim @is_growing(selector) and @extends(old self)
+  claim every link in old exits { selector.is_crossed(@reached, link) }
 
-  clicked = click.clicked
+  clicked = @clicked
   for edit exit in exits {
-    exit = if click.verdicts.may_pass(exit) { click.links.corner_in(exit) } else { clicked }
+    exit = if selector.verdicts.may_pass(exit) { selector.links.corner_in(exit) } else { clicked }
   }
 
   spec entrances = exits
-  prove every j, entrance in entrances { click.may_enter(@reached, entrance) } by {
-    exit_leads_in(click, @reached, @face, @done, (old exits)[j])
+  prove every j, entrance in entrances { selector.may_enter(@reached, entrance) } by {
+    exit_leads_in(selector, self, (old exits)[j])
   }
 
   start = @face.size
   count = @reached.add_triangles(edit exits)
   @face.grow_by(count, Triangle(0))
   for i, edit entry in @face[start..start + count] { entry = Triangle(exits[i]) }
-  proof face_grows(click, old self, self, exits[..count])
+  proof face_grows(selector, old self, self, exits[..count])
 }
 
 type Crossing = smooth | sharp | into_sliver
 
 // Measures the exits that their grades don't decide, and makes those that aren't smooth lead to the
 // clicked triangle. It returns the ones that led into slivers, each with its index.
-inline fn Click.stop_sharp_exits(
+inline fn Selector.stop_sharp_exits(
   self,
+  clicked: u32,
   reached: Reached,
   edit exits: [u32],
 ) -> List<(Size, Corner)> {
-  proved require reached.holds(@clicked), every link in exits { @is_exit(reached, link) }
+  proved require clicked < @links.triangles.size, reached.holds(clicked)
+  proved require every link in exits { @is_exit(reached, link) }
   claim every j, link in old exits { @is_vetted(reached, link, exits[j]) }
   claim every (_, entrance) in result { @is_entrance(reached, entrance) }
 
@@ -307,9 +300,9 @@ inline fn Click.stop_sharp_exits(
       @is_vetted(reached, link, exits[j]) or any later in k..doubts.size { doubts[later].0 == j }
     }
 
-    proof measured_exit_is_vetted(self, reached, exits[i], crossing)
+    proof measured_exit_is_vetted(self, clicked, reached, exits[i], crossing)
     if crossing is :into_sliver { entrances.push((i, @links.corner_in(exits[i]))) }
-    if crossing is not :smooth { exits[i] = @clicked }
+    if crossing is not :smooth { exits[i] = clicked }
   }
 
   entrances
@@ -317,7 +310,11 @@ inline fn Click.stop_sharp_exits(
 
 // Measures the exits that lead somewhere new and that their grades don't decide, and returns each
 // with its index.
-inline fn Click.measure_doubtful(self, reached: Reached, exits: [u32]) -> List<(Size, Crossing)> {
+inline fn Selector.measure_doubtful(
+  self,
+  reached: Reached,
+  exits: [u32],
+) -> List<(Size, Crossing)> {
   claim result.all_distinct(doubt => doubt.0)
   claim every (i, crossing) in result { i < exits.size and @is_measured(exits[i], crossing) }
   claim every j, link in exits {
@@ -354,7 +351,7 @@ inline fn Click.measure_doubtful(self, reached: Reached, exits: [u32]) -> List<(
 }
 
 // Finds all the vertices before it reads any position, to give those time to arrive.
-simd fn Click.measure(self, exits: [u32], edit doubts: [(Size, Crossing)]) {
+simd fn Selector.measure(self, exits: [u32], edit doubts: [(Size, Crossing)]) {
   claim every k, (i, crossing) in doubts {
     i == (old doubts)[k].0 and i < exits.size and @is_measured(exits[i], crossing)
   }
@@ -375,7 +372,7 @@ simd fn Click.measure(self, exits: [u32], edit doubts: [(Size, Crossing)]) {
 }
 
 // Returns the triangles that a link leads from and to, and starts to load their positions.
-inline fn Click.facets_beside(self, link: u32) -> (Facet, Facet) {
+inline fn Selector.facets_beside(self, link: u32) -> (Facet, Facet) {
   claim @are_beside(link, result.0, result.1)
 
   tip = @links.corner_in(link)
@@ -387,28 +384,30 @@ inline fn Click.facets_beside(self, link: u32) -> (Facet, Facet) {
 }
 
 // Reaches the real triangles that touch an edge through the slivers beyond it, if they're smooth.
-fn FaceSearch.cross_slivers(edit self, click: Click, entrance: Corner) {
-  proved require @is_growing(click), click.is_entrance(@reached, entrance)
-  claim @is_growing(click) and @extends(old self)
+fn FaceSearch.cross_slivers(edit self, selector: Selector, entrance: Corner) {
+  proved require @is_growing(selector), selector.is_entrance(@reached, entrance)
+  claim @is_growing(selector) and @extends(old self)
 
-  inside = click.links.opposite(triangle_of(entrance), slot_of(entrance))
-  facet = click.facet_at(triangle_of(inside))
-  normal = click.normal_inside(facet)
-  for stretch in click.across_crack(facet, slot_of(inside), edit @shortcuts) {
-    if click.allows(normal, click.normal_inside(stretch.facet)) {
-      @reach(click, facet.triangle, stretch.facet.triangle)
+  inside = selector.links.opposite(triangle_of(entrance), slot_of(entrance))
+  facet = selector.facet_at(triangle_of(inside))
+  normal = selector.normal_inside(facet)
+  for stretch in selector.across_crack(facet, slot_of(inside), edit @shortcuts) {
+    if selector.allows(normal, selector.normal_inside(stretch.facet)) {
+      @reach(selector, facet.triangle, stretch.facet.triangle)
     }
   }
 }
 
-fn FaceSearch.reach(edit self, _click: Click, _from: u32, triangle: u32) {
-  proved require @is_growing(_click), @reached.holds(_from), triangle < _click.links.triangles.size
-  proved require _click.judge().touches(_from, triangle),
-    _click.judge().measures_smooth(_from, triangle)
-  claim @is_growing(_click) and @extends(old self)
+fn FaceSearch.reach(edit self, _selector: Selector, _from: u32, triangle: u32) {
+  proved require @is_growing(_selector),
+    @reached.holds(_from),
+    triangle < _selector.links.triangles.size
+  proved require _selector.judge().touches(_from, triangle),
+    _selector.judge().measures_smooth(_from, triangle)
+  claim @is_growing(_selector) and @extends(old self)
 
   if @reached.add(triangle) {
     @face.push(Triangle(triangle | no_way_back))
-    proof face_grows(_click, old self, self, [triangle | no_way_back])
+    proof face_grows(_selector, old self, self, [triangle | no_way_back])
   } else {}
 }

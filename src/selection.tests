@@ -16,7 +16,8 @@ test "a rough part has the plain faces, however few bits are left for grades" (s
   expect links.all_vertices() == plain.triangles
   for angle in [10.0 * roughness * rng.float(), 100.0 * rng.float()] {
     clicked = rng.below(plain.triangles.size)
-    face = grow_face(links, shape.positions, Triangle(u32(clicked)), AngleLimit.new(Degrees(angle)))
+    selector = Selector.new(links, shape.positions, AngleLimit.new(Degrees(angle)))
+    face = selector.face(Triangle(u32(clicked)))
     expect face.map(triangle => Int(triangle)) == plain.select_face(clicked, Degrees(angle))
   }
 }

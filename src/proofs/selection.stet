@@ -2,11 +2,12 @@
 
 part of selection
 
-spec fn Click.judge(self) -> Judge {
+// This doesn't call `Judge.new`, since each step would then have to show that `Bands.new` returns.
+pub spec fn Selector.judge(self) -> Judge {
   Judge { positions: @positions, triangles: @links.triangles, limit: @limit, bands: @bands }
 }
 
-spec fn Click.is_facet(self, facet: Facet) -> Bool {
+spec fn Selector.is_facet(self, facet: Facet) -> Bool {
   facet.triangle < @links.triangles.size and facet.vertices == @links.triangles[facet.triangle]
 }
 
@@ -21,22 +22,35 @@ pub spec fn numbers_of(face: [Triangle]) -> [Int] {
 spec fn triangle_in(entry: Triangle) -> u32 { triangle_of(u32(entry)) }
 
 // The triangle across the edge that a corner faces.
-spec fn Click.behind(self, corner: Corner) -> u32 {
+spec fn Selector.behind(self, corner: Corner) -> u32 {
   triangle_of(@links.opposites.get(side_of(corner)) else 0)
 }
 
 // The face so far is smooth and is just what has been reached. Its queue starts at `done`.
-spec fn Click.is_growing(self, reached: Reached, face: [Triangle], done: Int) -> Bool {
+spec fn Selector.is_growing(
+  self,
+  clicked: u32,
+  reached: Reached,
+  face: [Triangle],
+  done: Int,
+) -> Bool {
   0 <= done <= face.size
     and face.size > 0
-    and reached.holds(@clicked)
-    and @is_face(reached, face, done)
+    and clicked < @links.triangles.size
+    and reached.holds(clicked)
+    and @is_face(clicked, reached, face, done)
 }
 
-spec fn Click.is_face(self, reached: Reached, face: [Triangle], done: Int) -> Bool {
+spec fn Selector.is_face(
+  self,
+  clicked: u32,
+  reached: Reached,
+  face: [Triangle],
+  done: Int,
+) -> Bool {
   opaque
   face.size > 0
-    and triangle_in(face[0]) == @clicked
+    and triangle_in(face[0]) == clicked
     and face.all_distinct(entry => triangle_in(entry))
     and (every entry in face {
       triangle_in(entry) < @links.triangles.size and reached.holds(triangle_in(entry))
@@ -60,12 +74,13 @@ spec fn Click.is_face(self, reached: Reached, face: [Triangle], done: Int) -> Bo
     }
 }
 
-spec fn FaceSearch.is_growing(self, click: Click) -> Bool {
-  click.is_growing(@reached, @face, @done) and click.are_shortcuts(@shortcuts)
+spec fn FaceSearch.is_growing(self, selector: Selector) -> Bool {
+  selector.is_growing(@clicked, @reached, @face, @done) and selector.are_shortcuts(@shortcuts)
 }
 
 spec fn FaceSearch.extends(self, before: FaceSearch) -> Bool {
-  @done == before.done
+  @clicked == before.clicked
+    and @done == before.done
     and before.face.size <= @face.size
     and (every i, entry in before.face { @face[i] == entry })
     and every number: u32 {
@@ -74,26 +89,26 @@ spec fn FaceSearch.extends(self, before: FaceSearch) -> Bool {
 }
 
 // The side's other triangle has been reached, or else there's a reason not to.
-spec fn Click.is_side_settled(self, reached: Reached, s: Int) -> Bool {
+spec fn Selector.is_side_settled(self, reached: Reached, s: Int) -> Bool {
   0 <= s < @links.opposites.size
     and (reached.holds(triangle_of(@links.opposites[s]))
       or @judge().stops(s / 3, triangle_of(@links.opposites[s])))
 }
 
-spec fn Click.is_spread(self, reached: Reached, face: [Triangle], done: Int) -> Bool {
+spec fn Selector.is_spread(self, reached: Reached, face: [Triangle], done: Int) -> Bool {
   done <= face.size and every i in 0..done {
     every slot in 0..3 { @is_side_settled(reached, 3 * triangle_in(face[i]) + slot) }
   }
 }
 
 // The side that a link belongs to, which is its opposite's opposite.
-spec fn Click.side_with(self, link: u32) -> Int {
+spec fn Selector.side_with(self, link: u32) -> Int {
   side_of(@links.opposites.get(side_of(@links.corner_in(link))) else 0)
 }
 
-spec fn Click.target(self, link: u32) -> u32 { triangle_of(@links.corner_in(link)) }
+spec fn Selector.target(self, link: u32) -> u32 { triangle_of(@links.corner_in(link)) }
 
-spec fn Click.is_link(self, link: u32) -> Bool {
+spec fn Selector.is_link(self, link: u32) -> Bool {
   s = @side_with(link)
   s < @links.opposites.size
     and link == @links.link_at(s)
@@ -101,27 +116,27 @@ spec fn Click.is_link(self, link: u32) -> Bool {
 }
 
 // It's a link of a triangle that has been reached.
-spec fn Click.is_exit(self, reached: Reached, link: u32) -> Bool {
+spec fn Selector.is_exit(self, reached: Reached, link: u32) -> Bool {
   @is_link(link) and reached.holds(@behind(@links.corner_in(link)))
 }
 
-spec fn Click.is_entrance(self, reached: Reached, corner: Corner) -> Bool {
+spec fn Selector.is_entrance(self, reached: Reached, corner: Corner) -> Bool {
   reached.holds(@behind(corner))
 }
 
-spec fn Click.is_settled(self, reached: Reached, link: u32) -> Bool {
+spec fn Selector.is_settled(self, reached: Reached, link: u32) -> Bool {
   reached.holds(@target(link)) or @judge().stops(@behind(@links.corner_in(link)), @target(link))
 }
 
-spec fn Click.is_crossed(self, reached: Reached, link: u32) -> Bool {
+spec fn Selector.is_crossed(self, reached: Reached, link: u32) -> Bool {
   not @verdicts.may_pass(link) or reached.holds(@target(link))
 }
 
-spec fn Click.may_cross(self, reached: Reached, link: u32) -> Bool {
+spec fn Selector.may_cross(self, reached: Reached, link: u32) -> Bool {
   not @verdicts.may_pass(link) or @may_enter(reached, @links.corner_in(link))
 }
 
-spec fn Click.may_enter(self, reached: Reached, corner: Corner) -> Bool {
+spec fn Selector.may_enter(self, reached: Reached, corner: Corner) -> Bool {
   reached.holds(triangle_of(corner))
     or has_slot(corner)
       and triangle_of(corner) < @links.triangles.size
@@ -129,25 +144,21 @@ spec fn Click.may_enter(self, reached: Reached, corner: Corner) -> Bool {
       and @judge().joins(@behind(corner), triangle_of(corner))
 }
 
-spec fn Click.entrance_by(self, link: u32) -> Corner {
-  if @verdicts.may_pass(link) { @links.corner_in(link) } else { @clicked }
-}
-
 // A link has been replaced by one that's safe to cross, and crossing that will settle it.
-spec fn Click.is_vetted(self, reached: Reached, link: u32, vetted: u32) -> Bool {
+spec fn Selector.is_vetted(self, reached: Reached, link: u32, vetted: u32) -> Bool {
   @may_cross(reached, vetted)
     and (@is_settled(reached, link) or vetted == link and @verdicts.may_pass(link))
 }
 
-spec fn Click.is_doubtful(self, reached: Reached, link: u32) -> Bool {
+spec fn Selector.is_doubtful(self, reached: Reached, link: u32) -> Bool {
   @verdicts.needs_measuring(link) and not reached.holds(@target(link))
 }
 
-spec fn Click.is_measured(self, link: u32, crossing: Crossing) -> Bool {
+spec fn Selector.is_measured(self, link: u32, crossing: Crossing) -> Bool {
   (crossing is :smooth) == @judge().measures_smooth(@behind(@links.corner_in(link)), @target(link))
 }
 
-spec fn Click.are_beside(self, link: u32, inside: Facet, beyond: Facet) -> Bool {
+spec fn Selector.are_beside(self, link: u32, inside: Facet, beyond: Facet) -> Bool {
   @is_facet(inside)
     and @is_facet(beyond)
     and inside.triangle == @behind(@links.corner_in(link))
@@ -155,124 +166,127 @@ spec fn Click.are_beside(self, link: u32, inside: Facet, beyond: Facet) -> Bool 
 }
 
 // Nothing but slivers lies between the start and each stretch's facet.
-spec fn Click.are_touched(self, start: u32, stretches: [Stretch]) -> Bool {
+spec fn Selector.are_touched(self, start: u32, stretches: [Stretch]) -> Bool {
   every stretch in stretches {
     @is_facet(stretch.facet) and @judge().touches(start, stretch.facet.triangle)
   }
 }
 
-spec fn Click.are_shortcuts(self, shortcuts: Shortcuts) -> Bool {
-  are_true_shortcuts(@judge(), shortcuts)
-}
-
-// This doesn't depend on what was clicked, so one click can take another's shortcuts.
-spec fn are_true_shortcuts(judge: Judge, shortcuts: Shortcuts) -> Bool {
+spec fn Selector.are_shortcuts(self, shortcuts: Shortcuts) -> Bool {
   opaque
-  every (sliver, _), stretches in shortcuts {
-    every stretch in stretches {
-      judge.triangles.get(stretch.facet.triangle) == stretch.facet.vertices
-        and judge.touches(sliver, stretch.facet.triangle)
-    }
-  }
+  every (sliver, _), stretches in shortcuts { @are_touched(sliver, stretches) }
 }
 
-proof fn opposites_are_neighbors(click: Click, s: Int) {
-  require 0 <= s < click.links.opposites.size
+proof fn opposites_are_neighbors(selector: Selector, s: Int) {
+  require 0 <= s < selector.links.opposites.size
 
-  spec across = click.links.opposites[s]
-  claim has_slot(across) and triangle_of(across) < click.links.triangles.size
-  claim click.judge().are_neighbors(s / 3, triangle_of(across))
-  claim side_of(click.links.opposites[side_of(across)]) == s and click.behind(across) == s / 3
+  spec across = selector.links.opposites[s]
+  claim has_slot(across) and triangle_of(across) < selector.links.triangles.size
+  claim selector.judge().are_neighbors(s / 3, triangle_of(across))
+  claim side_of(selector.links.opposites[side_of(across)]) == s and selector.behind(across) == s / 3
 
-  unfold click.judge().are_neighbors(s / 3, triangle_of(across))
+  unfold selector.judge().are_neighbors(s / 3, triangle_of(across))
 }
 
-proof fn neighbors_are_opposite(click: Click, a: Int, b: Int) {
-  require click.judge().are_neighbors(a, b)
-  claim any slot in 0..3 { triangle_of(click.links.opposites[3 * a + slot]) == b }
+proof fn neighbors_are_opposite(selector: Selector, a: Int, b: Int) {
+  require selector.judge().are_neighbors(a, b)
+  claim any slot in 0..3 { triangle_of(selector.links.opposites[3 * a + slot]) == b }
 
-  sides = sides_of(click.links.triangles)
+  sides = sides_of(selector.links.triangles)
   prove every slot in 0..3 {
     every other in 0..3 {
       if sides[3 * b + other].from == sides[3 * a + slot].to
           and sides[3 * b + other].to == sides[3 * a + slot].from {
-        triangle_of(click.links.opposites[3 * a + slot]) == b
+        triangle_of(selector.links.opposites[3 * a + slot]) == b
       }
     }
   }
 
-  prove sides[3 * a].from == click.links.triangles[a][1]
-    and sides[3 * a + 1].from == click.links.triangles[a][2]
-    and sides[3 * a + 2].from == click.links.triangles[a][0]
+  prove sides[3 * a].from == selector.links.triangles[a][1]
+    and sides[3 * a + 1].from == selector.links.triangles[a][2]
+    and sides[3 * a + 2].from == selector.links.triangles[a][0]
 }
 
-proof fn neighbor_touches(click: Click, facet: Facet, slot: Slot) {
-  require click.is_facet(facet)
+proof fn neighbor_touches(selector: Selector, facet: Facet, slot: Slot) {
+  require selector.is_facet(facet)
 
-  spec beyond = triangle_of(click.links.opposites[3 * facet.triangle + slot])
-  claim click.judge().touches(facet.triangle, beyond)
+  spec beyond = triangle_of(selector.links.opposites[3 * facet.triangle + slot])
+  claim selector.judge().touches(facet.triangle, beyond)
 
-  neighbors_touch(click.judge(), facet.triangle, beyond)
+  neighbors_touch(selector.judge(), facet.triangle, beyond)
 }
 
-proof fn stretches_go_on(click: Click, start: u32, sliver: u32, onward: [Stretch]) {
-  require click.judge().touches(start, sliver), click.judge().normal(sliver) is none
-  require click.are_touched(sliver, onward)
-  claim click.are_touched(start, onward)
+proof fn stretches_go_on(selector: Selector, start: u32, sliver: u32, onward: [Stretch]) {
+  require selector.judge().touches(start, sliver), selector.judge().normal(sliver) is none
+  require selector.are_touched(sliver, onward)
+  claim selector.are_touched(start, onward)
 
-  prove every stretch in onward { click.judge().touches(start, stretch.facet.triangle) } by {
-    touch_goes_on(click.judge(), start, sliver, stretch.facet.triangle)
+  prove every stretch in onward { selector.judge().touches(start, stretch.facet.triangle) } by {
+    touch_goes_on(selector.judge(), start, sliver, stretch.facet.triangle)
   }
 }
 
-proof fn exit_has_verdict(click: Click, reached: Reached, link: u32) {
-  require click.is_exit(reached, link)
-  claim click.is_doubtful(reached, link) or click.is_vetted(reached, link, link)
-  claim click.verdicts.may_pass(link) or click.is_settled(reached, link)
+proof fn exit_has_verdict(selector: Selector, reached: Reached, link: u32) {
+  require selector.is_exit(reached, link)
+  claim selector.is_doubtful(reached, link) or selector.is_vetted(reached, link, link)
+  claim selector.verdicts.may_pass(link) or selector.is_settled(reached, link)
 
-  s = click.side_with(link)
-  opposites_are_neighbors(click, s)
-  verdict_suits_link(click.links, click.positions, click.verdicts, click.bands, s)
+  s = selector.side_with(link)
+  opposites_are_neighbors(selector, s)
+  verdict_suits_link(selector.links, selector.positions, selector.verdicts, selector.bands, s)
 }
 
-proof fn measured_exit_is_vetted(click: Click, reached: Reached, link: u32, crossing: Crossing) {
-  require click.is_exit(reached, link),
-    click.is_measured(link, crossing),
-    reached.holds(click.clicked)
-  claim click.is_vetted(reached, link, if crossing is :smooth { link } else { click.clicked })
+proof fn measured_exit_is_vetted(
+  selector: Selector,
+  clicked: u32,
+  reached: Reached,
+  link: u32,
+  crossing: Crossing,
+) {
+  require selector.is_exit(reached, link), selector.is_measured(link, crossing)
+  require clicked < selector.links.triangles.size, reached.holds(clicked)
+  claim selector.is_vetted(reached, link, if crossing is :smooth { link } else { clicked })
 
-  s = click.side_with(link)
-  exit_has_verdict(click, reached, link)
-  opposites_are_neighbors(click, s)
-  neighbors_touch(click.judge(), s / 3, click.target(link))
-  prove click.target(click.clicked) == click.clicked
-  unfold click.judge().joins(s / 3, click.target(link))
-  unfold click.judge().stops(s / 3, click.target(link))
+  s = selector.side_with(link)
+  exit_has_verdict(selector, reached, link)
+  opposites_are_neighbors(selector, s)
+  neighbors_touch(selector.judge(), s / 3, selector.target(link))
+  prove selector.target(clicked) == clicked
+  unfold selector.judge().joins(s / 3, selector.target(link))
+  unfold selector.judge().stops(s / 3, selector.target(link))
 }
 
-proof fn exit_leads_in(click: Click, reached: Reached, face: [Triangle], done: Int, link: u32) {
-  require click.is_growing(reached, face, done), click.may_cross(reached, link)
-  claim click.may_enter(reached, click.entrance_by(link))
+proof fn exit_leads_in(selector: Selector, search: FaceSearch, link: u32) {
+  require search.is_growing(selector), selector.may_cross(search.reached, link)
+
+  spec entrance = if selector.verdicts.may_pass(link) {
+    selector.links.corner_in(link)
+  } else {
+    search.clicked
+  }
+
+  claim selector.may_enter(search.reached, entrance)
 }
 
-proof fn face_grows(click: Click, before: FaceSearch, after: FaceSearch, added: [Corner]) {
+proof fn face_grows(selector: Selector, before: FaceSearch, after: FaceSearch, added: [Corner]) {
   spec done = before.done
 
-  require after.done == done
-  require click.is_growing(before.reached, before.face, done),
+  require after.done == done, after.clicked == before.clicked
+  require selector.is_growing(before.clicked, before.reached, before.face, done),
     after.reached.has_gained(before.reached, added)
   require after.face.size == before.face.size + added.size,
     every i, entry in before.face { after.face[i] == entry }
   require every i, corner in added { u32(after.face[before.face.size + i]) == corner }
   require every corner in added {
-    triangle_of(corner) < click.links.triangles.size
-      and (corner >= no_way_back or before.reached.holds(click.behind(corner)))
+    triangle_of(corner) < selector.links.triangles.size
+      and (corner >= no_way_back or before.reached.holds(selector.behind(corner)))
       and any from: u32 {
-        before.reached.holds(from) and click.judge().joins(from, triangle_of(corner))
+        before.reached.holds(from) and selector.judge().joins(from, triangle_of(corner))
       }
   }
 
-  claim click.is_growing(after.reached, after.face, done) and after.extends(before)
+  claim selector.is_growing(after.clicked, after.reached, after.face, done)
+    and after.extends(before)
 
   prove every i in before.face.size..after.face.size {
     u32(after.face[i]) == added[i - before.face.size]
@@ -287,13 +301,13 @@ proof fn face_grows(click: Click, before: FaceSearch, after: FaceSearch, added: 
 
   prove every i in 1..after.face.size {
     any earlier in 0..i {
-      click.judge().joins(triangle_in(after.face[earlier]), triangle_in(after.face[i]))
+      selector.judge().joins(triangle_in(after.face[earlier]), triangle_in(after.face[i]))
     }
   }
 }
 
 // The links of a queued triangle, apart from the way back.
-spec fn Click.exits_from(self, entry: u32) -> [u32] {
+spec fn Selector.exits_from(self, entry: u32) -> [u32] {
   first = 3 * Int(triangle_of(entry))
   (a, b, c) = (@links.link_at(first), @links.link_at(first + 1), @links.link_at(first + 2))
   match slot_field(entry) {
@@ -304,7 +318,7 @@ spec fn Click.exits_from(self, entry: u32) -> [u32] {
   }
 }
 
-spec fn Click.are_exits(self, batch: [Triangle], exits: [u32]) -> Bool {
+spec fn Selector.are_exits(self, batch: [Triangle], exits: [u32]) -> Bool {
   (every link in exits {
     any entry in batch { @exits_from(u32(entry)).has(link) }
   })
@@ -313,98 +327,100 @@ spec fn Click.are_exits(self, batch: [Triangle], exits: [u32]) -> Bool {
     }
 }
 
-proof fn side_has_link(click: Click, s: Int) {
-  require 0 <= s < click.links.opposites.size
+proof fn side_has_link(selector: Selector, s: Int) {
+  require 0 <= s < selector.links.opposites.size
 
-  spec link = click.links.link_at(s)
-  claim click.is_link(link) and click.links.corner_in(link) == click.links.opposites[s]
-  claim click.behind(click.links.opposites[s]) == s / 3
+  spec link = selector.links.link_at(s)
+  claim selector.is_link(link) and selector.links.corner_in(link) == selector.links.opposites[s]
+  claim selector.behind(selector.links.opposites[s]) == s / 3
 
-  opposites_are_neighbors(click, s)
-  verdict_suits_link(click.links, click.positions, click.verdicts, click.bands, s)
+  opposites_are_neighbors(selector, s)
+  verdict_suits_link(selector.links, selector.positions, selector.verdicts, selector.bands, s)
 }
 
 proof fn batch_is_taken(
-  click: Click,
+  selector: Selector,
   before: FaceSearch,
   face: [Triangle],
   done: Int,
   count: Int,
   exits: [u32],
 ) {
-  require click.is_growing(before.reached, before.face, done), 0 <= count, done + count <= face.size
-  require face.size == before.face.size, click.are_exits(before.face[done..done + count], exits)
+  require selector.is_growing(before.clicked, before.reached, before.face, done),
+    0 <= count,
+    done + count <= face.size
+  require face.size == before.face.size, selector.are_exits(before.face[done..done + count], exits)
   require every i, entry in before.face {
     u32(face[i]) == if done <= i < done + count { triangle_in(entry) } else { u32(entry) }
   }
 
-  claim click.is_growing(before.reached, face, done + count)
-  claim every link in exits { click.is_exit(before.reached, link) }
+  claim selector.is_growing(before.clicked, before.reached, face, done + count)
+  claim every link in exits { selector.is_exit(before.reached, link) }
 
   prove every i, entry in before.face { triangle_in(face[i]) == triangle_in(entry) }
-  prove click.is_face(before.reached, face, done + count)
+  prove selector.is_face(before.clicked, before.reached, face, done + count)
 
   prove every entry in before.face {
-    every link in click.exits_from(u32(entry)) { click.is_exit(before.reached, link) }
+    every link in selector.exits_from(u32(entry)) { selector.is_exit(before.reached, link) }
   } by {
-    side_has_link(click, 3 * triangle_in(entry))
-    side_has_link(click, 3 * triangle_in(entry) + 1)
-    side_has_link(click, 3 * triangle_in(entry) + 2)
+    side_has_link(selector, 3 * triangle_in(entry))
+    side_has_link(selector, 3 * triangle_in(entry) + 1)
+    side_has_link(selector, 3 * triangle_in(entry) + 2)
   }
 }
 
 proof fn batch_is_spread(
-  click: Click,
+  selector: Selector,
   before: FaceSearch,
   after: FaceSearch,
   done: Int,
   count: Int,
   exits: [u32],
 ) {
-  require click.is_growing(before.reached, before.face, done),
-    click.is_spread(before.reached, before.face, done)
+  require selector.is_growing(before.clicked, before.reached, before.face, done),
+    selector.is_spread(before.reached, before.face, done)
   require 0 <= count, done + count <= before.face.size <= after.face.size
-  require click.are_exits(before.face[done..done + count], exits),
-    every link in exits { click.is_settled(after.reached, link) }
+  require selector.are_exits(before.face[done..done + count], exits),
+    every link in exits { selector.is_settled(after.reached, link) }
   require every i, entry in before.face { triangle_in(after.face[i]) == triangle_in(entry) }
   require every number: u32 {
     if before.reached.holds(number) { after.reached.holds(number) }
   }
 
-  claim click.is_spread(after.reached, after.face, done + count)
+  claim selector.is_spread(after.reached, after.face, done + count)
 
-  unfold click.is_face(before.reached, before.face, done)
+  unfold selector.is_face(before.clicked, before.reached, before.face, done)
   prove every i in done..done + count {
     every slot in 0..3 {
-      click.is_side_settled(after.reached, 3 * triangle_in(before.face[i]) + slot)
+      selector.is_side_settled(after.reached, 3 * triangle_in(before.face[i]) + slot)
     }
   } by {
     entry = before.face[done..done + count][i - done]
     s = 3 * triangle_in(entry) + slot
-    side_has_link(click, s)
+    side_has_link(selector, s)
     if slot != slot_field(u32(entry)) {
-      prove click.exits_from(u32(entry)).has(click.links.link_at(s))
-      prove exits.has(click.links.link_at(s))
+      prove selector.exits_from(u32(entry)).has(selector.links.link_at(s))
+      prove exits.has(selector.links.link_at(s))
     }
   }
 }
 
-proof fn search_found_face(click: Click, search: FaceSearch) {
-  require click.is_growing(search.reached, search.face, search.face.size)
-  require click.is_spread(search.reached, search.face, search.face.size)
+proof fn search_found_face(selector: Selector, search: FaceSearch) {
+  require selector.is_growing(search.clicked, search.reached, search.face, search.face.size)
+  require selector.is_spread(search.reached, search.face, search.face.size)
 
   spec face = numbers_of(search.face)
-  claim u32(search.face[0]) == click.clicked and search.face.all_distinct(triangle => triangle)
-  claim click.judge().is_smooth_face(face) and click.judge().is_whole_face(face)
+  claim u32(search.face[0]) == search.clicked and search.face.all_distinct(triangle => triangle)
+  claim selector.judge().is_smooth_face(face) and selector.judge().is_whole_face(face)
 
   prove every i, entry in search.face { face[i] == triangle_in(entry) }
   prove every inside in face {
-    every beyond in 0..click.links.triangles.size {
-      if click.judge().are_neighbors(inside, beyond) {
-        face.has(beyond) or click.judge().stops(inside, beyond)
+    every beyond in 0..selector.links.triangles.size {
+      if selector.judge().are_neighbors(inside, beyond) {
+        face.has(beyond) or selector.judge().stops(inside, beyond)
       }
     }
   } by {
-    neighbors_are_opposite(click, inside, beyond)
+    neighbors_are_opposite(selector, inside, beyond)
   }
 }
