@@ -5,9 +5,16 @@ import ./corners { Corner, triangle_of }
 
 pub type Bits { words: List<u64> }
 
-pub spec fn Bits.holds(self, number: u32) -> Bool {
-  opaque
-  @words.get(number >> 6) is some(word) and (word >> (number & 63)) & 1 == 1
+// What claims ask of a set, however it's stored.
+pub trait NumberSet {
+  spec holds(self, number: u32) -> Bool
+}
+
+pub Bits is NumberSet {
+  spec fn holds(self, number: u32) -> Bool {
+    opaque
+    @words.get(number >> 6) is some(word) and (word >> (number & 63)) & 1 == 1
+  }
 }
 
 pub fn Bits.new(limit: Size) -> Bits {
@@ -43,13 +50,13 @@ const lookahead = 64
 // Adds each corner's triangle in turn. It moves the corners whose triangles were new to the front,
 // and counts them.
 pub simd fn Bits.add_triangles(edit self, edit corners: [Corner]) -> Size {
-  claim result <= corners.size and @has_gained(old self, corners[..result])
+  claim result <= corners.size and has_gained(self, old self, corners[..result])
   claim every kept in corners[..result] { (old corners).has(kept) }
   claim every corner in old corners { @holds(triangle_of(corner)) }
 
   var count = 0
   for i in 0..corners.size {
-    invariant 0 <= count <= i and @has_gained(old self, corners[..count])
+    invariant 0 <= count <= i and has_gained(self, old self, corners[..count])
     invariant every kept in corners[..count] { (old corners).has(kept) }
 
     if i + lookahead < corners.size { @prefetch(triangle_of(corners[i + lookahead])) }
@@ -62,16 +69,16 @@ pub simd fn Bits.add_triangles(edit self, edit corners: [Corner]) -> Size {
 }
 
 // The set is an earlier one with these corners' triangles added, each of which was new.
-pub spec fn Bits.has_gained(self, before: Bits, corners: [Corner]) -> Bool {
+pub spec fn has_gained<S: NumberSet>(after: S, before: S, corners: [Corner]) -> Bool {
   corners.all_distinct(corner => triangle_of(corner))
     and (every corner in corners {
-      @holds(triangle_of(corner)) and not before.holds(triangle_of(corner))
+      after.holds(triangle_of(corner)) and not before.holds(triangle_of(corner))
     })
     and (every number: u32 {
-      if before.holds(number) { @holds(number) }
+      if before.holds(number) { after.holds(number) }
     })
     and every number: u32 {
-      if @holds(number) {
+      if after.holds(number) {
         before.holds(number) or any corner in corners { triangle_of(corner) == number }
       }
     }

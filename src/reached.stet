@@ -1,7 +1,7 @@
 // The triangles that a search has reached. A bit for each of the mesh's triangles is quickest, but
 // clearing those would be nearly all of a small face's work. So it begins as a hash set.
 
-import ./bits { Bits }
+import ./bits { Bits, NumberSet, has_gained }
 import ./corners { Corner, triangle_of }
 
 // Clearing this many bits takes a little longer than hashing a triangle.
@@ -9,9 +9,11 @@ const bits_per_triangle = 16_384
 
 pub type Reached { limit: Size, few: Set<u32> = Set(), many: Bits? = none }
 
-pub spec fn Reached.holds(self, triangle: u32) -> Bool {
-  opaque
-  if @many is some(bits) { bits.holds(triangle) } else { @few.has(triangle) }
+pub Reached is NumberSet {
+  spec fn holds(self, triangle: u32) -> Bool {
+    opaque
+    if @many is some(bits) { bits.holds(triangle) } else { @few.has(triangle) }
+  }
 }
 
 pub fn Reached.new(limit: Size) -> Reached {
@@ -40,7 +42,7 @@ pub inline fn Reached.add(edit self, triangle: u32) -> ignorable Bool {
 // Adds each corner's triangle in turn. It moves the corners whose triangles were new to the front,
 // and counts them.
 pub inline fn Reached.add_triangles(edit self, edit corners: [Corner]) -> Size {
-  claim result <= corners.size and @has_gained(old self, corners[..result])
+  claim result <= corners.size and has_gained(self, old self, corners[..result])
   claim every kept in corners[..result] { (old corners).has(kept) }
   claim every corner in old corners { @holds(triangle_of(corner)) }
 
@@ -65,20 +67,4 @@ fn Reached.make_room(edit self, more: Size) {
   var bits = Bits.new(@limit)
   for triangle in @few { bits.add(triangle) }
   @many = bits
-}
-
-// The set is an earlier one with these corners' triangles added, each of which was new.
-pub spec fn Reached.has_gained(self, before: Reached, corners: [Corner]) -> Bool {
-  corners.all_distinct(corner => triangle_of(corner))
-    and (every corner in corners {
-      @holds(triangle_of(corner)) and not before.holds(triangle_of(corner))
-    })
-    and (every number: u32 {
-      if before.holds(number) { @holds(number) }
-    })
-    and every number: u32 {
-      if @holds(number) {
-        before.holds(number) or any corner in corners { triangle_of(corner) == number }
-      }
-    }
 }

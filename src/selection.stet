@@ -4,7 +4,7 @@
 part cracks, proofs/selection
 
 import vectors { Axis, Vec3 }
-import ./bits { Bits }
+import ./bits { Bits, has_gained }
 import ./corners {
   Corner, Slot, Triangle, Vertex, has_slot, max_triangles, no_way_back, slot_field, slot_of,
   triangle_of,

@@ -273,7 +273,7 @@ proof fn face_grows(selector: Selector, before: FaceSearch, after: FaceSearch, a
 
   require after.done == done, after.clicked == before.clicked
   require selector.is_growing(before.clicked, before.reached, before.face, done),
-    after.reached.has_gained(before.reached, added)
+    has_gained(after.reached, before.reached, added)
   require after.face.size == before.face.size + added.size,
     every i, entry in before.face { after.face[i] == entry }
   require every i, corner in added { u32(after.face[before.face.size + i]) == corner }
