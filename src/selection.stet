@@ -268,7 +268,7 @@ inline fn FaceSearch.cross(edit self, selector: Selector, edit exits: [u32]) {
   proof face_grows(selector, old self, self, exits[..count])
 }
 
-type Crossing = smooth | sharp | into_sliver
+type Crossing = unmeasured | smooth | sharp | into_sliver
 
 // Measures the exits that their grades don't decide, and makes those that aren't smooth lead to the
 // clicked triangle. It returns the ones that led into slivers, each with its index.
@@ -334,7 +334,7 @@ inline fn Selector.measure_doubtful(
     }
 
     if @verdicts.needs_measuring(link) and not reached.has(triangle_of(@links.corner_in(link))) {
-      doubts.push((i, :smooth))
+      doubts.push((i, :unmeasured))
     }
   }
 
@@ -406,8 +406,7 @@ fn FaceSearch.reach(edit self, _selector: Selector, _from: u32, triangle: u32) {
     _selector.judge().measures_smooth(_from, triangle)
   claim @is_growing(_selector) and @extends(old self)
 
-  if @reached.add(triangle) {
-    @face.push(Triangle(triangle | no_way_back))
-    proof face_grows(_selector, old self, self, [triangle | no_way_back])
-  } else {}
+  if not @reached.add(triangle) { return }
+  @face.push(Triangle(triangle | no_way_back))
+  proof face_grows(_selector, old self, self, [triangle | no_way_back])
 }

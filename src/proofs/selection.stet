@@ -155,7 +155,9 @@ spec fn Selector.is_doubtful(self, reached: Reached, link: u32) -> Bool {
 }
 
 spec fn Selector.is_measured(self, link: u32, crossing: Crossing) -> Bool {
-  (crossing is :smooth) == @judge().measures_smooth(@behind(@links.corner_in(link)), @target(link))
+  crossing is not :unmeasured
+    and (crossing is :smooth)
+      == @judge().measures_smooth(@behind(@links.corner_in(link)), @target(link))
 }
 
 spec fn Selector.are_beside(self, link: u32, inside: Facet, beyond: Facet) -> Bool {
