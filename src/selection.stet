@@ -93,14 +93,16 @@ pub fn Selector.faces(self) -> List<List<Triangle>> {
   faces
 }
 
+// A triangle that's reached waits in the queue, and joins the face when its turn comes. Its entry
+// there is its corner that faces the way back, or else its number with `no_way_back`.
 type FaceSearch {
   clicked: u32,
   reached: Reached,
-  // Those from `done` on are the queue. Until its turn, each has the slot of the corner that faces
-  // the way back, or `no_way_back`.
-  face: List<Triangle>,
-  done: Size = 0,
+  face: List<Triangle> = [],
+  queue: List<Corner>,  // Those before `head` have had their turn.
+  head: Size = 0,
   shortcuts: Shortcuts,
+  found: ProofOnly<List<Corner>>,  // Every entry so far.
 }
 
 // Returns none if the clicked triangle is a sliver.
@@ -118,8 +120,14 @@ fn Selector.grow(self, clicked: u32, edit shortcuts: Shortcuts) -> List<Triangle
 
   var reached = Reached.new(@links.triangle_count())
   reached.add(clicked)
-  face: List<Triangle> = [Triangle(clicked | no_way_back)]
-  var search = FaceSearch { clicked, reached, face, shortcuts: replace(edit shortcuts, Map()) }
+  var search = FaceSearch {
+    clicked,
+    reached,
+    queue: [clicked | no_way_back],
+    shortcuts: replace(edit shortcuts, Map()),
+    found: proof_only([clicked | no_way_back]),
+  }
+
   search.spread(self)
   proof search_found_face(self, search)
   proof smooth_face_keeps_out_slivers(@judge(), numbers_of(search.face))
@@ -168,22 +176,36 @@ inline fn Selector.allows(self, inside: Vec3<F64>, beyond: Vec3<F64>) -> Bool {
 }
 
 simd fn FaceSearch.spread(edit self, selector: Selector) {
-  proved require @is_growing(selector), @done == 0
-  claim @clicked == old @clicked
-  claim @is_growing(selector) and @done == @face.size and selector.is_spread(@reached, @face, @done)
+  proved require @is_growing(selector), @face.is_empty()
+  claim @is_growing(selector) and @clicked == old @clicked
+  claim @face.size == @found.size and selector.is_spread(@reached, @found, @face.size)
 
-  var buffer = List<u32>()
-  while @done < @face.size {
-    (done, count) = (@done, min(@face.size - @done, batch_size))
+  // It starts with room for a small face's batches, which is quicker than growing it.
+  var buffer = List.filled(3 * 16, u32(0))
+  while @head < @queue.size {
+    count = min(@queue.size - @head, batch_size)
     buffer.grow_to(3 * count, 0)
     spec before = self
-    exit_count = selector.find_exits(edit @face[done..done + count], edit buffer)
-    @done += count
+    exit_count = selector.find_exits(@queue[@head..@head + count], edit buffer)
     edit exits = buffer[..exit_count]
     spec given = exits
-    proof batch_is_taken(selector, before, @face, done, count, given)
+    proof batch_has_exits(selector, before, count, given)
+    @dequeue(count)
     @cross_all(selector, edit exits)
-    proof batch_is_spread(selector, before, self, done, count, given)
+    proof batch_is_spread(selector, before, self, count, given)
+  }
+}
+
+// Moves triangles from the queue to the face.
+inline fn FaceSearch.dequeue(edit self, count: Size) {
+  proved require @is_queued(), @head + count <= @queue.size
+  claim @is_queued() and @face.size == (old @face).size + count
+
+  for entry in @queue[@head..@head + count] { @face.push(Triangle(triangle_of(entry))) }
+  @head += count
+  if @head >= @queue.size - @head {
+    @queue.remove_range(0, @head)
+    @head = 0
   }
 }
 
@@ -192,20 +214,17 @@ const first_exits: [Slot; 4] = [1, 0, 0, 0]
 const second_exits: [Slot; 4] = [2, 2, 1, 1]
 
 // Lists the links that lead on from a batch of the queue, and counts them.
-simd fn Selector.find_exits(self, edit batch: [Triangle], edit exits: [u32]) -> Size {
-  claim result <= exits.size and @are_exits(old batch, exits[..result])
-  claim every i, entry in old batch { u32(batch[i]) == triangle_of(u32(entry)) }
+simd fn Selector.find_exits(self, batch: [Corner], edit exits: [u32]) -> Size {
+  claim result <= exits.size and @are_exits(batch, exits[..result])
 
-  for entry in batch.first_items(lookahead) { @links.prefetch(u32(entry)) }
+  for entry in batch.first_items(lookahead) { @links.prefetch(entry) }
 
   var count = 0
-  for i in 0..batch.size {
-    invariant 0 <= count <= exits.size and @are_exits((old batch)[..i], exits[..count])
+  for i, entry in batch {
+    invariant 0 <= count <= exits.size and @are_exits(batch[..i], exits[..count])
 
-    if i + lookahead < batch.size { @links.prefetch(u32(batch[i + lookahead])) }
-    entry = u32(batch[i])
+    if i + lookahead < batch.size { @links.prefetch(batch[i + lookahead]) }
     triangle = triangle_of(entry)
-    batch[i] = Triangle(triangle)
     spec earlier = exits[..count]
     exits[count] = @links.link(triangle, first_exits[slot_field(entry)])
     exits[count + 1] = @links.link(triangle, second_exits[slot_field(entry)])
@@ -261,10 +280,9 @@ inline fn FaceSearch.cross(edit self, selector: Selector, edit exits: [u32]) {
     exit_leads_in(selector, self, (old exits)[j])
   }
 
-  start = @face.size
   count = @reached.add_triangles(edit exits)
-  @face.grow_by(count, Triangle(0))
-  for i, edit entry in @face[start..start + count] { entry = Triangle(exits[i]) }
+  @queue.extend(exits[..count])
+  @found = proof_only(@found + exits[..count])
   proof face_grows(selector, old self, self, exits[..count])
 }
 
@@ -407,6 +425,7 @@ fn FaceSearch.reach(edit self, _selector: Selector, _from: u32, triangle: u32) {
   claim @is_growing(_selector) and @extends(old self)
 
   if not @reached.add(triangle) { return }
-  @face.push(Triangle(triangle | no_way_back))
+  @queue.push(triangle | no_way_back)
+  @found = proof_only(@found + [triangle | no_way_back])
   proof face_grows(_selector, old self, self, [triangle | no_way_back])
 }

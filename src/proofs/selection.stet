@@ -19,70 +19,59 @@ pub spec fn numbers_of(face: [Triangle]) -> [Int] {
   face.map(triangle => Int(triangle))
 }
 
-spec fn triangle_in(entry: Triangle) -> u32 { triangle_of(u32(entry)) }
-
 // The triangle across the edge that a corner faces.
 spec fn Selector.behind(self, corner: Corner) -> u32 {
   triangle_of(@links.opposites.get(side_of(corner)) else 0)
 }
 
-// The face so far is smooth and is just what has been reached. Its queue starts at `done`.
-spec fn Selector.is_growing(
-  self,
-  clicked: u32,
-  reached: Reached,
-  face: [Triangle],
-  done: Int,
-) -> Bool {
-  0 <= done <= face.size
-    and face.size > 0
+// The entries so far are of a smooth face, which is just what has been reached.
+spec fn Selector.is_growing(self, clicked: u32, reached: Reached, found: [Corner]) -> Bool {
+  found.size > 0
     and clicked < @links.triangles.size
     and reached.holds(clicked)
-    and @is_face(clicked, reached, face, done)
+    and @is_face(clicked, reached, found)
 }
 
-spec fn Selector.is_face(
-  self,
-  clicked: u32,
-  reached: Reached,
-  face: [Triangle],
-  done: Int,
-) -> Bool {
+spec fn Selector.is_face(self, clicked: u32, reached: Reached, found: [Corner]) -> Bool {
   opaque
-  face.size > 0
-    and triangle_in(face[0]) == clicked
-    and face.all_distinct(entry => triangle_in(entry))
-    and (every entry in face {
-      triangle_in(entry) < @links.triangles.size and reached.holds(triangle_in(entry))
+  found.size > 0
+    and triangle_of(found[0]) == clicked
+    and found.all_distinct(entry => triangle_of(entry))
+    and (every entry in found {
+      triangle_of(entry) < @links.triangles.size and reached.holds(triangle_of(entry))
     })
     and (every number: u32 {
       if reached.holds(number) {
-        any entry in face { triangle_in(entry) == number }
+        any entry in found { triangle_of(entry) == number }
       }
     })
-    and (every i in 1..face.size {
+    and (every i in 1..found.size {
       any earlier in 0..i {
-        @judge().joins(triangle_in(face[earlier]), triangle_in(face[i]))
+        @judge().joins(triangle_of(found[earlier]), triangle_of(found[i]))
       }
     })
-    and every i, entry in face {
-      if i < done {
-        u32(entry) < max_triangles
-      } else {
-        u32(entry) >= no_way_back or reached.holds(@behind(u32(entry)))
-      }
-    }
+    and every entry in found { entry >= no_way_back or reached.holds(@behind(entry)) }
+}
+
+// The face has the triangles of the first entries, and the rest are waiting.
+spec fn FaceSearch.is_queued(self) -> Bool {
+  @head <= @queue.size
+    and @face.size + @queue.size - @head == @found.size
+    and (every i, triangle in @face { u32(triangle) == triangle_of(@found[i]) })
+    and @queue[@head..] == @found[@face.size..]
 }
 
 spec fn FaceSearch.is_growing(self, selector: Selector) -> Bool {
-  selector.is_growing(@clicked, @reached, @face, @done) and selector.are_shortcuts(@shortcuts)
+  selector.is_growing(@clicked, @reached, @found)
+    and @is_queued()
+    and selector.are_shortcuts(@shortcuts)
 }
 
 spec fn FaceSearch.extends(self, before: FaceSearch) -> Bool {
   @clicked == before.clicked
-    and @done == before.done
-    and before.face.size <= @face.size
-    and (every i, entry in before.face { @face[i] == entry })
+    and @face.size == before.face.size
+    and before.found.size <= @found.size
+    and (every i, entry in before.found { @found[i] == entry })
     and every number: u32 {
       if before.reached.holds(number) { @reached.holds(number) }
     }
@@ -95,9 +84,9 @@ spec fn Selector.is_side_settled(self, reached: Reached, s: Int) -> Bool {
       or @judge().stops(s / 3, triangle_of(@links.opposites[s])))
 }
 
-spec fn Selector.is_spread(self, reached: Reached, face: [Triangle], done: Int) -> Bool {
-  done <= face.size and every i in 0..done {
-    every slot in 0..3 { @is_side_settled(reached, 3 * triangle_in(face[i]) + slot) }
+spec fn Selector.is_spread(self, reached: Reached, found: [Corner], done: Int) -> Bool {
+  done <= found.size and every i in 0..done {
+    every slot in 0..3 { @is_side_settled(reached, 3 * triangle_of(found[i]) + slot) }
   }
 }
 
@@ -271,14 +260,10 @@ proof fn exit_leads_in(selector: Selector, search: FaceSearch, link: u32) {
 }
 
 proof fn face_grows(selector: Selector, before: FaceSearch, after: FaceSearch, added: [Corner]) {
-  spec done = before.done
-
-  require after.done == done, after.clicked == before.clicked
-  require selector.is_growing(before.clicked, before.reached, before.face, done),
+  require after.face.size == before.face.size, after.clicked == before.clicked
+  require selector.is_growing(before.clicked, before.reached, before.found),
     has_gained(after.reached, before.reached, added)
-  require after.face.size == before.face.size + added.size,
-    every i, entry in before.face { after.face[i] == entry }
-  require every i, corner in added { u32(after.face[before.face.size + i]) == corner }
+  require after.found == before.found + added
   require every corner in added {
     triangle_of(corner) < selector.links.triangles.size
       and (corner >= no_way_back or before.reached.holds(selector.behind(corner)))
@@ -287,23 +272,22 @@ proof fn face_grows(selector: Selector, before: FaceSearch, after: FaceSearch, a
       }
   }
 
-  claim selector.is_growing(after.clicked, after.reached, after.face, done)
-    and after.extends(before)
+  claim selector.is_growing(after.clicked, after.reached, after.found) and after.extends(before)
 
-  prove every i in before.face.size..after.face.size {
-    u32(after.face[i]) == added[i - before.face.size]
+  prove every i in before.found.size..after.found.size {
+    after.found[i] == added[i - before.found.size]
   }
 
-  prove after.face.all_distinct(entry => triangle_in(entry))
+  prove after.found.all_distinct(entry => triangle_of(entry))
   prove every number: u32 {
     if after.reached.holds(number) {
-      any entry in after.face { triangle_in(entry) == number }
+      any entry in after.found { triangle_of(entry) == number }
     }
   }
 
-  prove every i in 1..after.face.size {
+  prove every i in 1..after.found.size {
     any earlier in 0..i {
-      selector.judge().joins(triangle_in(after.face[earlier]), triangle_in(after.face[i]))
+      selector.judge().joins(triangle_of(after.found[earlier]), triangle_of(after.found[i]))
     }
   }
 }
@@ -320,12 +304,12 @@ spec fn Selector.exits_from(self, entry: u32) -> [u32] {
   }
 }
 
-spec fn Selector.are_exits(self, batch: [Triangle], exits: [u32]) -> Bool {
+spec fn Selector.are_exits(self, batch: [Corner], exits: [u32]) -> Bool {
   (every link in exits {
-    any entry in batch { @exits_from(u32(entry)).has(link) }
+    any entry in batch { @exits_from(entry).has(link) }
   })
     and every entry in batch {
-      every link in @exits_from(u32(entry)) { exits.has(link) }
+      every link in @exits_from(entry) { exits.has(link) }
     }
 }
 
@@ -340,34 +324,22 @@ proof fn side_has_link(selector: Selector, s: Int) {
   verdict_suits_link(selector.links, selector.positions, selector.verdicts, selector.bands, s)
 }
 
-proof fn batch_is_taken(
-  selector: Selector,
-  before: FaceSearch,
-  face: [Triangle],
-  done: Int,
-  count: Int,
-  exits: [u32],
-) {
-  require selector.is_growing(before.clicked, before.reached, before.face, done),
-    0 <= count,
-    done + count <= face.size
-  require face.size == before.face.size, selector.are_exits(before.face[done..done + count], exits)
-  require every i, entry in before.face {
-    u32(face[i]) == if done <= i < done + count { triangle_in(entry) } else { u32(entry) }
-  }
+proof fn batch_has_exits(selector: Selector, search: FaceSearch, count: Int, exits: [u32]) {
+  require search.is_growing(selector), 0 <= count, search.head + count <= search.queue.size
 
-  claim selector.is_growing(before.clicked, before.reached, face, done + count)
-  claim every link in exits { selector.is_exit(before.reached, link) }
+  spec batch = search.queue[search.head..search.head + count]
 
-  prove every i, entry in before.face { triangle_in(face[i]) == triangle_in(entry) }
-  prove selector.is_face(before.clicked, before.reached, face, done + count)
+  require selector.are_exits(batch, exits)
 
-  prove every entry in before.face {
-    every link in selector.exits_from(u32(entry)) { selector.is_exit(before.reached, link) }
+  claim batch == search.found[search.face.size..search.face.size + count]
+  claim every link in exits { selector.is_exit(search.reached, link) }
+
+  prove every entry in search.found {
+    every link in selector.exits_from(entry) { selector.is_exit(search.reached, link) }
   } by {
-    side_has_link(selector, 3 * triangle_in(entry))
-    side_has_link(selector, 3 * triangle_in(entry) + 1)
-    side_has_link(selector, 3 * triangle_in(entry) + 2)
+    side_has_link(selector, 3 * triangle_of(entry))
+    side_has_link(selector, 3 * triangle_of(entry) + 1)
+    side_has_link(selector, 3 * triangle_of(entry) + 2)
   }
 }
 
@@ -375,47 +347,48 @@ proof fn batch_is_spread(
   selector: Selector,
   before: FaceSearch,
   after: FaceSearch,
-  done: Int,
   count: Int,
   exits: [u32],
 ) {
-  require selector.is_growing(before.clicked, before.reached, before.face, done),
-    selector.is_spread(before.reached, before.face, done)
-  require 0 <= count, done + count <= before.face.size <= after.face.size
-  require selector.are_exits(before.face[done..done + count], exits),
+  spec done = before.face.size
+
+  require selector.is_growing(before.clicked, before.reached, before.found),
+    selector.is_spread(before.reached, before.found, done)
+  require 0 <= count, done + count <= before.found.size <= after.found.size
+  require selector.are_exits(before.found[done..done + count], exits),
     every link in exits { selector.is_settled(after.reached, link) }
-  require every i, entry in before.face { triangle_in(after.face[i]) == triangle_in(entry) }
+  require every i, entry in before.found { after.found[i] == entry }
   require every number: u32 {
     if before.reached.holds(number) { after.reached.holds(number) }
   }
 
-  claim selector.is_spread(after.reached, after.face, done + count)
+  claim selector.is_spread(after.reached, after.found, done + count)
 
-  unfold selector.is_face(before.clicked, before.reached, before.face, done)
+  unfold selector.is_face(before.clicked, before.reached, before.found)
   prove every i in done..done + count {
     every slot in 0..3 {
-      selector.is_side_settled(after.reached, 3 * triangle_in(before.face[i]) + slot)
+      selector.is_side_settled(after.reached, 3 * triangle_of(before.found[i]) + slot)
     }
   } by {
-    entry = before.face[done..done + count][i - done]
-    s = 3 * triangle_in(entry) + slot
+    entry = before.found[done..done + count][i - done]
+    s = 3 * triangle_of(entry) + slot
     side_has_link(selector, s)
-    if slot != slot_field(u32(entry)) {
-      prove selector.exits_from(u32(entry)).has(selector.links.link_at(s))
+    if slot != slot_field(entry) {
+      prove selector.exits_from(entry).has(selector.links.link_at(s))
       prove exits.has(selector.links.link_at(s))
     }
   }
 }
 
 proof fn search_found_face(selector: Selector, search: FaceSearch) {
-  require selector.is_growing(search.clicked, search.reached, search.face, search.face.size)
-  require selector.is_spread(search.reached, search.face, search.face.size)
+  require search.is_growing(selector), search.face.size == search.found.size
+  require selector.is_spread(search.reached, search.found, search.found.size)
 
   spec face = numbers_of(search.face)
   claim u32(search.face[0]) == search.clicked and search.face.all_distinct(triangle => triangle)
   claim selector.judge().is_smooth_face(face) and selector.judge().is_whole_face(face)
 
-  prove every i, entry in search.face { face[i] == triangle_in(entry) }
+  prove every i, entry in search.found { face[i] == triangle_of(entry) }
   prove every inside in face {
     every beyond in 0..selector.links.triangles.size {
       if selector.judge().are_neighbors(inside, beyond) {
