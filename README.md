@@ -214,13 +214,13 @@ What's proved holds for every mesh, on any number of cores, but only for calls t
 
 **Only tested**
 - **The arithmetic that judges a face.** That's which triangles are slivers, which way a triangle faces, whether two are within the angle, and that a grade always agrees with measuring. Slivers, normals and the grades' rounding are compared with whole-number geometry, in src/geometry.tests and src/sharpness.tests.
-- **Which triangles touch along a crack.** A face should cross slivers to all the smooth triangles that touch it along some length, and to no others. That's compared with a search by position alone in quick_tests/cracks.tests, both square on and turned. That each triangle of a face selects the same face, even across a rough crack, is tested in quick_tests/same_as_plain.tests. test/long_cracks.stet times clicks on cracks of up to 100,000 slivers, turned and not.
-- **That a sound mesh is never refused.** For `Mesh.new`, the proofs rule out refusing one for its size, its vertex numbers, a position or an edge, but not a false `:pinched_vertex` or `:flat_shell`. Generated spheres and tori have to be accepted, dozens at a time in test/assemblies.stet, and damaged ones refused for a true reason. Which triangle and vertex a refusal for bad numbers names is only tested too.
-- **That merging follows its five steps, and that its refusals of edges and flat shells are true.** That's which vertex joins which, that just the collapsed triangles are left out, how fans are split and numbered, and that a sound part is accepted. They're compared with support/plain_merging.tests, which takes one step at a time. Measuring against the gap, which the claims share with the code, is compared with whole numbers in src/gaps.tests.
-- **What a file is read as, and that opening it doesn't crash or crawl.** quick_tests/reading.tests has the forms and line numbers, quick_tests/file_ends.tests has cuts and stray bytes, and quick_tests/damaged_files.tests damages both kinds of file. test/large_files.stet times one of 10 million triangles, and others that are laid out to be slow.
-- **That moving is quick, and that a click then gives just what it would on a fresh build,** in the same order. quick_tests/same_as_plain.tests compares each step of a drag with the plain table, and test/drags.stet times moves on 10 million triangles and around huge fans. demo/drag.tests checks that the example's steps end just where one move would.
-- **That `faces` gives just what clicks do, with no triangle in two faces, and is quick.** quick_tests/same_as_plain.tests compares it with clicks, and test/all_faces.stet times both on parts with up to five million faces.
-- **The order of the answers.** The triangles' numbers, the order of a face and which of several problems is named are compared with support/plain_table.tests, which builds and clicks one step at a time.
-- **That a mesh with no gaps in its numbers takes about 12 bytes a triangle, and that walks are short,** on round parts. test/large.stet builds and clicks parts of a million triangles on several cores, and test/huge.stet one of just over 2^25, where the grades lose their first bit. No test builds a larger one.
+- **Which triangles touch along a crack.** A face should cross slivers to all the smooth triangles that touch it along some length, and to no others. That's compared with a search by position alone in tests/quick/cracks.tests, both square on and turned. That each triangle of a face selects the same face, even across a rough crack, is tested in tests/quick/same_as_plain.tests. test/large_cracks.stet times clicks on cracks of up to 100,000 slivers, turned and not.
+- **That a sound mesh is never refused.** For `Mesh.new`, the proofs rule out refusing one for its size, its vertex numbers, a position or an edge, but not a false `:pinched_vertex` or `:flat_shell`. Generated spheres and tori have to be accepted, dozens at a time in test/large_assemblies.stet, and damaged ones refused for a true reason. Which triangle and vertex a refusal for bad numbers names is only tested too.
+- **That merging follows its five steps, and that its refusals of edges and flat shells are true.** That's which vertex joins which, that just the collapsed triangles are left out, how fans are split and numbered, and that a sound part is accepted. They're compared with tests/support/plain_merging.tests, which takes one step at a time. Measuring against the gap, which the claims share with the code, is compared with whole numbers in src/gaps.tests.
+- **What a file is read as, and that opening it doesn't crash or crawl.** tests/quick/reading.tests has the forms and line numbers, tests/quick/file_ends.tests has cuts and stray bytes, and tests/quick/damaged_files.tests damages both kinds of file. test/large_files.stet times one of 10 million triangles, and others that are laid out to be slow.
+- **That moving is quick, and that a click then gives just what it would on a fresh build,** in the same order. tests/quick/same_as_plain.tests compares each step of a drag with the plain table, and test/large_drags.stet times moves on 10 million triangles and around huge fans. demo/drag.tests checks that the example's steps end just where one move would.
+- **That `faces` gives just what clicks do, with no triangle in two faces, and is quick.** tests/quick/same_as_plain.tests compares it with clicks, and test/large_face_lists.stet times both on parts with up to five million faces.
+- **The order of the answers.** The triangles' numbers, the order of a face and which of several problems is named are compared with tests/support/plain_table.tests, which builds and clicks one step at a time.
+- **That a mesh with no gaps in its numbers takes about 12 bytes a triangle, and that walks are short,** on round parts. test/large_parts.stet builds and clicks parts of a million triangles on several cores, and test/largest_mesh.stet one of just over 2^25, where the grades lose their first bit. No test builds a larger one.
 
 `stet prove` takes about three minutes the first time, here or in a project that uses the package.

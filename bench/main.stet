@@ -4,7 +4,7 @@
 import random
 import walkmesh { Degrees, Mesh, Triangle }
 import ../demo/shapes { cylinder }
-import ../support/meshes { find }
+import ../tests/support/meshes { find }
 import ./workpieces { Workpiece, plate, shaft }
 
 fn main() -> u8 {

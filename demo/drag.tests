@@ -1,8 +1,8 @@
 import random
 import vectors { vec3 }
-import ../support/blocks { cracked_block, top_corners }
-import ../support/meshes { find }
-import ../support/turning { Turn, any_turn }
+import ../tests/support/blocks { cracked_block, top_corners }
+import ../tests/support/meshes { find }
+import ../tests/support/turning { Turn, any_turn }
 
 const readme: Str = embed "../README.md"
 const source: Str = embed "drag.stet"

@@ -1,6 +1,6 @@
 import random { Rng }
 import vectors { vec3 }
-import ../support/whole_geometry { exactly_within }
+import ../tests/support/whole_geometry { exactly_within }
 
 fn any_coordinate(edit rng: Rng) -> F32 {
   if rng.below(4) == 0 { return 0.0 }

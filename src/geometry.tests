@@ -1,7 +1,7 @@
 import random
 import vectors { vec3 }
-import ../support/random_geometry { awkward_triangle, borderline_triangle }
-import ../support/whole_geometry { degrees_between, exact_normal, exact_verdict }
+import ../tests/support/random_geometry { awkward_triangle, borderline_triangle }
+import ../tests/support/whole_geometry { degrees_between, exact_normal, exact_verdict }
 
 fn direction(degrees: F64) -> Vec3<F64> {
   vec3(degrees.to_radians().cos(), degrees.to_radians().sin(), 0.0)

@@ -1,6 +1,6 @@
 import random
-import ../support/plain_table { plain_opposites }
-import ../support/surfaces { damage, random_surface }
+import ../tests/support/plain_table { plain_opposites }
+import ../tests/support/surfaces { damage, random_surface }
 import ./checking { check_triangles }
 import ./corners { corner_at }
 

@@ -1,7 +1,7 @@
 import random { Rng }
 import vectors { vec3 }
 import ../demo/shapes { cylinder, revolve }
-import ../support/surfaces { random_surface }
+import ../tests/support/surfaces { random_surface }
 
 test "no walk passes more than 32 corners, however large the ring" {
   shape = cylinder(each(3, 31, 32, 33, 64, 65, 1000))

@@ -1,4 +1,4 @@
-import ../support/surfaces { random_surface }
+import ../tests/support/surfaces { random_surface }
 import ./linking { find_opposites }
 
 test "each vertex is paired with one of its triangles, and no two with the same" (seed: u32) {

@@ -1,7 +1,7 @@
 import random
 import vectors { vec3 }
 import ../demo/shapes { flange }
-import ../support/plain_table { PlainTable }
+import ../tests/support/plain_table { PlainTable }
 import ./geometry { Degrees }
 
 test "a rough part has the plain faces, however few bits are left for grades" (seed: u32) {

@@ -1,10 +1,10 @@
 import math { pi }
 import random
 import vectors { vec3 }
-import ../support/random_geometry {
+import ../tests/support/random_geometry {
   any_direction, any_scale, awkward_triangle, borderline_triangle,
 }
-import ../support/whole_geometry { exact_normal, exact_verdict }
+import ../tests/support/whole_geometry { exact_normal, exact_verdict }
 import ./corners { corner_mask_for, pack_link }
 import ./geometry { Degrees, unit_normal }
 

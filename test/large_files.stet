@@ -3,9 +3,9 @@
 import random { Rng }
 import vectors { Vec3, vec3 }
 import walkmesh { Gap, LooseTriangle, Part, Refusal, Triangle }
-import ../support/balls { ball }
-import ../support/scripts { ensure, time }
-import ../support/stl_files { binary_file, text_file }
+import ../tests/support/balls { ball }
+import ../tests/support/scripts { ensure, time }
+import ../tests/support/stl_files { binary_file, text_file }
 
 // Each file takes a few seconds at most, or hours if the time is quadratic.
 const time_limit = 60s

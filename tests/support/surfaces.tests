@@ -2,7 +2,7 @@
 
 import random { Rng }
 import vectors { Vec3, vec3 }
-import ../demo/shapes { Shape }
+import ../../demo/shapes { Shape }
 
 // Has up to three shells, which are spheres or tori, with their vertices and triangles in no order.
 pub fn random_surface(seed: u32) -> Shape {

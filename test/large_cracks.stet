@@ -4,11 +4,11 @@ import random { Rng }
 import vectors { vec3 }
 import walkmesh { Degrees, Mesh }
 import ../demo/shapes { Shape }
-import ../support/blocks { fanned_block }
-import ../support/meshes { find }
-import ../support/scripts { ensure, time }
-import ../support/turning { Turn, any_turn }
-import ../support/wedges { any_style, wedge }
+import ../tests/support/blocks { fanned_block }
+import ../tests/support/meshes { find }
+import ../tests/support/scripts { ensure, time }
+import ../tests/support/turning { Turn, any_turn }
+import ../tests/support/wedges { any_style, wedge }
 
 // A click here takes under half a second, or minutes if its time is quadratic.
 const time_limit = 10s

@@ -2,7 +2,7 @@
 
 import random { Rng }
 import vectors { Vec3, vec3 }
-import ../demo/shapes { Shape }
+import ../../demo/shapes { Shape }
 
 // The slivers in a crack are made by cutting corners off its outline. These are the odds of cutting
 // the one ahead, cutting the one behind, and moving on. So all ahead makes a fan, both ways makes a

@@ -1,7 +1,7 @@
 // Clicks that go by a triangle's vertices, whatever number the mesh gave it.
 
 import walkmesh { Degrees, Mesh }
-import ../demo/shapes { Shape }
+import ../../demo/shapes { Shape }
 import ./meshes { build, find }
 import ./plain { in_order }
 

@@ -1,6 +1,6 @@
 import random { Rng }
 import walkmesh { Mesh, Problem }
-import ../demo/shapes { Shape }
+import ../../demo/shapes { Shape }
 import ../support/plain { count_sides, in_order, is_open, is_pinched }
 import ../support/surfaces { damage, random_surface }
 

@@ -1,7 +1,7 @@
 // Cubes for the tests and the scripts, some with slivers in their tops.
 
 import vectors { Vec3, vec3 }
-import ../demo/shapes { Shape }
+import ../../demo/shapes { Shape }
 
 // Vertex v is at `size` times (v % 2, v / 2 % 2, v / 4). Each side has two triangles in a row.
 pub fn box(size: F32) -> Shape {

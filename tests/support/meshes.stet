@@ -1,7 +1,7 @@
 // Builds and searches meshes, for the tests, the scripts and the benchmark.
 
 import walkmesh { Mesh, Triangle }
-import ../demo/shapes { Shape }
+import ../../demo/shapes { Shape }
 
 pub fn build(take shape: Shape) -> Mesh { Mesh.new(take shape.positions, shape.triangles) }
 

@@ -2,7 +2,7 @@
 
 import random { Rng }
 import vectors { vec3 }
-import ../demo/shapes { Shape, revolve }
+import ../../demo/shapes { Shape, revolve }
 import ../support/clicks { face_of }
 import ../support/cracked_cubes { cracked_cube }
 import ../support/plain { in_order }

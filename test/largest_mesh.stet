@@ -3,8 +3,8 @@
 
 import walkmesh { Mesh }
 import ../demo/shapes { revolve }
-import ../support/meshes { find }
-import ../support/scripts { ensure }
+import ../tests/support/meshes { find }
+import ../tests/support/scripts { ensure }
 
 fn main() {
   // A tall can, with two triangles for each vertex of each circle.

@@ -3,7 +3,7 @@
 import random { Rng }
 import vectors { Vec3, vec3 }
 import walkmesh { Gap, LooseEdge, LooseTriangle, Part, Refusal }
-import ../demo/shapes { Shape }
+import ../../demo/shapes { Shape }
 import ./plain { canonical, count_sides, is_open }
 import ./surfaces { add_vertex, damage, random_surface }
 import ./whole_geometry { exactly_within }

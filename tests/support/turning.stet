@@ -3,7 +3,7 @@
 import math { tau }
 import random { Rng }
 import vectors { Vec3, vec3 }
-import ../demo/shapes { Shape }
+import ../../demo/shapes { Shape }
 
 // Rotates about the x, y and z axes in that order, by radians, and then moves.
 pub data Turn { x: F64 = 0.0, y: F64 = 0.0, z: F64 = 0.0, shift: Vec3<F64> = Vec3.zero() }

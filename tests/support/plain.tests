@@ -1,7 +1,7 @@
 // Slow and obvious answers, from a plain list of triangles. Nothing here calls the package.
 
 import vectors { Vec3 }
-import ../demo/shapes { Shape }
+import ../../demo/shapes { Shape }
 import ./surfaces { rotated }
 import ./whole_geometry { degrees_between, exact_normal, exact_verdict }
 

@@ -1,6 +1,6 @@
 import vectors { Vec3, vec3 }
 import walkmesh { BadMove, Mesh, Move, Part, Triangle }
-import ../demo/shapes { Shape }
+import ../../demo/shapes { Shape }
 import ../support/blocks { box }
 import ../support/clicks { face_at }
 import ../support/meshes { find }

@@ -2,7 +2,7 @@ import random
 import sim
 import vectors { vec3 }
 import walkmesh { Degrees, Mesh }
-import ../demo/shapes { Shape, cylinder, revolve }
+import ../../demo/shapes { Shape, cylinder, revolve }
 import ../support/blocks { box }
 import ../support/clicks { face_of }
 import ../support/meshes { add_body, build }

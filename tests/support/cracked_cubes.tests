@@ -1,7 +1,7 @@
 // Cubes that are full of triangles with no area.
 
 import random { Rng }
-import ../demo/shapes { Shape }
+import ../../demo/shapes { Shape }
 import ./blocks { box }
 import ./surfaces { rotated }
 

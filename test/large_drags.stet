@@ -5,10 +5,10 @@ import random
 import vectors { vec3 }
 import walkmesh { Mesh, Move, Part, Triangle, Vertex }
 import ../demo/shapes { cylinder, revolve }
-import ../support/balls { ball }
-import ../support/meshes { find }
-import ../support/scripts { ensure, time }
-import ../support/stl_files { binary_file }
+import ../tests/support/balls { ball }
+import ../tests/support/meshes { find }
+import ../tests/support/scripts { ensure, time }
+import ../tests/support/stl_files { binary_file }
 
 fn main() {
   check_torus()

@@ -3,7 +3,7 @@
 import math { tau }
 import vectors { Vec3, vec3 }
 import walkmesh { Mesh }
-import ../demo/shapes { Shape, revolve }
+import ../../demo/shapes { Shape, revolve }
 import ../support/blocks { block, cracked_block, top_corners }
 import ../support/clicks { face_of }
 import ../support/meshes { find }

@@ -3,7 +3,7 @@
 import random { Rng }
 import vectors { Vec3 }
 import walkmesh { Degrees, Mesh }
-import ../demo/shapes { Shape }
+import ../../demo/shapes { Shape }
 import ../support/clicks { face_at }
 import ../support/plain { face_by_touch, has_area, has_same_slivers, in_order }
 import ../support/random_geometry { any_direction }

@@ -5,8 +5,8 @@ import random { Rng }
 import vectors { vec3 }
 import walkmesh { Mesh }
 import ../demo/shapes { Shape, cylinder, revolve }
-import ../support/meshes { add_body, find }
-import ../support/scripts { ensure }
+import ../tests/support/meshes { add_body, find }
+import ../tests/support/scripts { ensure }
 
 fn main() {
   var rng = random.new(1)

@@ -3,8 +3,8 @@
 import random { Rng }
 import vectors { vec3 }
 import walkmesh { Degrees, Mesh, Move, Triangle }
-import ../demo/shapes { Shape, cylinder, flange }
-import ../src/geometry { axis_weights, is_sliver }
+import ../../demo/shapes { Shape, cylinder, flange }
+import ../../src/geometry { axis_weights, is_sliver }
 import ../support/cracked_cubes { cracked_cube }
 import ../support/plain_table { PlainTable }
 import ../support/random_geometry { any_direction }

@@ -1,7 +1,7 @@
 import random
 import vectors { Vec3 }
 import walkmesh { Edge, Mesh, Problem, Triangle }
-import ../demo/shapes { Shape, flange }
+import ../../demo/shapes { Shape, flange }
 import ../support/blocks { box }
 import ../support/meshes { build }
 import ../support/plain { in_order }

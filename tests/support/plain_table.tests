@@ -2,10 +2,10 @@
 // the package's exact answers, down to the numbers of the triangles and the order of a selection.
 
 import vectors { Vec3 }
-import ../demo/shapes { Shape }
-import ../src/corners { Edge }
-import ../src/geometry { AngleLimit, Degrees, axis_along, unit_normal }
-import ../src/problem { Problem }
+import ../../demo/shapes { Shape }
+import ../../src/corners { Edge }
+import ../../src/geometry { AngleLimit, Degrees, axis_along, unit_normal }
+import ../../src/problem { Problem }
 import ./surfaces { rotated }
 
 pub data PlainTable {

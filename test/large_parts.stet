@@ -4,8 +4,8 @@
 import walkmesh { Mesh, Problem, Triangle }
 import ../bench/workpieces { plate }
 import ../demo/shapes { Shape, cylinder, flange, revolve }
-import ../support/meshes { find }
-import ../support/scripts { ensure }
+import ../tests/support/meshes { find }
+import ../tests/support/scripts { ensure }
 
 fn main() {
   band = 2 * 50 * 1500

@@ -4,11 +4,11 @@ import random
 import vectors { vec3 }
 import walkmesh { Degrees, Mesh, Triangle }
 import ../demo/shapes { Shape, cylinder, flange }
-import ../support/blocks { box, fanned_block }
-import ../support/meshes { add_body, build, find }
-import ../support/scripts { ensure, least_time, time }
-import ../support/turning { Turn, any_turn }
-import ../support/wedges { any_style, wedge }
+import ../tests/support/blocks { box, fanned_block }
+import ../tests/support/meshes { add_body, build, find }
+import ../tests/support/scripts { ensure, least_time, time }
+import ../tests/support/turning { Turn, any_turn }
+import ../tests/support/wedges { any_style, wedge }
 
 fn main() {
   check_long_crack()
