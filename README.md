@@ -1,12 +1,81 @@
 # walkmesh
-A Stet package that keeps a closed triangle mesh in 12 bytes a triangle, where the usual corner table takes 24, and still finds neighbors, rings and smooth faces. (Positions add about 6 bytes a triangle to both.)
+This Stet package lets a designer click on a huge part model and select a whole smooth face. You give it a closed triangle mesh, such as an STL file. You then name one triangle and an angle, and get back every triangle that can be reached without crossing an edge that's sharper than that.
 
-It pairs each vertex with one triangle, and sorts the triangles by their vertices. Only the links between opposite corners are stored, and a vertex's number is recovered by walking around it to its own triangle. The layout is Gurung and Rossignac's sorted opposite table. To keep walks short in the huge fans of a part model, a ring of more than 32 triangles also has its vertex noted at every 32nd corner. That adds 1% to a cylinder with fans for ends, and never more than a sixteenth.
+It also finds a triangle's neighbors and the ring around a vertex, and can move vertices. It keeps a mesh in about 12 bytes a triangle, where the usual corner table takes 24. Positions add about 6 to both.
 
-A link's spare bits say roughly how sharp its edge is, so a click only measures the edges that are near its angle. That takes no space and changes no answer. There are fewer such bits above 33 million triangles, and none above 536 million, so clicks on those meshes measure more.
+## From an STL file to a face
+Make a program, add the package to it, and copy in the sample part. Here WALKMESH is the path of this folder.
 
-## Using it
-Add it to your project with `stet add PATH/TO/THIS/FOLDER cad/walkmesh`.
+```sh
+stet new picker tool empty
+cd picker
+stet add WALKMESH cad/walkmesh
+cp WALKMESH/demo/bracket.stl .
+```
+
+Replace src/main.stet with this program.
+
+```stet
+import io
+import cad/walkmesh { Degrees, Part, Triangle }
+
+fn main() {
+  // The second argument is the widest gap that may be closed in the part's seams.
+  part = Part.from_stl(io.read("bracket.stl"), 0.0001)
+  Console.print("the bracket has {part.mesh.triangle_count()} triangles")
+
+  // The mesh reorders the triangles, and `places` has each one's number in the file.
+  clicked = part.places.find(0) else panic("the file's first triangle was left out")
+  for angle in [5.0, 30.0] {
+    face = part.mesh.select_face(Triangle(u32(clicked)), Degrees(angle))
+    places = face.map(triangle => part.places[Int(triangle)]).sorted()
+    Console.print("at {angle} degrees, the face is {places}")
+  }
+}
+```
+
+A Stet program may only read the files that its package.stet lists. The first command below adds the line `may read bracket.stl` there, and the second runs the program.
+
+```sh
+stet needs --fix
+stet run
+```
+
+It prints these lines.
+
+```text
+the bracket has 36 triangles
+at 5 degrees, the face is [0, 1]
+at 30 degrees, the face is [0, 1, 2, 3, 4, 5, 6, 7, 8, 9, 10, 11]
+```
+
+The bracket is shaped like an L, and the clicked triangle is on top of its foot. At 5 degrees the click selects just that flat top. At 30 it carries on round the fillet and up the inside of the wall, and stops at the square edges. If a part has a hole in its surface, it's refused with an open edge named.
+
+## What's proved, and what's only tested
+The proofs hold for every mesh, on any number of cores, but only for calls that return. These things are **proved**:
+- **Every triangle comes back.** `Mesh.new` gives just your triangles, in the same winding, with your positions unchanged. If `Part.from_triangles` accepts them, it either returns each one, with no corner measured to be further off than the gap, or lists it as left out. A part that's accepted at a gap of 0 is the same at any gap.
+- **No mesh with an open edge is accepted.** `Mesh.new` names such an edge, unless the mesh has bad vertex numbers or too many triangles. An edge that it names really is bad in the way that it says.
+- **A coordinate in use that's infinite or NaN is refused,** and the vertex or triangle that's blamed really has one.
+- **Neighbors, rings and `find_triangle` are right.**
+- **A face only spreads where it's judged smooth,** to a neighbor or across slivers, and takes in every neighbor that is. It has no triangle twice, and a triangle that's judged a [sliver](#slivers) is only ever selected alone. `faces` leaves out just the slivers.
+- **Moves change the listed positions and no others,** and leave the triangles, neighbors and rings as they were. A list is refused just when a move is bad, for the first such move, and then nothing changes.
+- **`link_bytes()` is at most 12.75 bytes a triangle,** plus 4 for each vertex in use. It isn't proved that this counts all that the mesh stores, and it leaves out spare capacity in lists.
+- **Reading an STL file's triangles never panics.**
+
+Some things are **checked on every build**. A build counts the triangles at each vertex to see that they form one ring. Building and merging also check a few of their own steps, and would panic rather than return a wrong mesh.
+
+The rest is **only tested**, mostly against slow, plain models and whole-number geometry:
+- The tests check the arithmetic that "judged" and "measured" stand for above. It decides angles, slivers and distances, and whether an edge's stored note of its sharpness agrees with measuring it.
+- They check that a face carries on across slivers to just the triangles that touch it, and is the same from each of its triangles. They also check that `faces` gives what clicks do, with no overlap.
+- They check that a file is read as the right triangles, and that merging follows its five steps and only refuses an edge or a shell that's really bad.
+- They check that a sound mesh is never refused, and that the other refusals name the right triangle or vertex.
+- They check the order of the answers, and that a click after a move gives what it would on a fresh build.
+- They check that the other calls don't panic or run forever, that walks and calls are quick, and that an ordinary mesh takes about 12 bytes a triangle. The largest mesh that they build has just over 2^25 triangles.
+
+The exact claims are on the functions in walkmesh.stet. `stet prove` takes a few minutes the first time, as does `stet prove deps` in a project that uses the package.
+
+## The calls
+If your triangles already share numbered vertices, you can build a mesh from those.
 
 ```stet
 import cad/walkmesh { Mesh }
@@ -28,7 +97,7 @@ fn main() {
 }
 ```
 
-`stet run demo/main.stet` does the same on a pipe flange.
+In this folder, `stet run demo/main.stet` does the same on a pipe flange.
 
 | Call | What it gives |
 |-|-|
@@ -40,15 +109,18 @@ fn main() {
 | `find_triangle([a, b, c])` | The triangle with those vertices, or none |
 | `neighbors(triangle)` | The three triangles across its edges |
 | `ring(vertex)` | An iterator over the vertices and triangles around it, in winding order |
-| `select_face(triangle, max_angle)` | Every triangle that can be reached without crossing an edge sharper than that many degrees |
+| `select_face(triangle, max_angle)` | Every triangle that can be reached without crossing an edge sharper than that many degrees, starting with the clicked one |
 | `faces(max_angle)` | Every face at once, as `select_face` gives it for its lowest triangle, and in the order of those. Slivers are in none. |
 | `move_vertices(moves)` | New positions for some vertices, in place. It fails with a `BadMove`. See [Moving vertices](#moving-vertices). |
 
-**Numbers.** Vertices keep your numbers, even if some aren't used. That costs 12 bytes for each gap, or 4 for each vertex in use if that's less, so an ordinary mesh with gaps everywhere takes 14 bytes a triangle. Triangles are reordered, so either draw `triangles()` and turn a click on the nth into `Triangle(n)`, or keep drawing your own list and use `find_triangle`. Passing a triangle, a ring's center or an angle that's out of range panics. `Degrees.of(x)` checks an angle that a user typed.
+### Numbers
+Vertices keep your numbers, even if some aren't used. That costs 12 bytes for each gap, or 4 for each vertex in use if that's less, so an ordinary mesh with gaps everywhere takes 14 bytes a triangle. Triangles are reordered, so either draw `triangles()` and turn a click on the nth into `Triangle(n)`, or keep drawing your own list and use `find_triangle`. Passing a triangle, a ring's center or an angle that's out of range panics. `Degrees.of(x)` checks an angle that a user typed.
 
-**Sharpness** is the angle between two triangles' normals, from 0 to 180 degrees. An edge of exactly the chosen angle is crossed, with 1e-12 degrees allowed for rounding. But that's the angle between the F32 positions. An edge that's designed at just the chosen angle may go either way once it's rounded, so choose a little more.
+### Sharpness
+Sharpness is the angle between two triangles' normals, from 0 to 180 degrees. An edge of exactly the chosen angle is crossed, with 1e-12 degrees allowed for rounding. But that's the angle between the F32 positions. An edge that's designed at just the chosen angle may go either way once it's rounded, so choose a little more.
 
-**Slivers** are what exporters close cracks with. A triangle is one if it has no area, or if both of these are true:
+### Slivers
+Slivers are what exporters close cracks with. A triangle is one if it has no area, or if both of these are true:
 - Its widest angle is over 179 degrees.
 - Its width, from that corner to the opposite side, is at most a millionth of the largest of its nine coordinates, ignoring their signs.
 
@@ -60,7 +132,8 @@ Positions can't tell rounding from design, so the rule has limits:
 - Text that keeps six digits or fewer can have slivers too wide for the rule, which cut a face or lead it round an edge.
 - Triangles along a crack are matched by their places on an axis. If their edges overlap by less than the crack is wide, or the slivers between them swing round by tens of degrees, whether they touch can depend on how the part is turned. It never depends on which was clicked.
 
-**Refusals.** A mesh may have any number of shells and handles, and up to 2^30 triangles. For `Mesh.new`, triangles have to share their vertex numbers. A `Problem` prints as a sentence, such as "the edge from vertex 1 to vertex 0 is open: it has a triangle on only one side".
+### Refusals
+A mesh may have any number of shells and handles, and up to 2^30 triangles. For `Mesh.new`, triangles have to share their vertex numbers. A `Problem` prints as a sentence, such as "the edge from vertex 1 to vertex 0 is open: it has a triangle on only one side".
 
 | Problem | Cause |
 |-|-|
@@ -73,22 +146,6 @@ Positions can't tell rounding from design, so the rule has limits:
 
 ## Opening an STL file
 In an STL file each triangle has three positions of its own. `Part.from_stl` merges them, and closes the seams that miss by no more than a **gap**. `Part.from_triangles` does the same for a list. A triangle's **place** is its number in the file or list, from 0.
-
-```stet
-import cad/walkmesh { Part, Triangle }
-import io
-
-fn main() {
-  part = Part.from_stl(io.read("bracket.stl"), 0.0001)
-  Console.print("merging left out the triangles at {part.left_out}")
-
-  // Select the face that has the file's first triangle.
-  first = part.places.find(0) else return
-  for triangle in part.mesh.select_face(Triangle(u32(first)), 30.0) {
-    Console.print("the face has the triangle at place {part.places[Int(triangle)]}")
-  }
-}
-```
 
 `part.mesh` is an ordinary mesh, whose slivers and sharpness go by its merged positions. `part.places` has the place of each of its triangles, and `part.left_out` has the other places, in order. Those take 4 bytes a triangle, so keep just the mesh if you don't need them. A gap is finite, and 0 or more. Any other panics, and `Gap.of(x)` checks one that a user typed.
 
@@ -183,44 +240,7 @@ A binary file of 10 million triangles opens in 2 to 4 s, and needs about 110 byt
 
 Moving one vertex of a torus of 10 million triangles takes about 3 microseconds, and a long list about half a microsecond for each vertex. The time goes by the list and the triangles around its vertices, so moving a fan of 250,000 takes 0.2 s. It uses one core, so to move more than about a fifth of a mesh, it's quicker to build it again.
 
-## What's proved, and what's tested
-What's proved holds for every mesh, on any number of cores, but only for calls that return. Unless it says so below, that a call doesn't panic or run forever is only tested. The claims are on the functions in walkmesh.stet, and their terms are defined in src/sides.stet, src/faces.stet, src/places.stet and src/moves.stet.
+## How it works
+The package pairs each vertex with one triangle, and sorts the triangles by their vertices. Only the links between opposite corners are stored, and a vertex's number is recovered by walking around it to its own triangle. The layout is Gurung and Rossignac's sorted opposite table. To keep walks short in the huge fans of a part model, a ring of more than 32 triangles also has its vertex noted at every 32nd corner. That adds 1% to a cylinder with fans for ends, and never more than a sixteenth.
 
-**Proved of `Mesh.new`**
-- **The same triangles come back.** The mesh has as many as you gave it, each of yours is there in the same winding, and it has no others. `vertices` and `triangles()` return just those, and your positions are unchanged.
-- **An open edge is refused and named.** No mesh with one is accepted. Unless it has bad vertex numbers or too many triangles, a mesh is refused with `:open_edge` exactly when it has one. An edge that's named as open, branching or wound both ways really is.
-- **Every position in use is finite.** A `:not_finite` refusal names a vertex that's in use, and has a coordinate that's infinite or NaN.
-
-**Proved of any mesh,** whether it was built, opened or moved
-- **Neighbors and rings are right.** Each neighbor shares the edge that it's meant to. A ring has each of its vertex's triangles once, in winding order. `find_triangle` finds a triangle just when the mesh has it.
-- **A face only spreads where it's judged smooth.** It starts with the clicked triangle, and has none twice. Each of the others is judged smooth against an earlier one, which is its neighbor or has only slivers in between.
-- **A face takes in every neighbor that's judged smooth.** That it also carries on across slivers is only tested.
-- **A triangle that's judged a sliver is only ever selected alone,** at any angle.
-- **`faces` leaves out just the triangles that are judged slivers.** Each of its faces has no triangle twice, only spreads where it's judged smooth, and takes in every neighbor that is. That no two of them overlap is only tested.
-- **Moves change the listed positions and no others.** Each listed vertex is exactly where its last move puts it. Every triangle keeps its number, its vertices and its winding, and neighbors, rings and `link_bytes()` are unchanged. Later clicks are judged by the new positions.
-- **A list of moves is refused just when one is bad,** and then nothing changes. The refusal has the first bad move's vertex, and the right reason.
-- **`link_bytes()` is at most 12.75 bytes a triangle,** plus 4 for each vertex in use. That's 14.75 a triangle for an ordinary mesh, so the usual 12 is only tested. It isn't proved that the count covers all that the mesh stores, and it leaves out spare capacity in lists.
-
-"Judged" means by the package's own arithmetic, which measures an edge or goes by its **grade**, the rough note of sharpness in a link's spare bits. That this arithmetic gets angles and slivers right is only tested.
-
-**Proved of `Part.from_triangles`**
-- **Each triangle comes back, or is listed as left out.** Each place is in `places` or `left_out`, just once. One that comes back has the same winding, and each corner is unmoved or measured to be within the gap. One that's left out has two corners within the gap of one point. The mesh is closed.
-- **A part that's accepted at a gap of 0 is the same at any gap.**
-- **A refusal names what you gave.** It's `:not_finite` just when a coordinate is infinite or NaN, and has the first such place. A named edge is one that you gave at that place, in winding order. That the edge is really bad is only tested.
-
-`Part.from_stl` reads a file's triangles, and passes them to `Part.from_triangles`. It's proved that the reading step never panics, and that its only refusal is `:unreadable`. That it reads the right triangles, and all of them, is only tested.
-
-**Checked on every build.** That the triangles at each vertex form a single ring is checked by counting them, and it's proved that the count is enough. Building and merging also check a few of their own steps, and would panic rather than return a wrong mesh. Indexes and arithmetic that the compiler doesn't prove safe are checked at run time.
-
-**Only tested**
-- **The arithmetic that judges a face.** That's which triangles are slivers, which way a triangle faces, whether two are within the angle, and that a grade always agrees with measuring. Slivers, normals and the grades' rounding are compared with whole-number geometry, in src/geometry.tests and src/sharpness.tests.
-- **Which triangles touch along a crack.** A face should cross slivers to all the smooth triangles that touch it along some length, and to no others. That's compared with a search by position alone in tests/quick/cracks.tests, both square on and turned. That each triangle of a face selects the same face, even across a rough crack, is tested in tests/quick/same_as_plain.tests. test/large_cracks.stet times clicks on cracks of up to 100,000 slivers, turned and not.
-- **That a sound mesh is never refused.** For `Mesh.new`, the proofs rule out refusing one for its size, its vertex numbers, a position or an edge, but not a false `:pinched_vertex` or `:flat_shell`. Generated spheres and tori have to be accepted, dozens at a time in test/large_assemblies.stet, and damaged ones refused for a true reason. Which triangle and vertex a refusal for bad numbers names is only tested too.
-- **That merging follows its five steps, and that its refusals of edges and flat shells are true.** That's which vertex joins which, that just the collapsed triangles are left out, how fans are split and numbered, and that a sound part is accepted. They're compared with tests/support/plain_merging.tests, which takes one step at a time. Measuring against the gap, which the claims share with the code, is compared with whole numbers in src/gaps.tests.
-- **What a file is read as, and that opening it doesn't crash or crawl.** tests/quick/reading.tests has the forms and line numbers, tests/quick/file_ends.tests has cuts and stray bytes, and tests/quick/damaged_files.tests damages both kinds of file. test/large_files.stet times one of 10 million triangles, and others that are laid out to be slow.
-- **That moving is quick, and that a click then gives just what it would on a fresh build,** in the same order. tests/quick/same_as_plain.tests compares each step of a drag with the plain table, and test/large_drags.stet times moves on 10 million triangles and around huge fans. demo/drag.tests checks that the example's steps end just where one move would.
-- **That `faces` gives just what clicks do, with no triangle in two faces, and is quick.** tests/quick/same_as_plain.tests compares it with clicks, and test/large_face_lists.stet times both on parts with up to five million faces.
-- **The order of the answers.** The triangles' numbers, the order of a face and which of several problems is named are compared with tests/support/plain_table.tests, which builds and clicks one step at a time.
-- **That a mesh with no gaps in its numbers takes about 12 bytes a triangle, and that walks are short,** on round parts. test/large_parts.stet builds and clicks parts of a million triangles on several cores, and test/largest_mesh.stet one of just over 2^25, where the grades lose their first bit. No test builds a larger one.
-
-`stet prove` takes about three minutes the first time, here or in a project that uses the package.
+A link's spare bits say roughly how sharp its edge is, so a click only measures the edges that are near its angle. That takes no space and changes no answer. There are fewer such bits above 33 million triangles, and none above 536 million, so clicks on those meshes measure more.
