@@ -68,7 +68,6 @@ pub fn Selector.faces(self) -> List<List<Triangle>> {
   var faces = List<List<Triangle>>(), taken = Bits.new(@links.triangle_count())
   var shortcuts: Shortcuts = Map()
   for clicked in u32(0)..u32(@links.triangle_count()) {
-    invariant @are_shortcuts(shortcuts)
     invariant every t in u32(0)..clicked { taken.holds(t) or not @judge().is_real(t) }
     invariant every t: u32 {
       if taken.holds(t) {

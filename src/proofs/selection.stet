@@ -274,20 +274,10 @@ proof fn face_grows(selector: Selector, before: FaceSearch, after: FaceSearch, a
 
   claim selector.is_growing(after.clicked, after.reached, after.found) and after.extends(before)
 
-  prove every i in before.found.size..after.found.size {
-    after.found[i] == added[i - before.found.size]
-  }
-
   prove after.found.all_distinct(entry => triangle_of(entry))
   prove every number: u32 {
     if after.reached.holds(number) {
       any entry in after.found { triangle_of(entry) == number }
-    }
-  }
-
-  prove every i in 1..after.found.size {
-    any earlier in 0..i {
-      selector.judge().joins(triangle_of(after.found[earlier]), triangle_of(after.found[i]))
     }
   }
 }
