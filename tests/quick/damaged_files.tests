@@ -2,8 +2,9 @@ import random
 import vectors { Vec3, vec3 }
 import walkmesh { Gap, LooseTriangle, Part, Triangle }
 import ../support/plain_merging { check_answer, random_triangles }
-import ../support/stl_files { binary_file, text_file, unreadable_line }
+import ../support/stl_files { binary_file, text_file }
 import ../support/tetrahedra { tetrahedron }
+import ../support/unreadable { unreadable_line }
 
 fn stored_triangles(file: [u8]) -> List<LooseTriangle> {
   List.filled_by((file.size - 84) / 50, place => {

@@ -4,8 +4,9 @@ import random { Rng }
 import vectors { vec3 }
 import walkmesh { Part }
 import ../support/plain_merging { check_answer, random_triangles }
-import ../support/stl_files { binary_file, text_file, unreadable_line }
+import ../support/stl_files { binary_file, text_file }
 import ../support/tetrahedra { is_the_tetrahedron, moved, tetrahedron }
+import ../support/unreadable { unreadable_line }
 
 const ctrl_z = "\u{1a}"
 const mark = "\u{feff}"

@@ -2,8 +2,9 @@
 
 import walkmesh { Part, Refusal }
 import ../support/plain_merging { check_answer, random_triangles }
-import ../support/stl_files { binary_file, text_file, unreadable_line }
+import ../support/stl_files { binary_file, text_file }
 import ../support/tetrahedra { is_the_tetrahedron, tetrahedron }
+import ../support/unreadable { unreadable_line }
 
 test "a file of the right length is binary, whatever it begins with" {
   file = binary_file(tetrahedron(), each("solid part", "solid\nendsolid\n", ""))

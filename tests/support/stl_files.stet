@@ -1,7 +1,6 @@
-// STL files for the tests and the scripts.
+// Writes STL files for the tests and the scripts.
 
 import vectors { Vec3 }
-import walkmesh { Part }
 
 // Its normals are 0.
 pub fn binary_file(triangles: [[Vec3<F32>; 3]], title: Str = "solid part") -> List<u8> {
@@ -31,10 +30,4 @@ pub fn text_file(triangles: [[Vec3<F32>; 3]], name: Str = "part") -> Text {
 
   text.add("endsolid {name}\n")
   text
-}
-
-// Opens a file that has to be refused as unreadable, and returns the line that's named.
-pub fn unreadable_line(file: [u8]) -> Int? {
-  _ = Part.from_stl(file, 0.0) catch :unreadable(line) { return line }
-  panic("the file was accepted")
 }
